@@ -1,0 +1,124 @@
+// Reads the lines of a trace. There are two notations, and a trace may mix them:
+//
+//   401136 R 7f0000001000 8     the instruction, R, W or M, the address, and the size if it isn't 1
+//
+//   I  00401136,4               Valgrind's: an instruction,
+//    L 7f0000001000,8           and then each load (L), store (S) or modification (M) that it makes
+//
+// Sizes are decimal. The other numbers are hexadecimal, with or without 0x.
+
+// No trace, however damaged, can crash the parser.
+must not panic
+
+pub table Kind | letter: Str | verb: Str | is_write: Bool {
+  load         | "R"         | "reads"   | false
+  store        | "W"         | "writes"  | true
+  modify       | "M"         | "updates" | true
+}
+
+pub type ByteCount = Int where 1 <= it <= 65_535
+
+// A machine instruction that makes accesses of several kinds or sizes has one of these for each.
+pub data Instruction { pc: u64, kind: Kind, size: ByteCount }
+
+pub data Access { instruction: Instruction, address: u64 }
+
+pub table Problem | message: LogLine {
+  bad_number      | "expected a hexadecimal number of at most 64 bits"
+  bad_kind        | "expected R, W or M after the instruction's address"
+  bad_size        | "expected a size from 1 to 65535, and then the end of the line"
+  past_the_end    | "the access runs past the end of memory"
+  no_instruction  | "there's no I line before this access"
+}
+
+// Valgrind names an instruction on a line of its own, so the parser remembers the latest.
+pub type Parser { pc: u64? = none }
+
+pub fn Parser.new() -> Parser { Parser {} }
+
+// Returns none for a line that holds no access.
+pub fn Parser.parse(edit self, line: [u8]) -> Access? fails Problem {
+  at = skip_blanks(line, 0)
+  first = try line.get(at)
+  match first {
+    '#' => none
+    '=' | '-' if line.get(at + 1) == first => none  // One of Valgrind's own messages.
+    'I' => {
+      @pc = parse_operand(line, at + 1).0
+      none
+    }
+    'L' | 'S' | 'M' => {
+      (address, size) = parse_operand(line, at + 1)
+      pc = @pc else fail :no_instruction
+      kind: Kind = if first == 'L' { :load } else if first == 'S' { :store } else { :modify }
+      checked_access(Instruction { pc, kind, size }, address)
+    }
+    else => parse_plain(line, at)
+  }
+}
+
+fn parse_plain(line: [u8], from: Size) -> Access fails Problem {
+  (pc, pc_end) = parse_hex(line, from)
+  kind_at = skip_blanks(line, if line.get(pc_end) == ':' { pc_end + 1 } else { pc_end })
+  kind: Kind = match line.get(kind_at) {
+    some('R') => :load
+    some('W') => :store
+    some('M') => :modify
+    else => fail :bad_kind
+  }
+
+  (address, address_end) = parse_hex(line, skip_blanks(line, kind_at + 1))
+  size_at = skip_blanks(line, address_end)
+  size = if size_at == line.size { 1 } else { parse_size(line, size_at) }
+  checked_access(Instruction { pc, kind, size }, address)
+}
+
+// Reads Valgrind's ADDRESS,SIZE.
+fn parse_operand(line: [u8], from: Size) -> (u64, ByteCount) fails Problem {
+  (address, end) = parse_hex(line, skip_blanks(line, from))
+  if line.get(end) != ',' { fail :bad_size }
+  (address, parse_size(line, end + 1))
+}
+
+fn checked_access(instruction: Instruction, address: u64) -> Access fails Problem {
+  if address > u64.max_value() - u64(instruction.size - 1) { fail :past_the_end }
+  Access { instruction, address }
+}
+
+fn skip_blanks(line: [u8], from: Size) -> Size {
+  var at = from
+  while at < line.size and line[at] is ' ' | '\t' { at += 1 }
+  at
+}
+
+// Returns the number, and where it ends.
+fn parse_hex(line: [u8], from: Size) -> (u64, Size) fails Problem {
+  start = if line.get(from) == '0' and line.get(from + 1) == 'x' { from + 2 } else { from }
+  var at = start, value = u64(0)
+  while at < line.size and line[at].to_digit(16) is some(digit) {
+    if value >> 60 != 0 { fail :bad_number }
+    value = (value << 4) | u64(digit)
+    at += 1
+  }
+
+  if at == start { fail :bad_number }
+  (value, at)
+}
+
+// Reads a size, which has to be the last thing on its line.
+fn parse_size(line: [u8], from: Size) -> ByteCount fails Problem {
+  var at = from, size = 0
+  while at < line.size and line[at].is_digit() and size <= 65_535 {
+    size = size * 10 + Int(line[at] - '0')
+    at += 1
+  }
+
+  if skip_blanks(line, at) < line.size { fail :bad_size }
+  ByteCount.of(size) else fail :bad_size
+}
+
+// Writes the access as a line in the plain notation.
+pub fn Access.line(self) -> Text {
+  Instruction { pc, kind, size } = @instruction
+  "{pc.hex(1)} {kind.letter} {@address.hex(1)} {size}\n"
+}
