@@ -1,0 +1,121 @@
+// Nested formulas of start, stride and count.
+//
+// Addresses and strides are taken modulo 2^64, so a step down is a very large stride.
+
+// The addresses of one execution of an innermost loop, which is called a row.
+pub data Run { start: u64, stride: u64, count: Int }
+
+// A loop around the rows. `count` is its number of passes when every loop outside it is on its
+// first. Each pass moves the rows by `stride`, and in a triangular nest it also changes the counts
+// inside: that of the rows by `row_growth`, and that of `outer[level]` by `growth[level]`.
+pub data Loop { count: Int, stride: u64, row_growth: Int = 0, growth: List<Int> = [] }
+
+// `outer` begins with the loop that's just outside the rows. A list of `passes` picks one row, by
+// saying which pass each of those loops is on. No loop is ever empty.
+pub data Formula { first: Run, outer: List<Loop> = [] }
+
+pub inline fn moved(address: u64, stride: u64, times: Int) -> u64 {
+  address +% stride *% u64.wrap(times)
+}
+
+pub fn is_downward(stride: u64) -> Bool { stride >> 63 == 1 }
+
+// Returns how many bytes a stride moves, up or down.
+pub fn distance(stride: u64) -> u64 {
+  if is_downward(stride) { u64(0) -% stride } else { stride }
+}
+
+// Removes the run's first address, and returns it.
+pub inline fn Run.take_first(edit self) -> u64 {
+  @count -= 1
+  replace(edit @start, @start +% @stride)
+}
+
+pub fn Formula.depth(self) -> Int { @outer.size + 1 }
+
+pub fn Formula.first_passes(self) -> List<Int> { List.filled(@outer.size, 0) }
+
+pub fn Formula.row_at(self, passes: [Int]) -> Run {
+  var row = @first
+  for level, outer in @outer {
+    row.start = moved(row.start, outer.stride, passes[level])
+    row.count += outer.row_growth * passes[level]
+  }
+
+  row
+}
+
+fn Formula.count_at(self, level: Int, passes: [Int]) -> Int {
+  var count = @outer[level].count
+  for above in level + 1..@outer.size { count += @outer[above].growth[level] * passes[above] }
+  count
+}
+
+// Moves to the next row, and returns the level of the loop that began a new pass. After the last
+// row, it returns none and changes nothing.
+pub fn Formula.advance(self, edit passes: [Int]) -> Int? {
+  for level in 0..@outer.size {
+    if passes[level] + 1 < @count_at(level, passes) {
+      passes[level] += 1
+      passes[..level].fill(0)
+      return level
+    }
+  }
+
+  none
+}
+
+pub fn Formula.each_row(self, visit: fn(Run, [Int])) {
+  var passes = @first_passes()
+  loop {
+    visit(@row_at(passes), passes)
+    if @advance(edit passes) is none { return }
+  }
+}
+
+// Visits the first `count` addresses, and doesn't look at what follows them.
+pub fn Formula.each_of_first(self, count: Int, visit: fn(u64)) {
+  var passes = @first_passes(), row = @first
+  for _ in 0..count {
+    if row.count == 0 {
+      _ = @advance(edit passes) else panic("the formula has that many addresses")
+      row = @row_at(passes)
+    }
+
+    visit(row.take_first())
+  }
+}
+
+// Returns the number of addresses.
+pub fn Formula.size(self) -> Int {
+  var size = 0
+  @each_row((row, _) => { size += row.count })
+  size
+}
+
+// Returns what the outermost loop does on one pass, which may be before its first or past its last.
+pub fn Formula.pass(self, number: Int) -> Formula {
+  top = @outer.last() else panic("only a nest has passes")
+  var inner = copy @outer[..@outer.size - 1]
+  for level in 0..inner.size { inner[level].count += top.growth[level] * number }
+  first = Run {
+    start: moved(@first.start, top.stride, number),
+    stride: @first.stride,
+    count: @first.count + top.row_growth * number,
+  }
+
+  Formula { first, outer: inner }
+}
+
+// Whether each loop makes at least `repeats` passes, in the longest of its executions.
+pub fn Formula.repeats_at_least(self, repeats: Int) -> Bool {
+  if @first.count >= repeats and @outer.all(outer => outer.count >= repeats) { return true }
+
+  var longest_row = 0, last_passes = @first_passes()
+  @each_row((row, passes) => {
+    longest_row = max(longest_row, row.count)
+    for level, pass in passes { last_passes[level] = max(last_passes[level], pass) }
+  })
+
+  longest_row >= repeats and last_passes.all(pass => pass + 1 >= repeats)
+}
