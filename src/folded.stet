@@ -1,0 +1,102 @@
+// One instruction's addresses, in order, as formulas and stretches of irregular leftovers.
+import ./formula { Formula, Run }
+
+// How many passes a loop has to make before its stride is claimed.
+pub type Repeats = Int where 3 <= it <= 1000
+
+// A range of the leftovers.
+pub data Stretch { from: Int, to: Int }
+
+pub type Piece = regular(Formula) | irregular(Stretch)
+
+pub fn Piece.size(self) -> Int {
+  match self {
+    :regular(formula) => formula.size()
+    :irregular(stretch) => stretch.to - stretch.from
+  }
+}
+
+pub type Folded {
+  pub readonly min_repeats: Repeats,
+  pub readonly pieces: List<Piece> = [],
+  pub readonly leftovers: List<u64> = [],
+}
+
+pub fn Folded.new(min_repeats: Repeats) -> Folded { Folded { min_repeats } }
+
+pub fn Folded.push_leftover(edit self, address: u64) {
+  @leftovers.push(address)
+  if edit @pieces.last() is some(:irregular(stretch)) {
+    stretch.to += 1
+  } else {
+    @pieces.push(:irregular(Stretch { from: @leftovers.size - 1, to: @leftovers.size }))
+  }
+}
+
+// This is the only way in for a formula, so no stride is ever claimed too early.
+pub fn Folded.push_formula(edit self, take formula: Formula) {
+  require formula.repeats_at_least(@min_repeats)
+
+  @pieces.push(:regular(formula))
+}
+
+// If the last addresses are enough evenly spaced leftovers, this removes them and returns them.
+pub fn Folded.take_run(edit self) -> Run? {
+  some(:irregular(stretch)) = @pieces.last() else return none
+  from = stretch.to - @min_repeats
+  if from < stretch.from { return none }
+
+  stride = @leftovers[from + 1] -% @leftovers[from]
+  for at in from + 2..stretch.to {
+    if @leftovers[at] -% @leftovers[at - 1] != stride { return none }
+  }
+
+  run = Run { start: @leftovers[from], stride, count: @min_repeats }
+  @drop_leftovers(@min_repeats)
+  run
+}
+
+fn Folded.drop_leftovers(edit self, count: Int) {
+  some(:irregular(stretch)) = @pieces.pop() else panic("the last piece is irregular")
+  to = stretch.to - count
+  @leftovers.truncate(to)
+  if to > stretch.from { @pieces.push(:irregular(Stretch { from: stretch.from, to })) }
+}
+
+// Gives back the addresses of a Folded, one at a time.
+pub type Expander {
+  next_piece: Int,
+  passes: List<Int> = [],
+  row: Run = Run { start: 0, stride: 0, count: 0 },  // What's left of the current row.
+  stretch: Stretch = Stretch { from: 0, to: 0 },     // What's left of the current stretch.
+}
+
+pub fn Expander.new(first_piece: Int = 0) -> Expander { Expander { next_piece: first_piece } }
+
+// The caller knows how many addresses there are, and mustn't ask for more.
+pub inline fn Expander.next(edit self, folded: Folded) -> u64 {
+  if @row.count == 0 and @stretch.from == @stretch.to { @refill(folded) }
+  if @row.count > 0 { return @row.take_first() }
+  @stretch.from += 1
+  folded.leftovers[@stretch.from - 1]
+}
+
+fn Expander.refill(edit self, folded: Folded) {
+  if not @passes.is_empty() and folded.pieces[@next_piece - 1] is :regular(nest) {
+    if nest.advance(edit @passes) is not none {
+      @row = nest.row_at(@passes)
+      return
+    }
+  }
+
+  @passes.clear()
+  match folded.pieces[@next_piece] {
+    :regular(formula) => {
+      @passes.grow_to(formula.outer.size, 0)
+      @row = formula.first
+    }
+    :irregular(stretch) => @stretch = stretch
+  }
+
+  @next_piece += 1
+}
