@@ -1,5 +1,5 @@
 // One instruction's addresses, in order, as formulas and stretches of irregular leftovers.
-import ./formula { Formula, Run }
+import ./formula { Formula, Loop, Run }
 
 // How many passes a loop has to make before its stride is claimed.
 pub type Repeats = Int where 3 <= it <= 1000
@@ -54,6 +54,28 @@ pub fn Folded.take_run(edit self) -> Run? {
   run = Run { start: @leftovers[from], stride, count: @min_repeats }
   @drop_leftovers(@min_repeats)
   run
+}
+
+// If the last pieces are enough formulas that each differ from the one before in the same way, this
+// removes them, and returns them as one formula with a loop more.
+pub fn Folded.take_nest(edit self) -> Formula? {
+  from = @pieces.size - @min_repeats
+  if from < 0 { return none }
+
+  step = try @loop_ending_at(@pieces.size - 1)
+  for at in reverse from + 1..@pieces.size - 1 {
+    if @loop_ending_at(at) != step { return none }
+  }
+
+  @pieces.truncate(from + 1)
+  some(:regular(first_pass)) = @pieces.pop() else panic("a loop starts at this piece")
+  Formula { ..first_pass, outer: first_pass.outer + [Loop { ..step, count: @min_repeats }] }
+}
+
+fn Folded.loop_ending_at(self, at: Int) -> Loop? {
+  :regular(before) = @pieces[at - 1] else return none
+  :regular(after) = @pieces[at] else return none
+  before.loop_to(after)
 }
 
 fn Folded.drop_leftovers(edit self, count: Int) {

@@ -1,7 +1,9 @@
 // Folds one instruction's addresses as they arrive.
 //
-// An address is a leftover until enough in a row are evenly spaced. Those become the open run,
-// which predicts what comes next, so a regular address costs one comparison and no memory.
+// An address is a leftover until enough in a row are evenly spaced, and those become a run. In the
+// same way, enough formulas in a row that are evenly spaced become a nest. The newest formula is
+// open: it predicts what comes next, so a regular address costs one comparison and no memory. When
+// a prediction is wrong, the formula keeps its whole passes, and the rest is folded again.
 import ./folded { Folded, Repeats }
 import ./formula { Formula, Run, moved }
 
@@ -9,11 +11,14 @@ pub type Folder {
   // The rest of the predicted row.
   expected: Run = Run { start: 0, stride: 0, count: 0 },
 
-  // How many addresses have been predicted, including those that are still expected.
+  // How many addresses of the open run, or of the open nest's unfinished pass, have been predicted.
+  // This includes those that are still expected.
   predicted: Int = 0,
 
-  // The formula that's still growing, which comes after everything in `folded`.
+  // The formula that's still growing, which comes after everything in `folded`. A nest's outermost
+  // loop counts only its finished passes, and `passes` picks the predicted row, in the next one.
   open: Formula? = none,
+  passes: List<Int> = [],
   folded: Folded,
 }
 
@@ -24,7 +29,7 @@ pub inline fn Folder.add(edit self, address: u64) {
 }
 
 pub fn Folder.finish(take self) -> Folded {
-  while @open is not none { @close() }
+  while @open is not none { @give_way() }
   @folded
 }
 
@@ -33,9 +38,26 @@ inline fn Folder.expects(self, address: u64) -> Bool {
 }
 
 fn Folder.add_unexpected(edit self, address: u64) {
-  if @open is not none { @close() }
+  while @open is not none {
+    @give_way()
+    if @expects(address) {
+      _ = @expected.take_first()
+      return
+    }
+  }
+
   @folded.push_leftover(address)
   if @folded.take_run() is some(run) { @open_run(run) }
+}
+
+// Drops a prediction that's used up or wrong.
+fn Folder.give_way(edit self) {
+  if @expected.count == 0 {
+    @leave_row()
+    @predict_row()
+  } else {
+    @close()
+  }
 }
 
 // A run is predicted to go on forever.
@@ -46,8 +68,51 @@ fn Folder.open_run(edit self, run: Run) {
   @expected = Run { start, stride: run.stride, count: @predicted - run.count }
 }
 
+fn Folder.open_nest(edit self, take nest: Formula) {
+  @passes = nest.first_passes()
+  @passes[nest.outer.size - 1] = nest.outer[nest.outer.size - 1].count
+  @predicted = 0
+  @open = nest
+  @predict_row()
+}
+
+// Moves on from a row that has arrived in full, and counts the pass if that was its last.
+fn Folder.leave_row(edit self) {
+  edit nest = @open else panic("a nest is open")
+  if nest.advance(edit @passes) is none {
+    top = nest.outer.size - 1
+    nest.outer[top].count += 1
+    @passes.fill(0)
+    @passes[top] = nest.outer[top].count
+    @predicted = 0
+  }
+}
+
+fn Folder.predict_row(edit self) {
+  nest = @open else panic("a nest is open")
+  if nest.has_row(@passes) {
+    @expected = nest.row_at(@passes)
+    @predicted += @expected.count
+  } else {
+    @close()  // A triangle has shrunk to nothing.
+  }
+}
+
+// This may leave another formula open.
 fn Folder.close(edit self) {
   var formula = @open.take() else panic("a formula is open")
-  formula.first.count = @predicted - replace(edit @expected.count, 0)
+  arrived = @predicted - replace(edit @expected.count, 0)
+  if formula.outer.last() is some(top) {
+    unfinished = formula.pass(top.count)
+    @settle(formula)
+    unfinished.each_of_first(arrived, address => @add(address))
+  } else {
+    formula.first.count = arrived
+    @settle(formula)
+  }
+}
+
+fn Folder.settle(edit self, take formula: Formula) {
   @folded.push_formula(formula)
+  if @folded.take_nest() is some(nest) { @open_nest(nest) }
 }

@@ -1,4 +1,6 @@
+import random
 import ./folded { Expander, Piece, Stretch }
+import ./formula { Loop }
 
 fn fold(addresses: [u64], min_repeats: Repeats = 4) -> Folded {
   var folder = Folder.new(min_repeats)
@@ -36,4 +38,95 @@ test "irregular addresses are kept apart, in their places" {
 
 test "any addresses come back exactly" (addresses: List<u64>) {
   expect expanded(fold(addresses, each(3, 4))) == addresses
+}
+
+// for i in 0..rows, for j in columns(i): address(i, j)
+fn grid(rows: Int, columns: fn(Int) -> (Int, Int), address: fn(Int, Int) -> Int) -> List<u64> {
+  var addresses = List<u64>()
+  for i in 0..rows {
+    (from, to) = columns(i)
+    for j in from..to { addresses.push(u64(address(i, j))) }
+  }
+
+  addresses
+}
+
+fn nest(start: u64, stride: u64, count: Int, take outer: List<Loop>) -> Piece {
+  :regular(Formula { first: Run { start, stride, count }, outer })
+}
+
+test "rows fold into a nest, and an unfinished one stays outside it" {
+  columns = grid(6, _ => (0, 9), (i, j) => 8 * i + 800 * j)
+  expect fold(columns).pieces == [nest(0, 800, 9, [Loop { count: 6, stride: 8 }])]
+  expect fold(columns[..50]).pieces
+    == [nest(0, 800, 9, [Loop { count: 5, stride: 8 }]), run(40, 800, 5)]
+  expect fold(columns[..27]).pieces == [run(0, 800, 9), run(8, 800, 9), run(16, 800, 9)]
+}
+
+test "each operand of a matrix product is one formula" {
+  left = grid(25, _ => (0, 5), (ij, k) => 40 * (ij / 5) + 8 * k)
+  right = grid(25, _ => (0, 5), (ij, k) => 40 * k + 8 * (ij % 5))
+  expect fold(left).pieces
+    == [nest(0, 8, 5, [Loop { count: 5, stride: 0 }, Loop { count: 5, stride: 40, growth: [0] }])]
+  expect fold(right).pieces
+    == [nest(0, 40, 5, [Loop { count: 5, stride: 8 }, Loop { count: 5, stride: 0, growth: [0] }])]
+}
+
+test "a triangle that shrinks keeps its short rows" {
+  upper = grid(9, i => (i, 9), (i, j) => 72 * i + 8 * j)
+  expect fold(upper).pieces == [nest(0, 8, 9, [Loop { count: 9, stride: 80, row_growth: -1 }])]
+}
+
+type Level { count: Int, stride: Int, growth: Int }
+
+// Runs the loops plainly. Each pass changes the count of every loop inside by its `growth`.
+fn run_loops(levels: [Level], start: Int, extra: Int, edit addresses: List<u64>) {
+  level = levels.first() else {
+    addresses.push(u64.wrap(start))
+    return
+  }
+
+  for pass in 0..level.count + extra {
+    inner_extra = extra + pass * level.growth
+    run_loops(levels[1..], start + pass * level.stride, inner_extra, edit addresses)
+  }
+}
+
+// The stride of each loop was really seen on that many passes in a row.
+fn shows_repeats(formula: Formula, repeats: Int) -> Bool {
+  longest_counts(formula).all(count => count >= repeats)
+}
+
+fn longest_counts(formula: Formula) -> List<Int> {
+  top = formula.outer.last() else return [formula.first.count]
+  var longest = List.filled(formula.outer.size, 0)
+  for pass in 0..top.count {
+    for level, count in longest_counts(formula.pass(pass)) {
+      longest[level] = max(longest[level], count)
+    }
+  }
+
+  longest + [top.count]
+}
+
+// With such small numbers, loops often run into each other by accident.
+test "any series of loops comes back exactly, and no stride is claimed early" (seed: u64) {
+  var rng = random.new(seed), addresses = List<u64>()
+  for _ in 0..rng.between(1, 6) {
+    levels = List.filled_by(rng.below(5), _ => Level {
+      count: rng.between(1, 7),
+      stride: rng.between(-2, 2),
+      growth: rng.between(-2, 2) / 2,
+    })
+
+    run_loops(levels, rng.below(3), 0, edit addresses)
+    if rng.chance(0.3) { addresses.truncate(rng.below(addresses.size + 1)) }
+  }
+
+  repeats = rng.between(3, 5)
+  folded = fold(addresses, repeats)
+  expect expanded(folded) == addresses
+  for piece in folded.pieces {
+    if piece is :regular(formula) { expect shows_repeats(formula, repeats) }
+  }
 }

@@ -51,6 +51,15 @@ fn Formula.count_at(self, level: Int, passes: [Int]) -> Int {
   count
 }
 
+// Whether no loop is empty there. A formula that's carried on past its ends may have no such row.
+pub fn Formula.has_row(self, passes: [Int]) -> Bool {
+  for level in 0..@outer.size - 1 {
+    if @count_at(level, passes) < 1 { return false }
+  }
+
+  @row_at(passes).count >= 1
+}
+
 // Moves to the next row, and returns the level of the loop that began a new pass. After the last
 // row, it returns none and changes nothing.
 pub fn Formula.advance(self, edit passes: [Int]) -> Int? {
@@ -118,4 +127,20 @@ pub fn Formula.repeats_at_least(self, repeats: Int) -> Bool {
   })
 
   longest_row >= repeats and last_passes.all(pass => pass + 1 >= repeats)
+}
+
+// Returns the loop of two passes that does this formula and then `next`, if there is one.
+pub fn Formula.loop_to(self, next: Formula) -> Loop? {
+  if @first.stride != next.first.stride or @outer.size != next.outer.size { return none }
+
+  var growth = List<Int>()
+  for level, mine in @outer {
+    theirs = next.outer[level]
+    if mine.stride != theirs.stride or mine.row_growth != theirs.row_growth { return none }
+    if mine.growth != theirs.growth { return none }
+    growth.push(theirs.count - mine.count)
+  }
+
+  stride = next.first.start -% @first.start
+  Loop { count: 2, stride, row_growth: next.first.count - @first.count, growth }
 }
