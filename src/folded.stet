@@ -1,5 +1,5 @@
 // One instruction's addresses, in order, as formulas and stretches of irregular leftovers.
-import ./formula { Formula, Loop, Run }
+import ./formula { Formula, Loop, Run, moved }
 
 // How many passes a loop has to make before its stride is claimed.
 pub type Repeats = Int where 3 <= it <= 1000
@@ -78,6 +78,68 @@ fn Folded.loop_ending_at(self, at: Int) -> Loop? {
   before.loop_to(after)
 }
 
+// If the last addresses are the ones that `pass` gives, this removes them and returns true. It
+// leaves a formula that's deeper than `pass` alone, since that describes them at least as well.
+pub fn Folded.take_matching(edit self, pass: Formula) -> Bool {
+  size = pass.size()
+  var from = @pieces.size, available = 0
+  while available < size {
+    if from == 0 { return false }
+    from -= 1
+    if @pieces[from] is :regular(formula) and formula.depth() > pass.depth() { return false }
+    available += @pieces[from].size()
+  }
+
+  var expander = Expander.new(from), matches = true
+  expander.skip(self, available - size)
+  pass.each_of_first(size, address => { matches = matches and expander.next(self) == address })
+  if matches { @drop_last(size) }
+  matches
+}
+
+fn Folded.drop_last(edit self, count: Int) {
+  var left = count
+  while left > 0 {
+    last = @pieces.last() else panic("there are that many addresses")
+    size = last.size()
+    dropped = min(left, size)
+    left -= dropped
+    if last is :irregular(_) {
+      @drop_leftovers(dropped)
+    } else if @pieces.pop() is some(:regular(formula)) and dropped < size {
+      @push_start_of(formula, size - dropped)
+    }
+  }
+}
+
+// Pushes the first `count` addresses of a formula that has more.
+fn Folded.push_start_of(edit self, formula: Formula, count: Int) {
+  if formula.outer.is_empty() {
+    @push_or_unroll(Formula { first: Run { ..formula.first, count } })
+    return
+  }
+
+  var whole = 0, left = count
+  while formula.pass(whole).size() <= left {
+    left -= formula.pass(whole).size()
+    whole += 1
+  }
+
+  if whole > 0 { @push_or_unroll(formula.with_passes(0, whole)) }
+  if left > 0 { @push_start_of(formula.pass(whole), left) }
+}
+
+// A formula that was cut short may no longer repeat enough to be claimed.
+fn Folded.push_or_unroll(edit self, formula: Formula) {
+  if formula.repeats_at_least(@min_repeats) {
+    @push_formula(formula)
+  } else if formula.outer.last() is some(top) {
+    for number in 0..top.count { @push_or_unroll(formula.pass(number)) }
+  } else {
+    formula.each_of_first(formula.first.count, address => @push_leftover(address))
+  }
+}
+
 fn Folded.drop_leftovers(edit self, count: Int) {
   some(:irregular(stretch)) = @pieces.pop() else panic("the last piece is irregular")
   to = stretch.to - count
@@ -101,6 +163,18 @@ pub inline fn Expander.next(edit self, folded: Folded) -> u64 {
   if @row.count > 0 { return @row.take_first() }
   @stretch.from += 1
   folded.leftovers[@stretch.from - 1]
+}
+
+fn Expander.skip(edit self, folded: Folded, count: Int) {
+  var left = count
+  while left > 0 {
+    if @row.count == 0 and @stretch.from == @stretch.to { @refill(folded) }
+    in_row = min(left, @row.count)
+    in_stretch = min(left, @stretch.to - @stretch.from)
+    @row = Run { ..@row, start: moved(@row.start, @row.stride, in_row), count: @row.count - in_row }
+    @stretch.from += in_stretch
+    left -= in_row + in_stretch
+  }
 }
 
 fn Expander.refill(edit self, folded: Folded) {

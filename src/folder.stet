@@ -70,7 +70,7 @@ fn Folder.open_run(edit self, run: Run) {
 
 fn Folder.open_nest(edit self, take nest: Formula) {
   @passes = nest.first_passes()
-  @passes[nest.outer.size - 1] = nest.outer[nest.outer.size - 1].count
+  @passes[nest.outer.size - 1] = nest.pass_count()
   @predicted = 0
   @open = nest
   @predict_row()
@@ -114,5 +114,18 @@ fn Folder.close(edit self) {
 
 fn Folder.settle(edit self, take formula: Formula) {
   @folded.push_formula(formula)
-  if @folded.take_nest() is some(nest) { @open_nest(nest) }
+  if @folded.take_nest() is some(nest) { @open_nest(@extended_backward(nest)) }
+}
+
+// The first passes of a growing triangle are too short to be formulas, and any first pass may have
+// run into what came before it. They can only be recognized once the nest is known.
+fn Folder.extended_backward(edit self, take nest: Formula) -> Formula {
+  var from = 0
+  loop {
+    earlier = nest.pass(from - 1)
+    if earlier.has_empty_loop() or not @folded.take_matching(earlier) { break }
+    from -= 1
+  }
+
+  nest.with_passes(from, nest.pass_count())
 }

@@ -77,6 +77,46 @@ test "a triangle that shrinks keeps its short rows" {
   expect fold(upper).pieces == [nest(0, 8, 9, [Loop { count: 9, stride: 80, row_growth: -1 }])]
 }
 
+test "a triangle that grows gets its short rows back" {
+  lower = grid(9, i => (0, i + 1), (i, j) => 72 * i + 8 * j)
+  expect fold(lower).pieces == [nest(0, 8, 1, [Loop { count: 9, stride: 72, row_growth: 1 }])]
+}
+
+test "a first row that runs into the second is split from it" {
+  corner = grid(9, i => (0, 9 - i), (i, j) => 72 * i + 8 * j)
+  expect fold(corner).pieces == [nest(0, 8, 9, [Loop { count: 9, stride: 72, row_growth: -1 }])]
+}
+
+// Which of a loop's bounds follows the loop outside it.
+type Bound = neither | upper | lower | mirrored
+
+fn bounds(bound: Bound, outside: Int, size: Int) -> (Int, Int) {
+  match bound {
+    :neither => (0, size)
+    :upper => (0, outside + 1)
+    :lower => (outside, size)
+    :mirrored => (0, size - outside)
+  }
+}
+
+test "every triangle and pyramid is one formula, in any layout" {
+  middle = each(Bound.all)
+  inner = each(Bound.all)
+  (a, b, c) = each((4000, 160, 8), (8, 160, 4000), (160, 8, 4000), (0, 8, 160), (4000, 0, -8))
+  var addresses = List<u64>()
+  for i in 0..16 {
+    (j_from, j_to) = bounds(middle, i, 16)
+    for j in j_from..j_to {
+      (k_from, k_to) = bounds(inner, j, 16)
+      for k in k_from..k_to { addresses.push(u64(100_000 + a * i + b * j + c * k)) }
+    }
+  }
+
+  folded = fold(addresses)
+  expect folded.pieces.size == 1
+  expect expanded(folded) == addresses
+}
+
 type Level { count: Int, stride: Int, growth: Int }
 
 // Runs the loops plainly. Each pass changes the count of every loop inside by its `growth`.

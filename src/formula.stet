@@ -33,6 +33,9 @@ pub inline fn Run.take_first(edit self) -> u64 {
 
 pub fn Formula.depth(self) -> Int { @outer.size + 1 }
 
+// Returns the count of the outermost loop.
+pub fn Formula.pass_count(self) -> Int { @outer.last()?.count else @first.count }
+
 pub fn Formula.first_passes(self) -> List<Int> { List.filled(@outer.size, 0) }
 
 pub fn Formula.row_at(self, passes: [Int]) -> Run {
@@ -53,7 +56,7 @@ fn Formula.count_at(self, level: Int, passes: [Int]) -> Int {
 
 // Whether no loop is empty there. A formula that's carried on past its ends may have no such row.
 pub fn Formula.has_row(self, passes: [Int]) -> Bool {
-  for level in 0..@outer.size - 1 {
+  for level in 0..@outer.size {
     if @count_at(level, passes) < 1 { return false }
   }
 
@@ -114,6 +117,22 @@ pub fn Formula.pass(self, number: Int) -> Formula {
   }
 
   Formula { first, outer: inner }
+}
+
+// Returns the same nest with its outermost loop running over passes `from..to`.
+pub fn Formula.with_passes(self, from: Int, to: Int) -> Formula {
+  var nest = @pass(from)
+  nest.outer.push(Loop { ..@outer[@outer.size - 1], count: to - from })
+  nest
+}
+
+pub fn Formula.has_empty_loop(self) -> Bool {
+  var passes = @first_passes()
+  while @has_row(passes) {
+    if @advance(edit passes) is none { return false }
+  }
+
+  true
 }
 
 // Whether each loop makes at least `repeats` passes, in the longest of its executions.
