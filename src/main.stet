@@ -3,36 +3,57 @@
 // Reads an address trace once, and describes it.
 import cli
 import io
-import ./trace
+import ./folded { Repeats }
+import ./recording { Recorder, Recording }
+import ./trace { Access }
 
 // Recovers nested loops and strides from an address trace.
-data Options { file: cli.FileOrDash? }
+data Options {
+  file: cli.FileOrDash?,
+  expand: Bool,              // print the trace, rebuilt from the formulas and leftovers
+  min_repeats: Repeats = 4,  // claim a stride only after N passes of its loop
+}
 
 Options is cli.Cli { file as "TRACE" }
 
 type DamagedLine { number: Int, problem: trace.Problem }
 
-fn count_accesses(options: Options) -> Int {
-  var parser = trace.Parser.new(), count = 0, number = 0
+fn read_trace(options: Options) -> Recording {
+  var parser = trace.Parser.new(), recorder = Recorder.new(options.min_repeats), number = 0
   io.reader_or_stdin(options.file?.path()).each_line(line => {
     number += 1
     parsed = parser.parse(line) catch problem { fail DamagedLine { number, problem } }
-    if parsed is not none { count += 1 }
+    if parsed is some(access) { recorder.add(access) }
   })
 
-  count
+  recorder.finish()
+}
+
+fn write_output(recording: Recording, options: Options) {
+  io.with_stdout(add => {
+    if options.expand {
+      recording.replay(
+        _ => true,
+        (id, address) => {
+          add(Access { instruction: recording.streams[id].instruction, address }.line())
+        },
+      )
+    } else {
+      add("{recording.streams.sum(stream => stream.count)} accesses\n")
+    }
+  })
 }
 
 fn main() -> u8 {
   options = cli.read<Options>("strides") catch e { return cli.report(e) }
-  count = count_accesses(options) catch e {
+  recording = read_trace(options) catch e {
     return match e {
       DamagedLine(line) => io.report(1, "strides: line {line.number}: {line.problem.message}")
       io.Error(reason) => io.report(2, "strides: {reason}")
     }
   }
 
-  io.with_stdout(add => add("{count} accesses\n")) catch e {
+  write_output(recording, options) catch e {
     return io.report(3, "strides: the output is incomplete: {e}")
   }
 

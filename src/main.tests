@@ -1,5 +1,6 @@
 // These tests run the real main on a simulated machine.
 import server/scenarios { CommandResult, run_command }
+import ./helpers { by_columns, load, store, trace_text }
 
 fn with_tool(scene: fn()) {
   scenarios.run(main, autostart: false, files: [("in", "1 R 10 8\n1 R 18 8\n")], scene)
@@ -22,5 +23,17 @@ test "a damaged or missing trace gives no report" with scenarios {
 
     expect run_command("x")
       == CommandResult { exit_code: 2, stderr: "strides: \"x\": no such file or folder\n" }
+  })
+}
+
+test "--expand gives the trace back" with scenarios {
+  text = trace_text(by_columns(9, 7, (row, column) => {
+    [load(1, 800 * row + 8 * column), store(2, row * row * column % 11)]
+  }))
+
+  with_tool(() => {
+    expect run_command("--expand", input: text) == CommandResult { stdout: text }
+    expect run_command("--expand", input: "") == CommandResult {}
+    expect run_command("--min-repeats 2", input: text).exit_code == 2
   })
 }

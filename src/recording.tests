@@ -1,0 +1,29 @@
+import ./helpers { access, by_columns, load, record, store }
+import ./trace { Kind }
+
+fn replayed(recording: Recording, is_wanted: fn(Id) -> Bool) -> List<Access> {
+  var accesses = List<Access>()
+  recording.replay(is_wanted, (id, address) => {
+    accesses.push(Access { instruction: recording.streams[id].instruction, address })
+  })
+
+  accesses
+}
+
+test "any trace is replayed exactly" (steps: List<(u8, Kind, Bool, u8)>) {
+  accesses = steps.map(((pc, kind, is_wide, address)) => {
+    access(pc % 2, kind, address % 3, if is_wide { 8 } else { 4 })
+  })
+
+  expect replayed(record(accesses), _ => true) == accesses
+}
+
+test "a trace of many pages and instructions is replayed, whole or in part" {
+  loops = by_columns(100, 100, (row, column) => [load(1, 800 * row + 8 * column), store(2, 0)])
+  others = List.filled_by(2 * page_size, at => load(3 + at % 6000, at))
+  recording = record(loops + others + loops)
+  expect replayed(recording, _ => true) == loops + others + loops
+  expect replayed(recording, id => id < 2) == loops + loops
+  expect recording.streams.size == 6002
+  expect recording.streams[1] is Stream { count: 20_000, first_time: 1, last_time: 72_767, .. }
+}
