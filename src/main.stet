@@ -5,11 +5,13 @@ import cli
 import io
 import ./folded { Repeats }
 import ./recording { Recorder, Recording }
+import ./report
 import ./trace { Access }
 
 // Recovers nested loops and strides from an address trace.
 data Options {
   file: cli.FileOrDash?,
+  all: Bool,                 // list every instruction, formula and leftover
   expand: Bool,              // print the trace, rebuilt from the formulas and leftovers
   min_repeats: Repeats = 4,  // claim a stride only after N passes of its loop
 }
@@ -39,7 +41,7 @@ fn write_output(recording: Recording, options: Options) {
         },
       )
     } else {
-      add("{recording.streams.sum(stream => stream.count)} accesses\n")
+      report.write(recording, if options.all { :full } else { :brief }, add)
     }
   })
 }
