@@ -1,0 +1,74 @@
+// Finds the instructions that walk down the columns of an array that's stored by rows.
+import ./folded { Folded, Piece }
+import ./formula { Formula, distance, moved }
+import ./loops { Nest }
+
+// The swap exchanges the innermost loop with the one that's `reach` loops further out.
+pub data Walk {
+  reach: Int,
+  largest: Nest,
+  accesses: Int,  // How many of the instruction's accesses are in nests that the swap applies to.
+
+  // Whether two of those nests share an array, and so may be parts of one execution of the loops.
+  is_fragmented: Bool,
+}
+
+// A nest is column-wise if some outer loop makes its whole sweep within one step of the innermost.
+// This returns how far out that loop is, choosing the shortest stride if there are several.
+pub fn swap_reach(nest: Nest) -> Int? {
+  innermost = nest.loops.size - 1
+  row_size = distance(nest.loops[innermost].stride)
+  along_row = List.filled_by(innermost, at => innermost - 1 - at).filter(at => {
+    0 < i128(distance(nest.loops[at].stride)) * (nest.loops[at].extent - 1) < row_size
+  })
+
+  innermost - try along_row.min_by(at => distance(nest.loops[at].stride))
+}
+
+// Returns the piece's loops, if it's a column-wise nest.
+pub fn column_wise(piece: Piece) -> (Nest, Int)? {
+  :regular(formula) = piece else return none
+  if formula.outer.is_empty() { return none }
+
+  nest = Nest.of(formula)
+  reach = try swap_reach(nest)
+  (nest, reach)
+}
+
+// The largest of an instruction's column-wise nests decides which swap is considered.
+pub fn find(addresses: Folded) -> Walk? {
+  candidates = addresses.pieces.filter(piece => column_wise(piece) is not none)
+  (largest, reach) = try column_wise(try candidates.max_by(piece => piece.size()))
+  var accesses = 0, spans = List<Span>()
+  for piece in candidates {
+    if piece is :regular(formula) and column_wise(piece)?.1 == reach {
+      accesses += formula.size()
+      spans.push(span_of(formula))
+    }
+  }
+
+  Walk { reach, largest, accesses, is_fragmented: any_interleave(spans) }
+}
+
+data Span { low: u64, high: u64 }
+
+fn span_of(formula: Formula) -> Span {
+  var span = Span { low: u64.max_value(), high: 0 }
+  formula.each_row((row, _) => {
+    last = moved(row.start, row.stride, row.count - 1)
+    span.low = min(span.low, min(row.start, last))
+    span.high = max(span.high, max(row.start, last))
+  })
+
+  span
+}
+
+// Spans that begin at the same address are the same walk done again, and don't count.
+fn any_interleave(take spans: List<Span>) -> Bool {
+  spans.sort_by(span => (span.low, span.high))
+  for at in 1..spans.size {
+    if spans[at - 1].low < spans[at].low <= spans[at - 1].high { return true }
+  }
+
+  false
+}
