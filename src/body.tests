@@ -1,0 +1,51 @@
+import ./helpers { by_columns, load, record, store }
+import ./trace { Access }
+
+// Instruction 3 is the walker.
+fn routine() -> List<Access> {
+  loops = by_columns(5, 5, (row, column) => {
+    var accesses = List<Access>()
+    if row == 0 { accesses.push(store(1, 0)) }
+    accesses.extend([load(2, 0), load(3, 800 * row + 8 * column), store(4, 0)])
+    if row == 4 and column == 1 { accesses.push(store(5, 0)) }
+    accesses.extend([load(6, 0), load(6, 0)])
+    if row == 4 { accesses.push(store(7, 0)) }
+    accesses
+  })
+
+  [store(0, 0)] + loops + [load(8, 0)]
+}
+
+fn id_of(recording: Recording, pc: Int) -> Id {
+  Id(recording.streams.find_where(stream => stream.instruction.pc == pc) else panic("it ran"))
+}
+
+test "each instruction is placed in the loops, however often the routine is called" {
+  recording = record(List.filled(each(1, 2, 5), routine()).flat_map(accesses => accesses))
+  body = Body.find(recording, id_of(recording, 3), 1)
+  expect List.filled_by(9, pc => body.places[id_of(recording, pc)])
+    == [:outside, :before, :before, :walker, :after, :unknown, :unknown, :after, :outside]
+  expect body.in_step == [2, 3, 4].map(pc => id_of(recording, pc))
+}
+
+test "an instruction that's also used elsewhere isn't placed" {
+  recording = record([store(4, 0)] + routine())
+  expect Body.find(recording, id_of(recording, 3), 1).places[id_of(recording, 4)] == :unknown
+}
+
+fn slots_of(pc: Int) -> List<(Int, Int)> {
+  recording = record(routine())
+  var slots = List<(Int, Int)>()
+  is_chosen = recording.streams.map(stream => stream.instruction.pc == pc)
+  Body.find(recording, id_of(recording, 3), 1)
+    .replay(recording, is_chosen, (_, _, slot) => { slots.push((slot.earliest, slot.latest)) })
+
+  slots
+}
+
+test "an access moves with its iteration, or with either if that isn't known" {
+  expect slots_of(1) == [(0, 0), (1, 1), (2, 2), (3, 3), (4, 4)]
+  expect slots_of(7) == [(20, 20), (21, 21), (22, 22), (23, 23), (24, 24)]
+  expect slots_of(2) == slots_of(3) and slots_of(4) == slots_of(3)
+  expect slots_of(5) == [(2, 21)]
+}
