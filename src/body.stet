@@ -50,6 +50,11 @@ pub fn Body.find(recording: Recording, walker: Id, reach: Int) -> Body {
   Body { walker, reach, places, in_step }
 }
 
+// Returns the instructions that run in the loops, including the walker.
+pub fn Body.members(self) -> List<Id> {
+  List.filled_by(@places.size, id => Id(id)).filter(id => @places[id] is not :outside)
+}
+
 fn Survey.of(recording: Recording, walker: Id, reach: Int) -> Survey {
   stream = recording.streams[walker]
   var tallies = List.filled(recording.streams.size, Tally {})

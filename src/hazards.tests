@@ -1,0 +1,187 @@
+import random
+import ./helpers { access, by_columns, load, record, store }
+import ./trace { Access, ByteCount, Kind }
+import ./walks
+
+fn cell(row: Int, column: Int) -> Int { 100_000 + 800 * row + 8 * column }
+
+// Instruction 0 is the walker.
+fn reversal_in(accesses: [Access]) -> Reversal? {
+  recording = record(accesses)
+  walker = recording.streams.find_where(stream => stream.instruction.pc == 0) else panic("it ran")
+  walk = walks.find(recording.streams[walker].addresses) else panic("it's column-wise")
+  first_reversal(recording, Body.find(recording, Id(walker), walk.reach))
+}
+
+test "a stencil can be swapped unless it reads along the other diagonal" {
+  (down, right) = (each(-1, 0, 1), each(-1, 0, 1))
+  accesses = by_columns(6, 6, (row, column) => {
+    [load(1, cell(row + down, column + right)), store(0, cell(row, column))]
+  })
+
+  expect (reversal_in(accesses) is not none) == (down * right < 0)
+}
+
+test "a sum for each column can be swapped, but not one total" {
+  sums = by_columns(6, 6, (row, column) => {
+    start: List<Access> = if row == 0 { [store(2, 8 * column)] } else { [] }
+    start + [load(0, cell(row, column)), access(1, :modify, 8 * column)]
+  })
+
+  expect reversal_in(sums) is none
+
+  total = by_columns(6, 6, (row, column) => [load(0, cell(row, column)), access(1, :modify, 64)])
+  expect reversal_in(total)
+    == Reversal { id: 1, address: 64, overtakes_write: true, is_certain: true }
+}
+
+test "one shared byte is enough" {
+  offset = each(-8, -7, 0, 1)
+  accesses = by_columns(6, 6, (row, column) => {
+    // This is 5000 only at the top of the second column, which the swap moves ahead of the first.
+    written = 5000 + 99 * (row + 6 * (column - 1))
+    [load(0, cell(row, column)), load(1, 5000 + offset), access(2, :store, written, 1)]
+  })
+
+  expect (reversal_in(accesses) is not none) == (-8 < offset <= 0)
+}
+
+test "a conditional write could belong to the next iteration" {
+  accesses = by_columns(6, 6, (row, column) => {
+    fixed: List<Access> = if (row + column) % 4 == 0 { [store(1, cell(row, column))] } else { [] }
+    [load(0, cell(row, column))] + fixed
+  })
+
+  expect reversal_in(accesses)?.is_certain == false
+}
+
+// The rest of this file runs random loop nests in both orders, and compares every pair of accesses.
+
+type When = always | on_column_start | on_column_end | sometimes
+
+type Statement {
+  when: When,
+  kind: Kind,
+  size: ByteCount,
+  offset: Int,
+  per_row: Int,
+  per_column: Int,
+}
+
+// An access, and the loops' variables when it was made, in the swapped order.
+type Event { access: Access, swapped_time: (Int, Int, Int, Int) }
+
+fn random_statement(edit rng: random.Rng, when: When) -> Statement {
+  (per_row, per_column) = [(800, 8), (800, 8), (800, 8), (8, 800), (0, 8), (800, 0)][rng.below(6)]
+  Statement {
+    when,
+    kind: [Kind.load, Kind.load, Kind.store, Kind.modify][rng.below(4)],
+    size: [8, 8, 4, 16][rng.below(4)],
+    offset: 50_000 * rng.below(3) + 800 * rng.between(-1, 1) + 4 * rng.between(-2, 2),
+    per_row,
+    per_column,
+  }
+}
+
+fn rows_of(shape: Int, column: Int) -> (Int, Int) {
+  [(0, 8), (0, column + 1), (column, 8), (0, 8 - column), (7 - column, 8)][shape]
+}
+
+// Returns the events, and whether every statement is unconditional.
+fn random_routine(edit rng: random.Rng) -> (List<Event>, Bool) {
+  var statements = List.filled_by(rng.between(1, 4), _ => {
+    random_statement(edit rng, if rng.chance(0.2) { :sometimes } else { :always })
+  })
+
+  if rng.chance(0.3) {
+    statements.insert(0, random_statement(edit rng, :on_column_start))
+  }
+
+  walker = rng.between(Int(statements[0].when is :on_column_start), statements.size)
+  statements.insert(walker, Statement {
+    ..random_statement(edit rng, :always),
+    per_row: 800,
+    per_column: 8,
+  })
+
+  if rng.chance(0.3) { statements.push(random_statement(edit rng, :on_column_end)) }
+
+  shape = rng.below(5)
+  (frames, planes) = [(1, 1), (2, 1), (5, 1), (1, 4)][rng.below(4)]
+  var events = List<Event>()
+  for frame in 0..frames {
+    for column in 0..8 {
+      (from, to) = rows_of(shape, column)
+      for plane in 0..planes {
+        for row in from..to {
+          for at, statement in statements {
+            runs = match statement.when {
+              :always => true
+              :on_column_start => row == from
+              :on_column_end => row == to - 1
+              :sometimes => rng.chance(0.3) or (column == 3 and row == from)
+            }
+
+            if not runs { continue }
+
+            address = 100_000
+              + statement.offset
+              + 8000 * plane
+              + statement.per_row * row
+              + statement.per_column * column
+            pc = if at == walker { 0 } else { at + 1 }
+            events.push(Event {
+              access: access(pc, statement.kind, address, statement.size),
+              swapped_time: (frame, row, plane, column),
+            })
+          }
+        }
+      }
+    }
+  }
+
+  (events, statements.all(statement => statement.when is not :sometimes))
+}
+
+fn swap_reverses(events: [Event]) -> Bool {
+  for at, later in events {
+    for earlier in events[..at] {
+      (a, b) = (earlier.access, later.access)
+      if a.address < b.address + u64(b.instruction.size)
+          and b.address < a.address + u64(a.instruction.size)
+          and (a.instruction.kind is not :load or b.instruction.kind is not :load)
+          and later.swapped_time < earlier.swapped_time {
+        return true
+      }
+    }
+  }
+
+  false
+}
+
+// Returns whether the swap really reverses something.
+fn check_routine(seed: u64) -> Bool {
+  var rng = random.new(seed)
+  (events, is_unconditional) = random_routine(edit rng)
+  found = reversal_in(events.map(event => event.access))
+  reverses = swap_reverses(events)
+  if reverses {
+    expect found is not none
+  } else {
+    expect found is none or (not is_unconditional and found?.is_certain == false)
+  }
+
+  reverses
+}
+
+test "no reversal is missed, and none is made up in unconditional code" (seed: u64) {
+  set_time_limit(120s)
+  _ = check_routine(seed)
+}
+
+test "the random routines include plenty of safe and unsafe ones" {
+  set_time_limit(120s)
+  expect 60
+    < List.filled_by(300, seed => check_routine(u64(seed))).count(reverses => reverses)
+    < 240
+}
