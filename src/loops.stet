@@ -84,6 +84,10 @@ pub fn Nest.locate_row(self, passes: [Int], edit point: [Int]) {
   }
 }
 
+pub fn Nest.has_bounds_of(self, other: Nest) -> Bool {
+  @loops.map(mine => (mine.from, mine.to)) == other.loops.map(theirs => (theirs.from, theirs.to))
+}
+
 pub fn variable_name(position: Int) -> Text {
   if position < 6 { "{Char(u8('i') + u8(position))}" } else { "v{position + 1}" }
 }

@@ -13,6 +13,11 @@ pub data Walk {
   is_fragmented: Bool,
 }
 
+// Whether two instructions that run in step see the same loops, and want the same two swapped.
+pub fn Walk.moves_with(self, other: Walk) -> Bool {
+  @reach == other.reach and @accesses == other.accesses and @largest.has_bounds_of(other.largest)
+}
+
 // A nest is column-wise if some outer loop makes its whole sweep within one step of the innermost.
 // This returns how far out that loop is, choosing the shortest stride if there are several.
 pub fn swap_reach(nest: Nest) -> Int? {

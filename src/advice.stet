@@ -1,0 +1,88 @@
+// Decides, for each column-wise walk, whether to suggest swapping its loops.
+import ./body { Body }
+import ./cache { Geometry }
+import ./estimate { Estimate }
+import ./hazards { Reversal }
+import ./order { Id }
+import ./recording { Recording }
+import ./walks { Walk }
+
+pub type Verdict =
+  | swap
+  | reverses(Reversal)
+  | has_strays(Int)  // That many of the walker's accesses aren't in the nests that were checked.
+  | fragmented       // The order between the fragments wasn't checked.
+  | gains_too_little
+
+pub data Advice {
+  walkers: List<Id>,  // The column-wise instructions of one loop body. `walk` is the first one's.
+  walk: Walk,
+  estimate: Estimate,
+  verdict: Verdict,
+}
+
+pub const min_gain_percent = 10
+
+// Returns the advice for each loop nest, with the one that misses the cache most first.
+pub fn for_every_walk(recording: Recording, geometry: Geometry) -> List<Advice> {
+  var unexplained = recording.streams.map(stream => walks.find(stream.addresses))
+  var all = List<Advice>()
+  for id in 0..unexplained.size {
+    var walk = unexplained[id].take() else continue
+    loop_body = Body.find(recording, Id(id), walk.reach)
+    var walkers: List<Id> = [Id(id)]
+    for other in loop_body.in_step {
+      if unexplained[other] is some(theirs) and theirs.moves_with(walk) {
+        walk.is_fragmented = walk.is_fragmented or theirs.is_fragmented
+        walkers.push(other)
+        unexplained[other] = none
+      }
+    }
+
+    strays = recording.streams[id].count - walk.accesses
+    all.push(advise(recording, loop_body, walkers, walk, strays, geometry))
+  }
+
+  all.sorted_by(advice => -advice.estimate.before)
+}
+
+fn advise(
+  recording: Recording,
+  loop_body: Body,
+  take walkers: List<Id>,
+  take walk: Walk,
+  strays: Int,
+  geometry: Geometry,
+) -> Advice {
+  // A swap is suggested only if all of the walk was checked, and no reversal was found.
+  claim if result.verdict is :swap {
+    hazards.first_reversal returned none and strays <= 0 and not (old walk).is_fragmented
+  }
+
+  // A swap that's suggested is never estimated to leave things as they are, or make them worse.
+  claim if result.verdict is :swap { result.estimate.after < result.estimate.before }
+
+  // It's withheld for too small a gain only if the gain really is under a tenth.
+  claim if result.verdict is :gains_too_little and result.estimate.before > 0 {
+    10 * result.estimate.after > 9 * result.estimate.before
+  }
+
+  misses = estimate.misses(recording, loop_body, geometry)
+  verdict: Verdict = if hazards.first_reversal(recording, loop_body) is some(reversal) {
+    :reverses(reversal)
+  } else if not gains_enough(misses) {
+    :gains_too_little
+  } else if strays > 0 {
+    :has_strays(strays)
+  } else if walk.is_fragmented {
+    :fragmented
+  } else {
+    :swap
+  }
+
+  Advice { walkers, walk, estimate: misses, verdict }
+}
+
+fn gains_enough(misses: Estimate) -> Bool {
+  misses.after < misses.before and misses.after * 100 <= misses.before * (100 - min_gain_percent)
+}

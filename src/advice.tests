@@ -1,0 +1,57 @@
+import ./helpers { access, by_columns, load, record, store }
+import ./trace { Access }
+
+const tiny = Geometry { kibibytes: 1, ways: 4, line_bytes: 64 }
+
+fn verdicts(accesses: [Access]) -> List<Verdict> {
+  for_every_walk(record(accesses), tiny).map(advice => advice.verdict)
+}
+
+fn cell(row: Int, column: Int) -> Int { 64_000 + 320 * row + 8 * column }
+
+fn scale(base: Int, rows: Int = 40) -> List<Access> {
+  by_columns(rows, 16, (row, column) => {
+    [load(1, base + cell(row, column)), store(2, base + cell(row, column))]
+  })
+}
+
+test "the walkers of one loop body get one suggestion" {
+  [advice] = for_every_walk(record(scale(0)), tiny) else panic("there's one nest")
+  expect advice.walkers == [0, 1] and advice.verdict == :swap
+  expect advice.estimate == Estimate { accesses: 1280, before: 640, after: 80 }
+}
+
+test "there's no suggestion if the columns fit in the cache" {
+  expect verdicts(scale(0, rows: 8)) == [:gains_too_little]
+}
+
+test "there's no suggestion if another array would lose what this one gains" {
+  transpose = by_columns(40, 40, (row, column) => {
+    [load(1, cell(row, column)), store(2, 64_000 + cell(column, row))]
+  })
+
+  expect verdicts(transpose) == [:gains_too_little]
+}
+
+fn shift(to: Int) -> List<Access> {
+  by_columns(40, 16, (row, column) => {
+    [load(1, cell(row + 1, column - 1)), store(2, to + cell(row, column))]
+  })
+}
+
+test "one unsafe call of a routine is enough to withhold the suggestion" {
+  expect verdicts(shift(64_000) + shift(128_000)) == [:swap]
+  expect verdicts(shift(64_000) + shift(0)) is [:reverses(_)]
+}
+
+test "a walk that can't all be checked gets no suggestion" {
+  expect verdicts(scale(0)[..1210]) == [:has_strays(5)]
+  expect verdicts(scale(0) + scale(8 * 17)) == [:fragmented]
+}
+
+test "what runs before and after the loops doesn't hold them back" {
+  fill = List.filled_by(1600, at => store(3, 64_000 + 8 * at))
+  total = List.filled_by(1600, at => access(4, :modify, 64_000 + 8 * at))
+  frame = fill + scale(0) + total
+  expect verdicts(List.filled(each(1, 2, 6), frame).flat_map(accesses => accesses)) == [:swap]
+}
