@@ -3,6 +3,7 @@
 // Reads an address trace once, and describes it.
 import cli
 import io
+import ./cache { Geometry, Kibibytes, LineBytes, Ways, makes_whole_sets }
 import ./folded { Repeats }
 import ./recording { Recorder, Recording }
 import ./report
@@ -11,10 +12,15 @@ import ./trace { Access }
 // Recovers nested loops and strides from an address trace.
 data Options {
   file: cli.FileOrDash?,
-  all: Bool,                 // list every instruction, formula and leftover
-  expand: Bool,              // print the trace, rebuilt from the formulas and leftovers
-  min_repeats: Repeats = 4,  // claim a stride only after N passes of its loop
+  all: Bool,                   // list every instruction, formula and leftover
+  expand: Bool,                // print the trace, rebuilt from the formulas and leftovers
+  min_repeats: Repeats = 4,    // claim a stride only after N passes of its loop
+  cache_kib: Kibibytes = 32,   // estimate for a cache of N KiB
+  cache_ways: Ways = 8,        // with N lines in each set
+  line_bytes: LineBytes = 64,  // and N bytes in each line
 }
+  where makes_whole_sets(cache_kib, cache_ways, line_bytes),
+    "the cache's size must be a multiple of --cache-ways times --line-bytes"
 
 Options is cli.Cli { file as "TRACE" }
 
@@ -41,7 +47,13 @@ fn write_output(recording: Recording, options: Options) {
         },
       )
     } else {
-      report.write(recording, if options.all { :full } else { :brief }, add)
+      geometry = Geometry {
+        kibibytes: options.cache_kib,
+        ways: options.cache_ways,
+        line_bytes: options.line_bytes,
+      }
+
+      report.write(recording, geometry, if options.all { :full } else { :brief }, add)
     }
   })
 }

@@ -37,3 +37,13 @@ test "--expand gives the trace back" with scenarios {
     expect run_command("--min-repeats 2", input: text).exit_code == 2
   })
 }
+
+test "the cache can be chosen" with scenarios {
+  text = trace_text(by_columns(40, 16, (row, column) => [load(1, 320 * row + 8 * column)]))
+  with_tool(() => {
+    expect run_command("", input: text).stdout.contains("80 -> about 80 (no change)")
+    expect run_command("--cache-kib 1 --cache-ways 2 --line-bytes 32", input: text).stdout
+      .contains("640 -> about 160 (75% fewer)")
+    expect run_command(each("--cache-ways 7", "--line-bytes 48", "--cache-kib 0")).exit_code == 2
+  })
+}

@@ -1,7 +1,12 @@
 // The report that a user reads.
 import io
+import ./advice { Advice, Verdict, min_gain_percent }
+import ./cache { Geometry }
+import ./estimate { Estimate }
 import ./folded { Folded, Piece }
-import ./loops { Nest }
+import ./formula { distance }
+import ./hazards { Reversal }
+import ./loops { Nest, variable_name }
 import ./recording { Recording, Stream }
 import ./trace { Instruction }
 
@@ -11,9 +16,18 @@ pub table Detail | instructions: Int | pieces: Int     | leftovers: Int {
   full           | Int.max_value()   | Int.max_value() | Int.max_value()
 }
 
-pub fn write(recording: Recording, detail: Detail, add: fn([u8]) fails io.Error) {
+pub fn write(
+  recording: Recording,
+  geometry: Geometry,
+  detail: Detail,
+  add: fn([u8]) fails io.Error,
+) {
   add(summary(recording.streams))
   if recording.streams.is_empty() { return }
+
+  all_advice = advice.for_every_walk(recording, geometry)
+  add(walks_heading(all_advice.size, geometry))
+  for one in all_advice { add(advice_text(recording.streams, one)) }
 
   add("\nRecovered loops, busiest instruction first\n")
   busiest =
@@ -35,6 +49,68 @@ fn summary(streams: [Stream]) -> Text {
     + "by {streams.size.with_noun("instruction")}: "
     + "{(accesses - irregular).with_commas()} in {formulas.with_noun("formula")}, "
     + "{irregular.with_commas()} irregular\n"
+}
+
+fn walks_heading(count: Int, geometry: Geometry) -> Text {
+  if count == 0 { return "\nNo column-wise walks were found.\n" }
+
+  "\nColumn-wise walks, most misses first (in a {geometry.kibibytes} KiB {geometry.ways}-way cache "
+    + "with {geometry.line_bytes}-byte lines)\n"
+}
+
+fn advice_text(streams: [Stream], one: Advice) -> Text {
+  nest = one.walk.largest
+  inner = nest.loops.size - 1
+  outer = inner - one.walk.reach
+  pair = "{variable_name(outer)} and {variable_name(inner)}"
+  old_stride = distance(nest.loops[inner].stride)
+  new_stride = distance(nest.loops[outer].stride)
+  walkers = one.walkers.map(id => "0x{streams[id].instruction.pc.hex(1)}").join(", ")
+
+  """
+
+    {walkers} {if one.walkers.size == 1 { "walks" } else { "walk" }} down columns
+      {nest.text()}
+      With {pair} swapped:
+        inner stride  {old_stride} -> {new_stride} bytes
+        cache misses  {estimate_text(one.estimate)}
+      {verdict_text(streams, one.verdict, pair)}
+
+    """
+}
+
+fn verdict_text(streams: [Stream], verdict: Verdict, pair: Str) -> Text {
+  match verdict {
+    :swap => "Suggestion: swap loops {pair}. No write would cross another access to its address."
+    :reverses(reversal) if reversal.is_certain =>
+      "Keep this order: a swap would move {reversal_text(streams, reversal)}."
+    :reverses(reversal) => "No suggestion: a swap might move {reversal_text(streams, reversal)}.\n"
+      + "  The trace doesn't show which iteration some of the loops' accesses belong to."
+    :has_strays(count) => "No suggestion: the swap can't be checked for "
+      + "{count.with_noun("access", "accesses")} outside these loops."
+    :fragmented => "No suggestion: the array is walked in parts, whose order can't be checked."
+    :gains_too_little => "No suggestion: a swap would save under {min_gain_percent}% of the misses."
+  }
+}
+
+fn estimate_text(misses: Estimate) -> Text {
+  // The loops begin with an empty cache, so there's at least one miss.
+  percent = (100 * (misses.after - misses.before).abs() + misses.before / 2) / misses.before
+  change = if misses.after == misses.before {
+    "no change"
+  } else {
+    "{percent}% {if misses.after < misses.before { "fewer" } else { "more" }}"
+  }
+
+  "{misses.before.with_commas()} -> about {misses.after.with_commas()} ({change}), "
+    + "in the loops' {misses.accesses.with_commas()} accesses"
+}
+
+fn reversal_text(streams: [Stream], reversal: Reversal) -> Text {
+  instruction = streams[reversal.id].instruction
+  "0x{instruction.pc.hex(1)}'s "
+    + "{if instruction.kind.is_write { "write" } else { "read" }} of 0x{reversal.address.hex(1)} "
+    + "ahead of an earlier {if reversal.overtakes_write { "write" } else { "read" }} of it"
 }
 
 fn write_stream(stream: Stream, detail: Detail, add: fn([u8]) fails io.Error) {

@@ -1,9 +1,14 @@
-import ./helpers { access, by_columns, load, record }
+import ./helpers { access, by_columns, load, record, store }
 import ./trace { Access }
 
 fn report_text(accesses: [Access], detail: Detail = :brief) -> Text {
   var bytes = List<u8>()
-  write(record(accesses), detail, piece => bytes.extend(piece))
+  write(
+    record(accesses),
+    Geometry { kibibytes: 1, ways: 4, line_bytes: 64 },
+    detail,
+    piece => bytes.extend(piece),
+  )
   bytes.into_text() else panic("a report is text")
 }
 
@@ -16,6 +21,8 @@ test "formulas and leftovers are listed under their instructions" {
   rows = by_columns(40, 30, (inner, outer) => [load(0x10, 0x1000 + 512 * outer + 8 * inner)])
   expect report_text(scattered + rows + [load(0x10, 3)]) == """
     1,207 accesses by 2 instructions: 1,200 in 1 formula, 7 irregular
+
+    No column-wise walks were found.
 
     Recovered loops, busiest instruction first
 
@@ -42,4 +49,53 @@ test "a brief report says what it leaves out, and a full one leaves out nothing"
 
   full = report_text(accesses, :full)
   expect full.count("for i") == 7 and full.count("irregular: 0x0\n") == 21
+}
+
+fn cell(row: Int, column: Int) -> Int { 0x10000 + 320 * row + 8 * column }
+
+test "a column-wise walk gets an estimate and a suggestion" {
+  accesses = by_columns(40, 16, (row, column) => {
+    [load(0x10, cell(row, column)), store(0x14, cell(row, column))]
+  })
+
+  expect report_text(accesses).contains("""
+    Column-wise walks, most misses first (in a 1 KiB 4-way cache with 64-byte lines)
+
+    0x10, 0x14 walk down columns
+      for i in 0..16, j in 0..40: 0x10000 + 8*i + 320*j
+      With i and j swapped:
+        inner stride  320 -> 8 bytes
+        cache misses  640 -> about 80 (88% fewer), in the loops' 1,280 accesses
+      Suggestion: swap loops i and j. No write would cross another access to its address.
+
+    Recovered loops
+    """)
+}
+
+test "a swap that's withheld comes with its reason" {
+  diagonal = by_columns(40, 16, (row, column) => {
+    [load(0x10, cell(row + 1, column - 1)), store(0x14, cell(row, column))]
+  })
+
+  columns = by_columns(40, 16, (row, column) => [load(0x10, cell(row, column))])
+  clamped = by_columns(40, 16, (row, column) => {
+    fixed: List<Access> = if row == 39 and column < 2 {
+      [store(0x14, cell(row, column))]
+    } else {
+      []
+    }
+
+    [load(0x10, cell(row, column))] + fixed
+  })
+
+  (accesses, reason) = each(
+    (clamped, "No suggestion: a swap might move 0x14's write of 0x130c0 ahead of an earlier read"),
+    (diagonal, "a swap would move 0x10's read of 0x10140 ahead of an earlier write of it."),
+    (copy columns[..603], "No suggestion: the swap can't be checked for 3 accesses outside"),
+    (columns[..200] + columns[240..], "No suggestion: the array is walked in parts"),
+    (columns.filter(one => one.address < u64(cell(8, 0))), "a swap would save under 10%"),
+  )
+
+  expect report_text(accesses).contains(reason)
+  expect not report_text(accesses).contains("Suggestion")
 }
