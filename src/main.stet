@@ -5,9 +5,10 @@ import cli
 import io
 import ./cache { Geometry, Kibibytes, LineBytes, Ways, makes_whole_sets }
 import ./folded { Repeats }
-import ./recording { Recorder, Recording }
+import ./input
+import ./recording { Recording }
 import ./report
-import ./trace { Access }
+import ./trace { Access, DamagedLine }
 
 // Recovers nested loops and strides from an address trace.
 data Options {
@@ -23,19 +24,6 @@ data Options {
     "the cache's size must be a multiple of --cache-ways times --line-bytes"
 
 Options is cli.Cli { file as "TRACE" }
-
-type DamagedLine { number: Int, problem: trace.Problem }
-
-fn read_trace(options: Options) -> Recording {
-  var parser = trace.Parser.new(), recorder = Recorder.new(options.min_repeats), number = 0
-  io.reader_or_stdin(options.file?.path()).each_line(line => {
-    number += 1
-    parsed = parser.parse(line) catch problem { fail DamagedLine { number, problem } }
-    if parsed is some(access) { recorder.add(access) }
-  })
-
-  recorder.finish()
-}
 
 fn write_output(recording: Recording, options: Options) {
   io.with_stdout(add => {
@@ -60,7 +48,7 @@ fn write_output(recording: Recording, options: Options) {
 
 fn main() -> u8 {
   options = cli.read<Options>("strides") catch e { return cli.report(e) }
-  recording = read_trace(options) catch e {
+  recording = input.read(options.file?.path(), options.min_repeats) catch e {
     return match e {
       DamagedLine(line) => io.report(1, "strides: line {line.number}: {line.problem.message}")
       io.Error(reason) => io.report(2, "strides: {reason}")

@@ -47,3 +47,13 @@ test "the cache can be chosen" with scenarios {
     expect run_command(each("--cache-ways 7", "--line-bytes 48", "--cache-kib 0")).exit_code == 2
   })
 }
+
+test "lines keep their order, numbers and instruction across batches" with scenarios {
+  plain = trace_text(List.filled_by(30_000, at => load(5, at * at)))
+  valgrind = "I  5,3\n" + List.filled_by(30_000, at => " L {(at * at).hex(1)},8\n").join("")
+  comment = "#" + "x".repeat(300_000) + "\n"
+  with_tool(() => {
+    expect run_command("--expand", input: valgrind + comment + plain).stdout == plain + plain
+    expect run_command("", input: plain + "?\n" + plain + "?").stderr.contains("line 30001:")
+  })
+}

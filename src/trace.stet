@@ -31,33 +31,65 @@ pub table Problem | message: LogLine {
   no_instruction  | "there's no I line before this access"
 }
 
-// Valgrind names an instruction on a line of its own, so the parser remembers the latest.
-pub type Parser { pc: u64? = none }
+// What one line says by itself. Lines are parsed on all cores, and then go to a Cursor in order.
+pub type Line =
+  | access(Access)
+  | instruction(u64)
+  | operand(Access)  // Its pc is that of the latest instruction, and isn't filled in yet.
+  | comment
+  | damaged(Problem)
 
-pub fn Parser.new() -> Parser { Parser {} }
+pub data DamagedLine { number: u64, problem: Problem }
 
-// Returns none for a line that holds no access.
-pub fn Parser.parse(edit self, line: [u8]) -> Access? fails Problem {
-  at = skip_blanks(line, 0)
-  first = try line.get(at)
-  match first {
-    '#' => none
-    '=' | '-' if line.get(at + 1) == first => none  // One of Valgrind's own messages.
-    'I' => {
-      @pc = parse_operand(line, at + 1).0
+pub type Cursor { line_number: u64 = 0, pc: u64? = none }
+
+pub fn Cursor.new() -> Cursor { Cursor {} }
+
+// Moves on to the trace's next line, and returns its access if it has one.
+pub inline fn Cursor.advance(edit self, line: Line) -> Access? fails DamagedLine {
+  @line_number +%= 1  // No trace has 2^64 lines.
+  match line {
+    :access(access) => access
+    :instruction(pc) => {
+      @pc = pc
       none
     }
-    'L' | 'S' | 'M' => {
-      (address, size) = parse_operand(line, at + 1)
-      pc = @pc else fail :no_instruction
-      kind: Kind = if first == 'L' { :load } else if first == 'S' { :store } else { :modify }
-      checked_access(Instruction { pc, kind, size }, address)
+    :operand(access) => {
+      pc = @pc else fail DamagedLine { number: @line_number, problem: :no_instruction }
+      Access { ..access, instruction: Instruction { ..access.instruction, pc } }
     }
-    else => parse_plain(line, at)
+    :comment => none
+    :damaged(problem) => fail DamagedLine { number: @line_number, problem }
   }
 }
 
-fn parse_plain(line: [u8], from: Size) -> Access fails Problem {
+// Only the trace's last line may lack its newline.
+pub fn parse_lines(text: [u8]) -> List<Line> {
+  var lines = List<Line>()
+  for line in (text.strip_suffix("\n") else text).split('\n') {
+    lines.push(parse_line(line) catch problem { :damaged(problem) })
+  }
+
+  lines
+}
+
+inline fn parse_line(line: [u8]) -> Line fails Problem {
+  at = skip_blanks(line, 0)
+  first = line.get(at) else return :comment
+  match first {
+    '#' => :comment
+    '=' | '-' if line.get(at + 1) == first => :comment  // One of Valgrind's own messages.
+    'I' => :instruction(parse_operand(line, at + 1).0)
+    'L' | 'S' | 'M' => {
+      (address, size) = parse_operand(line, at + 1)
+      kind: Kind = if first == 'L' { :load } else if first == 'S' { :store } else { :modify }
+      :operand(checked_access(Instruction { pc: 0, kind, size }, address))
+    }
+    else => :access(parse_plain(line, at))
+  }
+}
+
+inline fn parse_plain(line: [u8], from: Size) -> Access fails Problem {
   (pc, pc_end) = parse_hex(line, from)
   kind_at = skip_blanks(line, if line.get(pc_end) == ':' { pc_end + 1 } else { pc_end })
   kind: Kind = match line.get(kind_at) {
@@ -74,30 +106,39 @@ fn parse_plain(line: [u8], from: Size) -> Access fails Problem {
 }
 
 // Reads Valgrind's ADDRESS,SIZE.
-fn parse_operand(line: [u8], from: Size) -> (u64, ByteCount) fails Problem {
+inline fn parse_operand(line: [u8], from: Size) -> (u64, ByteCount) fails Problem {
   (address, end) = parse_hex(line, skip_blanks(line, from))
   if line.get(end) != ',' { fail :bad_size }
   (address, parse_size(line, end + 1))
 }
 
-fn checked_access(instruction: Instruction, address: u64) -> Access fails Problem {
+inline fn checked_access(instruction: Instruction, address: u64) -> Access fails Problem {
   if address > u64.max_value() - u64(instruction.size - 1) { fail :past_the_end }
   Access { instruction, address }
 }
 
-fn skip_blanks(line: [u8], from: Size) -> Size {
+inline fn skip_blanks(line: [u8], from: Size) -> Size {
   var at = from
-  while at < line.size and line[at] is ' ' | '\t' { at += 1 }
+  while at < line.size and line[at] is ' ' | '\t' | '\r' { at += 1 }
   at
 }
 
+// Each byte's value as a digit, or 16 if it isn't one. A table has no branch to mispredict.
+const hex_values = all_hex_values()
+
+fn all_hex_values() -> [u8; 256] {
+  var values = [u8(0); 256]
+  for byte in 0..256 { values[byte] = u8(u8(byte).to_digit(16) else 16) }
+  values
+}
+
 // Returns the number, and where it ends.
-fn parse_hex(line: [u8], from: Size) -> (u64, Size) fails Problem {
+inline fn parse_hex(line: [u8], from: Size) -> (u64, Size) fails Problem {
   start = if line.get(from) == '0' and line.get(from + 1) == 'x' { from + 2 } else { from }
   var at = start, value = u64(0)
-  while at < line.size and line[at].to_digit(16) is some(digit) {
+  while at < line.size and hex_values[line[at]] < 16 {
     if value >> 60 != 0 { fail :bad_number }
-    value = (value << 4) | u64(digit)
+    value = (value << 4) | u64(hex_values[line[at]])
     at += 1
   }
 
@@ -106,7 +147,7 @@ fn parse_hex(line: [u8], from: Size) -> (u64, Size) fails Problem {
 }
 
 // Reads a size, which has to be the last thing on its line.
-fn parse_size(line: [u8], from: Size) -> ByteCount fails Problem {
+inline fn parse_size(line: [u8], from: Size) -> ByteCount fails Problem {
   var at = from, size = 0
   while at < line.size and line[at].is_digit() and size <= 65_535 {
     size = size * 10 + Int(line[at] - '0')

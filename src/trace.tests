@@ -1,10 +1,11 @@
 fn parse_all(text: Str) -> Text {
-  var parser = Parser.new(), lines = ""
-  for line in text.lines() {
-    if parser.parse(line) is some(access) { lines.add(access.line()) }
+  var cursor = Cursor.new(), accesses = ""
+  for line in parse_lines(text) {
+    found = cursor.advance(line) catch damaged { fail damaged.problem }
+    if found is some(access) { accesses.add(access.line()) }
   }
 
-  lines
+  accesses
 }
 
 test "the plain notation" {
@@ -36,7 +37,6 @@ test "a line that's written reads back the same" (access: Access) {
   if i128(access.address) + access.instruction.size - 1 > u64.max_value() {
     expect parse_all(access.line()) fails :past_the_end
   } else {
-    var parser = Parser.new()
-    expect parser.parse(access.line().trim_end()) == access
+    expect parse_lines(access.line()) == [:access(access)]
   }
 }
