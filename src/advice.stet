@@ -31,8 +31,11 @@ pub fn for_every_walk(recording: Recording, geometry: Geometry) -> List<Advice> 
     var walk = unexplained[id].take() else continue
     loop_body = Body.find(recording, Id(id), walk.reach)
     var walkers: List<Id> = [Id(id)]
-    for other in loop_body.in_step {
-      if unexplained[other] is some(theirs) and theirs.moves_with(walk) {
+    for member in loop_body.members {
+      other = member.id
+      if member.runs_once_per_iteration
+          and unexplained[other] is some(theirs)
+          and theirs.moves_with(walk) {
         walk.is_fragmented = walk.is_fragmented or theirs.is_fragmented
         walkers.push(other)
         unexplained[other] = none

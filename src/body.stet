@@ -3,21 +3,17 @@
 // A trace has no branches in it, so an access between two of the walker's could belong to the end
 // of one iteration or to the start of the next. That's settled for an instruction that runs exactly
 // once on every pass of one of the loops. Any other is taken to be in both.
-import ./order { Id, page_size }
+import ./order { Id }
 import ./recording { Recording, Stream }
 import ./schedule { Iteration, Schedule }
 
 // Where an instruction is in the loops, compared with the walker.
-pub type Place = outside | walker | before | after | unknown
+pub type Place = walker | before | after | unknown
 
-pub type Body {
-  walker: Id,
-  reach: Int,
-  pub readonly places: List<Place>,
+pub data Member { id: Id, place: Place, runs_once_per_iteration: Bool }
 
-  // The instructions that run once in every iteration, including the walker.
-  pub readonly in_step: List<Id>,
-}
+// The walker is the first member.
+pub type Body { reach: Int, pub readonly members: List<Member> }
 
 // The positions that an access could have after the swap.
 pub data Slot { earliest: Int, latest: Int, sweep: Int }
@@ -25,6 +21,7 @@ pub data Slot { earliest: Int, latest: Int, sweep: Int }
 // What an instruction did in the gaps between the iterations of a sweep. A gap's level is the
 // number of loops that restart after it.
 type Tally {
+  id: Id,
   count: Int = 0,
   lowest_level: Int = Int.max_value(),
   last_gap: Int = -1,
@@ -35,34 +32,25 @@ type Survey { tallies: List<Tally>, gaps_by_level: List<Int>, sweeps: Int }
 
 pub fn Body.find(recording: Recording, walker: Id, reach: Int) -> Body {
   survey = Survey.of(recording, walker, reach)
-  var places = List.filled_by(recording.streams.size, id => {
-    survey.place(survey.tallies[id], recording.streams[id], recording.streams[walker])
-  })
-
-  places[walker] = :walker
-  var in_step = List<Id>()
-  for id, place in places {
-    if place is :walker or (place is :before | :after and survey.tallies[id].lowest_level == 0) {
-      in_step.push(Id(id))
-    }
+  var members: List<Member> = [Member { id: walker, place: :walker, runs_once_per_iteration: true }]
+  for tally in survey.tallies {
+    place = survey.place(tally, recording.streams[tally.id], recording.streams[walker])
+    runs_once_per_iteration = place is not :unknown and tally.lowest_level == 0
+    members.push(Member { id: tally.id, place, runs_once_per_iteration })
   }
 
-  Body { walker, reach, places, in_step }
-}
-
-// Returns the instructions that run in the loops, including the walker.
-pub fn Body.members(self) -> List<Id> {
-  List.filled_by(@places.size, id => Id(id)).filter(id => @places[id] is not :outside)
+  Body { reach, members }
 }
 
 fn Survey.of(recording: Recording, walker: Id, reach: Int) -> Survey {
   stream = recording.streams[walker]
-  var tallies = List.filled(recording.streams.size, Tally {})
+  var tallies = List<Tally>()
+  var tally_numbers = List.filled(recording.streams.size, u32(0))  // Each index plus 1, or 0.
   var gaps_by_level = List.filled(reach + 1, 0), sweeps = 1
   var schedule = Schedule.new(reach), gap = 0
   var level = reach + 1  // This is above the reach between sweeps.
   _ = schedule.next(stream.addresses)
-  for page in recording.pages[stream.first_time / page_size..stream.last_time / page_size + 1] {
+  for page in recording.pages_of([walker]) {
     if level > reach and not page.has_any(id => id == walker) { continue }
     for id in page.unpacked() {
       if id == walker {
@@ -70,7 +58,12 @@ fn Survey.of(recording: Recording, walker: Id, reach: Int) -> Survey {
         (gap, level, sweeps) = (gap + 1, next.restarted, next.sweep + 1)
         if level <= reach { gaps_by_level[level] += 1 }
       } else if level <= reach {
-        tallies[id].add(gap, level)
+        if tally_numbers[id] == 0 {
+          tallies.push(Tally { id })
+          tally_numbers[id] = u32(tallies.size)
+        }
+
+        tallies[tally_numbers[id] - 1].add(gap, level)
       }
     }
   }
@@ -88,8 +81,6 @@ inline fn Tally.add(edit self, gap: Int, level: Int) {
 // An instruction that runs on every pass of a loop is seen once in each gap at that level or above,
 // and once more for each sweep. Its first and last accesses show at which end of the sweep that is.
 fn Survey.place(self, tally: Tally, stream: Stream, walker: Stream) -> Place {
-  if tally.count == 0 { return :outside }
-
   is_in_every_gap = tally.count == @gaps_by_level[tally.lowest_level..].sum()
   if tally.ran_twice_in_a_gap or not is_in_every_gap or stream.count != tally.count + @sweeps {
     return :unknown
@@ -102,31 +93,32 @@ fn Survey.place(self, tally: Tally, stream: Stream, walker: Stream) -> Place {
   }
 }
 
-// Visits the accesses of the chosen instructions, in the trace's order. None may be outside the
-// loops.
+// Visits the accesses of some of the members, in the trace's order.
 pub fn Body.replay<E>(
   self,
   recording: Recording,
-  is_chosen: [Bool],
+  chosen: [Member],
   visit: fn(Id, u64, Slot) fails E,
 ) {
-  addresses = recording.streams[@walker].addresses
+  // The walker keeps time, so it's replayed even if it isn't chosen.
+  walker = @members[0].id
+  var ids = chosen.map(member => member.id)
+  ids.push_unique(walker)
+
+  addresses = recording.streams[walker].addresses
   var schedule = Schedule.new(@reach)
   var next = schedule.next(addresses) else panic("an instruction has an access")
   var previous = next
-  recording.replay(
-    id => is_chosen[id] or id == @walker,
-    (id, address) => {
-      if id == @walker {
-        previous = next
-        next = schedule.next(addresses) else previous
-      }
+  recording.replay(ids, (index, address) => {
+    if ids[index] == walker {
+      previous = next
+      next = schedule.next(addresses) else previous
+    }
 
-      if is_chosen[id] {
-        visit(id, address, slot_between(previous, next, @places[id]))
-      }
-    },
-  )
+    if chosen.get(index) is some(member) {
+      visit(member.id, address, slot_between(previous, next, member.place))
+    }
+  })
 }
 
 inline fn slot_between(previous: Iteration, next: Iteration, place: Place) -> Slot {
@@ -138,7 +130,6 @@ inline fn slot_between(previous: Iteration, next: Iteration, place: Place) -> Sl
       latest: max(previous.position, next.position),
       sweep: previous.sweep,
     }
-    :outside => panic("only the body is replayed")
   }
 }
 

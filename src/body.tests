@@ -20,26 +20,30 @@ fn id_of(recording: Recording, pc: Int) -> Id {
   Id(recording.streams.find_where(stream => stream.instruction.pc == pc) else panic("it ran"))
 }
 
+fn member_at(recording: Recording, body: Body, pc: Int) -> Member? {
+  body.members.first_where(member => member.id == id_of(recording, pc))
+}
+
 test "each instruction is placed in the loops, however often the routine is called" {
   recording = record(List.filled(each(1, 2, 5), routine()).flat_map(accesses => accesses))
   body = Body.find(recording, id_of(recording, 3), 1)
-  expect List.filled_by(9, pc => body.places[id_of(recording, pc)])
-    == [:outside, :before, :before, :walker, :after, :unknown, :unknown, :after, :outside]
-  expect body.in_step == [2, 3, 4].map(pc => id_of(recording, pc))
+  expect List.filled_by(9, pc => member_at(recording, body, pc)?.place)
+    == [none, :before, :before, :walker, :after, :unknown, :unknown, :after, none]
+  expect body.members.filter(member => member.runs_once_per_iteration).map(member => member.id)
+    == [3, 4, 2].map(pc => id_of(recording, pc))
 }
 
 test "an instruction that's also used elsewhere isn't placed" {
   recording = record([store(4, 0)] + routine())
-  expect Body.find(recording, id_of(recording, 3), 1).places[id_of(recording, 4)] == :unknown
+  expect member_at(recording, Body.find(recording, id_of(recording, 3), 1), 4)?.place == :unknown
 }
 
 fn slots_of(pc: Int) -> List<(Int, Int)> {
   recording = record(routine())
   var slots = List<(Int, Int)>()
-  is_chosen = recording.streams.map(stream => stream.instruction.pc == pc)
-  Body.find(recording, id_of(recording, 3), 1)
-    .replay(recording, is_chosen, (_, _, slot) => { slots.push((slot.earliest, slot.latest)) })
-
+  body = Body.find(recording, id_of(recording, 3), 1)
+  member = member_at(recording, body, pc) else panic("it's in the loops")
+  body.replay(recording, [member], (_, _, slot) => slots.push((slot.earliest, slot.latest)))
   slots
 }
 

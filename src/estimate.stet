@@ -17,7 +17,7 @@ pub fn misses(
 ) -> Estimate {
   var original = Cache.new(geometry), accesses = 0
   var swapped = SwappedRun { cache: Cache.new(geometry), sample_size }
-  body.replay(recording, body.places.map(place => place is not :outside), (id, address, slot) => {
+  body.replay(recording, body.members, (id, address, slot) => {
     size = recording.streams[id].instruction.size
     accesses += 1
     original.touch(address, size)

@@ -1,5 +1,5 @@
 // Checks every access in a walk's loops for one that the swap would reverse.
-import ./body { Body }
+import ./body { Body, Member }
 import ./folded { Expander }
 import ./history { History, Touch }
 import ./order { Id }
@@ -16,19 +16,17 @@ pub data Reversal {
 }
 
 pub fn first_reversal(recording: Recording, body: Body) -> Reversal? {
-  footprints = body.members().map(id => Footprint.of(id, recording.streams[id]))
+  footprints = body.members.map(member => Footprint.of(member, recording.streams[member.id]))
   at_risk = footprints.filter(mine => footprints.any(theirs => mine.may_conflict_with(theirs)))
   if at_risk.is_empty() { return none }
 
-  var is_chosen = List.filled(recording.streams.size, false), odd_bits = u64(0)
-  for footprint in at_risk {
-    is_chosen[footprint.id] = true
-    odd_bits |= footprint.odd_bits
-  }
+  var odd_bits = u64(0)
+  for footprint in at_risk { odd_bits |= footprint.odd_bits }
 
-  is_certain = at_risk.all(footprint => body.places[footprint.id] is not :unknown)
+  chosen = at_risk.map(footprint => footprint.member)
+  is_certain = chosen.all(member => member.place is not :unknown)
   var shadow = Shadow { cell_bits: odd_bits.trailing_zeros() }
-  body.replay(recording, is_chosen, (id, address, slot) => {
+  body.replay(recording, chosen, (id, address, slot) => {
     instruction = recording.streams[id].instruction
     touch = Touch {
       is_write: instruction.kind.is_write,
@@ -56,9 +54,9 @@ pub fn first_reversal(recording: Recording, body: Body) -> Reversal? {
 
 // The bytes from `low` to `high` hold all of an instruction's accesses. `odd_bits` has every bit
 // that's set in their size or in any of their addresses.
-data Footprint { id: Id, is_write: Bool, low: u64, high: u64, odd_bits: u64 }
+data Footprint { member: Member, is_write: Bool, low: u64, high: u64, odd_bits: u64 }
 
-fn Footprint.of(id: Id, stream: Stream) -> Footprint {
+fn Footprint.of(member: Member, stream: Stream) -> Footprint {
   size = u64(stream.instruction.size)
   var expander = Expander.new(), low = u64.max_value(), high = u64(0), odd_bits = size
   for _ in 0..stream.count {
@@ -67,7 +65,7 @@ fn Footprint.of(id: Id, stream: Stream) -> Footprint {
   }
 
   Footprint {
-    id,
+    member,
     is_write: stream.instruction.kind.is_write,
     low,
     high: high + (size - 1),
@@ -79,7 +77,7 @@ fn Footprint.may_conflict_with(self, other: Footprint) -> Bool {
   (@is_write or other.is_write) and @low <= other.high and other.low <= @high
 }
 
-const cells_per_block = 16
+const cells_per_block = 8
 
 // A history for each cell of memory. Cells are as large as they can be while every access covers
 // whole ones, so two accesses share a cell exactly when they share a byte.

@@ -26,23 +26,24 @@ data Options {
 Options is cli.Cli { file as "TRACE" }
 
 fn write_output(recording: Recording, options: Options) {
+  geometry = Geometry {
+    kibibytes: options.cache_kib,
+    ways: options.cache_ways,
+    line_bytes: options.line_bytes,
+  }
+
   io.with_stdout(add => {
     if options.expand {
-      recording.replay(
-        _ => true,
-        (id, address) => {
-          add(Access { instruction: recording.streams[id].instruction, address }.line())
-        },
-      )
+      write_trace(recording, add)
     } else {
-      geometry = Geometry {
-        kibibytes: options.cache_kib,
-        ways: options.cache_ways,
-        line_bytes: options.line_bytes,
-      }
-
       report.write(recording, geometry, if options.all { :full } else { :brief }, add)
     }
+  })
+}
+
+fn write_trace(recording: Recording, add: fn([u8]) fails io.Error) {
+  recording.replay(recording.all_ids(), (id, address) => {
+    add(Access { instruction: recording.streams[id].instruction, address }.line())
   })
 }
 

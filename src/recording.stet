@@ -15,13 +15,26 @@ pub data Stream {
 
 pub data Recording { streams: List<Stream>, pages: List<Page> }
 
-// Visits the accesses of the wanted instructions, in the trace's order.
-pub fn Recording.replay<E>(self, is_wanted: fn(Id) -> Bool, visit: fn(Id, u64) fails E) {
-  var expanders = List.filled(@streams.size, Expander.new())
-  for page in @pages {
-    if not page.has_any(is_wanted) { continue }
+pub fn Recording.all_ids(self) -> List<Id> { List.filled_by(@streams.size, id => Id(id)) }
+
+// Returns the pages from the first access of any of the instructions to the last.
+pub fn Recording.pages_of(self, ids: [Id]) -> [Page] {
+  first = ids.map(id => @streams[id].first_time).min() else return @pages[..0]
+  last = ids.map(id => @streams[id].last_time).max() else return @pages[..0]
+  @pages[first / page_size..last / page_size + 1]
+}
+
+// Visits the accesses of some instructions in the trace's order, each with its index in `ids`.
+pub fn Recording.replay<E>(self, ids: [Id], visit: fn(Int, u64) fails E) {
+  var numbers = List.filled(@streams.size, u32(0))  // Each index plus 1, or 0 for the others.
+  for index, id in ids { numbers[id] = u32(index + 1) }
+
+  var expanders = List.filled(ids.size, Expander.new())
+  for page in @pages_of(ids) {
+    if not page.has_any(id => numbers[id] > 0) { continue }
     for id in page.unpacked() {
-      if is_wanted(id) { visit(id, expanders[id].next(@streams[id].addresses)) }
+      index = Int(numbers[id]) - 1
+      if index >= 0 { visit(index, expanders[index].next(@streams[id].addresses)) }
     }
   }
 }

@@ -1,10 +1,10 @@
 import ./helpers { access, by_columns, load, record, store }
 import ./trace { Kind }
 
-fn replayed(recording: Recording, is_wanted: fn(Id) -> Bool) -> List<Access> {
+fn replayed(recording: Recording, ids: [Id]) -> List<Access> {
   var accesses = List<Access>()
-  recording.replay(is_wanted, (id, address) => {
-    accesses.push(Access { instruction: recording.streams[id].instruction, address })
+  recording.replay(ids, (index, address) => {
+    accesses.push(Access { instruction: recording.streams[ids[index]].instruction, address })
   })
 
   accesses
@@ -15,15 +15,16 @@ test "any trace is replayed exactly" (steps: List<(u8, Kind, Bool, u8)>) {
     access(pc % 2, kind, address % 3, if is_wide { 8 } else { 4 })
   })
 
-  expect replayed(record(accesses), _ => true) == accesses
+  recording = record(accesses)
+  expect replayed(recording, recording.all_ids()) == accesses
 }
 
 test "a trace of many pages and instructions is replayed, whole or in part" {
   loops = by_columns(100, 100, (row, column) => [load(1, 800 * row + 8 * column), store(2, 0)])
   others = List.filled_by(2 * page_size, at => load(3 + at % 6000, at))
   recording = record(loops + others + loops)
-  expect replayed(recording, _ => true) == loops + others + loops
-  expect replayed(recording, id => id < 2) == loops + loops
+  expect replayed(recording, recording.all_ids()) == loops + others + loops
+  expect replayed(recording, [1, 0]) == loops + loops
   expect recording.streams.size == 6002
   expect recording.streams[1] is Stream { count: 20_000, first_time: 1, last_time: 72_767, .. }
 }

@@ -30,8 +30,7 @@ pub fn write(
   for one in all_advice { add(advice_text(recording.streams, one)) }
 
   add("\nRecovered loops, busiest instruction first\n")
-  busiest =
-    List.filled_by(recording.streams.size, id => id).sorted_by(id => -recording.streams[id].count)
+  busiest = recording.all_ids().sorted_by(id => -recording.streams[id].count)
   for id in busiest.first_items(detail.instructions) {
     write_stream(recording.streams[id], detail, add)
   }
