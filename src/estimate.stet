@@ -69,6 +69,9 @@ fn SwappedRun.end_sweep(edit self) {
   earlier = @cache.misses
   for access in @sample { @cache.touch(access.address, access.size) }
   @misses += Int(i128(@cache.misses - earlier) * @sweep_size / @sample.size)
+
+  // The rest of the sweep would have pushed the sample's lines out.
+  if @sample.size < @sweep_size { @cache.evict_all() }
   @sample.clear()
   (@sweep_size, @cutoff) = (0, Int.max_value())
 }

@@ -35,3 +35,8 @@ test "the estimate is what really running the swapped loops gives" {
   expect estimate(original + [load(3, 1 << 30)])
     == Estimate { accesses: original.size, before: misses_of(original), after: misses_of(swapped) }
 }
+
+test "a sample that fits in the cache doesn't make later sweeps look free" {
+  frames = List.filled(5, by_columns(64, 40, read_cell)).flat_map(frame => frame)
+  expect estimate(frames, sample_size: 80) == estimate(frames)
+}
