@@ -1,0 +1,24 @@
+#!/bin/sh
+# Pipes in 18 million accesses, which is far more than the estimate's sample.
+set -eu
+
+# Scales a 3000 by 3000 array by columns. With 1, one access near the very end forbids the swap.
+trace() {
+  awk -v late_hazard="$1" 'BEGIN {
+    for (column = 0; column < 3000; column++)
+      for (row = 0; row < 3000; row++) {
+        address = 1048576 + 24000 * row + 8 * column
+        printf "10 R %x 8\n14 W %x 8\n", address, address
+        if (late_hazard && column == 2999 && row == 2997) printf "18 R %x 8\n", address + 47992
+      }
+  }'
+}
+
+trace 0 | "$PROGRAM" > out
+grep -qF '18,000,000 accesses by 2 instructions: 18,000,000 in 2 formulas, 0 irregular' out
+grep -qF 'for i in 0..3000, j in 0..3000: 0x100000 + 8*i + 24000*j' out
+grep -qF '9,000,000 -> about 1,125,000 (88% fewer)' out
+grep -qF 'Suggestion: swap loops i and j.' out
+
+trace 1 | "$PROGRAM" > out
+grep -qF "No suggestion: a swap might move 0x18's read of 0x45aa1f0 ahead of an earlier write" out
