@@ -5,6 +5,13 @@
   as `PC KIND ADDRESS [SIZE]`, and also what Valgrind's simulated machine prints.
 - **How many repetitions are enough?** Four passes of a loop, so the stride was seen three times
   running. With three, random data is full of accidental loops. The user can choose another number.
+- **Should a swap that can't be shown safe be suggested?** It isn't, though its gain is still given.
+  A trace has no branches, so a conditional access counts as part of both the iteration before it and
+  the one after. That withholds some safe swaps, such as of `if (a[y][x] < 0) a[y][x] = 0`.
+- **Which loops is a suggestion about?** The recovered ones, as the machine ran them. They differ from
+  the source's if the compiler unrolled a loop, or if a loop skips columns in a regular pattern, which
+  looks like two loops. Code that ran only in the very first or last iteration can't be told from code
+  outside the loops, and is taken to stay outside them.
 
 ## Rules that must always hold
 1. Expanding an instruction's formulas and leftovers gives back its addresses, exactly and in order.
@@ -15,3 +22,22 @@
 5. The trace is read once, so it can come from a pipe, and regular loops aren't kept address by
    address.
 6. A damaged trace is refused, with the line's number. It never gives a report that looks complete.
+
+## Other rules
+- An instruction that makes accesses of several kinds or sizes is listed once for each. M is a write.
+- Two accesses are to the same address if they share a byte. A size is from 1 to 65,535.
+- Formulas are taken modulo 2^64. A triangle's short rows belong to its formula, as long as its
+  longest row repeats enough.
+- A nest is column-wise if an outer loop's whole sweep fits within one step of the innermost loop. The
+  swap exchanges the innermost loop with the one of those that has the shortest stride.
+- Code at the top or bottom of an outer loop is checked as moving with the first or last iteration
+  inside it.
+- One verdict covers every call of a routine. There's no suggestion if any call is unsafe, if the
+  instruction also made accesses outside such nests (as when a trace is cut off inside a column), or
+  if its nests start at different places in one array.
+- A swap is suggested only if it saves at least 10% of the misses of everything in its loops.
+- The cache has one level, evicts the least recently used line, starts empty and doesn't prefetch.
+  Where one execution of the loops has over 2^20 accesses, the misses after the swap are scaled up
+  from the first 2^20.
+- Without `--all`, the report lists every column-wise walk, the 20 busiest instructions, the 5 largest
+  pieces of each, and 4 addresses of each irregular piece.
