@@ -1,5 +1,5 @@
 // One instruction's addresses, in order, as formulas and stretches of irregular leftovers.
-import ./formula { Formula, Loop, Run, moved }
+import ./formula { Formula, Loop, Run }
 
 // How many passes a loop has to make before its stride is claimed.
 pub type Repeats = Int where 3 <= it <= 1000
@@ -171,7 +171,7 @@ fn Expander.skip(edit self, folded: Folded, count: Int) {
     if @row.count == 0 and @stretch.from == @stretch.to { @refill(folded) }
     in_row = min(left, @row.count)
     in_stretch = min(left, @stretch.to - @stretch.from)
-    @row = Run { ..@row, start: moved(@row.start, @row.stride, in_row), count: @row.count - in_row }
+    @row.skip(in_row)
     @stretch.from += in_stretch
     left -= in_row + in_stretch
   }

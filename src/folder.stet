@@ -28,6 +28,24 @@ pub inline fn Folder.add(edit self, address: u64) {
   if @expects(address) { _ = @expected.take_first() } else { @add_unexpected(address) }
 }
 
+pub fn Folder.add_all(edit self, addresses: [u64]) {
+  for address in addresses { @add(address) }
+}
+
+// This gives what adding the addresses one at a time would.
+pub fn Folder.add_run(edit self, run: Run) {
+  var rest = run
+  while rest.count > 0 {
+    if @expects(rest.start) and @expected.stride == rest.stride {
+      shared = min(rest.count, @expected.count)
+      rest.skip(shared)
+      @expected.skip(shared)
+    } else {
+      @add(rest.take_first())
+    }
+  }
+}
+
 pub fn Folder.finish(take self) -> Folded {
   while @open is not none { @give_way() }
   @folded
@@ -105,7 +123,7 @@ fn Folder.close(edit self) {
   if formula.outer.last() is some(top) {
     unfinished = formula.pass(top.count)
     @settle(formula)
-    unfinished.each_of_first(arrived, address => @add(address))
+    unfinished.each_row_of_first(arrived, row => @add_run(row))
   } else {
     formula.first.count = arrived
     @settle(formula)

@@ -1,6 +1,8 @@
 import random
 import ./folded { Expander, Piece, Stretch }
 import ./formula { Loop }
+import ./helpers { record }
+import ./trace { Access, Instruction }
 
 fn fold(addresses: [u64], min_repeats: Repeats = 4) -> Folded {
   var folder = Folder.new(min_repeats)
@@ -150,8 +152,8 @@ fn longest_counts(formula: Formula) -> List<Int> {
 }
 
 // With such small numbers, loops often run into each other by accident.
-test "any series of loops comes back exactly, and no stride is claimed early" (seed: u64) {
-  var rng = random.new(seed), addresses = List<u64>()
+fn random_loops(edit rng: random.Rng) -> List<u64> {
+  var addresses = List<u64>()
   for _ in 0..rng.between(1, 6) {
     levels = List.filled_by(rng.below(5), _ => Level {
       count: rng.between(1, 7),
@@ -163,10 +165,27 @@ test "any series of loops comes back exactly, and no stride is claimed early" (s
     if rng.chance(0.3) { addresses.truncate(rng.below(addresses.size + 1)) }
   }
 
+  addresses
+}
+
+test "any series of loops comes back exactly, and no stride is claimed early" (seed: u64) {
+  var rng = random.new(seed)
+  addresses = random_loops(edit rng)
   repeats = rng.between(3, 5)
   folded = fold(addresses, repeats)
   expect expanded(folded) == addresses
   for piece in folded.pieces {
     if piece is :regular(formula) { expect shows_repeats(formula, repeats) }
   }
+}
+
+test "batches of any size fold as single addresses do" (seed: u64) {
+  var rng = random.new(seed)
+  addresses = [u64(0)] + random_loops(edit rng)
+  repeats = rng.between(3, 5)
+  instruction = Instruction { pc: 1, kind: :load, size: 1 }
+  accesses = addresses.map(address => Access { instruction, address })
+  batched = record(accesses, repeats, rng.between(1, 400)).streams[0].addresses
+  expect batched.pieces == fold(addresses, repeats).pieces
+  expect expanded(batched) == addresses
 }

@@ -31,6 +31,12 @@ pub inline fn Run.take_first(edit self) -> u64 {
   replace(edit @start, @start +% @stride)
 }
 
+// Removes the run's first `count` addresses.
+pub inline fn Run.skip(edit self, count: Int) {
+  @start = moved(@start, @stride, count)
+  @count -= count
+}
+
 pub fn Formula.depth(self) -> Int { @outer.size + 1 }
 
 // Returns the count of the outermost loop.
@@ -96,6 +102,19 @@ pub fn Formula.each_of_first(self, count: Int, visit: fn(u64)) {
 
     visit(row.take_first())
   }
+}
+
+// The same, a row at a time. The last may be cut short.
+pub fn Formula.each_row_of_first(self, count: Int, visit: fn(Run)) {
+  var passes = @first_passes(), row = @first, left = count
+  while left > row.count {
+    visit(row)
+    left -= row.count
+    _ = @advance(edit passes) else panic("the formula has that many addresses")
+    row = @row_at(passes)
+  }
+
+  visit(Run { ..row, count: left })
 }
 
 // Returns the number of addresses.

@@ -1,4 +1,4 @@
-// Reads a trace once, from start to end. Batches of lines are parsed on all cores, and folded in
+// Reads a trace once, from start to end. Batches of lines are scanned on all cores, and folded in
 // order.
 import cores
 import io
@@ -6,9 +6,10 @@ import streams
 import system
 import ./folded { Repeats }
 import ./recording { Recorder, Recording }
-import ./trace { Cursor, Line }
+import ./scanner { Scanned }
+import ./trace { DamagedLine }
 
-const batch_bytes = 1 << 17
+const batch_bytes = 1 << 19
 
 type Source { file: io.Reader, lines: streams.LineReader }
 
@@ -20,12 +21,18 @@ fn Source.next_batch(edit self) -> List<u8>? {
   if has_more { @lines.take_line_with_ending() } else { none }
 }
 
-type Progress { cursor: Cursor, recorder: Recorder }
+type Progress { lines: Int = 0, pc: u64? = none, recorder: Recorder }
 
-fn Progress.add(edit self, lines: [Line]) {
-  for line in lines {
-    if @cursor.advance(line) is some(access) { @recorder.add(access) }
+fn Progress.add(edit self, take scanned: Scanned) fails DamagedLine {
+  @recorder.add(take scanned.batch)
+  @lines += scanned.lines
+  @pc = scanned.pc else @pc
+  problem = scanned.problem else return
+  if problem is not :no_instruction or @pc is none {
+    fail DamagedLine { number: @lines + 1, problem }
   }
+
+  @add(scanner.scan(scanned.rest, @pc))
 }
 
 // Reads standard input if there's no path.
@@ -37,9 +44,9 @@ pub fn read(path: Path?, min_repeats: Repeats) -> Recording {
     },
     Source.next_batch,
     :in_order,
-    Progress { cursor: Cursor.new(), recorder: Recorder.new(min_repeats) },
-    batch => trace.parse_lines(batch),
-    (edit so_far, take lines) => so_far.add(lines),
+    Progress { recorder: Recorder.new(min_repeats) },
+    text => scanner.scan(text),
+    (edit so_far, take scanned) => so_far.add(scanned),
   )
 
   progress.recorder.finish()

@@ -11,7 +11,8 @@ pub const page_size = 1 << 14
 // One instruction, and then `length` more that each repeat the one `distance` before it.
 type Phrase { id: Id, distance: u16, length: u16 }
 
-pub type Page { phrases: List<Phrase> }
+// `start` is how many accesses came before the page.
+pub type Page { pub readonly start: Int = 0, phrases: List<Phrase> }
 
 pub fn Page.pack(ids: [Id]) -> Page {
   require ids.size <= page_size
@@ -31,8 +32,10 @@ pub fn Page.pack(ids: [Id]) -> Page {
   Page { phrases }
 }
 
+fn Page.size(self) -> Int { @phrases.sum(phrase => 1 + Int(phrase.length)) }
+
 pub fn Page.unpacked(self) -> List<Id> {
-  var ids = List.filled(@phrases.sum(phrase => 1 + Int(phrase.length)), Id(0)), at = 0
+  var ids = List.filled(@size(), Id(0)), at = 0
   for phrase in @phrases {
     ids[at] = phrase.id
     end = at + 1 + phrase.length
@@ -46,6 +49,47 @@ pub fn Page.unpacked(self) -> List<Id> {
 // An instruction's first access in a page always begins a phrase, so this needn't unpack it.
 pub fn Page.has_any(self, is_wanted: fn(Id) -> Bool) -> Bool {
   @phrases.any(phrase => is_wanted(phrase.id))
+}
+
+// Replaces each id by the one at that position.
+pub fn Page.renumbered(take self, new_ids: [Id]) -> Page {
+  for edit phrase in @phrases { phrase.id = new_ids[phrase.id] }
+  self
+}
+
+// Collects ids into pages.
+pub type Order { pages: List<Page> = [], paged_size: Int = 0, unpacked: List<Id> = [] }
+
+pub fn Order.new() -> Order { Order {} }
+
+pub fn Order.size(self) -> Int { @paged_size + @unpacked.size }
+
+pub inline fn Order.add(edit self, id: Id) {
+  @unpacked.push(id)
+  if @unpacked.size == page_size { @end_page() }
+}
+
+pub fn Order.add_page(edit self, take page: Page) {
+  @end_page()
+  @push(page)
+}
+
+pub fn Order.finish(take self) -> List<Page> {
+  @end_page()
+  @pages
+}
+
+fn Order.end_page(edit self) {
+  if @unpacked.is_empty() { return }
+
+  @push(Page.pack(@unpacked))
+  @unpacked.clear()
+}
+
+fn Order.push(edit self, take page: Page) {
+  page.start = @paged_size
+  @paged_size += page.size()
+  @pages.push(page)
 }
 
 test "a page unpacks to what was packed" (choices: List<u8>, wanted: u8) {

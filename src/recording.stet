@@ -1,8 +1,9 @@
 // A whole trace, folded: each instruction's addresses, and the order in which instructions ran.
+import ./batch { Batch }
 import ./folded { Expander, Folded, Repeats }
 import ./folder { Folder }
-import ./order { Id, Page, page_size }
-import ./trace { Access, Instruction }
+import ./order { Id, Order, Page }
+import ./trace { Instruction }
 
 // An instruction's accesses. A time is a position in the trace, counted in accesses from 0.
 pub data Stream {
@@ -21,7 +22,8 @@ pub fn Recording.all_ids(self) -> List<Id> { List.filled_by(@streams.size, id =>
 pub fn Recording.pages_of(self, ids: [Id]) -> [Page] {
   first = ids.map(id => @streams[id].first_time).min() else return @pages[..0]
   last = ids.map(id => @streams[id].last_time).max() else return @pages[..0]
-  @pages[first / page_size..last / page_size + 1]
+  from = @pages.partition_point(page => page.start <= first) - 1
+  @pages[from..@pages.partition_point(page => page.start <= last)]
 }
 
 // Visits the accesses of some instructions in the trace's order, each with its index in `ids`.
@@ -47,64 +49,50 @@ type Track {
   folder: Folder,
 }
 
-const recent_bits = 12
-
 pub type Recorder {
   min_repeats: Repeats,
-  time: Int = 0,
   tracks: List<Track> = [],
   ids: Map<Instruction, Id> = Map(),
-
-  // A guess at each instruction's id, by its hash, which saves most lookups in `ids`.
-  recent_ids: List<Id> = List.filled(1 << recent_bits, Id(0)),
-  pages: List<Page> = [],
-  unpacked: List<Id> = [],
+  order: Order = Order.new(),
 }
 
 pub fn Recorder.new(min_repeats: Repeats) -> Recorder { Recorder { min_repeats } }
 
-pub inline fn Recorder.add(edit self, access: Access) {
-  id = @id_of(access.instruction)
-  edit track = @tracks[id]
-  track.folder.add(access.address)
-  track.count += 1
-  track.last_time = @time
-  @time += 1
-  @unpacked.push(id)
-  if @unpacked.size == page_size { @end_page() }
+// Takes the trace's next batch.
+pub fn Recorder.add(edit self, take batch: Batch) {
+  start = @order.size()
+  var ids = List<Id>()
+  for part in batch.parts {
+    id = @id_of(part.instruction, start + part.first_time)
+    edit track = @tracks[id]
+    part.each_span((singles, run) => {
+      track.folder.add_all(singles)
+      track.folder.add_run(run)
+    })
+
+    track.count += part.count
+    track.last_time = start + part.last_time
+    ids.push(id)
+  }
+
+  for page in take batch.pages { @order.add_page(page.renumbered(ids)) }
 }
 
 pub fn Recorder.finish(take self) -> Recording {
-  @end_page()
   var streams = List<Stream>()
   for track in take @tracks {
     Track { instruction, count, first_time, last_time, folder } = take track
     streams.push(Stream { instruction, count, first_time, last_time, addresses: folder.finish() })
   }
 
-  Recording { streams, pages: @pages }
+  Recording { streams, pages: @order.finish() }
 }
 
-inline fn Recorder.id_of(edit self, instruction: Instruction) -> Id {
-  key = (instruction.pc <<% 2) +% u64(Int(instruction.kind))
-  slot = Int((key *% 0x9e37_79b9_7f4a_7c15) >> (64 - recent_bits))
-  if @tracks.get(@recent_ids[slot])?.instruction != instruction {
-    @recent_ids[slot] = @look_up(instruction)
-  }
-
-  @recent_ids[slot]
-}
-
-fn Recorder.look_up(edit self, instruction: Instruction) -> Id {
+fn Recorder.id_of(edit self, instruction: Instruction, time: Int) -> Id {
   id = @ids.get_or_insert(instruction, Id(@tracks.size))
   if id == @tracks.size {
-    @tracks.push(Track { instruction, first_time: @time, folder: Folder.new(@min_repeats) })
+    @tracks.push(Track { instruction, first_time: time, folder: Folder.new(@min_repeats) })
   }
 
   id
-}
-
-fn Recorder.end_page(edit self) {
-  @pages.push(Page.pack(@unpacked))
-  @unpacked.clear()
 }

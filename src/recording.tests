@@ -1,5 +1,6 @@
 import ./helpers { access, by_columns, load, record, store }
-import ./trace { Kind }
+import ./order { page_size }
+import ./trace { Access, Kind }
 
 fn replayed(recording: Recording, ids: [Id]) -> List<Access> {
   var accesses = List<Access>()
@@ -10,12 +11,12 @@ fn replayed(recording: Recording, ids: [Id]) -> List<Access> {
   accesses
 }
 
-test "any trace is replayed exactly" (steps: List<(u8, Kind, Bool, u8)>) {
+test "any trace is replayed exactly" (steps: List<(u8, Kind, Bool, u8)>, batch_size: u8) {
   accesses = steps.map(((pc, kind, is_wide, address)) => {
     access(pc % 2, kind, address % 3, if is_wide { 8 } else { 4 })
   })
 
-  recording = record(accesses)
+  recording = record(accesses, batch_size: 1 + Int(batch_size))
   expect replayed(recording, recording.all_ids()) == accesses
 }
 

@@ -31,49 +31,17 @@ pub table Problem | message: LogLine {
   no_instruction  | "there's no I line before this access"
 }
 
-// What one line says by itself. Lines are parsed on all cores, and then go to a Cursor in order.
+// What one line says by itself.
 pub type Line =
   | access(Access)
   | instruction(u64)
   | operand(Access)  // Its pc is that of the latest instruction, and isn't filled in yet.
   | comment
-  | damaged(Problem)
 
-pub data DamagedLine { number: u64, problem: Problem }
+pub data DamagedLine { number: Int, problem: Problem }
 
-pub type Cursor { line_number: u64 = 0, pc: u64? = none }
-
-pub fn Cursor.new() -> Cursor { Cursor {} }
-
-// Moves on to the trace's next line, and returns its access if it has one.
-pub inline fn Cursor.advance(edit self, line: Line) -> Access? fails DamagedLine {
-  @line_number +%= 1  // No trace has 2^64 lines.
-  match line {
-    :access(access) => access
-    :instruction(pc) => {
-      @pc = pc
-      none
-    }
-    :operand(access) => {
-      pc = @pc else fail DamagedLine { number: @line_number, problem: :no_instruction }
-      Access { ..access, instruction: Instruction { ..access.instruction, pc } }
-    }
-    :comment => none
-    :damaged(problem) => fail DamagedLine { number: @line_number, problem }
-  }
-}
-
-// Only the trace's last line may lack its newline.
-pub fn parse_lines(text: [u8]) -> List<Line> {
-  var lines = List<Line>()
-  for line in (text.strip_suffix("\n") else text).split('\n') {
-    lines.push(parse_line(line) catch problem { :damaged(problem) })
-  }
-
-  lines
-}
-
-inline fn parse_line(line: [u8]) -> Line fails Problem {
+// Takes a line without its newline.
+pub inline fn parse_line(line: [u8]) -> Line fails Problem {
   at = skip_blanks(line, 0)
   first = line.get(at) else return :comment
   match first {

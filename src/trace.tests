@@ -1,11 +1,7 @@
-fn parse_all(text: Str) -> Text {
-  var cursor = Cursor.new(), accesses = ""
-  for line in parse_lines(text) {
-    found = cursor.advance(line) catch damaged { fail damaged.problem }
-    if found is some(access) { accesses.add(access.line()) }
-  }
+import ./helpers { plain_accesses, trace_text }
 
-  accesses
+fn parse_all(text: Str) -> Text {
+  trace_text(plain_accesses(text) catch damaged { fail damaged.problem })
 }
 
 test "the plain notation" {
@@ -37,6 +33,6 @@ test "a line that's written reads back the same" (access: Access) {
   if i128(access.address) + access.instruction.size - 1 > u64.max_value() {
     expect parse_all(access.line()) fails :past_the_end
   } else {
-    expect parse_lines(access.line()) == [:access(access)]
+    expect plain_accesses(access.line()) == [access]
   }
 }

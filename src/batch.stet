@@ -1,0 +1,111 @@
+// The accesses in one stretch of a trace, sorted by instruction.
+//
+// Batches are gathered on all cores, and only one core at a time can fold them. So a batch already
+// has evenly spaced addresses as runs, and each of those costs that core one step.
+import ./formula { Run }
+import ./order { Id, Order, Page }
+import ./trace { Access, Instruction }
+
+// One instruction's share of a batch. A time is counted in accesses from the batch's start.
+pub type Part {
+  pub readonly instruction: Instruction,
+  pub readonly count: Int = 0,
+  pub readonly first_time: Int,
+  pub readonly last_time: Int = 0,
+  singles: List<u64> = [],
+  runs: List<PlacedRun> = [],
+
+  // The run that's still growing, unless its count is 0, and the address that would continue it.
+  open: Run = Run { start: 0, stride: 0, count: 0 },
+  expected: u64 = 0,
+}
+
+data PlacedRun { singles_before: Int, run: Run }
+
+// A run takes as much room as this many single addresses. It claims nothing: the folder decides.
+const shortest_run = 4
+
+// Visits the addresses in order, as some single ones and then a run. Either may be empty.
+pub fn Part.each_span(self, visit: fn([u64], Run)) {
+  var from = 0
+  for placed in @runs {
+    visit(@singles[from..placed.singles_before], placed.run)
+    from = placed.singles_before
+  }
+
+  visit(@singles[from..], @open)
+}
+
+inline fn Part.add(edit self, address: u64) {
+  if @open.count > 0 and address == @expected {
+    @open.count += 1
+    @expected +%= @open.stride
+  } else {
+    @add_unexpected(address)
+  }
+}
+
+fn Part.add_unexpected(edit self, address: u64) {
+  @close_run()
+  @singles.push(address)
+  from = @singles.size - shortest_run
+  if from < (@runs.last()?.singles_before else 0) { return }
+
+  [a, b, c, d] = @singles[from..] else panic("a run starts with four addresses")
+  if (b -% a == c -% b) & (c -% b == d -% c) {
+    @singles.truncate(from)
+    (@open, @expected) = (Run { start: a, stride: b -% a, count: shortest_run }, d +% (b -% a))
+  }
+}
+
+inline fn Part.close_run(edit self) {
+  if @open.count > 0 {
+    @runs.push(PlacedRun { singles_before: @singles.size, run: @open })
+    @open.count = 0
+  }
+}
+
+// The ids in `pages` are positions in `parts`, which are in the order of their first accesses.
+pub data Batch { parts: List<Part>, pages: List<Page> }
+
+const recent_bits = 12
+
+pub type Gatherer {
+  time: Int = 0,
+  parts: List<Part> = [],
+  ids: Map<Instruction, Id> = Map(),
+
+  // A guess at each instruction's id, by its hash, which saves most lookups in `ids`.
+  recent_ids: List<Id> = List.filled(1 << recent_bits, Id(0)),
+  order: Order = Order.new(),
+}
+
+pub fn Gatherer.new() -> Gatherer { Gatherer {} }
+
+pub inline fn Gatherer.add(edit self, access: Access) {
+  id = @id_of(access.instruction)
+  edit part = @parts[id]
+  part.add(access.address)
+  part.count += 1
+  part.last_time = @time
+  @time += 1
+  @order.add(id)
+}
+
+pub fn Gatherer.finish(take self) -> Batch { Batch { parts: @parts, pages: @order.finish() } }
+
+inline fn Gatherer.id_of(edit self, instruction: Instruction) -> Id {
+  key = (instruction.pc <<% 2) +% u64(Int(instruction.kind))
+  slot = Int((key *% 0x9e37_79b9_7f4a_7c15) >> (64 - recent_bits))
+  if @parts.get(@recent_ids[slot])?.instruction != instruction {
+    @recent_ids[slot] = @look_up(instruction)
+  }
+
+  @recent_ids[slot]
+}
+
+fn Gatherer.look_up(edit self, instruction: Instruction) -> Id {
+  id = @ids.get_or_insert(instruction, Id(@parts.size))
+  if id == @parts.size { @parts.push(Part { instruction, first_time: @time }) }
+  id
+}
