@@ -1,6 +1,8 @@
 // Builds traces for the other tests.
+import random
 import ./batch { Gatherer }
 import ./folded { Repeats }
+import ./order { Id }
 import ./recording { Recorder, Recording }
 import ./trace { Access, ByteCount, DamagedLine, Instruction, Kind }
 
@@ -32,6 +34,15 @@ pub fn record(accesses: [Access], min_repeats: Repeats = 4, batch_size: Int = 20
   recorder.finish()
 }
 
+pub fn replayed(recording: Recording, ids: [Id]) -> List<Access> {
+  var accesses = List<Access>()
+  recording.replay(ids, (index, address) => {
+    accesses.push(Access { instruction: recording.streams[ids[index]].instruction, address })
+  })
+
+  accesses
+}
+
 // Reads a trace in the plainest way, a line at a time.
 pub fn plain_accesses(text: [u8]) -> List<Access> {
   var accesses = List<Access>(), latest: u64? = none, number = 0
@@ -52,3 +63,64 @@ pub fn plain_accesses(text: [u8]) -> List<Access> {
 }
 
 pub fn trace_text(accesses: [Access]) -> Text { accesses.map(one => one.line()).join("") }
+
+// A line of a loop, whose address goes between `before` and `after`. `noise` is how often it jumps.
+type LoopLine { before: Text, address: u64, stride: u64, noise: F64, width: Int, after: Text }
+
+fn random_line(edit rng: random.Rng, is_valgrind: Bool) -> LoopLine {
+  pc = [0x401130, 0x401134, 0xa, 0x7f00_0040_1130][rng.below(4)] + rng.below(3)
+  size = [8, 8, 8, 4, 1, 16, 65_535][rng.below(7)]
+  (kind, is_odd) = (rng.below(3), rng.chance(0.1))
+  (before, after) = if is_valgrind {
+    skipped = "I  00401100,12\n".repeat(rng.below(3))
+    owner = if is_odd { "" } else { "{skipped}I  {pc.hex(8)},3\n" }
+    ("{owner} {["L", "S", "M"][kind]} ", ",{size}\n")
+  } else if is_odd {
+    ("# R 10\n 0x{pc.hex(1)}:\t{["R", "W", "M"][kind]} 0x", ["\n", " 2 \r\n"][rng.below(2)])
+  } else {
+    ("{pc.hex(1)} {["R", "W", "M"][kind]} ", " {size}\n")
+  }
+
+  // Most of these are just below a number with more digits.
+  starts: [u64; 6] = [0, 0xff_f000, 0x40_4040, 0xffff_fe00, 0x1f_feff_fd00, u64.wrap(-70_000)]
+  LoopLine {
+    before,
+    address: starts[rng.below(6)],
+    stride: u64.wrap([0, 8, 8, 8, 64, 2000, -8][rng.below(7)]),
+    noise: [0.0, 0.0, 0.02, 1.0][rng.below(4)],
+    width: if is_valgrind { 8 } else { [1, 1, 1, 16, 20][rng.below(5)] },
+    after,
+  }
+}
+
+// The text of a few loops, in either notation or both. Some have a byte or two changed.
+pub fn random_trace(edit rng: random.Rng) -> List<u8> {
+  var text = List<u8>()
+  if rng.chance(0.9) { text.extend("I  5,1\n") }
+
+  share = [0.0, 1.0, 0.5][rng.below(3)]
+  for _ in 0..rng.between(1, 3) {
+    body = List.filled_by(rng.between(1, 4), _ => random_line(edit rng, rng.chance(share)))
+    between_rows = ["", "I  00401200,2\n", "40 W 10 8\n"][rng.below(3)]
+    row_size = rng.between(2, 1 << rng.between(2, 8))
+    for pass in 0..rng.below(1 << rng.between(5, 9)) {
+      for line in body {
+        jump = if rng.chance(line.noise) { 8 * rng.below(4096) } else { 0 }
+        address = line.address +% line.stride *% u64(pass) +% u64(jump)
+        text.extend("{line.before}{address.hex(line.width)}{line.after}")
+      }
+
+      if pass % row_size == 0 { text.extend(between_rows) }
+    }
+  }
+
+  for _ in 0..rng.below(3) {
+    if text.is_empty() { break }
+    changes = "09afAFgG/:`@xI \n\r,\u{10}\u{19}".bytes
+    at = rng.below(text.size)
+    text[at] = if rng.chance(0.1) { u8(rng.below(256)) } else { changes[rng.below(changes.size)] }
+  }
+
+  if rng.chance(0.2) { _ = text.pop() }
+  text
+}

@@ -1,4 +1,4 @@
-// Reads a trace once, from start to end. Batches of lines are scanned on all cores, and folded in
+// Reads a trace once, from start to end. Stretches of it are scanned on all cores, and folded in
 // order.
 import cores
 import io
@@ -6,19 +6,25 @@ import streams
 import system
 import ./folded { Repeats }
 import ./recording { Recorder, Recording }
-import ./scanner { Scanned }
+import ./scanner { Scanned, Scanner }
 import ./trace { DamagedLine }
 
-const batch_bytes = 1 << 19
+// A core takes `batch` bytes at a time. It reads a file `buffer` bytes at a time, so that they're
+// still in its cache when it scans them.
+data Sizes { batch: Int = 1 << 20, buffer: Int = 1 << 17 }
 
-type Source { file: io.Reader, lines: streams.LineReader }
-
-fn Source.next_batch(edit self) -> List<u8>? {
-  has_more = @lines.next(() => @file.next()) catch streams.LineTooLong(_) {
-    panic("lines have no limit")
+// Reads standard input if there's no path.
+pub fn read(path: Path?, min_repeats: Repeats) -> Recording {
+  opened = if path is some(named) { some(io.open(named)) } else { io.open_stdin() }
+  progress = Progress { recorder: Recorder.new(min_repeats) }
+  sizes = Sizes {}
+  file = take opened else return read_stream(io.stdin(), progress, sizes)
+  stat = file.stat()
+  if stat.kind is :file and stat.size > sizes.buffer {
+    read_file(file, stat.size, progress, sizes)
+  } else {
+    read_stream(file.into_reader(), progress, sizes)
   }
-
-  if has_more { @lines.take_line_with_ending() } else { none }
 }
 
 type Progress { lines: Int = 0, pc: u64? = none, recorder: Recorder }
@@ -35,19 +41,84 @@ fn Progress.add(edit self, take scanned: Scanned) fails DamagedLine {
   @add(scanner.scan(scanned.rest, @pc))
 }
 
-// Reads standard input if there's no path.
-pub fn read(path: Path?, min_repeats: Repeats) -> Recording {
-  (progress, _) = cores.fold_stream(
-    Source {
-      file: io.reader_or_stdin(path),
-      lines: streams.LineReader.new_batching(system.no_limit, batch_bytes),
-    },
-    Source.next_batch,
+type Stream { reader: io.Reader, lines: streams.LineReader }
+
+fn Stream.next_batch(edit self) -> List<u8>? {
+  has_more = @lines.next(() => @reader.next()) catch streams.LineTooLong(_) {
+    panic("lines have no limit")
+  }
+
+  if has_more { @lines.take_line_with_ending() } else { none }
+}
+
+fn read_stream(take reader: io.Reader, take progress: Progress, sizes: Sizes) -> Recording {
+  (finished, _) = cores.fold_stream(
+    Stream { reader, lines: streams.LineReader.new_batching(system.no_limit, sizes.batch / 4) },
+    Stream.next_batch,
     :in_order,
-    Progress { recorder: Recorder.new(min_repeats) },
+    progress,
     text => scanner.scan(text),
     (edit so_far, take scanned) => so_far.add(scanned),
   )
 
-  progress.recorder.finish()
+  finished.recorder.finish()
+}
+
+// Some whole lines of a file.
+data Extent { from: Int, to: Int }
+
+// Each core reads its own extents. Whatever is added to the file meanwhile is left out.
+fn read_file(file: io.File, size: Int, take progress: Progress, sizes: Sizes) -> Recording {
+  (finished, _) = cores.fold_stream(
+    Extent { from: 0, to: size },
+    (edit unread) => unread.take_first(file, sizes.batch),
+    :in_order,
+    progress,
+    extent => extent.scan(file, sizes.buffer),
+    (edit so_far, take scanned) => so_far.add(scanned),
+  )
+
+  finished.recorder.finish()
+}
+
+// Removes at least `size` bytes, or all that are left. Where it can, it leaves Valgrind's accesses
+// with their I line, since a core can't go on from an access whose instruction it doesn't know.
+fn Extent.take_first(edit self, file: io.File, size: Int) -> Extent? {
+  if @from == @to { return none }
+
+  var end = min(@from + size, @to), window = [u8(0); 256]
+  while end < @to {
+    edit ahead = window.first_items(@to - end)
+    read_fully(file, end, edit ahead)
+    if (ahead.find_bytes("\nI") else ahead.find('\n')) is some(newline) {
+      end += newline + 1
+      break
+    }
+
+    end += ahead.size
+  }
+
+  Extent { from: replace(edit @from, end), to: end }
+}
+
+fn Extent.scan(self, file: io.File, buffer_size: Int) -> Scanned {
+  var lines = Scanner.new(), buffer = List.filled(buffer_size, u8(0)), kept = 0, at = @from
+  while at < @to {
+    if kept == buffer.size { buffer.grow_by(kept, 0) }  // One line has filled it.
+
+    filled = min(buffer.size, kept + @to - at)
+    read_fully(file, at, edit buffer[kept..filled])
+    at += filled - kept
+    whole = if at == @to { filled } else { (buffer[..filled].find_last('\n') else -1) + 1 }
+    lines.add(buffer[..whole])
+    kept = filled - whole
+    buffer.copy_items(whole, 0, kept)
+  }
+
+  lines.finish()
+}
+
+// This fails as an io.Reader does if the file has become shorter.
+fn read_fully(file: io.File, at: Int, edit into: [u8]) {
+  if file.read_at(at, edit into) < into.size { fail file.error(:busy) }
 }

@@ -1,15 +1,6 @@
-import ./helpers { access, by_columns, load, record, store }
+import ./helpers { access, by_columns, load, record, replayed, store }
 import ./order { page_size }
-import ./trace { Access, Kind }
-
-fn replayed(recording: Recording, ids: [Id]) -> List<Access> {
-  var accesses = List<Access>()
-  recording.replay(ids, (index, address) => {
-    accesses.push(Access { instruction: recording.streams[ids[index]].instruction, address })
-  })
-
-  accesses
-}
+import ./trace { Kind }
 
 test "any trace is replayed exactly" (steps: List<(u8, Kind, Bool, u8)>, batch_size: u8) {
   accesses = steps.map(((pc, kind, is_wide, address)) => {

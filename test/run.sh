@@ -10,3 +10,13 @@ printf '1 R 10 8\n1 R\n' | "$PROGRAM" > out 2> err || code=$?
 test "$code" = 1
 test ! -s out
 grep -q 'line 2' err
+
+# A trace that's read on all cores gives one report from a file, a redirect, a pipe and a named pipe.
+awk 'BEGIN { for (at = 0; at < 300000; at++) printf "I  10,3\n L %x,8\n", 4000 * (at % 500) + 8 * int(at / 500) }' > trace
+"$PROGRAM" trace > report
+grep -q '^300,000 accesses' report
+"$PROGRAM" < trace | cmp - report
+cat trace | "$PROGRAM" | cmp - report
+mkfifo fifo
+cat trace > fifo &
+"$PROGRAM" fifo | cmp - report
