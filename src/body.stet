@@ -52,9 +52,13 @@ fn Survey.of(recording: Recording, walker: Id, reach: Int) -> Survey {
   _ = schedule.next(stream.addresses)
   for page in recording.pages_of([walker]) {
     if level > reach and not page.has_any(id => id == walker) { continue }
-    for id in page.unpacked() {
+    page.each_id(id => {
       if id == walker {
-        next = schedule.next(stream.addresses) else break
+        next = schedule.next(stream.addresses) else {
+          level = reach + 1
+          return
+        }
+
         (gap, level, sweeps) = (gap + 1, next.restarted, next.sweep + 1)
         if level <= reach { gaps_by_level[level] += 1 }
       } else if level <= reach {
@@ -65,7 +69,7 @@ fn Survey.of(recording: Recording, walker: Id, reach: Int) -> Survey {
 
         tallies[tally_numbers[id] - 1].add(gap, level)
       }
-    }
+    })
   }
 
   Survey { tallies, gaps_by_level, sweeps }

@@ -8,11 +8,19 @@ pub type Id = u32
 
 pub const page_size = 1 << 14
 
+// From this length on, it pays to compare and copy ids in bulk.
+const long_phrase = 16
+
 // One instruction, and then `length` more that each repeat the one `distance` before it.
 type Phrase { id: Id, distance: u16, length: u16 }
 
-// `start` is how many accesses came before the page.
-pub type Page { pub readonly start: Int = 0, phrases: List<Phrase> }
+// A page may end in a long loop: its last `loop_size` ids are then run `passes` more times.
+pub type Page {
+  pub readonly start: Int = 0,  // How many accesses came before the page.
+  phrases: List<Phrase>,
+  loop_size: Int = 0,
+  passes: Int = 0,
+}
 
 pub fn Page.pack(ids: [Id]) -> Page {
   require ids.size <= page_size
@@ -24,7 +32,11 @@ pub fn Page.pack(ids: [Id]) -> Page {
     id = ids[at]
     distance = max(at - replace(edit began_at[id % 1024], u16(at)), 1)
     var end = at + 1
-    while end < ids.size and ids[end] == ids[end - distance] { end += 1 }
+    while end < ids.size and ids[end] == ids[end - distance] {
+      end += 1
+      if end - at == long_phrase { end += shared_size(ids[end..], ids[end - distance..]) }
+    }
+
     phrases.push(Phrase { id, distance: u16(distance), length: u16(end - at - 1) })
     at = end
   }
@@ -32,18 +44,60 @@ pub fn Page.pack(ids: [Id]) -> Page {
   Page { phrases }
 }
 
-fn Page.size(self) -> Int { @phrases.sum(phrase => 1 + Int(phrase.length)) }
+// Returns how many ids the two have in common at the start.
+pub simd fn shared_size(shorter: [Id], longer: [Id]) -> Int {
+  require shorter.size <= longer.size
 
-pub fn Page.unpacked(self) -> List<Id> {
-  var ids = List.filled(@size(), Id(0)), at = 0
+  for at in 0..shorter.size {
+    if shorter[at] != longer[at] { return at }
+  }
+
+  shorter.size
+}
+
+fn Page.unpacked_size(self) -> Int { @phrases.sum(phrase => 1 + Int(phrase.length)) }
+
+// This leaves out the loop's further passes.
+fn Page.unpacked(self) -> List<Id> {
+  var ids = List.filled(@unpacked_size(), Id(0)), at = 0
   for phrase in @phrases {
     ids[at] = phrase.id
     end = at + 1 + phrase.length
-    for next in at + 1..end { ids[next] = ids[next - phrase.distance] }
+    repeat_from(edit ids[..end], at + 1, phrase.distance)
     at = end
   }
 
   ids
+}
+
+// Makes each id from `from` on repeat the one `distance` before it.
+inline fn repeat_from(edit ids: [Id], from: Int, distance: Int) {
+  if ids.size - from < long_phrase {
+    for at in from..ids.size { ids[at] = ids[at - distance] }
+    return
+  }
+
+  var at = from
+  while at < ids.size {
+    count = min(ids.size - at, at - from + distance)
+    ids.copy_items(from - distance, at, count)
+    at += count
+  }
+}
+
+// Visits all of the page's ids, in stretches that each come some number of times running.
+pub fn Page.each_stretch<E>(self, visit: fn([Id], Int) fails E) {
+  ids = @unpacked()
+  visit(ids, 1)
+  if @passes > 0 { visit(ids.last_items(@loop_size), @passes) }
+}
+
+pub inline fn Page.each_id<E>(self, visit: fn(Id) fails E) {
+  @each_stretch((ids, times) => {
+    for _ in 0..times {
+      for id in ids { visit(id) }
+    }
+  })
 }
 
 // An instruction's first access in a page always begins a phrase, so this needn't unpack it.
@@ -57,26 +111,98 @@ pub fn Page.renumbered(take self, new_ids: [Id]) -> Page {
   self
 }
 
+// A loop of at least this many accesses ends its page, and is never written out.
+const long_loop = page_size / 4
+
 // Collects ids into pages.
-pub type Order { pages: List<Page> = [], paged_size: Int = 0, unpacked: List<Id> = [] }
+pub type Order {
+  pages: List<Page> = [],
+  paged_size: Int = 0,
+  unpacked: List<Id> = [],
+
+  // Unless `loop_size` is 0, that many of the last unpacked ids have since been run `passes` more
+  // times, and then as far as `phase`.
+  loop_size: Int = 0,
+  passes: Int = 0,
+  phase: Int = 0,
+}
 
 pub fn Order.new() -> Order { Order {} }
 
-pub fn Order.size(self) -> Int { @paged_size + @unpacked.size }
+pub fn Order.size(self) -> Int { @paged_size + @unpacked.size + @loop_size * @passes + @phase }
 
 pub inline fn Order.add(edit self, id: Id) {
-  @unpacked.push(id)
+  if @loop_size > 0 {
+    if id == @loop_ids()[@phase] {
+      @phase += 1
+      if @phase == @loop_size { (@passes, @phase) = (@passes + 1, 0) }
+      return
+    }
+
+    @end_loop()
+  }
+
   if @unpacked.size == page_size { @end_page() }
+  @unpacked.push(id)
+}
+
+// Adds the ids `passes` times over.
+pub fn Order.add_loop(edit self, ids: [Id], passes: Int) {
+  require 1 <= ids.size <= long_loop, passes >= 1
+
+  if ids.size == @loop_size
+      and ids.starts_with(@loop_ids()[@phase..])
+      and ids.ends_with(@loop_ids()[..@phase]) {
+    @passes += passes
+    return
+  }
+
+  @end_loop()
+
+  // This leaves room to write the loop out, if it ends before it's long.
+  if @unpacked.size + long_loop + 2 * ids.size > page_size { @end_page() }
+  @unpacked.extend(ids)
+  (@loop_size, @passes) = (ids.size, passes - 1)
 }
 
 pub fn Order.add_page(edit self, take page: Page) {
-  @end_page()
-  @push(page)
+  if page.unpacked_size() > 256 {
+    @end_loop()
+    @end_page()
+    @push(page)
+    return
+  }
+
+  // A small page is taken apart, so that a loop is joined up again where a batch's end cut it.
+  page.each_stretch((ids, times) => {
+    if times > 1 {
+      @add_loop(ids, times)
+    } else {
+      for id in ids { @add(id) }
+    }
+  })
 }
 
 pub fn Order.finish(take self) -> List<Page> {
+  @end_loop()
   @end_page()
   @pages
+}
+
+inline fn Order.loop_ids(self) -> [Id] { @unpacked[@unpacked.size - @loop_size..] }
+
+fn Order.end_loop(edit self) {
+  written = @unpacked.size
+  if @loop_size * @passes >= long_loop {
+    @push(Page { ..Page.pack(@unpacked), loop_size: @loop_size, passes: @passes })
+    @unpacked.copy_items(written - @loop_size, 0, @phase)
+    @unpacked.truncate(@phase)
+  } else {
+    @unpacked.grow_by(@loop_size * @passes + @phase, 0)
+    repeat_from(edit @unpacked, written, @loop_size)
+  }
+
+  (@loop_size, @passes, @phase) = (0, 0, 0)
 }
 
 fn Order.end_page(edit self) {
@@ -88,7 +214,7 @@ fn Order.end_page(edit self) {
 
 fn Order.push(edit self, take page: Page) {
   page.start = @paged_size
-  @paged_size += page.size()
+  @paged_size += page.unpacked_size() + page.loop_size * page.passes
   @pages.push(page)
 }
 

@@ -34,10 +34,10 @@ pub fn Recording.replay<E>(self, ids: [Id], visit: fn(Int, u64) fails E) {
   var expanders = List.filled(ids.size, Expander.new())
   for page in @pages_of(ids) {
     if not page.has_any(id => numbers[id] > 0) { continue }
-    for id in page.unpacked() {
+    page.each_id(id => {
       index = Int(numbers[id]) - 1
       if index >= 0 { visit(index, expanders[index].next(@streams[id].addresses)) }
-    }
+    })
   }
 }
 
