@@ -2,7 +2,7 @@
 //
 // Batches are gathered on all cores, and only one core at a time can fold them. So a batch already
 // has evenly spaced addresses as runs, and each of those costs that core one step.
-import ./formula { Run }
+import ./formula { Run, find_even_spacing, moved }
 import ./order { Id, Order, Page }
 import ./trace { Access, Instruction }
 
@@ -58,6 +58,39 @@ fn Part.add_unexpected(edit self, address: u64) {
   }
 }
 
+simd fn Part.add_all(edit self, addresses: [u64]) {
+  var rest = addresses
+  loop {
+    if @open.count > 0 {
+      count = count_evenly_spaced(rest, @expected, @open.stride)
+      @open.count += count
+      @expected = moved(@expected, @open.stride, count)
+      rest = rest[count..]
+      if rest.is_empty() { return }
+      @close_run()
+    }
+
+    from = find_even_spacing(rest) else rest.size
+    @singles.extend(rest[..from])
+    [first, second, ..] = rest[from..] else return
+    (@open, @expected) = (Run { start: first, stride: second -% first, count: 1 }, second)
+    rest = rest[from + 1..]
+  }
+}
+
+// Counts the first addresses that go on from `start` by `stride`.
+inline fn count_evenly_spaced(addresses: [u64], start: u64, stride: u64) -> Int {
+  if addresses.first() != start { return 0 }
+
+  var wrong = u64(0)
+  for at in 1..addresses.size { wrong |= (addresses[at] -% addresses[at - 1]) ^ stride }
+  if wrong == 0 { return addresses.size }
+
+  var count = 1
+  while addresses[count] -% addresses[count - 1] == stride { count += 1 }
+  count
+}
+
 inline fn Part.close_run(edit self) {
   if @open.count > 0 {
     @runs.push(PlacedRun { singles_before: @singles.size, run: @open })
@@ -82,7 +115,8 @@ pub type Gatherer {
 
 pub fn Gatherer.new() -> Gatherer { Gatherer {} }
 
-pub inline fn Gatherer.add(edit self, access: Access) {
+// Returns the id of the access's instruction.
+pub inline fn Gatherer.add(edit self, access: Access) -> ignorable Id {
   id = @id_of(access.instruction)
   edit part = @parts[id]
   part.add(access.address)
@@ -90,6 +124,41 @@ pub inline fn Gatherer.add(edit self, access: Access) {
   part.last_time = @time
   @time += 1
   @order.add(id)
+  id
+}
+
+// The instructions of a loop's body, in the order that they run.
+pub type Cycle { ids: List<Id>, has_repeats: Bool }
+
+// Returns none unless the batch already has all of the instructions.
+pub fn Gatherer.cycle_of(self, instructions: [Instruction]) -> Cycle? {
+  var ids = List<Id>()
+  for instruction in instructions { ids.push(try @ids.get(instruction)) }
+
+  var distinct = ids.sorted()
+  distinct.dedup()
+  Cycle { has_repeats: distinct.size < ids.size, ids }
+}
+
+// `addresses` has the first instruction's address on each pass, then the second's, and so on.
+pub fn Gatherer.add_passes(edit self, cycle: Cycle, passes: Int, addresses: [u64]) {
+  size = cycle.ids.size
+  if cycle.has_repeats {
+    for pass in 0..passes {
+      for at, id in cycle.ids { @parts[id].add(addresses[at * passes + pass]) }
+    }
+  } else {
+    for at, id in cycle.ids { @parts[id].add_all(addresses.chunk(at, passes)) }
+  }
+
+  @time += size * passes
+  for at, id in cycle.ids {
+    edit part = @parts[id]
+    part.count += passes
+    part.last_time = @time - size + at
+  }
+
+  @order.add_loop(cycle.ids, passes)
 }
 
 pub fn Gatherer.finish(take self) -> Batch { Batch { parts: @parts, pages: @order.finish() } }

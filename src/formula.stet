@@ -37,6 +37,15 @@ pub inline fn Run.skip(edit self, count: Int) {
   @count -= count
 }
 
+// Returns where the first three addresses in a row that are evenly spaced begin.
+pub inline fn find_even_spacing(addresses: [u64]) -> Int? {
+  for at in 0..addresses.size - 2 {
+    if addresses[at + 1] -% addresses[at] == addresses[at + 2] -% addresses[at + 1] { return at }
+  }
+
+  none
+}
+
 pub fn Formula.depth(self) -> Int { @outer.size + 1 }
 
 // Returns the count of the outermost loop.

@@ -1,6 +1,11 @@
 // Turns a stretch of a trace's text into a batch, without waiting for the text before it.
-import ./batch { Batch, Gatherer }
-import ./trace { Access, Instruction, Line, Problem }
+//
+// Lines are parsed one at a time until an instruction turns up at even distances in the text. The
+// text between two of its accesses then becomes a template, which reads the loop's further passes.
+import ./batch { Batch, Cycle, Gatherer }
+import ./order { Id }
+import ./template { Template, group, longest_period }
+import ./trace { Problem }
 
 pub data Scanned {
   batch: Batch,
@@ -13,12 +18,34 @@ pub data Scanned {
   rest: List<u8>,
 }
 
+// How regularly an instruction's accesses turn up in the text.
+type Rhythm {
+  last_end: Int = 0,
+  period: Int = 0,  // The distance between the ends of its last two lines.
+  streak: Int = 0,  // How many distances in a row were the same as the one before.
+
+  // The streak that's needed for a template. It doubles whenever one turns out to be no use.
+  patience: Int = 1,
+  known_loop: Box<KnownLoop>? = none,
+}
+
+// A loop whose passes begin just after the instruction's line.
+type KnownLoop { template: Template, cycle: Cycle, failures: Int = 0 }
+
+const most_failures = 4
+
 pub type Scanner {
   gatherer: Gatherer = Gatherer.new(),
   lines: Int = 0,
   pc: u64?,
   problem: Problem? = none,
   rest: List<u8> = [],
+  offset: Int = 0,  // How much text came before the piece that's being scanned.
+  rhythms: List<Rhythm> = [],
+
+  // No template is made before this offset, so that making them never takes most of the time.
+  quiet_until: Int = 0,
+  addresses: List<u64> = [],  // Scratch space.
 }
 
 pub fn Scanner.new(pc: u64? = none) -> Scanner { Scanner { pc } }
@@ -28,29 +55,76 @@ pub fn Scanner.add(edit self, text: [u8]) {
   var at = 0
   while at < text.size and @problem is none {
     end = at + text[at..].find_or_end('\n')
-    @add_line(trace.parse_line(text[at..end])) catch problem {
+    found = trace.follow(trace.parse_line(text[at..end]), edit @pc) catch problem {
       @problem = problem
       break
     }
 
+    @lines += 1
     at = end + 1
+    if found is some(access) {
+      id = @gatherer.add(access)
+      if @may_begin_loop(id, @offset + at) and at < text.size { at += @read_loop(id, text, at) }
+    }
   }
 
+  @offset += text.size
   if @problem == :no_instruction { @rest.extend(text[at..]) }
 }
 
-inline fn Scanner.add_line(edit self, line: Line) fails Problem {
-  match line {
-    :access(access) => @gatherer.add(access)
-    :instruction(pc) => @pc = pc
-    :operand(access) => {
-      pc = @pc else fail :no_instruction
-      @gatherer.add(Access { ..access, instruction: Instruction { ..access.instruction, pc } })
-    }
-    :comment => {}
-  }
+// Notes that one of the instruction's lines ends at this offset.
+inline fn Scanner.may_begin_loop(edit self, id: Id, end: Int) -> Bool {
+  if id == @rhythms.size { @rhythms.push(Rhythm {}) }
 
-  @lines += 1
+  edit rhythm = @rhythms[id]
+  period = end - replace(edit rhythm.last_end, end)
+  rhythm.streak = (rhythm.streak + 1) * Int(period == replace(edit rhythm.period, period))
+  (rhythm.known_loop is not none) | ((rhythm.streak >= rhythm.patience) & (end >= @quiet_until))
+}
+
+// Reads what passes it can of a loop that begins at `at`, and returns how many bytes they took.
+fn Scanner.read_loop(edit self, id: Id, text: [u8], at: Int) -> Int {
+  var known = @rhythms[id].known_loop.take() else @learn_loop(id, text[..at]) else return 0
+  passes = if known.template.pc == @pc { @read_passes(known, text[at..]) } else { 0 }
+  size = passes * known.template.period
+  @lines += passes * known.template.lines
+  known.failures = if passes > 0 { 0 } else { known.failures + 1 }
+  edit rhythm = @rhythms[id]
+  if known.failures < most_failures { rhythm.known_loop = known } else { rhythm.patience *= 2 }
+
+  size
+}
+
+// The instruction's latest period is at the end of `before`, unless it began in an earlier piece.
+fn Scanner.learn_loop(edit self, id: Id, before: [u8]) -> Box<KnownLoop>? {
+  period = @rhythms[id].period
+  if period > min(before.size, longest_period) { return none }
+
+  @quiet_until = @offset + before.size + 16 * period
+  template = try Template.of(before.last_items(period), @pc)
+  cycle = try @gatherer.cycle_of(template.holes.map(hole => hole.instruction))
+  Box.of(KnownLoop { template, cycle })
+}
+
+// Passes are taken in blocks, whose text is still in the nearest cache when their holes are read.
+fn Scanner.read_passes(edit self, known: KnownLoop, text: [u8]) -> Int {
+  period = known.template.period
+  block = (16_384 / period).clamp(group, 256).round_down(group)
+  var done = 0, matched = 0
+  loop {
+    // Looking a group ahead means that the last block is never too short to read.
+    limit = done + block + group
+    matched += known.template.matching_passes(text[matched * period..], limit - matched)
+    passes = if matched == limit { block } else { matched - done }
+    if passes < group { return done }
+
+    @addresses.grow_to(known.template.holes.size * passes, 0)
+    if not known.template.read_holes(text[done * period..], passes, edit @addresses) { return done }
+
+    @gatherer.add_passes(known.cycle, passes, @addresses)
+    done += passes
+    if done == matched { return done }
+  }
 }
 
 pub fn Scanner.finish(take self) -> Scanned {

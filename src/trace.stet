@@ -57,6 +57,31 @@ pub inline fn parse_line(line: [u8]) -> Line fails Problem {
   }
 }
 
+// Returns the line's access, if it has one. `latest` is the pc of the latest I line.
+pub inline fn follow(line: Line, edit latest: u64?) -> Access? fails Problem {
+  match line {
+    :access(access) => access
+    :instruction(pc) => {
+      latest = pc
+      none
+    }
+    :operand(access) => {
+      pc = latest else fail :no_instruction
+      Access { ..access, instruction: Instruction { ..access.instruction, pc } }
+    }
+    :comment => none
+  }
+}
+
+const kind_letters = ascii_set("RWMLS")
+
+// Returns where the address's digits start and end, in a line that has an access.
+pub fn address_digits(line: [u8]) -> (Size, Size) fails Problem {
+  kind_at = line.find_in(kind_letters) else fail :bad_kind
+  from = skip_blanks(line, kind_at + 1)
+  (skip_hex_prefix(line, from), parse_hex(line, from).1)
+}
+
 inline fn parse_plain(line: [u8], from: Size) -> Access fails Problem {
   (pc, pc_end) = parse_hex(line, from)
   kind_at = skip_blanks(line, if line.get(pc_end) == ':' { pc_end + 1 } else { pc_end })
@@ -100,9 +125,20 @@ fn all_hex_values() -> [u8; 256] {
   values
 }
 
+// Takes the values of 8 digits, one in each byte. The lowest byte's is the most significant.
+pub inline fn packed_digits(values: u64) -> u64 {
+  pairs = ((values <<% 4) | (values >> 8)) & 0x00ff_00ff_00ff_00ff
+  fours = ((pairs <<% 8) | (pairs >> 16)) & 0x0000_ffff_0000_ffff
+  ((fours <<% 16) | (fours >> 32)) & 0xffff_ffff
+}
+
+inline fn skip_hex_prefix(line: [u8], from: Size) -> Size {
+  if line.get(from) == '0' and line.get(from + 1) == 'x' { from + 2 } else { from }
+}
+
 // Returns the number, and where it ends.
 inline fn parse_hex(line: [u8], from: Size) -> (u64, Size) fails Problem {
-  start = if line.get(from) == '0' and line.get(from + 1) == 'x' { from + 2 } else { from }
+  start = skip_hex_prefix(line, from)
   var at = start, value = u64(0)
   while at < line.size and hex_values[line[at]] < 16 {
     if value >> 60 != 0 { fail :bad_number }

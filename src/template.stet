@@ -1,0 +1,156 @@
+// The text of one pass of a loop, with holes for the last digits of its addresses.
+//
+// Text that matches it, and has hexadecimal digits in the holes, would parse to the same lines
+// with other addresses. So a loop is read by comparing its text 64 bytes at a time, and converting
+// only what's in the holes.
+import masks
+import ./trace { Instruction }
+
+pub const longest_period = 4096
+pub type Period = Int where 1 <= it <= longest_period
+
+// Addresses are converted this many passes at a time.
+pub const group = 8
+
+// How many bytes are compared between tests for a difference.
+const step = 256
+
+// A hole has the last 8 digits of an address, or all of them if there are fewer.
+const hole_size = 8
+
+// The byte that stands for a hole.
+const anything: u8 = 0
+
+pub type Hole {
+  pub readonly instruction: Instruction,
+  at: Size,
+  missing_bits: Int,  // 8 for each digit that it's short of a full hole.
+  high: u64,          // The part of the address that's before it.
+}
+
+pub type Template {
+  pub readonly period: Period,
+  pub readonly lines: Int,
+  pub readonly pc: u64?,  // The latest I line's, both before a pass and after it.
+  pub readonly holes: List<Hole>,
+  bytes: List<u8>,  // The text, repeated so that a step can begin anywhere in it.
+}
+
+// Takes the text of a pass. It returns none unless that's whole lines, which leave `pc` as it is.
+pub fn Template.of(text: [u8], pc: u64?) -> Template? {
+  period = try Period.of(text.size)
+  if text.has(anything) { return none }
+
+  var bytes = copy text, holes = List<Hole>(), latest = pc, lines = 0, from = 0
+  while from < period {
+    line = text[from..from + try text[from..].find('\n')]
+    parsed = trace.parse_line(line) catch _ { return none }
+    found = trace.follow(parsed, edit latest) catch _ { return none }
+    if found is some(access) {
+      // There, other digits could run past the end of memory.
+      if access.address >> 32 == 0xffff_ffff { return none }
+
+      (first, end) = trace.address_digits(line) catch _ { return none }
+      size = min(end - first, hole_size)
+      bytes[from + end - size..from + end].fill(anything)
+      holes.push(Hole {
+        instruction: access.instruction,
+        at: from + end - size,
+        missing_bits: 8 * (hole_size - size),
+        high: access.address & ~u64(0xffff_ffff),
+      })
+    }
+
+    from += line.size + 1
+    lines += 1
+  }
+
+  if latest != pc or holes.is_empty() { return none }
+  Template { period, lines, pc, holes, bytes: bytes.repeat(1 + step.ceil_div(period)) }
+}
+
+// Counts the passes at the start of the text that match, apart from their holes, up to `limit`. It
+// may stop a step short of the text's end, and always leaves a hole's worth of bytes after them.
+pub simd fn Template.matching_passes(self, text: [u8], limit: Int) -> Int {
+  end = min(limit * @period, text.size - step - hole_size)
+  turn = step % @period
+  var at = 0, phase = 0
+  while at < end {
+    found = text[at..at + step]
+    wanted = @bytes[phase..phase + step]
+
+    // The smaller of the two is 0 if the bytes are equal, or if it's a hole.
+    var wrong = [u8(0); 64]
+    for row in 0..step / 64 {
+      for k in 0..64 {
+        wrong[k] |= min(found[64 * row + k] ^ wanted[64 * row + k], wanted[64 * row + k])
+      }
+    }
+
+    if masks.bitmask_x64(k => wrong[k] != 0) != 0 {
+      at += first_difference(found, wanted)
+      break
+    }
+
+    at += step
+    phase = if phase + turn < @period { phase + turn } else { phase + turn - @period }
+  }
+
+  min(at / @period, limit)
+}
+
+inline fn first_difference(found: [u8], wanted: [u8]) -> Int {
+  require found.size == step, wanted.size == step
+
+  var first = step
+  for row in reverse 0..step / 64 {
+    at = 64 * row
+    wrong = masks.bitmask_x64(k => min(found[at + k] ^ wanted[at + k], wanted[at + k]) != 0)
+    first = if wrong != 0 { at + wrong.trailing_zeros() } else { first }
+  }
+
+  first
+}
+
+const digits: [u8; 16] = [
+  '0', '1', '2', '3', '4', '5', '6', '7', '8', '9', 'a', 'b', 'c', 'd', 'e', 'f',
+]
+
+// Reads the addresses of some passes that match: first all of the first hole's, and so on. Returns
+// false if any hole has something other than digits.
+pub simd fn Template.read_holes(self, text: [u8], passes: Int, edit addresses: [u64]) -> Bool {
+  require passes >= group
+
+  period = @period
+  var wrong = [u8(0); 8 * group]
+  for number, hole in @holes {
+    edit column = addresses.chunk(number, passes)
+    (missing_bits, high) = (hole.missing_bits & 63, hole.high)
+    padding = u64(0x3030_3030_3030_3030) & ~(u64.max_value() <<% missing_bits)
+    for next in 0..passes by group {
+      first = min(next, passes - group)  // The last group may overlap the one before.
+      from = hole.at + first * period
+      part = text[from..from + (group - 1) * period + hole_size]
+      var words = [u64(0); group], bytes = [u8(0); 8 * group]
+      for k in 0..group { words[k] = part.load_le64(k * period) }
+      for k in 0..group {
+        bytes.store_le64(8 * k, (words[k] <<% missing_bits) | padding)
+      }
+
+      // A byte is a digit if its value, written as a digit, gives the byte again.
+      for k in 0..8 * group {
+        is_letter = bytes[k] > '9'
+        value = (if is_letter { bytes[k] +% 9 } else { bytes[k] }) & 15
+        wrong[k] |= digits[value] ^ if is_letter { bytes[k] | 0x20 } else { bytes[k] }
+        bytes[k] = value
+      }
+
+      for k in 0..group { words[k] = bytes.load_le64(8 * k) }
+
+      edit out = column[first..first + group]
+      for k in 0..group { out[k] = high | trace.packed_digits(words[k]) }
+    }
+  }
+
+  masks.bitmask_x64(k => wrong[k] != 0) == 0
+}
