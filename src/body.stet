@@ -3,9 +3,11 @@
 // A trace has no branches in it, so an access between two of the walker's could belong to the end
 // of one iteration or to the start of the next. That's settled for an instruction that runs exactly
 // once on every pass of one of the loops. Any other is taken to be in both.
+import ./folded { Folded }
 import ./order { Id }
 import ./recording { Recording, Stream }
 import ./schedule { Iteration, Schedule }
+import ./turns { Turns }
 
 // Where an instruction is in the loops, compared with the walker.
 pub type Place = walker | before | after | unknown
@@ -13,7 +15,7 @@ pub type Place = walker | before | after | unknown
 pub data Member { id: Id, place: Place, runs_once_per_iteration: Bool }
 
 // The walker is the first member.
-pub type Body { reach: Int, pub readonly members: List<Member> }
+pub type Body { pub readonly reach: Int, pub readonly members: List<Member> }
 
 // The positions that an access could have after the swap.
 pub data Slot { earliest: Int, latest: Int, sweep: Int }
@@ -28,7 +30,17 @@ type Tally {
   ran_twice_in_a_gap: Bool = false,
 }
 
-type Survey { tallies: List<Tally>, gaps_by_level: List<Int>, sweeps: Int }
+type Survey {
+  walker: Id,
+  reach: Int,
+  schedule: Schedule,
+  gap: Int = 0,
+  level: Int,  // The current gap's. This is above the reach between sweeps.
+  sweeps: Int = 1,
+  gaps_by_level: List<Int>,
+  tallies: List<Tally> = [],
+  tally_numbers: List<u32>,  // Each instruction's index in `tallies` plus 1, or 0.
+}
 
 pub fn Body.find(recording: Recording, walker: Id, reach: Int) -> Body {
   survey = Survey.of(recording, walker, reach)
@@ -43,40 +55,79 @@ pub fn Body.find(recording: Recording, walker: Id, reach: Int) -> Body {
 }
 
 fn Survey.of(recording: Recording, walker: Id, reach: Int) -> Survey {
-  stream = recording.streams[walker]
-  var tallies = List<Tally>()
-  var tally_numbers = List.filled(recording.streams.size, u32(0))  // Each index plus 1, or 0.
-  var gaps_by_level = List.filled(reach + 1, 0), sweeps = 1
-  var schedule = Schedule.new(reach), gap = 0
-  var level = reach + 1  // This is above the reach between sweeps.
-  _ = schedule.next(stream.addresses)
-  for page in recording.pages_of([walker]) {
-    if level > reach and not page.has_any(id => id == walker) { continue }
-    page.each_id(id => {
-      if id == walker {
-        next = schedule.next(stream.addresses) else {
-          level = reach + 1
-          return
-        }
-
-        (gap, level, sweeps) = (gap + 1, next.restarted, next.sweep + 1)
-        if level <= reach { gaps_by_level[level] += 1 }
-      } else if level <= reach {
-        if tally_numbers[id] == 0 {
-          tallies.push(Tally { id })
-          tally_numbers[id] = u32(tallies.size)
-        }
-
-        tallies[tally_numbers[id] - 1].add(gap, level)
-      }
-    })
+  var turns = Turns.new(walker)
+  var survey = Survey {
+    walker,
+    reach,
+    schedule: Schedule.new(reach),
+    level: reach + 1,
+    gaps_by_level: List.filled(reach + 1, 0),
+    tally_numbers: List.filled(recording.streams.size, u32(0)),
   }
 
-  Survey { tallies, gaps_by_level, sweeps }
+  addresses = recording.streams[walker].addresses
+  _ = survey.schedule.next(addresses)
+  for page in recording.pages_of([walker]) {
+    if not page.has_any(id => id == walker) {
+      turns.flush((ids, times) => survey.add_turns(addresses, ids, times))
+      if survey.level > reach { continue }
+    }
+
+    turns.add_page(page, _ => true, (ids, times) => survey.add_turns(addresses, ids, times))
+  }
+
+  turns.flush((ids, times) => survey.add_turns(addresses, ids, times))
+  survey
 }
 
-inline fn Tally.add(edit self, gap: Int, level: Int) {
-  @count += 1
+fn Survey.add_turns(edit self, addresses: Folded, ids: [Id], times: Int) {
+  var left = times
+  while left > 0 {
+    for id in ids {
+      if id == @walker { @begin_gap(addresses) } else { @count(id, 1) }
+    }
+
+    left -= 1
+    if ids[0] != @walker and left > 0 {
+      for id in ids { @count(id, left) }  // They're all in the same gap.
+      return
+    }
+
+    // The row's other gaps only add to the counts.
+    more = if @level == 0 { min(left, @schedule.left_in_row()) } else { 0 }
+    if more == 0 { continue }
+
+    @schedule.skip(more)
+    @gap += more
+    @gaps_by_level[0] += more
+    left -= more
+    for id in ids[1..] {
+      edit tally = @tallies[@tally_numbers[id] - 1]
+      (tally.count, tally.last_gap) = (tally.count + more, @gap)
+    }
+  }
+}
+
+inline fn Survey.begin_gap(edit self, addresses: Folded) {
+  @level = @reach + 1
+  next = @schedule.next(addresses) else return
+  (@gap, @level, @sweeps) = (@gap + 1, next.restarted, next.sweep + 1)
+  if @level <= @reach { @gaps_by_level[@level] += 1 }
+}
+
+inline fn Survey.count(edit self, id: Id, times: Int) {
+  if @level > @reach { return }
+
+  if @tally_numbers[id] == 0 {
+    @tallies.push(Tally { id })
+    @tally_numbers[id] = u32(@tallies.size)
+  }
+
+  @tallies[@tally_numbers[id] - 1].add(@gap, @level, times)
+}
+
+inline fn Tally.add(edit self, gap: Int, level: Int, times: Int) {
+  @count += times
   @lowest_level = min(@lowest_level, level)
   if @last_gap == gap { @ran_twice_in_a_gap = true }
   @last_gap = gap

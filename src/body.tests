@@ -1,4 +1,6 @@
-import ./helpers { by_columns, load, record, store }
+import random
+import ./helpers { by_columns, load, record, scanned, store }
+import ./plain
 import ./trace { Access }
 
 // Instruction 3 is the walker.
@@ -52,4 +54,24 @@ test "an access moves with its iteration, or with either if that isn't known" {
   expect slots_of(7) == [(20, 20), (21, 21), (22, 22), (23, 23), (24, 24)]
   expect slots_of(2) == slots_of(3) and slots_of(4) == slots_of(3)
   expect slots_of(5) == [(2, 21)]
+}
+
+test "the members are those that looking at every access finds" (seed: u64) {
+  set_time_limit(120s)
+  var rng = random.new(seed)
+  recording = scanned(plain.random_calls(edit rng))
+  for body in plain.bodies(recording) {
+    expect body.members.map(member => (member.id, member.place, member.runs_once_per_iteration))
+      == plain.members(recording, body.members[0].id, body.reach)
+  }
+}
+
+test "a long loop without the walker is counted in its gap" {
+  inner = List.filled(9000, load(2, 0))
+  accesses = by_columns(4, 4, (row, column) => {
+    [load(3, 800 * row + 8 * column)] + if row == 3 and column < 3 { copy inner } else { [] }
+  })
+
+  recording = scanned(accesses + inner + [store(4, 0)] + accesses)
+  expect Body.find(recording, 0, 1).members.map(member => member.place) == [:walker, :unknown]
 }

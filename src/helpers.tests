@@ -4,6 +4,7 @@ import ./batch { Gatherer }
 import ./folded { Repeats }
 import ./order { Id }
 import ./recording { Recorder, Recording }
+import ./scanner
 import ./trace { Access, ByteCount, DamagedLine, Instruction, Kind }
 
 pub fn access(pc: Int, kind: Kind, address: Int, size: ByteCount = 8) -> Access {
@@ -29,6 +30,16 @@ pub fn record(accesses: [Access], min_repeats: Repeats = 4, batch_size: Int = 20
     var gatherer = Gatherer.new()
     for each_access in some_accesses { gatherer.add(each_access) }
     recorder.add(gatherer.finish())
+  }
+
+  recorder.finish()
+}
+
+// The same by way of the accesses' text, which is how whole loops get into the order.
+pub fn scanned(accesses: [Access]) -> Recording {
+  var recorder = Recorder.new(4)
+  for some_accesses in accesses.chunks(6000) {
+    recorder.add(scanner.scan(trace_text(some_accesses)).batch)
   }
 
   recorder.finish()

@@ -21,7 +21,7 @@ pub type Schedule {
 
   // The rest of the current row, or of a piece that the swap doesn't apply to.
   left: Int = 0,
-  step: Int = 1,
+  pub readonly step: Int = 1,
   swapped: SwappedNest? = none,
 }
 
@@ -38,6 +38,24 @@ pub inline fn Schedule.next(edit self, addresses: Folded) -> Iteration? {
   } else if not @next_row(addresses) {
     if @next_piece == addresses.pieces.size { return none }
     @begin_piece(addresses)
+  }
+
+  @current
+}
+
+// Returns how many more iterations the current row has, if the swap applies to it. Each comes
+// `step` positions after the one before.
+pub fn Schedule.left_in_row(self) -> Int {
+  if @swapped is none { 0 } else { @left }
+}
+
+// Passes over some of those, and returns the last.
+pub fn Schedule.skip(edit self, count: Int) -> ignorable Iteration {
+  require 0 <= count <= @left_in_row()
+
+  if count > 0 {
+    @left -= count
+    @begin(@current.position + count * @step, 0)
   }
 
   @current

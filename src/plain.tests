@@ -1,0 +1,179 @@
+// The analysis as it was before it was tuned, an access at a time. The fast one is compared with
+// it.
+import random
+import ./body { Body, Member, Place, Slot }
+import ./helpers { access }
+import ./order { Id }
+import ./recording { Recording }
+import ./schedule { Iteration, Schedule }
+import ./trace { Access, ByteCount, Kind }
+import ./walks
+
+type Tally {
+  count: Int = 0,
+  lowest_level: Int = Int.max_value(),
+  last_gap: Int = -1,
+  ran_twice_in_a_gap: Bool = false,
+}
+
+// Returns each member's id, its place, and whether it runs once in each iteration.
+pub fn members(recording: Recording, walker: Id, reach: Int) -> List<(Id, Place, Bool)> {
+  leader = recording.streams[walker]
+  var tallies = Map<Id, Tally>(), gaps_by_level = List.filled(reach + 1, 0), sweeps = 1
+  var schedule = Schedule.new(reach), gap = 0, level = reach + 1
+  _ = schedule.next(leader.addresses)
+  recording.replay(recording.all_ids(), (id, _) => {
+    if id == walker {
+      level = reach + 1
+      next = schedule.next(leader.addresses) else return
+      (gap, level, sweeps) = (gap + 1, next.restarted, next.sweep + 1)
+      if level <= reach { gaps_by_level[level] += 1 }
+    } else if level <= reach {
+      edit tally = tallies.get_or_insert(Id(id), Tally {})
+      tally.count += 1
+      tally.lowest_level = min(tally.lowest_level, level)
+      if tally.last_gap == gap { tally.ran_twice_in_a_gap = true }
+      tally.last_gap = gap
+    }
+  })
+
+  var found: List<(Id, Place, Bool)> = [(walker, :walker, true)]
+  for id, tally in tallies {
+    stream = recording.streams[id]
+    is_regular = not tally.ran_twice_in_a_gap
+      and tally.count == gaps_by_level[tally.lowest_level..].sum()
+      and stream.count == tally.count + sweeps
+    place: Place = match (
+      stream.first_time < leader.first_time,
+      stream.last_time < leader.last_time,
+    ) {
+      (true, true) if is_regular => :before
+      (false, false) if is_regular => :after
+      else => :unknown
+    }
+
+    found.push((id, place, place is not :unknown and tally.lowest_level == 0))
+  }
+
+  found
+}
+
+// Returns the accesses of some of a body's members, in the trace's order.
+pub fn replay(recording: Recording, body: Body, chosen: [Member]) -> List<(Id, u64, Slot)> {
+  walker = body.members[0].id
+  var ids = chosen.map(member => member.id), found = List<(Id, u64, Slot)>()
+  ids.push_unique(walker)
+
+  addresses = recording.streams[walker].addresses
+  var schedule = Schedule.new(body.reach)
+  var next = schedule.next(addresses) else panic("an instruction has an access")
+  var previous = next
+  recording.replay(ids, (index, address) => {
+    if ids[index] == walker {
+      previous = next
+      next = schedule.next(addresses) else previous
+    }
+
+    if chosen.get(index) is some(member) {
+      found.push((member.id, address, slot_between(previous, next, member.place)))
+    }
+  })
+
+  found
+}
+
+fn slot_between(previous: Iteration, next: Iteration, place: Place) -> Slot {
+  (a, b) = match place {
+    :walker | :after => (previous, previous)
+    :before => (next, next)
+    :unknown => (previous, next)
+  }
+
+  Slot {
+    earliest: min(a.position, b.position),
+    latest: max(a.position, b.position),
+    sweep: a.sweep,
+  }
+}
+
+type When = always | twice | on_column_start | on_column_end | sometimes
+
+type Statement {
+  when: When,
+  kind: Kind,
+  size: ByteCount,
+  base: Int,
+  per_row: Int,
+  per_column: Int,
+  is_scattered: Bool,
+}
+
+// A few calls of a routine that goes down columns, among other accesses by the same instructions.
+pub fn random_calls(edit rng: random.Rng) -> List<Access> {
+  (rows, columns) = (rng.between(4, [9, 70, 200][rng.below(3)]), rng.between(4, 12))
+  (pitch, width) = ([1024, 2000, 512, 96, -1024, 1032][rng.below(6)], [8, 8, 4][rng.below(3)])
+  is_tidy = rng.chance(0.6)
+  odds = if is_tidy { 0.03 } else { 0.3 }
+  statements = List.filled_by(rng.between(1, 4), _ => {
+    (per_row, per_column) = if rng.chance(odds) {
+      [(width, pitch), (0, width), (pitch, 0), (0, 0), (64, width)][rng.below(5)]
+    } else {
+      (pitch, width)
+    }
+
+    Statement {
+      when: if rng.chance(odds) { When.all[rng.below(5)] } else { :always },
+      kind: Kind.all[rng.below(3)],
+      size: if rng.chance(odds) { [1, 12, 16, 130][rng.below(4)] } else { ByteCount(width) },
+      base: (4 + rng.below(3)) * 1_048_576
+        + if rng.chance(odds) { pitch - rng.below(9) } else { 0 },
+      per_row,
+      per_column,
+      is_scattered: rng.chance(odds / 3.0),
+    }
+  })
+
+  (shape, planes, drift) = (rng.below(6), [1, 1, 4][rng.below(3)], [0, 0, 40][rng.below(3)])
+  var accesses = List<Access>()
+  for call in 0..[1, 2, 4][rng.below(3)] {
+    if rng.chance(odds) {
+      pc = rng.below(statements.size)
+      for at in 0..rng.below(9) { accesses.push(access(pc, statements[pc].kind, 8 * at, 8)) }
+    }
+
+    for column in 0..columns {
+      (from, to) = [(column, rows + 12), (0, rows + column), (12 - column, rows + 12)].get(shape)
+        else (0, rows)
+      for plane in 0..planes {
+        for row in from..to {
+          for pc, statement in statements {
+            times = match statement.when {
+              :always => 1
+              :twice => 2
+              :on_column_start => Int(row == from)
+              :on_column_end => Int(row == to - 1)
+              :sometimes => Int(rng.chance(0.1))
+            }
+
+            address = statement.base
+              + drift * call
+              + 300 * pitch * plane
+              + statement.per_row * (if statement.is_scattered { rng.below(rows) } else { row })
+              + statement.per_column * column
+            accesses.grow_by(times, access(pc, statement.kind, address, statement.size))
+          }
+        }
+      }
+    }
+  }
+
+  if rng.chance(odds) { accesses.truncate(rng.below(accesses.size + 1)) }
+  accesses
+}
+
+// Returns the body of each column-wise walk.
+pub fn bodies(recording: Recording) -> List<Body> {
+  recording.all_ids().filter_map(id => {
+    Body.find(recording, id, (try walks.find(recording.streams[id].addresses)).reach)
+  })
+}
