@@ -6,7 +6,7 @@
 import ./folded { Folded }
 import ./order { Id }
 import ./recording { Recording, Stream }
-import ./schedule { Iteration, Schedule }
+import ./schedule { Schedule }
 import ./turns { Turns }
 
 // Where an instruction is in the loops, compared with the walker.
@@ -16,9 +16,6 @@ pub data Member { id: Id, place: Place, runs_once_per_iteration: Bool }
 
 // The walker is the first member.
 pub type Body { pub readonly reach: Int, pub readonly members: List<Member> }
-
-// The positions that an access could have after the swap.
-pub data Slot { earliest: Int, latest: Int, sweep: Int }
 
 // What an instruction did in the gaps between the iterations of a sweep. A gap's level is the
 // number of loops that restart after it.
@@ -146,48 +143,4 @@ fn Survey.place(self, tally: Tally, stream: Stream, walker: Stream) -> Place {
     (false, false) => :after
     else => :unknown
   }
-}
-
-// Visits the accesses of some of the members, in the trace's order.
-pub fn Body.replay<E>(
-  self,
-  recording: Recording,
-  chosen: [Member],
-  visit: fn(Id, u64, Slot) fails E,
-) {
-  // The walker keeps time, so it's replayed even if it isn't chosen.
-  walker = @members[0].id
-  var ids = chosen.map(member => member.id)
-  ids.push_unique(walker)
-
-  addresses = recording.streams[walker].addresses
-  var schedule = Schedule.new(@reach)
-  var next = schedule.next(addresses) else panic("an instruction has an access")
-  var previous = next
-  recording.replay(ids, (index, address) => {
-    if ids[index] == walker {
-      previous = next
-      next = schedule.next(addresses) else previous
-    }
-
-    if chosen.get(index) is some(member) {
-      visit(member.id, address, slot_between(previous, next, member.place))
-    }
-  })
-}
-
-inline fn slot_between(previous: Iteration, next: Iteration, place: Place) -> Slot {
-  match place {
-    :walker | :after => slot_in(previous)
-    :before => slot_in(next)
-    :unknown => Slot {
-      earliest: min(previous.position, next.position),
-      latest: max(previous.position, next.position),
-      sweep: previous.sweep,
-    }
-  }
-}
-
-inline fn slot_in(iteration: Iteration) -> Slot {
-  Slot { earliest: iteration.position, latest: iteration.position, sweep: iteration.sweep }
 }

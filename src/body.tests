@@ -1,6 +1,7 @@
 import random
 import ./helpers { by_columns, load, record, scanned, store }
 import ./plain
+import ./strips
 import ./trace { Access }
 
 // Instruction 3 is the walker.
@@ -45,7 +46,10 @@ fn slots_of(pc: Int) -> List<(Int, Int)> {
   var slots = List<(Int, Int)>()
   body = Body.find(recording, id_of(recording, 3), 1)
   member = member_at(recording, body, pc) else panic("it's in the loops")
-  body.replay(recording, [member], (_, _, slot) => slots.push((slot.earliest, slot.latest)))
+  strips.replay(recording, body, [member], strip => {
+    strip.each_access((_, _, slot) => slots.push((slot.earliest, slot.latest)))
+  })
+
   slots
 }
 

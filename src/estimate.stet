@@ -2,6 +2,7 @@
 import ./body { Body }
 import ./cache { Cache, Geometry }
 import ./recording { Recording }
+import ./strips
 
 // Cache misses in the trace's order, and after the swap.
 pub data Estimate { accesses: Int, before: Int, after: Int }
@@ -17,7 +18,7 @@ pub fn misses(
 ) -> Estimate {
   var original = Cache.new(geometry), accesses = 0
   var swapped = SwappedRun { cache: Cache.new(geometry), sample_size }
-  body.replay(recording, body.members, (id, address, slot) => {
+  strips.replay(recording, body, body.members, strip => strip.each_access((id, address, slot) => {
     size = recording.streams[id].instruction.size
     accesses += 1
     original.touch(address, size)
@@ -27,7 +28,7 @@ pub fn misses(
     }
 
     swapped.add(Pending { position: slot.earliest, address, size })
-  })
+  }))
 
   swapped.end_sweep()
   Estimate { accesses, before: original.misses, after: swapped.misses }

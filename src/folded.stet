@@ -151,8 +151,8 @@ fn Folded.drop_leftovers(edit self, count: Int) {
 pub type Expander {
   next_piece: Int,
   passes: List<Int> = [],
-  row: Run = Run { start: 0, stride: 0, count: 0 },  // What's left of the current row.
-  stretch: Stretch = Stretch { from: 0, to: 0 },     // What's left of the current stretch.
+  pub readonly row: Run = Run { start: 0, stride: 0, count: 0 },  // What's left of the current row.
+  stretch: Stretch = Stretch { from: 0, to: 0 },  // What's left of the current stretch.
 }
 
 pub fn Expander.new(first_piece: Int = 0) -> Expander { Expander { next_piece: first_piece } }
@@ -165,7 +165,7 @@ pub inline fn Expander.next(edit self, folded: Folded) -> u64 {
   folded.leftovers[@stretch.from - 1]
 }
 
-fn Expander.skip(edit self, folded: Folded, count: Int) {
+pub fn Expander.skip(edit self, folded: Folded, count: Int) {
   var left = count
   while left > 0 {
     if @row.count == 0 and @stretch.from == @stretch.to { @refill(folded) }

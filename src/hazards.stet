@@ -4,6 +4,7 @@ import ./folded { Expander }
 import ./history { History, Touch }
 import ./order { Id }
 import ./recording { Recording, Stream }
+import ./strips
 
 // This access would move ahead of an earlier one to the same address, and one of them is a write.
 pub data Reversal {
@@ -26,7 +27,7 @@ pub fn first_reversal(recording: Recording, body: Body) -> Reversal? {
   chosen = at_risk.map(footprint => footprint.member)
   is_certain = chosen.all(member => member.place is not :unknown)
   var shadow = Shadow { cell_bits: odd_bits.trailing_zeros() }
-  body.replay(recording, chosen, (id, address, slot) => {
+  strips.replay(recording, body, chosen, strip => strip.each_access((id, address, slot) => {
     instruction = recording.streams[id].instruction
     touch = Touch {
       is_write: instruction.kind.is_write,
@@ -45,7 +46,7 @@ pub fn first_reversal(recording: Recording, body: Body) -> Reversal? {
 
       history.add(touch)
     }
-  }) catch reversal {
+  })) catch reversal {
     return reversal
   }
 

@@ -1,11 +1,12 @@
 // The analysis as it was before it was tuned, an access at a time. The fast one is compared with
 // it.
 import random
-import ./body { Body, Member, Place, Slot }
+import ./body { Body, Member, Place }
 import ./helpers { access }
 import ./order { Id }
 import ./recording { Recording }
 import ./schedule { Iteration, Schedule }
+import ./strips { Slot }
 import ./trace { Access, ByteCount, Kind }
 import ./walks
 

@@ -1,0 +1,159 @@
+// Replays the accesses of a loop's body in the trace's order, many passes at a time where it can.
+import ./body { Body, Member, Place }
+import ./folded { Expander }
+import ./formula { moved }
+import ./order { Id }
+import ./recording { Recording }
+import ./schedule { Iteration, Schedule }
+import ./trace { ByteCount }
+import ./turns { Turns }
+
+// The positions that an access could have after the swap.
+pub data Slot { earliest: Int, latest: Int, sweep: Int }
+
+// An access that's made on each pass of a strip. `address` and `slot` are the first pass's.
+pub data Lane { id: Id, size: ByteCount, address: u64, stride: u64 = 0, slot: Slot }
+
+// Each pass makes the lanes' accesses in order, `step` positions later than the pass before. If
+// there's more than one pass, they're all in one row of the walker.
+pub data Strip { lanes: [Lane], passes: Int = 1, step: Int = 0 }
+
+pub inline fn Strip.each_access<E>(self, visit: fn(Id, u64, Slot) fails E) {
+  for pass in 0..@passes {
+    later = pass * @step
+    for lane in @lanes {
+      Slot { earliest, latest, sweep } = lane.slot
+      slot = Slot { earliest: earliest + later, latest: latest + later, sweep }
+      visit(lane.id, moved(lane.address, lane.stride, pass), slot)
+    }
+  }
+}
+
+// Visits the accesses of some of the body's members.
+pub fn replay<E>(recording: Recording, body: Body, chosen: [Member], visit: fn(Strip) fails E) {
+  // The walker keeps time, so it's replayed even if it isn't chosen.
+  walker = body.members[0]
+  var tracks = chosen.map(member => Track { member, is_chosen: true })
+  if not chosen.has(walker) { tracks.push(Track { member: walker, is_chosen: false }) }
+
+  var numbers = List.filled(recording.streams.size, u32(0))  // Each index plus 1, or 0.
+  for index, track in tracks { numbers[track.member.id] = u32(index + 1) }
+
+  var schedule = Schedule.new(body.reach), turns = Turns.new(walker.id)
+  next = schedule.next(recording.streams[walker.id].addresses) else panic("it made an access")
+  var player = Player { walker: walker.id, tracks, numbers, schedule, previous: next, next }
+  for page in recording.pages_of(player.tracks.map(track => track.member.id)) {
+    if not page.has_any(id => numbers[id] > 0) { continue }
+    turns.add_page(
+      page,
+      id => numbers[id] > 0,
+      (ids, times) => { player.play(recording, ids, times, visit) },
+    )
+  }
+
+  turns.flush((ids, times) => player.play(recording, ids, times, visit))
+  visit(Strip { lanes: player.lanes })
+}
+
+type Track {
+  member: Member,
+  is_chosen: Bool,
+  expander: Expander = Expander.new(),
+  last_pass: Int = -1,  // The latest that it made an access in.
+}
+
+// Accesses that make no longer strip are passed on about this many at a time.
+const most_lanes = 256
+
+const fewest_passes = 4
+
+type Player {
+  walker: Id,
+  tracks: List<Track>,
+  numbers: List<u32>,
+  schedule: Schedule,
+  previous: Iteration,  // That of the walker's latest access.
+  next: Iteration,
+  pass: Int = 0,
+  lanes: List<Lane> = [],  // These haven't been visited yet.
+}
+
+fn Player.play<E>(
+  edit self,
+  recording: Recording,
+  ids: [Id],
+  times: Int,
+  visit: fn(Strip) fails E,
+) {
+  var left = times
+  while left > 0 {
+    from = @lanes.size
+    more = min(@play_once(recording, ids), left - 1)
+    if ids[0] == @walker and 1 + more >= fewest_passes {
+      if from > 0 { visit(Strip { lanes: @lanes[..from] }) }
+      visit(Strip { lanes: @lanes[from..], passes: 1 + more, step: @schedule.step })
+      @lanes.clear()
+      @skip(recording, ids, more)
+      left -= more
+    } else if @lanes.size >= most_lanes {
+      visit(Strip { lanes: @lanes })
+      @lanes.clear()
+    }
+
+    left -= 1
+  }
+}
+
+// Adds a lane for each chosen access. If the ids are a turn, it returns how many more such turns
+// would go on in the same rows.
+inline fn Player.play_once(edit self, recording: Recording, ids: [Id]) -> Int {
+  var more = Int.max_value(), needs_next = false
+  @pass += 1
+  for id in ids {
+    stream = recording.streams[id]
+    if id == @walker { @advance(recording) }
+
+    edit track = @tracks[@numbers[id] - 1]
+    address = track.expander.next(stream.addresses)
+    row = track.expander.row
+    more = if replace(edit track.last_pass, @pass) == @pass { 0 } else { min(more, row.count) }
+    needs_next = needs_next or track.member.place is :before | :unknown
+    if track.is_chosen {
+      slot = slot_between(@previous, @next, track.member.place)
+      @lanes.push(Lane { id, size: stream.instruction.size, address, stride: row.stride, slot })
+    }
+  }
+
+  // After a row's last iteration, the next one isn't a step further on.
+  if @next.restarted > 0 { 0 } else { min(more, @schedule.left_in_row() + Int(not needs_next)) }
+}
+
+fn Player.skip(edit self, recording: Recording, ids: [Id], passes: Int) {
+  for id in ids {
+    @tracks[@numbers[id] - 1].expander.skip(recording.streams[id].addresses, passes)
+  }
+
+  @next = @schedule.skip(passes - 1)
+  @advance(recording)
+}
+
+inline fn Player.advance(edit self, recording: Recording) {
+  @previous = @next
+  @next = @schedule.next(recording.streams[@walker].addresses) else @previous
+}
+
+inline fn slot_between(previous: Iteration, next: Iteration, place: Place) -> Slot {
+  match place {
+    :walker | :after => slot_in(previous)
+    :before => slot_in(next)
+    :unknown => Slot {
+      earliest: min(previous.position, next.position),
+      latest: max(previous.position, next.position),
+      sweep: previous.sweep,
+    }
+  }
+}
+
+inline fn slot_in(iteration: Iteration) -> Slot {
+  Slot { earliest: iteration.position, latest: iteration.position, sweep: iteration.sweep }
+}

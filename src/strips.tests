@@ -1,0 +1,29 @@
+import random
+import ./helpers { by_columns, load, scanned, store }
+import ./plain
+
+test "strips hold the accesses and slots that a plain replay gives" (seed: u64) {
+  set_time_limit(120s)
+  var rng = random.new(seed)
+  recording = scanned(plain.random_calls(edit rng))
+  for body in plain.bodies(recording) {
+    chosen = body.members.filter(_ => rng.chance(0.8))
+    var found = List<(Id, u64, Slot)>()
+    replay(recording, body, chosen, strip => {
+      strip.each_access((id, address, slot) => found.push((id, address, slot)))
+    })
+
+    expect found == plain.replay(recording, body, chosen)
+  }
+}
+
+test "each column of a regular loop is one strip" {
+  recording = scanned(by_columns(900, 8, (row, column) => {
+    [load(1, 800 * row + 8 * column), store(2, 8 * column)]
+  }))
+
+  body = Body.find(recording, 0, 1)
+  var passes = List<Int>()
+  replay(recording, body, body.members, strip => passes.push(strip.passes))
+  expect passes[..7] == List.filled(7, 900)
+}
