@@ -2,6 +2,7 @@
 import ./body { Body }
 import ./cache { Cache, Geometry }
 import ./recording { Recording }
+import ./streaming { StripCache }
 import ./strips
 
 // Cache misses in the trace's order, and after the swap.
@@ -16,22 +17,24 @@ pub fn misses(
   geometry: Geometry,
   sample_size: Int = default_sample_size,
 ) -> Estimate {
-  var original = Cache.new(geometry), accesses = 0
+  var original = StripCache.new(geometry), accesses = 0
   var swapped = SwappedRun { cache: Cache.new(geometry), sample_size }
-  strips.replay(recording, body, body.members, strip => strip.each_access((id, address, slot) => {
-    size = recording.streams[id].instruction.size
-    accesses += 1
-    original.touch(address, size)
-    if slot.sweep > swapped.sweep {
-      swapped.end_sweep()
-      swapped.sweep = slot.sweep
-    }
+  strips.replay(recording, body, body.members, strip => {
+    accesses += strip.passes * strip.lanes.size
+    original.run(strip)
+    strip.each_access((id, address, slot) => {
+      if slot.sweep > swapped.sweep {
+        swapped.end_sweep()
+        swapped.sweep = slot.sweep
+      }
 
-    swapped.add(Pending { position: slot.earliest, address, size })
-  }))
+      size = recording.streams[id].instruction.size
+      swapped.add(Pending { position: slot.earliest, address, size })
+    })
+  })
 
   swapped.end_sweep()
-  Estimate { accesses, before: original.misses, after: swapped.misses }
+  Estimate { accesses, before: original.misses(), after: swapped.misses }
 }
 
 data Pending { position: Int, address: u64, size: Int }

@@ -37,6 +37,21 @@ pub inline fn Run.skip(edit self, count: Int) {
   @count -= count
 }
 
+// The lowest and the highest of some addresses.
+pub data Span { low: u64, high: u64 }
+
+pub fn Span.is_apart_from(self, other: Span) -> Bool { @high < other.low or other.high < @low }
+
+// Returns none if the run goes past either end of memory.
+pub fn Run.span(self) -> Span? {
+  length = try distance(@stride).checked_mul(u64(@count - 1))
+  if is_downward(@stride) {
+    Span { low: try @start.checked_sub(length), high: @start }
+  } else {
+    Span { low: @start, high: try @start.checked_add(length) }
+  }
+}
+
 // Returns where the first three addresses in a row that are evenly spaced begin.
 pub inline fn find_even_spacing(addresses: [u64]) -> Int? {
   for at in 0..addresses.size - 2 {

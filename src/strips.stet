@@ -1,7 +1,7 @@
 // Replays the accesses of a loop's body in the trace's order, many passes at a time where it can.
 import ./body { Body, Member, Place }
 import ./folded { Expander }
-import ./formula { moved }
+import ./formula { Run, moved }
 import ./order { Id }
 import ./recording { Recording }
 import ./schedule { Iteration, Schedule }
@@ -13,6 +13,10 @@ pub data Slot { earliest: Int, latest: Int, sweep: Int }
 
 // An access that's made on each pass of a strip. `address` and `slot` are the first pass's.
 pub data Lane { id: Id, size: ByteCount, address: u64, stride: u64 = 0, slot: Slot }
+
+pub fn Lane.run(self, passes: Int) -> Run {
+  Run { start: @address, stride: @stride, count: passes }
+}
 
 // Each pass makes the lanes' accesses in order, `step` positions later than the pass before. If
 // there's more than one pass, they're all in one row of the walker.

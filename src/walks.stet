@@ -1,6 +1,6 @@
 // Finds the instructions that walk down the columns of an array that's stored by rows.
 import ./folded { Folded, Piece }
-import ./formula { Formula, distance, moved }
+import ./formula { Formula, Span, distance, moved }
 import ./loops { Nest }
 
 // The swap exchanges the innermost loop with the one that's `reach` loops further out.
@@ -54,8 +54,6 @@ pub fn find(addresses: Folded) -> Walk? {
 
   Walk { reach, largest, accesses, is_fragmented: any_interleave(spans) }
 }
-
-data Span { low: u64, high: u64 }
 
 fn span_of(formula: Formula) -> Span {
   var span = Span { low: u64.max_value(), high: 0 }
