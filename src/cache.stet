@@ -1,4 +1,5 @@
 // A set-associative cache that evicts the least recently used line, and counts its misses.
+import masks
 
 pub type Kibibytes = Int where 1 <= it <= 1 << 20
 pub type Ways = Int where 1 <= it <= 64
@@ -17,7 +18,7 @@ const no_line = u64.max_value()
 
 pub type Cache {
   ways: Ways,
-  line_bits: Int,
+  pub readonly line_bits: Int,
   sets: u64,
   lines: List<u64>,  // Each set's lines, most recently used first.
   pub readonly misses: Int = 0,
@@ -41,6 +42,37 @@ pub inline fn Cache.touch(edit self, address: u64, size: Int) {
     @touch_line(line)
     line += 1
   }
+}
+
+// This is quick if groups of `width` lines often come several times running, as they do along a
+// row.
+pub simd fn Cache.touch_lines(edit self, lines: [u64], width: Int) {
+  require width >= 1
+
+  var at = 0
+  while at < lines.size {
+    end = min(at + width, lines.size)
+    for line in lines[at..end] { @touch_line(line) }
+
+    // A group that fits in one set would hit throughout, and leave the cache as it is.
+    repeats = if width <= @ways { count_repeats(lines[at..], width) } else { 0 }
+    at = end
+    while at + width <= end + repeats { at += width }
+  }
+}
+
+// Counts the lines after the first `width` that are each the same as the one that far back.
+inline fn count_repeats(lines: [u64], width: Int) -> Int {
+  var count = 0
+  while count + width + 32 <= lines.size {
+    (these, earlier) = (lines[count + width..count + width + 32], lines[count..count + 32])
+    changes = masks.bitmask_x32(k => these[k] != earlier[k])
+    if changes != 0 { return count + changes.trailing_zeros() }
+    count += 32
+  }
+
+  while count + width < lines.size and lines[count + width] == lines[count] { count += 1 }
+  count
 }
 
 inline fn Cache.touch_line(edit self, line: u64) {
@@ -74,4 +106,17 @@ test "a line hits if fewer lines of its set than there are ways came since" (lin
   }
 
   expect cache.misses == expected
+}
+
+test "touching lines together is touching each in turn" (groups: List<(u8, u8)>) {
+  geometry = Geometry { kibibytes: 4, ways: 2, line_bytes: 1024 }
+  width = each(1, 2, 3)
+  lines = groups.flat_map(((first, times)) => {
+    List.filled_by(width, at => u64(first % 5 + 2 * at)).repeat(times % 24)
+  })
+
+  var together = Cache.new(geometry), in_turn = Cache.new(geometry)
+  together.touch_lines(lines, width)
+  for line in lines { in_turn.touch(1024 * line, 1) }
+  expect together == in_turn
 }

@@ -1,4 +1,7 @@
-import ./helpers { by_columns, load, record, store }
+import random
+import ./cache { Cache }
+import ./helpers { by_columns, load, record, scanned, store }
+import ./plain
 import ./trace { Access }
 
 const tiny = Geometry { kibibytes: 1, ways: 2, line_bytes: 64 }
@@ -9,9 +12,9 @@ fn estimate(accesses: [Access], sample_size: Int = default_sample_size) -> Estim
 }
 
 fn misses_of(accesses: [Access]) -> Int {
-  var plain = Cache.new(tiny)
-  for one in accesses { plain.touch(one.address, one.instruction.size) }
-  plain.misses
+  var simulated = Cache.new(tiny)
+  for one in accesses { simulated.touch(one.address, one.instruction.size) }
+  simulated.misses
 }
 
 fn read_cell(row: Int, column: Int) -> List<Access> { [load(1, 320 * row + 8 * column)] }
@@ -39,4 +42,21 @@ test "the estimate is what really running the swapped loops gives" {
 test "a sample that fits in the cache doesn't make later sweeps look free" {
   frames = List.filled(5, by_columns(64, 40, read_cell)).flat_map(frame => frame)
   expect estimate(frames, sample_size: 80) == estimate(frames)
+}
+
+test "the estimate is what sorting and simulating every access gives" (seed: u64) {
+  set_time_limit(120s)
+  var rng = random.new(seed)
+  recording = scanned(plain.random_calls(edit rng))
+  geometry = Geometry {
+    kibibytes: [1, 1, 3][rng.below(3)],
+    ways: [1, 2, 4, 8][rng.below(4)],
+    line_bytes: [16, 64, 128][rng.below(3)],
+  }
+
+  sample_size = [default_sample_size, rng.between(1, 30), rng.between(200, 1000)][rng.below(3)]
+  for body in plain.bodies(recording) {
+    found = misses(recording, body, geometry, sample_size)
+    expect (found.before, found.after) == plain.misses(recording, body, geometry, sample_size)
+  }
 }

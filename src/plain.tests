@@ -2,6 +2,7 @@
 // it.
 import random
 import ./body { Body, Member, Place }
+import ./cache { Cache, Geometry }
 import ./helpers { access }
 import ./order { Id }
 import ./recording { Recording }
@@ -95,6 +96,37 @@ fn slot_between(previous: Iteration, next: Iteration, place: Place) -> Slot {
     latest: max(a.position, b.position),
     sweep: a.sweep,
   }
+}
+
+// Returns the body's misses in the trace's order, and after the swap.
+pub fn misses(
+  recording: Recording,
+  body: Body,
+  geometry: Geometry,
+  sample_size: Int,
+) -> (Int, Int) {
+  var original = Cache.new(geometry), sweeps: List<List<(Int, u64, Int)>> = [[]]
+  for (id, address, slot) in replay(recording, body, body.members) {
+    size = recording.streams[id].instruction.size
+    original.touch(address, size)
+    sweeps.grow_to(slot.sweep + 1, [])
+    sweeps[sweeps.size - 1].push((slot.earliest, address, size))
+  }
+
+  var swapped = Cache.new(geometry), after = 0
+  for sweep in sweeps {
+    earlier = swapped.misses
+    in_order = sweep.sorted_by(entry => entry.0)
+    sample = in_order.first_items(sample_size)
+    for (_, address, size) in sample { swapped.touch(address, size) }
+    if not sample.is_empty() {
+      after += (swapped.misses - earlier) * sweep.size / sample.size
+    }
+
+    if sample.size < sweep.size { swapped.evict_all() }
+  }
+
+  (original.misses, after)
 }
 
 type When = always | twice | on_column_start | on_column_end | sometimes
