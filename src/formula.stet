@@ -191,6 +191,13 @@ pub fn Formula.repeats_at_least(self, repeats: Int) -> Bool {
   longest_row >= repeats and last_passes.all(pass => pass + 1 >= repeats)
 }
 
+// Whether the two run the same loops, whatever their addresses.
+pub fn Formula.has_counts_of(self, other: Formula) -> Bool {
+  @first.count == other.first.count
+    and @outer.map(mine => Loop { ..mine, stride: 0 })
+      == other.outer.map(theirs => Loop { ..theirs, stride: 0 })
+}
+
 // Returns the loop of two passes that does this formula and then `next`, if there is one.
 pub fn Formula.loop_to(self, next: Formula) -> Loop? {
   if @first.stride != next.first.stride or @outer.size != next.outer.size { return none }

@@ -1,7 +1,7 @@
 import random
-import ./helpers { access, by_columns, load, record, store }
+import ./helpers { access, by_columns, load, record, scanned, store }
+import ./plain
 import ./trace { Access, ByteCount, Kind }
-import ./walks
 
 fn cell(row: Int, column: Int) -> Int { 100_000 + 800 * row + 8 * column }
 
@@ -53,6 +53,37 @@ test "a conditional write could belong to the next iteration" {
   })
 
   expect reversal_in(accesses)?.is_certain == false
+}
+
+test "an update in place is safe, unless one row runs into the next" {
+  size = each(8, 9)
+  accesses = by_columns(6, 6, (row, column) => [access(0, :modify, 48 * row + 8 * column, size)])
+  expect (reversal_in(accesses) is none) == (size == 8)
+}
+
+test "a write that falls an iteration behind between calls isn't taken for an update in place" {
+  call = by_columns(6, 6, (row, column) => [load(0, cell(row, column))])
+  writes = call.map(one => store(1, Int(one.address))).repeat(3)
+  var accesses = List<Access>(), written = 0
+  for at, one in call.repeat(3) {
+    accesses.push(one)
+    for _ in 0..if at == 35 { 0 } else if at == 71 { 2 } else { 1 } {
+      accesses.push(writes[written])
+      written += 1
+    }
+  }
+
+  expect reversal_in(accesses) is not none
+}
+
+test "the first reversal is the one that looking at every byte finds" (seed: u64) {
+  set_time_limit(120s)
+  var rng = random.new(seed)
+  recording = scanned(plain.random_calls(edit rng))
+  for body in plain.bodies(recording) {
+    found = first_reversal(recording, body).map(one => (one.id, one.address, one.overtakes_write))
+    expect found == plain.first_reversal(recording, body)
+  }
 }
 
 // The rest of this file runs random loop nests in both orders, and compares every pair of accesses.

@@ -88,6 +88,19 @@ pub fn Nest.has_bounds_of(self, other: Nest) -> Bool {
   @loops.map(mine => (mine.from, mine.to)) == other.loops.map(theirs => (theirs.from, theirs.to))
 }
 
+// Whether no two accesses of this size share a byte, in one execution of the `depth` innermost
+// loops. That's so if each loop steps over all that the loops with shorter strides cover.
+pub fn Nest.keeps_apart(self, depth: Int, size: Int) -> Bool {
+  var covered = u64(size)
+  for each_loop in @loops.last_items(depth).sorted_by(inner => distance(inner.stride)) {
+    if distance(each_loop.stride) < covered { return false }
+    length = distance(each_loop.stride).checked_mul(u64(each_loop.extent - 1)) else return false
+    covered = covered.checked_add(length) else return false
+  }
+
+  true
+}
+
 pub fn variable_name(position: Int) -> Text {
   if position < 6 { "{Char(u8('i') + u8(position))}" } else { "v{position + 1}" }
 }

@@ -4,11 +4,12 @@ import random
 import ./body { Body, Member, Place }
 import ./cache { Cache, Geometry }
 import ./helpers { access }
+import ./history { History, Touch }
 import ./order { Id }
 import ./recording { Recording }
 import ./schedule { Iteration, Schedule }
 import ./strips { Slot }
-import ./trace { Access, ByteCount, Kind }
+import ./trace { Access, ByteCount, Instruction, Kind }
 import ./walks
 
 type Tally {
@@ -127,6 +128,23 @@ pub fn misses(
   }
 
   (original.misses, after)
+}
+
+// Returns the first access that a swap could move ahead of a conflicting one, and the byte at which
+// it would. It looks at every byte of every member's accesses.
+pub fn first_reversal(recording: Recording, body: Body) -> (Id, u64, Bool)? {
+  var histories = Map<u64, History>()
+  for (id, address, slot) in replay(recording, body, body.members) {
+    Instruction { kind, size, .. } = recording.streams[id].instruction
+    touch = Touch { is_write: kind.is_write, earliest: slot.earliest, latest: slot.latest }
+    for byte in address..address + u64(size) {
+      edit history = histories.get_or_insert(byte, History {})
+      if history.is_reversed_by(touch) { return (id, byte, touch.earliest < history.write) }
+      history.add(touch)
+    }
+  }
+
+  none
 }
 
 type When = always | twice | on_column_start | on_column_end | sometimes
