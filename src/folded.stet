@@ -1,5 +1,6 @@
 // One instruction's addresses, in order, as formulas and stretches of irregular leftovers.
 import ./formula { Formula, Loop, Run }
+import ./leftovers { Leftovers, SharedBlocks }
 
 // How many passes a loop has to make before its stride is claimed.
 pub type Repeats = Int where 3 <= it <= 1000
@@ -19,19 +20,33 @@ pub fn Piece.size(self) -> Int {
 pub type Folded {
   pub readonly min_repeats: Repeats,
   pub readonly pieces: List<Piece> = [],
-  pub readonly leftovers: List<u64> = [],
+  pub readonly leftovers: Leftovers = Leftovers.new(),
 }
 
 pub fn Folded.new(min_repeats: Repeats) -> Folded { Folded { min_repeats } }
 
 pub fn Folded.push_leftover(edit self, address: u64) {
   @leftovers.push(address)
+  @grow_last_stretch(1)
+}
+
+pub fn Folded.push_leftovers(edit self, addresses: [u64]) {
+  if addresses.is_empty() { return }
+
+  @leftovers.extend(addresses)
+  @grow_last_stretch(addresses.size)
+}
+
+inline fn Folded.grow_last_stretch(edit self, count: Int) {
+  to = @leftovers.size()
   if edit @pieces.last() is some(:irregular(stretch)) {
-    stretch.to += 1
+    stretch.to = to
   } else {
-    @pieces.push(:irregular(Stretch { from: @leftovers.size - 1, to: @leftovers.size }))
+    @pieces.push(:irregular(Stretch { from: to - count, to }))
   }
 }
+
+pub fn Folded.share_leftovers(edit self, edit known: SharedBlocks) { @leftovers.share(edit known) }
 
 // This is the only way in for a formula, so no stride is ever claimed too early.
 pub fn Folded.push_formula(edit self, take formula: Formula) {
@@ -46,12 +61,12 @@ pub fn Folded.take_run(edit self) -> Run? {
   from = stretch.to - @min_repeats
   if from < stretch.from { return none }
 
-  stride = @leftovers[from + 1] -% @leftovers[from]
+  stride = @leftovers.get(from + 1) -% @leftovers.get(from)
   for at in from + 2..stretch.to {
-    if @leftovers[at] -% @leftovers[at - 1] != stride { return none }
+    if @leftovers.get(at) -% @leftovers.get(at - 1) != stride { return none }
   }
 
-  run = Run { start: @leftovers[from], stride, count: @min_repeats }
+  run = Run { start: @leftovers.get(from), stride, count: @min_repeats }
   @drop_leftovers(@min_repeats)
   run
 }
@@ -162,7 +177,7 @@ pub inline fn Expander.next(edit self, folded: Folded) -> u64 {
   if @row.count == 0 and @stretch.from == @stretch.to { @refill(folded) }
   if @row.count > 0 { return @row.take_first() }
   @stretch.from += 1
-  folded.leftovers[@stretch.from - 1]
+  folded.leftovers.get(@stretch.from - 1)
 }
 
 pub fn Expander.skip(edit self, folded: Folded, count: Int) {

@@ -5,7 +5,8 @@
 // open: it predicts what comes next, so a regular address costs one comparison and no memory. When
 // a prediction is wrong, the formula keeps its whole passes, and the rest is folded again.
 import ./folded { Folded, Repeats }
-import ./formula { Formula, Run, moved }
+import ./formula { Formula, Run, find_even_spacing, moved }
+import ./leftovers { SharedBlocks }
 
 pub type Folder {
   // The rest of the predicted row.
@@ -28,11 +29,23 @@ pub inline fn Folder.add(edit self, address: u64) {
   if @expects(address) { _ = @expected.take_first() } else { @add_unexpected(address) }
 }
 
-pub fn Folder.add_all(edit self, addresses: [u64]) {
-  for address in addresses { @add(address) }
+// This gives what adding the addresses one at a time would.
+pub simd fn Folder.add_all(edit self, addresses: [u64]) {
+  var at = 0
+  while at < addresses.size {
+    @add(addresses[at])
+    at += 1
+
+    // With no formula open, none can open until three addresses are evenly spaced.
+    if at >= 2 and @open is none {
+      irregular = find_even_spacing(addresses[at - 2..]) else addresses.size - at
+      @folded.push_leftovers(addresses[at..at + irregular])
+      at += irregular
+    }
+  }
 }
 
-// This gives what adding the addresses one at a time would.
+// So does this.
 pub fn Folder.add_run(edit self, run: Run) {
   var rest = run
   while rest.count > 0 {
@@ -44,6 +57,10 @@ pub fn Folder.add_run(edit self, run: Run) {
       @add(rest.take_first())
     }
   }
+}
+
+pub fn Folder.share_leftovers(edit self, edit known: SharedBlocks) {
+  @folded.share_leftovers(edit known)
 }
 
 pub fn Folder.finish(take self) -> Folded {

@@ -21,15 +21,15 @@ fn run(start: u64, stride: Int, count: Int) -> Piece {
 }
 
 test "a stride is claimed only after enough repetitions" {
-  expect fold([8, 16, 24]).leftovers == [8, 16, 24]
+  expect fold([8, 16, 24]).leftovers.list() == [8, 16, 24]
   expect fold([8, 16, 24, 32]).pieces == [run(8, 8, 4)]
   expect fold([8, 16, 24], min_repeats: 3).pieces == [run(8, 8, 3)]
-  expect fold([8, 16, 24, 32], min_repeats: 5).leftovers == [8, 16, 24, 32]
+  expect fold([8, 16, 24, 32], min_repeats: 5).leftovers.list() == [8, 16, 24, 32]
 }
 
 test "irregular addresses are kept apart, in their places" {
   folded = fold([99, 5, 4, 3, 2, 1, 70, 7, 7, 7, 7])
-  expect folded.leftovers == [99, 70]
+  expect folded.leftovers.list() == [99, 70]
   expect folded.pieces == [
     :irregular(Stretch { from: 0, to: 1 }),
     run(5, -1, 5),
@@ -188,4 +188,18 @@ test "batches of any size fold as single addresses do" (seed: u64) {
   batched = record(accesses, repeats, rng.between(1, 400)).streams[0].addresses
   expect batched.pieces == fold(addresses, repeats).pieces
   expect expanded(batched) == addresses
+}
+
+test "long irregular stretches fold as single addresses do" (seed: u64) {
+  var rng = random.new(seed), folder = Folder.new(4), addresses = List<u64>()
+  for _ in 0..3 {
+    range = [3, 40, 9000][rng.below(3)]
+    more = List.filled_by(rng.below(900), _ => u64(rng.below(range))) + random_loops(edit rng)
+    folder.add_all(more)
+    addresses.extend(more)
+  }
+
+  folded = folder.finish()
+  expect folded.pieces == fold(addresses).pieces
+  expect expanded(folded) == addresses
 }

@@ -2,6 +2,7 @@
 import ./batch { Batch }
 import ./folded { Expander, Folded, Repeats }
 import ./folder { Folder }
+import ./leftovers { SharedBlocks }
 import ./order { Id, Order, Page }
 import ./trace { Instruction }
 
@@ -61,7 +62,7 @@ pub fn Recorder.new(min_repeats: Repeats) -> Recorder { Recorder { min_repeats }
 // Takes the trace's next batch.
 pub fn Recorder.add(edit self, take batch: Batch) {
   start = @order.size()
-  var ids = List<Id>()
+  var ids = List<Id>(), known_blocks = SharedBlocks.new()
   for part in batch.parts {
     id = @id_of(part.instruction, start + part.first_time)
     edit track = @tracks[id]
@@ -70,6 +71,7 @@ pub fn Recorder.add(edit self, take batch: Batch) {
       track.folder.add_run(run)
     })
 
+    track.folder.share_leftovers(edit known_blocks)
     track.count += part.count
     track.last_time = start + part.last_time
     ids.push(id)

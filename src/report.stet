@@ -42,7 +42,7 @@ pub fn write(
 
 fn summary(streams: [Stream]) -> Text {
   accesses = streams.sum(stream => stream.count)
-  irregular = streams.sum(stream => stream.addresses.leftovers.size)
+  irregular = streams.sum(stream => stream.addresses.leftovers.size())
   formulas = streams.sum(stream => stream.addresses.pieces.count(piece => piece is :regular(_)))
   "{accesses.with_noun("access", "accesses")} "
     + "by {streams.size.with_noun("instruction")}: "
@@ -116,7 +116,7 @@ fn write_stream(stream: Stream, detail: Detail, add: fn([u8]) fails io.Error) {
   Instruction { pc, kind, size } = stream.instruction
   add("\n0x{pc.hex(1)} {kind.verb} {size.with_noun("byte")}, ")
   add("{stream.count.with_noun("time")}")
-  irregular = stream.addresses.leftovers.size
+  irregular = stream.addresses.leftovers.size()
   add(if irregular > 0 { " ({irregular.with_commas()} irregular)\n" } else { "\n" })
 
   // A brief report shows the largest pieces, in the trace's order.
@@ -135,10 +135,10 @@ fn write_piece(folded: Folded, piece: Piece, detail: Detail, add: fn([u8]) fails
   match piece {
     :regular(formula) => add("  {Nest.of(formula).text()}\n")
     :irregular(stretch) => {
-      addresses = folded.leftovers[stretch.from..stretch.to]
+      shown = min(piece.size(), detail.leftovers)
       add("  irregular:")
-      for address in addresses.first_items(detail.leftovers) { add(" 0x{address.hex(1)}") }
-      hidden = addresses.size - detail.leftovers
+      for at in stretch.from..stretch.from + shown { add(" 0x{folded.leftovers.get(at).hex(1)}") }
+      hidden = piece.size() - shown
       add(if hidden > 0 { " and {hidden.with_commas()} more\n" } else { "\n" })
     }
   }

@@ -1,0 +1,115 @@
+// A list of irregular addresses, packed into as few bits as each block of them needs.
+//
+// Scattered accesses usually stay within one array, and so differ in only a few of their bits. Two
+// instructions often make the same ones, as in `counts[pixel] += 1`, and then share their blocks.
+
+// A block is packed as rows of this many addresses, side by side, so that a row is one vector.
+const lanes = 8
+const block_size = 64 * lanes
+
+// The newest addresses are often taken back, to become a run. This many stay unpacked.
+const margin = 64
+
+// Each address is `base`, plus a number of `width` bits that's shifted up by `shift`.
+type Block { base: u64, shift: Int, width: Int, words: List<u64> }
+
+pub type Leftovers {
+  blocks: List<Frozen<Block>> = [],
+  tail: List<u64> = [],
+  offered: Int = 0,  // How many of the blocks have been offered for sharing.
+}
+
+pub fn Leftovers.new() -> Leftovers { Leftovers {} }
+
+pub inline fn Leftovers.size(self) -> Int { @blocks.size * block_size + @tail.size }
+
+pub inline fn Leftovers.get(self, at: Int) -> u64 {
+  packed = @blocks.size * block_size
+  if at >= packed { @tail[at - packed] } else { @blocks[at / block_size].get(at % block_size) }
+}
+
+pub fn Leftovers.list(self) -> List<u64> { List.filled_by(@size(), at => @get(at)) }
+
+pub inline fn Leftovers.push(edit self, address: u64) {
+  @tail.push(address)
+  if @tail.size == block_size + margin { @pack_block() }
+}
+
+pub fn Leftovers.extend(edit self, addresses: [u64]) {
+  var rest = addresses
+  while not rest.is_empty() {
+    fitting = rest.first_items(block_size + margin - @tail.size)
+    @tail.extend(fitting)
+    rest = rest[fitting.size..]
+    if @tail.size == block_size + margin { @pack_block() }
+  }
+}
+
+pub fn Leftovers.truncate(edit self, size: Int) {
+  if size < @blocks.size * block_size {
+    kept = size / block_size
+    @tail = List.filled_by(size % block_size, at => @blocks[kept].get(at))
+    @blocks.truncate(kept)
+    @offered = min(@offered, kept)
+  }
+
+  @tail.truncate(size - @blocks.size * block_size)
+}
+
+fn Leftovers.pack_block(edit self) {
+  @blocks.push(Frozen.of(Block.pack(@tail[..block_size])))
+  @tail.remove_range(0, block_size)
+}
+
+// Blocks that other instructions made lately, by their first words.
+pub type SharedBlocks { by_first_word: Map<u64, Frozen<Block>> = Map() }
+
+pub fn SharedBlocks.new() -> SharedBlocks { SharedBlocks {} }
+
+// Replaces each new block by an equal one that's already known, or else makes it known.
+pub fn Leftovers.share(edit self, edit known: SharedBlocks) {
+  for edit block in @blocks[@offered..] {
+    other = known.by_first_word.get_or_insert(block.words[0], block)
+    if other == block { block = copy other }
+  }
+
+  @offered = @blocks.size
+}
+
+simd fn Block.pack(addresses: [u64]) -> Block {
+  require addresses.size == block_size
+
+  var low = u64.max_value(), high = u64(0), differing = u64(0)
+  for address in addresses {
+    (low, high) = (min(low, address), max(high, address))
+    differing |= address ^ addresses[0]
+  }
+
+  shift = if differing == 0 { 0 } else { differing.trailing_zeros() }
+  width = max(((high - low) >> shift).bit_width(), 1)
+  var words = List.filled(width * lanes, u64(0)), pending = [u64(0); lanes], used = 0, at = 0
+  for row in 0..64 {
+    var values = [u64(0); lanes]
+    for k in 0..lanes { values[k] = (addresses[row * lanes + k] -% low) >> shift }
+    for k in 0..lanes { pending[k] |= values[k] <<% used }
+    if used + width < 64 {
+      used += width
+      continue
+    }
+
+    edit out = words[at..at + lanes]
+    for k in 0..lanes { out[k] = pending[k] }
+    for k in 0..lanes { pending[k] = (values[k] >> 1) >> (63 - used) }
+    (used, at) = (used + width - 64, at + lanes)
+  }
+
+  Block { base: low, shift, width, words }
+}
+
+fn Block.get(self, at: Int) -> u64 {
+  bit = at / lanes * @width
+  (word, used) = (bit / 64 * lanes + at % lanes, bit % 64)
+  var value = @words[word] >> used
+  if used + @width > 64 { value |= @words[word + lanes] <<% (64 - used) }
+  @base + ((value & (u64.max_value() >> (64 - @width))) << @shift)
+}
