@@ -1,4 +1,5 @@
 // Decides, for each column-wise walk, whether to suggest swapping its loops.
+import parallel
 import ./body { Body }
 import ./cache { Geometry }
 import ./estimate { Estimate }
@@ -25,8 +26,8 @@ pub const min_gain_percent = 10
 
 // Returns the advice for each loop nest, with the one that misses the cache most first.
 pub fn for_every_walk(recording: Recording, geometry: Geometry) -> List<Advice> {
-  var unexplained = recording.streams.map(stream => walks.find(stream.addresses))
-  var all = List<Advice>()
+  var unexplained = parallel.map(recording.streams, stream => walks.find(stream.addresses))
+  var questions = List<Question>()
   for id in 0..unexplained.size {
     var walk = unexplained[id].take() else continue
     loop_body = Body.find(recording, Id(id), walk.reach)
@@ -43,11 +44,18 @@ pub fn for_every_walk(recording: Recording, geometry: Geometry) -> List<Advice> 
     }
 
     strays = recording.streams[id].count - walk.accesses
-    all.push(advise(recording, loop_body, walkers, walk, strays, geometry))
+    questions.push(Question { loop_body, walkers, walk, strays })
   }
+
+  all = parallel.map(questions, one => {
+    advise(recording, one.loop_body, one.walkers, one.walk, one.strays, geometry)
+  })
 
   all.sorted_by(advice => -advice.estimate.before)
 }
+
+// A loop nest to advise on.
+type Question { loop_body: Body, walkers: List<Id>, walk: Walk, strays: Int }
 
 fn advise(
   recording: Recording,
