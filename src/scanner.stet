@@ -5,7 +5,8 @@
 import ./batch { Batch, Cycle, Gatherer }
 import ./order { Id }
 import ./template { Template, group, longest_period }
-import ./trace { Problem }
+import ./trace { Line, Problem }
+import ./usual
 
 pub data Scanned {
   batch: Batch,
@@ -53,23 +54,34 @@ pub fn Scanner.new(pc: u64? = none) -> Scanner { Scanner { pc } }
 // Takes whole lines. Only the trace's last line may lack its newline.
 pub fn Scanner.add(edit self, text: [u8]) {
   var at = 0
-  while at < text.size and @problem is none {
-    end = at + text[at..].find_or_end('\n')
-    found = trace.follow(trace.parse_line(text[at..end]), edit @pc) catch problem {
-      @problem = problem
-      break
-    }
+  if @problem is none {
+    @add_lines(text, edit at) catch problem { @problem = problem }
+  }
 
+  @offset += text.size
+  if @problem == :no_instruction { @rest.extend(text[at..]) }
+}
+
+// If a line is damaged, this leaves `at` at its start.
+simd fn Scanner.add_lines(edit self, text: [u8], edit at: Int) fails Problem {
+  while at < text.size {
+    rest = text[at..]
+    quick = if rest.size >= usual.lookahead { usual.parse(rest) } else { none }
+    (line, size) = quick else parse_any(rest)
+    found = trace.follow(line, edit @pc)
     @lines += 1
-    at = end + 1
+    at += size
     if found is some(access) {
       id = @gatherer.add(access)
       if @may_begin_loop(id, @offset + at) and at < text.size { at += @read_loop(id, text, at) }
     }
   }
+}
 
-  @offset += text.size
-  if @problem == :no_instruction { @rest.extend(text[at..]) }
+// Returns the text's first line, and its size with the newline.
+fn parse_any(text: [u8]) -> (Line, Size) fails Problem {
+  end = text.find_or_end('\n')
+  (trace.parse_line(text[..end]), end + 1)
 }
 
 // Notes that one of the instruction's lines ends at this offset.

@@ -1,0 +1,104 @@
+// Reads the lines that simulators usually write, without a branch for each byte. Any other line is
+// left to trace.stet, which decides what a line means and what's wrong with it.
+
+// No trace, however damaged, can crash the parser.
+must not panic
+
+import masks
+import ./trace { Access, ByteCount, Instruction, Kind, Line, packed_digits }
+
+// How many bytes have to be left in the text. A usual line is shorter than 32.
+pub const lookahead = 64
+
+// Returns the text's first line and its size with the newline, if it's spaced in the usual way, has
+// no 0x, and has a size of one or two digits.
+pub inline fn parse(text: [u8]) -> (Line, Size)? {
+  require text.size >= lookahead
+
+  digits = u64(masks.bitmask_x32(k => (text[k] -% '0' < 10) | ((text[k] | 0x20) -% 'a' < 6)))
+  start = text.load_le32(0) & 0xff_ffff
+  if start == instruction_start {
+    // Most lines of all are like this, and a fixed size lets the processor run on to the next.
+    if digits & 0x3ff8 == 0x17f8
+        and text[11] == ','
+        and text[13] == '\n'
+        and text[12] is '1'..='9' {
+      return (:instruction(eight_digits(text, 3)), 14)
+    }
+
+    (pc, _, end) = try address_and_size(text, digits, 3, ',')
+    return (:instruction(pc), end)
+  }
+
+  if text[0] == ' ' {
+    kind = try valgrind_kinds[text[1]]
+    if text[2] != ' ' { return none }
+    (address, size, end) = try address_and_size(text, digits, 3, ',')
+    return (:operand(Access { instruction: Instruction { pc: 0, kind, size }, address }), end)
+  }
+
+  pc_size = (~digits).trailing_zeros()
+  if not 1 <= pc_size <= longest_number { return none }
+  kind = try plain_kinds[text[pc_size + 1]]
+  if text[pc_size] != ' ' or text[pc_size + 2] != ' ' { return none }
+
+  (address, size, end) = try address_and_size(text, digits, pc_size + 3, ' ')
+  pc = if pc_size <= 8 {
+    eight_digits(text, 0) >> (32 - 4 * pc_size)
+  } else {
+    number(text, 0, pc_size)
+  }
+
+  (:access(Access { instruction: Instruction { pc, kind, size }, address }), end)
+}
+
+const instruction_start = "I  \n".bytes.load_le32(0) & 0xff_ffff
+const valgrind_kinds = kinds_by_letter('L', 'S')
+const plain_kinds = kinds_by_letter('R', 'W')
+
+fn kinds_by_letter(load: u8, store: u8) -> [Kind?; 256] {
+  var kinds: [Kind?; 256] = [none; 256]
+  kinds[load] = :load
+  kinds[store] = :store
+  kinds['M'] = :modify
+  kinds
+}
+
+// An access at an address of this many digits can't run past the end of memory.
+const longest_number = 15
+
+// `digits` has a bit for each of the first 32 bytes that's a digit. This also returns the line's
+// size.
+inline fn address_and_size(
+  text: [u8],
+  digits: u64,
+  from: Int,
+  separator: u8,
+) -> (u64, ByteCount, Size)? {
+  require text.size >= lookahead, 0 <= from <= longest_number + 3
+
+  count = (~digits >> from).trailing_zeros()
+  if not 1 <= count <= longest_number { return none }
+
+  at = from + count
+  (first, second) = (Int(text[at + 1]) - '0', Int(text[at + 2]) - '0')
+  has_two = 0 <= second <= 9
+  end = at + 3 + Int(has_two)
+  if text[at] != separator or not 1 <= first <= 9 or text[end - 1] != '\n' { return none }
+  (number(text, from, count), if has_two { 10 * first + second } else { first }, end)
+}
+
+inline fn number(text: [u8], from: Int, count: Int) -> u64 {
+  require 0 <= from, from + 16 <= text.size, 1 <= count <= 16
+
+  ((eight_digits(text, from) <<% 32) | eight_digits(text, from + 8)) >> (64 - 4 * count)
+}
+
+// A byte that isn't a digit spoils only its own four bits.
+inline fn eight_digits(text: [u8], from: Int) -> u64 {
+  require 0 <= from, from + 8 <= text.size
+
+  word = text.load_le64(from)
+  letters = (word >> 6) & 0x0101_0101_0101_0101
+  packed_digits(((word & 0x0f0f_0f0f_0f0f_0f0f) +% 9 *% letters) & 0x0f0f_0f0f_0f0f_0f0f)
+}
