@@ -25,7 +25,7 @@ type Rhythm {
   period: Int = 0,  // The distance between the ends of its last two lines.
   streak: Int = 0,  // How many distances in a row were the same as the one before.
 
-  // The streak that's needed for a template. It doubles whenever one turns out to be no use.
+  // The streak that's needed for a template. It doubles while they turn out to be no use.
   patience: Int = 1,
   known_loop: Box<KnownLoop>? = none,
 }
@@ -33,7 +33,7 @@ type Rhythm {
 // A loop whose passes begin just after the instruction's line.
 type KnownLoop { template: Template, cycle: Cycle, failures: Int = 0 }
 
-const most_failures = 4
+const most_failures = 6
 
 pub type Scanner {
   gatherer: Gatherer = Gatherer.new(),
@@ -102,6 +102,7 @@ fn Scanner.read_loop(edit self, id: Id, text: [u8], at: Int) -> Int {
   @lines += passes * known.template.lines
   known.failures = if passes > 0 { 0 } else { known.failures + 1 }
   edit rhythm = @rhythms[id]
+  if passes > 0 { rhythm.patience = 1 }
   if known.failures < most_failures { rhythm.known_loop = known } else { rhythm.patience *= 2 }
 
   size
