@@ -58,37 +58,33 @@ fn Part.add_unexpected(edit self, address: u64) {
   }
 }
 
-simd fn Part.add_all(edit self, addresses: [u64]) {
-  var rest = addresses
-  loop {
-    if @open.count > 0 {
-      count = count_evenly_spaced(rest, @expected, @open.stride)
-      @open.count += count
-      @expected = moved(@expected, @open.stride, count)
-      rest = rest[count..]
-      if rest.is_empty() { return }
-      @close_run()
-    }
-
-    from = find_even_spacing(rest) else rest.size
-    @singles.extend(rest[..from])
-    [first, second, ..] = rest[from..] else return
-    (@open, @expected) = (Run { start: first, stride: second -% first, count: 1 }, second)
-    rest = rest[from + 1..]
+inline fn Part.add_run(edit self, run: Run) {
+  if @open.count > 0 and run.start == @expected and run.stride == @open.stride {
+    @open.count += run.count
+  } else {
+    @close_run()
+    @open = run
   }
+
+  @expected = moved(run.start, run.stride, run.count)
 }
 
-// Counts the first addresses that go on from `start` by `stride`.
-inline fn count_evenly_spaced(addresses: [u64], start: u64, stride: u64) -> Int {
-  if addresses.first() != start { return 0 }
+simd fn Part.add_all(edit self, addresses: [u64]) {
+  var at = 0
+  while at < addresses.size {
+    if @open.count == 0 {
+      irregular = find_even_spacing(addresses[at..]) else addresses.size - at
+      @singles.extend(addresses[at..at + irregular])
+      at += irregular
+    }
 
-  var wrong = u64(0)
-  for at in 1..addresses.size { wrong |= (addresses[at] -% addresses[at - 1]) ^ stride }
-  if wrong == 0 { return addresses.size }
-
-  var count = 1
-  while addresses[count] -% addresses[count - 1] == stride { count += 1 }
-  count
+    // From there they go one at a time, until a run has ended or has failed to begin.
+    from = at
+    while at < addresses.size and (at < from + shortest_run or @open.count > 0) {
+      @add(addresses[at])
+      at += 1
+    }
+  }
 }
 
 inline fn Part.close_run(edit self) {
@@ -140,25 +136,39 @@ pub fn Gatherer.cycle_of(self, instructions: [Instruction]) -> Cycle? {
   Cycle { has_repeats: distinct.size < ids.size, ids }
 }
 
-// `addresses` has the first instruction's address on each pass, then the second's, and so on.
-pub fn Gatherer.add_passes(edit self, cycle: Cycle, passes: Int, addresses: [u64]) {
+// The addresses that a loop's instructions made on `count` passes. Where an instruction has no run,
+// they're listed in `addresses`, which has `count` places for each instruction.
+pub data Passes { count: Int = 0, runs: List<Run?> = [], addresses: List<u64> = [] }
+
+pub inline fn Passes.address(self, at: Int, pass: Int) -> u64 {
+  run = @runs[at] else return @addresses[at * @count + pass]
+  moved(run.start, run.stride, pass)
+}
+
+pub fn Gatherer.add_passes(edit self, cycle: Cycle, passes: Passes) {
   size = cycle.ids.size
   if cycle.has_repeats {
-    for pass in 0..passes {
-      for at, id in cycle.ids { @parts[id].add(addresses[at * passes + pass]) }
+    for pass in 0..passes.count {
+      for at, id in cycle.ids { @parts[id].add(passes.address(at, pass)) }
     }
   } else {
-    for at, id in cycle.ids { @parts[id].add_all(addresses.chunk(at, passes)) }
+    for at, id in cycle.ids {
+      if passes.runs[at] is some(run) {
+        @parts[id].add_run(run)
+      } else {
+        @parts[id].add_all(passes.addresses.chunk(at, passes.count))
+      }
+    }
   }
 
-  @time += size * passes
+  @time += size * passes.count
   for at, id in cycle.ids {
     edit part = @parts[id]
-    part.count += passes
+    part.count += passes.count
     part.last_time = @time - size + at
   }
 
-  @order.add_loop(cycle.ids, passes)
+  @order.add_loop(cycle.ids, passes.count)
 }
 
 pub fn Gatherer.finish(take self) -> Batch { Batch { parts: @parts, pages: @order.finish() } }

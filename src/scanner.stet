@@ -2,7 +2,7 @@
 //
 // Lines are parsed one at a time until an instruction turns up at even distances in the text. The
 // text between two of its accesses then becomes a template, which reads the loop's further passes.
-import ./batch { Batch, Cycle, Gatherer }
+import ./batch { Batch, Cycle, Gatherer, Passes }
 import ./order { Id }
 import ./template { Template, group, longest_period }
 import ./trace { Line, Problem }
@@ -46,7 +46,7 @@ pub type Scanner {
 
   // No template is made before this offset, so that making them never takes most of the time.
   quiet_until: Int = 0,
-  addresses: List<u64> = [],  // Scratch space.
+  passes: Passes = Passes {},  // Scratch space.
 }
 
 pub fn Scanner.new(pc: u64? = none) -> Scanner { Scanner { pc } }
@@ -131,10 +131,9 @@ fn Scanner.read_passes(edit self, known: KnownLoop, text: [u8]) -> Int {
     passes = if matched == limit { block } else { matched - done }
     if passes < group { return done }
 
-    @addresses.grow_to(known.template.holes.size * passes, 0)
-    if not known.template.read_holes(text[done * period..], passes, edit @addresses) { return done }
+    if not known.template.read_holes(text[done * period..], passes, edit @passes) { return done }
 
-    @gatherer.add_passes(known.cycle, passes, @addresses)
+    @gatherer.add_passes(known.cycle, @passes)
     done += passes
     if done == matched { return done }
   }

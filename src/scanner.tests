@@ -6,7 +6,7 @@ import ./recording { Recorder }
 fn check_against_plain(text: [u8]) -> Bool {
   var scanner = Scanner.new()
   scanner.add(text)
-  used_template = not scanner.addresses.is_empty()
+  used_template = scanner.passes.count > 0
   scanned = scanner.finish()
   expected = plain_accesses(text) catch damaged {
     expect scanned.lines + 1 == damaged.number and scanned.problem == damaged.problem

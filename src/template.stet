@@ -1,10 +1,13 @@
 // The text of one pass of a loop, with holes for the last digits of its addresses.
 //
 // Text that matches it, and has hexadecimal digits in the holes, would parse to the same lines
-// with other addresses. So a loop is read by comparing its text 64 bytes at a time, and converting
-// only what's in the holes.
+// with other addresses. So a loop is read by comparing its text 64 bytes at a time, and looking
+// only at what's in the holes.
 import masks
+import ./batch { Passes }
+import ./formula { Run, moved }
 import ./trace { Instruction }
+import ./usual { eight_digits, packed_digits }
 
 pub const longest_period = 4096
 pub type Period = Int where 1 <= it <= longest_period
@@ -21,11 +24,13 @@ const hole_size = 8
 // The byte that stands for a hole.
 const anything: u8 = 0
 
+type MissingBits = Int where 0 <= it <= 56
+
 pub type Hole {
   pub readonly instruction: Instruction,
   at: Size,
-  missing_bits: Int,  // 8 for each digit that it's short of a full hole.
-  high: u64,          // The part of the address that's before it.
+  missing_bits: MissingBits,  // 8 for each digit that it's short of a full hole.
+  high: u64,                  // The part of the address that's before it.
 }
 
 pub type Template {
@@ -116,40 +121,119 @@ const digits: [u8; 16] = [
   '0', '1', '2', '3', '4', '5', '6', '7', '8', '9', 'a', 'b', 'c', 'd', 'e', 'f',
 ]
 
-// Reads the addresses of some passes that match: first all of the first hole's, and so on. Returns
-// false if any hole has something other than digits.
-pub simd fn Template.read_holes(self, text: [u8], passes: Int, edit addresses: [u64]) -> Bool {
-  require passes >= group
+// Reads the addresses of some passes that match. Returns false if a hole has anything but digits.
+pub simd fn Template.read_holes(self, text: [u8], count: Int, edit passes: Passes) -> Bool {
+  require count >= group
 
-  period = @period
-  var wrong = [u8(0); 8 * group]
+  passes.count = count
+  passes.runs.clear()
   for number, hole in @holes {
-    edit column = addresses.chunk(number, passes)
-    (missing_bits, high) = (hole.missing_bits & 63, hole.high)
-    padding = u64(0x3030_3030_3030_3030) & ~(u64.max_value() <<% missing_bits)
-    for next in 0..passes by group {
-      first = min(next, passes - group)  // The last group may overlap the one before.
-      from = hole.at + first * period
-      part = text[from..from + (group - 1) * period + hole_size]
-      var words = [u64(0); group], bytes = [u8(0); 8 * group]
-      for k in 0..group { words[k] = part.load_le64(k * period) }
-      for k in 0..group {
-        bytes.store_le64(8 * k, (words[k] <<% missing_bits) | padding)
-      }
-
-      // A byte is a digit if its value, written as a digit, gives the byte again.
-      for k in 0..8 * group {
-        is_letter = bytes[k] > '9'
-        value = (if is_letter { bytes[k] +% 9 } else { bytes[k] }) & 15
-        wrong[k] |= digits[value] ^ if is_letter { bytes[k] | 0x20 } else { bytes[k] }
-        bytes[k] = value
-      }
-
-      for k in 0..group { words[k] = bytes.load_le64(8 * k) }
-
-      edit out = column[first..first + group]
-      for k in 0..group { out[k] = high | trace.packed_digits(words[k]) }
+    from_hole = text[hole.at..]
+    run = hole.guess_run(from_hole, @period, count)
+    if run is some(guess) and hole.shows(guess, from_hole, @period) {
+      passes.runs.push(guess)
+      continue
     }
+
+    passes.runs.push(none)
+    passes.addresses.grow_to(@holes.size * count, 0)
+    if not hole.convert(from_hole, @period, edit passes.addresses.chunk(number, count)) {
+      return false
+    }
+  }
+
+  true
+}
+
+// Returns the run that the first two passes begin, if it would end at the last one's address. It
+// doesn't check that they're digits.
+inline fn Hole.guess_run(self, text: [u8], period: Period, count: Int) -> Run? {
+  first = eight_digits(text, 0) >> (@missing_bits / 2)
+  stride = (eight_digits(text, period) >> (@missing_bits / 2)) -% first
+  last = eight_digits(text, (count - 1) * period) >> (@missing_bits / 2)
+  if moved(first, stride, count - 1) != last { return none }
+  Run { start: @high | first, stride, count }
+}
+
+// Whether each pass has the run's address, in lowercase. It's quicker to write digits than to read
+// them, since the next ones can be counted up to without being packed into a number.
+inline fn Hole.shows(self, run: Run, text: [u8], period: Period) -> Bool {
+  shift = @missing_bits / 2
+  leap = spread_digits((run.stride *% group) <<% shift)
+  var wrong = [u64(0); group], values = spread_group(run, 0, shift), from = 0
+  for _ in 0..(run.count - 1) / group {
+    compare_group(values, load_group(text, from, period), edit wrong)
+    for k in 0..group { values[k] = (values[k] +% leap) | carry_bits }
+    from += group * period
+  }
+
+  last = run.count - group  // This group may overlap the one before.
+  compare_group(spread_group(run, last, shift), load_group(text, last * period, period), edit wrong)
+  var any_wrong = u64(0)
+  for k in 0..group { any_wrong |= wrong[k] }
+  any_wrong <<% @missing_bits == 0
+}
+
+// With these set beside each digit, a sum of more than 15 carries into the next byte.
+const carry_bits: u64 = 0xf0f0_f0f0_f0f0_f0f0
+
+// Puts each of a number's last 8 digits in a byte of its own, with the last in the lowest.
+inline fn spread_digits(number: u64) -> u64 {
+  fours = ((number & 0xffff_0000) <<% 16) | (number & 0xffff)
+  pairs = ((fours <<% 8) | fours) & 0x00ff_00ff_00ff_00ff
+  ((pairs <<% 4) | pairs) & ~carry_bits
+}
+
+inline fn spread_group(run: Run, first: Int, shift: Int) -> [u64; group] {
+  require 0 <= shift < 64
+
+  start = moved(run.start, run.stride, first)
+  var values = [u64(0); group]
+  for k in 0..group {
+    values[k] = spread_digits(moved(start, run.stride, k) <<% shift) | carry_bits
+  }
+
+  values
+}
+
+inline fn compare_group(values: [u64; group], words: [u64; group], edit wrong: [u64; group]) {
+  var bytes = [u8(0); 8 * group]
+  for k in 0..group { bytes.store_le64(8 * k, values[k].swap_bytes()) }
+  for k in 0..8 * group { bytes[k] = digits[bytes[k] & 15] }
+  for k in 0..group { wrong[k] |= bytes.load_le64(8 * k) ^ words[k] }
+}
+
+inline fn load_group(text: [u8], from: Int, period: Period) -> [u64; group] {
+  part = text[from..from + (group - 1) * period + hole_size]
+  var words = [u64(0); group]
+  for k in 0..group { words[k] = part.load_le64(k * period) }
+  words
+}
+
+// Reads an address from each pass. Returns false if any has something other than digits.
+inline fn Hole.convert(self, text: [u8], period: Period, edit addresses: [u64]) -> Bool {
+  (missing_bits, high) = (@missing_bits, @high)
+  padding = u64(0x3030_3030_3030_3030) & ~(u64.max_value() <<% missing_bits)
+  var wrong = [u8(0); 8 * group]
+  for next in 0..addresses.size by group {
+    first = min(next, addresses.size - group)  // The last group may overlap the one before.
+    var words = load_group(text, first * period, period), bytes = [u8(0); 8 * group]
+    for k in 0..group {
+      bytes.store_le64(8 * k, (words[k] <<% missing_bits) | padding)
+    }
+
+    // A byte is a digit if its value, written as a digit, gives the byte again.
+    for k in 0..8 * group {
+      is_letter = bytes[k] > '9'
+      value = (if is_letter { bytes[k] +% 9 } else { bytes[k] }) & 15
+      wrong[k] |= digits[value] ^ if is_letter { bytes[k] | 0x20 } else { bytes[k] }
+      bytes[k] = value
+    }
+
+    for k in 0..group { words[k] = bytes.load_le64(8 * k) }
+
+    edit out = addresses[first..first + group]
+    for k in 0..group { out[k] = high | packed_digits(words[k]) }
   }
 
   masks.bitmask_x64(k => wrong[k] != 0) == 0

@@ -14,18 +14,31 @@ test "passes match up to the first difference outside the holes" {
   expect template(pass, 0x403).matching_passes(text, 9) == 9
 }
 
+// Returns each hole's addresses in turn.
+fn read_back(pass: Str, text: [u8], count: Int) -> List<u64>? {
+  var passes = Passes {}
+  if not template(pass).read_holes(text, count, edit passes) { return none }
+  List.filled_by(passes.runs.size * count, at => passes.address(at / count, at % count))
+}
+
 test "a hole takes any hexadecimal digit, and nothing else" {
-  byte = u8(each(0..256))
+  (byte, changed) = (u8(each(0..256)), each(0, 1, 5, 9, 10))
   pass = "1 R 0x7f00000010 8\n2 W 123\n"
-  var text = copy (pass.repeat(11) + slack).bytes, addresses = List.filled(22, u64(0))
-  text[10 * pass.size + 24] = byte
-  expect template(pass).read_holes(text, 11, edit addresses) == (byte.to_digit(16) is not none)
-  if byte.to_digit(16) is some(digit) {
-    expect addresses
-      == List.filled(11, u64(0x7f_0000_0010))
-        + List.filled(10, u64(0x123))
-        + [u64(0x103 + 16 * digit)]
-  }
+  var text = copy (pass.repeat(11) + slack).bytes
+  text[changed * pass.size + 24] = byte
+  expect read_back(pass, text, 11) == byte.to_digit(16).map(digit => {
+    List.filled(11, u64(0x7f_0000_0010))
+      + List.filled_by(11, at => u64(if at == changed { 0x103 + 16 * digit } else { 0x123 }))
+  })
+}
+
+test "evenly spaced addresses are seen as a run, across carries in either direction" {
+  (stride, count) = (each(1, 8, 2000, -8, -0x1fff, 0), each(8, 9, 40))
+  start = each(0x7f_fff0, 0x8000_0010, 0x7f_0fff_ffe0)
+  lines = List.filled_by(count, at => "1 R {(start + stride * at).hex(1)} 8\n")
+  var passes = Passes {}
+  expect template(lines[0]).read_holes(lines.join("") + slack, count, edit passes)
+  expect passes.runs == [Run { start: u64(start), stride: u64.wrap(stride), count }]
 }
 
 test "there's no template for text whose next pass could mean something else" {

@@ -125,13 +125,6 @@ fn all_hex_values() -> [u8; 256] {
   values
 }
 
-// Takes the values of 8 digits, one in each byte. The lowest byte's is the most significant.
-pub inline fn packed_digits(values: u64) -> u64 {
-  pairs = ((values <<% 4) | (values >> 8)) & 0x00ff_00ff_00ff_00ff
-  fours = ((pairs <<% 8) | (pairs >> 16)) & 0x0000_ffff_0000_ffff
-  ((fours <<% 16) | (fours >> 32)) & 0xffff_ffff
-}
-
 inline fn skip_hex_prefix(line: [u8], from: Size) -> Size {
   if line.get(from) == '0' and line.get(from + 1) == 'x' { from + 2 } else { from }
 }

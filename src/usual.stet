@@ -5,7 +5,7 @@
 must not panic
 
 import masks
-import ./trace { Access, ByteCount, Instruction, Kind, Line, packed_digits }
+import ./trace { Access, ByteCount, Instruction, Kind, Line }
 
 // How many bytes have to be left in the text. A usual line is shorter than 32.
 pub const lookahead = 64
@@ -95,10 +95,17 @@ inline fn number(text: [u8], from: Int, count: Int) -> u64 {
 }
 
 // A byte that isn't a digit spoils only its own four bits.
-inline fn eight_digits(text: [u8], from: Int) -> u64 {
+pub inline fn eight_digits(text: [u8], from: Int) -> u64 {
   require 0 <= from, from + 8 <= text.size
 
   word = text.load_le64(from)
   letters = (word >> 6) & 0x0101_0101_0101_0101
   packed_digits(((word & 0x0f0f_0f0f_0f0f_0f0f) +% 9 *% letters) & 0x0f0f_0f0f_0f0f_0f0f)
+}
+
+// Takes the values of 8 digits, one in each byte. The lowest byte's is the most significant.
+pub inline fn packed_digits(values: u64) -> u64 {
+  pairs = ((values <<% 4) | (values >> 8)) & 0x00ff_00ff_00ff_00ff
+  fours = ((pairs <<% 8) | (pairs >> 16)) & 0x0000_ffff_0000_ffff
+  ((fours <<% 16) | (fours >> 32)) & 0xffff_ffff
 }
