@@ -115,6 +115,17 @@ pub fn Formula.each_row(self, visit: fn(Run, [Int])) {
   }
 }
 
+// Visits the rows at which every loop is on its first pass or its last. Since no loop is empty,
+// anything that's linear in the passes has its least and greatest values among those.
+pub fn Formula.each_corner(self, visit: fn(Run, [Int])) {
+  var passes = @first_passes()
+  loop {
+    visit(@row_at(passes), passes)
+    level = @advance(edit passes) else return
+    passes[level] = @count_at(level, passes) - 1
+  }
+}
+
 // Visits the first `count` addresses, and doesn't look at what follows them.
 pub fn Formula.each_of_first(self, count: Int, visit: fn(u64)) {
   var passes = @first_passes(), row = @first

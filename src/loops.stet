@@ -60,7 +60,7 @@ fn Nest.recover_lower_bound(edit self, inner: Int, outer: Int) {
 // Finds each variable's range, and shifts it to start at 0.
 fn Nest.measure(edit self, formula: Formula) {
   var point = List.filled(@loops.size, 0), lows = copy point, highs = copy point
-  formula.each_row((row, passes) => {
+  formula.each_corner((row, passes) => {
     @locate_row(passes, edit point)
     for at, value in point {
       lows[at] = min(lows[at], value)

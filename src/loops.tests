@@ -48,4 +48,17 @@ test "the written loops give the formula's addresses" (seed: u64) {
   formula.each_of_first(formula.size(), address => expected.push(address))
   run(Nest.of(formula), [], edit written)
   expect written == expected
+
+  // Each variable reaches both ends of its extent.
+  nest = Nest.of(formula)
+  var point = List.filled(nest.loops.size, 0), seen = List.filled(point.size, Set<Int>())
+  formula.each_row((row, passes) => {
+    nest.locate_row(passes, edit point)
+    for at, value in point { seen[at].add(value) }
+    seen[point.size - 1].add(point[point.size - 1] + row.count - 1)
+  })
+
+  for at, values in seen {
+    expect values.has(0) and values.has(nest.loops[at].extent - 1)
+  }
 }
