@@ -2,7 +2,9 @@
 //
 // Batches are gathered on all cores, and only one core at a time can fold them. So a batch already
 // has evenly spaced addresses as runs, and each of those costs that core one step.
+import ./folder { Folder }
 import ./formula { Run, find_even_spacing, moved }
+import ./leftovers { Leftovers, SharedBlocks }
 import ./order { Id, Order, Page }
 import ./trace { Access, Instruction }
 
@@ -12,7 +14,7 @@ pub type Part {
   pub readonly count: Int = 0,
   pub readonly first_time: Int,
   pub readonly last_time: Int = 0,
-  singles: List<u64> = [],
+  singles: Leftovers = Leftovers.new(),
   runs: List<PlacedRun> = [],
 
   // The run that's still growing, unless its count is 0, and the address that would continue it.
@@ -25,15 +27,17 @@ data PlacedRun { singles_before: Int, run: Run }
 // A run takes as much room as this many single addresses. It claims nothing: the folder decides.
 const shortest_run = 4
 
-// Visits the addresses in order, as some single ones and then a run. Either may be empty.
-pub fn Part.each_span(self, visit: fn([u64], Run)) {
+// Adds the addresses, in order.
+pub fn Part.add_to(self, edit folder: Folder) {
   var from = 0
   for placed in @runs {
-    visit(@singles[from..placed.singles_before], placed.run)
+    @singles.each_piece(from, placed.singles_before, piece => folder.add_all(piece))
+    folder.add_run(placed.run)
     from = placed.singles_before
   }
 
-  visit(@singles[from..], @open)
+  @singles.each_piece(from, @singles.size(), piece => folder.add_all(piece))
+  folder.add_run(@open)
 }
 
 inline fn Part.add(edit self, address: u64) {
@@ -48,10 +52,10 @@ inline fn Part.add(edit self, address: u64) {
 fn Part.add_unexpected(edit self, address: u64) {
   @close_run()
   @singles.push(address)
-  from = @singles.size - shortest_run
+  from = @singles.size() - shortest_run
   if from < (@runs.last()?.singles_before else 0) { return }
 
-  [a, b, c, d] = @singles[from..] else panic("a run starts with four addresses")
+  (a, b, c, d) = (@singles.get(from), @singles.get(from + 1), @singles.get(from + 2), address)
   if (b -% a == c -% b) & (c -% b == d -% c) {
     @singles.truncate(from)
     (@open, @expected) = (Run { start: a, stride: b -% a, count: shortest_run }, d +% (b -% a))
@@ -89,7 +93,7 @@ simd fn Part.add_all(edit self, addresses: [u64]) {
 
 inline fn Part.close_run(edit self) {
   if @open.count > 0 {
-    @runs.push(PlacedRun { singles_before: @singles.size, run: @open })
+    @runs.push(PlacedRun { singles_before: @singles.size(), run: @open })
     @open.count = 0
   }
 }
@@ -171,7 +175,11 @@ pub fn Gatherer.add_passes(edit self, cycle: Cycle, passes: Passes) {
   @order.add_loop(cycle.ids, passes.count)
 }
 
-pub fn Gatherer.finish(take self) -> Batch { Batch { parts: @parts, pages: @order.finish() } }
+pub fn Gatherer.finish(take self) -> Batch {
+  var known_blocks = SharedBlocks.new()
+  for edit part in @parts { part.singles.share(edit known_blocks) }
+  Batch { parts: @parts, pages: @order.finish() }
+}
 
 inline fn Gatherer.id_of(edit self, instruction: Instruction) -> Id {
   key = (instruction.pc <<% 2) +% u64(Int(instruction.kind))

@@ -1,7 +1,7 @@
 import random
 import ./folded { Expander, Piece, Stretch }
 import ./formula { Loop }
-import ./helpers { record }
+import ./helpers { listed, record }
 import ./trace { Access, Instruction }
 
 fn fold(addresses: [u64], min_repeats: Repeats = 4) -> Folded {
@@ -21,15 +21,15 @@ fn run(start: u64, stride: Int, count: Int) -> Piece {
 }
 
 test "a stride is claimed only after enough repetitions" {
-  expect fold([8, 16, 24]).leftovers.list() == [8, 16, 24]
+  expect listed(fold([8, 16, 24]).leftovers) == [8, 16, 24]
   expect fold([8, 16, 24, 32]).pieces == [run(8, 8, 4)]
   expect fold([8, 16, 24], min_repeats: 3).pieces == [run(8, 8, 3)]
-  expect fold([8, 16, 24, 32], min_repeats: 5).leftovers.list() == [8, 16, 24, 32]
+  expect listed(fold([8, 16, 24, 32], min_repeats: 5).leftovers) == [8, 16, 24, 32]
 }
 
 test "irregular addresses are kept apart, in their places" {
   folded = fold([99, 5, 4, 3, 2, 1, 70, 7, 7, 7, 7])
-  expect folded.leftovers.list() == [99, 70]
+  expect listed(folded.leftovers) == [99, 70]
   expect folded.pieces == [
     :irregular(Stretch { from: 0, to: 1 }),
     run(5, -1, 5),

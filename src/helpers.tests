@@ -2,6 +2,7 @@
 import random
 import ./batch { Gatherer }
 import ./folded { Repeats }
+import ./leftovers { Leftovers }
 import ./order { Id }
 import ./recording { Recorder, Recording }
 import ./scanner
@@ -52,6 +53,10 @@ pub fn replayed(recording: Recording, ids: [Id]) -> List<Access> {
   })
 
   accesses
+}
+
+pub fn listed(leftovers: Leftovers) -> List<u64> {
+  List.filled_by(leftovers.size(), at => leftovers.get(at))
 }
 
 // Reads a trace in the plainest way, a line at a time.

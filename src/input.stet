@@ -11,19 +11,24 @@ import ./trace { DamagedLine }
 
 // A core takes `batch` bytes at a time. It reads a file `buffer` bytes at a time, so that they're
 // still in its cache when it scans them.
-data Sizes { batch: Int = 1 << 20, buffer: Int = 1 << 17 }
+data Sizes { batch: Int, buffer: Int = 1 << 17 }
+
+// Large batches cost less, but a stream's are held in memory, and a file has to keep all cores
+// busy.
+const smallest_batch = 1 << 18
+const largest_batch = 1 << 22
 
 // Reads standard input if there's no path.
 pub fn read(path: Path?, min_repeats: Repeats) -> Recording {
   opened = if path is some(named) { some(io.open(named)) } else { io.open_stdin() }
   progress = Progress { recorder: Recorder.new(min_repeats) }
-  sizes = Sizes {}
-  file = take opened else return read_stream(io.stdin(), progress, sizes)
+  file = take opened else return read_stream(io.stdin(), progress)
   stat = file.stat()
-  if stat.kind is :file and stat.size > sizes.buffer {
-    read_file(file, stat.size, progress, sizes)
+  if stat.kind is :file and stat.size > smallest_batch {
+    batch = (stat.size / 64).clamp(smallest_batch, largest_batch)
+    read_file(file, stat.size, progress, Sizes { batch })
   } else {
-    read_stream(file.into_reader(), progress, sizes)
+    read_stream(file.into_reader(), progress)
   }
 }
 
@@ -51,9 +56,9 @@ fn Stream.next_batch(edit self) -> List<u8>? {
   if has_more { @lines.take_line_with_ending() } else { none }
 }
 
-fn read_stream(take reader: io.Reader, take progress: Progress, sizes: Sizes) -> Recording {
+fn read_stream(take reader: io.Reader, take progress: Progress) -> Recording {
   (finished, _) = cores.fold_stream(
-    Stream { reader, lines: streams.LineReader.new_batching(system.no_limit, sizes.batch / 4) },
+    Stream { reader, lines: streams.LineReader.new_batching(system.no_limit, smallest_batch) },
     Stream.next_batch,
     :in_order,
     progress,

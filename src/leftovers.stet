@@ -28,7 +28,21 @@ pub inline fn Leftovers.get(self, at: Int) -> u64 {
   if at >= packed { @tail[at - packed] } else { @blocks[at / block_size].get(at % block_size) }
 }
 
-pub fn Leftovers.list(self) -> List<u64> { List.filled_by(@size(), at => @get(at)) }
+// Visits the addresses in `from..to`, in pieces.
+pub inline fn Leftovers.each_piece(self, from: Int, to: Int, visit: fn([u64])) {
+  packed = @blocks.size * block_size
+  if from < packed {
+    var piece = List<u64>(), at = from
+    while at < min(to, packed) {
+      end = min(to, at.round_down(block_size) + block_size)
+      @blocks[at / block_size].unpack(at % block_size, end - at, edit piece)
+      visit(piece[at % lanes..at % lanes + end - at])
+      at = end
+    }
+  }
+
+  if to > packed { visit(@tail[max(from - packed, 0)..to - packed]) }
+}
 
 pub inline fn Leftovers.push(edit self, address: u64) {
   @tail.push(address)
@@ -104,6 +118,26 @@ simd fn Block.pack(addresses: [u64]) -> Block {
   }
 
   Block { base: low, shift, width, words }
+}
+
+// Fills `rows` with the whole rows that hold `count` addresses from `from` on.
+simd fn Block.unpack(self, from: Int, count: Int, edit rows: List<u64>) {
+  (first, end) = (from / lanes, (from + count).ceil_div(lanes))
+  rows.grow_to((end - first) * lanes, 0)
+  (base, shift, width) = (@base, @shift, @width)
+  mask = u64.max_value() >> (64 - width)
+  for row in first..end {
+    (at, used) = (row * width / 64 * lanes, row * width % 64)
+    next = min(at + lanes, @words.size - lanes)  // Its bits are masked out if they aren't needed.
+    (low, high) = (@words[at..at + lanes], @words[next..next + lanes])
+    var values = [u64(0); lanes]
+    for k in 0..lanes {
+      values[k] = (low[k] >> used) | ((high[k] <<% 1) <<% (63 - used))
+    }
+
+    edit out = rows.chunk(row - first, lanes)
+    for k in 0..lanes { out[k] = base +% ((values[k] & mask) <<% shift) }
+  }
 }
 
 fn Block.get(self, at: Int) -> u64 {

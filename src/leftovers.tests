@@ -1,4 +1,5 @@
 import random
+import ./helpers { listed }
 
 test "it holds what a list would, at every width" (seed: u64) {
   var rng = random.new(seed), packed = Leftovers.new(), plain = List<u64>()
@@ -20,7 +21,13 @@ test "it holds what a list would, at every width" (seed: u64) {
       packed.truncate(plain.size)
     }
 
-    expect packed.list() == plain
+    expect listed(packed) == plain
+
+    to = rng.between(0, plain.size)
+    from = rng.between(0, to)
+    var pieces = List<u64>()
+    packed.each_piece(from, to, piece => pieces.extend(piece))
+    expect pieces == plain[from..to]
   }
 }
 
@@ -33,6 +40,6 @@ test "a block is shared only if all of it is the same" {
   second.extend(changed)
   first.share(edit known)
   second.share(edit known)
-  expect first.list() == addresses and second.list() == changed
+  expect listed(first) == addresses and listed(second) == changed
   expect first.blocks[0].width == 10
 }

@@ -66,11 +66,7 @@ pub fn Recorder.add(edit self, take batch: Batch) {
   for part in batch.parts {
     id = @id_of(part.instruction, start + part.first_time)
     edit track = @tracks[id]
-    part.each_span((singles, run) => {
-      track.folder.add_all(singles)
-      track.folder.add_run(run)
-    })
-
+    part.add_to(edit track.folder)
     track.folder.share_leftovers(edit known_blocks)
     track.count += part.count
     track.last_time = start + part.last_time
