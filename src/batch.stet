@@ -73,22 +73,34 @@ inline fn Part.add_run(edit self, run: Run) {
   @expected = moved(run.start, run.stride, run.count)
 }
 
-simd fn Part.add_all(edit self, addresses: [u64]) {
-  var at = 0
-  while at < addresses.size {
-    if @open.count == 0 {
-      irregular = find_even_spacing(addresses[at..]) else addresses.size - at
-      @singles.extend(addresses[at..at + irregular])
-      at += irregular
+fn Part.add_all(edit self, addresses: [u64]) {
+  var rest = addresses
+  while not rest.is_empty() {
+    if @open.count > 0 {
+      count = count_evenly_spaced(rest, @expected, @open.stride)
+      @add_run(Run { start: @expected, stride: @open.stride, count })
+      rest = rest[count..]
+      if rest.is_empty() { return }
+      @close_run()
     }
 
-    // From there they go one at a time, until a run has ended or has failed to begin.
-    from = at
-    while at < addresses.size and (at < from + shortest_run or @open.count > 0) {
-      @add(addresses[at])
-      at += 1
-    }
+    irregular = find_even_spacing(rest) else rest.size
+    @singles.extend(rest[..irregular])
+    run_start = rest[irregular..].first_items(shortest_run)
+    for address in run_start { @add(address) }
+    rest = rest[irregular + run_start.size..]
   }
+}
+
+// Counts the first addresses that go on from `start` by `stride`.
+simd fn count_evenly_spaced(addresses: [u64], start: u64, stride: u64) -> Int {
+  if addresses.first() != start { return 0 }
+
+  for at in 1..addresses.size {
+    if addresses[at] -% addresses[at - 1] != stride { return at }
+  }
+
+  addresses.size
 }
 
 inline fn Part.close_run(edit self) {

@@ -30,7 +30,7 @@ pub inline fn Folder.add(edit self, address: u64) {
 }
 
 // This gives what adding the addresses one at a time would.
-pub simd fn Folder.add_all(edit self, addresses: [u64]) {
+pub fn Folder.add_all(edit self, addresses: [u64]) {
   var at = 0
   while at < addresses.size {
     @add(addresses[at])

@@ -53,7 +53,7 @@ pub fn Run.span(self) -> Span? {
 }
 
 // Returns where the first three addresses in a row that are evenly spaced begin.
-pub inline fn find_even_spacing(addresses: [u64]) -> Int? {
+pub simd fn find_even_spacing(addresses: [u64]) -> Int? {
   for at in 0..addresses.size - 2 {
     if addresses[at + 1] -% addresses[at] == addresses[at + 2] -% addresses[at + 1] { return at }
   }

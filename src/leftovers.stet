@@ -35,6 +35,7 @@ pub inline fn Leftovers.each_piece(self, from: Int, to: Int, visit: fn([u64])) {
     var piece = List<u64>(), at = from
     while at < min(to, packed) {
       end = min(to, at.round_down(block_size) + block_size)
+      if @blocks.get(at / block_size + 1) is some(next) { next.prefetch() }
       @blocks[at / block_size].unpack(at % block_size, end - at, edit piece)
       visit(piece[at % lanes..at % lanes + end - at])
       at = end
@@ -138,6 +139,11 @@ simd fn Block.unpack(self, from: Int, count: Int, edit rows: List<u64>) {
     edit out = rows.chunk(row - first, lanes)
     for k in 0..lanes { out[k] = base +% ((values[k] & mask) <<% shift) }
   }
+}
+
+// A batch's blocks are usually in the cache of the core that gathered it.
+inline fn Block.prefetch(self) {
+  for at in 0..@words.size by lanes { @words.prefetch(at) }
 }
 
 fn Block.get(self, at: Int) -> u64 {

@@ -25,5 +25,5 @@ test "each column of a regular loop is one strip" {
   body = Body.find(recording, 0, 1)
   var passes = List<Int>()
   replay(recording, body, body.members, strip => passes.push(strip.passes))
-  expect passes[..7] == List.filled(7, 900)
+  expect passes[..8] == List.filled(8, 900)
 }

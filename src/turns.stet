@@ -42,6 +42,11 @@ pub fn Turns.add_page<E>(
 }
 
 pub fn Turns.flush<E>(edit self, visit: fn([Id], Int) fails E) {
+  if @times > 0 and @unfinished == @finished {
+    @times += 1
+    @unfinished.clear()
+  }
+
   if @times > 0 { visit(@finished, @times) }
   if not @unfinished.is_empty() { visit(@unfinished, 1) }
   @times = 0

@@ -33,3 +33,9 @@ test "a loop is one turn, wherever its page begins" {
   order.add_loop([1, 3, 0], 5000)
   expect turns_of(order.finish()) is [([0, 1], 5001 | 5002 | 5009), ([0], 1)]
 }
+
+test "a loop's last turn is counted with the others" {
+  var order = Order.new()
+  order.add_loop([0, 1], 5000)
+  expect turns_of(order.finish()) is [([0, 1], 5000)]
+}
