@@ -84,6 +84,8 @@ pub simd fn Template.matching_passes(self, text: [u8], limit: Int) -> Int {
     found = text[at..at + step]
     wanted = @bytes[phase..phase + step]
 
+    for row in 0..step / 64 { text.prefetch(at + 4 * step + 64 * row) }
+
     // The smaller of the two is 0 if the bytes are equal, or if it's a hole.
     var wrong = [u8(0); 64]
     for row in 0..step / 64 {
