@@ -79,6 +79,11 @@ test "a triangle that shrinks keeps its short rows" {
   expect fold(upper).pieces == [nest(0, 8, 9, [Loop { count: 9, stride: 80, row_growth: -1 }])]
 }
 
+test "a triangle may shrink past nothing" {
+  steep = grid(6, i => (0, 11 - 2 * i), (i, j) => 800 * i + 8 * j)
+  expect fold(steep).pieces == [nest(0, 8, 11, [Loop { count: 6, stride: 800, row_growth: -2 }])]
+}
+
 test "a triangle that grows gets its short rows back" {
   lower = grid(9, i => (0, i + 1), (i, j) => 72 * i + 8 * j)
   expect fold(lower).pieces == [nest(0, 8, 1, [Loop { count: 9, stride: 72, row_growth: 1 }])]
@@ -158,7 +163,7 @@ fn random_loops(edit rng: random.Rng) -> List<u64> {
     levels = List.filled_by(rng.below(5), _ => Level {
       count: rng.between(1, 7),
       stride: rng.between(-2, 2),
-      growth: rng.between(-2, 2) / 2,
+      growth: [-2, -1, -1, 0, 0, 0, 0, 0, 0, 1, 1][rng.below(11)],
     })
 
     run_loops(levels, rng.below(3), 0, edit addresses)

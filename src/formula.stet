@@ -141,6 +141,8 @@ pub fn Formula.each_of_first(self, count: Int, visit: fn(u64)) {
 
 // The same, a row at a time. The last may be cut short.
 pub fn Formula.each_row_of_first(self, count: Int, visit: fn(Run)) {
+  if count == 0 { return }  // Past a triangle's end, even the first row may not exist.
+
   var passes = @first_passes(), row = @first, left = count
   while left > row.count {
     visit(row)
