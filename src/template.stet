@@ -125,7 +125,7 @@ const digits: [u8; 16] = [
 
 // Reads the addresses of some passes that match. Returns false if a hole has anything but digits.
 pub simd fn Template.read_holes(self, text: [u8], count: Int, edit passes: Passes) -> Bool {
-  require count >= group
+  require count >= group, text.size >= count * @period + hole_size
 
   passes.count = count
   passes.runs.clear()
