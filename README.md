@@ -51,10 +51,25 @@ output was lost.
 that are carried in registers, such as a running total, or what other input would do. NOTES.md has
 the details.
 
-On four cores, it reads and folds 50 million accesses (1.2 GB) in a second, in 13 MB of memory. If
-they're all one column-wise walk, checking and estimating the swap takes 3.5 seconds more, and
-500 MB. An irregular access takes about 16 bytes. The check takes about 2.5 times the size of an
-array of doubles that's written, and up to 170 bytes for each scattered write.
+## Speed
+
+`slow/frames.sh` traces four frames of a detector program, which make 48 million accesses, and times
+the report. On four cores, with the file in the system's cache:
+
+| Notation | Size | Time | Time just to read the file | Memory |
+|-|-|-|-|-|
+| Valgrind's | 2.7 GB | 0.13 s | 0.10 s | 14 MB |
+| Plain | 0.9 GB | 0.06 s | 0.03 s | 16 MB |
+
+Each core reads its own part of a file, so a pipe is about ten times slower. A loop's passes are read
+by comparing their text with an earlier pass's. Code that's full of branches is read a line at a
+time, at 70 million accesses a second in the plain notation, and 45 million in Valgrind's.
+
+An irregular access takes up to 8 bytes, and under 3 if it stays within an 8 MB array of doubles.
+An update in place, such as `a[y][x] *= 2`, is usually seen to be safe from its formulas. Other
+swaps are checked address by address. That takes about 2.5 times the size of an array of doubles
+that's written, and up to 170 bytes for each scattered write, for as many loop nests at once as
+there are cores.
 
 ## How far to trust it
 
@@ -64,8 +79,10 @@ array of doubles that's written, and up to 170 bytes for each scattered write.
   It's withheld for too small a gain only if the estimated gain is under a tenth.
 - For one address, the two numbers that the search keeps show a reversal exactly when some earlier
   access could end up after the new one, and one of the two is a write. Finding a loop's accesses,
-  their new positions and the addresses that they share is only tested.
-- No line of a trace can crash the parser.
+  their new positions and the addresses that they share is only tested. So is skipping the search
+  for an update in place.
+- No line of a trace can crash the parsers that read a line at a time. Cutting the trace into lines,
+  and reading a loop's passes by comparing their text, are only tested.
 
 **Checked on every run**
 - Each loop of a formula made enough passes, in the longest of its executions.
@@ -77,3 +94,6 @@ array of doubles that's written, and up to 170 bytes for each scattered write.
 - Rectangles, triangles and pyramids are recovered, and column-wise walks are found.
 - The estimate is what running the swapped loops through the cache model gives.
 - Damaged lines are refused.
+- The fast ways give the plain ways' answers. On random traces, reading is compared with parsing each
+  line, folding with adding each address, the estimate with sorting and simulating every access, and
+  the search for a reversal with looking at every byte (src/plain.tests).
