@@ -31,12 +31,12 @@ const shortest_run = 4
 pub fn Part.add_to(self, edit folder: Folder) {
   var from = 0
   for placed in @runs {
-    @singles.each_piece(from, placed.singles_before, piece => folder.add_all(piece))
+    @singles.each_piece(from, placed.singles_before, (_, piece) => folder.add_all(piece))
     folder.add_run(placed.run)
     from = placed.singles_before
   }
 
-  @singles.each_piece(from, @singles.size(), piece => folder.add_all(piece))
+  @singles.each_piece(from, @singles.size(), (_, piece) => folder.add_all(piece))
   folder.add_run(@open)
 }
 

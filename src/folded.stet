@@ -50,7 +50,7 @@ pub fn Folded.share_leftovers(edit self, edit known: SharedBlocks) { @leftovers.
 
 // This is the only way in for a formula, so no stride is ever claimed too early.
 pub fn Folded.push_formula(edit self, take formula: Formula) {
-  require formula.repeats_at_least(@min_repeats)
+  if not formula.repeats_at_least(@min_repeats) { panic("the formula repeats enough") }
 
   @pieces.push(:regular(formula))
 }

@@ -148,7 +148,6 @@ fn Folder.close(edit self) {
 }
 
 fn Folder.settle(edit self, take formula: Formula) {
-  // allow(slow-guard): the check runs once for each formula, and at most looks at each of its rows.
   @folded.push_formula(formula)
   if @folded.take_nest() is some(nest) { @open_nest(@extended_backward(nest)) }
 }

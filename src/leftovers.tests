@@ -26,7 +26,7 @@ test "it holds what a list would, at every width" (seed: u64) {
     to = rng.between(0, plain.size)
     from = rng.between(0, to)
     var pieces = List<u64>()
-    packed.each_piece(from, to, piece => pieces.extend(piece))
+    packed.each_piece(from, to, (_, piece) => pieces.extend(piece))
     expect pieces == plain[from..to]
   }
 }
