@@ -1,6 +1,8 @@
 // Nested formulas of start, stride and count.
 //
 // Addresses and strides are taken modulo 2^64, so a step down is a very large stride.
+// shape.stet says what a formula means, and the claims here tie the code to that.
+import ./shape { Level, Shape, are_real, spaced, stepped }
 
 // The addresses of one execution of an innermost loop, which is called a row.
 pub data Run { start: u64, stride: u64, count: Int }
@@ -14,7 +16,26 @@ pub data Loop { count: Int, stride: u64, row_growth: Int = 0, growth: List<Int> 
 // saying which pass each of those loops is on. No loop is ever empty.
 pub data Formula { first: Run, outer: List<Loop> = [] }
 
+pub spec fn Run.addresses(self) -> [Int] { spaced(@start, @stride, @count) }
+
+pub spec fn Run.shape(self) -> Shape {
+  Shape { start: @start, stride: @stride, count: @count, outer: [] }
+}
+
+pub spec fn Loop.level(self) -> Level {
+  Level { count: @count, stride: @stride, row_growth: @row_growth, growth: @growth }
+}
+
+pub spec fn Formula.shape(self) -> Shape {
+  Shape { ..@first.shape(), outer: @outer.map(outer => outer.level()) }
+}
+
+pub spec fn Formula.addresses(self) -> [Int] { @shape().addresses() }
+
 pub inline fn moved(address: u64, stride: u64, times: Int) -> u64 {
+  claim result == stepped(address, stride, times)
+
+  proof shape.stepped_wraps(address, stride, times)
   address +% stride *% u64.wrap(times)
 }
 
@@ -27,12 +48,25 @@ pub fn distance(stride: u64) -> u64 {
 
 // Removes the run's first address, and returns it.
 pub inline fn Run.take_first(edit self) -> u64 {
+  claim result == old @start and @count == old @count - 1 and @stride == old @stride
+  claim @start == stepped(old @start, @stride, 1)
+  claim if old @count > 0 { (old self).addresses() == [Int(result)] + @addresses() }
+
+  proof shape.first_steps(@start, @stride)
+  proof if @count > 0 { shape.spaced_splits(@start, @stride, @count, 1) }
   @count -= 1
   replace(edit @start, @start +% @stride)
 }
 
 // Removes the run's first `count` addresses.
 pub inline fn Run.skip(edit self, count: Int) {
+  claim @count == old @count - count and @stride == old @stride
+  claim @start == stepped(old @start, @stride, count)
+  claim if 0 <= count <= old @count {
+    (old self).addresses() == spaced(old @start, @stride, count) + @addresses()
+  }
+
+  proof if 0 <= count <= @count { shape.spaced_splits(@start, @stride, @count, count) }
   @start = moved(@start, @stride, count)
   @count -= count
 }
@@ -64,13 +98,30 @@ pub simd fn find_even_spacing(addresses: [u64]) -> Int? {
 pub fn Formula.depth(self) -> Int { @outer.size + 1 }
 
 // Returns the count of the outermost loop.
-pub fn Formula.pass_count(self) -> Int { @outer.last()?.count else @first.count }
+pub fn Formula.pass_count(self) -> Int {
+  claim result == @shape().pass_count()
 
-pub fn Formula.first_passes(self) -> List<Int> { List.filled(@outer.size, 0) }
+  @outer.last()?.count else @first.count
+}
+
+pub fn Formula.first_passes(self) -> List<Int> {
+  claim result.size == @outer.size and every pass in result { pass == 0 }
+  claim @shape().reaches(result) and @shape().offset(result) == 0
+  claim @shape().row(result) == @first.shape()
+
+  passes = List.filled(@outer.size, 0)
+  proof shape.first_row(@shape(), passes)
+  passes
+}
 
 pub fn Formula.row_at(self, passes: [Int]) -> Run {
+  claim result.shape() == @shape().row(passes)
+
   var row = @first
-  for level, outer in @outer {
+  for level, outer in reverse @outer {
+    invariant row.shape() == Shape { ..@shape().inside(passes, level), outer: [] }
+
+    proof shape.fixing_a_loop(@shape(), passes, level)
     row.start = moved(row.start, outer.stride, passes[level])
     row.count += outer.row_growth * passes[level]
   }
@@ -79,14 +130,26 @@ pub fn Formula.row_at(self, passes: [Int]) -> Run {
 }
 
 fn Formula.count_at(self, level: Int, passes: [Int]) -> Int {
+  claim result == @shape().count_at(passes, level)
+
   var count = @outer[level].count
-  for above in level + 1..@outer.size { count += @outer[above].growth[level] * passes[above] }
+  for above in reverse level + 1..@outer.size {
+    invariant count == @shape().inside(passes, above).outer[level].count
+
+    proof shape.fixing_a_loop(@shape(), passes, above)
+    count += @outer[above].growth[level] * passes[above]
+  }
+
   count
 }
 
 // Whether no loop is empty there. A formula that's carried on past its ends may have no such row.
 pub fn Formula.has_row(self, passes: [Int]) -> Bool {
+  claim result == @shape().has_row(passes)
+
   for level in 0..@outer.size {
+    invariant every inner in 0..level { @shape().count_at(passes, inner) >= 1 }
+
     if @count_at(level, passes) < 1 { return false }
   }
 
@@ -96,14 +159,40 @@ pub fn Formula.has_row(self, passes: [Int]) -> Bool {
 // Moves to the next row, and returns the level of the loop that began a new pass. After the last
 // row, it returns none and changes nothing.
 pub fn Formula.advance(self, edit passes: [Int]) -> Int? {
+  require passes.size == @outer.size
+  spec nest = @shape()
+  claim if result is some(level) {
+    nest.advances(old passes, passes, level)
+  } else {
+    passes == old passes and nest.is_last(passes, @outer.size)
+  }
+
+  // No address is skipped or visited twice.
+  claim if nest.reaches(old passes) and nest.has_row(old passes) {
+    nest.reaches(passes)
+      and nest.row_end(old passes)
+        == if result is none { @addresses().size } else { nest.offset(passes) }
+  }
+
   for level in 0..@outer.size {
+    invariant passes == old passes and nest.is_last(passes, level)
+
     if passes[level] + 1 < @count_at(level, passes) {
       passes[level] += 1
       passes[..level].fill(0)
+      prove nest.advances(old passes, passes, level) by {
+        unfold nest.advances(old passes, passes, level)
+      }
+
+      proof if nest.reaches(old passes) and nest.has_row(old passes) {
+        shape.next_row(nest, old passes, passes, level)
+      }
+
       return level
     }
   }
 
+  proof if nest.reaches(passes) and nest.has_row(passes) { shape.last_row(nest, passes) }
   none
 }
 
@@ -156,16 +245,35 @@ pub fn Formula.each_row_of_first(self, count: Int, visit: fn(Run)) {
 
 // Returns the number of addresses.
 pub fn Formula.size(self) -> Int {
-  var size = 0
-  @each_row((row, _) => { size += row.count })
-  size
+  claim if are_real(@addresses()) { result == @addresses().size }
+
+  var passes = @first_passes(), size = 0
+  loop {
+    invariant if are_real(@addresses()) {
+      @shape().reaches(passes) and size == @shape().offset(passes)
+    }
+
+    proof if are_real(@addresses()) { shape.row_is_at_its_offset(@shape(), passes) }
+    size += @row_at(passes).count
+    if @advance(edit passes) is none { return size }
+  }
 }
 
 // Returns what the outermost loop does on one pass, which may be before its first or past its last.
 pub fn Formula.pass(self, number: Int) -> Formula {
+  claim @outer.size > 0 and result.shape() == @shape().pass(number)
+
   top = @outer.last() else panic("only a nest has passes")
   var inner = copy @outer[..@outer.size - 1]
-  for level in 0..inner.size { inner[level].count += top.growth[level] * number }
+  proof unfold @shape().pass(number)
+  for level in 0..inner.size {
+    invariant inner.size == @outer.size - 1
+    invariant every at in 0..level { inner[at].level() == @shape().pass(number).outer[at] }
+    invariant every at in level..inner.size { inner[at] == @outer[at] }
+
+    inner[level].count += top.growth[level] * number
+  }
+
   first = Run {
     start: moved(@first.start, top.stride, number),
     stride: @first.stride,
@@ -177,14 +285,25 @@ pub fn Formula.pass(self, number: Int) -> Formula {
 
 // Returns the same nest with its outermost loop running over passes `from..to`.
 pub fn Formula.with_passes(self, from: Int, to: Int) -> Formula {
+  claim shape.starts_at_pass(result.shape(), @shape(), from)
+    and result.shape().pass_count() == to - from
+  claim if from < to { result.addresses() == @shape().passes(from, to) }
+
   var nest = @pass(from)
   nest.outer.push(Loop { ..@outer[@outer.size - 1], count: to - from })
+  proof shape.same_passes(nest.shape(), @shape(), from, to - from)
   nest
 }
 
 pub fn Formula.has_empty_loop(self) -> Bool {
+  claim if not result { are_real(@addresses()) }
+
   var passes = @first_passes()
   while @has_row(passes) {
+    invariant @shape().reaches(passes)
+    invariant are_real(@addresses().first_items(@shape().offset(passes)))
+
+    proof shape.real_through_row(@shape(), passes)
     if @advance(edit passes) is none { return false }
   }
 
@@ -193,13 +312,36 @@ pub fn Formula.has_empty_loop(self) -> Bool {
 
 // Whether each loop makes at least `repeats` passes, in the longest of its executions.
 pub fn Formula.repeats_at_least(self, repeats: Int) -> Bool {
-  if @first.count >= repeats and @outer.all(outer => outer.count >= repeats) { return true }
+  claim if result and are_real(@addresses()) and repeats > 1 { @shape().repeats(repeats) }
 
-  var longest_row = 0, last_passes = @first_passes()
-  @each_row((row, passes) => {
-    longest_row = max(longest_row, row.count)
-    for level, pass in passes { last_passes[level] = max(last_passes[level], pass) }
-  })
+  if @first.count >= repeats and @outer.all(outer => outer.count >= repeats) {
+    proof if repeats > 1 { shape.first_executions_repeat(@shape(), repeats) }
+    return true
+  }
+
+  spec applies = are_real(@addresses()) and repeats > 1
+  var passes = @first_passes(), longest_row = 0, last_passes = @first_passes()
+  loop {
+    invariant passes.size == @outer.size and last_passes.size == @outer.size
+    invariant if applies {
+      @shape().reaches(passes) and shape.has_made(@shape(), longest_row, last_passes, repeats)
+    }
+
+    proof if applies { shape.row_has_made(@shape(), passes, repeats) }
+    longest_row = max(longest_row, @row_at(passes).count)
+    for level, pass in passes {
+      invariant last_passes.size == @outer.size
+      invariant if applies { shape.has_made(@shape(), longest_row, last_passes, repeats) }
+
+      last_passes[level] = max(last_passes[level], pass)
+    }
+
+    if @advance(edit passes) is none { break }
+  }
+
+  proof if applies {
+    shape.has_made_enough(@shape(), longest_row, last_passes, repeats)
+  }
 
   longest_row >= repeats and last_passes.all(pass => pass + 1 >= repeats)
 }
@@ -213,10 +355,17 @@ pub fn Formula.has_counts_of(self, other: Formula) -> Bool {
 
 // Returns the loop of two passes that does this formula and then `next`, if there is one.
 pub fn Formula.loop_to(self, next: Formula) -> Loop? {
+  claim if result is some(step) { next.shape() == @shape().shifted(step.level(), 1) }
+
   if @first.stride != next.first.stride or @outer.size != next.outer.size { return none }
 
   var growth = List<Int>()
   for level, mine in @outer {
+    invariant growth.size == level
+    invariant every at in 0..level {
+      next.outer[at].level() == Level { ..@outer[at].level(), count: @outer[at].count + growth[at] }
+    }
+
     theirs = next.outer[level]
     if mine.stride != theirs.stride or mine.row_growth != theirs.row_growth { return none }
     if mine.growth != theirs.growth { return none }
@@ -224,5 +373,8 @@ pub fn Formula.loop_to(self, next: Formula) -> Loop? {
   }
 
   stride = next.first.start -% @first.start
-  Loop { count: 2, stride, row_growth: next.first.count - @first.count, growth }
+  step = Loop { count: 2, stride, row_growth: next.first.count - @first.count, growth }
+  proof shape.first_steps(@first.start, stride)
+  prove next.shape().outer == @shape().shifted(step.level(), 1).outer
+  step
 }
