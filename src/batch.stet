@@ -29,15 +29,32 @@ const shortest_run = 4
 
 // Adds the addresses, in order.
 pub fn Part.add_to(self, edit folder: Folder) {
+  proved require folder.is_valid()
+  claim folder.is_valid()
+
   var from = 0
   for placed in @runs {
-    @singles.each_piece(from, placed.singles_before, (_, piece) => folder.add_all(piece))
+    invariant folder.is_valid()
+
+    add_singles(@singles, from, placed.singles_before, edit folder)
     folder.add_run(placed.run)
     from = placed.singles_before
   }
 
-  @singles.each_piece(from, @singles.size(), (_, piece) => folder.add_all(piece))
+  add_singles(@singles, from, @singles.size(), edit folder)
   folder.add_run(@open)
+}
+
+inline fn add_singles(singles: Leftovers, from: Int, to: Int, edit folder: Folder) {
+  require 0 <= from <= to <= singles.size()
+  proved require folder.is_valid()
+  claim folder.extends(old folder, singles.items()[from..to])
+
+  singles.each_piece(from, to, (_at, piece) => {
+    invariant from <= _at <= to and folder.extends(old folder, singles.items()[from.._at])
+
+    folder.add_all(piece)
+  })
 }
 
 inline fn Part.add(edit self, address: u64) {

@@ -4,9 +4,12 @@
 // same way, enough formulas in a row that are evenly spaced become a nest. The newest formula is
 // open: it predicts what comes next, so a regular address costs one comparison and no memory. When
 // a prediction is wrong, the formula keeps its whole passes, and the rest is folded again.
-import ./folded { Folded, Repeats }
+part proofs/folder
+
+import ./folded { Folded, Repeats, may_be_claimed }
 import ./formula { Formula, Run, find_even_spacing, moved }
 import ./leftovers { SharedBlocks }
+import ./shape { Shape, are_real, spaced, stepped }
 
 pub type Folder {
   // The rest of the predicted row.
@@ -23,16 +26,37 @@ pub type Folder {
   folded: Folded,
 }
 
-pub fn Folder.new(min_repeats: Repeats) -> Folder { Folder { folded: Folded.new(min_repeats) } }
+pub spec fn Folder.min_repeats(self) -> Int { @folded.min_repeats }
+
+// Whether it's what `earlier` was, with those addresses added and nothing lost.
+pub spec fn Folder.extends(self, earlier: Folder, added: [Int]) -> Bool {
+  @is_valid()
+    and @addresses() == earlier.addresses() + added
+    and @min_repeats() == earlier.min_repeats()
+}
+
+pub fn Folder.new(min_repeats: Repeats) -> Folder {
+  claim result.is_valid() and result.addresses() == [] and result.min_repeats() == min_repeats
+
+  Folder { folded: Folded.new(min_repeats) }
+}
 
 pub inline fn Folder.add(edit self, address: u64) {
-  if @expects(address) { _ = @expected.take_first() } else { @add_unexpected(address) }
+  proved require @is_valid()
+  claim @extends(old self, [Int(address)])
+
+  if @expects(address) { @take_expected(1) } else { @add_unexpected(address) }
 }
 
 // This gives what adding the addresses one at a time would.
 pub fn Folder.add_all(edit self, addresses: [u64]) {
+  proved require @is_valid()
+  claim @extends(old self, addresses)
+
   var at = 0
   while at < addresses.size {
+    invariant 0 <= at <= addresses.size and @extends(old self, addresses[..at])
+
     @add(addresses[at])
     at += 1
 
@@ -47,12 +71,18 @@ pub fn Folder.add_all(edit self, addresses: [u64]) {
 
 // So does this.
 pub fn Folder.add_run(edit self, run: Run) {
+  proved require @is_valid()
+  claim @extends(old self, run.addresses())
+
   var rest = run
   while rest.count > 0 {
+    invariant @is_valid() and @min_repeats() == (old self).min_repeats()
+    invariant @addresses() + rest.addresses() == (old self).addresses() + run.addresses()
+
     if @expects(rest.start) and @expected.stride == rest.stride {
       shared = min(rest.count, @expected.count)
       rest.skip(shared)
-      @expected.skip(shared)
+      @take_expected(shared)
     } else {
       @add(rest.take_first())
     }
@@ -60,11 +90,22 @@ pub fn Folder.add_run(edit self, run: Run) {
 }
 
 pub fn Folder.share_leftovers(edit self, edit known: SharedBlocks) {
+  proved require @is_valid()
+  claim @extends(old self, [])
+
   @folded.share_leftovers(edit known)
 }
 
 pub fn Folder.finish(take self) -> Folded {
-  while @open is not none { @give_way() }
+  proved require @is_valid()
+  claim result.addresses() == @addresses() and result.min_repeats == @min_repeats()
+
+  while @open is not none {
+    invariant @extends(old self, [])
+
+    @give_way()
+  }
+
   @folded
 }
 
@@ -72,11 +113,26 @@ inline fn Folder.expects(self, address: u64) -> Bool {
   @expected.count > 0 and @expected.start == address
 }
 
+inline fn Folder.take_expected(edit self, count: Int) {
+  proved require @is_valid() and 0 < count <= @expected.count
+  claim @extends(old self, spaced(old @expected.start, old @expected.stride, count))
+  claim if count == 1 { @extends(old self, [Int(old @expected.start)]) }
+
+  proof shape.first_steps(@expected.start, @expected.stride)
+  @expected.skip(count)
+  proof predictions_arrive(old self, self, count)
+}
+
 fn Folder.add_unexpected(edit self, address: u64) {
+  proved require @is_valid()
+  claim @extends(old self, [Int(address)])
+
   while @open is not none {
+    invariant @extends(old self, [])
+
     @give_way()
     if @expects(address) {
-      _ = @expected.take_first()
+      @take_expected(1)
       return
     }
   }
@@ -87,6 +143,9 @@ fn Folder.add_unexpected(edit self, address: u64) {
 
 // Drops a prediction that's used up or wrong.
 fn Folder.give_way(edit self) {
+  proved require @is_valid()
+  claim @extends(old self, [])
+
   if @expected.count == 0 {
     @leave_row()
     @predict_row()
@@ -97,6 +156,9 @@ fn Folder.give_way(edit self) {
 
 // A run is predicted to go on forever.
 fn Folder.open_run(edit self, run: Run) {
+  proved require @open is none and run.count >= @min_repeats()
+  claim @extends(old self, run.addresses())
+
   @open = Formula { first: run }
   @predicted = Int.max_value()
   start = moved(run.start, run.stride, run.count)
@@ -104,28 +166,50 @@ fn Folder.open_run(edit self, run: Run) {
 }
 
 fn Folder.open_nest(edit self, take nest: Formula) {
+  proved require @open is none and @expected.count == 0
+  proved require nest.outer.size > 0 and may_be_claimed(nest, @min_repeats())
+  claim @extends(old self, nest.addresses())
+
   @passes = nest.first_passes()
   @passes[nest.outer.size - 1] = nest.pass_count()
   @predicted = 0
+  proof shape.first_row(next_pass(nest), @passes)
   @open = nest
   @predict_row()
 }
 
 // Moves on from a row that has arrived in full, and counts the pass if that was its last.
 fn Folder.leave_row(edit self) {
+  proved require @is_valid() and @expected.count == 0
+  claim @is_between_rows() and @addresses() == (old self).addresses()
+
   edit nest = @open else panic("a nest is open")
-  if nest.advance(edit @passes) is none {
+  spec before = nest
+  level = nest.advance(edit @passes)
+  proof if nest.outer.size > 0 { leaves_row(nest, old @passes, @passes, level) }
+  if level is none {
     top = nest.outer.size - 1
     nest.outer[top].count += 1
     @passes.fill(0)
     @passes[top] = nest.outer[top].count
     @predicted = 0
+    proof one_more_pass(before, nest, @min_repeats())
+    proof shape.first_row(next_pass(nest), @passes)
   }
 }
 
 fn Folder.predict_row(edit self) {
+  proved require @is_between_rows()
+  claim @extends(old self, [])
+
   nest = @open else panic("a nest is open")
   if nest.has_row(@passes) {
+    proof {
+      shape.within_pass(nest.shape(), @passes)
+      shape.row_is_at_its_offset(next_pass(nest), @passes)
+      shape.real_through_row(next_pass(nest), @passes)
+    }
+
     @expected = nest.row_at(@passes)
     @predicted += @expected.count
   } else {
@@ -135,19 +219,51 @@ fn Folder.predict_row(edit self) {
 
 // This may leave another formula open.
 fn Folder.close(edit self) {
+  proved require @can_close()
+  claim @extends(old self, [])
+
   var formula = @open.take() else panic("a formula is open")
   arrived = @predicted - replace(edit @expected.count, 0)
   if formula.outer.last() is some(top) {
     unfinished = formula.pass(top.count)
     @settle(formula)
-    unfinished.each_row_of_first(arrived, row => @add_run(row))
+    @add_first(unfinished, arrived)
   } else {
     formula.first.count = arrived
+    proof shape.loop_repeats(formula.shape(), @min_repeats())
+    prove formula.addresses() == formula.first.addresses()
     @settle(formula)
   }
 }
 
+// Adds a formula's first `count` addresses, and doesn't look at what follows them. Past a
+// triangle's end, even the first row may not exist.
+fn Folder.add_first(edit self, formula: Formula, count: Int) {
+  proved require @is_valid()
+  proved require 0 <= count <= formula.addresses().size and are_real(formula.addresses()[..count])
+  claim @extends(old self, formula.addresses()[..count])
+
+  if count == 0 { return }
+
+  var passes = formula.first_passes(), done = 0
+  loop {
+    invariant formula.shape().reaches(passes) and done == formula.shape().offset(passes)
+    invariant done < count and @extends(old self, formula.addresses()[..done])
+
+    row = formula.row_at(passes)
+    taken = min(row.count, count - done)
+    proof shape.row_of_first(formula.shape(), passes, count, taken)
+    @add_run(Run { ..row, count: taken })
+    done += taken
+    if done == count { return }
+    _ = formula.advance(edit passes) else panic("the formula has that many addresses")
+  }
+}
+
 fn Folder.settle(edit self, take formula: Formula) {
+  proved require @open is none and @expected.count == 0 and may_be_claimed(formula, @min_repeats())
+  claim @extends(old self, formula.addresses())
+
   @folded.push_formula(formula)
   if @folded.take_nest() is some(nest) { @open_nest(@extended_backward(nest)) }
 }
@@ -155,12 +271,32 @@ fn Folder.settle(edit self, take formula: Formula) {
 // The first passes of a growing triangle are too short to be formulas, and any first pass may have
 // run into what came before it. They can only be recognized once the nest is known.
 fn Folder.extended_backward(edit self, take nest: Formula) -> Formula {
+  proved require nest.outer.size > 0 and may_be_claimed(nest, @min_repeats())
+  claim result.outer.size > 0 and may_be_claimed(result, @min_repeats())
+  claim @folded.addresses() + result.addresses() == (old @folded).addresses() + nest.addresses()
+  claim @min_repeats() == (old self).min_repeats()
+
+  spec (loops, to) = (nest.shape(), nest.shape().pass_count())
+  proof {
+    shape.has_an_address(loops)
+    shape.real_pass(loops, 0)
+  }
+
   var from = 0
   loop {
+    invariant from <= 0
+      and are_real(loops.passes(from, to))
+      and @min_repeats() == (old self).min_repeats()
+    invariant @folded.addresses() + loops.passes(from, to)
+      == (old @folded).addresses() + nest.addresses()
+
     earlier = nest.pass(from - 1)
     if earlier.has_empty_loop() or not @folded.take_matching(earlier) { break }
     from -= 1
+    proof earlier_pass(loops, from, to)
   }
 
-  nest.with_passes(from, nest.pass_count())
+  extended = nest.with_passes(from, nest.pass_count())
+  proof shape.more_passes_still_repeat(extended.shape(), loops, from, @min_repeats())
+  extended
 }

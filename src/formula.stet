@@ -215,34 +215,6 @@ pub fn Formula.each_corner(self, visit: fn(Run, [Int])) {
   }
 }
 
-// Visits the first `count` addresses, and doesn't look at what follows them.
-pub fn Formula.each_of_first(self, count: Int, visit: fn(u64)) {
-  var passes = @first_passes(), row = @first
-  for _ in 0..count {
-    if row.count == 0 {
-      _ = @advance(edit passes) else panic("the formula has that many addresses")
-      row = @row_at(passes)
-    }
-
-    visit(row.take_first())
-  }
-}
-
-// The same, a row at a time. The last may be cut short.
-pub fn Formula.each_row_of_first(self, count: Int, visit: fn(Run)) {
-  if count == 0 { return }  // Past a triangle's end, even the first row may not exist.
-
-  var passes = @first_passes(), row = @first, left = count
-  while left > row.count {
-    visit(row)
-    left -= row.count
-    _ = @advance(edit passes) else panic("the formula has that many addresses")
-    row = @row_at(passes)
-  }
-
-  visit(Run { ..row, count: left })
-}
-
 // Returns the number of addresses.
 pub fn Formula.size(self) -> Int {
   claim if are_real(@addresses()) { result == @addresses().size }

@@ -1,6 +1,10 @@
 fn addresses(formula: Formula) -> List<u64> {
   var all = List<u64>()
-  formula.each_of_first(formula.size(), address => all.push(address))
+  formula.each_row((row, _) => {
+    for at in 0..row.count { all.push(moved(row.start, row.stride, at)) }
+  })
+
+  expect all.size == formula.size()
   all
 }
 

@@ -60,17 +60,8 @@ pub inline fn Leftovers.each_piece(self, from: Int, to: Int, visit: fn(Int, [u64
   if from < packed {
     var piece = List<u64>(), at = from
     while at < min(to, packed) {
-      invariant from <= at <= min(to, packed)
-
       end = min(to, at.round_down(block_size) + block_size)
-      if @blocks.get(at / block_size + 1) is some(next) { next.prefetch() }
-      @blocks[at / block_size].unpack(at % block_size, end - at, edit piece)
-      prove every i in at..end { piece[at % lanes + i - at] == @items()[i] } by {
-        prove i / block_size == at / block_size and i % block_size == at % block_size + i - at
-        prove @items()[i] == @blocks[at / block_size].item(i % block_size)
-      }
-
-      prove piece[at % lanes..at % lanes + end - at] == @items()[at..end]
+      @unpack(at, end, edit piece)
       visit(at, piece[at % lanes..at % lanes + end - at])
       at = end
     }
@@ -78,6 +69,21 @@ pub inline fn Leftovers.each_piece(self, from: Int, to: Int, visit: fn(Int, [u64
 
   if to > packed {
     visit(max(from, packed), @tail[max(from - packed, 0)..to - packed])
+  }
+}
+
+// Takes a range within one block.
+inline fn Leftovers.unpack(self, from: Int, to: Int, edit rows: List<u64>) {
+  require 0 <= from < to <= from / block_size * block_size + block_size
+  spec skipped = from % lanes
+  claim rows.size >= skipped + to - from
+    and rows[skipped..skipped + to - from] == @items()[from..to]
+
+  if @blocks.get(from / block_size + 1) is some(next) { next.prefetch() }
+  @blocks[from / block_size].unpack(from % block_size, to - from, edit rows)
+  prove every at in from..to { rows[skipped + at - from] == @items()[at] } by {
+    prove at / block_size == from / block_size and at % block_size == from % block_size + at - from
+    prove @items()[at] == @blocks[from / block_size].item(at % block_size)
   }
 }
 

@@ -45,7 +45,10 @@ test "the written loops give the formula's addresses" (seed: u64) {
   if formula.has_empty_loop() { return }
 
   var expected = List<u64>(), written = List<u64>()
-  formula.each_of_first(formula.size(), address => expected.push(address))
+  formula.each_row((row, _) => {
+    for at in 0..row.count { expected.push(moved(row.start, row.stride, at)) }
+  })
+
   run(Nest.of(formula), [], edit written)
   expect written == expected
 

@@ -49,6 +49,7 @@ type Track {
   last_time: Int = 0,
   folder: Folder,
 }
+  claim @folder.is_valid()
 
 pub type Recorder {
   min_repeats: Repeats,

@@ -410,3 +410,56 @@ pub proof fn has_made_enough(shape: Shape, longest_row: Int, last_passes: [Int],
     }
   }
 }
+
+// The first `taken` addresses of a row that begins among the shape's first `count`.
+pub proof fn row_of_first(shape: Shape, passes: [Int], count: Int, taken: Int) {
+  spec from = shape.offset(passes)
+  spec row = shape.row(passes)
+
+  require shape.reaches(passes),
+    from < count <= shape.addresses().size,
+    are_real(shape.addresses()[..count])
+  require taken == min(row.count, count - from)
+
+  claim shape.has_row(passes) and taken > 0
+  claim shape.addresses()[..from + taken]
+    == shape.addresses()[..from] + spaced(row.start, row.stride, taken)
+
+  row_is_at_its_offset(shape, passes)
+  prove shape.addresses()[..count][from] != no_address
+  spaced_splits(row.start, row.stride, row.count, taken)
+}
+
+pub proof fn real_pass(shape: Shape, number: Int) {
+  require shape.outer.size > 0, 0 <= number < shape.pass_count(), are_real(shape.addresses())
+  claim are_real(shape.passes(0, number)) and are_real(shape.pass(number).addresses())
+  claim shape.passes(0, number + 1) == shape.passes(0, number) + shape.pass(number).addresses()
+  claim shape.passes(0, number + 1).is_prefix_of(shape.addresses())
+  claim shape.addresses() == shape.passes(0, shape.pass_count())
+
+  around_pass(shape, number)
+  unfold shape.addresses()
+  unfold shape.passes(0, number + 1)
+  real_parts(shape.passes(0, number + 1), shape.passes(number + 1, shape.pass_count()))
+  real_parts(shape.passes(0, number), shape.pass(number).addresses())
+}
+
+pub proof fn one_more_step(start: u64, stride: u64, count: Int) {
+  claim stepped(start, stride, count + 1) == stepped(start, stride, count) +% stride
+  claim stepped(start, stride, 0) == start
+
+  steps_add(start, stride, count, 1)
+  first_steps(stepped(start, stride, count), stride)
+  first_steps(start, stride)
+}
+
+pub proof fn through_row(shape: Shape, passes: [Int]) {
+  require shape.reaches(passes), are_real(shape.addresses())
+
+  spec row = shape.row(passes)
+  claim shape.has_row(passes) and row.count > 0 and shape.row_end(passes) <= shape.addresses().size
+  claim shape.addresses()[..shape.row_end(passes)]
+    == shape.addresses()[..shape.offset(passes)] + spaced(row.start, row.stride, row.count)
+
+  row_is_at_its_offset(shape, passes)
+}
