@@ -2,10 +2,13 @@
 //
 // Batches are gathered on all cores, and only one core at a time can fold them. So a batch already
 // has evenly spaced addresses as runs, and each of those costs that core one step.
+part proofs/batch
+
 import ./folder { Folder }
 import ./formula { Run, find_even_spacing, moved }
 import ./leftovers { Leftovers, SharedBlocks }
 import ./order { Id, Order, Page }
+import ./shape { stepped }
 import ./trace { Access, Instruction }
 
 // One instruction's share of a batch. A time is counted in accesses from the batch's start.
@@ -21,6 +24,8 @@ pub type Part {
   open: Run = Run { start: 0, stride: 0, count: 0 },
   expected: u64 = 0,
 }
+  claim 0 <= singles_before_last(@runs) <= @singles.items().size and @open.count >= 0
+  claim @open.count == 0 or @expected == stepped(@open.start, @open.stride, @open.count)
 
 data PlacedRun { singles_before: Int, run: Run }
 
@@ -30,14 +35,16 @@ const shortest_run = 4
 // Adds the addresses, in order.
 pub fn Part.add_to(self, edit folder: Folder) {
   proved require folder.is_valid()
-  claim folder.is_valid()
+  claim folder.extends(old folder, @addresses())
 
   var from = 0
-  for placed in @runs {
-    invariant folder.is_valid()
+  for done, placed in @runs {
+    invariant from == singles_before_last(@runs[..done]) and 0 <= from <= @singles.items().size
+    invariant folder.extends(old folder, through_runs(@runs[..done], @singles.items()[..from]))
 
     add_singles(@singles, from, placed.singles_before, edit folder)
     folder.add_run(placed.run)
+    proof one_more_run(@runs[..done + 1], @runs[..done], @singles.items())
     from = placed.singles_before
   }
 
@@ -58,7 +65,10 @@ inline fn add_singles(singles: Leftovers, from: Int, to: Int, edit folder: Folde
 }
 
 inline fn Part.add(edit self, address: u64) {
+  claim @addresses() == (old self).addresses() + [Int(address)]
+
   if @open.count > 0 and address == @expected {
+    proof shape.one_more_step(@open.start, @open.stride, @open.count)
     @open.count += 1
     @expected +%= @open.stride
   } else {
@@ -67,6 +77,8 @@ inline fn Part.add(edit self, address: u64) {
 }
 
 fn Part.add_unexpected(edit self, address: u64) {
+  claim @addresses() == (old self).addresses() + [Int(address)]
+
   @close_run()
   @singles.push(address)
   from = @singles.size() - shortest_run
@@ -74,25 +86,40 @@ fn Part.add_unexpected(edit self, address: u64) {
 
   (a, b, c, d) = (@singles.get(from), @singles.get(from + 1), @singles.get(from + 2), address)
   if (b -% a == c -% b) & (c -% b == d -% c) {
+    proof four_make_a_run(a, b, c, d)
+    prove @singles.items()[from..] == [a, b, c, d]
     @singles.truncate(from)
     (@open, @expected) = (Run { start: a, stride: b -% a, count: shortest_run }, d +% (b -% a))
   }
 }
 
 inline fn Part.add_run(edit self, run: Run) {
+  require run.count >= 0
+  claim @addresses() == (old self).addresses() + run.addresses()
+
+  expected = moved(run.start, run.stride, run.count)
   if @open.count > 0 and run.start == @expected and run.stride == @open.stride {
+    proof {
+      shape.spaced_splits(@open.start, run.stride, @open.count + run.count, @open.count)
+      shape.steps_add(@open.start, run.stride, @open.count, run.count)
+    }
+
     @open.count += run.count
   } else {
     @close_run()
     @open = run
   }
 
-  @expected = moved(run.start, run.stride, run.count)
+  @expected = expected
 }
 
 fn Part.add_all(edit self, addresses: [u64]) {
+  claim @addresses() == (old self).addresses() + addresses
+
   var rest = addresses
   while not rest.is_empty() {
+    invariant @addresses() + rest == (old self).addresses() + addresses
+
     if @open.count > 0 {
       count = count_evenly_spaced(rest, @expected, @open.stride)
       @add_run(Run { start: @expected, stride: @open.stride, count })
@@ -104,16 +131,28 @@ fn Part.add_all(edit self, addresses: [u64]) {
     irregular = find_even_spacing(rest) else rest.size
     @singles.extend(rest[..irregular])
     run_start = rest[irregular..].first_items(shortest_run)
-    for address in run_start { @add(address) }
+    spec before = @addresses()
+    for done, address in run_start {
+      invariant @addresses() == before + run_start[..done]
+
+      @add(address)
+    }
+
     rest = rest[irregular + run_start.size..]
   }
 }
 
 // Counts the first addresses that go on from `start` by `stride`.
 simd fn count_evenly_spaced(addresses: [u64], start: u64, stride: u64) -> Int {
+  claim 0 <= result <= addresses.size and addresses[..result] == shape.spaced(start, stride, result)
+
   if addresses.first() != start { return 0 }
 
+  proof shape.first_steps(start, stride)
   for at in 1..addresses.size {
+    invariant every i in 0..at { addresses[i] == stepped(start, stride, i) }
+
+    proof shape.one_more_step(start, stride, at - 1)
     if addresses[at] -% addresses[at - 1] != stride { return at }
   }
 
@@ -121,9 +160,12 @@ simd fn count_evenly_spaced(addresses: [u64], start: u64, stride: u64) -> Int {
 }
 
 inline fn Part.close_run(edit self) {
+  claim @addresses() == (old self).addresses() and @open.count == 0
+
   if @open.count > 0 {
     @runs.push(PlacedRun { singles_before: @singles.size(), run: @open })
     @open.count = 0
+    proof one_more_run(@runs, old @runs, @singles.items())
   }
 }
 
