@@ -2,6 +2,7 @@
 //
 // It's kept in pages that can each be unpacked alone. A loop repeats the same few instructions, so
 // a page of one takes a few bytes.
+part proofs/order
 
 // An instruction's position in the recording.
 pub type Id = u32
@@ -21,23 +22,63 @@ pub type Page {
   loop_size: Int = 0,
   passes: Int = 0,
 }
+  claim are_valid(@phrases) and 0 <= @loop_size <= spelled(@phrases).size and @passes >= 0
+
+// The first `count` ids of a loop that runs these over and over.
+pub spec fn cycled<T: Exact>(items: [T], count: Int) -> [T] {
+  opaque
+
+  claim result.size == if items.size == 0 { 0 } else { max(count, 0) }
+  claim every at in 0..result.size { result[at] == items[at % items.size] }
+
+  if items.size == 0 { [] } else { range_list(0, count).map(at => items[at % items.size]) }
+}
+
+// The ids, and then `count` more that each repeat the one `distance` before it.
+spec fn continued(ids: [Id], distance: Int, count: Int) -> [Id] {
+  ids + cycled(ids.last_items(max(distance, 0)), count)
+}
+
+spec fn spelled(phrases: [Phrase]) -> [Id] {
+  opaque
+
+  last = phrases.last() else return []
+  continued(spelled(phrases[..phrases.size - 1]) + [last.id], last.distance, last.length)
+}
+
+pub spec fn Page.ids(self) -> [Id] {
+  continued(spelled(@phrases), @loop_size, @loop_size * @passes)
+}
+
+pub spec fn ids_of(pages: [Page]) -> [Id] { pages.flat_map(page => page.ids()) }
 
 pub fn Page.pack(ids: [Id]) -> Page {
   require ids.size <= page_size
-  tested claim result.unpacked() == ids
+  claim spelled(result.phrases) == ids and result.ids() == ids
 
   // Where each instruction last began a phrase. A collision only costs space.
   var began_at = [u16(0); 1024], phrases = List<Phrase>(), at = 0
   while at < ids.size {
+    invariant 0 <= at <= ids.size and are_valid(phrases) and spelled(phrases) == ids[..at]
+
     id = ids[at]
     distance = max(at - replace(edit began_at[id % 1024], u16(at)), 1)
     var end = at + 1
     while end < ids.size and ids[end] == ids[end - distance] {
+      invariant at < end <= ids.size and repeats_from(ids[..end], at + 1, distance)
+
       end += 1
       if end - at == long_phrase { end += shared_size(ids[end..], ids[end - distance..]) }
     }
 
+    spec earlier = phrases
     phrases.push(Phrase { id, distance: u16(distance), length: u16(end - at - 1) })
+    proof {
+      last_phrase(phrases, earlier)
+      repeating_continues(ids[..end], at + 1, distance)
+      prove ids[..end][..at + 1] == spelled(earlier) + [id]
+    }
+
     at = end
   }
 
@@ -47,6 +88,7 @@ pub fn Page.pack(ids: [Id]) -> Page {
 // Returns how many ids the two have in common at the start.
 pub simd fn shared_size(shorter: [Id], longer: [Id]) -> Int {
   require shorter.size <= longer.size
+  claim 0 <= result <= shorter.size and every at in 0..result { shorter[at] == longer[at] }
 
   for at in 0..shorter.size {
     if shorter[at] != longer[at] { return at }
@@ -55,14 +97,31 @@ pub simd fn shared_size(shorter: [Id], longer: [Id]) -> Int {
   shorter.size
 }
 
-fn Page.unpacked_size(self) -> Int { @phrases.sum(phrase => 1 + Int(phrase.length)) }
+fn Page.unpacked_size(self) -> Int {
+  claim result == spelled(@phrases).size
+
+  proof spelled_size(@phrases)
+  @phrases.sum(phrase => 1 + Int(phrase.length))
+}
 
 // This leaves out the loop's further passes.
 fn Page.unpacked(self) -> List<Id> {
+  claim result == spelled(@phrases)
+
   var ids = List.filled(@unpacked_size(), Id(0)), at = 0
-  for phrase in @phrases {
+  for done, phrase in @phrases {
+    invariant ids.size == spelled(@phrases).size
+      and 0 <= at <= ids.size
+      and ids[..at] == spelled(@phrases[..done])
+
+    proof {
+      first_phrases_are_valid(@phrases, done + 1)
+      last_phrase(@phrases[..done + 1], @phrases[..done])
+    }
+
     ids[at] = phrase.id
     end = at + 1 + phrase.length
+    prove ids[..at + 1] == spelled(@phrases[..done]) + [phrase.id]
     repeat_from(edit ids[..end], at + 1, phrase.distance)
     at = end
   }
@@ -72,14 +131,27 @@ fn Page.unpacked(self) -> List<Id> {
 
 // Makes each id from `from` on repeat the one `distance` before it.
 inline fn repeat_from(edit ids: [Id], from: Int, distance: Int) {
+  proved require 0 <= distance <= from <= ids.size and (distance > 0 or from == ids.size)
+  claim ids == continued((old ids)[..from], distance, ids.size - from)
+
   if ids.size - from < long_phrase {
-    for at in from..ids.size { ids[at] = ids[at - distance] }
+    for at in from..ids.size {
+      invariant ids[..from] == (old ids)[..from] and repeats_from(ids[..at], from, distance)
+
+      ids[at] = ids[at - distance]
+    }
+
+    proof if distance > 0 { repeating_continues(ids, from, distance) }
     return
   }
 
   var at = from
   while at < ids.size {
+    invariant from <= at <= ids.size and (at == ids.size or (at - from) % distance == 0)
+    invariant ids[..at] == continued((old ids)[..from], distance, at - from)
+
     count = min(ids.size - at, at - from + distance)
+    proof copying_continues((old ids)[..from], distance, at - from, count)
     ids.copy_items(from - distance, at, count)
     at += count
   }
@@ -107,7 +179,15 @@ pub fn Page.has_any(self, is_wanted: fn(Id) -> Bool) -> Bool {
 
 // Replaces each id by the one at that position.
 pub fn Page.renumbered(take self, new_ids: [Id]) -> Page {
+  claim are_renumbered(result.ids(), @ids(), new_ids)
+
+  spec before = @phrases
   for edit phrase in @phrases { phrase.id = new_ids[phrase.id] }
+  proof {
+    renumbered_phrases(@phrases, before, new_ids)
+    renumbered_loop(spelled(@phrases), spelled(before), new_ids, @loop_size, @loop_size * @passes)
+  }
+
   self
 }
 
@@ -126,14 +206,31 @@ pub type Order {
   passes: Int = 0,
   phase: Int = 0,
 }
+  claim @paged_size == ids_of(@pages).size and 0 <= @loop_size <= @unpacked.size and @passes >= 0
+  claim 0 <= @phase < max(@loop_size, 1)
 
-pub fn Order.new() -> Order { Order {} }
+pub spec fn Order.ids(self) -> [Id] {
+  ids_of(@pages) + continued(@unpacked, @loop_size, @loop_size * @passes + @phase)
+}
 
-pub fn Order.size(self) -> Int { @paged_size + @unpacked.size + @loop_size * @passes + @phase }
+pub fn Order.new() -> Order {
+  claim result.ids() == []
+
+  Order {}
+}
+
+pub fn Order.size(self) -> Int {
+  claim result == @ids().size
+
+  @paged_size + @unpacked.size + @loop_size * @passes + @phase
+}
 
 pub inline fn Order.add(edit self, id: Id) {
+  claim @ids() == (old self).ids() + [id]
+
   if @loop_size > 0 {
     if id == @loop_ids()[@phase] {
+      proof one_more_id(@unpacked.last_items(@loop_size), @passes, @phase)
       @phase += 1
       if @phase == @loop_size { (@passes, @phase) = (@passes + 1, 0) }
       return
@@ -149,10 +246,18 @@ pub inline fn Order.add(edit self, id: Id) {
 // Adds the ids `passes` times over.
 pub fn Order.add_loop(edit self, ids: [Id], passes: Int) {
   require 1 <= ids.size <= long_loop, passes >= 1
+  claim @ids() == (old self).ids() + cycled(ids, ids.size * passes)
 
   if ids.size == @loop_size
       and ids.starts_with(@loop_ids()[@phase..])
       and ids.ends_with(@loop_ids()[..@phase]) {
+    proof same_loop_goes_on(
+      @unpacked.last_items(@loop_size),
+      @passes,
+      @phase,
+      ids,
+      ids.size * passes,
+    )
     @passes += passes
     return
   }
@@ -163,9 +268,13 @@ pub fn Order.add_loop(edit self, ids: [Id], passes: Int) {
   if @unpacked.size + long_loop + 2 * ids.size > page_size { @end_page() }
   @unpacked.extend(ids)
   (@loop_size, @passes) = (ids.size, passes - 1)
+  proof after_whole_passes(ids, 1, ids.size * (passes - 1))
+  prove @unpacked.last_items(ids.size) == ids
 }
 
 pub fn Order.add_page(edit self, take page: Page) {
+  claim @ids() == (old self).ids() + page.ids()
+
   if page.unpacked_size() > 256 {
     @end_loop()
     @end_page()
@@ -174,16 +283,28 @@ pub fn Order.add_page(edit self, take page: Page) {
   }
 
   // A small page is taken apart, so that a loop is joined up again where a batch's end cut it.
-  page.each_stretch((ids, times) => {
-    if times > 1 {
-      @add_loop(ids, times)
-    } else {
-      for id in ids { @add(id) }
+  proof after_whole_passes(spelled(page.phrases), 1, 0)
+  page.each_stretch((ids, times) => @add_stretch(ids, times))
+}
+
+fn Order.add_stretch(edit self, ids: [Id], times: Int) {
+  claim if times >= 1 { @ids() == (old self).ids() + cycled(ids, ids.size * times) }
+
+  if times > 1 {
+    @add_loop(ids, times)
+  } else {
+    proof after_whole_passes(ids, 1, 0)
+    for done, id in ids {
+      invariant @ids() == (old self).ids() + ids[..done]
+
+      @add(id)
     }
-  })
+  }
 }
 
 pub fn Order.finish(take self) -> List<Page> {
+  claim ids_of(result) == @ids()
+
   @end_loop()
   @end_page()
   @pages
@@ -192,7 +313,13 @@ pub fn Order.finish(take self) -> List<Page> {
 inline fn Order.loop_ids(self) -> [Id] { @unpacked[@unpacked.size - @loop_size..] }
 
 fn Order.end_loop(edit self) {
+  claim @ids() == (old self).ids() and @loop_size == 0
+
   written = @unpacked.size
+  proof if @loop_size > 0 {
+    after_whole_passes(@unpacked.last_items(@loop_size), @passes, @phase)
+  }
+
   if @loop_size * @passes >= long_loop {
     @push(Page { ..Page.pack(@unpacked), loop_size: @loop_size, passes: @passes })
     @unpacked.copy_items(written - @loop_size, 0, @phase)
@@ -206,6 +333,9 @@ fn Order.end_loop(edit self) {
 }
 
 fn Order.end_page(edit self) {
+  proved require @loop_size == 0
+  claim @ids() == (old self).ids() and @unpacked == [] and @loop_size == 0
+
   if @unpacked.is_empty() { return }
 
   @push(Page.pack(@unpacked))
@@ -213,6 +343,8 @@ fn Order.end_page(edit self) {
 }
 
 fn Order.push(edit self, take page: Page) {
+  claim ids_of(@pages) == ids_of(old @pages) + page.ids()
+
   page.start = @paged_size
   @paged_size += page.unpacked_size() + page.loop_size * page.passes
   @pages.push(page)
