@@ -9,7 +9,7 @@ import ./formula { Run, find_even_spacing, moved }
 import ./leftovers { Leftovers, SharedBlocks }
 import ./order { Id, Order, Page }
 import ./shape { stepped }
-import ./trace { Access, Instruction }
+import ./trace { Access, Instruction, addresses_of }
 
 // One instruction's share of a batch. A time is counted in accesses from the batch's start.
 pub type Part {
@@ -170,7 +170,15 @@ inline fn Part.close_run(edit self) {
 }
 
 // The ids in `pages` are positions in `parts`, which are in the order of their first accesses.
-pub data Batch { parts: List<Part>, pages: List<Page> }
+pub type Batch {
+  pub readonly parts: List<Part>,
+  pub readonly pages: List<Page>,
+  pub readonly accesses: ProofOnly<List<Access>>,
+}
+  claim are_shares_of(@parts, @accesses) and are_distinct(instructions_of(@parts))
+  claim is_order_of(order.ids_of(@pages), instructions_of(@parts), @accesses)
+
+pub fn Batch.into_pages(take self) -> List<Page> { @pages }
 
 const recent_bits = 12
 
@@ -182,77 +190,246 @@ pub type Gatherer {
   // A guess at each instruction's id, by its hash, which saves most lookups in `ids`.
   recent_ids: List<Id> = List.filled(1 << recent_bits, Id(0)),
   order: Order = Order.new(),
+  pub readonly accesses: ProofOnly<List<Access>> = proof_only([]),
 }
+  claim are_shares_of(@parts, @accesses) and is_index_of(@ids, instructions_of(@parts))
+  claim is_order_of(@order.ids(), instructions_of(@parts), @accesses)
 
-pub fn Gatherer.new() -> Gatherer { Gatherer {} }
+// The instructions that it has seen, by id.
+pub spec fn Gatherer.instructions(self) -> [Instruction] { instructions_of(@parts) }
+
+pub fn Gatherer.new() -> Gatherer {
+  claim result.accesses == []
+
+  Gatherer {}
+}
 
 // Returns the id of the access's instruction.
 pub inline fn Gatherer.add(edit self, access: Access) -> ignorable Id {
+  claim @accesses == old @accesses + [access]
+  claim (old self).instructions().is_prefix_of(@instructions())
+
   id = @id_of(access.instruction)
+  spec known = @instructions()
   edit part = @parts[id]
   part.add(access.address)
   part.count += 1
   part.last_time = @time
   @time += 1
   @order.add(id)
+  @accesses = proof_only(@accesses + [access])
+  prove instructions_of(@parts) == known
   id
 }
 
 // The instructions of a loop's body, in the order that they run.
 pub type Cycle { ids: List<Id>, has_repeats: Bool }
+  claim @has_repeats or are_distinct(@ids)
+
+// Whether its ids stand for the instructions of `body`, in a gatherer that has seen `known`.
+pub spec fn Cycle.names(self, body: [Instruction], known: [Instruction]) -> Bool {
+  @ids.size == body.size and every at in 0..body.size { known.get(@ids[at]) == body[at] }
+}
 
 // Returns none unless the batch already has all of the instructions.
 pub fn Gatherer.cycle_of(self, instructions: [Instruction]) -> Cycle? {
-  var ids = List<Id>()
-  for instruction in instructions { ids.push(try @ids.get(instruction)) }
+  claim if result is some(cycle) { cycle.names(instructions, @instructions()) }
 
-  var distinct = ids.sorted()
-  distinct.dedup()
-  Cycle { has_repeats: distinct.size < ids.size, ids }
+  var ids = List<Id>(), has_repeats = false
+  for done, instruction in instructions {
+    invariant ids.size == done and (has_repeats or are_distinct(ids))
+    invariant every at in 0..done { @instructions().get(ids[at]) == instructions[at] }
+
+    id = try @ids.get(instruction)
+    has_repeats = has_repeats or ids.has(id)
+    ids.push(id)
+  }
+
+  Cycle { has_repeats, ids }
 }
 
 // The addresses that a loop's instructions made on `count` passes. Where an instruction has no run,
 // they're listed in `addresses`, which has `count` places for each instruction.
 pub data Passes { count: Int = 0, runs: List<Run?> = [], addresses: List<u64> = [] }
 
+pub spec fn Passes.are_whole(self) -> Bool {
+  every found in @runs {
+    if found is some(run) { run.count == @count }
+  }
+}
+
+pub spec fn Passes.item(self, at: Int, pass: Int) -> u64 {
+  opaque
+
+  if @runs.get(at) is some(some(run)) {
+    stepped(run.start, run.stride, pass)
+  } else {
+    @addresses.get(at * @count + pass) else 0
+  }
+}
+
+pub spec fn Passes.one(self, body: [Instruction], pass: Int) -> [Access] {
+  opaque
+
+  claim result.size == body.size
+  claim every at in 0..body.size {
+    result[at] == Access { instruction: body[at], address: @item(at, pass) }
+  }
+
+  range_list(0, body.size).map(at => Access { instruction: body[at], address: @item(at, pass) })
+}
+
+// The accesses of the first `count` passes.
+pub spec fn Passes.accesses(self, body: [Instruction], count: Int) -> [Access] {
+  opaque
+
+  decreases count
+
+  if count <= 0 { [] } else { @accesses(body, count - 1) + @one(body, count - 1) }
+}
+
 pub inline fn Passes.address(self, at: Int, pass: Int) -> u64 {
+  claim result == @item(at, pass)
+
   run = @runs[at] else return @addresses[at * @count + pass]
   moved(run.start, run.stride, pass)
 }
 
-pub fn Gatherer.add_passes(edit self, cycle: Cycle, passes: Passes) {
+pub fn Gatherer.add_passes(
+  edit self,
+  cycle: Cycle,
+  passes: Passes,
+  body: ProofOnly<List<Instruction>>,
+) {
+  proved require cycle.names(body, @instructions()) and passes.are_whole() and passes.count > 0
+  claim @accesses == old @accesses + passes.accesses(body, passes.count)
+  claim @instructions() == (old self).instructions()
+
   size = cycle.ids.size
   if cycle.has_repeats {
-    for pass in 0..passes.count {
-      for at, id in cycle.ids { @parts[id].add(passes.address(at, pass)) }
-    }
+    add_by_pass(edit @parts, cycle, passes, body, @accesses)
   } else {
-    for at, id in cycle.ids {
-      if passes.runs[at] is some(run) {
-        @parts[id].add_run(run)
-      } else {
-        @parts[id].add_all(passes.addresses.chunk(at, passes.count))
-      }
-    }
+    add_by_instruction(edit @parts, cycle, passes, body, @accesses)
   }
 
+  @accesses = proof_only(@accesses + passes.accesses(body, passes.count))
   @time += size * passes.count
   for at, id in cycle.ids {
-    edit part = @parts[id]
-    part.count += passes.count
-    part.last_time = @time - size + at
+    invariant are_shares_of(@parts, @accesses)
+      and instructions_of(@parts) == (old self).instructions()
+
+    @parts[id].last_time = @time - size + at
   }
 
   @order.add_loop(cycle.ids, passes.count)
+  proof order_of_passes(cycle, passes, body, instructions_of(@parts), passes.count)
+}
+
+inline fn add_by_pass(
+  edit parts: List<Part>,
+  cycle: Cycle,
+  passes: Passes,
+  body: ProofOnly<List<Instruction>>,
+  earlier: ProofOnly<List<Access>>,
+) {
+  spec known = instructions_of(old parts)
+  proved require are_shares_of(parts, earlier) and are_distinct(known) and cycle.names(body, known)
+  claim are_shares_of(parts, earlier + passes.accesses(body, passes.count))
+    and instructions_of(parts) == known
+
+  for pass in 0..passes.count {
+    spec done = earlier + passes.accesses(body, pass)
+
+    invariant are_shares_of(parts, done) and instructions_of(parts) == known
+
+    for at, id in cycle.ids {
+      invariant are_shares_of(parts, done + passes.one(body, pass)[..at])
+        and instructions_of(parts) == known
+
+      spec before = parts
+      parts[id].add(passes.address(at, pass))
+      parts[id].count += 1
+      proof one_more_access(
+        before,
+        parts,
+        id,
+        done + passes.one(body, pass)[..at],
+        passes.one(body, pass)[at],
+      )
+    }
+
+    proof unfold passes.accesses(body, pass + 1)
+  }
+}
+
+inline fn add_by_instruction(
+  edit parts: List<Part>,
+  cycle: Cycle,
+  passes: Passes,
+  body: ProofOnly<List<Instruction>>,
+  earlier: ProofOnly<List<Access>>,
+) {
+  spec known = instructions_of(old parts)
+  spec all = earlier + passes.accesses(body, passes.count)
+  proved require are_shares_of(parts, earlier) and are_distinct(known) and cycle.names(body, known)
+  proved require not cycle.has_repeats and passes.are_whole() and passes.count > 0
+  claim are_shares_of(parts, all) and instructions_of(parts) == known
+
+  prove are_distinct(body)
+  for at, id in cycle.ids {
+    invariant instructions_of(parts) == known
+    invariant every part in parts {
+      part.is_share_of(if body[..at].has(part.instruction) { all } else { earlier })
+    }
+
+    proof column_of_passes(passes, body, at, passes.count)
+    prove parts[id].instruction == body[at] and parts[id].is_share_of(earlier)
+    parts[id].add_column(passes, at)
+    prove parts[id].is_share_of(all)
+  }
+
+  prove every part in parts { part.is_share_of(all) } by {
+    if not body.has(part.instruction) {
+      absent_from_passes(passes, body, part.instruction, passes.count)
+    }
+  }
+}
+
+inline fn Part.add_column(edit self, passes: Passes, at: Int) {
+  proved require passes.are_whole() and passes.count > 0
+  claim @addresses() == (old self).addresses() + passes.column(at, passes.count)
+  claim @count == old @count + passes.count and @instruction == old @instruction
+
+  if passes.runs[at] is some(run) {
+    prove run.addresses() == passes.column(at, passes.count)
+    @add_run(run)
+  } else {
+    listed = passes.addresses.chunk(at, passes.count)
+    prove listed == passes.column(at, passes.count)
+    @add_all(listed)
+  }
+
+  @count += passes.count
 }
 
 pub fn Gatherer.finish(take self) -> Batch {
+  claim result.accesses == @accesses
+
   var known_blocks = SharedBlocks.new()
-  for edit part in @parts { part.singles.share(edit known_blocks) }
-  Batch { parts: @parts, pages: @order.finish() }
+  for at in 0..@parts.size {
+    invariant are_shares_of(@parts, @accesses)
+      and instructions_of(@parts) == instructions_of(old @parts)
+
+    @parts[at].singles.share(edit known_blocks)
+  }
+
+  Batch { parts: @parts, pages: @order.finish(), accesses: @accesses }
 }
 
 inline fn Gatherer.id_of(edit self, instruction: Instruction) -> Id {
+  claim @instructions().get(result) == instruction and @accesses == old @accesses
+  claim (old self).instructions().is_prefix_of(@instructions())
+
   key = (instruction.pc <<% 2) +% u64(Int(instruction.kind))
   slot = Int((key *% 0x9e37_79b9_7f4a_7c15) >> (64 - recent_bits))
   if @parts.get(@recent_ids[slot])?.instruction != instruction {
@@ -263,6 +440,10 @@ inline fn Gatherer.id_of(edit self, instruction: Instruction) -> Id {
 }
 
 fn Gatherer.look_up(edit self, instruction: Instruction) -> Id {
+  claim @instructions().get(result) == instruction and @accesses == old @accesses
+  claim (old self).instructions().is_prefix_of(@instructions())
+
+  proof unknown_instruction(@order.ids(), @instructions(), @accesses, instruction)
   id = @ids.get_or_insert(instruction, Id(@parts.size))
   if id == @parts.size { @parts.push(Part { instruction, first_time: @time }) }
   id

@@ -287,6 +287,30 @@ pub fn Order.add_page(edit self, take page: Page) {
   page.each_stretch((ids, times) => @add_stretch(ids, times))
 }
 
+// Adds another order's pages, whose ids are positions in `new_ids`.
+pub fn Order.add_pages(edit self, take pages: List<Page>, new_ids: [Id]) {
+  spec earlier = (old self).ids()
+  claim earlier.is_prefix_of(@ids())
+    and are_renumbered(@ids()[earlier.size..], ids_of(pages), new_ids)
+
+  spec var added: [Id] = []
+  for done, page in take pages {
+    invariant @ids() == earlier + added
+      and are_renumbered(added, ids_of((old pages)[..done]), new_ids)
+
+    renumbered = page.renumbered(new_ids)
+    proof renumbered_parts(
+      added,
+      ids_of((old pages)[..done]),
+      renumbered.ids(),
+      (old pages)[done].ids(),
+      new_ids,
+    )
+    spec added = added + renumbered.ids()
+    @add_page(renumbered)
+  }
+}
+
 fn Order.add_stretch(edit self, ids: [Id], times: Int) {
   claim if times >= 1 { @ids() == (old self).ids() + cycled(ids, ids.size * times) }
 

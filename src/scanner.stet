@@ -33,6 +33,10 @@ type Rhythm {
 // A loop whose passes begin just after the instruction's line.
 type KnownLoop { template: Template, cycle: Cycle, failures: Int = 0 }
 
+spec fn KnownLoop.is_in(self, gatherer: Gatherer) -> Bool {
+  @cycle.names(@template.body(), gatherer.instructions())
+}
+
 const most_failures = 6
 
 pub type Scanner {
@@ -48,6 +52,9 @@ pub type Scanner {
   quiet_until: Int = 0,
   passes: Passes = Passes {},  // Scratch space.
 }
+  claim every rhythm in @rhythms {
+    if rhythm.known_loop is some(known) { known.is_in(@gatherer) }
+  }
 
 pub fn Scanner.new(pc: u64? = none) -> Scanner { Scanner { pc } }
 
@@ -110,6 +117,8 @@ fn Scanner.read_loop(edit self, id: Id, text: [u8], at: Int) -> Int {
 
 // The instruction's latest period is at the end of `before`, unless it began in an earlier piece.
 fn Scanner.learn_loop(edit self, id: Id, before: [u8]) -> Box<KnownLoop>? {
+  claim if result is some(known) { known.is_in(@gatherer) }
+
   period = @rhythms[id].period
   if period > min(before.size, longest_period) { return none }
 
@@ -121,10 +130,15 @@ fn Scanner.learn_loop(edit self, id: Id, before: [u8]) -> Box<KnownLoop>? {
 
 // Passes are taken in blocks, whose text is still in the nearest cache when their holes are read.
 fn Scanner.read_passes(edit self, known: KnownLoop, text: [u8]) -> Int {
+  proved require known.is_in(@gatherer)
+  claim known.is_in(@gatherer)
+
   period = known.template.period
   block = (16_384 / period).clamp(group, 256).round_down(group)
   var done = 0, matched = 0
   loop {
+    invariant known.is_in(@gatherer)
+
     // Looking a group ahead means that the last block is never too short to read.
     limit = done + block + group
     matched += known.template.matching_passes(text[matched * period..], limit - matched)
@@ -133,7 +147,7 @@ fn Scanner.read_passes(edit self, known: KnownLoop, text: [u8]) -> Int {
 
     if not known.template.read_holes(text[done * period..], passes, edit @passes) { return done }
 
-    @gatherer.add_passes(known.cycle, @passes)
+    @gatherer.add_passes(known.cycle, @passes, proof_only(known.template.body()))
     done += passes
     if done == matched { return done }
   }

@@ -41,6 +41,8 @@ pub type Template {
   bytes: List<u8>,  // The text, repeated so that a step can begin anywhere in it.
 }
 
+pub spec fn Template.body(self) -> [Instruction] { @holes.map(hole => hole.instruction) }
+
 // Takes the text of a pass. It returns none unless that's whole lines, which leave `pc` as it is.
 pub fn Template.of(text: [u8], pc: u64?) -> Template? {
   period = try Period.of(text.size)
@@ -126,10 +128,13 @@ const digits: [u8; 16] = [
 // Reads the addresses of some passes that match. Returns false if a hole has anything but digits.
 pub simd fn Template.read_holes(self, text: [u8], count: Int, edit passes: Passes) -> Bool {
   require count >= group, text.size >= count * @period + hole_size
+  claim passes.count == count and passes.are_whole()
 
   passes.count = count
   passes.runs.clear()
   for number, hole in @holes {
+    invariant passes.count == count and passes.are_whole()
+
     from_hole = text[hole.at..]
     run = hole.guess_run(from_hole, @period, count)
     if run is some(guess) and hole.shows(guess, from_hole, @period) {

@@ -23,6 +23,11 @@ pub data Instruction { pc: u64, kind: Kind, size: ByteCount }
 
 pub data Access { instruction: Instruction, address: u64 }
 
+// One instruction's addresses, in order.
+pub spec fn addresses_of(accesses: [Access], instruction: Instruction) -> [Int] {
+  accesses.filter(access => access.instruction == instruction).map(access => Int(access.address))
+}
+
 pub table Problem | message: LogLine {
   bad_number      | "expected a hexadecimal number of at most 64 bits"
   bad_kind        | "expected R, W or M after the instruction's address"

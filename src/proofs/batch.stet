@@ -42,3 +42,119 @@ proof fn four_make_a_run(a: u64, b: u64, c: u64, d: u64) {
   shape.one_more_step(a, b -% a, 2)
   shape.one_more_step(a, b -% a, 3)
 }
+
+pub spec fn instructions_of(parts: [Part]) -> [Instruction] { parts.map(part => part.instruction) }
+
+pub spec fn are_distinct<T: Exact>(items: [T]) -> Bool {
+  every later in 0..items.size {
+    every at in 0..later { not identical(items[at], items[later]) }
+  }
+}
+
+// Whether the map gives each instruction's position, and has no other.
+pub spec fn is_index_of(ids: Map<Instruction, Id>, known: [Instruction]) -> Bool {
+  (every at in 0..known.size { ids.get(known[at]) is some(id) and id == at })
+    and every instruction, id in ids { known.get(id) == instruction }
+}
+
+// Whether the ids say which instruction made each of the accesses.
+pub spec fn is_order_of(ids: [Id], known: [Instruction], accesses: [Access]) -> Bool {
+  ids.size == accesses.size
+    and every at in 0..ids.size { known.get(ids[at]) == accesses[at].instruction }
+}
+
+pub spec fn Part.is_share_of(self, accesses: [Access]) -> Bool {
+  @addresses() == addresses_of(accesses, @instruction) and @count == @addresses().size
+}
+
+pub spec fn are_shares_of(parts: [Part], accesses: [Access]) -> Bool {
+  every part in parts { part.is_share_of(accesses) }
+}
+
+pub proof fn unknown_instruction(
+  ids: [Id],
+  known: [Instruction],
+  accesses: [Access],
+  instruction: Instruction,
+) {
+  require is_order_of(ids, known, accesses)
+  claim known.has(instruction) or addresses_of(accesses, instruction) == []
+
+  prove every at in 0..accesses.size { known.has(accesses[at].instruction) }
+}
+
+proof fn one_more_access(
+  before: [Part],
+  after: [Part],
+  id: Int,
+  earlier: [Access],
+  access: Access,
+) {
+  require 0 <= id < before.size, after.size == before.size, are_distinct(instructions_of(before))
+  require every at in 0..before.size { at == id or identical(after[at], before[at]) }
+  require are_shares_of(before, earlier),
+    before[id].instruction == access.instruction,
+    after[id].instruction == access.instruction
+  require after[id].addresses() == before[id].addresses() + [Int(access.address)],
+    after[id].count == before[id].count + 1
+  claim are_shares_of(after, earlier + [access])
+    and instructions_of(after) == instructions_of(before)
+
+  prove every at in 0..before.size {
+    at == id or instructions_of(before)[at] != instructions_of(before)[id]
+  }
+}
+
+spec fn Passes.column(self, at: Int, count: Int) -> [Int] {
+  range_list(0, count).map(pass => Int(@item(at, pass)))
+}
+
+proof fn column_of_passes(passes: Passes, body: [Instruction], at: Int, count: Int) {
+  require are_distinct(body), 0 <= at < body.size, count >= 0
+  decreases count
+  claim addresses_of(passes.accesses(body, count), body[at]) == passes.column(at, count)
+
+  unfold passes.accesses(body, count)
+  if count > 0 {
+    column_of_passes(passes, body, at, count - 1)
+    last = passes.one(body, count - 1)
+    prove last == last[..at] + [last[at]] + last[at + 1..]
+    prove addresses_of(last[..at], body[at]) == [] and addresses_of(last[at + 1..], body[at]) == []
+    prove addresses_of(last, body[at]) == [Int(passes.item(at, count - 1))]
+  }
+}
+
+proof fn absent_from_passes(
+  passes: Passes,
+  body: [Instruction],
+  instruction: Instruction,
+  count: Int,
+) {
+  require not body.has(instruction), count >= 0
+  decreases count
+  claim addresses_of(passes.accesses(body, count), instruction) == []
+
+  unfold passes.accesses(body, count)
+  if count > 0 {
+    absent_from_passes(passes, body, instruction, count - 1)
+    prove addresses_of(passes.one(body, count - 1), instruction) == []
+  }
+}
+
+proof fn order_of_passes(
+  cycle: Cycle,
+  passes: Passes,
+  body: [Instruction],
+  known: [Instruction],
+  count: Int,
+) {
+  require cycle.names(body, known), count >= 0
+  decreases count
+  claim is_order_of(order.cycled(cycle.ids, body.size * count), known, passes.accesses(body, count))
+
+  unfold passes.accesses(body, count)
+  if count > 0 {
+    order_of_passes(cycle, passes, body, known, count - 1)
+    order.after_whole_passes(cycle.ids, count - 1, body.size)
+  }
+}
