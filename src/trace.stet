@@ -10,6 +10,8 @@
 // No trace, however damaged, can crash the parser.
 must not panic
 
+import ./notation { decimal_value, digit_value, end_of, hex_value, is_hex }
+
 pub table Kind | letter: Str | verb: Str | is_write: Bool {
   load         | "R"         | "reads"   | false
   store        | "W"         | "writes"  | true
@@ -47,6 +49,10 @@ pub data DamagedLine { number: Int, problem: Problem }
 
 // Takes a line without its newline.
 pub inline fn parse_line(line: [u8]) -> Line fails Problem {
+  claim if notation.meaning(line) returns meant { succeeds and result == meant }
+  claim if notation.meaning(line) fails problem { fails problem }
+
+  proof unfold notation.meaning(line)
   at = skip_blanks(line, 0)
   first = line.get(at) else return :comment
   match first {
@@ -88,6 +94,9 @@ pub fn address_digits(line: [u8]) -> (Size, Size) fails Problem {
 }
 
 inline fn parse_plain(line: [u8], from: Size) -> Access fails Problem {
+  claim if notation.plain_access(line, from) returns meant { succeeds and result == meant }
+  claim if notation.plain_access(line, from) fails problem { fails problem }
+
   (pc, pc_end) = parse_hex(line, from)
   kind_at = skip_blanks(line, if line.get(pc_end) == ':' { pc_end + 1 } else { pc_end })
   kind: Kind = match line.get(kind_at) {
@@ -105,6 +114,9 @@ inline fn parse_plain(line: [u8], from: Size) -> Access fails Problem {
 
 // Reads Valgrind's ADDRESS,SIZE.
 inline fn parse_operand(line: [u8], from: Size) -> (u64, ByteCount) fails Problem {
+  claim if notation.operand_at(line, from) returns meant { succeeds and result == meant }
+  claim if notation.operand_at(line, from) fails problem { fails problem }
+
   (address, end) = parse_hex(line, skip_blanks(line, from))
   if line.get(end) != ',' { fail :bad_size }
   (address, parse_size(line, end + 1))
@@ -116,6 +128,8 @@ inline fn checked_access(instruction: Instruction, address: u64) -> Access fails
 }
 
 inline fn skip_blanks(line: [u8], from: Size) -> Size {
+  claim result == end_of(:blank, line, from)
+
   var at = from
   while at < line.size and line[at] is ' ' | '\t' | '\r' { at += 1 }
   at
@@ -125,6 +139,10 @@ inline fn skip_blanks(line: [u8], from: Size) -> Size {
 const hex_values = all_hex_values()
 
 fn all_hex_values() -> [u8; 256] {
+  claim every byte: u8 {
+    result[byte] == if is_hex(byte) { digit_value(byte) } else { 16 }
+  }
+
   var values = [u8(0); 256]
   for byte in 0..256 { values[byte] = u8(u8(byte).to_digit(16) else 16) }
   values
@@ -136,9 +154,24 @@ inline fn skip_hex_prefix(line: [u8], from: Size) -> Size {
 
 // Returns the number, and where it ends.
 inline fn parse_hex(line: [u8], from: Size) -> (u64, Size) fails Problem {
+  claim if notation.number_at(line, from) returns meant {
+    succeeds and result.0 == meant and result.1 == notation.number_end(line, from)
+  }
+
+  claim if notation.number_at(line, from) fails problem { fails problem }
+
   start = skip_hex_prefix(line, from)
   var at = start, value = u64(0)
   while at < line.size and hex_values[line[at]] < 16 {
+    invariant start <= at <= end_of(:hexadecimal, line, start)
+    invariant value == if at == start { 0 } else { hex_value(line[start..at]) }
+
+    prove is_hex(line[at]) and hex_values[line[at]] == digit_value(line[at])
+    proof {
+      notation.one_more_digit(line, start, at)
+      notation.more_digits_are_no_less(line, start, at + 1, end_of(:hexadecimal, line, start))
+    }
+
     if value >> 60 != 0 { fail :bad_number }
     value = (value << 4) | u64(hex_values[line[at]])
     at += 1
@@ -150,10 +183,21 @@ inline fn parse_hex(line: [u8], from: Size) -> (u64, Size) fails Problem {
 
 // Reads a size, which has to be the last thing on its line.
 inline fn parse_size(line: [u8], from: Size) -> ByteCount fails Problem {
+  claim if notation.size_at(line, from) returns meant { succeeds and result == meant }
+  claim if notation.size_at(line, from) fails problem { fails problem }
+
   var at = from, size = 0
   while at < line.size and line[at].is_digit() and size <= 65_535 {
+    invariant from <= at <= end_of(:decimal, line, from)
+    invariant size == if at == from { 0 } else { decimal_value(line[from..at]) }
+
+    proof notation.one_more_digit(line, from, at)
     size = size * 10 + Int(line[at] - '0')
     at += 1
+  }
+
+  proof if at > from {
+    notation.more_digits_are_no_less(line, from, at, end_of(:decimal, line, from))
   }
 
   if skip_blanks(line, at) < line.size { fail :bad_size }
