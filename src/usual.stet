@@ -4,7 +4,10 @@
 // No trace, however damaged, can crash the parser.
 must not panic
 
+part proofs/usual
+
 import masks
+import ./notation { are_hex, begins_with, digit_value, end_of, hex_value, is_hex }
 import ./trace { Access, ByteCount, Instruction, Kind, Line }
 
 // How many bytes have to be left in the text. A usual line is shorter than 32.
@@ -14,19 +17,31 @@ pub const lookahead = 64
 // no 0x, and has a size of one or two digits.
 pub inline fn parse(text: [u8]) -> (Line, Size)? {
   require text.size >= lookahead
+  claim if result is some((line, size)) { begins_with(text, line, size) }
 
   digits = u64(masks.bitmask_x32(k => (text[k] -% '0' < 10) | ((text[k] | 0x20) -% 'a' < 6)))
+  prove marks_digits(digits, text)
   start = text.load_le32(0) & 0xff_ffff
   if start == instruction_start {
+    prove text[0] == 'I' and text[1] == ' ' and text[2] == ' '
+
     // Most lines of all are like this, and a fixed size lets the processor run on to the next.
     if digits & 0x3ff8 == 0x17f8
         and text[11] == ','
         and text[13] == '\n'
         and text[12] is '1'..='9' {
-      return (:instruction(eight_digits(text, 3)), 14)
+      pc = eight_digits(text, 3)
+      prove every k in 3..11 { has_bit(digits, k) }
+      proof {
+        usual_ending(text, 3, 11, 14, pc, Int(text[12]) - '0')
+        instruction_line(text, pc, Int(text[12]) - '0', 14)
+      }
+
+      return (:instruction(pc), 14)
     }
 
-    (pc, _, end) = try address_and_size(text, digits, 3, ',')
+    (pc, _size, end) = try address_and_size(text, digits, 3, ',')
+    proof instruction_line(text, pc, _size, end)
     return (:instruction(pc), end)
   }
 
@@ -34,6 +49,7 @@ pub inline fn parse(text: [u8]) -> (Line, Size)? {
     kind = try valgrind_kinds[text[1]]
     if text[2] != ' ' { return none }
     (address, size, end) = try address_and_size(text, digits, 3, ',')
+    proof operand_line(text, kind, address, size, end)
     return (:operand(Access { instruction: Instruction { pc: 0, kind, size }, address }), end)
   }
 
@@ -44,12 +60,20 @@ pub inline fn parse(text: [u8]) -> (Line, Size)? {
 
   (address, size, end) = try address_and_size(text, digits, pc_size + 3, ' ')
   pc = if pc_size <= 8 {
+    proof notation.first_digits(text, 0, pc_size, 8, eight_digits(text, 0))
     eight_digits(text, 0) >> (32 - 4 * pc_size)
   } else {
     number(text, 0, pc_size)
   }
 
-  (:access(Access { instruction: Instruction { pc, kind, size }, address }), end)
+  access = Access { instruction: Instruction { pc, kind, size }, address }
+  proof {
+    counts_digits(digits, text, 0, pc_size)
+    plain_kind(text[pc_size + 1])
+    plain_line(text, pc_size, access, end)
+  }
+
+  (:access(access), end)
 }
 
 const instruction_start = "I  \n".bytes.load_le32(0) & 0xff_ffff
@@ -57,6 +81,8 @@ const valgrind_kinds = kinds_by_letter('L', 'S')
 const plain_kinds = kinds_by_letter('R', 'W')
 
 fn kinds_by_letter(load: u8, store: u8) -> [Kind?; 256] {
+  claim every letter: u8 { result[letter] == kind_of(letter, load, store) }
+
   var kinds: [Kind?; 256] = [none; 256]
   kinds[load] = :load
   kinds[store] = :store
@@ -76,6 +102,10 @@ inline fn address_and_size(
   separator: u8,
 ) -> (u64, ByteCount, Size)? {
   require text.size >= lookahead, 0 <= from <= longest_number + 3
+  proved require marks_digits(digits, text) and separator is ' ' | ','
+  claim if result is some((address, size, end)) {
+    ends_with(text, from, separator, address, size, end)
+  }
 
   count = (~digits >> from).trailing_zeros()
   if not 1 <= count <= longest_number { return none }
@@ -85,22 +115,43 @@ inline fn address_and_size(
   has_two = 0 <= second <= 9
   end = at + 3 + Int(has_two)
   if text[at] != separator or not 1 <= first <= 9 or text[end - 1] != '\n' { return none }
-  (number(text, from, count), if has_two { 10 * first + second } else { first }, end)
+  (address, size) = (number(text, from, count), if has_two { 10 * first + second } else { first })
+  proof {
+    counts_digits(digits, text, from, count)
+    usual_ending(text, from, at, end, address, size)
+  }
+
+  (address, size, end)
 }
 
 inline fn number(text: [u8], from: Int, count: Int) -> u64 {
   require 0 <= from, from + 16 <= text.size, 1 <= count <= 16
+  claim result == hex_value(text[from..from + count])
 
-  ((eight_digits(text, from) <<% 32) | eight_digits(text, from + 8)) >> (64 - 4 * count)
+  sixteen = (eight_digits(text, from) <<% 32) | eight_digits(text, from + 8)
+  proof {
+    notation.hex_splits(text, from, from + 8, from + 16)
+    notation.first_digits(text, from, from + count, from + 16, sixteen)
+  }
+
+  sixteen >> (64 - 4 * count)
 }
 
 // A byte that isn't a digit spoils only its own four bits.
 pub inline fn eight_digits(text: [u8], from: Int) -> u64 {
   require 0 <= from, from + 8 <= text.size
+  claim result == hex_value(text[from..from + 8]) and result < 1 << 32
 
   word = text.load_le64(from)
   letters = (word >> 6) & 0x0101_0101_0101_0101
-  packed_digits(((word & 0x0f0f_0f0f_0f0f_0f0f) +% 9 *% letters) & 0x0f0f_0f0f_0f0f_0f0f)
+  value = packed_digits(((word & 0x0f0f_0f0f_0f0f_0f0f) +% 9 *% letters) & 0x0f0f_0f0f_0f0f_0f0f)
+  prove value == word_value(word) by bits
+  proof {
+    loads_bytes(text, from)
+    word_has_value(word, text[from..from + 8])
+  }
+
+  value
 }
 
 // Takes the values of 8 digits, one in each byte. The lowest byte's is the most significant.

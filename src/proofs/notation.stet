@@ -62,3 +62,54 @@ pub proof fn reads_in_parts(first: [u8], second: [u8], pc: u64?) {
     unfold read_text(first, pc)
   }
 }
+
+pub spec fn are_hex(text: [u8], from: Int, to: Int) -> Bool {
+  0 <= from <= to <= text.size and every at in from..to { is_hex(text[at]) }
+}
+
+pub proof fn hex_splits(text: [u8], from: Int, at: Int, to: Int) {
+  require 0 <= from <= at <= to <= text.size
+  decreases to - at
+  claim hex_value(text[from..to])
+    == hex_value(text[from..at]) * (1 << (4 * (to - at))) + hex_value(text[at..to])
+  claim hex_value(text[at..to]) < 1 << (4 * (to - at))
+
+  if at < to {
+    hex_splits(text, from, at, to - 1)
+    one_more_digit(text, from, to - 1)
+    one_more_digit(text, at, to - 1)
+    prove 1 << (4 * (to - at)) == 16 * (1 << (4 * (to - 1 - at)))
+  }
+}
+
+// Shifting a number down drops its last digits.
+pub proof fn first_digits(text: [u8], from: Int, at: Int, to: Int, whole: u64) {
+  require 0 <= from <= at <= to <= text.size, to - at < 16, whole == hex_value(text[from..to])
+  claim whole >> (4 * (to - at)) == hex_value(text[from..at])
+
+  hex_splits(text, from, at, to)
+  cases to - at
+}
+
+pub proof fn number_is(line: [u8], from: Int, to: Int, value: u64) {
+  require are_hex(line, from, to),
+    from < to < line.size,
+    line[to] is ' ' | ',',
+    value == hex_value(line[from..to])
+  claim number_at(line, from) == value
+    and number_end(line, from) == to
+    and end_of(:blank, line, from) == from
+
+  prove digits_start(line, from) == from
+
+  ends_at(:hexadecimal, line, from, to)
+}
+
+// Whether the text begins with a line that means this, and has that size with its newline.
+pub spec fn begins_with(text: [u8], line: Line, size: Int) -> Bool {
+  1 <= size <= text.size
+    and text[size - 1] == '\n'
+    and (every at in 0..size - 1 { text[at] != '\n' })
+    and meaning(text[..size - 1]) returns meant
+    and meant == line
+}
