@@ -3,17 +3,24 @@
 // Text that matches it, and has hexadecimal digits in the holes, would parse to the same lines
 // with other addresses. So a loop is read by comparing its text 64 bytes at a time, and looking
 // only at what's in the holes.
+part proofs/holes
+
 import masks
 import ./batch { Passes }
 import ./formula { Run, moved }
+import ./notation { are_hex, digit_value, hex_value, is_hex }
+import ./shape { stepped }
 import ./trace { Instruction }
-import ./usual { eight_digits, packed_digits }
+import ./usual { byte_of, eight_digits, packed_digits, word_value }
 
 pub const longest_period = 4096
 pub type Period = Int where 1 <= it <= longest_period
 
 // Addresses are converted this many passes at a time.
 pub const group = 8
+
+// The most passes that are read at once. So few can't go all the way round memory.
+const most_passes = 512
 
 // How many bytes are compared between tests for a difference.
 const step = 256
@@ -31,6 +38,16 @@ pub type Hole {
   at: Size,
   missing_bits: MissingBits,  // 8 for each digit that it's short of a full hole.
   high: u64,                  // The part of the address that's before it.
+}
+  claim @missing_bits % 8 == 0 and @high & 0xffff_ffff == 0
+
+spec fn Hole.size(self) -> Int { hole_size - @missing_bits / 8 }
+
+// Whether it's filled with that address's digits, if it begins at `from`.
+spec fn Hole.holds(self, text: [u8], from: Int, address: u64) -> Bool {
+  opaque
+
+  are_hex(text, from, from + @size()) and address == @high + hex_value(text[from..from + @size()])
 }
 
 pub type Template {
@@ -155,29 +172,67 @@ pub simd fn Template.read_holes(self, text: [u8], count: Int, edit passes: Passe
 // Returns the run that the first two passes begin, if it would end at the last one's address. It
 // doesn't check that they're digits.
 inline fn Hole.guess_run(self, text: [u8], period: Period, count: Int) -> Run? {
+  require group <= count <= most_passes, text.size >= (count - 1) * period + hole_size
+  claim if result is some(run) { run.count == count and @has_room_for(run) }
+
   first = eight_digits(text, 0) >> (@missing_bits / 2)
   stride = (eight_digits(text, period) >> (@missing_bits / 2)) -% first
   last = eight_digits(text, (count - 1) * period) >> (@missing_bits / 2)
   if moved(first, stride, count - 1) != last { return none }
+  prove every pass in 0..count { @has_room(stepped(@high | first, stride, pass)) } by {
+    stays_between_its_ends(self, first, first +% stride, last, count - 1, pass)
+  }
+
   Run { start: @high | first, stride, count }
 }
 
 // Whether each pass has the run's address, in lowercase. It's quicker to write digits than to read
 // them, since the next ones can be counted up to without being packed into a number.
 inline fn Hole.shows(self, run: Run, text: [u8], period: Period) -> Bool {
+  require group <= run.count <= most_passes, text.size >= (run.count - 1) * period + hole_size
+  proved require @has_room_for(run)
+  claim if result { @holds_run(text, period, run, run.count) }
+
   shift = @missing_bits / 2
   leap = spread_digits((run.stride *% group) <<% shift)
   var wrong = [u64(0); group], values = spread_group(run, 0, shift), from = 0
-  for _ in 0..(run.count - 1) / group {
-    compare_group(values, load_group(text, from, period), edit wrong)
+  for _done in 0..(run.count - 1) / group {
+    invariant from == group * _done * period and are_spread(values, run, group * _done, shift)
+    invariant if @finds_none(wrong) { @holds_run(text, period, run, group * _done) }
+
+    prove (group * _done + group - 1) * period <= (run.count - 1) * period
+    words = load_group(text, from, period)
+    compare_group(values, words, edit wrong, proof_only(@missing_bits))
+    proof if @finds_none(wrong) {
+      group_shows_run(self, text, period, run, group * _done, group * _done, values, words)
+    }
+
+    spec before = values
     for k in 0..group { values[k] = (values[k] +% leap) | carry_bits }
+    proof leaps_a_group(before, values, run, group * _done, shift)
     from += group * period
   }
 
   last = run.count - group  // This group may overlap the one before.
-  compare_group(spread_group(run, last, shift), load_group(text, last * period, period), edit wrong)
+  (last_values, last_words) =
+    (spread_group(run, last, shift), load_group(text, last * period, period))
+  compare_group(last_values, last_words, edit wrong, proof_only(@missing_bits))
+  proof if @finds_none(wrong) {
+    group_shows_run(
+      self,
+      text,
+      period,
+      run,
+      (run.count - 1) / group * group,
+      last,
+      last_values,
+      last_words,
+    )
+  }
+
   var any_wrong = u64(0)
   for k in 0..group { any_wrong |= wrong[k] }
+  proof none_in_any(wrong, any_wrong, @missing_bits)
   any_wrong <<% @missing_bits == 0
 }
 
@@ -193,24 +248,60 @@ inline fn spread_digits(number: u64) -> u64 {
 
 inline fn spread_group(run: Run, first: Int, shift: Int) -> [u64; group] {
   require 0 <= shift < 64
+  claim are_spread(result, run, first, shift)
 
   start = moved(run.start, run.stride, first)
   var values = [u64(0); group]
   for k in 0..group {
+    invariant every i in 0..k {
+      values[i] == spread(stepped(run.start, run.stride, first + i), shift)
+    }
+
+    proof shape.steps_add(run.start, run.stride, first, k)
     values[k] = spread_digits(moved(start, run.stride, k) <<% shift) | carry_bits
   }
 
   values
 }
 
-inline fn compare_group(values: [u64; group], words: [u64; group], edit wrong: [u64; group]) {
+inline fn compare_group(
+  values: [u64; group],
+  words: [u64; group],
+  edit wrong: [u64; group],
+  missing_bits: ProofOnly<MissingBits>,
+) {
+  claim every k in 0..group {
+    if wrong[k] <<% missing_bits == 0 {
+      (old wrong)[k] <<% missing_bits == 0 and is_written(values[k], words[k], missing_bits)
+    }
+  }
+
   var bytes = [u8(0); 8 * group]
-  for k in 0..group { bytes.store_le64(8 * k, values[k].swap_bytes()) }
+  for k in 0..group {
+    invariant every at in 0..8 * k { bytes[at] == byte_of(values[at / 8].swap_bytes(), at % 8) }
+
+    bytes.store_le64(8 * k, values[k].swap_bytes())
+  }
+
   for k in 0..8 * group { bytes[k] = digits[bytes[k] & 15] }
   for k in 0..group { wrong[k] |= bytes.load_le64(8 * k) ^ words[k] }
+  prove every at in 0..8 * group {
+    bytes[at] == digits[byte_of(values[at / 8].swap_bytes(), at % 8) & 15]
+  }
+
+  prove every k in 0..group {
+    if wrong[k] <<% missing_bits == 0 {
+      (old wrong)[k] <<% missing_bits == 0 and is_written(values[k], words[k], missing_bits)
+    }
+  } by {
+    usual.loads_bytes(bytes, 8 * k)
+    no_difference((old wrong)[k], values[k], bytes.load_le64(8 * k), words[k], missing_bits)
+  }
 }
 
 inline fn load_group(text: [u8], from: Int, period: Period) -> [u64; group] {
+  claim are_loaded(result, text, from, period)
+
   part = text[from..from + (group - 1) * period + hole_size]
   var words = [u64(0); group]
   for k in 0..group { words[k] = part.load_le64(k * period) }
@@ -219,29 +310,78 @@ inline fn load_group(text: [u8], from: Int, period: Period) -> [u64; group] {
 
 // Reads an address from each pass. Returns false if any has something other than digits.
 inline fn Hole.convert(self, text: [u8], period: Period, edit addresses: [u64]) -> Bool {
+  require group <= addresses.size <= most_passes,
+    text.size >= (addresses.size - 1) * period + hole_size
+  claim if result {
+    every pass, address in addresses { @holds(text, pass * period, address) }
+  }
+
   (missing_bits, high) = (@missing_bits, @high)
   padding = u64(0x3030_3030_3030_3030) & ~(u64.max_value() <<% missing_bits)
-  var wrong = [u8(0); 8 * group]
-  for next in 0..addresses.size by group {
+  var wrong = [u8(0); 8 * group], next = 0
+  while next < addresses.size {
+    invariant if every byte in wrong { byte == 0 } {
+      every pass in 0..min(next, addresses.size) { @holds(text, pass * period, addresses[pass]) }
+    }
+
     first = min(next, addresses.size - group)  // The last group may overlap the one before.
-    var words = load_group(text, first * period, period), bytes = [u8(0); 8 * group]
-    for k in 0..group {
-      bytes.store_le64(8 * k, (words[k] <<% missing_bits) | padding)
-    }
+    prove (first + group - 1) * period <= (addresses.size - 1) * period
+    var words = load_group(text, first * period, period)
+    spec loaded = words
+    for k in 0..group { words[k] = (words[k] <<% missing_bits) | padding }
 
-    // A byte is a digit if its value, written as a digit, gives the byte again.
-    for k in 0..8 * group {
-      is_letter = bytes[k] > '9'
-      value = (if is_letter { bytes[k] +% 9 } else { bytes[k] }) & 15
-      wrong[k] |= digits[value] ^ if is_letter { bytes[k] | 0x20 } else { bytes[k] }
-      bytes[k] = value
-    }
-
-    for k in 0..group { words[k] = bytes.load_le64(8 * k) }
-
+    values = convert_group(words, edit wrong)
     edit out = addresses[first..first + group]
-    for k in 0..group { out[k] = high | packed_digits(words[k]) }
+    for k in 0..group { out[k] = high | values[k] }
+    proof if every byte in wrong { byte == 0 } {
+      prove every pass in first..first + group { @holds(text, pass * period, addresses[pass]) } by {
+        loaded_word(loaded, text, first, period, pass)
+        word_fills_hole(self, text, pass * period, loaded[pass - first], values[pass - first])
+      }
+    }
+
+    next += group
   }
 
   masks.bitmask_x64(k => wrong[k] != 0) == 0
+}
+
+// Returns the value of each word's 8 digits. Any other byte leaves a mark in `wrong`.
+inline fn convert_group(words: [u64; group], edit wrong: [u8; 8 * group]) -> [u64; group] {
+  claim if every byte in wrong { byte == 0 } {
+    (every byte in old wrong { byte == 0 }) and every k in 0..group { spells(words[k], result[k]) }
+  }
+
+  var bytes = [u8(0); 8 * group], values = [u64(0); group]
+  for k in 0..group {
+    invariant every at in 0..8 * k { bytes[at] == byte_of(words[at / 8], at % 8) }
+
+    bytes.store_le64(8 * k, words[k])
+  }
+
+  // A byte is a digit if its value, written as a digit, gives the byte again.
+  spec text = bytes
+  for k in 0..8 * group {
+    invariant every at in k..8 * group { bytes[at] == text[at] and wrong[at] == (old wrong)[at] }
+    invariant every at in 0..k {
+      if wrong[at] == 0 { (old wrong)[at] == 0 and is_digit_of(text[at], bytes[at]) }
+    }
+
+    is_letter = bytes[k] > '9'
+    value = (if is_letter { bytes[k] +% 9 } else { bytes[k] }) & 15
+    proof written_again(bytes[k], value, wrong[k])
+    wrong[k] |= digits[value] ^ if is_letter { bytes[k] | 0x20 } else { bytes[k] }
+    bytes[k] = value
+  }
+
+  for k in 0..group { values[k] = bytes.load_le64(8 * k) }
+  for k in 0..group { values[k] = packed_digits(values[k]) }
+  proof if every byte in wrong { byte == 0 } {
+    prove every k in 0..group { spells(words[k], values[k]) } by {
+      usual.loads_bytes(bytes, 8 * k)
+      packs_its_digits(words[k], bytes.load_le64(8 * k))
+    }
+  }
+
+  values
 }

@@ -8,6 +8,15 @@ pub proof fn stepped_wraps(address: u64, stride: u64, times: Int) {
   unfold stepped(address, stride, times)
 }
 
+// A stride can be taken as a step down.
+pub proof fn stepped_by(address: u64, stride: u64, change: Int, times: Int) {
+  require change == stride or change == stride - (1 << 64)
+  claim stepped(address, stride, times) == (address + change * times).floor_mod(1 << 64)
+
+  unfold stepped(address, stride, times)
+  cases change == stride
+}
+
 pub proof fn first_steps(address: u64, stride: u64) {
   claim stepped(address, stride, 0) == address and stepped(address, stride, 1) == address +% stride
 
