@@ -1,5 +1,5 @@
 // What a trace's text means, read a byte and a line at a time. Only claims use this.
-part proofs/notation
+part proofs/notation, proofs/other_digits
 
 import ./trace { Access, ByteCount, Instruction, Kind, Line, Problem }
 

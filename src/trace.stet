@@ -88,6 +88,14 @@ const kind_letters = ascii_set("RWMLS")
 
 // Returns where the address's digits start and end, in a line that has an access.
 pub fn address_digits(line: [u8]) -> (Size, Size) fails Problem {
+  spec address = notation.address_from(line)
+  claim if notation.access_in(line) is not none {
+    succeeds
+      and result.0 == notation.digits_start(line, address)
+      and result.1 == notation.number_end(line, address)
+  }
+
+  proof if notation.access_in(line) is not none { notation.address_of_access(line) }
   kind_at = line.find_in(kind_letters) else fail :bad_kind
   from = skip_blanks(line, kind_at + 1)
   (skip_hex_prefix(line, from), parse_hex(line, from).1)
