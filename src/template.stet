@@ -3,14 +3,17 @@
 // Text that matches it, and has hexadecimal digits in the holes, would parse to the same lines
 // with other addresses. So a loop is read by comparing its text 64 bytes at a time, and looking
 // only at what's in the holes.
-part proofs/holes
+part proofs/holes, proofs/template
 
 import masks
 import ./batch { Passes }
 import ./formula { Run, moved }
-import ./notation { are_hex, digit_value, hex_value, is_hex }
+import ./notation {
+  Reading, are_hex, digit_value, hex_value, is_hex, is_whole_lines, read_line, read_text,
+}
+import ./order
 import ./shape { stepped }
-import ./trace { Instruction }
+import ./trace { Access, Instruction }
 import ./usual { byte_of, eight_digits, packed_digits, word_value }
 
 pub const longest_period = 4096
@@ -57,6 +60,12 @@ pub type Template {
   pub readonly holes: List<Hole>,
   bytes: List<u8>,  // The text, repeated so that a step can begin anywhere in it.
 }
+  claim @bytes.size >= @period + step
+    and @bytes[@period - 1] == '\n'
+    and are_within(@holes, @period)
+  claim @holes.size <= @period
+    and every at in @period..@bytes.size { @bytes[at] == @bytes[at % @period] }
+  claim stands_for(@bytes[..@period], @holes, @lines, @pc, @pc)
 
 pub spec fn Template.body(self) -> [Instruction] { @holes.map(hole => hole.instruction) }
 
@@ -67,10 +76,26 @@ pub fn Template.of(text: [u8], pc: u64?) -> Template? {
 
   var bytes = copy text, holes = List<Hole>(), latest = pc, lines = 0, from = 0
   while from < period {
+    invariant 0 <= from <= period and bytes.size == period and bytes[from..] == text[from..]
+    invariant is_whole_lines(bytes[..from]) and are_within(holes, from) and holes.size <= from
+    invariant stands_for(bytes[..from], holes, lines, pc, latest)
+
+    spec before = Growth { from, lines, pc, latest, earlier: holes, pattern: bytes[..from], holes }
     line = text[from..from + try text[from..].find('\n')]
     parsed = trace.parse_line(line) catch _ { return none }
     found = trace.follow(parsed, edit latest) catch _ { return none }
+    proof {
+      unfold notation.read_line(line, before.latest)
+      unfold notation.access_in(line)
+    }
+
+    proof if found is none {
+      line_without_hole(Growth { ..before, pattern: bytes[..from + line.size + 1] }, line)
+    }
+
     if found is some(access) {
+      proof notation.address_of_access(line)
+
       // There, other digits could run past the end of memory.
       if access.address >> 32 == 0xffff_ffff { return none }
 
@@ -83,6 +108,14 @@ pub fn Template.of(text: [u8], pc: u64?) -> Template? {
         missing_bits: 8 * (hole_size - size),
         high: access.address & ~u64(0xffff_ffff),
       })
+
+      prove bytes[..from + line.size + 1][..from] == before.pattern
+      proof line_with_hole(
+        Growth { ..before, pattern: bytes[..from + line.size + 1], holes },
+        line,
+        holes[holes.size - 1],
+        access,
+      )
     }
 
     from += line.size + 1
@@ -90,16 +123,35 @@ pub fn Template.of(text: [u8], pc: u64?) -> Template? {
   }
 
   if latest != pc or holes.is_empty() { return none }
-  Template { period, lines, pc, holes, bytes: bytes.repeat(1 + step.ceil_div(period)) }
+
+  spec pattern = bytes
+  for at in 0..step {
+    invariant bytes.size == period + at and bytes[..period] == pattern
+    invariant every i in 0..bytes.size { bytes[i] == pattern[i % period] }
+
+    proof order.remainder_after_passes(period, 1, at)
+    bytes.push(bytes[at])
+  }
+
+  Template { period, lines, pc, holes, bytes }
 }
 
 // Counts the passes at the start of the text that match, apart from their holes, up to `limit`. It
 // may stop a step short of the text's end, and always leaves a hole's worth of bytes after them.
 pub simd fn Template.matching_passes(self, text: [u8], limit: Int) -> Int {
+  require 0 <= limit <= most_passes
+  claim result <= limit and @matches(text, result)
+  claim result == 0 or result * @period + hole_size <= text.size
+
   end = min(limit * @period, text.size - step - hole_size)
   turn = step % @period
   var at = 0, phase = 0
   while at < end {
+    invariant at >= 0
+      and phase == at % @period
+      and @is_like(text, at)
+      and (at == 0 or at + hole_size <= text.size)
+
     found = text[at..at + step]
     wanted = @bytes[phase..phase + step]
 
@@ -108,30 +160,53 @@ pub simd fn Template.matching_passes(self, text: [u8], limit: Int) -> Int {
     // The smaller of the two is 0 if the bytes are equal, or if it's a hole.
     var wrong = [u8(0); 64]
     for row in 0..step / 64 {
+      invariant every i in 0..64 * row {
+        if wrong[i % 64] == 0 { is_like(found[i], wanted[i]) }
+      }
+
       for k in 0..64 {
         wrong[k] |= min(found[64 * row + k] ^ wanted[64 * row + k], wanted[64 * row + k])
       }
     }
 
     if masks.bitmask_x64(k => wrong[k] != 0) != 0 {
-      at += first_difference(found, wanted)
+      same = first_difference(found, wanted)
+      proof step_is_like(self, text, at, same)
+      at += same
       break
+    }
+
+    prove every k in 0..step { is_like(found[k], wanted[k]) }
+    proof {
+      step_is_like(self, text, at, step)
+      next_phase(at, @period)
     }
 
     at += step
     phase = if phase + turn < @period { phase + turn } else { phase + turn - @period }
   }
 
-  min(at / @period, limit)
+  passes = min(at / @period, limit)
+  prove 0 <= passes and passes * @period <= at
+  proof unfold @matches(text, passes)
+  passes
 }
 
 inline fn first_difference(found: [u8], wanted: [u8]) -> Int {
   require found.size == step, wanted.size == step
+  claim 0 <= result <= step and every k in 0..result { is_like(found[k], wanted[k]) }
 
   var first = step
   for row in reverse 0..step / 64 {
+    invariant 64 * row <= first <= step
+      and every k in 64 * row..first { is_like(found[k], wanted[k]) }
+
     at = 64 * row
     wrong = masks.bitmask_x64(k => min(found[at + k] ^ wanted[at + k], wanted[at + k]) != 0)
+    prove every k in at..at + wrong.trailing_zeros() { is_like(found[k], wanted[k]) } by {
+      prove (wrong >> (k - at)) & 1 == 0 by bits
+    }
+
     first = if wrong != 0 { at + wrong.trailing_zeros() } else { first }
   }
 
@@ -144,26 +219,62 @@ const digits: [u8; 16] = [
 
 // Reads the addresses of some passes that match. Returns false if a hole has anything but digits.
 pub simd fn Template.read_holes(self, text: [u8], count: Int, edit passes: Passes) -> Bool {
-  require count >= group, text.size >= count * @period + hole_size
+  require group <= count <= most_passes, text.size >= count * @period + hole_size
   claim passes.count == count and passes.are_whole()
+
+  // It only accepts lines that the notation does, and gives the accesses that they mean.
+  claim if result and @matches(text, count) {
+    is_whole_lines(text[..count * @period])
+      and read_text(text[..count * @period], @pc)
+        == Reading { accesses: passes.accesses(@body(), count), lines: count * @lines, pc: @pc }
+  }
 
   passes.count = count
   passes.runs.clear()
-  for number, hole in @holes {
-    invariant passes.count == count and passes.are_whole()
+  for _number in 0..@holes.size {
+    invariant passes.count == count and passes.are_whole() and passes.runs.size == _number
+    invariant @has_read_so_far(text, passes)
 
-    from_hole = text[hole.at..]
-    run = hole.guess_run(from_hole, @period, count)
-    if run is some(guess) and hole.shows(guess, from_hole, @period) {
-      passes.runs.push(guess)
-      continue
+    if not @read_next_hole(text, edit passes) { return false }
+  }
+
+  proof if @matches(text, count) { reads_passes(self, text, passes, count) }
+  true
+}
+
+inline fn Template.read_next_hole(self, text: [u8], edit passes: Passes) -> Bool {
+  require group <= passes.count <= most_passes, text.size >= passes.count * @period + hole_size
+  require passes.runs.size < @holes.size
+  proved require passes.are_whole() and @has_read_so_far(text, passes)
+  claim passes.count == old passes.count
+    and passes.are_whole()
+    and passes.runs.size == old passes.runs.size + 1
+  claim if result { @has_read_so_far(text, passes) }
+
+  (number, count) = (passes.runs.size, passes.count)
+  hole = @holes[number]
+  from_hole = text[hole.at..]
+  if hole.guess_run(from_hole, @period, count) is some(run)
+      and hole.shows(run, from_hole, @period) {
+    passes.runs.push(run)
+    proof unfold hole.holds_run(from_hole, @period, run, count)
+    prove every pass in 0..count {
+      passes.item(number, pass) == stepped(run.start, run.stride, pass)
     }
-
+  } else {
     passes.runs.push(none)
     passes.addresses.grow_to(@holes.size * count, 0)
-    if not hole.convert(from_hole, @period, edit passes.addresses.chunk(number, count)) {
-      return false
-    }
+    prove (number + 1) * count <= @holes.size * count
+    edit column = passes.addresses.chunk(number, count)
+    if not hole.convert(from_hole, @period, edit column) { return false }
+    spec converted = column
+    prove every pass in 0..count { passes.item(number, pass) == converted[pass] }
+  }
+
+  proof hole_is_read(self, text, passes, number)
+  prove every earlier in 0..number { @has_read(text, passes, earlier) } by {
+    prove number * count <= @holes.size * count
+    earlier_hole_stays_read(self, text, old passes, passes, earlier)
   }
 
   true
