@@ -5,6 +5,7 @@ import io
 import streams
 import system
 import ./folded { Repeats }
+import ./notation { read_text }
 import ./recording { Recorder, Recording }
 import ./scanner { Scanned, Scanner }
 import ./trace { DamagedLine }
@@ -34,7 +35,34 @@ pub fn read(path: Path?, min_repeats: Repeats) -> Recording {
 
 type Progress { lines: Int = 0, pc: u64? = none, recorder: Recorder }
 
+// Whether it's what `earlier` would be after reading the text a line at a time, with none damaged.
+spec fn Progress.has_read(self, earlier: Progress, text: [u8]) -> Bool {
+  found = read_text(text, earlier.pc)
+  found.problem is none
+    and @recorder.accesses == earlier.recorder.accesses + found.accesses
+    and @lines == earlier.lines + found.lines
+    and @pc == found.pc
+}
+
+spec fn Progress.would_refuse(self, text: [u8], line: DamagedLine) -> Bool {
+  found = read_text(text, @pc)
+  found.problem == line.problem and line.number == @lines + found.lines + 1
+}
+
 fn Progress.add(edit self, take scanned: Scanned) fails DamagedLine {
+  // Each stretch is recorded in full, or else refused with the number of its first damaged line.
+  claim every text: List<u8> {
+    if scanned.is_of(text, none) or scanned.is_of(text, old @pc) {
+      if fails line { (old self).would_refuse(text, line) } else { @has_read(old self, text) }
+    }
+  }
+
+  prove every text: List<u8> {
+    if scanned.is_of(text, none) or scanned.is_of(text, @pc) { scanned.goes_on_from(text, @pc) }
+  } by {
+    scanner.goes_on(scanned, text, @pc)
+  }
+
   @recorder.add(take scanned.batch)
   @lines += scanned.lines
   @pc = scanned.pc else @pc

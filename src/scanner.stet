@@ -3,8 +3,9 @@
 // Lines are parsed one at a time until an instruction turns up at even distances in the text. The
 // text between two of its accesses then becomes a template, which reads the loop's further passes.
 import ./batch { Batch, Cycle, Gatherer, Passes }
+import ./notation { Reading, is_whole_lines, read_text }
 import ./order { Id }
-import ./template { Template, group, longest_period }
+import ./template { Template, group, longest_period, matches_in_parts }
 import ./trace { Line, Problem }
 import ./usual
 
@@ -17,6 +18,52 @@ pub data Scanned {
   // If the problem is that no I line came before an access, this is the text from that access on.
   // It can be scanned once the earlier text's last I line is known.
   rest: List<u8>,
+}
+
+// Whether it has what reading the text a line at a time gives, if `pc` was the latest I line's.
+pub spec fn Scanned.is_of(self, text: [u8], pc: u64?) -> Bool {
+  is_scan(
+    Reading { accesses: @batch.accesses, lines: @lines, pc: @pc, problem: @problem },
+    @rest,
+    text,
+    pc,
+  )
+}
+
+spec fn is_scan(found: Reading, rest: [u8], text: [u8], pc: u64?) -> Bool {
+  done = text.size - rest.size
+  found == read_text(text, pc)
+    and if found.problem == :no_instruction {
+      done >= 0
+        and text[done..] == rest
+        and is_whole_lines(text[..done])
+        and read_text(text[..done], pc) == Reading { ..found, problem: none }
+    } else {
+      rest == []
+    }
+}
+
+// Whether this, and then any rest, is what the text gives if `pc` was the latest I line's.
+pub spec fn Scanned.goes_on_from(self, text: [u8], pc: u64?) -> Bool {
+  found = Reading { accesses: @batch.accesses, lines: @lines, pc: @pc else pc }
+  read_text(text, pc)
+    == if @problem == :no_instruction and found.pc is not none {
+      found.then(read_text(@rest, found.pc))
+    } else {
+      Reading { ..found, problem: @problem }
+    }
+}
+
+pub proof fn goes_on(scanned: Scanned, text: [u8], pc: u64?) {
+  require scanned.is_of(text, none) or scanned.is_of(text, pc)
+  claim scanned.goes_on_from(text, pc)
+
+  notation.pc_is_kept(text, pc)
+  if scanned.is_of(text, none) {
+    done = text[..text.size - scanned.rest.size]
+    notation.earlier_pc_is_unused(done, pc)
+    if scanned.problem == :no_instruction { notation.reads_in_parts(done, scanned.rest, pc) }
+  }
 }
 
 // How regularly an instruction's accesses turn up in the text.
@@ -56,10 +103,33 @@ pub type Scanner {
     if rhythm.known_loop is some(known) { known.is_in(@gatherer) }
   }
 
-pub fn Scanner.new(pc: u64? = none) -> Scanner { Scanner { pc } }
+spec fn Scanner.reading(self) -> Reading {
+  Reading { accesses: @gatherer.accesses, lines: @lines, pc: @pc, problem: @problem }
+}
+
+// What it would have after reading more text a line at a time.
+spec fn Scanner.after(self, text: [u8]) -> Reading { @reading().then(read_text(text, @pc)) }
+
+pub spec fn Scanner.has_scanned(self, text: [u8], pc: u64?) -> Bool {
+  is_scan(@reading(), @rest, text, pc)
+}
+
+pub fn Scanner.new(pc: u64? = none) -> Scanner {
+  claim result.has_scanned([], pc)
+
+  Scanner { pc }
+}
 
 // Takes whole lines. Only the trace's last line may lack its newline.
 pub fn Scanner.add(edit self, text: [u8]) {
+  claim every earlier: List<u8> {
+    every pc: u64? {
+      if (old self).has_scanned(earlier, pc) and is_whole_lines(earlier) {
+        @has_scanned(earlier + text, pc)
+      }
+    }
+  }
+
   var at = 0
   if @problem is none {
     @add_lines(text, edit at) catch problem { @problem = problem }
@@ -67,20 +137,51 @@ pub fn Scanner.add(edit self, text: [u8]) {
 
   @offset += text.size
   if @problem == :no_instruction { @rest.extend(text[at..]) }
+  prove every earlier: List<u8> {
+    every pc: u64? {
+      if (old self).has_scanned(earlier, pc) and is_whole_lines(earlier) {
+        @has_scanned(earlier + text, pc)
+      }
+    }
+  } by {
+    notation.reads_in_parts(earlier, text, pc)
+    notation.reads_in_parts(earlier, text.first_items(at), pc)
+  }
 }
 
 // If a line is damaged, this leaves `at` at its start.
 simd fn Scanner.add_lines(edit self, text: [u8], edit at: Int) fails Problem {
+  proved require at == 0 and @problem is none
+  claim at >= 0 and @reading() == (old self).after(text.first_items(at))
+  claim if succeeds { at >= text.size }
+  claim if fails problem {
+    at <= text.size
+      and is_whole_lines(text[..at])
+      and (old self).after(text) == Reading { ..@reading(), problem }
+  }
+
   while at < text.size {
+    invariant at >= 0 and @reading() == (old self).after(text.first_items(at))
+    invariant at >= text.size or is_whole_lines(text[..at])
+
+    spec end = text[at..].find_or_end('\n')
+    proof notation.next_line(text, at, at + end, old @pc)
+    proof unfold notation.read_line(text[at..at + end], @pc)
     rest = text[at..]
     quick = if rest.size >= usual.lookahead { usual.parse(rest) } else { none }
     (line, size) = quick else parse_any(rest)
+    prove size == end + 1 and notation.meaning(text[at..at + end]) == line
     found = trace.follow(line, edit @pc)
     @lines += 1
     at += size
     if found is some(access) {
       id = @gatherer.add(access)
-      if @may_begin_loop(id, @offset + at) and at < text.size { at += @read_loop(id, text, at) }
+      prove @reading() == (old self).after(text.first_items(at))
+      if @may_begin_loop(id, @offset + at) and at < text.size {
+        looped = @read_loop(id, text, at)
+        proof notation.reads_in_parts(text[..at], text[at..at + looped], old @pc)
+        at += looped
+      }
     }
   }
 }
@@ -103,10 +204,13 @@ inline fn Scanner.may_begin_loop(edit self, id: Id, end: Int) -> Bool {
 
 // Reads what passes it can of a loop that begins at `at`, and returns how many bytes they took.
 fn Scanner.read_loop(edit self, id: Id, text: [u8], at: Int) -> Int {
+  proved require @problem is none and 0 <= at <= text.size
+  claim 0 <= result <= text.size - at and is_whole_lines(text[at..at + result])
+  claim @reading() == (old self).after(text[at..at + result])
+
   var known = @rhythms[id].known_loop.take() else @learn_loop(id, text[..at]) else return 0
   passes = if known.template.pc == @pc { @read_passes(known, text[at..]) } else { 0 }
   size = passes * known.template.period
-  @lines += passes * known.template.lines
   known.failures = if passes > 0 { 0 } else { known.failures + 1 }
   edit rhythm = @rhythms[id]
   if passes > 0 { rhythm.patience = 1 }
@@ -128,36 +232,63 @@ fn Scanner.learn_loop(edit self, id: Id, before: [u8]) -> Box<KnownLoop>? {
   Box.of(KnownLoop { template, cycle })
 }
 
+// Whether it's what `earlier` would be after the text's first `size` bytes, which are whole lines.
+spec fn Scanner.has_read(self, earlier: Scanner, text: [u8], size: Int) -> Bool {
+  0 <= size <= text.size
+    and is_whole_lines(text[..size])
+    and @reading() == earlier.after(text[..size])
+}
+
 // Passes are taken in blocks, whose text is still in the nearest cache when their holes are read.
 fn Scanner.read_passes(edit self, known: KnownLoop, text: [u8]) -> Int {
-  proved require known.is_in(@gatherer)
-  claim known.is_in(@gatherer)
+  proved require known.is_in(@gatherer) and known.template.pc == @pc and @problem is none
+  claim known.is_in(@gatherer) and @has_read(old self, text, result * known.template.period)
 
   period = known.template.period
   block = (16_384 / period).clamp(group, 256).round_down(group)
   var done = 0, matched = 0
   loop {
-    invariant known.is_in(@gatherer)
+    invariant known.is_in(@gatherer) and @has_read(old self, text, done * period)
+    invariant 0 <= done <= matched <= done + group and known.template.matches(text, matched)
+    invariant matched == 0 or matched * period + 8 <= text.size
 
     // Looking a group ahead means that the last block is never too short to read.
     limit = done + block + group
-    matched += known.template.matching_passes(text[matched * period..], limit - matched)
+    more = known.template.matching_passes(text[matched * period..], limit - matched)
+    proof matches_in_parts(known.template, text, matched, more)
+    matched += more
     passes = if matched == limit { block } else { matched - done }
     if passes < group { return done }
+
+    proof {
+      matches_in_parts(known.template, text, done + passes, matched - done - passes)
+      matches_in_parts(known.template, text, done, passes)
+      notation.reads_in_parts(text[..done * period], text[done * period..][..passes * period], @pc)
+    }
 
     if not known.template.read_holes(text[done * period..], passes, edit @passes) { return done }
 
     @gatherer.add_passes(known.cycle, @passes, proof_only(known.template.body()))
+    @lines += passes * known.template.lines
     done += passes
     if done == matched { return done }
   }
 }
 
 pub fn Scanner.finish(take self) -> Scanned {
+  claim every text: List<u8> {
+    every pc: u64? {
+      if @has_scanned(text, pc) { result.is_of(text, pc) }
+    }
+  }
+
   Scanned { batch: @gatherer.finish(), lines: @lines, pc: @pc, problem: @problem, rest: @rest }
 }
 
 pub fn scan(text: [u8], pc: u64? = none) -> Scanned {
+  // Templates and the quick parser change nothing: not an address, nor which line is refused.
+  claim result.is_of(text, pc)
+
   var scanner = Scanner.new(pc)
   scanner.add(text)
   scanner.finish()

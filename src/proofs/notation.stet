@@ -113,3 +113,56 @@ pub spec fn begins_with(text: [u8], line: Line, size: Int) -> Bool {
     and meaning(text[..size - 1]) returns meant
     and meant == line
 }
+
+// The line that's at `from..end`, after some whole ones.
+pub proof fn next_line(text: [u8], from: Int, end: Int, pc: u64?) {
+  require 0 <= from <= end <= text.size, from < text.size, is_whole_lines(text[..from])
+  require end == text.size or text[end] == '\n',
+    every at in 0..end - from { text[from..][at] != '\n' }
+
+  spec before = read_text(text[..from], pc)
+  spec through = before.then(read_line(text[from..end], before.pc))
+  claim read_text(text.first_items(end + 1), pc) == through
+  claim through.problem is none or read_text(text, pc) == through
+
+  line = text[from..].first_items(end - from + 1)
+  reads_in_parts(text[..from], line, pc)
+  first_line(line, end - from, before.pc)
+  reads_in_parts(text[..from], text[from..], pc)
+  first_line(text[from..], end - from, before.pc)
+}
+
+// Text that doesn't need an earlier I line reads the same after one.
+pub proof fn earlier_pc_is_unused(text: [u8], pc: u64?) {
+  spec alone = read_text(text, none)
+
+  require alone.problem != :no_instruction
+  decreases text.size
+
+  claim read_text(text, pc) == Reading { ..alone, pc: alone.pc else pc }
+
+  if text.size > 0 {
+    end = text.find('\n') else text.size
+    rest = text[min(end + 1, text.size)..]
+    first_line(text, end, none)
+    first_line(text, end, pc)
+    unfold read_line(text[..end], none)
+    unfold read_line(text[..end], pc)
+    first = read_line(text[..end], none)
+    pc_is_kept(rest, first.pc)
+    if first.problem is none and first.pc is none { earlier_pc_is_unused(rest, pc) }
+  }
+}
+
+pub proof fn pc_is_kept(text: [u8], pc: u64?) {
+  decreases text.size
+  claim pc is none
+    or (read_text(text, pc).pc is not none and read_text(text, pc).problem != :no_instruction)
+
+  if text.size > 0 {
+    end = text.find('\n') else text.size
+    first_line(text, end, pc)
+    unfold read_line(text[..end], pc)
+    pc_is_kept(text[min(end + 1, text.size)..], read_line(text[..end], pc).pc)
+  }
+}
