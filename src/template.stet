@@ -71,6 +71,8 @@ pub spec fn Template.body(self) -> [Instruction] { @holes.map(hole => hole.instr
 
 // Takes the text of a pass. It returns none unless that's whole lines, which leave `pc` as it is.
 pub fn Template.of(text: [u8], pc: u64?) -> Template? {
+  claim never panics
+
   period = try Period.of(text.size)
   if text.has(anything) { return none }
 
@@ -140,6 +142,8 @@ pub fn Template.of(text: [u8], pc: u64?) -> Template? {
 // may stop a step short of the text's end, and always leaves a hole's worth of bytes after them.
 pub simd fn Template.matching_passes(self, text: [u8], limit: Int) -> Int {
   require 0 <= limit <= most_passes
+  proved require 0 <= limit <= most_passes
+  claim never panics
   claim result <= limit and @matches(text, result)
   claim result == 0 or result * @period + hole_size <= text.size
 
@@ -220,6 +224,8 @@ const digits: [u8; 16] = [
 // Reads the addresses of some passes that match. Returns false if a hole has anything but digits.
 pub simd fn Template.read_holes(self, text: [u8], count: Int, edit passes: Passes) -> Bool {
   require group <= count <= most_passes, text.size >= count * @period + hole_size
+  proved require group <= count <= most_passes, text.size >= count * @period + hole_size
+  claim never panics
   claim passes.count == count and passes.are_whole()
 
   // It only accepts lines that the notation does, and gives the accesses that they mean.
