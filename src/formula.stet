@@ -2,7 +2,7 @@
 //
 // Addresses and strides are taken modulo 2^64, so a step down is a very large stride.
 // shape.stet says what a formula means, and the claims here tie the code to that.
-import ./shape { Level, Shape, are_real, spaced, stepped }
+import ./shape { Level, Shape, Spot, are_real, is_later, spaced, stepped }
 
 // The addresses of one execution of an innermost loop, which is called a row.
 pub data Run { start: u64, stride: u64, count: Int }
@@ -204,15 +204,48 @@ pub fn Formula.each_row(self, visit: fn(Run, [Int])) {
   }
 }
 
-// Visits the rows at which every loop is on its first pass or its last. Since no loop is empty,
-// anything that's linear in the passes has its least and greatest values among those.
-pub fn Formula.each_corner(self, visit: fn(Run, [Int])) {
-  var passes = @first_passes()
-  loop {
-    visit(@row_at(passes), passes)
-    level = @advance(edit passes) else return
-    passes[level] = @count_at(level, passes) - 1
+// Moves to the next corner, which is a row at which every loop is on its first pass or its last.
+// Since no loop is empty, anything that's linear in the passes has its least and greatest values
+// among those. It returns false after the last.
+pub fn Formula.next_corner(self, edit passes: [Int]) -> Bool {
+  proved require every pass in passes { pass >= 0 }
+  claim every pass in passes { pass >= 0 }
+
+  // No corner is skipped.
+  claim every corner: Spot {
+    if @shape().is_corner(corner.passes) and (not result or is_later(passes, corner.passes)) {
+      corner.passes == old passes or is_later(old passes, corner.passes)
+    }
   }
+
+  level = @advance(edit passes) else {
+    prove every corner: Spot {
+      if @shape().is_corner(corner.passes) {
+        corner.passes == passes or is_later(passes, corner.passes)
+      }
+    } by {
+      shape.no_corner_is_after_the_last(@shape(), passes, corner.passes, passes.size)
+    }
+
+    return false
+  }
+
+  spec next = passes
+  proof {
+    unfold @shape().advances(old passes, next, level)
+    shape.same_count(@shape(), old passes, next, level)
+  }
+
+  passes[level] = @count_at(level, passes) - 1
+  prove every corner: Spot {
+    if @shape().is_corner(corner.passes) and is_later(passes, corner.passes) {
+      corner.passes == old passes or is_later(old passes, corner.passes)
+    }
+  } by {
+    shape.no_corner_is_skipped(@shape(), old passes, next, level, corner.passes)
+  }
+
+  true
 }
 
 // Returns the number of addresses.
@@ -320,6 +353,8 @@ pub fn Formula.repeats_at_least(self, repeats: Int) -> Bool {
 
 // Whether the two run the same loops, whatever their addresses.
 pub fn Formula.has_counts_of(self, other: Formula) -> Bool {
+  claim if result { shape.have_same_counts(@shape(), other.shape()) }
+
   @first.count == other.first.count
     and @outer.map(mine => Loop { ..mine, stride: 0 })
       == other.outer.map(theirs => Loop { ..theirs, stride: 0 })

@@ -3,7 +3,11 @@
 // A formula counts every loop from 0, so to it `for j in i..n` is a shrinking loop whose start
 // slides along a diagonal. This recovers the lower bound, which matters as soon as loops are
 // swapped.
+part proofs/loops
+
 import ./formula { Formula, distance, is_downward, moved }
+import ./shape { Between, Shape, Spot, are_real, is_later, stepped }
+import ./sums { Point, dot, wrapped }
 
 // A constant, plus a multiple of the variable of each loop further out.
 data Bound { constant: Int, factors: List<Int> }
@@ -13,24 +17,68 @@ pub type Loop { from: Bound, to: Bound, pub readonly stride: u64, pub readonly e
 
 // The outermost loop is first. `origin` is the address at which every variable is 0.
 pub type Nest { pub readonly loops: List<Loop>, origin: u64 }
+  claim are_nested(@loops.map(each_loop => each_loop.from))
+
+// The values of the variables, when the formula makes the address with `number` others before it.
+pub spec fn Nest.point_at(self, formula: Formula, number: Int) -> [Int] {
+  point_of(@starts(), indexes_at(formula.shape().spot(number)))
+}
+
+pub spec fn Nest.has_point(self, point: [Int]) -> Bool {
+  point.size == @loops.size and every at in 0..point.size { 0 <= point[at] < @loops[at].extent }
+}
+
+spec fn Nest.address_at(self, point: [Int]) -> Int {
+  wrapped(@origin + dot(@strides(), point, @loops.size))
+}
+
+// Whether it gives each of the formula's addresses, with its variables in their ranges.
+pub spec fn Nest.describes(self, formula: Formula) -> Bool {
+  opaque
+
+  every number in 0..formula.addresses().size {
+    @has_point(@point_at(formula, number))
+      and @address_at(@point_at(formula, number)) == formula.addresses()[number]
+  }
+}
 
 fn Bound.at(self, point: [Int]) -> Int {
+  claim result == @value(point)
+
   var value = @constant
-  for outer, factor in @factors { value += factor * point[outer] }
+  for outer, factor in @factors {
+    invariant value == @constant + dot(@factors, point, outer)
+
+    value += factor * point[outer]
+  }
+
   value
 }
 
 pub fn Nest.of(formula: Formula) -> Nest {
+  claim result.loops.size == formula.outer.size + 1
+  claim if are_real(formula.addresses()) { result.describes(formula) }
+
   var nest = Nest { loops: [], origin: formula.first.start }
   for level in reverse 0..formula.outer.size {
+    invariant nest.origin == formula.first.start and are_zero(nest.starts())
+    invariant nest.strides() == strides_of(formula.shape())[..formula.outer.size - level]
+
     growth = formula.outer[level + 1..].map(above => above.growth[level])
     nest.push_inner(formula.outer[level].count, growth.reversed(), formula.outer[level].stride)
   }
 
   row_growth = formula.outer.map(above => above.row_growth)
   nest.push_inner(formula.first.count, row_growth.reversed(), formula.first.stride)
+  proof agrees_from_zero(nest, formula.shape())
   for inner in 1..nest.loops.size {
-    for outer in reverse 0..inner { nest.recover_lower_bound(inner, outer) }
+    invariant nest.agrees_with(formula.shape()) and nest.is_unrecovered(inner, inner)
+
+    for outer in reverse 0..inner {
+      invariant nest.agrees_with(formula.shape()) and nest.is_unrecovered(inner, outer)
+
+      nest.recover_lower_bound(inner, outer, proof_only(formula.shape()))
+    }
   }
 
   nest.measure(formula)
@@ -38,13 +86,19 @@ pub fn Nest.of(formula: Formula) -> Nest {
 }
 
 fn Nest.push_inner(edit self, count: Int, take growth: List<Int>, stride: u64) {
+  proved require growth.size == @loops.size and are_zero(@starts())
+  claim are_zero(@starts()) and @strides() == (old self).strides() + [Int(stride)]
+
   from = Bound { constant: 0, factors: List.filled(growth.size, 0) }
   @loops.push(Loop { from, to: Bound { constant: count, factors: growth }, stride })
 }
 
 // If the inner loop's count follows the outer loop, either of its bounds could be the one that
 // moves. This takes it to be the lower one if that leaves the outer loop a shorter stride.
-fn Nest.recover_lower_bound(edit self, inner: Int, outer: Int) {
+fn Nest.recover_lower_bound(edit self, inner: Int, outer: Int, meant: ProofOnly<Shape>) {
+  proved require 0 <= outer < inner and @agrees_with(meant) and @is_unrecovered(inner, outer + 1)
+  claim @agrees_with(meant) and @is_unrecovered(inner, outer)
+
   growth = @loops[inner].to.factors[outer]
   stride = moved(@loops[outer].stride, @loops[inner].stride, growth)
   if distance(stride) >= distance(@loops[outer].stride) { return }
@@ -55,30 +109,94 @@ fn Nest.recover_lower_bound(edit self, inner: Int, outer: Int) {
   for edit deeper in @loops[inner + 1..] {
     deeper.to.factors[outer] += growth * deeper.to.factors[inner]
   }
+
+  proof still_agrees(old self, self, meant, inner, outer, growth)
 }
 
 // Finds each variable's range, and shifts it to start at 0.
 fn Nest.measure(edit self, formula: Formula) {
-  var point = List.filled(@loops.size, 0), lows = copy point, highs = copy point
-  formula.each_corner((row, passes) => {
-    @locate_row(passes, edit point)
-    for at, value in point {
-      lows[at] = min(lows[at], value)
-      highs[at] = max(highs[at], if at == passes.size { value + row.count - 1 } else { value })
-    }
-  })
+  proved require @agrees_with(formula.shape())
+  claim @loops.size == old @loops.size
+  claim if are_real(formula.addresses()) { @describes(formula) }
 
-  for at, edit each_loop in @loops {
+  ranges = @ranges(formula)
+  Ranges { lows, highs } = ranges
+  spec (starts, strides) = (@starts(), @strides())
+  for at in 0..@loops.size {
+    invariant @loops.size == old @loops.size
+      and @origin == wrapped(old @origin + dot(strides, lows, at))
+    invariant every done in 0..at { is_shifted(@loops[done], (old @loops)[done], ranges, done) }
+    invariant every later in at..@loops.size { @loops[later] == (old @loops)[later] }
+
+    edit each_loop = @loops[at]
     each_loop.extent = highs[at] - lows[at] + 1
     each_loop.from.constant = each_loop.from.at(lows) - lows[at]
     each_loop.to.constant = each_loop.to.at(lows) - lows[at]
+    proof steps_wrap(@origin, old @origin + dot(strides, lows, at), each_loop.stride, lows[at])
     @origin = moved(@origin, each_loop.stride, lows[at])
+  }
+
+  proof if are_real(formula.addresses()) { shifted_nest_describes(old self, self, formula, ranges) }
+}
+
+// The least and the greatest value of each variable.
+data Ranges { lows: List<Int>, highs: List<Int> }
+
+fn Nest.ranges(self, formula: Formula) -> Ranges {
+  spec starts = @starts()
+  spec loops = formula.shape()
+  claim result.lows.size == @loops.size and result.highs.size == @loops.size
+  claim result.cover_corners(starts, loops)
+
+  var point = List.filled(@loops.size, 0), passes = formula.first_passes()
+  var ranges = Ranges { lows: point, highs: point }
+  loop {
+    invariant ranges.lows.size == @loops.size
+      and ranges.highs.size == @loops.size
+      and every pass in passes { pass >= 0 }
+    invariant every corner: Spot {
+      if loops.is_corner(corner.passes) and is_later(passes, corner.passes) {
+        ranges.cover_row(starts, loops, corner.passes)
+      }
+    }
+
+    @locate_row(passes, edit point)
+    spec before = ranges
+    ranges.widen(point, formula.row_at(passes).count)
+    prove ranges.cover_row(starts, loops, passes)
+    prove every row: Spot {
+      if before.cover_row(starts, loops, row.passes) { ranges.cover_row(starts, loops, row.passes) }
+    }
+
+    if not formula.next_corner(edit passes) { return ranges }
+  }
+}
+
+// Takes in a row that begins at `point`.
+inline fn Ranges.widen(edit self, point: [Int], count: Int) {
+  proved require @lows.size == point.size and @highs.size == point.size
+  claim @cover(point, count)
+  claim every at in 0..point.size {
+    @lows[at] <= (old @lows)[at] and @highs[at] >= (old @highs)[at]
+  }
+
+  for at, value in point {
+    @lows[at] = min(@lows[at], value)
+    @highs[at] = max(@highs[at], if at == point.size - 1 { value + count - 1 } else { value })
   }
 }
 
 // Sets `point` to the values of the variables at the start of one of the formula's rows.
 pub fn Nest.locate_row(self, passes: [Int], edit point: [Int]) {
+  require passes.size + 1 == @loops.size, point.size == @loops.size
+  spec indexes = indexes_at(Spot { passes })
+  claim point == point_of(@starts(), indexes)
+
+  proof point_has_its_indexes(@starts(), indexes)
   for at, each_loop in @loops {
+    invariant every outer in 0..at { point[outer] == point_of(@starts(), indexes)[outer] }
+
+    proof sums.same_dot(each_loop.from.factors, point, point_of(@starts(), indexes), at)
     pass = if at < passes.size { passes[passes.size - 1 - at] } else { 0 }
     point[at] = each_loop.from.at(point) + pass
   }

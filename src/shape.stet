@@ -2,7 +2,7 @@
 //
 // Only claims use this. It runs the loops from the outside in, with numbers that can't overflow,
 // and shares nothing with the code in formula.stet, which goes from row to row.
-part proofs/shape
+part proofs/shape, proofs/corners
 
 // These have the fields of a Formula and its Loops.
 pub spec data Shape { start: u64, stride: u64, count: Int, outer: List<Level> }
@@ -154,6 +154,35 @@ pub spec fn Shape.row_end(self, passes: [Int]) -> Int { @offset(passes) + @row(p
 // Whether each loop inside `level` is on its last pass.
 pub spec fn Shape.is_last(self, passes: [Int], level: Int) -> Bool {
   level <= passes.size and every inner in 0..level { passes[inner] + 1 >= @count_at(passes, inner) }
+}
+
+// A row, and a place in it.
+pub spec data Spot { passes: List<Int>, at: Int = 0 }
+
+// The row that follows, if the loops inside `level` are on their last passes.
+spec fn Shape.next_passes(self, passes: [Int], level: Int) -> [Int] {
+  opaque
+
+  require level >= 0
+  decreases passes.size - level
+  claim result.size == passes.size
+
+  if level >= passes.size { return passes }
+  if passes[level] + 1 >= @count_at(passes, level) { return @next_passes(passes, level + 1) }
+  passes[..level].map(_ => 0) + [passes[level] + 1] + passes[level + 1..]
+}
+
+// Where the loops are when they make the address that has `number` others before it.
+pub spec fn Shape.spot(self, number: Int) -> Spot {
+  opaque
+
+  decreases number
+  claim result.passes.size == @outer.size
+
+  if number <= 0 { return Spot { passes: @outer.map(_ => 0) } }
+  last = @spot(number - 1)
+  if last.at + 1 < @row(last.passes).count { return Spot { ..last, at: last.at + 1 } }
+  Spot { passes: @next_passes(last.passes, 0) }
 }
 
 // Whether `after` is the row that follows `before`, because the loop at `level` begins a new pass.
