@@ -3,7 +3,7 @@
 // A formula counts every loop from 0, so to it `for j in i..n` is a shrinking loop whose start
 // slides along a diagonal. This recovers the lower bound, which matters as soon as loops are
 // swapped.
-part proofs/loops
+part proofs/loops, proofs/apart
 
 import ./formula { Formula, distance, is_downward, moved }
 import ./shape { Between, Shape, Spot, are_real, is_later, stepped }
@@ -21,8 +21,10 @@ pub type Nest { pub readonly loops: List<Loop>, origin: u64 }
 
 // The values of the variables, when the formula makes the address with `number` others before it.
 pub spec fn Nest.point_at(self, formula: Formula, number: Int) -> [Int] {
-  point_of(@starts(), indexes_at(formula.shape().spot(number)))
+  @point_in(formula.shape().spot(number))
 }
+
+pub spec fn Nest.point_in(self, spot: Spot) -> [Int] { point_of(@starts(), indexes_at(spot)) }
 
 pub spec fn Nest.has_point(self, point: [Int]) -> Bool {
   point.size == @loops.size and every at in 0..point.size { 0 <= point[at] < @loops[at].extent }
@@ -206,16 +208,53 @@ pub fn Nest.has_bounds_of(self, other: Nest) -> Bool {
   @loops.map(mine => (mine.from, mine.to)) == other.loops.map(theirs => (theirs.from, theirs.to))
 }
 
+// Whether any two points that differ only in the `depth` innermost loops are `size` bytes apart.
+pub spec fn Nest.separates(self, depth: Int, size: Int) -> Bool {
+  opaque
+
+  every first: Point {
+    every second: Point {
+      if @are_in_one_execution(first.values, second.values, depth) {
+        (@address_at(first.values) - @address_at(second.values)).abs() >= size
+      }
+    }
+  }
+}
+
+spec fn Nest.are_in_one_execution(self, first: [Int], second: [Int], depth: Int) -> Bool {
+  @has_point(first)
+    and @has_point(second)
+    and first != second
+    and every at in 0..@loops.size - max(depth, 0) { first[at] == second[at] }
+}
+
 // Whether no two accesses of this size share a byte, in one execution of the `depth` innermost
 // loops. That's so if each loop steps over all that the loops with shorter strides cover.
 pub fn Nest.keeps_apart(self, depth: Int, size: Int) -> Bool {
+  require 0 <= depth <= @loops.size, size >= 1
+  claim if result { @separates(depth, size) }
+
+  inner = List.filled_by(depth, at => @loops.size - depth + at)
+  spec unsorted = inner
+  by_stride = inner.sorted_by(at => distance(@loops[at].stride))
+  prove every at in @loops.size - depth..@loops.size { by_stride.has(at) } by {
+    prove unsorted[at - @loops.size + depth] == at
+  }
+
+  proof no_loop_moves(self, size)
+
   var covered = u64(size)
-  for each_loop in @loops.last_items(depth).sorted_by(inner => distance(inner.stride)) {
+  for done, at in by_stride {
+    invariant covered >= size and @moves_within(by_stride[..done], size, covered)
+
+    each_loop = @loops[at]
     if distance(each_loop.stride) < covered { return false }
+    proof one_more_loop_moves(self, by_stride[..done], at, size, covered)
     length = distance(each_loop.stride).checked_mul(u64(each_loop.extent - 1)) else return false
     covered = covered.checked_add(length) else return false
   }
 
+  proof moves_separate(self, by_stride, depth, size, covered)
   true
 }
 

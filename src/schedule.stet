@@ -3,8 +3,12 @@
 // An iteration is one access by the walking instruction. A sweep is one execution of the outer of
 // the two loops, and the swap only moves iterations within their sweep. An access that the swap
 // doesn't apply to is a sweep by itself.
-import ./folded { Folded }
-import ./loops { Nest }
+part proofs/schedule
+
+import ./folded { Folded, Piece, piece_is_at_its_offset }
+import ./loops { Nest, are_in_one_sweep }
+import ./shape { Spot }
+import ./sums { dot }
 import ./walks
 
 pub data Iteration {
@@ -14,7 +18,7 @@ pub data Iteration {
 }
 
 pub type Schedule {
-  reach: Int,
+  pub readonly reach: Int,
   current: Iteration = Iteration { position: -1, sweep: -1, restarted: 0 },
   next_piece: Int = 0,
   next_base: Int = 0,  // The first position that's left for later pieces.
@@ -28,18 +32,105 @@ pub type Schedule {
 // An iteration's position is `base`, plus each loop's variable times its weight.
 type SwappedNest { nest: Nest, base: Int, weights: List<Int>, passes: List<Int>, point: List<Int> }
 
+// The piece's loops, if the swap applies to it.
+pub spec fn swapped_nest(piece: Piece, reach: Int) -> Nest? {
+  if walks.column_wise(piece) is some((nest, own)) and own == reach { nest } else { none }
+}
+
+// Which loop comes at that place after the swap. The outermost is 0.
+spec fn loop_at(nest: Nest, reach: Int, place: Int) -> Int {
+  last = nest.loops.size - 1
+  if place == last { last - reach } else if place == last - reach { last } else { place }
+}
+
+// Whether two points first differ at that place after the swap, and `first` is the lower there.
+spec fn is_ahead(nest: Nest, reach: Int, first: [Int], second: [Int], place: Int) -> Bool {
+  (every outer in 0..place {
+    first.get(loop_at(nest, reach, outer)) == second.get(loop_at(nest, reach, outer))
+  })
+    and (first.get(loop_at(nest, reach, place)) else 0)
+      < (second.get(loop_at(nest, reach, place)) else 0)
+}
+
+pub spec fn runs_first_in(piece: Piece, reach: Int, first: Int, second: Int) -> Bool {
+  :regular(formula) = piece else return false
+  nest = swapped_nest(piece, reach) else return false
+  0 <= min(first, second)
+    and max(first, second) < formula.addresses().size
+    and are_in_one_sweep(formula, reach, first, second)
+    and any place in 0..nest.loops.size {
+      is_ahead(nest, reach, nest.point_at(formula, first), nest.point_at(formula, second), place)
+    }
+}
+
+// Whether two of the walker's iterations are in one sweep, and the swapped loops would come to
+// `first` before `second`. They're numbered in the trace's order.
+pub spec fn runs_first(walker: Folded, reach: Int, first: Int, second: Int) -> Bool {
+  opaque
+
+  any at in 0..walker.pieces.size {
+    runs_first_in(walker.pieces[at], reach, first - walker.offset(at), second - walker.offset(at))
+  }
+}
+
+// Positions are in the order of the swapped loops.
+pub proof fn positions_follow_the_swap(walker: Folded, reach: Int, first: Int, second: Int) {
+  require runs_first(walker, reach, first, second)
+  claim position_of(walker, reach, first) < position_of(walker, reach, second)
+
+  unfold runs_first(walker, reach, first, second)
+  prove every at in 0..walker.pieces.size {
+    if runs_first_in(
+      walker.pieces[at],
+      reach,
+      first - walker.offset(at),
+      second - walker.offset(at),
+    ) {
+      position_of(walker, reach, first) < position_of(walker, reach, second)
+    }
+  } by {
+    piece_is_at_its_offset(walker, at)
+    position_in_piece(walker, reach, at, first - walker.offset(at))
+    position_in_piece(walker, reach, at, second - walker.offset(at))
+    ranks_follow_the_swap(
+      walker.pieces[at],
+      reach,
+      first - walker.offset(at),
+      second - walker.offset(at),
+    )
+  }
+}
+
+// Whether it has returned the first `count` of the walker's iterations.
+pub spec fn Schedule.is_at(self, walker: Folded, reach: Int, count: Int) -> Bool {
+  @reach == reach and @follows(walker) and @given(walker) == count
+}
+
 pub fn Schedule.new(reach: Int) -> Schedule { Schedule { reach } }
 
 // Returns the iterations in the trace's order, and then none.
 pub inline fn Schedule.next(edit self, addresses: Folded) -> Iteration? {
+  spec given = (old self).given(addresses)
+  claim if (old self).follows(addresses) {
+    if result is some(next) {
+      given < addresses.addresses().size
+        and @is_at(addresses, old @reach, given + 1)
+        and next.position == position_of(addresses, @reach, given)
+    } else {
+      given == addresses.addresses().size and @is_at(addresses, old @reach, given)
+    }
+  }
+
   if @left > 0 {
     @left -= 1
     @begin(@current.position + @step, if @swapped is none { @reach + 1 } else { 0 })
+    proof if (old self).follows(addresses) { goes_along(old self, self, addresses, 1) }
   } else if not @next_row(addresses) {
     if @next_piece == addresses.pieces.size { return none }
     @begin_piece(addresses)
   }
 
+  proof if (old self).follows(addresses) { current_position(self, addresses) }
   @current
 }
 
@@ -66,17 +157,36 @@ inline fn Schedule.begin(edit self, position: Int, restarted: Int) {
 }
 
 fn Schedule.next_row(edit self, addresses: Folded) -> Bool {
+  proved require @left <= 0
+  spec given = (old self).given(addresses)
+  claim if (old self).follows(addresses) {
+    @is_at(addresses, old @reach, given + Int(result))
+      and (result or given == addresses.offset(@next_piece))
+  }
+
+  proof unfold @follows(addresses)
   edit swapped = @swapped else return false
   :regular(formula) = addresses.pieces[@next_piece - 1] else panic("a nest is a formula")
+  proof piece_is_at_its_offset(addresses, @next_piece - 1)
   level = formula.advance(edit swapped.passes) else return false
   @left = formula.row_at(swapped.passes).count - 1
   position = swapped.row_position()
   @begin(position, level + 1)
+  proof if (old self).follows(addresses) { goes_to_next_row(old self, self, addresses, level) }
   true
 }
 
 fn Schedule.begin_piece(edit self, addresses: Folded) {
+  claim if (old self).follows(addresses) {
+    @is_at(addresses, old @reach, addresses.offset(old @next_piece) + 1)
+  }
+
   piece = addresses.pieces[@next_piece]
+  proof {
+    unfold @follows(addresses)
+    begins_piece(addresses, @reach, @next_piece)
+  }
+
   @next_piece += 1
   base = @next_base
   if piece is :regular(formula)
@@ -87,6 +197,8 @@ fn Schedule.begin_piece(edit self, addresses: Folded) {
     var swapped = SwappedNest { nest, base, weights, passes: formula.first_passes(), point }
     (@left, @step, @next_base) = (formula.first.count - 1, weights[weights.size - 1], base + volume)
     @begin(swapped.row_position(), reach + 1)
+    proof shape.through_row(formula.shape(), swapped.passes)
+    prove swapped.passes == formula.shape().spot(0).passes
     @swapped = swapped
   } else {
     size = piece.size()
@@ -94,22 +206,38 @@ fn Schedule.begin_piece(edit self, addresses: Folded) {
     @begin(base, @reach + 1)
     @swapped = none
   }
+
+  proof unfold @follows(addresses)
 }
 
 fn SwappedNest.row_position(edit self) -> Int {
+  claim result == @base + dot(@weights, @nest.point_in(Spot { passes: @passes }), @nest.loops.size)
+
   @nest.locate_row(@passes, edit @point)
   var position = @base
-  for at, value in @point { position += value * @weights[at] }
+  for at, value in @point {
+    invariant position == @base + dot(@weights, @point, at)
+
+    position += value * @weights[at]
+  }
+
   position
 }
 
 // Numbers the points of the box around the nest in the swapped order, as digits make a number.
 // Returns each loop's weight, and how many points there are.
 fn swapped_weights(nest: Nest, reach: Int) -> (List<Int>, Int) {
+  require 0 <= reach < nest.loops.size
+  claim result.0 == weights_from(nest, reach, 0) and result.1 == volume_from(nest, reach, 0)
+
   depth = nest.loops.size
   var new_order = List.filled_by(depth, at => at), weights = List.filled(depth, 0), volume = 1
   new_order.swap(depth - 1 - reach, depth - 1)
-  for at in reverse new_order {
+  for place, at in reverse new_order {
+    invariant weights == weights_from(nest, reach, place)
+      and volume == volume_from(nest, reach, place)
+
+    prove at == loop_at(nest, reach, place)
     weights[at] = volume
     volume *= nest.loops[at].extent
   }

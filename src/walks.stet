@@ -2,6 +2,7 @@
 import ./folded { Folded, Piece }
 import ./formula { Formula, Span, distance, moved }
 import ./loops { Nest }
+import ./shape { are_real }
 
 // The swap exchanges the innermost loop with the one that's `reach` loops further out.
 pub data Walk {
@@ -21,6 +22,8 @@ pub fn Walk.moves_with(self, other: Walk) -> Bool {
 // A nest is column-wise if some outer loop makes its whole sweep within one step of the innermost.
 // This returns how far out that loop is, choosing the shortest stride if there are several.
 pub fn swap_reach(nest: Nest) -> Int? {
+  claim if result is some(reach) { 1 <= reach < nest.loops.size }
+
   innermost = nest.loops.size - 1
   row_size = distance(nest.loops[innermost].stride)
   along_row = List.filled_by(innermost, at => innermost - 1 - at).filter(at => {
@@ -32,6 +35,13 @@ pub fn swap_reach(nest: Nest) -> Int? {
 
 // Returns the piece's loops, if it's a column-wise nest.
 pub fn column_wise(piece: Piece) -> (Nest, Int)? {
+  claim if result is some((nest, reach)) {
+    piece is :regular(formula)
+      and 1 <= reach < nest.loops.size
+      and nest.loops.size == formula.outer.size + 1
+      and (nest.describes(formula) or not are_real(formula.addresses()))
+  }
+
   :regular(formula) = piece else return none
   if formula.outer.is_empty() { return none }
 

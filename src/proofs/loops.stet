@@ -103,6 +103,16 @@ proof fn point_along_row(starts: [Bound], spot: Spot) {
   sums.same_dot(starts[last].factors, first, point, last)
 }
 
+pub proof fn along_row(nest: Nest, spot: Spot) {
+  require nest.loops.size == spot.passes.size + 1
+
+  spec first = nest.point_in(Spot { passes: spot.passes })
+  claim nest.point_in(spot)
+    == first.with_item_at(spot.passes.size, first[spot.passes.size] + spot.at)
+
+  point_along_row(nest.starts(), spot)
+}
+
 proof fn steps_wrap(address: u64, exact: Int, stride: u64, times: Int) {
   require address == wrapped(exact)
   claim stepped(address, stride, times) == wrapped(exact + stride * times)

@@ -1,0 +1,302 @@
+// What each iteration's position is, and why a Schedule gives those.
+part of schedule
+
+// How many points the loops from that place in have, after the swap.
+spec fn volume_from(nest: Nest, reach: Int, place: Int) -> Int {
+  opaque
+
+  decreases nest.loops.size - place
+
+  if place >= nest.loops.size { return 1 }
+  volume_from(nest, reach, place + 1) * (nest.loops.get(loop_at(nest, reach, place))?.extent else 0)
+}
+
+spec fn weight_of(nest: Nest, reach: Int, from: Int, at: Int) -> Int {
+  place = loop_at(nest, reach, at)
+  if place >= from { volume_from(nest, reach, place + 1) } else { 0 }
+}
+
+spec fn weights_from(nest: Nest, reach: Int, place: Int) -> [Int] {
+  opaque
+
+  claim result.size == nest.loops.size
+    and every at in 0..result.size { result[at] == weight_of(nest, reach, place, at) }
+
+  range_list(0, nest.loops.size).map(at => weight_of(nest, reach, place, at))
+}
+
+spec fn rank_from(nest: Nest, reach: Int, place: Int, point: [Int]) -> Int {
+  dot(weights_from(nest, reach, place), point, nest.loops.size)
+}
+
+proof fn rank_is_a_number(nest: Nest, reach: Int, place: Int, point: [Int]) {
+  require 0 <= reach < nest.loops.size, 0 <= place <= nest.loops.size, nest.has_point(point)
+  decreases nest.loops.size - place
+  claim 0 <= rank_from(nest, reach, place, point) < volume_from(nest, reach, place)
+  claim if place < nest.loops.size {
+    rank_from(nest, reach, place, point)
+      == rank_from(nest, reach, place + 1, point)
+        + volume_from(nest, reach, place + 1) * point[loop_at(nest, reach, place)]
+  }
+
+  unfold volume_from(nest, reach, place)
+  if place < nest.loops.size {
+    (at, weight) = (loop_at(nest, reach, place), volume_from(nest, reach, place + 1))
+    rank_is_a_number(nest, reach, place + 1, point)
+    sums.one_factor_differs(
+      weights_from(nest, reach, place + 1),
+      weights_from(nest, reach, place),
+      at,
+      point,
+      nest.loops.size,
+    )
+    prove 0 <= weight * point[at] <= weight * (nest.loops[at].extent - 1)
+  } else {
+    sums.dot_of_zeros(weights_from(nest, reach, place), point, nest.loops.size)
+  }
+}
+
+proof fn ahead_ranks_lower(
+  nest: Nest,
+  reach: Int,
+  first: [Int],
+  second: [Int],
+  place: Int,
+  from: Int,
+) {
+  require 0 <= reach < nest.loops.size, 0 <= from <= place < nest.loops.size
+  require nest.has_point(first), nest.has_point(second), is_ahead(nest, reach, first, second, place)
+  decreases place - from
+  claim rank_from(nest, reach, from, first) < rank_from(nest, reach, from, second)
+
+  (at, weight) = (loop_at(nest, reach, from), volume_from(nest, reach, from + 1))
+  rank_is_a_number(nest, reach, from, first)
+  rank_is_a_number(nest, reach, from, second)
+  if from < place {
+    prove first[at] == second[at]
+    ahead_ranks_lower(nest, reach, first, second, place, from + 1)
+  } else {
+    rank_is_a_number(nest, reach, from + 1, first)
+    rank_is_a_number(nest, reach, from + 1, second)
+    prove weight * (first[at] + 1) <= weight * second[at]
+  }
+}
+
+// An iteration's position, counted from its piece's first.
+spec fn rank_in(piece: Piece, reach: Int, number: Int) -> Int {
+  :regular(formula) = piece else return number
+  nest = swapped_nest(piece, reach) else return number
+  rank_from(nest, reach, 0, nest.point_at(formula, number))
+}
+
+proof fn ranks_follow_the_swap(piece: Piece, reach: Int, first: Int, second: Int) {
+  require runs_first_in(piece, reach, first, second),
+    piece is :regular(formula) and shape.are_real(formula.addresses())
+  claim rank_in(piece, reach, first) < rank_in(piece, reach, second)
+
+  if piece is :regular(formula) and swapped_nest(piece, reach) is some(nest) {
+    (here, there) = (nest.point_at(formula, first), nest.point_at(formula, second))
+    unfold nest.describes(formula)
+    prove every place in 0..nest.loops.size {
+      if is_ahead(nest, reach, here, there, place) {
+        rank_from(nest, reach, 0, here) < rank_from(nest, reach, 0, there)
+      }
+    } by {
+      ahead_ranks_lower(nest, reach, here, there, place, 0)
+    }
+  }
+}
+
+// The first position that's left for a piece.
+spec fn base_of(walker: Folded, reach: Int, at: Int) -> Int {
+  opaque
+
+  decreases at
+
+  earlier = walker.pieces.get(at - 1) else return 0
+  base_of(walker, reach, at - 1)
+    + if swapped_nest(earlier, reach) is some(nest) {
+      volume_from(nest, reach, 0)
+    } else {
+      walker.offset(at) - walker.offset(at - 1)
+    }
+}
+
+// The piece that has an iteration, if it's among the first `count`.
+spec fn piece_of(walker: Folded, iteration: Int, count: Int) -> Int {
+  opaque
+
+  decreases count
+
+  if count <= 0 or iteration >= walker.offset(count - 1) {
+    count - 1
+  } else {
+    piece_of(walker, iteration, count - 1)
+  }
+}
+
+pub spec fn position_of(walker: Folded, reach: Int, iteration: Int) -> Int {
+  opaque
+
+  at = piece_of(walker, iteration, walker.pieces.size)
+  piece = walker.pieces.get(at) else return 0
+  base_of(walker, reach, at) + rank_in(piece, reach, iteration - walker.offset(at))
+}
+
+proof fn finds_piece(walker: Folded, iteration: Int, at: Int, count: Int) {
+  require 0 <= at < count <= walker.pieces.size,
+    walker.offset(at) <= iteration < walker.offset(at + 1)
+  decreases count
+  claim piece_of(walker, iteration, count) == at and iteration < walker.offset(count)
+
+  unfold piece_of(walker, iteration, count)
+  piece_is_at_its_offset(walker, count - 1)
+  if at + 1 < count { finds_piece(walker, iteration, at, count - 1) }
+}
+
+proof fn position_in_piece(walker: Folded, reach: Int, at: Int, number: Int) {
+  require 0 <= at < walker.pieces.size, 0 <= number < walker.offset(at + 1) - walker.offset(at)
+  claim position_of(walker, reach, walker.offset(at) + number)
+    == base_of(walker, reach, at) + rank_in(walker.pieces[at], reach, number)
+
+  finds_piece(walker, walker.offset(at) + number, at, walker.pieces.size)
+  unfold position_of(walker, reach, walker.offset(at) + number)
+}
+
+pub spec fn Schedule.given(self, walker: Folded) -> Int {
+  if @swapped is some(swapped) and walker.pieces.get(@next_piece - 1) is some(:regular(formula)) {
+    walker.offset(@next_piece - 1) + formula.shape().row_end(swapped.passes) - @left
+  } else {
+    walker.offset(@next_piece) - @left
+  }
+}
+
+// How many of its piece's iterations came before the current one.
+spec fn Schedule.number(self, walker: Folded) -> Int {
+  @given(walker) - 1 - walker.offset(@next_piece - 1)
+}
+
+pub spec fn Schedule.follows(self, walker: Folded) -> Bool {
+  opaque
+
+  claim if result { @given(walker) >= 0 }
+
+  if @next_base != base_of(walker, @reach, @next_piece) { return false }
+  piece = walker.pieces.get(@next_piece - 1)
+    else return @next_piece == 0 and @left == 0 and @swapped is none
+  (base, number) = (base_of(walker, @reach, @next_piece - 1), @number(walker))
+  if @left < 0 or number < 0 or @current.position != base + rank_in(piece, @reach, number) {
+    return false
+  }
+
+  swapped = @swapped else return swapped_nest(piece, @reach) is none and @step == 1
+  :regular(formula) = piece else return false
+  spot = formula.shape().spot(number)
+  swapped_nest(piece, @reach) == swapped.nest
+    and swapped.base == base
+    and swapped.weights == weights_from(swapped.nest, @reach, 0)
+    and swapped.weights.last() == @step
+    and formula.shape().reaches(spot.passes)
+    and formula.shape().has_row(spot.passes)
+    and formula.shape().row_end(spot.passes) <= formula.addresses().size
+    and swapped.passes == spot.passes
+    and spot.at + @left + 1 == formula.shape().row(spot.passes).count
+}
+
+pub proof fn schedule_starts(schedule: Schedule, walker: Folded) {
+  require schedule == Schedule.new(schedule.reach)
+  claim schedule.is_at(walker, schedule.reach, 0)
+
+  unfold schedule.follows(walker)
+}
+
+proof fn current_position(schedule: Schedule, walker: Folded) {
+  require schedule.follows(walker), schedule.given(walker) > 0
+  claim schedule.given(walker) <= walker.addresses().size
+  claim schedule.current.position == position_of(walker, schedule.reach, schedule.given(walker) - 1)
+
+  unfold schedule.follows(walker)
+  piece_is_at_its_offset(walker, schedule.next_piece - 1)
+  position_in_piece(walker, schedule.reach, schedule.next_piece - 1, schedule.number(walker))
+}
+
+proof fn goes_along(before: Schedule, after: Schedule, walker: Folded, count: Int) {
+  require before.follows(walker),
+    0 < count <= before.left,
+    after == Schedule { ..before, left: after.left, current: after.current }
+  require after.left == before.left - count,
+    after.current.position == before.current.position + count * before.step
+  claim after.follows(walker)
+
+  unfold before.follows(walker)
+  if before.swapped is some(swapped) and walker.pieces[before.next_piece - 1] is :regular(formula) {
+    (nest, number) = (swapped.nest, before.number(walker))
+    shape.further_along_row(formula.shape(), number, count)
+    loops.along_row(nest, formula.shape().spot(number))
+    loops.along_row(nest, formula.shape().spot(number + count))
+    sums.one_value_differs(
+      swapped.weights,
+      nest.point_at(formula, number),
+      nest.point_at(formula, number + count),
+      nest.loops.size - 1,
+      nest.loops.size,
+    )
+    (here, there) = (nest.point_at(formula, number), nest.point_at(formula, number + count))
+    prove there[nest.loops.size - 1] - here[nest.loops.size - 1] == count
+    prove dot(swapped.weights, there, nest.loops.size)
+      == dot(swapped.weights, here, nest.loops.size) + count * before.step
+    prove after.number(walker) == number + count
+  }
+
+  unfold after.follows(walker)
+}
+
+proof fn goes_to_next_row(before: Schedule, after: Schedule, walker: Folded, level: Int) {
+  require before.follows(walker),
+    before.left == 0,
+    after == Schedule { ..before, left: after.left, current: after.current, swapped: after.swapped }
+  require before.swapped is some(was)
+    and after.swapped is some(now)
+    and walker.pieces.get(before.next_piece - 1) is some(:regular(formula))
+    and now == SwappedNest { ..was, passes: now.passes, point: now.point }
+    and formula.shape().advances(was.passes, now.passes, level)
+    and after.left == formula.shape().row(now.passes).count - 1
+    and after.current.position
+      == now.base
+        + dot(now.weights, now.nest.point_in(Spot { passes: now.passes }), now.nest.loops.size)
+  claim after.follows(walker) and after.given(walker) == before.given(walker) + 1
+
+  unfold before.follows(walker)
+  if after.swapped is some(now) and walker.pieces[before.next_piece - 1] is :regular(formula) {
+    number = before.number(walker)
+    shape.spot_is_in_its_row(formula.shape(), number)
+    shape.next_row(formula.shape(), formula.shape().spot(number).passes, now.passes, level)
+    shape.through_row(formula.shape(), now.passes)
+    shape.start_of_next_row(formula.shape(), number, now.passes, level)
+  }
+
+  unfold after.follows(walker)
+}
+
+proof fn begins_piece(walker: Folded, reach: Int, at: Int) {
+  require 0 <= at < walker.pieces.size
+
+  spec piece = walker.pieces[at]
+  spec size = walker.offset(at + 1) - walker.offset(at)
+  claim size > 0 and match piece {
+    :regular(formula) => size == formula.addresses().size
+      and formula.shape().spot(0) == Spot { passes: formula.outer.map(_ => 0) }
+    :irregular(stretch) => size == stretch.to - stretch.from
+  }
+
+  claim base_of(walker, reach, at + 1)
+    == base_of(walker, reach, at)
+      + if swapped_nest(piece, reach) is some(nest) { volume_from(nest, reach, 0) } else { size }
+
+  piece_is_at_its_offset(walker, at)
+  unfold base_of(walker, reach, at + 1)
+  if piece is :regular(formula) {
+    shape.has_an_address(formula.shape())
+    unfold formula.shape().spot(0)
+  }
+}
