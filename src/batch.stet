@@ -177,6 +177,7 @@ pub type Batch {
 }
   claim are_shares_of(@parts, @accesses) and are_distinct(instructions_of(@parts))
   claim is_order_of(order.ids_of(@pages), instructions_of(@parts), @accesses)
+  claim are_timed(@parts, @accesses)
 
 pub fn Batch.into_pages(take self) -> List<Page> { @pages }
 
@@ -194,6 +195,7 @@ pub type Gatherer {
 }
   claim are_shares_of(@parts, @accesses) and is_index_of(@ids, instructions_of(@parts))
   claim is_order_of(@order.ids(), instructions_of(@parts), @accesses)
+  claim @time == @accesses.size and are_timed(@parts, @accesses)
 
 // The instructions that it has seen, by id.
 pub spec fn Gatherer.instructions(self) -> [Instruction] { instructions_of(@parts) }
@@ -314,15 +316,30 @@ pub fn Gatherer.add_passes(
 
   @accesses = proof_only(@accesses + passes.accesses(body, passes.count))
   @time += size * passes.count
+  proof {
+    order_of_passes(cycle, passes, body, instructions_of(@parts), passes.count)
+    unfold passes.accesses(body, passes.count)
+  }
+
+  prove every at in old @time..@time { body.has(@accesses[at].instruction) }
+  prove every at in @time - size..@time { @accesses[at].instruction == body[at - @time + size] }
   for at, id in cycle.ids {
     invariant are_shares_of(@parts, @accesses)
       and instructions_of(@parts) == (old self).instructions()
+    invariant every part in @parts {
+      part.is_timed(
+        if body[..at].has(part.instruction) {
+          @accesses[..@time - size + at]
+        } else {
+          old @accesses
+        }
+      )
+    }
 
     @parts[id].last_time = @time - size + at
   }
 
   @order.add_loop(cycle.ids, passes.count)
-  proof order_of_passes(cycle, passes, body, instructions_of(@parts), passes.count)
 }
 
 inline fn add_by_pass(
@@ -336,13 +353,16 @@ inline fn add_by_pass(
   proved require are_shares_of(parts, earlier) and are_distinct(known) and cycle.names(body, known)
   claim are_shares_of(parts, earlier + passes.accesses(body, passes.count))
     and instructions_of(parts) == known
+  claim have_same_times(parts, old parts)
 
   for pass in 0..passes.count {
     spec done = earlier + passes.accesses(body, pass)
 
     invariant are_shares_of(parts, done) and instructions_of(parts) == known
+    invariant have_same_times(parts, old parts)
 
     for at, id in cycle.ids {
+      invariant have_same_times(parts, old parts)
       invariant are_shares_of(parts, done + passes.one(body, pass)[..at])
         and instructions_of(parts) == known
 
@@ -374,9 +394,11 @@ inline fn add_by_instruction(
   proved require are_shares_of(parts, earlier) and are_distinct(known) and cycle.names(body, known)
   proved require not cycle.has_repeats and passes.are_whole() and passes.count > 0
   claim are_shares_of(parts, all) and instructions_of(parts) == known
+  claim have_same_times(parts, old parts)
 
   prove are_distinct(body)
   for at, id in cycle.ids {
+    invariant have_same_times(parts, old parts)
     invariant instructions_of(parts) == known
     invariant every part in parts {
       part.is_share_of(if body[..at].has(part.instruction) { all } else { earlier })
@@ -419,6 +441,7 @@ pub fn Gatherer.finish(take self) -> Batch {
   for at in 0..@parts.size {
     invariant are_shares_of(@parts, @accesses)
       and instructions_of(@parts) == instructions_of(old @parts)
+    invariant are_timed(@parts, @accesses)
 
     @parts[at].singles.share(edit known_blocks)
   }

@@ -1,12 +1,12 @@
 // Checks every access in a walk's loops for one that the swap would reverse.
 import ./body { Body, Member }
 import ./folded { Expander, Piece }
-import ./history { History, Touch }
 import ./loops { Nest }
 import ./order { Id }
 import ./recording { Recording, Stream }
-import ./strips { Slot }
-import ./trace { Instruction }
+import ./shadow { Shadow }
+import ./strips
+import ./trace { Access }
 import ./walks
 
 // This access would move ahead of an earlier one to the same address, and one of them is a write.
@@ -29,10 +29,13 @@ pub fn first_reversal(recording: Recording, body: Body) -> Reversal? {
 
   chosen = at_risk.map(footprint => footprint.member)
   is_certain = chosen.all(member => member.place is not :unknown)
-  var shadow = Shadow { cell_bits: odd_bits.trailing_zeros(), is_certain }
+  var shadow = Shadow.new(odd_bits.trailing_zeros())
   strips.replay(recording, body, chosen, strip => {
     strip.each_access((id, address, slot) => {
-      shadow.add(id, recording.streams[id].instruction, address, slot)
+      access = Access { instruction: recording.streams[id].instruction, address }
+      shadow.add(access, slot.earliest, slot.latest) catch found {
+        fail Reversal { id, address: found.address, overtakes_write: found.is_of_write, is_certain }
+      }
     })
   }) catch reversal {
     return reversal
@@ -106,42 +109,4 @@ fn gives_each_iteration_its_own_bytes(stream: Stream, walker: [Piece], reach: In
   }
 
   true
-}
-
-const cells_per_block = 8
-
-// A history for each cell of memory. Cells are as large as they can be while every access covers
-// whole ones, so two accesses share a cell exactly when they share a byte.
-type Shadow {
-  cell_bits: Int,
-  is_certain: Bool,
-  block_starts: Map<u64, Int> = Map(),
-  cells: List<History> = [],
-}
-
-inline fn Shadow.add(edit self, id: Id, instruction: Instruction, address: u64, slot: Slot) {
-  touch = Touch {
-    is_write: instruction.kind.is_write,
-    earliest: slot.earliest,
-    latest: slot.latest,
-  }
-
-  for cell in 0..instruction.size >> @cell_bits {
-    cell_address = address + u64(cell << @cell_bits)
-    index = @index_of(cell_address)
-    edit history = @cells[index]
-    if history.is_reversed_by(touch) {
-      overtakes_write = touch.earliest < history.write
-      fail Reversal { id, address: cell_address, overtakes_write, is_certain: @is_certain }
-    }
-
-    history.add(touch)
-  }
-}
-
-inline fn Shadow.index_of(edit self, address: u64) -> Int {
-  cell = address >> @cell_bits
-  start = @block_starts.get_or_insert(cell / cells_per_block, @cells.size)
-  if start == @cells.size { @cells.grow_by(cells_per_block, History {}) }
-  start + Int(cell % cells_per_block)
 }

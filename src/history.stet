@@ -7,6 +7,11 @@ pub data Touch { is_write: Bool, earliest: Int, latest: Int }
 // The latest position that any access so far could have, and the same for writes alone.
 pub data History { any_access: Int = -1, write: Int = -1 }
 
+// Whether it takes into account an access that could come as late as that.
+pub spec fn History.includes(self, is_write: Bool, latest: Int) -> Bool {
+  @any_access >= latest and (@write >= latest or not is_write)
+}
+
 pub inline fn History.add(edit self, touch: Touch) {
   @any_access = max(@any_access, touch.latest)
   if touch.is_write { @write = max(@write, touch.latest) }
@@ -21,7 +26,7 @@ spec fn history_of(touches: [Touch]) -> History {
   with_touch(history_of(touches[..touches.size - 1]), last)
 }
 
-fn with_touch(take history: History, touch: Touch) -> History {
+pub fn with_touch(take history: History, touch: Touch) -> History {
   history.add(touch)
   history
 }

@@ -30,6 +30,7 @@ pub spec fn cycled<T: Exact>(items: [T], count: Int) -> [T] {
 
   claim result.size == if items.size == 0 { 0 } else { max(count, 0) }
   claim every at in 0..result.size { result[at] == items[at % items.size] }
+  claim if count == items.size { result == items }
 
   if items.size == 0 { [] } else { range_list(0, count).map(at => items[at % items.size]) }
 }
@@ -51,6 +52,11 @@ pub spec fn Page.ids(self) -> [Id] {
 }
 
 pub spec fn ids_of(pages: [Page]) -> [Id] { pages.flat_map(page => page.ids()) }
+
+// Whether each page's `start` is right.
+pub spec fn are_numbered(pages: [Page]) -> Bool {
+  every at, page in pages { page.start == ids_of(pages[..at]).size }
+}
 
 pub fn Page.pack(ids: [Id]) -> Page {
   require ids.size <= page_size
@@ -174,6 +180,13 @@ pub inline fn Page.each_id<E>(self, visit: fn(Id) fails E) {
 
 // An instruction's first access in a page always begins a phrase, so this needn't unpack it.
 pub fn Page.has_any(self, is_wanted: fn(Id) -> Bool) -> Bool {
+  claim result or every id in @ids() { not is_wanted(id) }
+
+  proof {
+    each_id_begins_a_phrase(@phrases)
+    continues_with_the_same_ids(spelled(@phrases), @loop_size, @loop_size * @passes)
+  }
+
   @phrases.any(phrase => is_wanted(phrase.id))
 }
 
@@ -207,7 +220,7 @@ pub type Order {
   phase: Int = 0,
 }
   claim @paged_size == ids_of(@pages).size and 0 <= @loop_size <= @unpacked.size and @passes >= 0
-  claim 0 <= @phase < max(@loop_size, 1)
+  claim 0 <= @phase < max(@loop_size, 1) and are_numbered(@pages)
 
 pub spec fn Order.ids(self) -> [Id] {
   ids_of(@pages) + continued(@unpacked, @loop_size, @loop_size * @passes + @phase)
@@ -327,7 +340,7 @@ fn Order.add_stretch(edit self, ids: [Id], times: Int) {
 }
 
 pub fn Order.finish(take self) -> List<Page> {
-  claim ids_of(result) == @ids()
+  claim ids_of(result) == @ids() and are_numbered(result)
 
   @end_loop()
   @end_page()

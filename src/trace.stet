@@ -30,6 +30,16 @@ pub spec fn addresses_of(accesses: [Access], instruction: Instruction) -> [Int] 
   accesses.filter(access => access.instruction == instruction).map(access => Int(access.address))
 }
 
+// Whether the instruction made no access before the time `first`, or after `last`.
+pub spec fn runs_within(
+  accesses: [Access],
+  instruction: Instruction,
+  first: Int,
+  last: Int,
+) -> Bool {
+  every time, access in accesses { access.instruction != instruction or first <= time <= last }
+}
+
 pub table Problem | message: LogLine {
   bad_number      | "expected a hexadecimal number of at most 64 bits"
   bad_kind        | "expected R, W or M after the instruction's address"

@@ -71,6 +71,22 @@ pub spec fn are_shares_of(parts: [Part], accesses: [Access]) -> Bool {
   every part in parts { part.is_share_of(accesses) }
 }
 
+pub spec fn Part.is_timed(self, accesses: [Access]) -> Bool {
+  0 <= @first_time <= accesses.size
+    and @last_time >= 0
+    and trace.runs_within(accesses, @instruction, @first_time, @last_time)
+}
+
+spec fn are_timed(parts: [Part], accesses: [Access]) -> Bool {
+  every part in parts { part.is_timed(accesses) }
+}
+
+spec fn have_same_times(these: [Part], those: [Part]) -> Bool {
+  these.size == those.size and every at, part in these {
+    part.first_time == those[at].first_time and part.last_time == those[at].last_time
+  }
+}
+
 pub proof fn unknown_instruction(
   ids: [Id],
   known: [Instruction],

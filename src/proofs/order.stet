@@ -189,3 +189,32 @@ proof fn renumbered_phrases(after: [Phrase], before: [Phrase], new_ids: [Id]) {
     )
   }
 }
+
+proof fn continues_with_the_same_ids(ids: [Id], distance: Int, count: Int) {
+  require distance >= 0
+  claim every id in continued(ids, distance, count) { ids.has(id) }
+
+  prove every id in cycled(ids.last_items(distance), count) { ids.has(id) }
+}
+
+proof fn each_id_begins_a_phrase(phrases: [Phrase]) {
+  decreases phrases.size
+  claim every id in spelled(phrases) {
+    any phrase in phrases { phrase.id == id }
+  }
+
+  if phrases.last() is some(last) {
+    earlier = phrases[..phrases.size - 1]
+    last_phrase(phrases, earlier)
+    each_id_begins_a_phrase(earlier)
+    continues_with_the_same_ids(spelled(earlier) + [last.id], last.distance, last.length)
+  }
+}
+
+pub proof fn first_pages_come_first(pages: [Page], count: Int) {
+  require 0 <= count <= pages.size
+  claim ids_of(pages[..count]).is_prefix_of(ids_of(pages))
+  claim count == 0 or ids_of(pages[..count]) == ids_of(pages[..count - 1]) + pages[count - 1].ids()
+
+  prove ids_of(pages) == ids_of(pages[..count]) + ids_of(pages[count..])
+}

@@ -1,0 +1,168 @@
+// A history for each cell of memory.
+//
+// Two accesses that share a byte share a cell, so no reversal is missed whatever size the cells
+// are. None is made up either, as long as every access covers whole cells.
+import ./history { History, Touch }
+import ./trace { Access }
+
+const cells_per_block = 8
+
+pub type CellBits = Int where 0 <= it < 64
+
+pub type Shadow {
+  cell_bits: CellBits,
+  block_starts: Map<u64, Int> = Map(),
+  cells: List<History> = [],
+}
+  // Each block has cells of its own.
+  claim @cells.size % cells_per_block == 0
+  claim every _, start in @block_starts {
+    start % cells_per_block == 0 and 0 <= start < @cells.size
+  }
+  claim every block, start in @block_starts {
+    every other, theirs in @block_starts { other == block or theirs != start }
+  }
+
+// An access would move ahead of an earlier one at this address.
+pub data Overtaking { address: u64, is_of_write: Bool }
+
+// Whether two accesses share a byte, and one of them is a write.
+pub spec fn conflict(first: Access, second: Access) -> Bool {
+  (first.instruction.kind is not :load or second.instruction.kind is not :load)
+    and first.address < second.address + second.instruction.size
+    and second.address < first.address + first.instruction.size
+}
+
+// An access, and the latest position that it could have in the new order.
+pub spec data Placed { access: Access, latest: Int }
+
+spec fn Shadow.history_of(self, cell: u64) -> History {
+  opaque
+
+  start = @block_starts.get(cell / cells_per_block) else return History {}
+  @cells.get(start + cell % cells_per_block) else History {}
+}
+
+// Whether the history of each of the access's bytes takes it into account.
+pub spec fn Shadow.has(self, placed: Placed) -> Bool {
+  opaque
+
+  Access { instruction, address } = placed.access
+  every byte: u64 {
+    if address <= byte < address + instruction.size {
+      @history_of(byte >> @cell_bits).includes(instruction.kind.is_write, placed.latest)
+    }
+  }
+}
+
+pub fn Shadow.new(cell_bits: CellBits) -> Shadow { Shadow { cell_bits } }
+
+// Takes an access that could have any position from `earliest` to `latest`.
+pub inline fn Shadow.add(edit self, access: Access, earliest: Int, latest: Int) fails Overtaking {
+  // Unless it fails, the access stays after each earlier one that it conflicts with.
+  claim if succeeds {
+    @has(Placed { access, latest }) and every earlier: Placed {
+      if (old self).has(earlier) {
+        @has(earlier) and (earliest >= earlier.latest or not conflict(earlier.access, access))
+      }
+    }
+  }
+
+  touch = Touch { is_write: access.instruction.kind.is_write, earliest, latest }
+  end = access.address + u64(access.instruction.size - 1)
+  (first, last) = (access.address >> @cell_bits, end >> @cell_bits)
+  var cell = first
+  loop {
+    invariant first <= cell
+      and @cell_bits == old @cell_bits
+      and @has_touched(old self, first, cell, touch)
+
+    spec before = self
+    if @touch(cell, touch) is some(earlier) {
+      fail Overtaking { address: cell <<% @cell_bits, is_of_write: earliest < earlier.write }
+    }
+
+    prove @has_touched(before, cell, cell + 1, touch)
+      and @has_touched(old self, first, cell + 1, touch)
+    if cell >= last { break }
+    cell += 1
+  }
+
+  prove every byte: u64 {
+    if access.address <= byte <= end { first <= byte >> @cell_bits <= last }
+  } by {
+    cells_are_in_order(access.address, byte, @cell_bits)
+    cells_are_in_order(byte, end, @cell_bits)
+  }
+
+  prove every earlier: Placed {
+    if (old self).has(earlier) {
+      @has(earlier) and (earliest >= earlier.latest or not conflict(earlier.access, access))
+    }
+  } by {
+    unfold (old self).has(earlier)
+    unfold @has(earlier)
+    if conflict(earlier.access, access) {
+      shared = max(access.address, earlier.access.address) >> @cell_bits
+      prove first <= shared <= last
+      prove (old self).history_of(shared)
+        .includes(earlier.access.instruction.kind.is_write, earlier.latest)
+    }
+  }
+}
+
+proof fn cells_are_in_order(lower: u64, higher: u64, bits: CellBits) {
+  claim if lower <= higher { lower >> bits <= higher >> bits } by bits
+}
+
+// Whether it's what `earlier` was, with a touch added to the cells `from..to` that reverses
+// nothing.
+spec fn Shadow.has_touched(self, earlier: Shadow, from: Int, to: Int, touch: Touch) -> Bool {
+  every cell: u64 {
+    was = earlier.history_of(cell)
+    if from <= cell < to {
+      not was.is_reversed_by(touch) and @history_of(cell) == history.with_touch(was, touch)
+    } else {
+      @history_of(cell) == was
+    }
+  }
+}
+
+// Adds to a cell's history, or returns that history if the touch would reverse some of it.
+inline fn Shadow.touch(edit self, cell: u64, touch: Touch) -> History? {
+  claim if result is some(found) {
+    found == (old self).history_of(cell) and found.is_reversed_by(touch)
+  } else {
+    @has_touched(old self, cell, cell + 1, touch)
+  }
+
+  index = @index_of(cell)
+  if @cells[index].is_reversed_by(touch) { return @cells[index] }
+
+  spec before = self
+  @cells[index].add(touch)
+  prove every other: u64 {
+    @history_of(other) == if other == cell { @cells[index] } else { before.history_of(other) }
+  } by {
+    unfold @history_of(other)
+    unfold before.history_of(other)
+  }
+
+  none
+}
+
+inline fn Shadow.index_of(edit self, cell: u64) -> Int {
+  claim @block_starts.get(cell / cells_per_block) is some(start)
+    and result == start + cell % cells_per_block
+  claim @cells.get(result) == @history_of(cell)
+  claim every other: u64 { @history_of(other) == (old self).history_of(other) }
+
+  start = @block_starts.get_or_insert(cell / cells_per_block, @cells.size)
+  if start == @cells.size { @cells.grow_by(cells_per_block, History {}) }
+  prove every other: u64 { @history_of(other) == (old self).history_of(other) } by {
+    unfold @history_of(other)
+    unfold (old self).history_of(other)
+  }
+
+  start + Int(cell % cells_per_block)
+}
