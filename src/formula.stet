@@ -78,7 +78,19 @@ pub fn Span.is_apart_from(self, other: Span) -> Bool { @high < other.low or othe
 
 // Returns none if the run goes past either end of memory.
 pub fn Run.span(self) -> Span? {
+  claim if result is some(span) {
+    every address in @addresses() { span.low <= address <= span.high }
+  }
+
   length = try distance(@stride).checked_mul(u64(@count - 1))
+  spec change = if is_downward(@stride) { -Int(distance(@stride)) } else { Int(@stride) }
+  prove every at in 0..@count {
+    @addresses()[at] == (@start + change * at).floor_mod(1 << 64)
+      and 0 <= distance(@stride) * at <= length
+  } by {
+    shape.stepped_by(@start, @stride, change, at)
+  }
+
   if is_downward(@stride) {
     Span { low: try @start.checked_sub(length), high: @start }
   } else {

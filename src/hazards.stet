@@ -1,9 +1,15 @@
 // Checks every access in a walk's loops for one that the swap would reverse.
+part proofs/hazards
+
 import ./body { Body, Member }
-import ./folded { Expander, Piece }
+import ./folded { Expander, Folded, Piece, piece_is_at_its_offset }
+import ./formula { Formula }
 import ./loops { Nest }
 import ./order { Id }
-import ./recording { Recording, Stream }
+import ./recording { Recording, Stream, access_is_in_its_stream }
+import ./safety { Act, could_reverse, has_walker, is_safe_among, steps_are_kept, walker_of }
+import ./schedule { runs_first, runs_first_in, swapped_nest }
+import ./shape
 import ./shadow { Shadow }
 import ./strips
 import ./trace { Access }
@@ -20,8 +26,7 @@ pub data Reversal {
 }
 
 pub fn first_reversal(recording: Recording, body: Body) -> Reversal? {
-  footprints = body.members.map(member => Footprint.of(member, recording.streams[member.id]))
-  at_risk = footprints.filter(mine => footprints.any(theirs => mine.may_conflict_with(theirs)))
+  at_risk = footprints_at_risk(recording, body)
   if updates_in_place(recording, body, at_risk) { return none }
 
   var odd_bits = u64(0)
@@ -48,11 +53,46 @@ pub fn first_reversal(recording: Recording, body: Body) -> Reversal? {
 // `odd_bits` is the lowest that's set in their size or in any of their addresses.
 data Footprint { member: Member, is_write: Bool, low: u64, high: u64, odd_bits: u64 }
 
-fn Footprint.of(member: Member, stream: Stream) -> Footprint {
+// Leaves out the members that can't conflict with any.
+fn footprints_at_risk(recording: Recording, body: Body) -> List<Footprint> {
+  claim every footprint in result {
+    body.members.has(footprint.member) and footprint.is_right(recording)
+  }
+
+  claim if is_safe_among(recording, body, members_of(result)) {
+    is_safe_among(recording, body, body.members)
+  }
+
+  footprints = body.members.map(member => Footprint.of(member, recording))
+  prove members_of(footprints) == body.members
+    and every footprint in footprints { footprint.is_right(recording) }
+  at_risk = footprints.filter(mine => footprints.any(theirs => mine.may_conflict_with(theirs)))
+  prove every mine in footprints {
+    every theirs in footprints {
+      if mine.may_conflict_with(theirs) { at_risk.has(mine) }
+    }
+  }
+
+  proof if is_safe_among(recording, body, members_of(at_risk)) {
+    others_are_safe(recording, body, footprints, at_risk)
+  }
+
+  at_risk
+}
+
+fn Footprint.of(member: Member, recording: Recording) -> Footprint {
+  claim result.member == member and result.is_right(recording)
+
+  stream = recording.streams[member.id]
+  spec addresses = stream.addresses.addresses()
   size = u64(stream.instruction.size)
   var expander = Expander.new(), low = u64.max_value(), high = u64(0), odd_bits = size
   var left = stream.count
+  proof folded.expander_starts(expander, stream.addresses, 0)
   while left > 0 {
+    invariant expander.is_at(stream.addresses, stream.count - left)
+    invariant every at in 0..stream.count - left { low <= addresses[at] <= high }
+
     address = expander.next(stream.addresses)
     (low, high, odd_bits) = (min(low, address), max(high, address), odd_bits | address)
     left -= 1
@@ -60,6 +100,9 @@ fn Footprint.of(member: Member, stream: Stream) -> Footprint {
     rest = expander.row
     if rest.count > 0 and rest.span() is some(span) {
       (low, high, odd_bits) = (min(low, span.low), max(high, span.high), odd_bits | rest.stride)
+      spec from = stream.count - left
+      proof folded.row_comes_next(expander, stream.addresses)
+      prove every at in from..from + rest.count { addresses[at] == rest.addresses()[at - from] }
       expander.skip(stream.addresses, rest.count)
       left -= rest.count
     }
@@ -81,31 +124,59 @@ fn Footprint.may_conflict_with(self, other: Footprint) -> Bool {
 // Whether the formulas show that no two iterations of a sweep can conflict, as in `a[y][x] *= 2`.
 // A swap keeps the order within an iteration, and that of the sweeps, so it then reverses nothing.
 fn updates_in_place(recording: Recording, body: Body, at_risk: [Footprint]) -> Bool {
+  proved require every footprint in at_risk {
+    body.members.has(footprint.member) and footprint.is_right(recording)
+  }
+
+  claim if result and steps_are_kept(recording, body) {
+    is_safe_among(recording, body, members_of(at_risk))
+  }
+
   walker = recording.streams[body.members[0].id]
-  at_risk.all(mine => {
+  for done, mine in at_risk {
+    invariant every earlier in at_risk[..done] { earlier.is_in_place(recording, body, at_risk) }
+
     stream = recording.streams[mine.member.id]
-    mine.member.keeps_step
-      and gives_each_iteration_its_own_bytes(stream, walker.addresses.pieces, body.reach)
+    is_in_place = mine.member.keeps_step
+      and gives_each_iteration_its_own_bytes(stream, walker.addresses, body.reach)
       and at_risk.all(theirs => {
         not mine.may_conflict_with(theirs)
           or recording.streams[theirs.member.id].addresses.pieces == stream.addresses.pieces
       })
-  })
+
+    if not is_in_place { return false }
+  }
+
+  proof if steps_are_kept(recording, body) { updates_in_place_are_safe(recording, body, at_risk) }
+  true
 }
 
 // It takes an instruction that keeps step with the walker, and only compares iterations of one
 // sweep.
-fn gives_each_iteration_its_own_bytes(stream: Stream, walker: [Piece], reach: Int) -> Bool {
+fn gives_each_iteration_its_own_bytes(stream: Stream, walker: Folded, reach: Int) -> Bool {
+  claim if result { has_own_bytes(stream, walker, reach, walker.pieces.size) }
+
   pieces = stream.addresses.pieces
-  if pieces.size != walker.size { return false }
+  if pieces.size != walker.pieces.size { return false }
 
   for at, piece in pieces {
-    if piece.size() != walker[at].size() { return false }
-    if walks.column_wise(walker[at])?.1 != reach { continue }  // Each access is a sweep by itself.
+    invariant has_own_bytes(stream, walker, reach, at)
 
-    (:regular(mine), :regular(leader)) = (piece, walker[at]) else return false
+    proof {
+      piece_is_at_its_offset(walker, at)
+      piece_is_at_its_offset(stream.addresses, at)
+    }
+
+    walked = walker.pieces[at]
+    if piece.size() != walked.size() { return false }
+    if walks.column_wise(walked)?.1 != reach { continue }  // Each access is a sweep by itself.
+
+    (:regular(mine), :regular(leader)) = (piece, walked) else return false
     if not mine.has_counts_of(leader) { return false }
-    if not Nest.of(mine).keeps_apart(reach + 1, stream.instruction.size) { return false }
+
+    nest = Nest.of(mine)
+    if not nest.keeps_apart(reach + 1, stream.instruction.size) { return false }
+    proof nest_keeps_sweeps_apart(nest, mine, reach, stream.instruction.size)
   }
 
   true

@@ -199,6 +199,13 @@ pub proof fn expander_starts(expander: Expander, folded: Folded, piece: Int) {
   first_pieces_come_first(folded.pieces, folded.leftovers.items(), piece)
 }
 
+pub proof fn row_comes_next(expander: Expander, folded: Folded) {
+  require expander.follows(folded)
+  claim expander.row.addresses().is_prefix_of(folded.addresses()[expander.position(folded)..])
+
+  unfold expander.follows(folded)
+}
+
 proof fn moves_on(before: Expander, after: Expander, folded: Folded, count: Int) {
   require before.follows(folded), 0 < count <= before.ready()
   require after.next_piece == before.next_piece,

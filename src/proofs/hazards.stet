@@ -1,0 +1,226 @@
+// Why members whose footprints are apart, and updates in place, need no search.
+part of hazards
+
+spec fn members_of(footprints: [Footprint]) -> [Member] {
+  footprints.map(footprint => footprint.member)
+}
+
+spec fn Footprint.is_right(self, recording: Recording) -> Bool {
+  stream = recording.streams.get(@member.id) else return false
+  @is_write == (stream.instruction.kind is not :load)
+    and every address in stream.addresses.addresses() {
+      @low <= address and address + stream.instruction.size - 1 <= @high
+    }
+}
+
+// The footprint of an act's member.
+spec fn footprint_for(footprints: [Footprint], act: Act) -> Footprint {
+  opaque
+
+  require members_of(footprints).has(act.member)
+  claim footprints.has(result) and result.member == act.member
+
+  footprints[members_of(footprints).find(act.member) else 0]
+}
+
+proof fn footprints_overlap(
+  recording: Recording,
+  body: Body,
+  earlier: Act,
+  later: Act,
+  mine: Footprint,
+  theirs: Footprint,
+) {
+  require has_walker(recording, body), could_reverse(recording, body, earlier, later)
+  require mine.member == earlier.member,
+    theirs.member == later.member,
+    mine.is_right(recording),
+    theirs.is_right(recording)
+  claim mine.may_conflict_with(theirs) and theirs.may_conflict_with(mine)
+
+  unfold could_reverse(recording, body, earlier, later)
+  access_is_in_its_stream(recording, earlier.time)
+  access_is_in_its_stream(recording, later.time)
+}
+
+proof fn others_are_safe(recording: Recording, body: Body, all: [Footprint], at_risk: [Footprint]) {
+  require members_of(all) == body.members, every footprint in all { footprint.is_right(recording) }
+  require every mine in all {
+    every theirs in all {
+      if mine.may_conflict_with(theirs) { at_risk.has(mine) }
+    }
+  }
+
+  require is_safe_among(recording, body, members_of(at_risk))
+  claim is_safe_among(recording, body, body.members)
+
+  prove every earlier: Act {
+    every later: Act {
+      if body.members.has(earlier.member)
+          and body.members.has(later.member)
+          and could_reverse(recording, body, earlier, later) {
+        members_of(at_risk).has(earlier.member) and members_of(at_risk).has(later.member)
+      }
+    }
+  } by {
+    (mine, theirs) = (footprint_for(all, earlier), footprint_for(all, later))
+    footprints_overlap(recording, body, earlier, later, mine, theirs)
+    prove at_risk.has(mine) and at_risk.has(theirs)
+  }
+}
+
+// Whether the addresses of any one sweep are at least `size` apart.
+spec fn keeps_sweeps_apart(formula: Formula, reach: Int, size: Int) -> Bool {
+  opaque
+
+  every first, here in formula.addresses() {
+    every second, there in formula.addresses() {
+      first == second
+        or not loops.are_in_one_sweep(formula, reach, first, second)
+        or (here - there).abs() >= size
+    }
+  }
+}
+
+proof fn nest_keeps_sweeps_apart(nest: Nest, formula: Formula, reach: Int, size: Int) {
+  require shape.are_real(formula.addresses()),
+    nest.describes(formula),
+    nest.loops.size == formula.outer.size + 1
+  require reach >= 0, nest.separates(reach + 1, size)
+  claim keeps_sweeps_apart(formula, reach, size)
+
+  prove every first, here in formula.addresses() {
+    every second, there in formula.addresses() {
+      first == second
+        or not loops.are_in_one_sweep(formula, reach, first, second)
+        or (here - there).abs() >= size
+    }
+  } by {
+    loops.addresses_are_apart(nest, formula, reach, size, first, second)
+  }
+
+  unfold keeps_sweeps_apart(formula, reach, size)
+}
+
+// Whether its first `count` pieces run the walker's loops, and never use a byte twice in a sweep.
+spec fn has_own_bytes(stream: Stream, walker: Folded, reach: Int, count: Int) -> Bool {
+  count <= walker.pieces.size
+    and stream.addresses.pieces.size == walker.pieces.size
+    and (every at in 0..count + 1 { stream.addresses.offset(at) == walker.offset(at) })
+    and every at in 0..count {
+      swapped_nest(walker.pieces[at], reach) is none
+        or (stream.addresses.pieces[at] is :regular(mine)
+          and walker.pieces[at] is :regular(leader)
+          and shape.have_same_counts(mine.shape(), leader.shape())
+          and keeps_sweeps_apart(mine, reach, stream.instruction.size))
+    }
+}
+
+spec fn Footprint.is_in_place(
+  self,
+  recording: Recording,
+  body: Body,
+  at_risk: [Footprint],
+) -> Bool {
+  stream = recording.streams.get(@member.id) else return false
+  has_walker(recording, body)
+    and @member.keeps_step
+    and has_own_bytes(
+      stream,
+      walker_of(recording, body),
+      body.reach,
+      walker_of(recording, body).pieces.size,
+    )
+    and every theirs in at_risk {
+      not @may_conflict_with(theirs)
+        or (recording.streams.get(theirs.member.id) is some(other)
+          and other.addresses.pieces == stream.addresses.pieces)
+    }
+}
+
+// Whether the two share no byte, in one's iteration `first` and the other's `second`.
+spec fn are_apart(one: Stream, other: Stream, first: Int, second: Int) -> Bool {
+  one.addresses.addresses().get(first) is some(here)
+    and other.addresses.addresses().get(second) is some(there)
+    and (here - there).abs() >= max(one.instruction.size, other.instruction.size)
+}
+
+proof fn reordered_iterations_are_apart(
+  one: Stream,
+  other: Stream,
+  walker: Folded,
+  reach: Int,
+  first: Int,
+  second: Int,
+) {
+  require has_own_bytes(one, walker, reach, walker.pieces.size),
+    has_own_bytes(other, walker, reach, walker.pieces.size)
+  require one.addresses.pieces == other.addresses.pieces, runs_first(walker, reach, first, second)
+  claim are_apart(one, other, first, second)
+
+  unfold runs_first(walker, reach, first, second)
+  prove every at in 0..walker.pieces.size {
+    if runs_first_in(
+      walker.pieces[at],
+      reach,
+      first - walker.offset(at),
+      second - walker.offset(at),
+    ) {
+      are_apart(one, other, first, second)
+    }
+  } by {
+    (here, there) = (first - walker.offset(at), second - walker.offset(at))
+    piece_is_at_its_offset(walker, at)
+    piece_is_at_its_offset(one.addresses, at)
+    piece_is_at_its_offset(other.addresses, at)
+    if one.addresses.pieces[at] is :regular(mine) and walker.pieces[at] is :regular(leader) {
+      shape.same_spot(mine.shape(), leader.shape(), here)
+      shape.same_spot(mine.shape(), leader.shape(), there)
+      prove here != there and loops.are_in_one_sweep(mine, reach, here, there)
+      prove one.addresses.addresses().get(first) == mine.addresses()[here]
+        and other.addresses.addresses().get(second) == mine.addresses()[there]
+      unfold keeps_sweeps_apart(mine, reach, one.instruction.size)
+      unfold keeps_sweeps_apart(mine, reach, other.instruction.size)
+    }
+  }
+}
+
+proof fn updates_in_place_are_safe(recording: Recording, body: Body, at_risk: [Footprint]) {
+  require steps_are_kept(recording, body)
+  require every footprint in at_risk {
+    body.members.has(footprint.member)
+      and footprint.is_right(recording)
+      and footprint.is_in_place(recording, body, at_risk)
+  }
+
+  claim is_safe_among(recording, body, members_of(at_risk))
+
+  unfold steps_are_kept(recording, body)
+  prove every earlier: Act {
+    every later: Act {
+      not (members_of(at_risk).has(earlier.member)
+        and members_of(at_risk).has(later.member)
+        and could_reverse(recording, body, earlier, later))
+    }
+  } by {
+    (mine, theirs) = (footprint_for(at_risk, earlier), footprint_for(at_risk, later))
+    (own, other) = (
+      recording.count_before(mine.member.id, earlier.time),
+      recording.count_before(theirs.member.id, later.time),
+    )
+    footprints_overlap(recording, body, earlier, later, mine, theirs)
+    unfold could_reverse(recording, body, earlier, later)
+    prove safety.iterations_at(recording, body, earlier.member, earlier.time) == (own, own)
+    prove safety.iterations_at(recording, body, later.member, later.time) == (other, other)
+    reordered_iterations_are_apart(
+      recording.streams[theirs.member.id],
+      recording.streams[mine.member.id],
+      walker_of(recording, body),
+      body.reach,
+      other,
+      own,
+    )
+    access_is_in_its_stream(recording, earlier.time)
+    access_is_in_its_stream(recording, later.time)
+  }
+}

@@ -1,0 +1,83 @@
+// What it means for a swap to be safe. Only claims use this.
+//
+// A time is a position in the trace, and an iteration is one of the walker's accesses.
+import ./body { Body, Member }
+import ./folded { Folded }
+import ./recording { Recording }
+import ./schedule { runs_first }
+import ./shadow { conflict }
+
+pub spec fn has_walker(recording: Recording, body: Body) -> Bool {
+  body.members.size > 0 and body.members[0].id < recording.streams.size
+}
+
+pub spec fn walker_of(recording: Recording, body: Body) -> Folded {
+  require has_walker(recording, body)
+
+  recording.streams[body.members[0].id].addresses
+}
+
+// The first and the last iteration that a member's access at that time could belong to.
+pub spec fn iterations_at(
+  recording: Recording,
+  body: Body,
+  member: Member,
+  time: Int,
+) -> (Int, Int) {
+  require has_walker(recording, body)
+
+  walked = recording.count_before(body.members[0].id, time + 1)
+  last = walker_of(recording, body).addresses().size - 1
+  (previous, next) = (min(max(walked - 1, 0), last), min(walked, last))
+  match member.place {
+    :walker | :after => (previous, previous)
+    :before => (next, next)
+    :unknown => (previous, next)
+  }
+}
+
+// An access, by the member that made it and its time.
+pub spec data Act { member: Member, time: Int }
+
+// Whether the swap could reverse a write and another access to the same byte.
+pub spec fn could_reverse(recording: Recording, body: Body, earlier: Act, later: Act) -> Bool {
+  opaque
+
+  require has_walker(recording, body)
+
+  if not 0 <= earlier.time < later.time < recording.accesses.size { return false }
+  (a, b) = iterations_at(recording, body, earlier.member, earlier.time)
+  (c, d) = iterations_at(recording, body, later.member, later.time)
+  (walker, reach) = (walker_of(recording, body), body.reach)
+  recording.ids()[earlier.time] == earlier.member.id
+    and recording.ids()[later.time] == later.member.id
+    and conflict(recording.accesses[earlier.time], recording.accesses[later.time])
+    and (runs_first(walker, reach, c, a)
+      or runs_first(walker, reach, c, b)
+      or runs_first(walker, reach, d, a)
+      or runs_first(walker, reach, d, b))
+}
+
+pub spec fn is_safe_among(recording: Recording, body: Body, members: [Member]) -> Bool {
+  has_walker(recording, body) and every earlier: Act {
+    every later: Act {
+      not (members.has(earlier.member)
+        and members.has(later.member)
+        and could_reverse(recording, body, earlier, later))
+    }
+  }
+}
+
+// Whether each member that's said to keep step makes its nth access in the nth iteration.
+pub spec fn steps_are_kept(recording: Recording, body: Body) -> Bool {
+  opaque
+
+  has_walker(recording, body) and every member in body.members {
+    every time, id in recording.ids() {
+      count = recording.count_before(id, time)
+      id != member.id
+        or not member.keeps_step
+        or iterations_at(recording, body, member, time) == (count, count)
+    }
+  }
+}
