@@ -6,6 +6,7 @@ import ./estimate { Estimate }
 import ./hazards { Reversal }
 import ./order { Id }
 import ./recording { Recording }
+import ./safety
 import ./walks { Walk }
 
 pub type Verdict =
@@ -68,6 +69,12 @@ fn advise(
   // A swap is suggested only if all of the walk was checked, and no reversal was found.
   claim if result.verdict is :swap {
     hazards.first_reversal returned none and strays <= 0 and not (old walk).is_fragmented
+  }
+
+  // A swap that's suggested never reverses a write and another access to the same address.
+  // - Finding the body's members, their places and which of them keep step is only tested.
+  claim if result.verdict is :swap and safety.steps_are_kept(recording, loop_body) {
+    safety.is_safe_among(recording, loop_body, loop_body.members)
   }
 
   // A swap that's suggested is never estimated to leave things as they are, or make them worse.

@@ -108,7 +108,7 @@ fn Survey.add_turns(edit self, addresses: Folded, ids: [Id], times: Int) {
     more = if @level == 0 { min(left, @schedule.left_in_row()) } else { 0 }
     if more == 0 { continue }
 
-    @schedule.skip(more)
+    @schedule.skip(proof_only(addresses), more)
     @gap += more
     @gaps_by_level[0] += more
     left -= more

@@ -10,9 +10,8 @@ import ./recording { Recording, Stream, access_is_in_its_stream }
 import ./safety { Act, could_reverse, has_walker, is_safe_among, steps_are_kept, walker_of }
 import ./schedule { runs_first, runs_first_in, swapped_nest }
 import ./shape
-import ./shadow { Shadow }
-import ./strips
-import ./trace { Access }
+import ./search
+import ./shadow { Overtaking }
 import ./walks
 
 // This access would move ahead of an earlier one to the same address, and one of them is a write.
@@ -26,6 +25,11 @@ pub data Reversal {
 }
 
 pub fn first_reversal(recording: Recording, body: Body) -> Reversal? {
+  // If it finds none, the swap reverses no write and another access by any of the members.
+  claim if result is none and steps_are_kept(recording, body) {
+    is_safe_among(recording, body, body.members)
+  }
+
   at_risk = footprints_at_risk(recording, body)
   if updates_in_place(recording, body, at_risk) { return none }
 
@@ -34,16 +38,9 @@ pub fn first_reversal(recording: Recording, body: Body) -> Reversal? {
 
   chosen = at_risk.map(footprint => footprint.member)
   is_certain = chosen.all(member => member.place is not :unknown)
-  var shadow = Shadow.new(odd_bits.trailing_zeros())
-  strips.replay(recording, body, chosen, strip => {
-    strip.each_access((id, address, slot) => {
-      access = Access { instruction: recording.streams[id].instruction, address }
-      shadow.add(access, slot.earliest, slot.latest) catch found {
-        fail Reversal { id, address: found.address, overtakes_write: found.is_of_write, is_certain }
-      }
-    })
-  }) catch reversal {
-    return reversal
+  search.check(recording, body, chosen, odd_bits.trailing_zeros()) catch found {
+    Overtaking { address, is_of_write } = found.overtaking
+    return Reversal { id: found.id, address, overtakes_write: is_of_write, is_certain }
   }
 
   none

@@ -19,8 +19,8 @@ type Phrase { id: Id, distance: u16, length: u16 }
 pub type Page {
   pub readonly start: Int = 0,  // How many accesses came before the page.
   phrases: List<Phrase>,
-  loop_size: Int = 0,
-  passes: Int = 0,
+  pub readonly loop_size: Int = 0,
+  pub readonly passes: Int = 0,
 }
   claim are_valid(@phrases) and 0 <= @loop_size <= spelled(@phrases).size and @passes >= 0
 
@@ -111,7 +111,7 @@ fn Page.unpacked_size(self) -> Int {
 }
 
 // This leaves out the loop's further passes.
-fn Page.unpacked(self) -> List<Id> {
+pub fn Page.unpacked(self) -> List<Id> {
   claim result == spelled(@phrases)
 
   var ids = List.filled(@unpacked_size(), Id(0)), at = 0

@@ -141,14 +141,22 @@ pub fn Schedule.left_in_row(self) -> Int {
 }
 
 // Passes over some of those, and returns the last.
-pub fn Schedule.skip(edit self, count: Int) -> ignorable Iteration {
+pub fn Schedule.skip(edit self, walker: ProofOnly<Folded>, count: Int) -> ignorable Iteration {
   require 0 <= count <= @left_in_row()
+  spec given = (old self).given(walker) + count
+  claim if (old self).follows(walker) {
+    @is_at(walker, old @reach, given)
+      and (given == 0 or result.position == position_of(walker, @reach, given - 1))
+      and given <= walker.addresses().size
+  }
 
   if count > 0 {
     @left -= count
     @begin(@current.position + count * @step, 0)
+    proof if (old self).follows(walker) { goes_along(old self, self, walker, count) }
   }
 
+  proof if (old self).follows(walker) and given > 0 { current_position(self, walker) }
   @current
 }
 

@@ -13,7 +13,9 @@ pub type Shadow {
   cell_bits: CellBits,
   block_starts: Map<u64, Int> = Map(),
   cells: List<History> = [],
+  recent: (u64, Int)? = none,  // The entry that was used last, which saves many lookups.
 }
+  claim if @recent is some((block, start)) { @block_starts.get(block) == start }
   // Each block has cells of its own.
   claim @cells.size % cells_per_block == 0
   claim every _, start in @block_starts {
@@ -157,12 +159,16 @@ inline fn Shadow.index_of(edit self, cell: u64) -> Int {
   claim @cells.get(result) == @history_of(cell)
   claim every other: u64 { @history_of(other) == (old self).history_of(other) }
 
-  start = @block_starts.get_or_insert(cell / cells_per_block, @cells.size)
+  (block, within) = (cell / cells_per_block, Int(cell % cells_per_block))
+  if @recent is some((known, its_start)) and known == block { return its_start + within }
+
+  start = @block_starts.get_or_insert(block, @cells.size)
+  @recent = (block, start)
   if start == @cells.size { @cells.grow_by(cells_per_block, History {}) }
   prove every other: u64 { @history_of(other) == (old self).history_of(other) } by {
     unfold @history_of(other)
     unfold (old self).history_of(other)
   }
 
-  start + Int(cell % cells_per_block)
+  start + within
 }

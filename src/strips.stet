@@ -137,7 +137,8 @@ fn Player.skip(edit self, recording: Recording, ids: [Id], passes: Int) {
     @tracks[@numbers[id] - 1].expander.skip(recording.streams[id].addresses, passes)
   }
 
-  @next = @schedule.skip(passes - 1)
+  _walker = recording.streams[@walker].addresses
+  @next = @schedule.skip(proof_only(_walker), passes - 1)
   @advance(recording)
 }
 

@@ -1,0 +1,214 @@
+// What the search knows when it has reached some time in the trace.
+part of search
+
+spec fn Scope.is_chosen(self, id: Id) -> Bool {
+  any member in @chosen { member.id == id }
+}
+
+spec fn Scope.needs(self, id: Id) -> Bool { @body.members.first()?.id == id or @is_chosen(id) }
+
+spec fn Scope.has(self, act: Act) -> Bool {
+  @chosen.has(act.member) and @recording.ids().get(act.time) == act.member.id
+}
+
+// The earliest and the latest position that an access could have.
+spec fn Scope.positions(self, act: Act) -> (Int, Int) {
+  require has_walker(@recording, @body)
+
+  (first, last) = iterations_at(@recording, @body, act.member, act.time)
+  walker = walker_of(@recording, @body)
+  (one, other) = (position_of(walker, @body.reach, first), position_of(walker, @body.reach, last))
+  (min(one, other), max(one, other))
+}
+
+spec fn Scope.placed(self, act: Act) -> Placed {
+  opaque
+
+  require has_walker(@recording, @body), 0 <= act.time < @recording.accesses.size
+
+  Placed { access: @recording.accesses[act.time], latest: @positions(act).1 }
+}
+
+// Whether the shadow has each chosen access before that time, and none of them is reversed.
+spec fn Scope.is_checked(self, shadow: Shadow, time: Int) -> Bool {
+  opaque
+
+  require has_walker(@recording, @body)
+
+  (every act: Act {
+    if @has(act) and act.time < time { shadow.has(@placed(act)) }
+  })
+    and every earlier: Act {
+      every later: Act {
+        not (later.time < time
+          and @chosen.has(earlier.member)
+          and @chosen.has(later.member)
+          and could_reverse(@recording, @body, earlier, later))
+      }
+    }
+}
+
+spec fn are_numbers_of(numbers: [u32], chosen: [Member]) -> Bool {
+  (every index, member in chosen {
+    numbers.get(member.id) is some(number) and number == index + 1
+  })
+    and every id, number in numbers {
+      number == 0 or (chosen.get(number - 1) is some(member) and member.id == id)
+    }
+}
+
+spec fn Search.has_reached(self, scope: Scope, time: Int) -> Bool {
+  (recording, body) = (scope.recording, scope.body)
+  has_walker(recording, body)
+    and @walker == body.members[0].id
+    and 0 <= time <= recording.ids().size
+    and @numbers.size == recording.streams.size
+    and are_numbers_of(@numbers, scope.chosen)
+    and @gap.is_after(walker_of(recording, body), body.reach, recording.count_before(@walker, time))
+    and scope.is_checked(@shadow, time)
+    and @expanders.size == scope.chosen.size
+    and every index, member in scope.chosen {
+      @expanders[index].is_at(
+        recording.streams[member.id].addresses,
+        recording.count_before(member.id, time),
+      )
+    }
+}
+
+proof fn counts_after(recording: Recording, from: Int, to: Int) {
+  require 0 <= from <= to <= recording.ids().size
+  claim every id: Id {
+    recording.count_before(id, to)
+      == recording.count_before(id, from) + recording.ids()[from..to].count_of(id)
+  }
+}
+
+// Where no chosen member runs, only the gap moves.
+proof fn skips(before: Search, after: Search, scope: Scope, from: Int, to: Int) {
+  spec ids = scope.recording.ids()
+
+  require before.has_reached(scope, from),
+    from <= to <= ids.size,
+    every id in ids[from..to] { not scope.is_chosen(id) }
+  require identical(after, Search { ..before, gap: after.gap })
+  require after.gap.is_past(
+    before.gap,
+    walker_of(scope.recording, scope.body),
+    ids[from..to].count_of(before.walker),
+  )
+
+  claim after.has_reached(scope, to)
+
+  counts_after(scope.recording, from, to)
+  prove every member in scope.chosen { ids[from..to].count_of(member.id) == 0 }
+  prove every time in from..to { not scope.is_chosen(ids[time]) } by {
+    prove ids[time] == ids[from..to][time - from]
+  }
+
+  prove every earlier: Act {
+    every later: Act {
+      not (from <= later.time < to
+        and scope.chosen.has(later.member)
+        and could_reverse(scope.recording, scope.body, earlier, later))
+    }
+  } by {
+    unfold could_reverse(scope.recording, scope.body, earlier, later)
+  }
+
+  unfold scope.is_checked(before.shadow, from)
+  unfold scope.is_checked(before.shadow, to)
+}
+
+proof fn passes_over(search: Search, scope: Scope, from: Int, to: Int) {
+  require search.has_reached(scope, from), from <= to <= scope.recording.ids().size
+  require every id in scope.recording.ids()[from..to] { not scope.needs(id) }
+  claim search.has_reached(scope, to)
+
+  prove scope.recording.ids()[from..to].count_of(search.walker) == 0
+
+  skips(search, search, scope, from, to)
+}
+
+proof fn count_in_loop(ids: [Id], times: Int, wanted: Id) {
+  require times >= 0
+  decreases times
+  claim cycled(ids, ids.size * times).count_of(wanted) == times * ids.count(id => id == wanted)
+
+  if times > 0 {
+    count_in_loop(ids, times - 1, wanted)
+    order.after_whole_passes(ids, times - 1, ids.size)
+  }
+}
+
+proof fn pass_of_loop(all: [Id], done: [Id], ids: [Id], pass: Int, times: Int) {
+  require 0 <= pass < times, (done + cycled(ids, ids.size * times)).is_prefix_of(all)
+
+  spec from = done.size + ids.size * pass
+  claim 0 <= from <= all.size - ids.size and every at, id in ids { all[from + at] == id }
+
+  prove 0 <= ids.size * pass and ids.size * pass + ids.size <= ids.size * times
+  prove every at, id in ids { all[from + at] == id } by {
+    order.remainder_after_passes(ids.size, pass, at)
+    prove all[from + at] == cycled(ids, ids.size * times)[ids.size * pass + at]
+  }
+}
+
+proof fn reversal_shows_in_positions(scope: Scope, earlier: Act, later: Act) {
+  require has_walker(scope.recording, scope.body),
+    could_reverse(scope.recording, scope.body, earlier, later)
+  claim scope.positions(later).0 < scope.positions(earlier).1
+
+  unfold could_reverse(scope.recording, scope.body, earlier, later)
+  (walker, reach) = (walker_of(scope.recording, scope.body), scope.body.reach)
+  (a, b) = iterations_at(scope.recording, scope.body, earlier.member, earlier.time)
+  (c, d) = iterations_at(scope.recording, scope.body, later.member, later.time)
+  if runs_first(walker, reach, c, a) { schedule.positions_follow_the_swap(walker, reach, c, a) }
+  if runs_first(walker, reach, c, b) { schedule.positions_follow_the_swap(walker, reach, c, b) }
+  if runs_first(walker, reach, d, a) { schedule.positions_follow_the_swap(walker, reach, d, a) }
+  if runs_first(walker, reach, d, b) { schedule.positions_follow_the_swap(walker, reach, d, b) }
+}
+
+proof fn one_more_is_checked(scope: Scope, before: Shadow, after: Shadow, act: Act) {
+  require has_walker(scope.recording, scope.body),
+    scope.has(act),
+    scope.is_checked(before, act.time)
+  require every member in scope.chosen { member.id != act.member.id or member == act.member }
+
+  spec access = scope.recording.accesses[act.time]
+
+  require after.has(Placed { access, latest: scope.positions(act).1 })
+  require every earlier: Placed {
+    if before.has(earlier) {
+      after.has(earlier)
+        and (scope.positions(act).0 >= earlier.latest
+          or not shadow.conflict(earlier.access, access))
+    }
+  }
+
+  claim scope.is_checked(after, act.time + 1)
+
+  unfold scope.is_checked(before, act.time)
+  unfold scope.placed(act)
+  prove every earlier: Act {
+    not (scope.chosen.has(earlier.member)
+      and could_reverse(scope.recording, scope.body, earlier, act))
+  } by {
+    reversal_shows_in_positions(scope, earlier, act)
+    unfold could_reverse(scope.recording, scope.body, earlier, act)
+    prove before.has(scope.placed(earlier))
+    unfold scope.placed(earlier)
+  }
+
+  prove every earlier: Act {
+    every later: Act {
+      later == act
+        or not (later.time == act.time
+          and scope.chosen.has(later.member)
+          and could_reverse(scope.recording, scope.body, earlier, later))
+    }
+  } by {
+    unfold could_reverse(scope.recording, scope.body, earlier, later)
+  }
+
+  unfold scope.is_checked(after, act.time + 1)
+}

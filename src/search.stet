@@ -1,0 +1,220 @@
+// Goes through the accesses of some of a loop body's members, for one that a swap would reverse.
+part proofs/search
+
+import ./body { Body, Member, Place }
+import ./folded { Expander, Folded }
+import ./order { Id, cycled, ids_of }
+import ./recording { Recording, access_is_in_its_stream }
+import ./safety { Act, could_reverse, has_walker, is_safe_among, iterations_at, walker_of }
+import ./schedule { Schedule, position_of, runs_first }
+import ./shadow { CellBits, Overtaking, Placed, Shadow }
+import ./trace { Access }
+
+pub data Found { id: Id, overtaking: Overtaking }
+
+pub fn check(recording: Recording, body: Body, chosen: [Member], cell_bits: CellBits) fails Found {
+  claim if succeeds { is_safe_among(recording, body, chosen) }
+
+  scope = Scope { recording, body, chosen }
+  var search = Search.new(scope, cell_bits)
+  needed = chosen.map(member => member.id) + [search.walker]
+  (from, to) = recording.page_range(needed)
+  prove every id in recording.ids() { needed.has(id) or not scope.needs(id) }
+  proof {
+    order.first_pages_come_first(recording.pages, from)
+    passes_over(search, scope, 0, ids_of(recording.pages[..from]).size)
+  }
+
+  for at in from..to {
+    invariant search.has_reached(scope, ids_of(recording.pages[..at]).size)
+
+    search.add_page(scope, at)
+  }
+
+  proof passes_over(
+    search,
+    scope,
+    ids_of(recording.pages[..max(from, to)]).size,
+    recording.ids().size,
+  )
+  proof unfold scope.is_checked(search.shadow, recording.ids().size)
+}
+
+data Scope { recording: read Recording, body: read Body, chosen: [Member] }
+
+type Search {
+  walker: Id,
+  numbers: List<u32>,  // Each instruction's index in `chosen` plus 1, or 0.
+  expanders: List<Expander>,
+  gap: Gap,
+  shadow: Shadow,
+}
+
+fn Search.new(scope: Scope, cell_bits: CellBits) -> Search {
+  claim result.has_reached(scope, 0)
+
+  var numbers = List.filled(scope.recording.streams.size, u32(0))
+  for index, member in scope.chosen {
+    invariant are_numbers_of(numbers, scope.chosen[..index])
+      and numbers.size == scope.recording.streams.size
+
+    if numbers[member.id] > 0 { panic("an instruction is a member only once") }
+    numbers[member.id] = u32(index + 1)
+  }
+
+  (walker, expander) = (scope.body.members[0].id, Expander.new())
+  prove every stream in scope.recording.streams { expander.is_at(stream.addresses, 0) } by {
+    folded.expander_starts(expander, stream.addresses, 0)
+  }
+
+  Search {
+    walker,
+    numbers,
+    expanders: List.filled(scope.chosen.size, expander),
+    gap: Gap.first(scope.recording.streams[walker].addresses, scope.body.reach),
+    shadow: Shadow.new(cell_bits),
+  }
+}
+
+fn Search.add_page(edit self, scope: Scope, at: Size) fails Found {
+  require at < scope.recording.pages.size
+  spec before = ids_of(scope.recording.pages[..at])
+  spec through = ids_of(scope.recording.pages[..at + 1])
+  proved require @has_reached(scope, before.size)
+  claim if succeeds { @has_reached(scope, through.size) }
+
+  page = scope.recording.pages[at]
+  proof order.first_pages_come_first(scope.recording.pages, at + 1)
+  if not page.has_any(id => id == @walker or @numbers.get(id) != 0) {
+    prove scope.recording.ids()[before.size..through.size] == page.ids()
+    proof passes_over(self, scope, before.size, through.size)
+    return
+  }
+
+  ids = page.unpacked()
+  @add_stretch(scope, ids, 1, proof_only(before))
+  @add_stretch(scope, ids.last_items(page.loop_size), page.passes, proof_only(before + ids))
+}
+
+// Takes ids that come that many times running, after those that are `done`.
+fn Search.add_stretch(edit self, scope: Scope, ids: [Id], times: Int, done: ProofOnly<List<Id>>)
+    fails Found {
+  spec end = done.size + ids.size * times
+  proved require @has_reached(scope, done.size) and times >= 0
+  proved require (done + cycled(ids, ids.size * times)).is_prefix_of(scope.recording.ids())
+  claim if succeeds { @has_reached(scope, end) }
+
+  if ids.all(id => @numbers[id] == 0) {
+    @gap.skip(scope.recording.streams[@walker].addresses, times * ids.count(id => id == @walker))
+    proof {
+      prove scope.recording.ids()[done.size..end] == cycled(ids, ids.size * times)
+      count_in_loop(ids, times, @walker)
+      skips(old self, self, scope, done.size, end)
+    }
+
+    return
+  }
+
+  for _pass in 0..times {
+    invariant @has_reached(scope, done.size + ids.size * _pass)
+
+    spec from = done.size + ids.size * _pass
+    proof pass_of_loop(scope.recording.ids(), done, ids, _pass, times)
+    for _at, id in ids {
+      invariant @has_reached(scope, from + _at)
+
+      @add(scope, id, proof_only(scope.recording.ids()[..from + _at]))
+    }
+  }
+}
+
+inline fn Search.add(edit self, scope: Scope, id: Id, done: ProofOnly<List<Id>>) fails Found {
+  proved require @has_reached(scope, done.size) and scope.recording.ids().get(done.size) == id
+  claim if succeeds { @has_reached(scope, done.size + 1) }
+
+  proof {
+    access_is_in_its_stream(scope.recording, done.size)
+    counts_after(scope.recording, done.size, done.size + 1)
+  }
+
+  if id == @walker { @gap.advance(scope.recording.streams[id].addresses) }
+
+  index = Int(@numbers[id]) - 1
+  if index < 0 {
+    proof skips(old self, self, scope, done.size, done.size + 1)
+    return
+  }
+
+  (stream, member) = (scope.recording.streams[id], scope.chosen[index])
+  access = Access {
+    instruction: stream.instruction,
+    address: @expanders[index].next(stream.addresses),
+  }
+
+  (earliest, latest) = @gap.positions(member.place)
+  spec act = Act { member, time: done.size }
+  prove access == scope.recording.accesses[done.size] and (earliest, latest) == scope.positions(act)
+  @shadow.add(access, earliest, latest) catch overtaking { fail Found { id, overtaking } }
+  proof one_more_is_checked(scope, old @shadow, @shadow, act)
+}
+
+// The positions of the walker's latest iteration and its next. At either end, they're the same.
+type Gap { schedule: Schedule, previous: Int, next: Int, walked: Int = 0 }
+
+spec fn Gap.is_after(self, walker: Folded, reach: Int, walked: Int) -> Bool {
+  last = walker.addresses().size - 1
+  @walked == walked
+    and walked >= 0
+    and last >= 0
+    and @schedule.is_at(walker, reach, min(walked, last) + 1)
+    and @previous == position_of(walker, reach, min(max(walked - 1, 0), last))
+    and @next == position_of(walker, reach, min(walked, last))
+}
+
+spec fn Gap.is_past(self, earlier: Gap, walker: Folded, count: Int) -> Bool {
+  reach = earlier.schedule.reach
+  not earlier.is_after(walker, reach, earlier.walked)
+    or @is_after(walker, reach, earlier.walked + count)
+}
+
+fn Gap.first(walker: Folded, reach: Int) -> Gap {
+  claim result.is_after(walker, reach, 0)
+
+  var iterations = Schedule.new(reach)
+  proof schedule.schedule_starts(iterations, walker)
+  first = iterations.next(walker) else panic("the walker made an access")
+  Gap { schedule: iterations, previous: first.position, next: first.position }
+}
+
+inline fn Gap.advance(edit self, walker: Folded) {
+  claim @is_past(old self, walker, 1)
+
+  (@previous, @walked) = (@next, @walked + 1)
+  @next = @schedule.next(walker)?.position else @previous
+}
+
+// Advances `count` times, a row at a time.
+fn Gap.skip(edit self, walker: Folded, count: Int) {
+  require count >= 0
+  claim @is_past(old self, walker, count)
+
+  var left = count
+  while left > 0 {
+    invariant 0 <= left <= count and @is_past(old self, walker, count - left)
+
+    along_row = min(left - 1, @schedule.left_in_row())
+    @previous = @schedule.skip(proof_only(walker), along_row).position
+    @next = @schedule.next(walker)?.position else @previous
+    @walked += along_row + 1
+    left -= along_row + 1
+  }
+}
+
+// Returns the earliest and the latest position that an access in this gap could have.
+inline fn Gap.positions(self, place: Place) -> (Int, Int) {
+  match place {
+    :walker | :after => (@previous, @previous)
+    :before => (@next, @next)
+    :unknown => (min(@previous, @next), max(@previous, @next))
+  }
+}
