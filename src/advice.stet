@@ -72,8 +72,8 @@ fn advise(
   }
 
   // A swap that's suggested never reverses a write and another access to the same address.
-  // - Finding the body's members, their places and which of them keep step is only tested.
-  claim if result.verdict is :swap and safety.steps_are_kept(recording, loop_body) {
+  // - Finding the body's members and their places is only tested.
+  claim if result.verdict is :swap {
     safety.is_safe_among(recording, loop_body, loop_body.members)
   }
 

@@ -12,15 +12,7 @@ import ./turns { Turns }
 // Where an instruction is in the loops, compared with the walker.
 pub type Place = walker | before | after | unknown
 
-pub data Member {
-  id: Id,
-  place: Place,
-  runs_once_per_iteration: Bool,
-
-  // Whether that holds where one sweep meets the next too, so its nth access is the nth
-  // iteration's.
-  keeps_step: Bool,
-}
+pub data Member { id: Id, place: Place, runs_once_per_iteration: Bool }
 
 // The walker is the first member.
 pub type Body { pub readonly reach: Int, pub readonly members: List<Member> }
@@ -33,7 +25,6 @@ type Tally {
   lowest_level: Int = Int.max_value(),
   last_gap: Int = -1,
   ran_twice_in_a_gap: Bool = false,
-  breaks: Int = 0,  // How many of the gaps between two sweeps it was seen in.
 }
 
 type Survey {
@@ -43,7 +34,6 @@ type Survey {
   gap: Int = 0,
   level: Int,  // The current gap's. This is above the reach between sweeps.
   sweeps: Int = 1,
-  is_over: Bool = false,
   gaps_by_level: List<Int>,
   tallies: List<Tally> = [],
   tally_numbers: List<u32>,  // Each instruction's index in `tallies` plus 1, or 0.
@@ -51,15 +41,12 @@ type Survey {
 
 pub fn Body.find(recording: Recording, walker: Id, reach: Int) -> Body {
   survey = Survey.of(recording, walker, reach)
-  var members: List<Member> = [
-    Member { id: walker, place: :walker, runs_once_per_iteration: true, keeps_step: true },
-  ]
+  var members: List<Member> = [Member { id: walker, place: :walker, runs_once_per_iteration: true }]
 
   for tally in survey.tallies {
     place = survey.place(tally, recording.streams[tally.id], recording.streams[walker])
     runs_once_per_iteration = place is not :unknown and tally.lowest_level == 0
-    keeps_step = runs_once_per_iteration and tally.breaks == survey.sweeps - 1
-    members.push(Member { id: tally.id, place, runs_once_per_iteration, keeps_step })
+    members.push(Member { id: tally.id, place, runs_once_per_iteration })
   }
 
   Body { reach, members }
@@ -121,7 +108,7 @@ fn Survey.add_turns(edit self, addresses: Folded, ids: [Id], times: Int) {
 
 inline fn Survey.begin_gap(edit self, addresses: Folded) {
   next = @schedule.next(addresses) else {
-    (@level, @is_over) = (@reach + 1, true)
+    @level = @reach + 1
     return
   }
 
@@ -130,10 +117,7 @@ inline fn Survey.begin_gap(edit self, addresses: Folded) {
 }
 
 inline fn Survey.count(edit self, id: Id, times: Int) {
-  if @level > @reach {
-    if @tally_numbers[id] > 0 and not @is_over { @tallies[@tally_numbers[id] - 1].add_break(@gap) }
-    return
-  }
+  if @level > @reach { return }
 
   if @tally_numbers[id] == 0 {
     @tallies.push(Tally { id })
@@ -148,10 +132,6 @@ inline fn Tally.add(edit self, gap: Int, level: Int, times: Int) {
   @lowest_level = min(@lowest_level, level)
   if @last_gap == gap { @ran_twice_in_a_gap = true }
   @last_gap = gap
-}
-
-inline fn Tally.add_break(edit self, gap: Int) {
-  if replace(edit @last_gap, gap) != gap { @breaks += 1 }
 }
 
 // An instruction that runs on every pass of a loop is seen once in each gap at that level or above,

@@ -6,8 +6,9 @@ import ./folded { Expander, Folded, Piece, piece_is_at_its_offset }
 import ./formula { Formula }
 import ./loops { Nest }
 import ./order { Id }
+import ./pace
 import ./recording { Recording, Stream, access_is_in_its_stream }
-import ./safety { Act, could_reverse, has_walker, is_safe_among, steps_are_kept, walker_of }
+import ./safety { Act, could_reverse, has_walker, is_safe_among, walker_of }
 import ./schedule { runs_first, runs_first_in, swapped_nest }
 import ./shape
 import ./search
@@ -26,9 +27,7 @@ pub data Reversal {
 
 pub fn first_reversal(recording: Recording, body: Body) -> Reversal? {
   // If it finds none, the swap reverses no write and another access by any of the members.
-  claim if result is none and steps_are_kept(recording, body) {
-    is_safe_among(recording, body, body.members)
-  }
+  claim if result is none { is_safe_among(recording, body, body.members) }
 
   at_risk = footprints_at_risk(recording, body)
   if updates_in_place(recording, body, at_risk) { return none }
@@ -125,26 +124,24 @@ fn updates_in_place(recording: Recording, body: Body, at_risk: [Footprint]) -> B
     body.members.has(footprint.member) and footprint.is_right(recording)
   }
 
-  claim if result and steps_are_kept(recording, body) {
-    is_safe_among(recording, body, members_of(at_risk))
-  }
+  claim if result { is_safe_among(recording, body, members_of(at_risk)) }
 
   walker = recording.streams[body.members[0].id]
   for done, mine in at_risk {
     invariant every earlier in at_risk[..done] { earlier.is_in_place(recording, body, at_risk) }
 
     stream = recording.streams[mine.member.id]
-    is_in_place = mine.member.keeps_step
-      and gives_each_iteration_its_own_bytes(stream, walker.addresses, body.reach)
+    is_in_place = gives_each_iteration_its_own_bytes(stream, walker.addresses, body.reach)
       and at_risk.all(theirs => {
         not mine.may_conflict_with(theirs)
           or recording.streams[theirs.member.id].addresses.pieces == stream.addresses.pieces
       })
+      and pace.keeps_step(recording, body, mine.member)
 
     if not is_in_place { return false }
   }
 
-  proof if steps_are_kept(recording, body) { updates_in_place_are_safe(recording, body, at_risk) }
+  proof updates_in_place_are_safe(recording, body, at_risk)
   true
 }
 

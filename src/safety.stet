@@ -67,17 +67,3 @@ pub spec fn is_safe_among(recording: Recording, body: Body, members: [Member]) -
     }
   }
 }
-
-// Whether each member that's said to keep step makes its nth access in the nth iteration.
-pub spec fn steps_are_kept(recording: Recording, body: Body) -> Bool {
-  opaque
-
-  has_walker(recording, body) and every member in body.members {
-    every time, id in recording.ids() {
-      count = recording.count_before(id, time)
-      id != member.id
-        or not member.keeps_step
-        or iterations_at(recording, body, member, time) == (count, count)
-    }
-  }
-}

@@ -124,7 +124,7 @@ spec fn Footprint.is_in_place(
 ) -> Bool {
   stream = recording.streams.get(@member.id) else return false
   has_walker(recording, body)
-    and @member.keeps_step
+    and pace.is_in_step(recording, body, @member)
     and has_own_bytes(
       stream,
       walker_of(recording, body),
@@ -186,7 +186,7 @@ proof fn reordered_iterations_are_apart(
 }
 
 proof fn updates_in_place_are_safe(recording: Recording, body: Body, at_risk: [Footprint]) {
-  require steps_are_kept(recording, body)
+  require has_walker(recording, body)
   require every footprint in at_risk {
     body.members.has(footprint.member)
       and footprint.is_right(recording)
@@ -195,7 +195,6 @@ proof fn updates_in_place_are_safe(recording: Recording, body: Body, at_risk: [F
 
   claim is_safe_among(recording, body, members_of(at_risk))
 
-  unfold steps_are_kept(recording, body)
   prove every earlier: Act {
     every later: Act {
       not (members_of(at_risk).has(earlier.member)
@@ -210,6 +209,8 @@ proof fn updates_in_place_are_safe(recording: Recording, body: Body, at_risk: [F
     )
     footprints_overlap(recording, body, earlier, later, mine, theirs)
     unfold could_reverse(recording, body, earlier, later)
+    unfold pace.is_in_step(recording, body, mine.member)
+    unfold pace.is_in_step(recording, body, theirs.member)
     prove safety.iterations_at(recording, body, earlier.member, earlier.time) == (own, own)
     prove safety.iterations_at(recording, body, later.member, later.time) == (other, other)
     reordered_iterations_are_apart(

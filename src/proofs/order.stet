@@ -44,7 +44,7 @@ proof fn spelled_size(phrases: [Phrase]) {
   }
 }
 
-spec fn repeats_from(ids: [Id], from: Int, distance: Int) -> Bool {
+pub spec fn repeats_from(ids: [Id], from: Int, distance: Int) -> Bool {
   0 <= distance <= from and every at in from..ids.size { ids[at] == ids[at - distance] }
 }
 
@@ -65,7 +65,7 @@ proof fn repeats_the_first_pass(ids: [Id], from: Int, distance: Int, at: Int) {
   }
 }
 
-proof fn repeating_continues(ids: [Id], from: Int, distance: Int) {
+pub proof fn repeating_continues(ids: [Id], from: Int, distance: Int) {
   require distance > 0, from <= ids.size, repeats_from(ids, from, distance)
   claim ids == continued(ids[..from], distance, ids.size - from)
 
