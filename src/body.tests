@@ -46,8 +46,10 @@ fn slots_of(pc: Int) -> List<(Int, Int)> {
   var slots = List<(Int, Int)>()
   body = Body.find(recording, id_of(recording, 3), 1)
   member = member_at(recording, body, pc) else panic("it's in the loops")
-  strips.replay(recording, body, [member], strip => {
-    strip.each_access((_, _, slot) => slots.push((slot.earliest, slot.latest)))
+  strips.replay(recording, body, strip => {
+    strip.each_access((id, _, slot) => {
+      if id == member.id { slots.push((slot.earliest, slot.latest)) }
+    })
   })
 
   slots

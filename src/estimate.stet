@@ -20,7 +20,7 @@ pub fn misses(
 ) -> Estimate {
   var original = StripCache.new(geometry), accesses = 0
   var swapped = SwappedRun.new(geometry, sample_size)
-  strips.replay(recording, body, body.members, strip => {
+  strips.replay(recording, body, strip => {
     accesses += strip.passes * strip.lanes.size
     original.run(strip)
     swapped.add(strip)

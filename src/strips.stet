@@ -33,12 +33,10 @@ pub inline fn Strip.each_access<E>(self, visit: fn(Id, u64, Slot) fails E) {
   }
 }
 
-// Visits the accesses of some of the body's members.
-pub fn replay<E>(recording: Recording, body: Body, chosen: [Member], visit: fn(Strip) fails E) {
-  // The walker keeps time, so it's replayed even if it isn't chosen.
+// Visits the accesses of the body's members.
+pub fn replay<E>(recording: Recording, body: Body, visit: fn(Strip) fails E) {
   walker = body.members[0]
-  var tracks = chosen.map(member => Track { member, is_chosen: true })
-  if not chosen.has(walker) { tracks.push(Track { member: walker, is_chosen: false }) }
+  tracks = body.members.map(member => Track { member })
 
   var numbers = List.filled(recording.streams.size, u32(0))  // Each index plus 1, or 0.
   for index, track in tracks { numbers[track.member.id] = u32(index + 1) }
@@ -61,7 +59,6 @@ pub fn replay<E>(recording: Recording, body: Body, chosen: [Member], visit: fn(S
 
 type Track {
   member: Member,
-  is_chosen: Bool,
   expander: Expander = Expander.new(),
   last_pass: Int = -1,  // The latest that it made an access in.
 }
@@ -108,7 +105,7 @@ fn Player.play<E>(
   }
 }
 
-// Adds a lane for each chosen access. If the ids are a turn, it returns how many more such turns
+// Adds a lane for each access. If the ids are a turn, it returns how many more such turns
 // would go on in the same rows.
 inline fn Player.play_once(edit self, recording: Recording, ids: [Id]) -> Int {
   var more = Int.max_value(), needs_next = false
@@ -122,10 +119,8 @@ inline fn Player.play_once(edit self, recording: Recording, ids: [Id]) -> Int {
     row = track.expander.row
     more = if replace(edit track.last_pass, @pass) == @pass { 0 } else { min(more, row.count) }
     needs_next = needs_next or track.member.place is :before | :unknown
-    if track.is_chosen {
-      slot = slot_between(@previous, @next, track.member.place)
-      @lanes.push(Lane { id, size: stream.instruction.size, address, stride: row.stride, slot })
-    }
+    slot = slot_between(@previous, @next, track.member.place)
+    @lanes.push(Lane { id, size: stream.instruction.size, address, stride: row.stride, slot })
   }
 
   // After a row's last iteration, the next one isn't a step further on.

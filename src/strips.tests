@@ -7,13 +7,12 @@ test "strips hold the accesses and slots that a plain replay gives" (seed: u64) 
   var rng = random.new(seed)
   recording = scanned(plain.random_calls(edit rng))
   for body in plain.bodies(recording) {
-    chosen = body.members.filter(_ => rng.chance(0.8))
     var found = List<(Id, u64, Slot)>()
-    replay(recording, body, chosen, strip => {
+    replay(recording, body, strip => {
       strip.each_access((id, address, slot) => found.push((id, address, slot)))
     })
 
-    expect found == plain.replay(recording, body, chosen)
+    expect found == plain.replay(recording, body, body.members)
   }
 }
 
@@ -24,6 +23,6 @@ test "each column of a regular loop is one strip" {
 
   body = Body.find(recording, 0, 1)
   var passes = List<Int>()
-  replay(recording, body, body.members, strip => passes.push(strip.passes))
+  replay(recording, body, strip => passes.push(strip.passes))
   expect passes[..8] == List.filled(8, 900)
 }
