@@ -57,6 +57,8 @@ pub fn for_every_walk(recording: Recording, geometry: Geometry) -> List<Advice> 
 
 // A loop nest to advise on.
 type Question { loop_body: Body, walkers: List<Id>, walk: Walk, strays: Int }
+  // The swap that's checked is the one that the advice names.
+  claim @loop_body.reach == @walk.reach and @loop_body.members.first()?.id == @walkers.first()
 
 fn advise(
   recording: Recording,

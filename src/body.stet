@@ -40,6 +40,8 @@ type Survey {
 }
 
 pub fn Body.find(recording: Recording, walker: Id, reach: Int) -> Body {
+  claim result.reach == reach and result.members.first()?.id == walker
+
   survey = Survey.of(recording, walker, reach)
   var members: List<Member> = [Member { id: walker, place: :walker, runs_once_per_iteration: true }]
 

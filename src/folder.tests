@@ -208,3 +208,12 @@ test "long irregular stretches fold as single addresses do" (seed: u64) {
   expect folded.pieces == fold(addresses).pieces
   expect expanded(folded) == addresses
 }
+
+test "a high threshold is kept exactly, though its run has to be unpacked again" {
+  (repeats, short_by) = (each(64, 65, 600, 1000), each(0, 1))
+  addresses = List.filled_by(500, at => u64(at * at))
+    + List.filled_by(repeats - short_by, at => u64.wrap(80 - 8 * at))
+  folded = fold(addresses, repeats)
+  expect folded.leftovers.size() == if short_by == 0 { 500 } else { addresses.size }
+  expect expanded(folded) == addresses
+}

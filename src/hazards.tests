@@ -1,4 +1,6 @@
 import random
+import ./advice
+import ./cache { Geometry }
 import ./helpers { access, by_columns, load, record, scanned, store }
 import ./plain
 import ./trace { Access, ByteCount, Kind }
@@ -74,6 +76,20 @@ test "a write that falls an iteration behind between calls isn't taken for an up
   }
 
   expect reversal_in(accesses) is not none
+}
+
+test "the search keeps its place through long columns that it has no need to look at" {
+  rows = each(5000, 20_000)
+  shrink = each(0, 1)
+  accesses = by_columns(rows, 5, (row, column) => {
+    last = rows - 1 - shrink * column
+    walk: List<Access> = if row <= last { [load(0, cell(row, column))] } else { [] }
+    walk + if row == last { [store(1, 64)] } else { [] }
+  })
+
+  // If each column ends a row sooner, the swap runs their last iterations in the opposite order.
+  recording = scanned(accesses)
+  expect (first_reversal(recording, Body.find(recording, 0, 1)) is none) == (shrink == 0)
 }
 
 test "the first reversal is the one that looking at every byte finds" (seed: u64) {
@@ -190,14 +206,25 @@ fn swap_reverses(events: [Event]) -> Bool {
   false
 }
 
+// The advice that names instruction 0 may have been worked out for another walker.
+fn verdict_on(accesses: [Access]) -> advice.Verdict {
+  recording = record(accesses)
+  all = advice.for_every_walk(recording, Geometry { kibibytes: 1, ways: 1, line_bytes: 256 })
+  [named] = all.filter(one => one.walkers.any(id => recording.streams[id].instruction.pc == 0))
+    else panic("each walker is advised once")
+  named.verdict
+}
+
 // Returns whether the swap really reverses something.
 fn check_routine(seed: u64) -> Bool {
   var rng = random.new(seed)
   (events, is_unconditional) = random_routine(edit rng)
-  found = reversal_in(events.map(event => event.access))
+  accesses = events.map(event => event.access)
+  found = reversal_in(accesses)
   reverses = swap_reverses(events)
   if reverses {
     expect found is not none
+    expect verdict_on(accesses) is :reverses(_)
   } else {
     expect found is none or (not is_unconditional and found?.is_certain == false)
   }

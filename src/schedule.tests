@@ -43,3 +43,27 @@ test "nothing moves out of its sweep" {
   expect addresses_after_swap(accesses, 1) == sorted + sorted + sorted + sorted + [7, 3] + sorted
   expect iterations(accesses, 1)[99..103].map(one => one.sweep) == [3, 4, 5, 6]
 }
+
+// The claims on safety would say too little if `runs_first` left out some pairs.
+fn check_runs_first(_walker: Folded, _reach: Int) {
+  spec addresses = _walker.addresses()
+  tested claim if _walker.pieces.size == 1 and addresses.first() == 77_000 {
+    every first, here in addresses {
+      every second, there in addresses {
+        runs_first(_walker, _reach, first, second) == (here < there)
+      }
+    }
+  }
+}
+
+test "the order that the claims speak of is that of the swapped loops" {
+  set_max_claim_steps(100_000_000)
+  shape = each(0..3)
+  accesses = by_columns(7, 7, (row, column) => {
+    if in_shape(shape, row, column) { [load(1, 77_000 + 800 * row + 8 * column)] } else { [] }
+  })
+
+  walker = record(accesses).streams[0].addresses
+  expect walker.pieces.size == 1
+  check_runs_first(walker, 1)
+}
