@@ -44,7 +44,6 @@ pub fn Part.add_to(self, edit folder: Folder) {
 
     add_singles(@singles, from, placed.singles_before, edit folder)
     folder.add_run(placed.run)
-    proof one_more_run(@runs[..done + 1], @runs[..done], @singles.items())
     from = placed.singles_before
   }
 
@@ -68,7 +67,6 @@ inline fn Part.add(edit self, address: u64) {
   claim @addresses() == (old self).addresses() + [Int(address)]
 
   if @open.count > 0 and address == @expected {
-    proof shape.one_more_step(@open.start, @open.stride, @open.count)
     @open.count += 1
     @expected +%= @open.stride
   } else {
@@ -87,7 +85,6 @@ fn Part.add_unexpected(edit self, address: u64) {
   (a, b, c, d) = (@singles.get(from), @singles.get(from + 1), @singles.get(from + 2), address)
   if (b -% a == c -% b) & (c -% b == d -% c) {
     proof four_make_a_run(a, b, c, d)
-    prove @singles.items()[from..] == [a, b, c, d]
     @singles.truncate(from)
     (@open, @expected) = (Run { start: a, stride: b -% a, count: shortest_run }, d +% (b -% a))
   }
@@ -99,11 +96,6 @@ inline fn Part.add_run(edit self, run: Run) {
 
   expected = moved(run.start, run.stride, run.count)
   if @open.count > 0 and run.start == @expected and run.stride == @open.stride {
-    proof {
-      shape.spaced_splits(@open.start, run.stride, @open.count + run.count, @open.count)
-      shape.steps_add(@open.start, run.stride, @open.count, run.count)
-    }
-
     @open.count += run.count
   } else {
     @close_run()
@@ -148,11 +140,7 @@ simd fn count_evenly_spaced(addresses: [u64], start: u64, stride: u64) -> Int {
 
   if addresses.first() != start { return 0 }
 
-  proof shape.first_steps(start, stride)
   for at in 1..addresses.size {
-    invariant every i in 0..at { addresses[i] == stepped(start, stride, i) }
-
-    proof shape.one_more_step(start, stride, at - 1)
     if addresses[at] -% addresses[at - 1] != stride { return at }
   }
 
@@ -165,7 +153,6 @@ inline fn Part.close_run(edit self) {
   if @open.count > 0 {
     @runs.push(PlacedRun { singles_before: @singles.size(), run: @open })
     @open.count = 0
-    proof one_more_run(@runs, old @runs, @singles.items())
   }
 }
 
@@ -240,7 +227,6 @@ pub fn Gatherer.cycle_of(self, instructions: [Instruction]) -> Cycle? {
   var ids = List<Id>(), has_repeats = false
   for done, instruction in instructions {
     invariant ids.size == done and (has_repeats or are_distinct(ids))
-    invariant every at in 0..done { @instructions().get(ids[at]) == instructions[at] }
 
     id = try @ids.get(instruction)
     has_repeats = has_repeats or ids.has(id)
@@ -318,7 +304,6 @@ pub fn Gatherer.add_passes(
   @time += size * passes.count
   proof {
     order_of_passes(cycle, passes, body, instructions_of(@parts), passes.count)
-    unfold passes.accesses(body, passes.count)
   }
 
   prove every at in old @time..@time { body.has(@accesses[at].instruction) }
@@ -358,11 +343,7 @@ inline fn add_by_pass(
   for pass in 0..passes.count {
     spec done = earlier + passes.accesses(body, pass)
 
-    invariant are_shares_of(parts, done) and instructions_of(parts) == known
-    invariant have_same_times(parts, old parts)
-
     for at, id in cycle.ids {
-      invariant have_same_times(parts, old parts)
       invariant are_shares_of(parts, done + passes.one(body, pass)[..at])
         and instructions_of(parts) == known
 
@@ -377,8 +358,6 @@ inline fn add_by_pass(
         passes.one(body, pass)[at],
       )
     }
-
-    proof unfold passes.accesses(body, pass + 1)
   }
 }
 
@@ -396,9 +375,7 @@ inline fn add_by_instruction(
   claim are_shares_of(parts, all) and instructions_of(parts) == known
   claim have_same_times(parts, old parts)
 
-  prove are_distinct(body)
   for at, id in cycle.ids {
-    invariant have_same_times(parts, old parts)
     invariant instructions_of(parts) == known
     invariant every part in parts {
       part.is_share_of(if body[..at].has(part.instruction) { all } else { earlier })

@@ -114,7 +114,6 @@ pub fn Folded.push_formula(edit self, take formula: Formula) {
   claim @addresses() == (old self).addresses() + formula.addresses()
 
   @pieces.push(:regular(formula))
-  proof last_piece(@pieces, old @pieces, @leftovers.items())
 }
 
 // If the last addresses are enough evenly spaced leftovers, this removes them and returns them.
@@ -132,7 +131,6 @@ pub fn Folded.take_run(edit self) -> Run? {
 
   stride = @leftovers.get(from + 1) -% @leftovers.get(from)
   spec items = @leftovers.items()
-  proof shape.first_steps(items[from], stride)
   for at in from + 2..stretch.to {
     invariant every i in 0..at - from { items[from + i] == stepped(items[from], stride, i) }
 
@@ -141,8 +139,6 @@ pub fn Folded.take_run(edit self) -> Run? {
   }
 
   run = Run { start: @leftovers.get(from), stride, count: @min_repeats }
-  prove run.addresses() == items[from..]
-  prove run.addresses() == @addresses().last_items(@min_repeats)
   @drop_leftovers(@min_repeats)
   run
 }
@@ -244,7 +240,6 @@ fn Folded.push_start_of(edit self, formula: Formula, count: Int) {
   claim @addresses() == (old self).addresses() + formula.addresses()[..count]
 
   spec nest = formula.shape()
-  proof shape.has_an_address(nest)
   if formula.outer.is_empty() {
     @push_or_unroll(Formula { first: Run { ..formula.first, count } })
     return
@@ -262,7 +257,6 @@ fn Folded.push_start_of(edit self, formula: Formula, count: Int) {
   }
 
   proof shape.real_pass(nest, whole)
-  prove formula.addresses()[..count] == nest.passes(0, whole) + nest.pass(whole).addresses()[..left]
   if whole > 0 { @push_or_unroll(formula.with_passes(0, whole)) }
   if left > 0 { @push_start_of(formula.pass(whole), left) }
 }
@@ -297,7 +291,6 @@ fn Folded.drop_leftovers(edit self, count: Int) {
   claim count <= (old self).addresses().size
     and @addresses() == (old self).addresses()[..(old self).addresses().size - count]
 
-  proof last_piece(@pieces, @pieces[..@pieces.size - 1], @leftovers.items())
   some(:irregular(stretch)) = @pieces.pop() else panic("the last piece is irregular")
   to = stretch.to - count
   @leftovers.truncate(to)
@@ -308,10 +301,7 @@ fn Folded.drop_leftovers(edit self, count: Int) {
     (old @leftovers).items(),
     @leftovers.items(),
   )
-  if to > stretch.from {
-    @pieces.push(:irregular(Stretch { from: stretch.from, to }))
-    proof last_piece(@pieces, earlier, @leftovers.items())
-  }
+  if to > stretch.from { @pieces.push(:irregular(Stretch { from: stretch.from, to })) }
 }
 
 // Gives back the addresses of a Folded, one at a time.
@@ -337,15 +327,12 @@ pub inline fn Expander.next(edit self, folded: Folded) -> u64 {
   }
 
   if @row.count == 0 and @stretch.from == @stretch.to { @refill(folded) }
-  spec filled = self
   if @row.count > 0 {
     address = @row.take_first()
-    proof if filled.follows(folded) { moves_on(filled, self, folded, 1) }
     return address
   }
 
   @stretch.from += 1
-  proof if (old self).follows(folded) { moves_on(filled, self, folded, 1) }
   folded.leftovers.get(@stretch.from - 1)
 }
 
@@ -399,13 +386,11 @@ pub fn Expander.skip(edit self, folded: Folded, count: Int) {
     invariant if applies { left >= 0 and @is_at(folded, end - left) }
 
     if @row.count == 0 and @stretch.from == @stretch.to { @refill(folded) }
-    spec filled = self
     in_row = min(left, @row.count)
     in_stretch = min(left, @stretch.to - @stretch.from)
     @row.skip(in_row)
     @stretch.from += in_stretch
     left -= in_row + in_stretch
-    proof if applies { moves_on(filled, self, folded, in_row + in_stretch) }
   }
 }
 
@@ -413,11 +398,6 @@ fn Expander.refill(edit self, folded: Folded) {
   proved require @row.count == 0 and @stretch.from == @stretch.to
   spec applies = (old self).follows(folded)
   claim if applies { @is_at(folded, (old self).position(folded)) and @ready() > 0 }
-
-  proof {
-    unfold @follows(folded)
-    unfold @position(folded)
-  }
 
   if not @passes.is_empty() and folded.pieces[@next_piece - 1] is :regular(nest) {
     if nest.advance(edit @passes) is not none {

@@ -55,8 +55,6 @@ pub fn Folder.add_all(edit self, addresses: [u64]) {
 
   var at = 0
   while at < addresses.size {
-    invariant 0 <= at <= addresses.size and @extends(old self, addresses[..at])
-
     @add(addresses[at])
     at += 1
 
@@ -76,7 +74,6 @@ pub fn Folder.add_run(edit self, run: Run) {
 
   var rest = run
   while rest.count > 0 {
-    invariant @is_valid() and @min_repeats() == (old self).min_repeats()
     invariant @addresses() + rest.addresses() == (old self).addresses() + run.addresses()
 
     if @expects(rest.start) and @expected.stride == rest.stride {
@@ -207,7 +204,6 @@ fn Folder.predict_row(edit self) {
     proof {
       shape.within_pass(nest.shape(), @passes)
       shape.row_is_at_its_offset(next_pass(nest), @passes)
-      shape.real_through_row(next_pass(nest), @passes)
     }
 
     @expected = nest.row_at(@passes)
@@ -230,8 +226,6 @@ fn Folder.close(edit self) {
     @add_first(unfinished, arrived)
   } else {
     formula.first.count = arrived
-    proof shape.loop_repeats(formula.shape(), @min_repeats())
-    prove formula.addresses() == formula.first.addresses()
     @settle(formula)
   }
 }
@@ -284,12 +278,6 @@ fn Folder.extended_backward(edit self, take nest: Formula) -> Formula {
 
   var from = 0
   loop {
-    invariant from <= 0
-      and are_real(loops.passes(from, to))
-      and @min_repeats() == (old self).min_repeats()
-    invariant @folded.addresses() + loops.passes(from, to)
-      == (old @folded).addresses() + nest.addresses()
-
     earlier = nest.pass(from - 1)
     if earlier.has_empty_loop() or not @folded.take_matching(earlier) { break }
     from -= 1

@@ -35,7 +35,6 @@ pub spec fn Formula.addresses(self) -> [Int] { @shape().addresses() }
 pub inline fn moved(address: u64, stride: u64, times: Int) -> u64 {
   claim result == stepped(address, stride, times)
 
-  proof shape.stepped_wraps(address, stride, times)
   address +% stride *% u64.wrap(times)
 }
 
@@ -52,8 +51,6 @@ pub inline fn Run.take_first(edit self) -> u64 {
   claim @start == stepped(old @start, @stride, 1)
   claim if old @count > 0 { (old self).addresses() == [Int(result)] + @addresses() }
 
-  proof shape.first_steps(@start, @stride)
-  proof if @count > 0 { shape.spaced_splits(@start, @stride, @count, 1) }
   @count -= 1
   replace(edit @start, @start +% @stride)
 }
@@ -66,7 +63,6 @@ pub inline fn Run.skip(edit self, count: Int) {
     (old self).addresses() == spaced(old @start, @stride, count) + @addresses()
   }
 
-  proof if 0 <= count <= @count { shape.spaced_splits(@start, @stride, @count, count) }
   @start = moved(@start, @stride, count)
   @count -= count
 }
@@ -160,8 +156,6 @@ pub fn Formula.has_row(self, passes: [Int]) -> Bool {
   claim result == @shape().has_row(passes)
 
   for level in 0..@outer.size {
-    invariant every inner in 0..level { @shape().count_at(passes, inner) >= 1 }
-
     if @count_at(level, passes) < 1 { return false }
   }
 
@@ -187,14 +181,9 @@ pub fn Formula.advance(self, edit passes: [Int]) -> Int? {
   }
 
   for level in 0..@outer.size {
-    invariant passes == old passes and nest.is_last(passes, level)
-
     if passes[level] + 1 < @count_at(level, passes) {
       passes[level] += 1
       passes[..level].fill(0)
-      prove nest.advances(old passes, passes, level) by {
-        unfold nest.advances(old passes, passes, level)
-      }
 
       proof if nest.reaches(old passes) and nest.has_row(old passes) {
         shape.next_row(nest, old passes, passes, level)
@@ -243,10 +232,7 @@ pub fn Formula.next_corner(self, edit passes: [Int]) -> Bool {
   }
 
   spec next = passes
-  proof {
-    unfold @shape().advances(old passes, next, level)
-    shape.same_count(@shape(), old passes, next, level)
-  }
+  proof { shape.same_count(@shape(), old passes, next, level) }
 
   passes[level] = @count_at(level, passes) - 1
   prove every corner: Spot {
@@ -282,11 +268,8 @@ pub fn Formula.pass(self, number: Int) -> Formula {
 
   top = @outer.last() else panic("only a nest has passes")
   var inner = copy @outer[..@outer.size - 1]
-  proof unfold @shape().pass(number)
   for level in 0..inner.size {
-    invariant inner.size == @outer.size - 1
     invariant every at in 0..level { inner[at].level() == @shape().pass(number).outer[at] }
-    invariant every at in level..inner.size { inner[at] == @outer[at] }
 
     inner[level].count += top.growth[level] * number
   }
@@ -317,9 +300,6 @@ pub fn Formula.has_empty_loop(self) -> Bool {
 
   var passes = @first_passes()
   while @has_row(passes) {
-    invariant @shape().reaches(passes)
-    invariant are_real(@addresses().first_items(@shape().offset(passes)))
-
     proof shape.real_through_row(@shape(), passes)
     if @advance(edit passes) is none { return false }
   }
@@ -339,7 +319,6 @@ pub fn Formula.repeats_at_least(self, repeats: Int) -> Bool {
   spec applies = are_real(@addresses()) and repeats > 1
   var passes = @first_passes(), longest_row = 0, last_passes = @first_passes()
   loop {
-    invariant passes.size == @outer.size and last_passes.size == @outer.size
     invariant if applies {
       @shape().reaches(passes) and shape.has_made(@shape(), longest_row, last_passes, repeats)
     }
@@ -347,17 +326,12 @@ pub fn Formula.repeats_at_least(self, repeats: Int) -> Bool {
     proof if applies { shape.row_has_made(@shape(), passes, repeats) }
     longest_row = max(longest_row, @row_at(passes).count)
     for level, pass in passes {
-      invariant last_passes.size == @outer.size
       invariant if applies { shape.has_made(@shape(), longest_row, last_passes, repeats) }
 
       last_passes[level] = max(last_passes[level], pass)
     }
 
     if @advance(edit passes) is none { break }
-  }
-
-  proof if applies {
-    shape.has_made_enough(@shape(), longest_row, last_passes, repeats)
   }
 
   longest_row >= repeats and last_passes.all(pass => pass + 1 >= repeats)
@@ -393,7 +367,5 @@ pub fn Formula.loop_to(self, next: Formula) -> Loop? {
 
   stride = next.first.start -% @first.start
   step = Loop { count: 2, stride, row_growth: next.first.count - @first.count, growth }
-  proof shape.first_steps(@first.start, stride)
-  prove next.shape().outer == @shape().shifted(step.level(), 1).outer
   step
 }

@@ -60,14 +60,7 @@ fn footprints_at_risk(recording: Recording, body: Body) -> List<Footprint> {
   }
 
   footprints = body.members.map(member => Footprint.of(member, recording))
-  prove members_of(footprints) == body.members
-    and every footprint in footprints { footprint.is_right(recording) }
   at_risk = footprints.filter(mine => footprints.any(theirs => mine.may_conflict_with(theirs)))
-  prove every mine in footprints {
-    every theirs in footprints {
-      if mine.may_conflict_with(theirs) { at_risk.has(mine) }
-    }
-  }
 
   proof if is_safe_among(recording, body, members_of(at_risk)) {
     others_are_safe(recording, body, footprints, at_risk)
@@ -84,7 +77,6 @@ fn Footprint.of(member: Member, recording: Recording) -> Footprint {
   size = u64(stream.instruction.size)
   var expander = Expander.new(), low = u64.max_value(), high = u64(0), odd_bits = size
   var left = stream.count
-  proof folded.expander_starts(expander, stream.addresses, 0)
   while left > 0 {
     invariant expander.is_at(stream.addresses, stream.count - left)
     invariant every at in 0..stream.count - left { low <= addresses[at] <= high }
@@ -96,9 +88,6 @@ fn Footprint.of(member: Member, recording: Recording) -> Footprint {
     rest = expander.row
     if rest.count > 0 and rest.span() is some(span) {
       (low, high, odd_bits) = (min(low, span.low), max(high, span.high), odd_bits | rest.stride)
-      spec from = stream.count - left
-      proof folded.row_comes_next(expander, stream.addresses)
-      prove every at in from..from + rest.count { addresses[at] == rest.addresses()[at - from] }
       expander.skip(stream.addresses, rest.count)
       left -= rest.count
     }
@@ -127,9 +116,7 @@ fn updates_in_place(recording: Recording, body: Body, at_risk: [Footprint]) -> B
   claim if result { is_safe_among(recording, body, members_of(at_risk)) }
 
   walker = recording.streams[body.members[0].id]
-  for done, mine in at_risk {
-    invariant every earlier in at_risk[..done] { earlier.is_in_place(recording, body, at_risk) }
-
+  for mine in at_risk {
     stream = recording.streams[mine.member.id]
     is_in_place = gives_each_iteration_its_own_bytes(stream, walker.addresses, body.reach)
       and at_risk.all(theirs => {

@@ -81,10 +81,6 @@ inline fn Leftovers.unpack(self, from: Int, to: Int, edit rows: List<u64>) {
 
   if @blocks.get(from / block_size + 1) is some(next) { next.prefetch() }
   @blocks[from / block_size].unpack(from % block_size, to - from, edit rows)
-  prove every at in from..to { rows[skipped + at - from] == @items()[at] } by {
-    prove at / block_size == from / block_size and at % block_size == from % block_size + at - from
-    prove @items()[at] == @blocks[from / block_size].item(at % block_size)
-  }
 }
 
 pub inline fn Leftovers.push(edit self, address: u64) {
@@ -175,7 +171,6 @@ simd fn Block.pack(addresses: [u64]) -> Block {
 
   for row in 0..64 {
     invariant 0 <= used < 64 and at % lanes == 0 and 8 * at + used == row * width
-    invariant words.size == width * lanes
     invariant every i in 0..at {
       words[i] == packed_word(numbers, width, row, i % lanes, i / lanes)
     }
@@ -218,7 +213,6 @@ simd fn Block.unpack(self, from: Int, count: Int, edit rows: List<u64>) {
   (base, shift, width) = (@base, @shift, @width)
   mask = u64.max_value() >> (64 - width)
   for row in first..end {
-    invariant rows.size >= (end - first) * lanes
     invariant every i in 0..(row - first) * lanes { rows[i] == @item(first * lanes + i) }
 
     (at, used) = (row * width / 64 * lanes, row * width % 64)
@@ -254,6 +248,5 @@ fn Block.get(self, at: Int) -> u64 {
   var value = @words[word] >> used
   if used + @width > 64 { value |= @words[word + lanes] <<% (64 - used) }
   proof ignores_next_word(@words[word], @words.get(word + lanes) else 0, used, @width)
-  prove value & mask_of(@width) == @number(at / lanes, at % lanes)
   @base + ((value & (u64.max_value() >> (64 - @width))) << @shift)
 }

@@ -48,11 +48,7 @@ fn Bound.at(self, point: [Int]) -> Int {
   claim result == @value(point)
 
   var value = @constant
-  for outer, factor in @factors {
-    invariant value == @constant + dot(@factors, point, outer)
-
-    value += factor * point[outer]
-  }
+  for outer, factor in @factors { value += factor * point[outer] }
 
   value
 }
@@ -63,7 +59,6 @@ pub fn Nest.of(formula: Formula) -> Nest {
 
   var nest = Nest { loops: [], origin: formula.first.start }
   for level in reverse 0..formula.outer.size {
-    invariant nest.origin == formula.first.start and are_zero(nest.starts())
     invariant nest.strides() == strides_of(formula.shape())[..formula.outer.size - level]
 
     growth = formula.outer[level + 1..].map(above => above.growth[level])
@@ -127,14 +122,11 @@ fn Nest.measure(edit self, formula: Formula) {
   for at in 0..@loops.size {
     invariant @loops.size == old @loops.size
       and @origin == wrapped(old @origin + dot(strides, lows, at))
-    invariant every done in 0..at { is_shifted(@loops[done], (old @loops)[done], ranges, done) }
-    invariant every later in at..@loops.size { @loops[later] == (old @loops)[later] }
 
     edit each_loop = @loops[at]
     each_loop.extent = highs[at] - lows[at] + 1
     each_loop.from.constant = each_loop.from.at(lows) - lows[at]
     each_loop.to.constant = each_loop.to.at(lows) - lows[at]
-    proof steps_wrap(@origin, old @origin + dot(strides, lows, at), each_loop.stride, lows[at])
     @origin = moved(@origin, each_loop.stride, lows[at])
   }
 
@@ -153,9 +145,6 @@ fn Nest.ranges(self, formula: Formula) -> Ranges {
   var point = List.filled(@loops.size, 0), passes = formula.first_passes()
   var ranges = Ranges { lows: point, highs: point }
   loop {
-    invariant ranges.lows.size == @loops.size
-      and ranges.highs.size == @loops.size
-      and every pass in passes { pass >= 0 }
     invariant every corner: Spot {
       if loops.is_corner(corner.passes) and is_later(passes, corner.passes) {
         ranges.cover_row(starts, loops, corner.passes)
@@ -165,7 +154,6 @@ fn Nest.ranges(self, formula: Formula) -> Ranges {
     @locate_row(passes, edit point)
     spec before = ranges
     ranges.widen(point, formula.row_at(passes).count)
-    prove ranges.cover_row(starts, loops, passes)
     prove every row: Spot {
       if before.cover_row(starts, loops, row.passes) { ranges.cover_row(starts, loops, row.passes) }
     }
@@ -196,8 +184,6 @@ pub fn Nest.locate_row(self, passes: [Int], edit point: [Int]) {
 
   proof point_has_its_indexes(@starts(), indexes)
   for at, each_loop in @loops {
-    invariant every outer in 0..at { point[outer] == point_of(@starts(), indexes)[outer] }
-
     proof sums.same_dot(each_loop.from.factors, point, point_of(@starts(), indexes), at)
     pass = if at < passes.size { passes[passes.size - 1 - at] } else { 0 }
     point[at] = each_loop.from.at(point) + pass

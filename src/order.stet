@@ -71,19 +71,12 @@ pub fn Page.pack(ids: [Id]) -> Page {
     distance = max(at - replace(edit began_at[id % 1024], u16(at)), 1)
     var end = at + 1
     while end < ids.size and ids[end] == ids[end - distance] {
-      invariant at < end <= ids.size and repeats_from(ids[..end], at + 1, distance)
-
       end += 1
       if end - at == long_phrase { end += shared_size(ids[end..], ids[end - distance..]) }
     }
 
-    spec earlier = phrases
     phrases.push(Phrase { id, distance: u16(distance), length: u16(end - at - 1) })
-    proof {
-      last_phrase(phrases, earlier)
-      repeating_continues(ids[..end], at + 1, distance)
-      prove ids[..end][..at + 1] == spelled(earlier) + [id]
-    }
+    proof { repeating_continues(ids[..end], at + 1, distance) }
 
     at = end
   }
@@ -120,14 +113,10 @@ pub fn Page.unpacked(self) -> List<Id> {
       and 0 <= at <= ids.size
       and ids[..at] == spelled(@phrases[..done])
 
-    proof {
-      first_phrases_are_valid(@phrases, done + 1)
-      last_phrase(@phrases[..done + 1], @phrases[..done])
-    }
+    proof { first_phrases_are_valid(@phrases, done + 1) }
 
     ids[at] = phrase.id
     end = at + 1 + phrase.length
-    prove ids[..at + 1] == spelled(@phrases[..done]) + [phrase.id]
     repeat_from(edit ids[..end], at + 1, phrase.distance)
     at = end
   }
@@ -153,9 +142,6 @@ inline fn repeat_from(edit ids: [Id], from: Int, distance: Int) {
 
   var at = from
   while at < ids.size {
-    invariant from <= at <= ids.size and (at == ids.size or (at - from) % distance == 0)
-    invariant ids[..at] == continued((old ids)[..from], distance, at - from)
-
     count = min(ids.size - at, at - from + distance)
     proof copying_continues((old ids)[..from], distance, at - from, count)
     ids.copy_items(from - distance, at, count)
@@ -182,10 +168,7 @@ pub inline fn Page.each_id<E>(self, visit: fn(Id) fails E) {
 pub fn Page.has_any(self, is_wanted: fn(Id) -> Bool) -> Bool {
   claim result or every id in @ids() { not is_wanted(id) }
 
-  proof {
-    each_id_begins_a_phrase(@phrases)
-    continues_with_the_same_ids(spelled(@phrases), @loop_size, @loop_size * @passes)
-  }
+  proof { each_id_begins_a_phrase(@phrases) }
 
   @phrases.any(phrase => is_wanted(phrase.id))
 }
@@ -243,7 +226,6 @@ pub inline fn Order.add(edit self, id: Id) {
 
   if @loop_size > 0 {
     if id == @loop_ids()[@phase] {
-      proof one_more_id(@unpacked.last_items(@loop_size), @passes, @phase)
       @phase += 1
       if @phase == @loop_size { (@passes, @phase) = (@passes + 1, 0) }
       return
@@ -282,7 +264,6 @@ pub fn Order.add_loop(edit self, ids: [Id], passes: Int) {
   @unpacked.extend(ids)
   (@loop_size, @passes) = (ids.size, passes - 1)
   proof after_whole_passes(ids, 1, ids.size * (passes - 1))
-  prove @unpacked.last_items(ids.size) == ids
 }
 
 pub fn Order.add_page(edit self, take page: Page) {
@@ -312,13 +293,6 @@ pub fn Order.add_pages(edit self, take pages: List<Page>, new_ids: [Id]) {
       and are_renumbered(added, ids_of((old pages)[..done]), new_ids)
 
     renumbered = page.renumbered(new_ids)
-    proof renumbered_parts(
-      added,
-      ids_of((old pages)[..done]),
-      renumbered.ids(),
-      (old pages)[done].ids(),
-      new_ids,
-    )
     spec added = added + renumbered.ids()
     @add_page(renumbered)
   }
@@ -330,7 +304,6 @@ fn Order.add_stretch(edit self, ids: [Id], times: Int) {
   if times > 1 {
     @add_loop(ids, times)
   } else {
-    proof after_whole_passes(ids, 1, 0)
     for done, id in ids {
       invariant @ids() == (old self).ids() + ids[..done]
 

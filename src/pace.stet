@@ -32,8 +32,6 @@ pub fn keeps_step(recording: Recording, body: Body, member: Member) -> Bool {
     } by {
       access_is_in_its_stream(recording, time)
     }
-
-    unfold is_in_step(recording, body, member)
   }
 
   is_steady
@@ -131,7 +129,6 @@ fn Pace.after(self, ids: [Id], ahead: Int) -> Int? {
       }
     }
 
-    proof holds_in_parts(self, ids[..at], [ids[at]], ahead)
     now += Int(ids[at] == @walker) - Int(ids[at] == @member)
     at += 1
   }
@@ -144,16 +141,9 @@ proof fn holds_in_parts(pace: Pace, first: [Id], second: [Id], ahead: Int) {
   claim pace.holds(first + second, ahead)
 
   both = first + second
-  unfold pace.holds(first, ahead)
-  unfold pace.holds(second, ahead + pace.lead_in(first))
   prove every at, id in both {
     id != pace.member or ahead + pace.lead_in(both[..at]) == pace.lead
-  } by {
-    prove both[..at]
-      == if at < first.size { first[..at] } else { first + second[..at - first.size] }
   }
-
-  unfold pace.holds(both, ahead)
 }
 
 proof fn holds_on_every_pass(pace: Pace, ids: [Id], passes: Int, ahead: Int) {
@@ -180,18 +170,6 @@ proof fn holds_on_equal_turns(pace: Pace, ids: [Id], ahead: Int, at: Int, size: 
   claim pace.holds(ids[..end], ahead) and pace.lead_in(ids[..end]) == pace.lead_in(ids[..at])
 
   (earlier, turn) = (ids[..at - size], ids[at - size..at])
-  unfold pace.holds(ids[..at], ahead)
-  prove every i, id in turn {
-    id != pace.member or ahead + pace.lead_in(earlier) + pace.lead_in(turn[..i]) == pace.lead
-  } by {
-    prove ids[..at][earlier.size + i] == id and ids[..at][..earlier.size + i] == earlier + turn[..i]
-  }
-
-  prove turn[0] == pace.member and pace.lead_in(turn) == 0
-  unfold pace.holds(turn, pace.lead)
-  prove every i in at..end { ids[i] == ids[i - size] } by {
-    prove ids[at..][i - at] == ids[at - size..][i - at]
-  }
 
   order.repeating_continues(ids[..end], at, size)
   holds_on_every_pass(pace, turn, repeats, pace.lead)

@@ -46,11 +46,7 @@ proof fn counts_its_addresses(recording: Recording, id: Id, time: Int) {
   claim recording.count_before(id, time)
     == addresses_of(recording.accesses[..time], recording.streams[id].instruction).size
 
-  if time > 0 {
-    counts_its_addresses(recording, id, time - 1)
-    known = recording.streams.map(stream => stream.instruction)
-    prove (recording.ids()[time - 1] == id) == (known[recording.ids()[time - 1]] == known[id])
-  }
+  if time > 0 { counts_its_addresses(recording, id, time - 1) }
 }
 
 // An access is the next one of its instruction's stream.
@@ -66,10 +62,6 @@ pub proof fn access_is_in_its_stream(recording: Recording, time: Int) {
   counts_its_addresses(recording, id, time)
   (earlier, later) = (recording.accesses[..time], recording.accesses[time + 1..])
   prove recording.accesses == earlier + [access] + later
-  prove addresses_of(recording.accesses, access.instruction)
-    == addresses_of(earlier, access.instruction)
-      + [Int(access.address)]
-      + addresses_of(later, access.instruction)
 }
 
 pub fn Recording.all_ids(self) -> List<Id> { List.filled_by(@streams.size, id => Id(id)) }

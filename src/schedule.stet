@@ -78,7 +78,6 @@ pub proof fn positions_follow_the_swap(walker: Folded, reach: Int, first: Int, s
   require runs_first(walker, reach, first, second)
   claim position_of(walker, reach, first) < position_of(walker, reach, second)
 
-  unfold runs_first(walker, reach, first, second)
   prove every at in 0..walker.pieces.size {
     if runs_first_in(
       walker.pieces[at],
@@ -89,7 +88,6 @@ pub proof fn positions_follow_the_swap(walker: Folded, reach: Int, first: Int, s
       position_of(walker, reach, first) < position_of(walker, reach, second)
     }
   } by {
-    piece_is_at_its_offset(walker, at)
     position_in_piece(walker, reach, at, first - walker.offset(at))
     position_in_piece(walker, reach, at, second - walker.offset(at))
     ranks_follow_the_swap(
@@ -172,10 +170,8 @@ fn Schedule.next_row(edit self, addresses: Folded) -> Bool {
       and (result or given == addresses.offset(@next_piece))
   }
 
-  proof unfold @follows(addresses)
   edit swapped = @swapped else return false
   :regular(formula) = addresses.pieces[@next_piece - 1] else panic("a nest is a formula")
-  proof piece_is_at_its_offset(addresses, @next_piece - 1)
   level = formula.advance(edit swapped.passes) else return false
   @left = formula.row_at(swapped.passes).count - 1
   position = swapped.row_position()
@@ -190,10 +186,7 @@ fn Schedule.begin_piece(edit self, addresses: Folded) {
   }
 
   piece = addresses.pieces[@next_piece]
-  proof {
-    unfold @follows(addresses)
-    begins_piece(addresses, @reach, @next_piece)
-  }
+  proof { begins_piece(addresses, @reach, @next_piece) }
 
   @next_piece += 1
   base = @next_base
@@ -214,8 +207,6 @@ fn Schedule.begin_piece(edit self, addresses: Folded) {
     @begin(base, @reach + 1)
     @swapped = none
   }
-
-  proof unfold @follows(addresses)
 }
 
 fn SwappedNest.row_position(edit self) -> Int {
@@ -245,7 +236,6 @@ fn swapped_weights(nest: Nest, reach: Int) -> (List<Int>, Int) {
     invariant weights == weights_from(nest, reach, place)
       and volume == volume_from(nest, reach, place)
 
-    prove at == loop_at(nest, reach, place)
     weights[at] = volume
     volume *= nest.loops[at].extent
   }

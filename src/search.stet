@@ -63,9 +63,7 @@ fn Search.new(scope: Scope, cell_bits: CellBits) -> Search {
   }
 
   (walker, expander) = (scope.body.members[0].id, Expander.new())
-  prove every stream in scope.recording.streams { expander.is_at(stream.addresses, 0) } by {
-    folded.expander_starts(expander, stream.addresses, 0)
-  }
+  prove every stream in scope.recording.streams { expander.is_at(stream.addresses, 0) }
 
   Search {
     walker,
@@ -86,7 +84,6 @@ fn Search.add_page(edit self, scope: Scope, at: Size) fails Found {
   page = scope.recording.pages[at]
   proof order.first_pages_come_first(scope.recording.pages, at + 1)
   if not page.has_any(id => id == @walker or @numbers.get(id) != 0) {
-    prove scope.recording.ids()[before.size..through.size] == page.ids()
     proof passes_over(self, scope, before.size, through.size)
     return
   }
@@ -116,13 +113,9 @@ fn Search.add_stretch(edit self, scope: Scope, ids: [Id], times: Int, done: Proo
   }
 
   for _pass in 0..times {
-    invariant @has_reached(scope, done.size + ids.size * _pass)
-
     spec from = done.size + ids.size * _pass
     proof pass_of_loop(scope.recording.ids(), done, ids, _pass, times)
     for _at, id in ids {
-      invariant @has_reached(scope, from + _at)
-
       @add(scope, id, proof_only(scope.recording.ids()[..from + _at]))
     }
   }

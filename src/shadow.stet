@@ -79,22 +79,16 @@ pub inline fn Shadow.add(edit self, access: Access, earliest: Int, latest: Int) 
       and @cell_bits == old @cell_bits
       and @has_touched(old self, first, cell, touch)
 
-    spec before = self
     if @touch(cell, touch) is some(earlier) {
       fail Overtaking { address: cell <<% @cell_bits, is_of_write: earliest < earlier.write }
     }
 
-    prove @has_touched(before, cell, cell + 1, touch)
-      and @has_touched(old self, first, cell + 1, touch)
     if cell >= last { break }
     cell += 1
   }
 
   prove every byte: u64 {
     if access.address <= byte <= end { first <= byte >> @cell_bits <= last }
-  } by {
-    cells_are_in_order(access.address, byte, @cell_bits)
-    cells_are_in_order(byte, end, @cell_bits)
   }
 
   prove every earlier: Placed {
@@ -102,19 +96,11 @@ pub inline fn Shadow.add(edit self, access: Access, earliest: Int, latest: Int) 
       @has(earlier) and (earliest >= earlier.latest or not conflict(earlier.access, access))
     }
   } by {
-    unfold (old self).has(earlier)
-    unfold @has(earlier)
     if conflict(earlier.access, access) {
       shared = max(access.address, earlier.access.address) >> @cell_bits
       prove first <= shared <= last
-      prove (old self).history_of(shared)
-        .includes(earlier.access.instruction.kind.is_write, earlier.latest)
     }
   }
-}
-
-proof fn cells_are_in_order(lower: u64, higher: u64, bits: CellBits) {
-  claim if lower <= higher { lower >> bits <= higher >> bits } by bits
 }
 
 // Whether it's what `earlier` was, with a touch added to the cells `from..to` that reverses
@@ -145,9 +131,6 @@ inline fn Shadow.touch(edit self, cell: u64, touch: Touch) -> History? {
   @cells[index].add(touch)
   prove every other: u64 {
     @history_of(other) == if other == cell { @cells[index] } else { before.history_of(other) }
-  } by {
-    unfold @history_of(other)
-    unfold before.history_of(other)
   }
 
   none
@@ -165,10 +148,6 @@ inline fn Shadow.index_of(edit self, cell: u64) -> Int {
   start = @block_starts.get_or_insert(block, @cells.size)
   @recent = (block, start)
   if start == @cells.size { @cells.grow_by(cells_per_block, History {}) }
-  prove every other: u64 { @history_of(other) == (old self).history_of(other) } by {
-    unfold @history_of(other)
-    unfold (old self).history_of(other)
-  }
 
   start + within
 }

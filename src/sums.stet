@@ -51,10 +51,6 @@ pub proof fn one_value_differs(factors: [Int], these: [Int], those: [Int], at: I
   require every other in 0..these.size { other == at or those[other] == these[other] }
   claim dot(factors, those, count)
     == dot(factors, these, count) + factors[at] * (those[at] - these[at])
-
-  dot_commutes(factors, these, count)
-  dot_commutes(factors, those, count)
-  one_factor_differs(these, those, at, factors, count)
 }
 
 pub proof fn dot_of_sum(factors: [Int], sum: [Int], these: [Int], those: [Int], count: Int) {
@@ -71,6 +67,4 @@ pub spec fn wrapped(address: Int) -> Int { address.floor_mod(1 << 64) }
 
 pub proof fn wrapped_product(sum: Int, stride: Int, times: Int) {
   claim wrapped(sum + wrapped(stride) * times) == wrapped(sum + stride * times)
-
-  prove wrapped(stride) * times == stride * times - (1 << 64) * (stride.floor_div(1 << 64) * times)
 }

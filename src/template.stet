@@ -175,24 +175,17 @@ pub simd fn Template.matching_passes(self, text: [u8], limit: Int) -> Int {
 
     if masks.bitmask_x64(k => wrong[k] != 0) != 0 {
       same = first_difference(found, wanted)
-      proof step_is_like(self, text, at, same)
       at += same
       break
     }
 
     prove every k in 0..step { is_like(found[k], wanted[k]) }
-    proof {
-      step_is_like(self, text, at, step)
-      next_phase(at, @period)
-    }
 
     at += step
     phase = if phase + turn < @period { phase + turn } else { phase + turn - @period }
   }
 
   passes = min(at / @period, limit)
-  prove 0 <= passes and passes * @period <= at
-  proof unfold @matches(text, passes)
   passes
 }
 
@@ -207,9 +200,6 @@ inline fn first_difference(found: [u8], wanted: [u8]) -> Int {
 
     at = 64 * row
     wrong = masks.bitmask_x64(k => min(found[at + k] ^ wanted[at + k], wanted[at + k]) != 0)
-    prove every k in at..at + wrong.trailing_zeros() { is_like(found[k], wanted[k]) } by {
-      prove (wrong >> (k - at)) & 1 == 0 by bits
-    }
 
     first = if wrong != 0 { at + wrong.trailing_zeros() } else { first }
   }
@@ -239,7 +229,6 @@ pub simd fn Template.read_holes(self, text: [u8], count: Int, edit passes: Passe
   passes.runs.clear()
   for _number in 0..@holes.size {
     invariant passes.count == count and passes.are_whole() and passes.runs.size == _number
-    invariant @has_read_so_far(text, passes)
 
     if not @read_next_hole(text, edit passes) { return false }
   }
@@ -263,24 +252,16 @@ inline fn Template.read_next_hole(self, text: [u8], edit passes: Passes) -> Bool
   if hole.guess_run(from_hole, @period, count) is some(run)
       and hole.shows(run, from_hole, @period) {
     passes.runs.push(run)
-    proof unfold hole.holds_run(from_hole, @period, run, count)
-    prove every pass in 0..count {
-      passes.item(number, pass) == stepped(run.start, run.stride, pass)
-    }
   } else {
     passes.runs.push(none)
     passes.addresses.grow_to(@holes.size * count, 0)
-    prove (number + 1) * count <= @holes.size * count
     edit column = passes.addresses.chunk(number, count)
     if not hole.convert(from_hole, @period, edit column) { return false }
-    spec converted = column
-    prove every pass in 0..count { passes.item(number, pass) == converted[pass] }
   }
 
   proof hole_is_read(self, text, passes, number)
   prove every earlier in 0..number { @has_read(text, passes, earlier) } by {
     prove number * count <= @holes.size * count
-    earlier_hole_stays_read(self, text, old passes, passes, earlier)
   }
 
   true
@@ -317,7 +298,6 @@ inline fn Hole.shows(self, run: Run, text: [u8], period: Period) -> Bool {
     invariant from == group * _done * period and are_spread(values, run, group * _done, shift)
     invariant if @finds_none(wrong) { @holds_run(text, period, run, group * _done) }
 
-    prove (group * _done + group - 1) * period <= (run.count - 1) * period
     words = load_group(text, from, period)
     compare_group(values, words, edit wrong, proof_only(@missing_bits))
     proof if @finds_none(wrong) {
@@ -349,7 +329,6 @@ inline fn Hole.shows(self, run: Run, text: [u8], period: Period) -> Bool {
 
   var any_wrong = u64(0)
   for k in 0..group { any_wrong |= wrong[k] }
-  proof none_in_any(wrong, any_wrong, @missing_bits)
   any_wrong <<% @missing_bits == 0
 }
 
@@ -370,11 +349,6 @@ inline fn spread_group(run: Run, first: Int, shift: Int) -> [u64; group] {
   start = moved(run.start, run.stride, first)
   var values = [u64(0); group]
   for k in 0..group {
-    invariant every i in 0..k {
-      values[i] == spread(stepped(run.start, run.stride, first + i), shift)
-    }
-
-    proof shape.steps_add(run.start, run.stride, first, k)
     values[k] = spread_digits(moved(start, run.stride, k) <<% shift) | carry_bits
   }
 
@@ -442,7 +416,6 @@ inline fn Hole.convert(self, text: [u8], period: Period, edit addresses: [u64]) 
     }
 
     first = min(next, addresses.size - group)  // The last group may overlap the one before.
-    prove (first + group - 1) * period <= (addresses.size - 1) * period
     var words = load_group(text, first * period, period)
     spec loaded = words
     for k in 0..group { words[k] = (words[k] <<% missing_bits) | padding }
@@ -452,7 +425,6 @@ inline fn Hole.convert(self, text: [u8], period: Period, edit addresses: [u64]) 
     for k in 0..group { out[k] = high | values[k] }
     proof if every byte in wrong { byte == 0 } {
       prove every pass in first..first + group { @holds(text, pass * period, addresses[pass]) } by {
-        loaded_word(loaded, text, first, period, pass)
         word_fills_hole(self, text, pass * period, loaded[pass - first], values[pass - first])
       }
     }
@@ -486,7 +458,6 @@ inline fn convert_group(words: [u64; group], edit wrong: [u8; 8 * group]) -> [u6
 
     is_letter = bytes[k] > '9'
     value = (if is_letter { bytes[k] +% 9 } else { bytes[k] }) & 15
-    proof written_again(bytes[k], value, wrong[k])
     wrong[k] |= digits[value] ^ if is_letter { bytes[k] | 0x20 } else { bytes[k] }
     bytes[k] = value
   }

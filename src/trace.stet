@@ -62,7 +62,6 @@ pub inline fn parse_line(line: [u8]) -> Line fails Problem {
   claim if notation.meaning(line) returns meant { succeeds and result == meant }
   claim if notation.meaning(line) fails problem { fails problem }
 
-  proof unfold notation.meaning(line)
   at = skip_blanks(line, 0)
   first = line.get(at) else return :comment
   match first {
@@ -186,7 +185,6 @@ inline fn parse_hex(line: [u8], from: Size) -> (u64, Size) fails Problem {
 
     prove is_hex(line[at]) and hex_values[line[at]] == digit_value(line[at])
     proof {
-      notation.one_more_digit(line, start, at)
       notation.more_digits_are_no_less(line, start, at + 1, end_of(:hexadecimal, line, start))
     }
 
@@ -206,10 +204,8 @@ inline fn parse_size(line: [u8], from: Size) -> ByteCount fails Problem {
 
   var at = from, size = 0
   while at < line.size and line[at].is_digit() and size <= 65_535 {
-    invariant from <= at <= end_of(:decimal, line, from)
     invariant size == if at == from { 0 } else { decimal_value(line[from..at]) }
 
-    proof notation.one_more_digit(line, from, at)
     size = size * 10 + Int(line[at] - '0')
     at += 1
   }

@@ -20,7 +20,6 @@ pub inline fn parse(text: [u8]) -> (Line, Size)? {
   claim if result is some((line, size)) { begins_with(text, line, size) }
 
   digits = u64(masks.bitmask_x32(k => (text[k] -% '0' < 10) | ((text[k] | 0x20) -% 'a' < 6)))
-  prove marks_digits(digits, text)
   start = text.load_le32(0) & 0xff_ffff
   if start == instruction_start {
     prove text[0] == 'I' and text[1] == ' ' and text[2] == ' '
@@ -31,7 +30,6 @@ pub inline fn parse(text: [u8]) -> (Line, Size)? {
         and text[13] == '\n'
         and text[12] is '1'..='9' {
       pc = eight_digits(text, 3)
-      prove every k in 3..11 { has_bit(digits, k) }
       proof {
         usual_ending(text, 3, 11, 14, pc, Int(text[12]) - '0')
         instruction_line(text, pc, Int(text[12]) - '0', 14)
@@ -41,7 +39,6 @@ pub inline fn parse(text: [u8]) -> (Line, Size)? {
     }
 
     (pc, _size, end) = try address_and_size(text, digits, 3, ',')
-    proof instruction_line(text, pc, _size, end)
     return (:instruction(pc), end)
   }
 
@@ -116,10 +113,7 @@ inline fn address_and_size(
   end = at + 3 + Int(has_two)
   if text[at] != separator or not 1 <= first <= 9 or text[end - 1] != '\n' { return none }
   (address, size) = (number(text, from, count), if has_two { 10 * first + second } else { first })
-  proof {
-    counts_digits(digits, text, from, count)
-    usual_ending(text, from, at, end, address, size)
-  }
+  proof { usual_ending(text, from, at, end, address, size) }
 
   (address, size, end)
 }
@@ -130,7 +124,6 @@ inline fn number(text: [u8], from: Int, count: Int) -> u64 {
 
   sixteen = (eight_digits(text, from) <<% 32) | eight_digits(text, from + 8)
   proof {
-    notation.hex_splits(text, from, from + 8, from + 16)
     notation.first_digits(text, from, from + count, from + 16, sixteen)
   }
 
@@ -145,11 +138,6 @@ pub inline fn eight_digits(text: [u8], from: Int) -> u64 {
   word = text.load_le64(from)
   letters = (word >> 6) & 0x0101_0101_0101_0101
   value = packed_digits(((word & 0x0f0f_0f0f_0f0f_0f0f) +% 9 *% letters) & 0x0f0f_0f0f_0f0f_0f0f)
-  prove value == word_value(word) by bits
-  proof {
-    loads_bytes(text, from)
-    word_has_value(word, text[from..from + 8])
-  }
 
   value
 }

@@ -25,15 +25,7 @@ spec fn Nest.moves_within(self, moving: [Int], size: Int, covered: Int) -> Bool 
   every change: Point { @move_is_within(change, moving, size, covered) }
 }
 
-proof fn no_loop_moves(nest: Nest, size: Int) {
-  claim nest.moves_within([], size, size)
-
-  prove every change: Point { nest.move_is_within(change, [], size, size) } by {
-    unfold nest.move_is_within(change, [], size, size)
-    sums.dot_commutes(nest.steps(), change.values, nest.loops.size)
-    sums.dot_of_zeros(change.values, nest.steps(), nest.loops.size)
-  }
-}
+proof fn no_loop_moves(nest: Nest, size: Int) { claim nest.moves_within([], size, size) }
 
 proof fn one_more_loop_moves(nest: Nest, moving: [Int], at: Int, size: Int, covered: Int) {
   require 0 <= at < nest.loops.size, size >= 1, nest.moves_within(moving, size, covered)
@@ -49,7 +41,6 @@ proof fn one_more_loop_moves(nest: Nest, moving: [Int], at: Int, size: Int, cove
     unfold nest.move_is_within(change, moving + [at], size, wider)
     (value, others) = (change.values[at], Point { values: change.values.with_item_at(at, 0) })
     prove nest.move_is_within(others, moving, size, covered)
-    unfold nest.move_is_within(others, moving, size, covered)
     sums.one_value_differs(nest.steps(), others.values, change.values, at, nest.loops.size)
     prove (step * value).abs() <= wider - covered
     prove value == 0 or (step * value).abs() >= step.abs()
@@ -61,8 +52,6 @@ proof fn steps_are_strides(nest: Nest, values: [Int], count: Int) {
   decreases count
   claim wrapped(dot(nest.steps(), values, count) - dot(nest.strides(), values, count)) == 0
 
-  unfold dot(nest.steps(), values, count)
-  unfold dot(nest.strides(), values, count)
   if count > 0 { steps_are_strides(nest, values, count - 1) }
 }
 
@@ -82,15 +71,11 @@ proof fn moves_separate(nest: Nest, moving: [Int], depth: Int, size: Int, covere
     }
   } by {
     change = Point { values: range_list(0, count).map(at => first.values[at] - second.values[at]) }
-    prove every at in 0..count { first.values[at] == second.values[at] + change.values[at] }
     prove nest.move_is_within(change, moving, size, covered)
     unfold nest.move_is_within(change, moving, size, covered)
-    prove size <= dot(nest.steps(), change.values, count).abs() <= (1 << 64) - size
     steps_are_strides(nest, change.values, count)
     sums.dot_of_sum(nest.strides(), first.values, second.values, change.values, count)
   }
-
-  unfold nest.separates(depth, size)
 }
 
 // Whether two of a formula's addresses come from one execution of its `reach + 1` innermost loops.
@@ -127,21 +112,14 @@ pub proof fn addresses_are_apart(
     Point { values: nest.point_at(formula, first) },
     Point { values: nest.point_at(formula, second) },
   )
-  unfold nest.describes(formula)
   shape.spot_is_in_its_row(formula.shape(), first)
   shape.spot_is_in_its_row(formula.shape(), second)
   point_has_its_indexes(nest.starts(), indexes_at(this))
   point_has_its_indexes(nest.starts(), indexes_at(that))
   same_indexes_same_point(nest.starts(), here.values, there.values, formula.outer.size - reach)
   if here == there {
-    prove every level in 0..formula.outer.size { this.passes[level] == that.passes[level] } by {
-      prove indexes_at(this)[formula.outer.size - 1 - level]
-        == indexes_at(that)[formula.outer.size - 1 - level]
-    }
-
-    prove this == that
+    prove every level in 0..formula.outer.size { this.passes[level] == that.passes[level] }
   }
 
   prove nest.are_in_one_execution(here.values, there.values, reach + 1)
-  unfold nest.separates(reach + 1, size)
 }

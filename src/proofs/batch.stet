@@ -18,29 +18,10 @@ pub spec fn Part.addresses(self) -> [Int] {
   through_runs(@runs, singles[..from]) + singles[from..] + @open.addresses()
 }
 
-proof fn one_more_run(runs: [PlacedRun], earlier: [PlacedRun], singles: [u64]) {
-  spec from = singles_before_last(earlier)
-  spec to = singles_before_last(runs)
-
-  require runs.size > 0, earlier == runs[..runs.size - 1], 0 <= from <= to <= singles.size
-
-  claim through_runs(runs, singles[..to])
-    == through_runs(earlier, singles[..from])
-      + singles[from..to]
-      + runs[runs.size - 1].run.addresses()
-
-  unfold through_runs(runs, singles[..to])
-}
-
 proof fn four_make_a_run(a: u64, b: u64, c: u64, d: u64) {
   require b -% a == c -% b, c -% b == d -% c
   claim shape.spaced(a, b -% a, 4) == [Int(a), Int(b), Int(c), Int(d)]
     and stepped(a, b -% a, 4) == d +% (b -% a)
-
-  shape.one_more_step(a, b -% a, 0)
-  shape.one_more_step(a, b -% a, 1)
-  shape.one_more_step(a, b -% a, 2)
-  shape.one_more_step(a, b -% a, 3)
 }
 
 pub spec fn instructions_of(parts: [Part]) -> [Instruction] { parts.map(part => part.instruction) }
@@ -95,8 +76,6 @@ pub proof fn unknown_instruction(
 ) {
   require is_order_of(ids, known, accesses)
   claim known.has(instruction) or addresses_of(accesses, instruction) == []
-
-  prove every at in 0..accesses.size { known.has(accesses[at].instruction) }
 }
 
 proof fn one_more_access(
@@ -150,11 +129,7 @@ proof fn absent_from_passes(
   decreases count
   claim addresses_of(passes.accesses(body, count), instruction) == []
 
-  unfold passes.accesses(body, count)
-  if count > 0 {
-    absent_from_passes(passes, body, instruction, count - 1)
-    prove addresses_of(passes.one(body, count - 1), instruction) == []
-  }
+  if count > 0 { absent_from_passes(passes, body, instruction, count - 1) }
 }
 
 proof fn order_of_passes(
@@ -168,7 +143,6 @@ proof fn order_of_passes(
   decreases count
   claim is_order_of(order.cycled(cycle.ids, body.size * count), known, passes.accesses(body, count))
 
-  unfold passes.accesses(body, count)
   if count > 0 {
     order_of_passes(cycle, passes, body, known, count - 1)
     order.after_whole_passes(cycle.ids, count - 1, body.size)

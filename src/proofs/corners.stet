@@ -11,13 +11,11 @@ proof fn finds_next_passes(shape: Shape, passes: [Int], level: Int) {
   spec next = shape.next_passes(passes, level)
   claim shape.reaches(next) and shape.offset(next) == shape.row_end(passes)
 
-  unfold shape.next_passes(passes, level)
   if level == passes.size {
     last_row(shape, passes)
   } else if passes[level] + 1 >= shape.count_at(passes, level) {
     finds_next_passes(shape, passes, level + 1)
   } else {
-    unfold shape.advances(passes, next, level)
     next_row(shape, passes, next, level)
   }
 }
@@ -33,7 +31,6 @@ pub proof fn spot_is_in_its_row(shape: Shape, number: Int) {
     and shape.row_end(spot.passes) <= shape.addresses().size
   claim shape.addresses()[number] == stepped(row.start, row.stride, spot.at)
 
-  unfold shape.spot(number)
   if number == 0 {
     first_row(shape, spot.passes)
   } else {
@@ -42,7 +39,6 @@ pub proof fn spot_is_in_its_row(shape: Shape, number: Int) {
   }
 
   row_is_at_its_offset(shape, spot.passes)
-  prove shape.addresses()[number] == spaced(row.start, row.stride, row.count)[spot.at]
 }
 
 pub proof fn further_along_row(shape: Shape, number: Int, more: Int) {
@@ -53,10 +49,7 @@ pub proof fn further_along_row(shape: Shape, number: Int, more: Int) {
 
   claim shape.spot(number + more) == Spot { ..spot, at: spot.at + more }
 
-  if more > 0 {
-    further_along_row(shape, number, more - 1)
-    unfold shape.spot(number + more)
-  }
+  if more > 0 { further_along_row(shape, number, more - 1) }
 }
 
 proof fn advances_to_next_passes(shape: Shape, before: [Int], after: [Int], level: Int, from: Int) {
@@ -64,8 +57,6 @@ proof fn advances_to_next_passes(shape: Shape, before: [Int], after: [Int], leve
   decreases level - from
   claim shape.next_passes(before, from) == after
 
-  unfold shape.advances(before, after, level)
-  unfold shape.next_passes(before, from)
   if from < level {
     advances_to_next_passes(shape, before, after, level, from + 1)
   }
@@ -81,7 +72,6 @@ pub proof fn start_of_next_row(shape: Shape, number: Int, after: [Int], level: I
   claim shape.spot(number + 1) == Spot { passes: after }
 
   advances_to_next_passes(shape, last.passes, after, level, 0)
-  unfold shape.spot(number + 1)
 }
 
 // Whether the two run the same loops, whatever their addresses.
@@ -99,11 +89,7 @@ proof fn same_counts_inside(first: Shape, second: Shape, passes: [Int], level: I
   claim have_same_counts(first.inside(passes, level), second.inside(passes, level))
 
   number = passes.get(first.outer.size - 1) else 0
-  unfold first.inside(passes, level)
-  unfold second.inside(passes, level)
   if first.outer.size > max(level, 0) {
-    unfold first.pass(number)
-    unfold second.pass(number)
     same_counts_inside(first.pass(number), second.pass(number), passes, level)
   }
 }
@@ -114,10 +100,6 @@ proof fn same_next_passes(first: Shape, second: Shape, passes: [Int], level: Int
   claim first.next_passes(passes, level) == second.next_passes(passes, level)
 
   same_counts_inside(first, second, passes, level + 1)
-  unfold first.count_at(passes, level)
-  unfold second.count_at(passes, level)
-  unfold first.next_passes(passes, level)
-  unfold second.next_passes(passes, level)
   if level < passes.size { same_next_passes(first, second, passes, level + 1) }
 }
 
@@ -126,8 +108,6 @@ pub proof fn same_spot(first: Shape, second: Shape, number: Int) {
   decreases number
   claim first.spot(number) == second.spot(number)
 
-  unfold first.spot(number)
-  unfold second.spot(number)
   if number > 0 {
     same_spot(first, second, number - 1)
     same_counts_inside(first, second, first.spot(number - 1).passes, 0)
@@ -142,8 +122,6 @@ pub proof fn same_count(shape: Shape, these: [Int], those: [Int], level: Int) {
   decreases shape.outer.size
   claim shape.count_at(these, level) == shape.count_at(those, level)
 
-  within_pass(shape, these)
-  within_pass(shape, those)
   if level + 1 < shape.outer.size {
     same_count(shape.pass(these[shape.outer.size - 1]), these, those, level)
   }
@@ -171,19 +149,11 @@ pub proof fn mixes_constant(mix: Mix, value: Int) {
 pub proof fn mixes_sum(mix: Mix, sum: (Int, Int, Int), factor: Int, term: (Int, Int, Int)) {
   require mix.gives(sum.0, sum.1, sum.2), mix.gives(term.0, term.1, term.2)
   claim mix.gives(sum.0 + factor * term.0, sum.1 + factor * term.1, sum.2 + factor * term.2)
-
-  unfold mix.gives(sum.0, sum.1, sum.2)
-  unfold mix.gives(term.0, term.1, term.2)
-  prove factor * ((mix.first + mix.second) * term.0)
-    == factor * (mix.first * term.1 + mix.second * term.2)
 }
 
 pub proof fn mix_is_between(mix: Mix, mixed: Int, first: Int, second: Int) {
   require mix.gives(mixed, first, second)
   claim min(first, second) <= mixed <= max(first, second)
-
-  unfold mix.gives(mixed, first, second)
-  prove mix.first * (first - mixed) + mix.second * (second - mixed) == 0
 }
 
 // Three rows, of which the first is between the others in the loops from some level out.
@@ -228,8 +198,6 @@ pub proof fn mixes_count(shape: Shape, rows: Between, level: Int, depth: Int) {
     }
 
     mixes_sum(rows.mix, counts, growth, (rows.mixed[level], rows.first[level], rows.second[level]))
-  } else {
-    mixes_constant(rows.mix, shape.count_of(depth))
   }
 }
 
@@ -265,10 +233,6 @@ proof fn to_last_pass(shape: Shape, passes: [Int], level: Int, to: Int) {
   } by {
     same_count(shape, last, passes, above)
   }
-
-  unfold shape.has_row(passes)
-  unfold shape.reaches(passes)
-  unfold shape.reaches(last)
 }
 
 // Puts the loops inside `level` of the two outer rows at the same ends as the middle one's.
@@ -354,14 +318,6 @@ pub spec fn is_later(later: [Int], earlier: [Int]) -> Bool {
   any level in 0..later.size { is_later_at(later, earlier, level) }
 }
 
-pub proof fn no_corner_is_before_the_first(shape: Shape, first: [Int], corner: [Int]) {
-  require shape.is_corner(corner), every pass in first { pass == 0 }
-  claim not is_later(first, corner)
-
-  unfold shape.is_corner(corner)
-  unfold shape.reaches(corner)
-}
-
 pub proof fn no_corner_is_after_the_last(shape: Shape, last: [Int], corner: [Int], level: Int) {
   require shape.is_corner(corner),
     last.size == shape.outer.size,
@@ -372,13 +328,10 @@ pub proof fn no_corner_is_after_the_last(shape: Shape, last: [Int], corner: [Int
   decreases level
   claim corner == last or is_later(last, corner)
 
-  unfold shape.is_corner(corner)
   if level > 0 and corner[level - 1] == last[level - 1] {
     no_corner_is_after_the_last(shape, last, corner, level - 1)
   } else if level > 0 {
     same_count(shape, last, corner, level - 1)
-    unfold shape.reaches(corner)
-    prove is_later_at(last, corner, level - 1)
   }
 }
 
@@ -398,10 +351,6 @@ pub proof fn no_corner_is_skipped(
   spec after = next.with_item_at(level, shape.count_at(next, level) - 1)
   claim if is_later(after, corner) { corner == before or is_later(before, corner) }
 
-  unfold shape.advances(before, next, level)
-  unfold shape.is_corner(corner)
-  unfold shape.reaches(corner)
-  unfold is_later(after, corner)
   prove every at in 0..after.size {
     if is_later_at(after, corner, at) { corner == before or is_later(before, corner) }
   } by {
@@ -409,7 +358,6 @@ pub proof fn no_corner_is_skipped(
       no_corner_is_after_the_last(shape, before, corner, level)
     } else {
       if at == level { same_count(shape, next, corner, level) }
-      prove is_later_at(before, corner, at)
     }
   }
 }

@@ -12,9 +12,6 @@ proof fn last_piece(pieces: [Piece], earlier: [Piece], leftovers: [u64]) {
       and stretch.to == leftovers.size
       and use_each_leftover(earlier, stretch.from)
   }
-
-  unfold expanded(pieces, leftovers)
-  unfold use_each_leftover(pieces, leftovers.size)
 }
 
 proof fn later_leftovers_are_unused(pieces: [Piece], used: Int, these: [u64], those: [u64]) {
@@ -24,9 +21,6 @@ proof fn later_leftovers_are_unused(pieces: [Piece], used: Int, these: [u64], th
   decreases pieces.size
   claim expanded(pieces, these) == expanded(pieces, those)
 
-  unfold use_each_leftover(pieces, used)
-  unfold expanded(pieces, these)
-  unfold expanded(pieces, those)
   if pieces.last() is some(last) {
     later_leftovers_are_unused(
       pieces[..pieces.size - 1],
@@ -56,9 +50,7 @@ proof fn grown_stretch(before: [Piece], after: [Piece], leftovers: [u64], more: 
   claim expanded(after, leftovers + more) == expanded(before, leftovers) + more
 
   earlier = after[..after.size - 1]
-  last_piece(after, earlier, leftovers + more)
   if before.last() is some(:irregular(stretch)) {
-    last_piece(before, earlier, leftovers)
     later_leftovers_are_unused(earlier, stretch.from, leftovers, leftovers + more)
   } else {
     later_leftovers_are_unused(earlier, leftovers.size, leftovers, leftovers + more)
@@ -96,18 +88,11 @@ proof fn steps_make_a_nest(
     == use_each_leftover(pieces[..from], leftovers.size)
   claim are_real(nest.shape().passes(0, count))
 
-  last_piece(pieces[..from + count], pieces[..from + count - 1], leftovers)
-  unfold nest.shape().passes(0, count)
-  unfold nest.shape().passes(0, 0)
-  shape.real_parts(nest.shape().passes(0, count - 1), nest.shape().pass(count - 1).addresses())
   if pieces[from] is :regular(first) {
-    shape.no_shift(first.shape(), step.level())
-    shape.pass_of_loop(nest.shape(), first.shape(), step.level(), 0, count - 1)
     if count > 1 {
       steps_make_a_nest(pieces, from, step, nest, leftovers, count - 1)
       shape.pass_of_loop(nest.shape(), first.shape(), step.level(), 0, count - 2)
       shape.shifts_add(first.shape(), step.level(), step.level(), count - 2, 1)
-      prove is_step(pieces[from + count - 2], pieces[from + count - 1], step)
     }
   }
 }
@@ -122,10 +107,7 @@ proof fn first_pieces_come_first(pieces: [Piece], leftovers: [u64], count: Int) 
   decreases pieces.size - count
   claim expanded(pieces[..count], leftovers).is_prefix_of(expanded(pieces, leftovers))
 
-  if count < pieces.size {
-    first_pieces_come_first(pieces, leftovers, count + 1)
-    last_piece(pieces[..count + 1], pieces[..count], leftovers)
-  }
+  if count < pieces.size { first_pieces_come_first(pieces, leftovers, count + 1) }
 }
 
 pub proof fn piece_is_at_its_offset(folded: Folded, at: Int) {
@@ -140,7 +122,6 @@ pub proof fn piece_is_at_its_offset(folded: Folded, at: Int) {
   }
 
   first_pieces_come_first(folded.pieces, folded.leftovers.items(), at + 1)
-  last_piece(folded.pieces[..at + 1], folded.pieces[..at], folded.leftovers.items())
   stretch_is_in_range(folded.pieces, folded.leftovers.items().size, at)
 }
 
@@ -149,7 +130,6 @@ proof fn stretch_is_in_range(pieces: [Piece], count: Int, at: Int) {
   decreases pieces.size
   claim if pieces[at] is :irregular(stretch) { 0 <= stretch.from < stretch.to <= count }
 
-  unfold use_each_leftover(pieces, count)
   if at < pieces.size - 1 {
     stretch_is_in_range(
       pieces[..pieces.size - 1],
@@ -194,49 +174,7 @@ pub proof fn expander_starts(expander: Expander, folded: Folded, piece: Int) {
   require 0 <= piece <= folded.pieces.size, expander == Expander.new(piece)
   claim expander.is_at(folded, folded.offset(piece)) and folded.offset(0) == 0
 
-  unfold expander.follows(folded)
-  unfold expander.position(folded)
   first_pieces_come_first(folded.pieces, folded.leftovers.items(), piece)
-}
-
-pub proof fn row_comes_next(expander: Expander, folded: Folded) {
-  require expander.follows(folded)
-  claim expander.row.addresses().is_prefix_of(folded.addresses()[expander.position(folded)..])
-
-  unfold expander.follows(folded)
-}
-
-proof fn moves_on(before: Expander, after: Expander, folded: Folded, count: Int) {
-  require before.follows(folded), 0 < count <= before.ready()
-  require after.next_piece == before.next_piece,
-    after.passes == before.passes,
-    after.stretch.to == before.stretch.to
-  require if before.row.count > 0 {
-    after.row.start == stepped(before.row.start, before.row.stride, count)
-      and after.row.stride == before.row.stride
-      and after.row.count == before.row.count - count
-      and after.stretch == before.stretch
-  } else {
-    after.row.count == before.row.count and after.stretch.from == before.stretch.from + count
-  }
-
-  claim after.is_at(folded, before.position(folded) + count)
-  claim folded.addresses().get(before.position(folded)) == Int(
-    if before.row.count > 0 {
-      before.row.start
-    } else {
-      folded.leftovers.items()[before.stretch.from]
-    }
-  )
-
-  unfold before.follows(folded)
-  unfold before.position(folded)
-  unfold after.position(folded)
-  unfold after.follows(folded)
-  shape.first_steps(before.row.start, before.row.stride)
-  if before.row.count > 0 {
-    shape.spaced_splits(before.row.start, before.row.stride, before.row.count, count)
-  }
 }
 
 proof fn begins_row(expander: Expander, folded: Folded, nest: Formula) {
@@ -252,11 +190,6 @@ proof fn begins_row(expander: Expander, folded: Folded, nest: Formula) {
 
   piece_is_at_its_offset(folded, expander.next_piece - 1)
   shape.row_is_at_its_offset(nest.shape(), passes)
-  prove nest.shape().has_row(passes)
-  unfold nest.shape().reaches(passes)
-  if passes.size == 0 { shape.last_row(nest.shape(), passes) }
-  unfold expander.position(folded)
-  unfold expander.follows(folded)
 }
 
 proof fn begins_piece(expander: Expander, folded: Folded) {
@@ -278,7 +211,5 @@ proof fn begins_piece(expander: Expander, folded: Folded) {
     begins_row(expander, folded, formula)
   } else {
     piece_is_at_its_offset(folded, expander.next_piece - 1)
-    unfold expander.position(folded)
-    unfold expander.follows(folded)
   }
 }

@@ -71,7 +71,6 @@ proof fn predictions_arrive(before: Folder, after: Folder, count: Int) {
   shape.spaced_splits(row.start, row.stride, row.count, count)
   if before.open is some(open) and open.outer.size == 0 {
     shape.spaced_splits(open.first.start, row.stride, after.arrived(), before.arrived())
-    shape.steps_add(open.first.start, row.stride, before.arrived(), count)
   }
 }
 
@@ -93,8 +92,6 @@ proof fn leaves_row(nest: Formula, before: [Int], after: [Int], level: Int?) {
 
   shape.within_pass(nest.shape(), before)
   if level is some(moving) {
-    unfold nest.shape().advances(before, after, moving)
-    unfold next.advances(before, after, moving)
     shape.next_row(next, before, after, moving)
   } else {
     shape.last_row(next, before)
@@ -115,17 +112,8 @@ proof fn one_more_pass(before: Formula, after: Formula, min_repeats: Int) {
   claim after.addresses() == before.addresses() + next_pass(before).addresses()
 
   (shorter, longer) = (before.shape(), after.shape())
-  inner = Shape { ..shorter, outer: shorter.outer[..top] }
-  unfold shorter.pass(0)
-  shape.no_shift(inner, shorter.outer[top])
-  prove longer.outer == inner.outer + [longer.outer[top]]
-  shape.has_an_address(shorter)
   shape.same_passes(longer, shorter, 0, longer.pass_count())
   shape.more_passes_still_repeat(longer, shorter, 0, min_repeats)
-  unfold shorter.passes(0, longer.pass_count())
-  unfold shorter.addresses()
-  unfold longer.addresses()
-  shape.real_parts(before.addresses(), next_pass(before).addresses())
 }
 
 proof fn earlier_pass(nest: Shape, from: Int, to: Int) {
@@ -135,8 +123,4 @@ proof fn earlier_pass(nest: Shape, from: Int, to: Int) {
     are_real(nest.passes(from + 1, to))
   claim nest.passes(from, to) == nest.pass(from).addresses() + nest.passes(from + 1, to)
   claim are_real(nest.passes(from, to))
-
-  shape.passes_split(nest, from, from + 1, to)
-  unfold nest.passes(from, from + 1) 2
-  shape.real_parts(nest.pass(from).addresses(), nest.passes(from + 1, to))
 }

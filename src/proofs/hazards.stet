@@ -38,7 +38,6 @@ proof fn footprints_overlap(
     theirs.is_right(recording)
   claim mine.may_conflict_with(theirs) and theirs.may_conflict_with(mine)
 
-  unfold could_reverse(recording, body, earlier, later)
   access_is_in_its_stream(recording, earlier.time)
   access_is_in_its_stream(recording, later.time)
 }
@@ -98,8 +97,6 @@ proof fn nest_keeps_sweeps_apart(nest: Nest, formula: Formula, reach: Int, size:
   } by {
     loops.addresses_are_apart(nest, formula, reach, size, first, second)
   }
-
-  unfold keeps_sweeps_apart(formula, reach, size)
 }
 
 // Whether its first `count` pieces run the walker's loops, and never use a byte twice in a sweep.
@@ -158,7 +155,6 @@ proof fn reordered_iterations_are_apart(
   require one.addresses.pieces == other.addresses.pieces, runs_first(walker, reach, first, second)
   claim are_apart(one, other, first, second)
 
-  unfold runs_first(walker, reach, first, second)
   prove every at in 0..walker.pieces.size {
     if runs_first_in(
       walker.pieces[at],
@@ -174,13 +170,10 @@ proof fn reordered_iterations_are_apart(
     piece_is_at_its_offset(one.addresses, at)
     piece_is_at_its_offset(other.addresses, at)
     if one.addresses.pieces[at] is :regular(mine) and walker.pieces[at] is :regular(leader) {
+      // With the same counts, a sweep of the walker's is a sweep of the member's.
       shape.same_spot(mine.shape(), leader.shape(), here)
       shape.same_spot(mine.shape(), leader.shape(), there)
       prove here != there and loops.are_in_one_sweep(mine, reach, here, there)
-      prove one.addresses.addresses().get(first) == mine.addresses()[here]
-        and other.addresses.addresses().get(second) == mine.addresses()[there]
-      unfold keeps_sweeps_apart(mine, reach, one.instruction.size)
-      unfold keeps_sweeps_apart(mine, reach, other.instruction.size)
     }
   }
 }
@@ -208,11 +201,10 @@ proof fn updates_in_place_are_safe(recording: Recording, body: Body, at_risk: [F
       recording.count_before(theirs.member.id, later.time),
     )
     footprints_overlap(recording, body, earlier, later, mine, theirs)
-    unfold could_reverse(recording, body, earlier, later)
+
+    // Both keep step, so each access's place in its stream is its iteration.
     unfold pace.is_in_step(recording, body, mine.member)
     unfold pace.is_in_step(recording, body, theirs.member)
-    prove safety.iterations_at(recording, body, earlier.member, earlier.time) == (own, own)
-    prove safety.iterations_at(recording, body, later.member, later.time) == (other, other)
     reordered_iterations_are_apart(
       recording.streams[theirs.member.id],
       recording.streams[mine.member.id],

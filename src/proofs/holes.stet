@@ -36,14 +36,10 @@ proof fn stays_between_its_ends(
   claim hole.has_room(stepped(hole.high | first, second -% first, pass))
 
   change = Int(second) - Int(first)
-  prove most <= 0xffff_ffff
   prove hole.high | first == hole.high + first by bits
-  prove hole.high <= 0xffff_ffff_0000_0000 by bits
   shape.stepped_by(first, second -% first, change, steps)
   shape.stepped_by(hole.high | first, second -% first, change, pass)
-  prove -(1 << 41) <= change * steps <= 1 << 41
-  prove first + change * steps == last
-  prove 0 <= first + change * pass <= most by { cases change >= 0 }
+  prove 0 <= first + change * pass <= most
 }
 
 spec fn is_digit_of(byte: u8, value: u8) -> Bool { is_hex(byte) and value == digit_value(byte) }
@@ -68,15 +64,9 @@ proof fn word_fills_hole(hole: Hole, text: [u8], from: Int, word: u64, value: u6
   claim hole.holds(text, from, hole.high | value)
 
   padding_drops_digits(word, hole.missing_bits, value)
-  usual.loads_bytes(text, from)
   usual.word_has_value(word, text[from..from + 8])
   notation.first_digits(text, from, from + hole.size(), from + 8, word_value(word))
   prove hole.high | value == hole.high + value by bits
-  prove every at in from..from + hole.size() { is_hex(text[at]) } by {
-    prove is_hex(byte_of(word, at - from))
-  }
-
-  unfold hole.holds(text, from, hole.high | value)
 }
 
 proof fn padding_drops_digits(word: u64, missing_bits: MissingBits, value: u64) {
@@ -97,13 +87,6 @@ proof fn padding_drops_digits(word: u64, missing_bits: MissingBits, value: u64) 
   } by bits
 }
 
-proof fn written_again(byte: u8, value: u8, wrong: u8) {
-  require value == (if byte > '9' { byte +% 9 } else { byte }) & 15
-  claim if wrong | (digits[value] ^ if byte > '9' { byte | 0x20 } else { byte }) == 0 {
-    wrong == 0 and is_digit_of(byte, value)
-  }
-}
-
 proof fn packs_its_digits(word: u64, values: u64) {
   require every k in 0..8 { is_digit_of(byte_of(word, k), byte_of(values, k)) }
   claim spells(word, packed_digits(values))
@@ -115,15 +98,6 @@ spec fn are_loaded(words: [u64; group], text: [u8], from: Int, period: Period) -
   text.size <= 1 << 48 and every k in 0..group {
     0 <= from + k * period <= text.size - 8 and words[k] == text.load_le64(from + k * period)
   }
-}
-
-proof fn loaded_word(words: [u64; group], text: [u8], first: Int, period: Period, pass: Int) {
-  require are_loaded(words, text, first * period, period), first <= pass < first + group
-  claim 0 <= pass * period <= text.size - 8 and words[pass - first] == text.load_le64(pass * period)
-
-  prove first * period + (pass - first) * period == pass * period
-
-  cases pass - first
 }
 
 spec fn spread(address: u64, shift: Int) -> u64 {
@@ -143,15 +117,6 @@ spec fn are_spread(values: [u64; group], run: Run, first: Int, shift: Int) -> Bo
 proof fn spread_numbers_add(a: u64, b: u64, shift: Int) {
   require 0 <= shift < 64
   claim (spread(a, shift) +% spread_digits(b <<% shift)) | carry_bits == spread(a +% b, shift)
-
-  prove (a +% b) <<% shift == (a <<% shift) +% (b <<% shift) by { cases shift }
-
-  digits_carry(a <<% shift, b <<% shift)
-}
-
-proof fn digits_carry(a: u64, b: u64) {
-  claim ((spread_digits(a) | carry_bits) +% spread_digits(b)) | carry_bits
-    == spread_digits(a +% b) | carry_bits by bits
 }
 
 proof fn leaps_a_group(
@@ -168,29 +133,16 @@ proof fn leaps_a_group(
 
   claim are_spread(after, run, first + group, shift)
 
-  unfold are_spread(before, run, first, shift)
   prove every k in 0..group {
     after[k] == spread(stepped(run.start, run.stride, first + group + k), shift)
   } by {
     address = stepped(run.start, run.stride, first + k)
-    shape.steps_add(run.start, run.stride, first + k, group)
-    shape.stepped_wraps(address, run.stride, group)
     spread_numbers_add(address, run.stride *% group, shift)
   }
-
-  unfold are_spread(after, run, first + group, shift)
 }
 
 spec fn Hole.finds_none(self, wrong: [u64; group]) -> Bool {
   every k in 0..group { wrong[k] <<% @missing_bits == 0 }
-}
-
-proof fn none_in_any(wrong: [u64; group], all: u64, missing_bits: MissingBits) {
-  require all
-    == wrong[0] | wrong[1] | wrong[2] | wrong[3] | wrong[4] | wrong[5] | wrong[6] | wrong[7]
-  claim if all <<% missing_bits == 0 {
-    every k in 0..8 { wrong[k] <<% missing_bits == 0 }
-  } by bits
 }
 
 // Whether the hole's part of a word of text has the first of a number's spread digits.
@@ -204,8 +156,6 @@ spec fn is_written(value: u64, word: u64, missing_bits: MissingBits) -> Bool {
   }
 }
 
-proof fn digits_are_in_order(value: u8) { claim is_digit_of(digits[value & 15], value & 15) }
-
 proof fn no_difference(wrong: u64, value: u64, text: u64, word: u64, missing_bits: MissingBits) {
   require every k in 0..8 {
     byte_of(text, k) == digits[byte_of(value.swap_bytes(), k) & 15]
@@ -218,14 +168,6 @@ proof fn no_difference(wrong: u64, value: u64, text: u64, word: u64, missing_bit
   prove every k in 0..8 {
     if 8 * k + missing_bits <= 56 { byte_of(word, k) == byte_of(text, k) }
   } by bits
-
-  prove every k in 0..8 {
-    is_digit_of(byte_of(text, k), byte_of(value.swap_bytes(), k) & 15)
-  } by {
-    digits_are_in_order(byte_of(value.swap_bytes(), k))
-  }
-
-  unfold is_written(value, word, missing_bits)
 }
 
 proof fn written_spells(hole: Hole, address: u64, word: u64) {
@@ -235,13 +177,8 @@ proof fn written_spells(hole: Hole, address: u64, word: u64) {
     and hole.high | (address & 0xffff_ffff) == address
 
   unfold hole.has_room(address)
-  shift = hole.missing_bits / 2
-  unfold is_written(spread(address, shift), word, hole.missing_bits)
-  low = address & 0xffff_ffff
-  prove hole.high | low == address and low <= u64(0xffff_ffff) >> shift by bits
   padding_shifts_back(address, word, hole.missing_bits)
   packs_its_digits(padded(word, hole.missing_bits), spread_digits(address).swap_bytes())
-  prove packed_digits(spread_digits(address).swap_bytes()) == low by bits
 }
 
 proof fn padding_shifts_back(address: u64, word: u64, missing_bits: MissingBits) {
@@ -255,7 +192,6 @@ proof fn padding_shifts_back(address: u64, word: u64, missing_bits: MissingBits)
   }
 
   values = spread(address, missing_bits / 2).swap_bytes()
-  unfold is_written(spread(address, missing_bits / 2), word, missing_bits)
   prove spread_digits(address).swap_bytes() == (values & ~carry_bits) <<% missing_bits by bits
   prove every k in 0..8 {
     is_digit_of(
@@ -296,17 +232,11 @@ proof fn group_shows_run(
   require every k in 0..group { is_written(values[k], words[k], hole.missing_bits) }
   claim hole.holds_run(text, period, run, first + group)
 
-  unfold are_spread(values, run, first, hole.missing_bits / 2)
   prove every pass in first..first + group {
     hole.holds(text, pass * period, stepped(run.start, run.stride, pass))
   } by {
     address = stepped(run.start, run.stride, pass)
-    loaded_word(words, text, first, period, pass)
-    prove values[pass - first] == spread(address, hole.missing_bits / 2)
     written_spells(hole, address, words[pass - first])
     word_fills_hole(hole, text, pass * period, words[pass - first], address & 0xffff_ffff)
   }
-
-  unfold hole.holds_run(text, period, run, done)
-  unfold hole.holds_run(text, period, run, first + group)
 }

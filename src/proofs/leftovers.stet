@@ -36,10 +36,6 @@ spec fn numbers_of(addresses: [u64], low: u64, shift: Shift) -> [u64] {
   addresses.map(address => (address -% low) >> shift)
 }
 
-proof fn shifting_keeps_order(less: u64, more: u64, shift: Shift) {
-  claim if less <= more { less >> shift <= more >> shift } by bits
-}
-
 // Nothing is lost by leaving out the base, the low bits that never differ, and the high zeros.
 proof fn number_fits(
   address: u64,
@@ -57,16 +53,14 @@ proof fn number_fits(
   claim (address -% low) >> shift <= mask_of(width)
   claim low +% (((address -% low) >> shift) <<% shift) == address
 
-  shifting_keeps_order(address -% low, high -% low, shift)
   fits_its_width((high -% low) >> shift, width)
-  prove is_clear_below(differing, shift) by bits
   prove (address ^ low) & ~differing == 0 by bits
   prove is_clear_below(address ^ low, shift) by bits
   difference_shifts_back(address, low, shift)
 }
 
 proof fn fits_its_width(number: u64, width: Width) {
-  claim if width >= number.bit_width() { number <= mask_of(width) } by { cases width }
+  claim if width >= number.bit_width() { number <= mask_of(width) }
 }
 
 proof fn difference_shifts_back(a: u64, b: u64, shift: Shift) {
@@ -102,10 +96,6 @@ spec fn is_clear_from(word: u64, bit: Int) -> Bool {
 proof fn placing_leaves_the_rest_clear(word: u64, number: u64, offset: Int, width: Width) {
   require is_clear_from(word, offset), number <= mask_of(width)
   claim is_clear_from(word | placed(number, offset), offset + width)
-
-  if -64 < offset < 64 {
-    prove is_clear_from(word | placed(number, offset), offset + width) by bits
-  }
 }
 
 proof fn rest_is_clear(numbers: [u64], width: Width, rows: Int, lane: Int, word: Int) {
@@ -113,7 +103,6 @@ proof fn rest_is_clear(numbers: [u64], width: Width, rows: Int, lane: Int, word:
   decreases rows
   claim is_clear_from(packed_word(numbers, width, rows, lane, word), rows * width - 64 * word)
 
-  unfold packed_word(numbers, width, rows, lane, word)
   if rows > 0 {
     rest_is_clear(numbers, width, rows - 1, lane, word)
     placing_leaves_the_rest_clear(
@@ -131,15 +120,11 @@ proof fn packs_one_row(numbers: [u64], width: Width, row: Int, word: Int, used: 
   claim every i in 0..word * lanes {
     packed_word(numbers, width, row + 1, i % lanes, i / lanes)
       == packed_word(numbers, width, row, i % lanes, i / lanes)
-  } by {
-    unfold packed_word(numbers, width, row + 1, i % lanes, i / lanes)
   }
 
   claim every k in 0..lanes {
     packed_word(numbers, width, row + 1, k, word)
       == packed_word(numbers, width, row, k, word) | (numbers[row * lanes + k] <<% used)
-  } by {
-    unfold packed_word(numbers, width, row + 1, k, word)
   }
 
   claim every k in 0..lanes {
@@ -148,7 +133,6 @@ proof fn packs_one_row(numbers: [u64], width: Width, row: Int, word: Int, used: 
   } by {
     rest_is_clear(numbers, width, row, k, word + 1)
     spills(numbers[row * lanes + k], used)
-    unfold packed_word(numbers, width, row + 1, k, word + 1)
   }
 }
 
@@ -176,7 +160,6 @@ proof fn ignores_later_numbers(
 
   field_of_both(low, high, placed(later, offset), placed(later, offset - 64), used, width)
   placed_above(later, offset, used + width)
-  placed_above(later, offset - 64, used + width - 64)
   field_below(placed(later, offset), placed(later, offset - 64), used, width)
 }
 
@@ -187,8 +170,6 @@ spec fn is_clear_below(word: u64, bit: Int) -> Bool {
 proof fn placed_above(number: u64, offset: Int, bit: Int) {
   require offset >= bit
   claim is_clear_below(placed(number, offset), bit)
-
-  if 0 < bit <= offset < 64 { prove (number <<% offset) & mask_of(bit) == 0 by bits }
 }
 
 proof fn field_below(low: u64, high: u64, used: Shift, width: Width) {
@@ -231,10 +212,7 @@ proof fn words_have_number(
   low = packed_word(numbers, width, rows - 1, lane, word)
   high = packed_word(numbers, width, rows - 1, lane, word + 1)
   latest = numbers.get((rows - 1) * lanes + lane) else 0
-  unfold packed_word(numbers, width, rows, lane, word)
-  unfold packed_word(numbers, width, rows, lane, word + 1)
   if row == rows - 1 {
-    rest_is_clear(numbers, width, row, lane, word)
     rest_is_clear(numbers, width, row, lane, word + 1)
     reads_what_was_placed(low, latest, used, width)
   } else {
@@ -254,16 +232,8 @@ proof fn block_has_number(block: Block, numbers: [u64], row: Int, lane: Int) {
 
   (word, used) = (row * block.width / 64, row * block.width % 64)
   low = packed_word(numbers, block.width, 64, lane, word)
-  high = packed_word(numbers, block.width, 64, lane, word + 1)
   words_have_number(numbers, block.width, 64, row, lane, word, used)
-  prove (row + 1) * block.width <= 64 * block.width
   prove block.words[word * lanes + lane] == low
-  if word + 1 < block.width {
-    prove block.words[word * lanes + lane + lanes] == high
-  } else {
-    ignores_next_word(low, high, used, block.width)
-    ignores_next_word(low, 0, used, block.width)
-  }
 }
 
 // A row that ends with the block's last word needs no word after that.
@@ -279,7 +249,6 @@ proof fn item_of_row(block: Block, row: Int, lane: Int) {
       +% (field(block.words[word + lane], block.words[next + lane], used, block.width)
         <<% block.shift)
 
-  unfold block.item(row * lanes + lane)
   prove (row * lanes + lane) / lanes == row and (row * lanes + lane) % lanes == lane
   prove (row + 1) * block.width <= 64 * block.width
   ignores_next_word(block.words[word + lane], block.words[next + lane], used, block.width)

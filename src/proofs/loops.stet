@@ -61,14 +61,7 @@ proof fn point_has_its_indexes(starts: [Bound], indexes: [Int]) {
   claim every at in 0..starts.size { point[at] == starts[at].value(point) + indexes[at] }
   claim indexes_of(starts, point) == indexes[..starts.size]
 
-  unfold point_of(starts, indexes)
-  if starts.size > 0 {
-    outer = point_of(starts[..starts.size - 1], indexes)
-    point_has_its_indexes(starts[..starts.size - 1], indexes)
-    prove every at in 0..starts.size { starts[at].value(point) == starts[at].value(outer) } by {
-      sums.same_dot(starts[at].factors, point, outer, at)
-    }
-  }
+  if starts.size > 0 { point_has_its_indexes(starts[..starts.size - 1], indexes) }
 }
 
 proof fn same_indexes_same_point(starts: [Bound], these: [Int], those: [Int], count: Int) {
@@ -83,10 +76,7 @@ proof fn same_indexes_same_point(starts: [Bound], these: [Int], those: [Int], co
   decreases count
   claim every at in 0..count { these[at] == those[at] }
 
-  if count > 0 {
-    same_indexes_same_point(starts, these, those, count - 1)
-    sums.same_dot(starts[count - 1].factors, these, those, count - 1)
-  }
+  if count > 0 { same_indexes_same_point(starts, these, those, count - 1) }
 }
 
 proof fn point_along_row(starts: [Bound], spot: Spot) {
@@ -100,7 +90,6 @@ proof fn point_along_row(starts: [Bound], spot: Spot) {
   point_has_its_indexes(starts, indexes_at(spot))
   point_has_its_indexes(starts, indexes_at(Spot { passes: spot.passes }))
   same_indexes_same_point(starts, first, point, last)
-  sums.same_dot(starts[last].factors, first, point, last)
 }
 
 pub proof fn along_row(nest: Nest, spot: Spot) {
@@ -111,13 +100,6 @@ pub proof fn along_row(nest: Nest, spot: Spot) {
     == first.with_item_at(spot.passes.size, first[spot.passes.size] + spot.at)
 
   point_along_row(nest.starts(), spot)
-}
-
-proof fn steps_wrap(address: u64, exact: Int, stride: u64, times: Int) {
-  require address == wrapped(exact)
-  claim stepped(address, stride, times) == wrapped(exact + stride * times)
-
-  unfold stepped(address, stride, times)
 }
 
 proof fn start_of_row(loops: Shape, spot: Spot, level: Int) {
@@ -131,16 +113,9 @@ proof fn start_of_row(loops: Shape, spot: Spot, level: Int) {
     == wrapped(loops.start + dot(strides_of(loops), indexes_at(spot), fixed))
   claim loops.inside(spot.passes, level).stride == loops.stride
 
-  unfold dot(strides_of(loops), indexes_at(spot), fixed)
   if fixed > 0 {
     start_of_row(loops, spot, level + 1)
     shape.fixing_a_loop(loops, spot.passes, level)
-    steps_wrap(
-      loops.inside(spot.passes, level + 1).start,
-      loops.start + dot(strides_of(loops), indexes_at(spot), fixed - 1),
-      loops.outer[level].stride,
-      spot.passes[level],
-    )
   }
 }
 
@@ -156,13 +131,6 @@ proof fn address_of_spot(loops: Shape, number: Int) {
 
   shape.spot_is_in_its_row(loops, number)
   start_of_row(loops, spot, 0)
-  unfold dot(strides_of(loops), indexes_at(spot), loops.outer.size + 1)
-  steps_wrap(
-    loops.row(spot.passes).start,
-    loops.start + dot(strides_of(loops), indexes_at(spot), loops.outer.size),
-    loops.stride,
-    spot.at,
-  )
 }
 
 spec fn Nest.agrees_at(self, loops: Shape, point: Point) -> Bool {
@@ -181,12 +149,7 @@ proof fn agrees_from_zero(nest: Nest, loops: Shape) {
   claim nest.agrees_with(loops)
 
   prove every point: Point { nest.agrees_at(loops, point) } by {
-    unfold nest.agrees_at(loops, point)
-    prove every start in nest.starts() { start.value(point.values) == 0 } by {
-      sums.dot_of_zeros(start.factors, point.values, start.factors.size)
-    }
-
-    prove indexes_of(nest.starts(), point.values) == point.values
+    prove every start in nest.starts() { start.value(point.values) == 0 }
   }
 }
 
@@ -230,24 +193,20 @@ proof fn still_agrees(
   prove after.strides() == before.strides().with_item_at(outer, stride)
   unfold stepped(before.loops[outer].stride, before.loops[inner].stride, growth)
   prove every point: Point { after.agrees_at(loops, point) } by {
-    unfold after.agrees_at(loops, point)
     values = point.values
     earlier = values.with_item_at(inner, values[inner] + growth * values[outer])
     prove before.agrees_at(loops, Point { values: earlier })
-    unfold before.agrees_at(loops, Point { values: earlier })
     prove every at in 0..size {
       indexes_of(after.starts(), values)[at] == indexes_of(before.starts(), earlier)[at]
     } by {
       if at > inner {
         sums.dot_of_zeros(before.loops[at].from.factors, values, at)
-        sums.dot_of_zeros(before.loops[at].from.factors, earlier, at)
       } else {
         sums.same_dot(before.loops[at].from.factors, values, earlier, at)
         sums.one_factor_differs(factors, after.loops[inner].from.factors, outer, values, inner)
       }
     }
 
-    prove indexes_of(after.starts(), values) == indexes_of(before.starts(), earlier)
     sums.one_factor_differs(before.strides(), after.strides(), outer, values, size)
     sums.one_value_differs(before.strides(), values, earlier, inner, size)
     rest = before.origin
@@ -299,10 +258,6 @@ proof fn mixes_dot(factors: [Int], points: Between, count: Int) {
     dot(factors, points.second, count),
   )
 
-  unfold dot(factors, points.mixed, count)
-  unfold dot(factors, points.first, count)
-  unfold dot(factors, points.second, count)
-  shape.mixes_constant(points.mix, 0)
   if count > 0 {
     at = count - 1
     mixes_dot(factors, points, at)
@@ -343,14 +298,6 @@ proof fn mixes_points(starts: [Bound], rows: Between, count: Int) {
     point_has_its_indexes(starts, a)
     point_has_its_indexes(starts, b)
     point_has_its_indexes(starts, c)
-    shape.mixes_constant(rows.mix, 0)
-    shape.mixes_constant(rows.mix, constant)
-    shape.mixes_sum(
-      rows.mix,
-      (constant, constant, constant),
-      1,
-      (dot(factors, mixed, at), dot(factors, first, at), dot(factors, second, at)),
-    )
     shape.mixes_sum(
       rows.mix,
       (starts[at].value(mixed), starts[at].value(first), starts[at].value(second)),
@@ -366,9 +313,7 @@ proof fn corners_cover_row(ranges: Ranges, starts: [Bound], loops: Shape, row: S
   decreases loops.outer.size - level
   claim ranges.cover_row(starts, loops, row.passes)
 
-  if level == loops.outer.size {
-    unfold loops.is_corner(row.passes)
-  } else if row.passes[level] == 0 {
+  if level == loops.outer.size {} else if row.passes[level] == 0 {
     corners_cover_row(ranges, starts, loops, row, level + 1)
   } else {
     rows = loops.ends_around(row.passes, level)
@@ -395,21 +340,15 @@ proof fn covers_row_between(ranges: Ranges, starts: [Bound], loops: Shape, rows:
   mixes_points(starts, rows, starts.size)
   prove every at in 0..starts.size {
     min(first[at], second[at]) <= mixed[at] <= max(first[at], second[at])
-  } by {
-    shape.mix_is_between(rows.mix, mixed[at], first[at], second[at])
   }
 
   shape.mixes_count(loops, rows, 0, 0)
-  shape.mixes_sum(rows.mix, (mixed[last], first[last], second[last]), 1, counts)
   shape.mix_is_between(
     rows.mix,
     mixed[last] + counts.0,
     first[last] + counts.1,
     second[last] + counts.2,
   )
-  unfold ranges.cover_row(starts, loops, rows.first)
-  unfold ranges.cover_row(starts, loops, rows.second)
-  unfold ranges.cover_row(starts, loops, rows.mixed)
 }
 
 spec fn is_shifted(after: Loop, before: Loop, ranges: Ranges, at: Int) -> Bool {
@@ -454,7 +393,6 @@ proof fn shifted_nest_describes(before: Nest, after: Nest, formula: Formula, ran
     prove unshifted == earlier
     shape.spot_is_in_its_row(loops, number)
     corners_cover_row(ranges, before.starts(), loops, spot, 0)
-    unfold ranges.cover_row(before.starts(), loops, spot.passes)
     point_along_row(before.starts(), spot)
     prove after.has_point(point)
     address_of_spot(loops, number)
@@ -462,6 +400,4 @@ proof fn shifted_nest_describes(before: Nest, after: Nest, formula: Formula, ran
     unfold before.agrees_at(loops, Point { values: earlier })
     sums.dot_of_sum(before.strides(), earlier, point, lows, size)
   }
-
-  unfold after.describes(formula)
 }

@@ -1,20 +1,11 @@
 // Facts about numbers and lines that the parsers' proofs share.
 part of notation
 
-pub proof fn ends_at(class: Class, line: [u8], from: Int, end: Int) {
-  require 0 <= from <= end <= max(from, line.size), every at in from..end { class.has(line[at]) }
-  require end >= line.size or not class.has(line[end])
-  claim end_of(class, line, from) == end
-}
-
 pub proof fn one_more_digit(text: [u8], from: Int, at: Int) {
   require 0 <= from <= at < text.size
   claim hex_value(text[from..at + 1]) == 16 * hex_value(text[from..at]) + digit_value(text[at])
   claim decimal_value(text[from..at + 1])
     == 10 * decimal_value(text[from..at]) + max(Int(text[at]) - '0', 0)
-
-  unfold hex_value(text[from..at + 1])
-  unfold decimal_value(text[from..at + 1])
 }
 
 pub proof fn more_digits_are_no_less(text: [u8], from: Int, at: Int, end: Int) {
@@ -23,10 +14,7 @@ pub proof fn more_digits_are_no_less(text: [u8], from: Int, at: Int, end: Int) {
   claim hex_value(text[from..at]) <= hex_value(text[from..end])
   claim decimal_value(text[from..at]) <= decimal_value(text[from..end])
 
-  if at < end {
-    more_digits_are_no_less(text, from, at, end - 1)
-    one_more_digit(text, from, end - 1)
-  }
+  if at < end { more_digits_are_no_less(text, from, at, end - 1) }
 }
 
 pub spec fn is_whole_lines(text: [u8]) -> Bool { text.size == 0 or text[text.size - 1] == '\n' }
@@ -41,9 +29,6 @@ pub proof fn first_line(text: [u8], end: Int, pc: u64?) {
   spec first = read_line(text[..end], pc)
   claim read_text(text, pc) == first.then(read_text(text[min(end + 1, text.size)..], first.pc))
   claim if end + 1 >= text.size { read_text(text, pc) == first }
-
-  unfold read_text(text, pc)
-  unfold read_text(text[text.size..], first.pc)
 }
 
 pub proof fn reads_in_parts(first: [u8], second: [u8], pc: u64?) {
@@ -55,11 +40,7 @@ pub proof fn reads_in_parts(first: [u8], second: [u8], pc: u64?) {
   if first.find('\n') is some(end) {
     first_line(first, end, pc)
     first_line(first + second, end, pc)
-    prove (first + second)[..end] == first[..end]
-      and (first + second)[end + 1..] == first[end + 1..] + second
     reads_in_parts(first[end + 1..], second, read_line(first[..end], pc).pc)
-  } else {
-    unfold read_text(first, pc)
   }
 }
 
@@ -74,12 +55,7 @@ pub proof fn hex_splits(text: [u8], from: Int, at: Int, to: Int) {
     == hex_value(text[from..at]) * (1 << (4 * (to - at))) + hex_value(text[at..to])
   claim hex_value(text[at..to]) < 1 << (4 * (to - at))
 
-  if at < to {
-    hex_splits(text, from, at, to - 1)
-    one_more_digit(text, from, to - 1)
-    one_more_digit(text, at, to - 1)
-    prove 1 << (4 * (to - at)) == 16 * (1 << (4 * (to - 1 - at)))
-  }
+  if at < to { hex_splits(text, from, at, to - 1) }
 }
 
 // Shifting a number down drops its last digits.
@@ -88,21 +64,6 @@ pub proof fn first_digits(text: [u8], from: Int, at: Int, to: Int, whole: u64) {
   claim whole >> (4 * (to - at)) == hex_value(text[from..at])
 
   hex_splits(text, from, at, to)
-  cases to - at
-}
-
-pub proof fn number_is(line: [u8], from: Int, to: Int, value: u64) {
-  require are_hex(line, from, to),
-    from < to < line.size,
-    line[to] is ' ' | ',',
-    value == hex_value(line[from..to])
-  claim number_at(line, from) == value
-    and number_end(line, from) == to
-    and end_of(:blank, line, from) == from
-
-  prove digits_start(line, from) == from
-
-  ends_at(:hexadecimal, line, from, to)
 }
 
 // Whether the text begins with a line that means this, and has that size with its newline.
@@ -128,7 +89,6 @@ pub proof fn next_line(text: [u8], from: Int, end: Int, pc: u64?) {
   line = text[from..].first_items(end - from + 1)
   reads_in_parts(text[..from], line, pc)
   first_line(line, end - from, before.pc)
-  reads_in_parts(text[..from], text[from..], pc)
   first_line(text[from..], end - from, before.pc)
 }
 
@@ -161,8 +121,6 @@ pub proof fn pc_is_kept(text: [u8], pc: u64?) {
 
   if text.size > 0 {
     end = text.find('\n') else text.size
-    first_line(text, end, pc)
-    unfold read_line(text[..end], pc)
     pc_is_kept(text[min(end + 1, text.size)..], read_line(text[..end], pc).pc)
   }
 }

@@ -10,27 +10,12 @@ spec fn are_valid(phrases: [Phrase]) -> Bool {
   are_valid(earlier) and 1 <= last.distance <= spelled(earlier).size + 1
 }
 
-proof fn last_phrase(phrases: [Phrase], earlier: [Phrase]) {
-  require phrases.size > 0, earlier == phrases[..phrases.size - 1]
-
-  spec last = phrases[phrases.size - 1]
-  claim spelled(phrases) == continued(spelled(earlier) + [last.id], last.distance, last.length)
-  claim are_valid(phrases)
-    == (are_valid(earlier) and 1 <= last.distance <= spelled(earlier).size + 1)
-
-  unfold spelled(phrases)
-  unfold are_valid(phrases)
-}
-
 proof fn first_phrases_are_valid(phrases: [Phrase], count: Int) {
   require are_valid(phrases), 0 <= count <= phrases.size
   decreases phrases.size - count
   claim are_valid(phrases[..count])
 
-  if count < phrases.size {
-    first_phrases_are_valid(phrases, count + 1)
-    last_phrase(phrases[..count + 1], phrases[..count])
-  }
+  if count < phrases.size { first_phrases_are_valid(phrases, count + 1) }
 }
 
 proof fn spelled_size(phrases: [Phrase]) {
@@ -38,10 +23,7 @@ proof fn spelled_size(phrases: [Phrase]) {
   decreases phrases.size
   claim spelled(phrases).size == phrases.sum(phrase => 1 + Int(phrase.length))
 
-  if phrases.size > 0 {
-    last_phrase(phrases, phrases[..phrases.size - 1])
-    spelled_size(phrases[..phrases.size - 1])
-  }
+  if phrases.size > 0 { spelled_size(phrases[..phrases.size - 1]) }
 }
 
 pub spec fn repeats_from(ids: [Id], from: Int, distance: Int) -> Bool {
@@ -59,10 +41,7 @@ proof fn repeats_the_first_pass(ids: [Id], from: Int, distance: Int, at: Int) {
   decreases at
   claim ids[from + at] == ids[from - distance + at % distance]
 
-  if at >= distance {
-    repeats_the_first_pass(ids, from, distance, at - distance)
-    remainder_after_passes(distance, 1, at - distance)
-  }
+  if at >= distance { repeats_the_first_pass(ids, from, distance, at - distance) }
 }
 
 pub proof fn repeating_continues(ids: [Id], from: Int, distance: Int) {
@@ -82,24 +61,6 @@ pub proof fn after_whole_passes<T: Exact>(items: [T], passes: Int, more: Int) {
   claim cycled(items, whole + more) == cycled(items, whole) + cycled(items, more)
   claim cycled(items, items.size) == items
     and (more > items.size or cycled(items, more) == items[..more])
-
-  if items.size > 0 {
-    prove every at in whole..whole + more {
-      cycled(items, whole + more)[at] == cycled(items, more)[at - whole]
-    } by {
-      remainder_after_passes(items.size, passes, at - whole)
-    }
-  }
-}
-
-proof fn one_more_id(ids: [Id], passes: Int, phase: Int) {
-  require passes >= 0, 0 <= phase < ids.size
-
-  spec count = ids.size * passes + phase
-  claim cycled(ids, count + 1) == cycled(ids, count) + [ids[phase]]
-
-  after_whole_passes(ids, passes, phase)
-  after_whole_passes(ids, passes, phase + 1)
 }
 
 proof fn copying_continues(ids: [Id], distance: Int, done: Int, count: Int) {
@@ -112,10 +73,6 @@ proof fn copying_continues(ids: [Id], distance: Int, done: Int, count: Int) {
 
   last = ids.last_items(distance)
   after_whole_passes(last, done / distance, count)
-  after_whole_passes(last, 1, done)
-  prove so_far[from..] == cycled(last, distance + done)
-  prove cycled(last, distance + done)[..count] == cycled(last, count)
-  remainder_after_passes(distance, 2 * (done / distance) + 1, 0)
 }
 
 // `turned` is the same loop, begun at `phase`.
@@ -124,26 +81,10 @@ proof fn same_loop_goes_on(ids: [Id], passes: Int, phase: Int, turned: [Id], mor
 
   spec done = ids.size * passes + phase
   claim cycled(ids, done + more) == cycled(ids, done) + cycled(turned, more)
-
-  prove every at in done..done + more {
-    cycled(ids, done + more)[at] == cycled(turned, more)[at - done]
-  } by {
-    (later, place) = ((at - done) / ids.size, (at - done) % ids.size)
-    if phase + place < ids.size {
-      remainder_after_passes(ids.size, passes + later, phase + place)
-    } else {
-      remainder_after_passes(ids.size, passes + later + 1, phase + place - ids.size)
-    }
-  }
 }
 
 pub spec fn are_renumbered(after: [Id], before: [Id], new_ids: [Id]) -> Bool {
   after.size == before.size and every at in 0..after.size { new_ids.get(before[at]) == after[at] }
-}
-
-pub proof fn renumbered_parts(a: [Id], old_a: [Id], b: [Id], old_b: [Id], new_ids: [Id]) {
-  require are_renumbered(a, old_a, new_ids), are_renumbered(b, old_b, new_ids)
-  claim are_renumbered(a + b, old_a + old_b, new_ids)
 }
 
 proof fn renumbered_loop(after: [Id], before: [Id], new_ids: [Id], distance: Int, count: Int) {
@@ -151,16 +92,6 @@ proof fn renumbered_loop(after: [Id], before: [Id], new_ids: [Id], distance: Int
   claim are_renumbered(
     continued(after, distance, count),
     continued(before, distance, count),
-    new_ids,
-  )
-
-  prove are_renumbered(after.last_items(distance), before.last_items(distance), new_ids)
-
-  renumbered_parts(
-    after,
-    before,
-    cycled(after.last_items(distance), count),
-    cycled(before.last_items(distance), count),
     new_ids,
   )
 }
@@ -177,8 +108,6 @@ proof fn renumbered_phrases(after: [Phrase], before: [Phrase], new_ids: [Id]) {
 
   last = after.size - 1
   if last >= 0 {
-    last_phrase(after, after[..last])
-    last_phrase(before, before[..last])
     renumbered_phrases(after[..last], before[..last], new_ids)
     renumbered_loop(
       spelled(after[..last]) + [after[last].id],
@@ -190,13 +119,6 @@ proof fn renumbered_phrases(after: [Phrase], before: [Phrase], new_ids: [Id]) {
   }
 }
 
-proof fn continues_with_the_same_ids(ids: [Id], distance: Int, count: Int) {
-  require distance >= 0
-  claim every id in continued(ids, distance, count) { ids.has(id) }
-
-  prove every id in cycled(ids.last_items(distance), count) { ids.has(id) }
-}
-
 proof fn each_id_begins_a_phrase(phrases: [Phrase]) {
   decreases phrases.size
   claim every id in spelled(phrases) {
@@ -205,9 +127,7 @@ proof fn each_id_begins_a_phrase(phrases: [Phrase]) {
 
   if phrases.last() is some(last) {
     earlier = phrases[..phrases.size - 1]
-    last_phrase(phrases, earlier)
     each_id_begins_a_phrase(earlier)
-    continues_with_the_same_ids(spelled(earlier) + [last.id], last.distance, last.length)
   }
 }
 
@@ -215,6 +135,4 @@ pub proof fn first_pages_come_first(pages: [Page], count: Int) {
   require 0 <= count <= pages.size
   claim ids_of(pages[..count]).is_prefix_of(ids_of(pages))
   claim count == 0 or ids_of(pages[..count]) == ids_of(pages[..count - 1]) + pages[count - 1].ids()
-
-  prove ids_of(pages) == ids_of(pages[..count]) + ids_of(pages[count..])
 }

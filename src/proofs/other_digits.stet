@@ -25,9 +25,6 @@ pub proof fn address_of_access(line: [u8]) {
   claim number_at(line, address_from(line)) == access_in(line)?.address
   claim line.get(kind_at(line)) is some('R' | 'W' | 'M' | 'L' | 'S')
   claim every at in 0..kind_at(line) { line[at] is not 'R' | 'W' | 'M' | 'L' | 'S' }
-
-  unfold access_in(line)
-  unfold meaning(line)
 }
 
 // Whether both lines have digits in `from..to`, and are the same elsewhere.
@@ -42,18 +39,11 @@ pub spec fn differ_in_digits(line: [u8], other: [u8], from: Int, to: Int) -> Boo
 proof fn same_end(class: Class, line: [u8], other: [u8], from: Int, to: Int, start: Int) {
   require differ_in_digits(line, other, from, to), start >= 0, class is not :decimal or start >= to
   claim end_of(class, other, start) == end_of(class, line, start)
-
-  ends_at(class, other, start, end_of(class, line, start))
 }
 
 proof fn same_size(line: [u8], other: [u8], from: Int, to: Int, start: Int) {
   require differ_in_digits(line, other, from, to), start >= to, size_at(line, start) succeeds
   claim size_at(other, start) == size_at(line, start)
-
-  end = end_of(:decimal, line, start)
-  same_end(:decimal, line, other, from, to, start)
-  same_end(:blank, line, other, from, to, end)
-  prove other[start..end] == line[start..end]
 }
 
 proof fn same_start(line: [u8], other: [u8], from: Int, to: Int) {
@@ -68,18 +58,14 @@ proof fn same_start(line: [u8], other: [u8], from: Int, to: Int) {
   claim number_end(other, address_from(line)) == number_end(line, address_from(line))
   claim if number_at(line, at) returns pc { number_at(other, at) == pc }
 
-  same_end(:blank, line, other, from, to, 0)
   if line.get(at) is not some('L' | 'S' | 'M') {
     (start, end) = (digits_start(line, at), number_end(line, at))
     prove end < from and digits_start(other, at) == start
     same_end(:hexadecimal, line, other, from, to, start)
-    prove other[start..end] == line[start..end]
-    same_end(:blank, line, other, from, to, end)
     same_end(:blank, line, other, from, to, end + 1)
   }
 
   same_end(:blank, line, other, from, to, kind_at(line) + 1)
-  same_end(:hexadecimal, line, other, from, to, digits_start(line, address_from(line)))
 }
 
 pub proof fn other_digits(line: [u8], other: [u8], from: Int, address: u64, pc: u64?) {
@@ -96,12 +82,9 @@ pub proof fn other_digits(line: [u8], other: [u8], from: Int, address: u64, pc: 
 
   at = end_of(:blank, line, 0)
   unfold access_in(line)
-  unfold meaning(line)
-  prove line.get(to) != 'x'
   same_start(line, other, from, to)
   prove number_at(other, address_from(line)) == address
   if line.get(at) is some('L' | 'S' | 'M') {
-    same_size(line, other, from, to, to + 1)
     prove operand_at(other, at + 1) == (address, operand_at(line, at + 1).1)
   } else {
     same_end(:blank, line, other, from, to, to)
@@ -110,10 +93,5 @@ pub proof fn other_digits(line: [u8], other: [u8], from: Int, address: u64, pc: 
     }
 
     prove plain_access(other, at) == Access { ..plain_access(line, at), address }
-    prove is_hex(line[at])
   }
-
-  unfold meaning(other)
-  unfold read_line(line, pc)
-  unfold read_line(other, pc)
 }

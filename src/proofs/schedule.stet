@@ -39,7 +39,6 @@ proof fn rank_is_a_number(nest: Nest, reach: Int, place: Int, point: [Int]) {
         + volume_from(nest, reach, place + 1) * point[loop_at(nest, reach, place)]
   }
 
-  unfold volume_from(nest, reach, place)
   if place < nest.loops.size {
     (at, weight) = (loop_at(nest, reach, place), volume_from(nest, reach, place + 1))
     rank_is_a_number(nest, reach, place + 1, point)
@@ -51,8 +50,6 @@ proof fn rank_is_a_number(nest: Nest, reach: Int, place: Int, point: [Int]) {
       nest.loops.size,
     )
     prove 0 <= weight * point[at] <= weight * (nest.loops[at].extent - 1)
-  } else {
-    sums.dot_of_zeros(weights_from(nest, reach, place), point, nest.loops.size)
   }
 }
 
@@ -69,16 +66,13 @@ proof fn ahead_ranks_lower(
   decreases place - from
   claim rank_from(nest, reach, from, first) < rank_from(nest, reach, from, second)
 
-  (at, weight) = (loop_at(nest, reach, from), volume_from(nest, reach, from + 1))
   rank_is_a_number(nest, reach, from, first)
   rank_is_a_number(nest, reach, from, second)
   if from < place {
-    prove first[at] == second[at]
     ahead_ranks_lower(nest, reach, first, second, place, from + 1)
   } else {
     rank_is_a_number(nest, reach, from + 1, first)
     rank_is_a_number(nest, reach, from + 1, second)
-    prove weight * (first[at] + 1) <= weight * second[at]
   }
 }
 
@@ -96,7 +90,6 @@ proof fn ranks_follow_the_swap(piece: Piece, reach: Int, first: Int, second: Int
 
   if piece is :regular(formula) and swapped_nest(piece, reach) is some(nest) {
     (here, there) = (nest.point_at(formula, first), nest.point_at(formula, second))
-    unfold nest.describes(formula)
     prove every place in 0..nest.loops.size {
       if is_ahead(nest, reach, here, there, place) {
         rank_from(nest, reach, 0, here) < rank_from(nest, reach, 0, there)
@@ -149,8 +142,6 @@ proof fn finds_piece(walker: Folded, iteration: Int, at: Int, count: Int) {
   decreases count
   claim piece_of(walker, iteration, count) == at and iteration < walker.offset(count)
 
-  unfold piece_of(walker, iteration, count)
-  piece_is_at_its_offset(walker, count - 1)
   if at + 1 < count { finds_piece(walker, iteration, at, count - 1) }
 }
 
@@ -160,7 +151,6 @@ proof fn position_in_piece(walker: Folded, reach: Int, at: Int, number: Int) {
     == base_of(walker, reach, at) + rank_in(walker.pieces[at], reach, number)
 
   finds_piece(walker, walker.offset(at) + number, at, walker.pieces.size)
-  unfold position_of(walker, reach, walker.offset(at) + number)
 }
 
 pub spec fn Schedule.given(self, walker: Folded) -> Int {
@@ -206,8 +196,6 @@ pub spec fn Schedule.follows(self, walker: Folded) -> Bool {
 pub proof fn schedule_starts(schedule: Schedule, walker: Folded) {
   require schedule == Schedule.new(schedule.reach)
   claim schedule.is_at(walker, schedule.reach, 0)
-
-  unfold schedule.follows(walker)
 }
 
 proof fn current_position(schedule: Schedule, walker: Folded) {
@@ -215,7 +203,6 @@ proof fn current_position(schedule: Schedule, walker: Folded) {
   claim schedule.given(walker) <= walker.addresses().size
   claim schedule.current.position == position_of(walker, schedule.reach, schedule.given(walker) - 1)
 
-  unfold schedule.follows(walker)
   piece_is_at_its_offset(walker, schedule.next_piece - 1)
   position_in_piece(walker, schedule.reach, schedule.next_piece - 1, schedule.number(walker))
 }
@@ -233,7 +220,6 @@ proof fn goes_along(before: Schedule, after: Schedule, walker: Folded, count: In
     (nest, number) = (swapped.nest, before.number(walker))
     shape.further_along_row(formula.shape(), number, count)
     loops.along_row(nest, formula.shape().spot(number))
-    loops.along_row(nest, formula.shape().spot(number + count))
     sums.one_value_differs(
       swapped.weights,
       nest.point_at(formula, number),
@@ -242,13 +228,9 @@ proof fn goes_along(before: Schedule, after: Schedule, walker: Folded, count: In
       nest.loops.size,
     )
     (here, there) = (nest.point_at(formula, number), nest.point_at(formula, number + count))
-    prove there[nest.loops.size - 1] - here[nest.loops.size - 1] == count
     prove dot(swapped.weights, there, nest.loops.size)
       == dot(swapped.weights, here, nest.loops.size) + count * before.step
-    prove after.number(walker) == number + count
   }
-
-  unfold after.follows(walker)
 }
 
 proof fn goes_to_next_row(before: Schedule, after: Schedule, walker: Folded, level: Int) {
@@ -266,16 +248,12 @@ proof fn goes_to_next_row(before: Schedule, after: Schedule, walker: Folded, lev
         + dot(now.weights, now.nest.point_in(Spot { passes: now.passes }), now.nest.loops.size)
   claim after.follows(walker) and after.given(walker) == before.given(walker) + 1
 
-  unfold before.follows(walker)
   if after.swapped is some(now) and walker.pieces[before.next_piece - 1] is :regular(formula) {
     number = before.number(walker)
-    shape.spot_is_in_its_row(formula.shape(), number)
     shape.next_row(formula.shape(), formula.shape().spot(number).passes, now.passes, level)
     shape.through_row(formula.shape(), now.passes)
     shape.start_of_next_row(formula.shape(), number, now.passes, level)
   }
-
-  unfold after.follows(walker)
 }
 
 proof fn begins_piece(walker: Folded, reach: Int, at: Int) {
@@ -294,9 +272,5 @@ proof fn begins_piece(walker: Folded, reach: Int, at: Int) {
       + if swapped_nest(piece, reach) is some(nest) { volume_from(nest, reach, 0) } else { size }
 
   piece_is_at_its_offset(walker, at)
-  unfold base_of(walker, reach, at + 1)
-  if piece is :regular(formula) {
-    shape.has_an_address(formula.shape())
-    unfold formula.shape().spot(0)
-  }
+  if piece is :regular(formula) { shape.has_an_address(formula.shape()) }
 }

@@ -124,8 +124,6 @@ proof fn passes_over(search: Search, scope: Scope, from: Int, to: Int) {
   require every id in scope.recording.ids()[from..to] { not scope.needs(id) }
   claim search.has_reached(scope, to)
 
-  prove scope.recording.ids()[from..to].count_of(search.walker) == 0
-
   skips(search, search, scope, from, to)
 }
 
@@ -145,12 +143,6 @@ proof fn pass_of_loop(all: [Id], done: [Id], ids: [Id], pass: Int, times: Int) {
 
   spec from = done.size + ids.size * pass
   claim 0 <= from <= all.size - ids.size and every at, id in ids { all[from + at] == id }
-
-  prove 0 <= ids.size * pass and ids.size * pass + ids.size <= ids.size * times
-  prove every at, id in ids { all[from + at] == id } by {
-    order.remainder_after_passes(ids.size, pass, at)
-    prove all[from + at] == cycled(ids, ids.size * times)[ids.size * pass + at]
-  }
 }
 
 proof fn reversal_shows_in_positions(scope: Scope, earlier: Act, later: Act) {
@@ -158,10 +150,11 @@ proof fn reversal_shows_in_positions(scope: Scope, earlier: Act, later: Act) {
     could_reverse(scope.recording, scope.body, earlier, later)
   claim scope.positions(later).0 < scope.positions(earlier).1
 
-  unfold could_reverse(scope.recording, scope.body, earlier, later)
   (walker, reach) = (walker_of(scope.recording, scope.body), scope.body.reach)
   (a, b) = iterations_at(scope.recording, scope.body, earlier.member, earlier.time)
   (c, d) = iterations_at(scope.recording, scope.body, later.member, later.time)
+
+  // Either access may be in either of its iterations.
   if runs_first(walker, reach, c, a) { schedule.positions_follow_the_swap(walker, reach, c, a) }
   if runs_first(walker, reach, c, b) { schedule.positions_follow_the_swap(walker, reach, c, b) }
   if runs_first(walker, reach, d, a) { schedule.positions_follow_the_swap(walker, reach, d, a) }
@@ -187,16 +180,11 @@ proof fn one_more_is_checked(scope: Scope, before: Shadow, after: Shadow, act: A
 
   claim scope.is_checked(after, act.time + 1)
 
-  unfold scope.is_checked(before, act.time)
-  unfold scope.placed(act)
   prove every earlier: Act {
     not (scope.chosen.has(earlier.member)
       and could_reverse(scope.recording, scope.body, earlier, act))
   } by {
     reversal_shows_in_positions(scope, earlier, act)
-    unfold could_reverse(scope.recording, scope.body, earlier, act)
-    prove before.has(scope.placed(earlier))
-    unfold scope.placed(earlier)
   }
 
   prove every earlier: Act {
@@ -206,9 +194,5 @@ proof fn one_more_is_checked(scope: Scope, before: Shadow, after: Shadow, act: A
           and scope.chosen.has(later.member)
           and could_reverse(scope.recording, scope.body, earlier, later))
     }
-  } by {
-    unfold could_reverse(scope.recording, scope.body, earlier, later)
   }
-
-  unfold scope.is_checked(after, act.time + 1)
 }

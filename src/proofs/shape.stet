@@ -1,49 +1,20 @@
 // Why going from row to row visits a shape's addresses in order.
 part of shape
 
-pub proof fn stepped_wraps(address: u64, stride: u64, times: Int) {
-  require Int.min_value() <= times <= Int.max_value()
-  claim stepped(address, stride, times) == address +% stride *% u64.wrap(times)
-
-  unfold stepped(address, stride, times)
-}
-
 // A stride can be taken as a step down.
 pub proof fn stepped_by(address: u64, stride: u64, change: Int, times: Int) {
   require change == stride or change == stride - (1 << 64)
   claim stepped(address, stride, times) == (address + change * times).floor_mod(1 << 64)
-
-  unfold stepped(address, stride, times)
-  cases change == stride
 }
 
 pub proof fn first_steps(address: u64, stride: u64) {
   claim stepped(address, stride, 0) == address and stepped(address, stride, 1) == address +% stride
-
-  unfold stepped(address, stride, 0)
-  unfold stepped(address, stride, 1)
-}
-
-pub proof fn steps_add(address: u64, stride: u64, first: Int, second: Int) {
-  claim stepped(stepped(address, stride, first), stride, second)
-    == stepped(address, stride, first + second)
-
-  unfold stepped(address, stride, first)
-  unfold stepped(address, stride, first + second)
-  unfold stepped(stepped(address, stride, first), stride, second)
 }
 
 pub proof fn spaced_splits(start: u64, stride: u64, count: Int, at: Int) {
   require 0 <= at <= count
   claim spaced(start, stride, count)
     == spaced(start, stride, at) + spaced(stepped(start, stride, at), stride, count - at)
-
-  prove every i in at..count {
-    spaced(start, stride, count)[i]
-      == spaced(stepped(start, stride, at), stride, count - at)[i - at]
-  } by {
-    steps_add(start, stride, at, i - at)
-  }
 }
 
 pub proof fn passes_split(shape: Shape, from: Int, at: Int, to: Int) {
@@ -51,8 +22,6 @@ pub proof fn passes_split(shape: Shape, from: Int, at: Int, to: Int) {
   decreases to - at
   claim shape.passes(from, to) == shape.passes(from, at) + shape.passes(at, to)
 
-  unfold shape.passes(at, to)
-  unfold shape.passes(from, to)
   if at < to { passes_split(shape, from, at, to - 1) }
 }
 
@@ -63,9 +32,7 @@ pub proof fn around_pass(shape: Shape, number: Int) {
       + shape.pass(number).addresses()
       + shape.passes(number + 1, shape.pass_count())
 
-  unfold shape.addresses()
   passes_split(shape, 0, number + 1, shape.pass_count())
-  unfold shape.passes(0, number + 1)
 }
 
 // Fixing one more loop is taking a pass of what's left.
@@ -76,13 +43,7 @@ pub proof fn one_level_in(shape: Shape, passes: [Int], level: Int) {
     == shape.inside(passes, level + 1).pass(passes.get(level) else 0)
 
   inner = shape.pass(passes.get(shape.outer.size - 1) else 0)
-  unfold shape.inside(passes, level)
-  unfold shape.inside(passes, level + 1)
-  if level + 1 < shape.outer.size {
-    one_level_in(inner, passes, level)
-  } else {
-    unfold inner.inside(passes, level)
-  }
+  if level + 1 < shape.outer.size { one_level_in(inner, passes, level) }
 }
 
 // A row of a nest is a row of one of its passes.
@@ -105,23 +66,6 @@ pub proof fn within_pass(shape: Shape, passes: [Int]) {
     } else {
       shape.passes(0, passes[top]).size + inner.offset(passes)
     }
-
-  unfold shape.inside(passes, 0)
-  unfold shape.inside(passes, top + 1)
-  unfold shape.count_at(passes, top)
-  prove every level in 0..top {
-    shape.count_at(passes, level) == inner.count_at(passes, level)
-  } by {
-    unfold shape.count_at(passes, level)
-    unfold inner.count_at(passes, level)
-    unfold shape.inside(passes, level + 1)
-  }
-
-  unfold shape.has_row(passes)
-  unfold inner.has_row(passes)
-  unfold shape.reaches(passes)
-  unfold inner.reaches(passes)
-  unfold shape.offset(passes)
 }
 
 pub proof fn first_row(shape: Shape, passes: [Int]) {
@@ -130,12 +74,7 @@ pub proof fn first_row(shape: Shape, passes: [Int]) {
   claim shape.reaches(passes) and shape.offset(passes) == 0
   claim shape.row(passes) == Shape { ..shape, outer: [] }
 
-  if shape.outer.size > 0 {
-    within_pass(shape, passes)
-    first_row(shape.pass(0), passes)
-    unfold shape.pass(0)
-    first_steps(shape.start, shape.outer[shape.outer.size - 1].stride)
-  }
+  if shape.outer.size > 0 { first_row(shape.pass(0), passes) }
 }
 
 pub proof fn row_is_at_its_offset(shape: Shape, passes: [Int]) {
@@ -168,11 +107,9 @@ pub proof fn last_row(shape: Shape, passes: [Int]) {
   decreases shape.outer.size
   claim shape.row_end(passes) == shape.addresses().size
 
-  unfold shape.addresses()
   if shape.outer.size > 0 {
     within_pass(shape, passes)
     last_row(shape.pass(passes[shape.outer.size - 1]), passes)
-    unfold shape.passes(0, shape.pass_count())
   }
 }
 
@@ -181,16 +118,12 @@ pub proof fn next_row(shape: Shape, before: [Int], after: [Int], level: Int) {
   decreases shape.outer.size
   claim shape.reaches(after) and shape.offset(after) == shape.row_end(before)
 
-  unfold shape.advances(before, after, level)
   top = shape.outer.size - 1
   within_pass(shape, before)
-  within_pass(shape, after)
   if level == top {
     last_row(shape.pass(before[top]), before)
     first_row(shape.pass(after[top]), after)
-    unfold shape.passes(0, after[top])
   } else {
-    unfold shape.pass(before[top]).advances(before, after, level)
     next_row(shape.pass(before[top]), before, after, level)
   }
 }
@@ -204,13 +137,7 @@ proof fn only_counts_change(shape: Shape, passes: [Int], level: Int) {
     inside.outer[at] == Level { ..shape.outer[at], count: inside.outer[at].count }
   }
 
-  if level < shape.outer.size {
-    only_counts_change(shape, passes, level + 1)
-    one_level_in(shape, passes, level)
-    unfold shape.inside(passes, level + 1).pass(passes.get(level) else 0)
-  } else {
-    unfold shape.inside(passes, level)
-  }
+  if level < shape.outer.size { only_counts_change(shape, passes, level + 1) }
 }
 
 pub proof fn fixing_a_loop(shape: Shape, passes: [Int], level: Int) {
@@ -227,26 +154,11 @@ pub proof fn fixing_a_loop(shape: Shape, passes: [Int], level: Int) {
   }
 
   only_counts_change(shape, passes, level + 1)
-  one_level_in(shape, passes, level)
-  unfold outer.pass(number)
 }
 
 pub proof fn has_an_address(shape: Shape) {
   claim shape.addresses().size >= 1
   claim if are_real(shape.addresses()) { shape.pass_count() >= 1 }
-
-  zeros = shape.outer.map(_ => 0)
-  first_row(shape, zeros)
-  row_is_at_its_offset(shape, zeros)
-  unfold shape.addresses()
-  prove if shape.pass_count() < 1 { shape.addresses()[0] == no_address }
-}
-
-pub proof fn real_parts(first: [Int], second: [Int]) {
-  claim are_real(first + second) == (are_real(first) and are_real(second))
-
-  prove every at in 0..second.size { second[at] == (first + second)[first.size + at] }
-  prove every at in 0..first.size { first[at] == (first + second)[at] }
 }
 
 // A row shows that each loop has made at least as many passes as it took to get there.
@@ -258,9 +170,7 @@ pub proof fn row_shows_passes(shape: Shape, passes: [Int], depth: Int, made: Int
   decreases shape.outer.size
   claim shape.ever_makes(depth, made)
 
-  unfold shape.ever_makes(depth, made)
   if shape.outer.size > 0 {
-    within_pass(shape, passes)
     if depth < shape.outer.size {
       row_shows_passes(shape.pass(passes[shape.outer.size - 1]), passes, depth, made)
     }
@@ -270,17 +180,6 @@ pub proof fn row_shows_passes(shape: Shape, passes: [Int], depth: Int, made: Int
 pub proof fn shifts_add(shape: Shape, around: Level, again: Level, first: Int, second: Int) {
   require again == Level { ..around, count: again.count }
   claim shape.shifted(around, first).shifted(again, second) == shape.shifted(around, first + second)
-
-  steps_add(shape.start, around.stride, first, second)
-  prove shape.shifted(around, first).shifted(again, second).outer
-    == shape.shifted(around, first + second).outer
-}
-
-pub proof fn no_shift(shape: Shape, around: Level) {
-  claim shape.shifted(around, 0) == shape
-
-  first_steps(shape.start, around.stride)
-  prove shape.shifted(around, 0).outer == shape.outer
 }
 
 // Whether `nest` is a loop like `around`, with any count, whose first pass is `first`.
@@ -291,10 +190,6 @@ pub spec fn is_loop_over(nest: Shape, first: Shape, around: Level) -> Bool {
 pub proof fn pass_of_loop(nest: Shape, base: Shape, around: Level, from: Int, number: Int) {
   require is_loop_over(nest, base.shifted(around, from), around)
   claim nest.pass(number) == base.shifted(around, from + number)
-
-  unfold nest.pass(number)
-  prove Shape { ..nest, outer: nest.outer[..nest.outer.size - 1] } == base.shifted(around, from)
-  shifts_add(base, around, nest.outer[nest.outer.size - 1], from, number)
 }
 
 // Whether `nest` is `whole`, with its outermost loop beginning at pass `from` and ending anywhere.
@@ -305,11 +200,6 @@ pub spec fn starts_at_pass(nest: Shape, whole: Shape, from: Int) -> Bool {
 pub proof fn same_pass(nest: Shape, whole: Shape, from: Int, number: Int) {
   require starts_at_pass(nest, whole, from)
   claim nest.pass(number) == whole.pass(from + number)
-
-  top = whole.outer.size - 1
-  unfold whole.pass(from)
-  unfold whole.pass(from + number)
-  pass_of_loop(nest, Shape { ..whole, outer: whole.outer[..top] }, whole.outer[top], from, number)
 }
 
 pub proof fn same_passes(nest: Shape, whole: Shape, from: Int, count: Int) {
@@ -317,8 +207,6 @@ pub proof fn same_passes(nest: Shape, whole: Shape, from: Int, count: Int) {
   decreases max(count, 0)
   claim nest.passes(0, count) == whole.passes(from, from + count)
 
-  unfold nest.passes(0, count)
-  unfold whole.passes(from, from + count)
   if count > 0 {
     same_passes(nest, whole, from, count - 1)
     same_pass(nest, whole, from, count - 1)
@@ -332,13 +220,7 @@ proof fn more_passes_still_make(nest: Shape, whole: Shape, from: Int, depth: Int
   require whole.ever_makes(depth, passes)
   claim nest.ever_makes(depth, passes)
 
-  unfold nest.ever_makes(depth, passes)
-  unfold whole.ever_makes(depth, passes)
-  prove every number in 0..whole.pass_count() {
-    whole.pass(number) == nest.pass(number - from)
-  } by {
-    same_pass(nest, whole, from, number - from)
-  }
+  prove every number in 0..whole.pass_count() { whole.pass(number) == nest.pass(number - from) }
 }
 
 pub proof fn more_passes_still_repeat(nest: Shape, whole: Shape, from: Int, passes: Int) {
@@ -348,7 +230,6 @@ pub proof fn more_passes_still_repeat(nest: Shape, whole: Shape, from: Int, pass
   require whole.repeats(passes)
   claim nest.repeats(passes)
 
-  unfold whole.repeats(passes)
   prove every depth in 0..nest.outer.size + 1 { nest.ever_makes(depth, passes) } by {
     more_passes_still_make(nest, whole, from, depth, passes)
   }
@@ -361,22 +242,12 @@ pub proof fn real_through_row(shape: Shape, passes: [Int]) {
     and are_real(shape.addresses().first_items(shape.row_end(passes)))
 
   row_is_at_its_offset(shape, passes)
-  row = shape.row(passes)
-  prove shape.addresses()[..shape.row_end(passes)]
-    == shape.addresses()[..shape.offset(passes)] + spaced(row.start, row.stride, row.count)
-  real_parts(shape.addresses()[..shape.offset(passes)], spaced(row.start, row.stride, row.count))
 }
 
 // A loop around enough passes repeats enough, if its first pass does.
 pub proof fn loop_repeats(nest: Shape, passes: Int) {
   require nest.pass_count() >= passes >= 1, nest.outer.size == 0 or nest.pass(0).repeats(passes)
   claim nest.repeats(passes)
-
-  unfold nest.pass(0).repeats(passes)
-  prove every depth in 0..nest.outer.size + 1 { nest.ever_makes(depth, passes) } by {
-    unfold nest.ever_makes(depth, passes)
-    prove if depth < nest.outer.size { nest.pass(0).ever_makes(depth, passes) }
-  }
 }
 
 pub proof fn first_executions_repeat(shape: Shape, passes: Int) {
@@ -384,9 +255,7 @@ pub proof fn first_executions_repeat(shape: Shape, passes: Int) {
   decreases shape.outer.size
   claim shape.repeats(passes)
 
-  unfold shape.pass(0)
   if shape.outer.size > 0 { first_executions_repeat(shape.pass(0), passes) }
-  loop_repeats(shape, passes)
 }
 
 // Whether each loop that seems to have made enough passes, by these numbers, really has.
@@ -402,22 +271,6 @@ pub proof fn row_has_made(shape: Shape, passes: [Int], enough: Int) {
 
   row_is_at_its_offset(shape, passes)
   if shape.row(passes).count >= enough { row_shows_passes(shape, passes, 0, enough) }
-  prove every level in 0..passes.size {
-    if passes[level] + 1 >= enough { shape.ever_makes(level + 1, enough) }
-  } by {
-    row_shows_passes(shape, passes, level + 1, enough)
-  }
-}
-
-pub proof fn has_made_enough(shape: Shape, longest_row: Int, last_passes: [Int], enough: Int) {
-  require has_made(shape, longest_row, last_passes, enough), last_passes.size == shape.outer.size
-  claim if longest_row >= enough and every pass in last_passes { pass + 1 >= enough } {
-    shape.repeats(enough)
-  } by {
-    prove every depth in 1..shape.outer.size + 1 {
-      last_passes[depth - 1] + 1 >= enough and shape.ever_makes(depth, enough)
-    }
-  }
 }
 
 // The first `taken` addresses of a row that begins among the shape's first `count`.
@@ -435,8 +288,6 @@ pub proof fn row_of_first(shape: Shape, passes: [Int], count: Int, taken: Int) {
     == shape.addresses()[..from] + spaced(row.start, row.stride, taken)
 
   row_is_at_its_offset(shape, passes)
-  prove shape.addresses()[..count][from] != no_address
-  spaced_splits(row.start, row.stride, row.count, taken)
 }
 
 pub proof fn real_pass(shape: Shape, number: Int) {
@@ -447,19 +298,11 @@ pub proof fn real_pass(shape: Shape, number: Int) {
   claim shape.addresses() == shape.passes(0, shape.pass_count())
 
   around_pass(shape, number)
-  unfold shape.addresses()
-  unfold shape.passes(0, number + 1)
-  real_parts(shape.passes(0, number + 1), shape.passes(number + 1, shape.pass_count()))
-  real_parts(shape.passes(0, number), shape.pass(number).addresses())
 }
 
 pub proof fn one_more_step(start: u64, stride: u64, count: Int) {
   claim stepped(start, stride, count + 1) == stepped(start, stride, count) +% stride
   claim stepped(start, stride, 0) == start
-
-  steps_add(start, stride, count, 1)
-  first_steps(stepped(start, stride, count), stride)
-  first_steps(start, stride)
 }
 
 pub proof fn through_row(shape: Shape, passes: [Int]) {

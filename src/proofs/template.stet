@@ -77,50 +77,12 @@ proof fn reads_up_to_last_line(growth: Growth, line: [u8], text: [u8]) {
 
   (start, rest) = (text[..growth.from], text[growth.from..])
   unfold fills(text, growth.pattern, growth.holes)
-  prove every at in 0..growth.earlier.size {
-    growth.earlier[at] == growth.holes[at]
-      and are_hex(start, growth.holes[at].at, growth.holes[at].at + growth.holes[at].size())
-  }
 
-  prove fills(start, growth.pattern[..growth.from], growth.earlier) by {
-    unfold fills(start, growth.pattern[..growth.from], growth.earlier)
-  }
-
-  reads_as_it_stands(
-    start,
-    growth.pattern[..growth.from],
-    growth.earlier,
-    growth.lines,
-    growth.pc,
-    growth.latest,
-  )
-  prove every hole in growth.earlier { hole.access_in(start) == hole.access_in(text) } by {
-    unfold hole.access_in(start)
-    unfold hole.access_in(text)
-  }
+  prove fills(start, growth.pattern[..growth.from], growth.earlier)
 
   prove growth.earlier.map(hole => hole.access_in(start))
     == growth.earlier.map(hole => hole.access_in(text))
   notation.reads_in_parts(start, rest, growth.pc)
-  prove every at in 0..last.size { rest[at] == last[at] }
-  notation.first_line(rest, last.size, growth.latest)
-}
-
-proof fn reads_as_it_stands(
-  text: [u8],
-  pattern: [u8],
-  holes: [Hole],
-  lines: Int,
-  pc: u64?,
-  latest: u64?,
-) {
-  require stands_for(pattern, holes, lines, pc, latest),
-    fills(text, pattern, holes),
-    text.size <= 1 << 48
-  claim read_text(text, pc)
-    == Reading { accesses: holes.map(hole => hole.access_in(text)), lines, pc: latest }
-
-  unfold stands_for(pattern, holes, lines, pc, latest)
 }
 
 proof fn line_without_hole(growth: Growth, line: [u8]) {
@@ -140,12 +102,8 @@ proof fn line_without_hole(growth: Growth, line: [u8]) {
       }
     }
   } by {
-    unfold fills(text, growth.pattern, growth.holes)
-    prove text[growth.from..text.size - 1] == line
     reads_up_to_last_line(growth, line, text)
   }
-
-  unfold stands_for(growth.pattern, growth.holes, growth.lines + 1, growth.pc, next.pc)
 }
 
 // Whether it's the hole for a line that begins at `from`, and has that access.
@@ -172,7 +130,6 @@ proof fn line_with_hole(growth: Growth, line: [u8], hole: Hole, access: Access) 
 
   claim stands_for(growth.pattern, growth.holes, growth.lines + 1, growth.pc, growth.latest)
 
-  notation.address_of_access(line)
   prove every text: List<u8> {
     if fills(text, growth.pattern, growth.holes) {
       read_text(text, growth.pc) == Reading {
@@ -182,18 +139,13 @@ proof fn line_with_hole(growth: Growth, line: [u8], hole: Hole, access: Access) 
       }
     }
   } by {
-    unfold fills(text, growth.pattern, growth.holes)
     (other, from) = (text[growth.from..text.size - 1], hole.at - growth.from)
     prove growth.holes[growth.earlier.size] == hole
       and are_hex(text, hole.at, hole.at + hole.size())
-    prove notation.differ_in_digits(line, other, from, from + hole.size())
     value_with_other_digits(hole, line, other, growth.from, access)
-    unfold hole.access_in(text)
     notation.other_digits(line, other, from, hole.access_in(text).address, growth.latest)
     reads_up_to_last_line(growth, line, text)
   }
-
-  unfold stands_for(growth.pattern, growth.holes, growth.lines + 1, growth.pc, growth.latest)
 }
 
 proof fn value_with_other_digits(hole: Hole, line: [u8], other: [u8], from: Int, access: Access) {
@@ -206,13 +158,10 @@ proof fn value_with_other_digits(hole: Hole, line: [u8], other: [u8], from: Int,
   claim hex_value(other[first..end]) + 65_535 < 1 << 64
 
   notation.address_of_access(line)
-  prove hex_value(line[first..end]) == access.address
   notation.hex_splits(line, first, at, end)
   notation.hex_splits(other, first, at, end)
-  prove other[first..at] == line[first..at]
   prove 1 << (4 * (end - at)) <= 1 << 32
   prove hole.high == access.address - access.address % (1 << 32)
-  prove if first == at { hex_value(line[first..at]) == 0 } else { 1 << (4 * (end - at)) == 1 << 32 }
 }
 
 // Whether the text begins with that many passes, apart from what's in their holes.
@@ -236,52 +185,6 @@ pub proof fn matches_in_parts(template: Template, text: [u8], first: Int, second
 
   claim template.matches(text, first + second)
     == (template.matches(text, first) and template.matches(text[size..], second))
-
-  rest = second * template.period
-  prove (first + second) * template.period == size + rest and rest >= 0
-  unfold template.matches(text, first + second)
-  unfold template.matches(text, first)
-  unfold template.matches(text[size..], second)
-  if template.is_like(text, size + rest) {
-    prove every at in 0..rest {
-      is_like(text[size..][at], template.bytes[at % template.period])
-    } by {
-      order.remainder_after_passes(template.period, first, at)
-    }
-  } else if template.is_like(text[size..], rest) {
-    prove every at in size..size + rest {
-      is_like(text[at], template.bytes[at % template.period])
-    } by {
-      order.remainder_after_passes(template.period, first, at - size)
-      prove text[at] == text[size..][at - size]
-    }
-  }
-}
-
-proof fn step_is_like(template: Template, text: [u8], from: Int, size: Int) {
-  spec phase = from % template.period
-
-  require from >= 0, 0 <= size <= step, from + size <= text.size, template.is_like(text, from)
-  require every k in 0..size { is_like(text[from + k], template.bytes[phase + k]) }
-
-  claim template.is_like(text, from + size)
-
-  prove every at in from..from + size {
-    is_like(text[at], template.bytes[at % template.period])
-  } by {
-    order.remainder_after_passes(template.period, from / template.period, phase + at - from)
-    prove is_like(text[from + (at - from)], template.bytes[phase + (at - from)])
-  }
-}
-
-proof fn next_phase(at: Int, period: Period) {
-  require at >= 0
-
-  spec sum = at % period + step % period
-  claim (at + step) % period == if sum < period { sum } else { sum - period }
-
-  order.remainder_after_passes(period, at / period + step / period, sum)
-  if sum >= period { order.remainder_after_passes(period, 1, sum - period) }
 }
 
 // Whether each pass's address for the hole of that number is the one that the text has.
@@ -311,55 +214,6 @@ proof fn hole_is_read(template: Template, text: [u8], passes: Passes, number: In
     }
 
   claim template.has_read(text, passes, number)
-
-  prove every pass in 0..passes.count {
-    hole.holds(text, pass * template.period + hole.at, passes.item(number, pass))
-  } by {
-    holds_further_on(hole, text, hole.at, pass * template.period, passes.item(number, pass))
-  }
-
-  unfold template.has_read(text, passes, number)
-}
-
-proof fn holds_further_on(hole: Hole, text: [u8], skipped: Int, from: Int, address: u64) {
-  require 0 <= skipped <= text.size, hole.holds(text[skipped..], from, address)
-  claim hole.holds(text, from + skipped, address)
-
-  unfold hole.holds(text[skipped..], from, address)
-  unfold hole.holds(text, from + skipped, address)
-  prove every at in from + skipped..from + skipped + hole.size() {
-    text[at] == text[skipped..][at - skipped]
-  }
-}
-
-proof fn earlier_hole_stays_read(
-  template: Template,
-  text: [u8],
-  before: Passes,
-  after: Passes,
-  number: Int,
-) {
-  spec kept = min(before.addresses.size, before.runs.size * before.count)
-
-  require template.has_read(text, before, number),
-    0 <= number < before.runs.size,
-    after.count == before.count,
-    before.count >= 0
-  require before.runs.is_prefix_of(after.runs),
-    before.runs[number] is not none or kept == before.runs.size * before.count
-  require every at in 0..kept { after.addresses.get(at) == before.addresses[at] }
-
-  claim template.has_read(text, after, number)
-
-  prove (number + 1) * before.count <= before.runs.size * before.count
-    and number * before.count >= 0
-  prove every pass in 0..before.count { after.item(number, pass) == before.item(number, pass) } by {
-    unfold after.item(number, pass)
-    unfold before.item(number, pass)
-  }
-
-  unfold template.has_read(text, before, number)
-  unfold template.has_read(text, after, number)
 }
 
 proof fn reads_one_pass(template: Template, text: [u8], passes: Passes, pass: Int) {
@@ -375,35 +229,15 @@ proof fn reads_one_pass(template: Template, text: [u8], passes: Passes, pass: In
     pc: template.pc,
   }
 
-  prove 0 <= from and from + period <= passes.count * period
   own = text[from..from + period]
-  prove every at in 0..period { is_like(own[at], template.bytes[at]) } by {
-    unfold template.matches(text, passes.count)
-    order.remainder_after_passes(period, pass, at)
-    prove is_like(text[from + at], template.bytes[(from + at) % period])
-  }
+  prove every at in 0..period { is_like(own[at], template.bytes[at]) }
 
   prove every number, hole in template.holes {
     are_hex(own, hole.at, hole.at + hole.size())
       and hole.access_in(own) == passes.one(template.body(), pass)[number]
   } by {
-    unfold template.has_read(text, passes, number)
     prove hole.holds(text, pass * period + hole.at, passes.item(number, pass))
-    unfold hole.holds(text, from + hole.at, passes.item(number, pass))
-    unfold hole.access_in(own)
   }
-
-  prove is_like(own[period - 1], template.bytes[period - 1])
-  unfold fills(own, template.bytes[..period], template.holes)
-  reads_as_it_stands(
-    own,
-    template.bytes[..period],
-    template.holes,
-    template.lines,
-    template.pc,
-    template.pc,
-  )
-  prove template.holes.map(hole => hole.access_in(own)) == passes.one(template.body(), pass)
 }
 
 proof fn reads_passes(template: Template, text: [u8], passes: Passes, count: Int) {
@@ -420,7 +254,6 @@ proof fn reads_passes(template: Template, text: [u8], passes: Passes, count: Int
     pc: template.pc,
   }
 
-  unfold passes.accesses(template.body(), count)
   if count > 0 {
     reads_passes(template, text, passes, count - 1)
     reads_one_pass(template, text, passes, count - 1)

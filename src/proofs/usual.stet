@@ -14,16 +14,7 @@ proof fn counts_digits(digits: u64, text: [u8], from: Int, count: Int) {
     1 <= count < 32
   claim are_hex(text, from, from + count)
 
-  prove every at in from..from + count { has_bit(digits, at) } by {
-    is_trailing_one(digits, from, at - from)
-  }
-
-  prove has_bit(digits, from + count - 1)
-}
-
-proof fn is_trailing_one(word: u64, from: Int, at: Int) {
-  require 0 <= from < 32, 0 <= at < 32, at < (~word >> from).trailing_zeros()
-  claim has_bit(word, from + at) by bits
+  prove every at in from..from + count { has_bit(digits, at) }
 }
 
 // Whether a line of `end` bytes with its newline has just those from `from` on.
@@ -65,15 +56,7 @@ proof fn usual_ending(text: [u8], from: Int, at: Int, end: Int, address: u64, si
     == Int(text[end - 2]) - '0' + if end == at + 4 { 10 * (Int(text[at + 1]) - '0') } else { 0 }
   claim ends_with(text, from, text[at], address, size, end)
 
-  line = text[..end - 1]
   notation.hex_splits(text, from, from, at)
-  prove address < 1 << 60 by { cases at - from }
-  notation.number_is(line, from, at, address)
-  notation.ends_at(:decimal, line, at + 1, end - 1)
-  notation.one_more_digit(line, at + 1, at + 1)
-  notation.one_more_digit(line, at + 1, end - 2)
-  prove notation.decimal_value(line[at + 1..end - 1]) == size
-  unfold ends_with(text, from, text[at], address, size, end)
 }
 
 proof fn instruction_line(text: [u8], pc: u64, size: ByteCount, end: Int) {
@@ -83,11 +66,6 @@ proof fn instruction_line(text: [u8], pc: u64, size: ByteCount, end: Int) {
     text[2] == ' ',
     ends_with(text, 3, ',', pc, size, end)
   claim begins_with(text, :instruction(pc), end)
-
-  unfold ends_with(text, 3, ',', pc, size, end)
-  notation.ends_at(:blank, text[..end - 1], 0, 0)
-  notation.ends_at(:blank, text[..end - 1], 1, 3)
-  unfold notation.meaning(text[..end - 1])
 }
 
 proof fn operand_line(text: [u8], kind: Kind, address: u64, size: ByteCount, end: Int) {
@@ -101,11 +79,6 @@ proof fn operand_line(text: [u8], kind: Kind, address: u64, size: ByteCount, end
     :operand(Access { instruction: Instruction { pc: 0, kind, size }, address }),
     end,
   )
-
-  unfold ends_with(text, 3, ',', address, size, end)
-  notation.ends_at(:blank, text[..end - 1], 0, 1)
-  notation.ends_at(:blank, text[..end - 1], 2, 3)
-  unfold notation.meaning(text[..end - 1])
 }
 
 proof fn plain_line(text: [u8], pc_size: Int, access: Access, end: Int) {
@@ -118,16 +91,6 @@ proof fn plain_line(text: [u8], pc_size: Int, access: Access, end: Int) {
   require ends_with(text, pc_size + 3, ' ', access.address, size, end)
 
   claim begins_with(text, :access(access), end)
-
-  unfold ends_with(text, pc_size + 3, ' ', access.address, size, end)
-  line = text[..end - 1]
-  at = notation.number_end(line, pc_size + 3)
-  notation.number_is(line, 0, pc_size, pc)
-  notation.ends_at(:blank, line, pc_size, pc_size + 1)
-  notation.ends_at(:blank, line, pc_size + 2, pc_size + 3)
-  notation.ends_at(:blank, line, at, at + 1)
-  prove notation.plain_access(line, 0) == access
-  unfold notation.meaning(line)
 }
 
 spec fn kind_of(letter: u8, load: u8, store: u8) -> Kind? {
