@@ -73,27 +73,43 @@ there are cores.
 
 ## How far to trust it
 
-**Proved**
-- A swap is suggested only if the search for a reversal found none, no access was counted as
-  outside the checked loops, the walk wasn't found to be in parts, and the estimate has fewer misses.
-  It's withheld for too small a gain only if the estimated gain is under a tenth.
-- For one address, the two numbers that the search keeps show a reversal exactly when some earlier
-  access could end up after the new one, and one of the two is a write. Finding a loop's accesses,
-  their new positions and the addresses that they share is only tested. So is skipping the search
-  for an update in place.
-- No line of a trace can crash the parsers that read a line at a time. Cutting the trace into lines,
-  and reading a loop's passes by comparing their text, are only tested.
+The claims rest on three short definitions, which the program never runs: what a trace's text means
+(src/notation.stet), what a formula means (src/shape.stet), and what a safe swap is
+(src/safety.stet). Most of the lemmas are in src/proofs/. Unless it says otherwise, a proof is about
+runs that finish, and doesn't rule out a crash.
+
+**Proved, and where each proof stops**
+- **Expansion is exact.** Each instruction's formulas and leftovers expand to the addresses that
+  were read, in order, and the order between instructions is kept too. That covers batches, folding,
+  the packed and shared leftovers, the order's pages and the expander (`Recording`,
+  `Expander.next`). Printing is only tested: the loop behind `--expand`, and the report's text,
+  including its loops' upper bounds.
+- **A stride is claimed only after enough repetitions.** No loop of a formula is ever empty, and
+  each makes enough passes in the longest of its executions (`Folded`). That `--min-repeats` sets
+  the number is only tested.
+- **A suggested swap reverses no write and another access to the same byte,** among the instructions
+  that were found in the loops (`advise`). That covers leaving out instructions whose addresses are
+  apart, the shortcut for an update in place, the swapped positions and the search itself. Finding
+  those instructions, and whether each runs before the walker in its iteration, after it or either,
+  is only tested. So is choosing the two loops, and which bound of a triangle moves: the claim takes
+  those from `column_wise`, and assumes that it returns.
+- A swap is suggested only if no access was counted as outside the checked loops, the walk wasn't
+  found to be in parts, and the estimate has fewer misses. It's withheld for too small a gain only if
+  the estimated gain is under a tenth. That count, the parts and the estimate are only tested.
+- **The fast readers change nothing.** A stretch of text gives the accesses that reading it a line at
+  a time does, or else is refused at its first damaged line, with that line's number and problem
+  (`scanner.scan`, `Scanner.add`, `Progress.add`). That covers both line parsers and the templates.
+  Cutting the input into stretches of whole lines, and passing those on in order, is only tested.
+- **No text can crash the line parsers or the templates.** That doesn't cover the scanner's own
+  counts and tables around them.
 
 **Checked on every run**
-- Each loop of a formula made enough passes, in the longest of its executions.
+- Indexes, sums and a few assumptions, such as that no instruction is in a loop's body twice. A slip
+  there would stop the program with exit code 101. That no trace sets one off is only tested.
 
-**Only tested**
-- Formulas and leftovers expand to exactly the addresses that were read, in order. One test runs the
-  printed loops themselves.
-- No reversal is missed. Random loop nests are compared with a check of every pair of accesses.
+**Only tested,** besides what's named above
 - Rectangles, triangles and pyramids are recovered, and column-wise walks are found.
-- The estimate is what running the swapped loops through the cache model gives.
-- Damaged lines are refused.
-- The fast ways give the plain ways' answers. On random traces, reading is compared with parsing each
-  line, folding with adding each address, the estimate with sorting and simulating every access, and
-  the search for a reversal with looking at every byte (src/plain.tests).
+- Safe swaps are suggested, and no reversal is made up in unconditional code. Random loop nests are
+  compared with a check of every pair of accesses, which also tests the search's inputs.
+- The estimate is what sorting and simulating every access gives (src/plain.tests).
+- Loops are read by templates at all, and a long trace can come from a pipe.
