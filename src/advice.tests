@@ -55,3 +55,12 @@ test "what runs before and after the loops doesn't hold them back" {
   frame = fill + scale(0) + total
   expect verdicts(List.filled(each(1, 2, 6), frame).flat_map(accesses => accesses)) == [:swap]
 }
+
+test "a table that repeats every 8 columns doesn't hide a reversal across its repeats" {
+  accesses = by_columns(40, 32, (row, column) => {
+    gain = load(3, 64_000 + cell(row, column % 8))
+    [gain, load(1, cell(row + 1, column - 8)), store(2, cell(row, column))]
+  })
+
+  expect not verdicts(accesses).has(:swap)
+}
