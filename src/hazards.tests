@@ -243,3 +243,62 @@ test "the random routines include plenty of safe and unsafe ones" {
     < List.filled_by(300, seed => check_routine(u64(seed))).count(reverses => reverses)
     < 240
 }
+
+fn suggests_a_swap(events: [Event]) -> Bool {
+  recording = record(events.map(event => event.access))
+  all = advice.for_every_walk(recording, Geometry { kibibytes: 1, ways: 1, line_bytes: 256 })
+  all.any(one => one.verdict is :swap)
+}
+
+// Ways to index an array that make two loops look like others.
+type Indexing = direct | repeating | mirrored | with_gaps | from_the_diagonal
+
+fn Indexing.address(self, row: Int, column: Int) -> Int {
+  match self {
+    :direct => cell(row, column)
+    :repeating => cell(row, column % 4)
+    :mirrored => cell(row, min(column, 15 - column))
+    :with_gaps => cell(row, column + column / 4)
+    :from_the_diagonal => cell(row - column, column)
+  }
+}
+
+// Two loops that copy within an array and read another. Either one is indexed directly.
+fn routine_of(
+  indexing: Indexing,
+  is_copy_direct: Bool,
+  down: Int,
+  back: Int,
+  is_triangle: Bool,
+) -> List<Event> {
+  (copied, other) = if is_copy_direct {
+    (Indexing.direct, indexing)
+  } else {
+    (indexing, Indexing.direct)
+  }
+
+  var events = List<Event>()
+  for column in 0..16 {
+    for row in (if is_triangle { column } else { 0 })..20 {
+      address = copied.address(row, column)
+      accesses = [
+        load(0, 50_000 + other.address(row, column)),
+        load(1, address + 800 * down - 8 * back),
+        store(2, address),
+      ]
+
+      for one in accesses {
+        events.push(Event { access: one, swapped_time: (0, row, 0, column) })
+      }
+    }
+  }
+
+  events
+}
+
+test "no instruction's view of two loops gets an unsafe swap of them suggested" {
+  set_time_limit(120s)
+  (down, back) = (each(-1, 0, 1), each(0, 1, 4, 8))
+  events = routine_of(each(Indexing.all), each(false, true), down, back, each(false, true))
+  if swap_reverses(events) { expect not suggests_a_swap(events) }
+}
