@@ -35,6 +35,8 @@
 - One verdict covers every call of a routine. There's no suggestion if any call is unsafe, if the
   instruction also made accesses outside such nests (as when a trace is cut off inside a column), or
   if its nests start at different places in one array.
+- Instructions that run in step can show different loops, as `gain[y][x % 8]` and `a[y][x]` do. If
+  the swap is unsafe for the loops that one of them walks by columns, it's suggested for neither.
 - A swap is suggested only if it saves at least 10% of the misses of everything in its loops.
 - The cache has one level, evicts the least recently used line, starts empty and doesn't prefetch.
   Where one execution of the loops has over 2^20 accesses, the misses after the swap are scaled up

@@ -4,6 +4,7 @@ import ./body { Body }
 import ./cache { Geometry }
 import ./estimate { Estimate }
 import ./hazards { Reversal }
+import ./loops { Nest }
 import ./order { Id }
 import ./recording { Recording }
 import ./safety
@@ -12,8 +13,9 @@ import ./walks { Walk }
 pub type Verdict =
   | swap
   | reverses(Reversal)
-  | has_strays(Int)  // That many of the walker's accesses aren't in the nests that were checked.
-  | fragmented       // The order between the fragments wasn't checked.
+  | disputed(Reversal)  // Another walker shows the same loops differently, and its swap is unsafe.
+  | has_strays(Int)     // That many of the walker's accesses aren't in the nests that were checked.
+  | fragmented          // The order between the fragments wasn't checked.
   | gains_too_little
 
 pub data Advice {
@@ -48,11 +50,46 @@ pub fn for_every_walk(recording: Recording, geometry: Geometry) -> List<Advice> 
     questions.push(Question { loop_body, walkers, walk, strays })
   }
 
-  all = parallel.map(questions, one => {
+  var all = parallel.map(questions, one => {
     advise(recording, one.loop_body, one.walkers, one.walk, one.strays, geometry)
   })
 
+  unsafe = unsafe_walks(all)
+  for at, one in questions { all[at].withhold_if_disputed(one.loop_body, unsafe) }
+
   all.sorted_by(advice => -advice.estimate.before)
+}
+
+type UnsafeWalk { loops: Nest, reversal: Reversal }
+
+// Returns them by their walkers.
+fn unsafe_walks(all: [Advice]) -> Map<Id, UnsafeWalk> {
+  var found = Map<Id, UnsafeWalk>()
+  for one in all {
+    :reverses(reversal) = one.verdict else continue
+    for id in one.walkers { found[id] = UnsafeWalk { loops: one.walk.largest, reversal } }
+  }
+
+  found
+}
+
+// Walkers that run in step can show different loops, as `gain[y][x % 8]` and `a[y][x]` do. Either
+// could be what the programmer wrote, so both swaps have to be safe.
+fn Advice.withhold_if_disputed(edit self, loop_body: Body, unsafe: Map<Id, UnsafeWalk>) {
+  // What's proved of a suggestion still holds.
+  claim self == Advice { ..old self, verdict: @verdict }
+  claim @verdict == old @verdict or @verdict is :disputed(_)
+
+  if @verdict is not :swap { return }
+
+  for member in loop_body.members {
+    if member.runs_once_per_iteration
+        and unsafe.get(member.id) is some(theirs)
+        and not theirs.loops.has_bounds_of(@walk.largest) {
+      @verdict = :disputed(theirs.reversal)
+      return
+    }
+  }
 }
 
 // A loop nest to advise on.

@@ -62,5 +62,16 @@ test "a table that repeats every 8 columns doesn't hide a reversal across its re
     [gain, load(1, cell(row + 1, column - 8)), store(2, cell(row, column))]
   })
 
-  expect not verdicts(accesses).has(:swap)
+  expect verdicts(accesses) is [:disputed(_), :reverses(_)]
+}
+
+test "walkers that agree on the loops each get their own verdict" {
+  accesses = List.filled_by(8, i => i).flat_map(i => {
+    by_columns(40, 8, (k, j) => {
+      sum = access(3, :modify, 8 * (i + k))  // Swapping i and k would reverse these.
+      [load(1, 64_000 * i + cell(k, j)), load(2, 640_000 + 16_000 * j + cell(k, i)), sum]
+    })
+  })
+
+  expect verdicts(accesses) is [:swap, :reverses(_)]
 }

@@ -85,6 +85,8 @@ fn verdict_text(streams: [Stream], verdict: Verdict, pair: Str) -> Text {
       "Keep this order: a swap would move {reversal_text(streams, reversal)}."
     :reverses(reversal) => "No suggestion: a swap might move {reversal_text(streams, reversal)}.\n"
       + "  The trace doesn't show which iteration some of the loops' accesses belong to."
+    :disputed(reversal) => "No suggestion: other instructions show these loops differently.\n"
+      + "  A swap of theirs might move {reversal_text(streams, reversal)}."
     :has_strays(count) => "No suggestion: the swap can't be checked for "
       + "{count.with_noun("access", "accesses")} outside these loops."
     :fragmented => "No suggestion: the array is walked in parts, whose order can't be checked."

@@ -88,7 +88,13 @@ test "a swap that's withheld comes with its reason" {
     [load(0x10, cell(row, column))] + fixed
   })
 
+  tiled = by_columns(40, 16, (row, column) => {
+    gain = load(0x18, 0x10000 + cell(row, column % 4))
+    [gain, load(0x10, cell(row + 1, column - 4)), store(0x14, cell(row, column))]
+  })
+
   (accesses, reason) = each(
+    (tiled, "show these loops differently.\n  A swap of theirs might move 0x10's read of 0x10140"),
     (clamped, "No suggestion: a swap might move 0x14's write of 0x130c0 ahead of an earlier read"),
     (diagonal, "a swap would move 0x10's read of 0x10140 ahead of an earlier write of it."),
     (copy columns[..603], "No suggestion: the swap can't be checked for 3 accesses outside"),
