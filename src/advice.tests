@@ -75,3 +75,12 @@ test "walkers that agree on the loops each get their own verdict" {
 
   expect verdicts(accesses) is [:swap, :reverses(_)]
 }
+
+test "a walk that turns back over its own columns is in parts" {
+  folded_image = by_columns(40, 16, (row, x) => {
+    column = min(x, 15 - x)
+    [load(1, cell(row + 1, column)), store(2, cell(row, column))]
+  })
+
+  expect verdicts(folded_image) == [:fragmented]
+}
