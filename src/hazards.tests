@@ -302,3 +302,28 @@ test "no instruction's view of two loops gets an unsafe swap of them suggested" 
   events = routine_of(each(Indexing.all), each(false, true), down, back, each(false, true))
   if swap_reverses(events) { expect not suggests_a_swap(events) }
 }
+
+// The columns of one stretch of a loop.
+fn stretch(first: Int, step: Int, count: Int) -> List<Int> {
+  List.filled_by(count, at => first + step * at)
+}
+
+test "a loop that goes over an array in two stretches is never swapped unsafely" {
+  set_time_limit(120s)
+  going = stretch(8, each(1, -1), 5)
+  coming = stretch(each(2..15), each(1, -1), each(4, 5, 6))
+  if coming[0] == going[0] { return }  // That's what a second call looks like.
+
+  down = each(1, -1)
+  var events = List<Event>()
+  for x, column in going + coming {
+    for y in 0..20 {
+      accesses = [load(1, cell(down * (y + 1), column)), store(2, cell(down * y, column))]
+      for one in accesses {
+        events.push(Event { access: one, swapped_time: (0, y, 0, x) })
+      }
+    }
+  }
+
+  if swap_reverses(events) { expect not suggests_a_swap(events) }
+}
