@@ -54,15 +54,15 @@ pub fn column_wise(piece: Piece) -> (Nest, Int)? {
 pub fn find(addresses: Folded) -> Walk? {
   candidates = addresses.pieces.filter(piece => column_wise(piece) is not none)
   (largest, reach) = try column_wise(try candidates.max_by(piece => piece.size()))
-  var accesses = 0, spans = List<Span>()
+  var accesses = 0, areas = List<Area>()
   for piece in candidates {
     if piece is :regular(formula) and column_wise(piece)?.1 == reach {
       accesses += formula.size()
-      spans.push(span_of(formula))
+      areas.push(Area { span: span_of(formula), start: formula.first.start })
     }
   }
 
-  Walk { reach, largest, accesses, is_fragmented: any_interleave(spans) }
+  Walk { reach, largest, accesses, is_fragmented: any_interleave(areas) }
 }
 
 fn span_of(formula: Formula) -> Span {
@@ -76,11 +76,16 @@ fn span_of(formula: Formula) -> Span {
   span
 }
 
-// Spans that begin at the same address are the same walk done again, and don't count.
-fn any_interleave(take spans: List<Span>) -> Bool {
-  spans.sort_by(span => (span.low, span.high))
-  for at in 1..spans.size {
-    if spans[at - 1].low < spans[at].low <= spans[at - 1].high { return true }
+// The memory that a nest goes over, and the address that it comes to first.
+data Area { span: Span, start: u64 }
+
+// Nests that start at the same address and go as low are the same walk done again, and don't count.
+fn any_interleave(take areas: List<Area>) -> Bool {
+  areas.sort_by(area => (area.span.low, area.span.high))
+  for at in 1..areas.size {
+    (lower, upper) = (areas[at - 1], areas[at])
+    is_done_again = lower.start == upper.start and lower.span.low == upper.span.low
+    if not is_done_again and not lower.span.is_apart_from(upper.span) { return true }
   }
 
   false
