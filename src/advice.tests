@@ -84,3 +84,9 @@ test "a walk that turns back over its own columns is in parts" {
 
   expect verdicts(folded_image) == [:fragmented]
 }
+
+test "what a helper reads elsewhere doesn't hide the loops' gain" {
+  elsewhere = List.filled_by(9000, at => load(2, 640_000 + 64 * at))
+  loops = by_columns(40, 16, (row, column) => [load(1, cell(row, column)), load(2, 0)])
+  expect verdicts(elsewhere + loops) == [:swap]
+}

@@ -60,3 +60,13 @@ test "the estimate is what sorting and simulating every access gives" (seed: u64
     expect (found.before, found.after) == plain.misses(recording, body, geometry, sample_size)
   }
 }
+
+test "what a helper reads elsewhere doesn't make a useless swap look good" {
+  loops = by_columns(64, 64, (row, column) => {
+    [load(1, 576 * row + 8 * column), load(3, 0), store(2, 64_000 + 576 * column + 8 * row)]
+  })
+
+  recording = record(List.filled(2000, load(3, 0)) + loops)
+  found = misses(recording, Body.find(recording, 1, 1), tiny, 1536)
+  expect found.after * 10 > found.before * 9
+}
