@@ -70,3 +70,28 @@ test "what a helper reads elsewhere doesn't make a useless swap look good" {
   found = misses(recording, Body.find(recording, 1, 1), tiny, 1536)
   expect found.after * 10 > found.before * 9
 }
+
+test "the estimate doesn't depend on what the loops' instructions do outside them" (seed: u64) {
+  set_time_limit(120s)
+  var rng = random.new(seed)
+  calls = plain.random_calls(edit rng)
+  instructions = record(calls).streams.map(stream => stream.instruction)
+  sample_size = rng.between(1, 1000)
+  var estimates = List<List<Estimate>>()
+  for most_rounds in [1, 200] {
+    var accesses = List<Access>()
+    for part in 0..3 {
+      if part > 0 { accesses.extend(calls) }
+      for _ in 0..rng.between(1, most_rounds) {
+        for instruction in instructions {
+          accesses.push(Access { instruction, address: u64(rng.below(1 << 50)) })
+        }
+      }
+    }
+
+    recording = record(accesses)
+    estimates.push(plain.bodies(recording).map(body => misses(recording, body, tiny, sample_size)))
+  }
+
+  expect estimates[0] == estimates[1]
+}
