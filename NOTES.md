@@ -38,6 +38,8 @@
 - Instructions that run in step can show different loops, as `gain[y][x % 8]` and `a[y][x]` do. If
   the swap is unsafe for the loops that one of them walks by columns, it's suggested for neither.
 - A swap is suggested only if it saves at least 10% of the misses of everything in its loops.
+- The estimate leaves out what the loops' instructions do elsewhere in the trace. If it isn't known
+  where an instruction is in the loops, it counts only between their first iteration and their last.
 - The cache has one level, evicts the least recently used line, starts empty and doesn't prefetch.
   Where one execution of the loops has over 2^20 accesses, the misses after the swap are scaled up
   from the first 2^20.

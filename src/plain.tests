@@ -61,11 +61,11 @@ pub fn members(recording: Recording, walker: Id, reach: Int) -> List<(Id, Place,
   found
 }
 
-// Returns the accesses of some of a body's members, in the trace's order.
-pub fn replay(recording: Recording, body: Body, chosen: [Member]) -> List<(Id, u64, Slot)> {
+// Returns the accesses of a body's members in the trace's order, and whether each is in the loops.
+fn replay(recording: Recording, body: Body) -> List<(Id, u64, Slot, Bool)> {
   walker = body.members[0].id
-  var ids = chosen.map(member => member.id), found = List<(Id, u64, Slot)>()
-  ids.push_unique(walker)
+  ids = body.members.map(member => member.id)
+  var found = List<(Id, u64, Slot, Bool)>()
 
   addresses = recording.streams[walker].addresses
   var schedule = Schedule.new(body.reach)
@@ -77,12 +77,21 @@ pub fn replay(recording: Recording, body: Body, chosen: [Member]) -> List<(Id, u
       next = schedule.next(addresses) else previous
     }
 
-    if chosen.get(index) is some(member) {
-      found.push((member.id, address, slot_between(previous, next, member.place)))
+    Member { id, place, .. } = body.members[index]
+    is_inside = match place {
+      :walker | :after => previous.is_swapped
+      :before => next.is_swapped
+      :unknown => previous != next and next.restarted <= body.reach
     }
+
+    found.push((id, address, slot_between(previous, next, place), is_inside))
   })
 
   found
+}
+
+pub fn in_the_loops(recording: Recording, body: Body) -> List<(Id, u64, Slot)> {
+  replay(recording, body).filter(one => one.3).map(one => (one.0, one.1, one.2))
 }
 
 fn slot_between(previous: Iteration, next: Iteration, place: Place) -> Slot {
@@ -107,7 +116,7 @@ pub fn misses(
   sample_size: Int,
 ) -> (Int, Int) {
   var original = Cache.new(geometry), sweeps: List<List<(Int, u64, Int)>> = [[]]
-  for (id, address, slot) in replay(recording, body, body.members) {
+  for (id, address, slot) in in_the_loops(recording, body) {
     size = recording.streams[id].instruction.size
     original.touch(address, size)
     sweeps.grow_to(slot.sweep + 1, [])
@@ -134,7 +143,7 @@ pub fn misses(
 // it would. It looks at every byte of every member's accesses.
 pub fn first_reversal(recording: Recording, body: Body) -> (Id, u64, Bool)? {
   var histories = Map<u64, History>()
-  for (id, address, slot) in replay(recording, body, body.members) {
+  for (id, address, slot, _) in replay(recording, body) {
     Instruction { kind, size, .. } = recording.streams[id].instruction
     touch = Touch { is_write: kind.is_write, earliest: slot.earliest, latest: slot.latest }
     for byte in address..address + u64(size) {

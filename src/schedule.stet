@@ -12,9 +12,10 @@ import ./sums { dot }
 import ./walks
 
 pub data Iteration {
-  position: Int,   // Iterations run in this order after the swap. Some numbers may be skipped.
-  sweep: Int,      // These count from 0.
+  position: Int,  // Iterations run in this order after the swap. Some numbers may be skipped.
+  sweep: Int,  // These count from 0.
   restarted: Int,  // How many loops begin again here. It's more than the reach in a new sweep.
+  is_swapped: Bool = false,  // Whether it's in a nest that the swap applies to.
 }
 
 pub type Schedule {
@@ -159,7 +160,8 @@ pub fn Schedule.skip(edit self, walker: ProofOnly<Folded>, count: Int) -> ignora
 }
 
 inline fn Schedule.begin(edit self, position: Int, restarted: Int) {
-  @current = Iteration { position, sweep: @current.sweep + Int(restarted > @reach), restarted }
+  sweep = @current.sweep + Int(restarted > @reach)
+  @current = Iteration { position, sweep, restarted, is_swapped: @swapped is not none }
 }
 
 fn Schedule.next_row(edit self, addresses: Folded) -> Bool {
@@ -197,15 +199,16 @@ fn Schedule.begin_piece(edit self, addresses: Folded) {
     point = List.filled(nest.loops.size, 0)
     var swapped = SwappedNest { nest, base, weights, passes: formula.first_passes(), point }
     (@left, @step, @next_base) = (formula.first.count - 1, weights[weights.size - 1], base + volume)
-    @begin(swapped.row_position(), reach + 1)
+    position = swapped.row_position()
     proof shape.through_row(formula.shape(), swapped.passes)
     prove swapped.passes == formula.shape().spot(0).passes
     @swapped = swapped
+    @begin(position, reach + 1)
   } else {
     size = piece.size()
     (@left, @step, @next_base) = (size - 1, 1, base + size)
-    @begin(base, @reach + 1)
     @swapped = none
+    @begin(base, @reach + 1)
   }
 }
 

@@ -33,7 +33,7 @@ pub inline fn Strip.each_access<E>(self, visit: fn(Id, u64, Slot) fails E) {
   }
 }
 
-// Visits the accesses of the body's members.
+// Visits the accesses that the body's members make in the loops, and none that they make elsewhere.
 pub fn replay<E>(recording: Recording, body: Body, visit: fn(Strip) fails E) {
   walker = body.members[0]
   tracks = body.members.map(member => Track { member })
@@ -105,8 +105,8 @@ fn Player.play<E>(
   }
 }
 
-// Adds a lane for each access. If the ids are a turn, it returns how many more such turns
-// would go on in the same rows.
+// Adds a lane for each access in the loops. If the ids are a turn, it returns how many more such
+// turns would go on in the same rows.
 inline fn Player.play_once(edit self, recording: Recording, ids: [Id]) -> Int {
   var more = Int.max_value(), needs_next = false
   @pass += 1
@@ -119,7 +119,7 @@ inline fn Player.play_once(edit self, recording: Recording, ids: [Id]) -> Int {
     row = track.expander.row
     more = if replace(edit track.last_pass, @pass) == @pass { 0 } else { min(more, row.count) }
     needs_next = needs_next or track.member.place is :before | :unknown
-    slot = slot_between(@previous, @next, track.member.place)
+    slot = slot_between(@previous, @next, track.member.place) else continue
     @lanes.push(Lane { id, size: stream.instruction.size, address, stride: row.stride, slot })
   }
 
@@ -142,10 +142,13 @@ inline fn Player.advance(edit self, recording: Recording) {
   @next = @schedule.next(recording.streams[@walker].addresses) else @previous
 }
 
-inline fn slot_between(previous: Iteration, next: Iteration, place: Place) -> Slot {
+// Returns none outside the loops. If an access's place is unknown, that's anywhere but between two
+// iterations of one sweep.
+inline fn slot_between(previous: Iteration, next: Iteration, place: Place) -> Slot? {
   match place {
     :walker | :after => slot_in(previous)
     :before => slot_in(next)
+    :unknown if previous.sweep != next.sweep or previous.position == next.position => none
     :unknown => Slot {
       earliest: min(previous.position, next.position),
       latest: max(previous.position, next.position),
@@ -154,6 +157,7 @@ inline fn slot_between(previous: Iteration, next: Iteration, place: Place) -> Sl
   }
 }
 
-inline fn slot_in(iteration: Iteration) -> Slot {
+inline fn slot_in(iteration: Iteration) -> Slot? {
+  if not iteration.is_swapped { return none }
   Slot { earliest: iteration.position, latest: iteration.position, sweep: iteration.sweep }
 }

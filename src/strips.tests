@@ -12,7 +12,7 @@ test "strips hold the accesses and slots that a plain replay gives" (seed: u64) 
       strip.each_access((id, address, slot) => found.push((id, address, slot)))
     })
 
-    expect found == plain.replay(recording, body, body.members)
+    expect found == plain.in_the_loops(recording, body)
   }
 }
 
