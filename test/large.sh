@@ -22,3 +22,15 @@ grep -qF 'Suggestion: swap loops i and j.' out
 
 trace 1 | "$PROGRAM" > out
 grep -qF "No suggestion: a swap might move 0x18's read of 0x45aa1f0 ahead of an earlier write" out
+
+# Transposes a 3000 by 3000 array in place. Both orders miss as often, but the swapped one begins
+# with short rows that fit in the cache.
+awk 'BEGIN {
+  for (x = 0; x < 3000; x++)
+    for (y = x + 1; y < 3000; y++) {
+      below = 1048576 + 24000 * y + 8 * x
+      above = 1048576 + 24000 * x + 8 * y
+      printf "10 R %x 8\n14 R %x 8\n18 W %x 8\n1c W %x 8\n", below, above, below, above
+    }
+}' | "$PROGRAM" > out
+grep -qF 'No suggestion: a swap would save under 10% of the misses.' out
