@@ -95,3 +95,35 @@ test "the estimate doesn't depend on what the loops' instructions do outside the
 
   expect estimates[0] == estimates[1]
 }
+
+// Loops whose swapped rows aren't all alike: a triangle, code that runs on only some rows, or a
+// second inner loop.
+fn uneven_loops(edit rng: random.Rng) -> List<Access> {
+  (shape, has_second_loop) = (rng.below(3), rng.chance(0.3))
+  statements = List.filled_by(rng.between(1, 2), _ => {
+    (per_row, per_column) = [(8, 832), (832, 8), (0, 0)][rng.below(3)]
+    (per_row, per_column, rng.below(96), rng.chance(0.5))
+  })
+
+  by_columns(96, 96, (row, column) => {
+    var accesses = List<Access>()
+    if [true, row >= column, row + column < 96][shape] {
+      accesses.push(load(0, 832 * row + 8 * column))
+      for at, (per_row, per_column, edge, is_below) in statements {
+        address = 100_000 * (at + 1) + per_row * row + per_column * column
+        if (row >= edge) == is_below { accesses.push(load(at + 1, address)) }
+      }
+    }
+
+    if has_second_loop and row == 95 { accesses.grow_by(40, load(9, 900_000)) }
+    accesses
+  })
+}
+
+test "a sample gives about what running every access does" (seed: u64) {
+  set_time_limit(120s)
+  var rng = random.new(seed)
+  accesses = uneven_loops(edit rng)
+  (sampled, whole) = (estimate(accesses, sample_size: 200), estimate(accesses, accesses.size))
+  expect (sampled.after - whole.after).abs() <= whole.accesses / 16
+}
