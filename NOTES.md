@@ -41,7 +41,8 @@
 - The estimate leaves out what the loops' instructions do elsewhere in the trace. If it isn't known
   where an instruction is in the loops, it counts only between their first iteration and their last.
 - The cache has one level, evicts the least recently used line, starts empty and doesn't prefetch.
-  Where one execution of the loops has over 2^20 accesses, the misses after the swap are scaled up
-  from the first 2^20.
+  Where conditional or scattered accesses leave one execution of the loops in over 2^20 pieces, the
+  misses after the swap are scaled up from 32 evenly spaced samples of 65,536 accesses. Each sample
+  starts with an empty cache, which counts against the swap, and more so in a large cache.
 - Without `--all`, the report lists every column-wise walk, the 20 busiest instructions, the 5 largest
   pieces of each, and 4 addresses of each irregular piece.

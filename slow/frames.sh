@@ -24,6 +24,6 @@ done
 
 cmp "$work/lackey.report" "$work/plain.report"
 test "$(grep -c 'Suggestion: swap loops j and k' "$work/plain.report")" = 3
-grep -qF '12,582,912 -> about 1,572,876 (87% fewer)' "$work/plain.report"
+grep -qF '12,582,912 -> about 1,572,864 (88% fewer)' "$work/plain.report"
 grep -qF '8,192,000 -> about 512,000 (94% fewer)' "$work/plain.report"
 "$program" --expand "$work/lackey" | cmp - "$work/plain"

@@ -2,6 +2,7 @@
 import ./body { Body }
 import ./cache { Geometry }
 import ./recording { Recording }
+import ./schedule
 import ./streaming { StripCache }
 import ./strips
 import ./swapped { SwappedRun }
@@ -9,9 +10,10 @@ import ./swapped { SwappedRun }
 // Cache misses in the trace's order, and after the swap.
 pub data Estimate { accesses: Int, before: Int, after: Int }
 
-const default_sample_size = 1 << 20
+const default_sample_size = 1 << 16
 
-// Of a sweep with more than `sample_size` accesses, only that many are run in the swapped order.
+// If a sweep has too many irregular accesses to keep, only `sample_size` accesses from each band of
+// it are run in the swapped order.
 pub fn misses(
   recording: Recording,
   body: Body,
@@ -19,7 +21,8 @@ pub fn misses(
   sample_size: Int = default_sample_size,
 ) -> Estimate {
   var original = StripCache.new(geometry), accesses = 0
-  var swapped = SwappedRun.new(geometry, sample_size)
+  grids = schedule.grids(recording.streams[body.members[0].id].addresses, body.reach)
+  var swapped = SwappedRun.new(geometry, grids, sample_size)
   strips.replay(recording, body, strip => {
     accesses += strip.passes * strip.lanes.size
     original.run(strip)

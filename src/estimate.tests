@@ -42,6 +42,14 @@ test "the estimate is what really running the swapped loops gives" {
 test "a sample that fits in the cache doesn't make later sweeps look free" {
   frames = List.filled(5, by_columns(64, 40, read_cell)).flat_map(frame => frame)
   expect estimate(frames, sample_size: 80) == estimate(frames)
+
+  // These are too irregular to be run in full. Their lookups cost a miss in each band's sample.
+  lookups = by_columns(
+    64,
+    40,
+    (row, column) => read_cell(row, column) + [load(2, 1_000_000 + (row * row + column) % 7)],
+  )
+  expect estimate(lookups.repeat(5), sample_size: 80).after == 5 * (320 + 32 * 2)
 }
 
 test "the estimate is what sorting and simulating every access gives" (seed: u64) {
@@ -97,9 +105,9 @@ test "the estimate doesn't depend on what the loops' instructions do outside the
 }
 
 // Loops whose swapped rows aren't all alike: a triangle, code that runs on only some rows, or a
-// second inner loop.
+// second inner loop. Most have an irregular lookup, and so are too large to be run in full.
 fn uneven_loops(edit rng: random.Rng) -> List<Access> {
-  (shape, has_second_loop) = (rng.below(3), rng.chance(0.3))
+  (shape, has_second_loop, has_lookup) = (rng.below(3), rng.chance(0.3), rng.chance(0.7))
   statements = List.filled_by(rng.between(1, 2), _ => {
     (per_row, per_column) = [(8, 832), (832, 8), (0, 0)][rng.below(3)]
     (per_row, per_column, rng.below(96), rng.chance(0.5))
@@ -109,6 +117,7 @@ fn uneven_loops(edit rng: random.Rng) -> List<Access> {
     var accesses = List<Access>()
     if [true, row >= column, row + column < 96][shape] {
       accesses.push(load(0, 832 * row + 8 * column))
+      if has_lookup { accesses.push(load(8, 800_000 + 8 * rng.below(8))) }
       for at, (per_row, per_column, edge, is_below) in statements {
         address = 100_000 * (at + 1) + per_row * row + per_column * column
         if (row >= edge) == is_below { accesses.push(load(at + 1, address)) }

@@ -7,7 +7,7 @@ import ./helpers { access }
 import ./history { History, Touch }
 import ./order { Id }
 import ./recording { Recording }
-import ./schedule { Iteration, Schedule }
+import ./schedule { Grid, Iteration, Schedule }
 import ./strips { Slot }
 import ./trace { Access, ByteCount, Instruction, Kind }
 import ./walks
@@ -123,20 +123,46 @@ pub fn misses(
     sweeps[sweeps.size - 1].push((slot.earliest, address, size))
   }
 
-  var swapped = Cache.new(geometry), after = 0
-  for sweep in sweeps {
-    earlier = swapped.misses
-    in_order = sweep.sorted_by(entry => entry.0)
-    sample = in_order.first_items(sample_size)
-    for (_, address, size) in sample { swapped.touch(address, size) }
-    if not sample.is_empty() {
-      after += (swapped.misses - earlier) * sweep.size / sample.size
+  // Whether a sweep is sampled depends on how many lanes it takes to hold it.
+  var lanes = List.filled(sweeps.size, 0), latest = 0
+  strips.replay(recording, body, strip => {
+    for lane in strip.lanes {
+      latest = max(latest, lane.slot.sweep)
+      lanes[latest] += 1
     }
+  })
 
-    if sample.size < sweep.size { swapped.evict_all() }
+  grids = schedule.grids(recording.streams[body.members[0].id].addresses, body.reach)
+  var swapped = Cache.new(geometry), after = 0
+  for at, sweep in sweeps {
+    is_sampled = lanes[at] > 16 * sample_size
+    for band in (if is_sampled { bands_of(sweep, grids) } else { [sweep] }) {
+      earlier = swapped.misses
+      in_order = band.sorted_by(entry => entry.0)
+      sample = in_order.first_items(if is_sampled { sample_size } else { band.size })
+      for (_, address, size) in sample { swapped.touch(address, size) }
+      if not sample.is_empty() {
+        after += (swapped.misses - earlier) * band.size / sample.size
+      }
+
+      if sample.size < band.size { swapped.evict_all() }
+    }
   }
 
   (original.misses, after)
+}
+
+// Takes each access's position, address and size.
+fn bands_of(sweep: [(Int, u64, Int)], grids: [Grid]) -> List<List<(Int, u64, Int)>> {
+  last = sweep.map(entry => entry.0).max() else panic("it has accesses")
+  grid = grids.last_where(other => other.start <= last) else panic("it's in a nest")
+  first_row = ((last - grid.start) / grid.step).round_down(grid.rows)
+  List.filled_by(32, band => {
+    sweep.filter(entry => {
+      row = max((entry.0 - grid.start) / grid.step - first_row, 0)
+      row / grid.rows.ceil_div(32) == band
+    })
+  })
 }
 
 // Returns the first access that a swap could move ahead of a conflicting one, and the byte at which

@@ -226,6 +226,23 @@ fn SwappedNest.row_position(edit self) -> Int {
   position
 }
 
+// From `start` on, each sweep of a nest has `rows` rows of `step` positions. A row is one pass of
+// the loop that the swap moves out.
+pub data Grid { start: Int, rows: Int, step: Int }
+
+// Returns a grid for each nest that the swap applies to, in order.
+pub fn grids(addresses: Folded, reach: Int) -> List<Grid> {
+  var found = List<Grid>(), schedule = Schedule.new(reach)
+  for _ in addresses.pieces {
+    schedule.begin_piece(addresses)
+    swapped = schedule.swapped else continue
+    rows = swapped.nest.loops[swapped.nest.loops.size - 1].extent
+    found.push(Grid { start: swapped.base, rows, step: schedule.step })
+  }
+
+  found
+}
+
 // Numbers the points of the box around the nest in the swapped order, as digits make a number.
 // Returns each loop's weight, and how many points there are.
 fn swapped_weights(nest: Nest, reach: Int) -> (List<Int>, Int) {

@@ -1,10 +1,20 @@
-// Runs the start of each sweep through a cache, in the order that a swap would give it.
+// Runs each sweep through a cache, in the order that a swap would give it.
 //
 // A strip's lane is kept as one column, whose accesses are `step` positions apart. The swapped
 // order goes across the columns, a row of `step` positions at a time.
+//
+// Irregular code has too many single accesses to keep. Its sweep is divided into bands of rows, and
+// each band's misses are scaled up from its first accesses. One sample wouldn't do, since rows can
+// differ as much as a triangle's.
 import ./cache { Cache, Geometry }
 import ./formula { moved }
+import ./schedule { Grid }
 import ./strips { Lane, Strip }
+
+const band_count = 32
+
+// A sweep is divided once it has more entries than this many samples have accesses.
+const most_samples = 16
 
 // A single access, or the first of a column. Accesses at one position keep the order in which they
 // were added. That's the order of their ranks, and a column's rank is odd and its own.
@@ -12,58 +22,69 @@ data Entry { position: Int, address: u64, size: u16, rank: u32 }
 
 data Column { stride: u64, passes: Int }
 
-// The accesses that would begin one swapped sweep.
+// The accesses of a sweep, or those that would begin one of its bands.
 type Sample {
   entries: List<Entry> = [],
   columns: List<Column> = [],  // An entry's is at half its rank.
   step: Int = 0,
-  width: Int = 0,  // How many accesses an iteration usually has.
 }
+
+type Band {
+  size: Int = 0,  // How many accesses it has in all.
+  sample: Sample = Sample {},
+  cutoff: Int = Int.max_value(),  // The sample is full of accesses that come before this position.
+}
+
+// Each band has `span` positions, and the first begins at `start`.
+type Bands { start: Int, span: Int, all: List<Band> }
 
 // An entry that has an access in the current row, `offset` positions from its start.
 data Crossing { offset: Int, rank: u32, size: u16, address: u64, stride: u64, end_row: Int }
 
 pub type SwappedRun {
   cache: Cache,
+  grids: List<Grid>,
   sample_size: Int,
   misses: Int = 0,
   sweep: Int = 0,
-  sweep_size: Int = 0,
-  sample: Sample = Sample {},
-  cutoff: Int = Int.max_value(),  // The sample is full of accesses that come before this position.
+  width: Int = 1,  // How many accesses an iteration usually has.
 
-  // A routine's calls often give the same sample, and a full one leaves the cache empty for the
-  // next.
-  is_cache_empty: Bool = true,
-  remembered: (Sample, Int)? = none,
+  // The current sweep is in `whole` until it's divided.
+  whole: Sample = Sample {},
+  bands: Bands? = none,
+
+  // A routine's calls often make the same accesses. The second such sweep leaves the cache as it
+  // found it, so each later one misses as often.
+  latest: Sample = Sample {},
+  repeat_misses: Int? = none,
 
   // Scratch space.
   crossings: List<Crossing> = [],
   lines: List<u64> = [],
 }
 
-pub fn SwappedRun.new(geometry: Geometry, sample_size: Int) -> SwappedRun {
-  SwappedRun { cache: Cache.new(geometry), sample_size }
+pub fn SwappedRun.new(geometry: Geometry, take grids: List<Grid>, sample_size: Int) -> SwappedRun {
+  SwappedRun { cache: Cache.new(geometry), grids, sample_size }
 }
 
 // Takes the strips in the trace's order.
 pub fn SwappedRun.add(edit self, strip: Strip) {
   if strip.passes == 1 {
-    for lane in strip.lanes { @add_lane(lane, 1) }
+    for lane in strip.lanes { @add_lane(lane, 1, 0) }
     return
   }
 
   // A lane that's a step ahead comes to each position a pass before the others do.
   first = strip.lanes[0].slot.earliest
   for lane in strip.lanes {
-    if lane.slot.earliest > first { @add_lane(lane, strip.passes) }
+    if lane.slot.earliest > first { @add_lane(lane, strip.passes, strip.step) }
   }
 
   for lane in strip.lanes {
-    if lane.slot.earliest <= first { @add_lane(lane, strip.passes) }
+    if lane.slot.earliest <= first { @add_lane(lane, strip.passes, strip.step) }
   }
 
-  (@sample.step, @sample.width) = (strip.step, strip.lanes.size)
+  @width = strip.lanes.size
 }
 
 // Returns the misses of all the sweeps.
@@ -72,80 +93,142 @@ pub fn SwappedRun.finish(take self) -> Int {
   @misses
 }
 
-inline fn SwappedRun.add_lane(edit self, lane: Lane, passes: Int) {
+inline fn SwappedRun.add_lane(edit self, lane: Lane, passes: Int, step: Int) {
   if lane.slot.sweep > @sweep {
     @end_sweep()
     @sweep = lane.slot.sweep
   }
 
-  @sweep_size += passes
-  position = lane.slot.earliest
-  if position >= @cutoff { return }
+  entry = Entry {
+    position: lane.slot.earliest,
+    address: lane.address,
+    size: u16(lane.size),
+    rank: 0,
+  }
 
-  rank = u32(2 * @sample.columns.size + Int(passes > 1))
-  @sample.entries.push(Entry { position, address: lane.address, size: u16(lane.size), rank })
-  if passes > 1 { @sample.columns.push(Column { stride: lane.stride, passes }) }
-  if @sample.entries.size == 2 * @sample_size {
-    @sort_and_trim()
-    @cutoff = @sample.entries[@sample_size - 1].position
+  column = Column { stride: lane.stride, passes }
+  if edit @bands is some(bands) {
+    bands.add(entry, column, step, @sample_size)
+  } else {
+    @whole.add(entry, column, step)
+    if @whole.entries.size > most_samples * @sample_size { @divide() }
   }
 }
 
-fn SwappedRun.sort_and_trim(edit self) {
-  @sample.entries.sort_by_int(entry => entry.position)
-  @sample.entries.truncate(@sample_size)
+fn SwappedRun.divide(edit self) {
+  whole = replace(edit @whole, Sample {})
+  inside = whole.entries[0].position
+  grid = @grids[@grids.partition_point(other => other.start <= inside) - 1]
+  var bands = Bands {
+    start: inside - (inside - grid.start) % (grid.rows * grid.step),
+    span: grid.rows.ceil_div(band_count) * grid.step,
+    all: List.filled(band_count, Band {}),
+  }
+
+  for entry in whole.entries {
+    bands.add(entry, whole.column_of(entry), whole.step, @sample_size)
+  }
+
+  @bands = bands
 }
+
+// Gives each band its part of the column.
+inline fn Bands.add(edit self, entry: Entry, column: Column, step: Int, sample_size: Int) {
+  var next = entry, left = column.passes
+  while left > 0 {
+    // The last access of the sweep before can come after the first of this one.
+    number = max(next.position - @start, 0) / @span
+    end = @start + (number + 1) * @span
+    passes = if left == 1 { 1 } else { min(left, (end - next.position).ceil_div(step)) }
+    @all[number].add(next, Column { ..column, passes }, step, sample_size)
+    next.position += passes * step
+    next.address = moved(next.address, column.stride, passes)
+    left -= passes
+  }
+}
+
+inline fn Band.add(edit self, entry: Entry, column: Column, step: Int, sample_size: Int) {
+  @size += column.passes
+  if entry.position >= @cutoff { return }
+
+  @sample.add(entry, column, step)
+  if @sample.entries.size == 2 * sample_size {
+    @sample.sort()
+    @sample.entries.truncate(sample_size)
+    @cutoff = @sample.entries[sample_size - 1].position
+  }
+}
+
+// This gives the entry its rank.
+inline fn Sample.add(edit self, entry: Entry, column: Column, step: Int) {
+  @entries.push(Entry { ..entry, rank: u32(2 * @columns.size + Int(column.passes > 1)) })
+  if column.passes > 1 {
+    @columns.push(column)
+    @step = step
+  }
+}
+
+inline fn Sample.column_of(self, entry: Entry) -> Column {
+  if entry.rank % 2 == 1 { @columns[entry.rank / 2] } else { Column { stride: 0, passes: 1 } }
+}
+
+fn Sample.sort(edit self) { @entries.sort_by_int(entry => entry.position) }
 
 fn SwappedRun.end_sweep(edit self) {
-  if @sweep_size == 0 { return }
-
-  @sort_and_trim()
-  first = @sample.entries[0].position
-  for edit entry in @sample.entries { entry.position -= first }
-
-  if @sweep_size <= @sample_size {
-    @misses += @run_sample()
-  } else {
-    @misses += Int(i128(@run_full_sample()) * @sweep_size / @sample_size)
-    @cache.evict_all()  // The rest of the sweep would have pushed the sample's lines out.
+  if @bands.take() is some(bands) {
+    for band in take bands.all { @run_band(band) }
+    @latest = Sample {}
+  } else if not @whole.entries.is_empty() {
+    @run_whole()
   }
-
-  @is_cache_empty = @sweep_size > @sample_size
-  @sample.entries.clear()
-  @sample.columns.clear()
-  (@sweep_size, @cutoff) = (0, Int.max_value())
 }
 
-fn SwappedRun.run_full_sample(edit self) -> Int {
-  if not @is_cache_empty or @sample.entries.size > @sample_size / 8 { return @run_sample() }
-  if @remembered is some((sample, misses)) and sample == @sample { return misses }
-
-  misses = @run_sample()
-  @remembered = (@sample, misses)
-  misses
-}
-
-// Returns how many of the sample's accesses miss.
-fn SwappedRun.run_sample(edit self) -> Int {
-  earlier = @cache.misses
-  if @sample.columns.is_empty() {
-    for entry in @sample.entries { @cache.touch(entry.address, entry.size) }
+fn SwappedRun.run_band(edit self, take band: Band) {
+  band.sample.sort()
+  misses = @run(band.sample, @sample_size)
+  if band.size <= @sample_size {
+    @misses += misses
   } else {
-    @run_rows()
+    @misses += Int(i128(misses) * band.size / @sample_size)
+    @cache.evict_all()  // The rest of the band would have pushed the sample's lines out.
+  }
+}
+
+fn SwappedRun.run_whole(edit self) {
+  var sample = replace(edit @whole, Sample {})
+  sample.sort()
+  first = sample.entries[0].position
+  for edit entry in sample.entries { entry.position -= first }
+
+  is_repeat = sample == @latest
+  known = if is_repeat { @repeat_misses } else { none }
+  misses = known else @run(sample, Int.max_value())
+  @misses += misses
+  @repeat_misses = if is_repeat { misses } else { none }
+  @latest = sample
+}
+
+// Takes a sorted sample, and returns how many of its first `limit` accesses miss.
+fn SwappedRun.run(edit self, sample: Sample, limit: Int) -> Int {
+  earlier = @cache.misses
+  if sample.columns.is_empty() {
+    for entry in sample.entries.first_items(limit) { @cache.touch(entry.address, entry.size) }
+  } else {
+    @run_rows(sample, limit)
   }
 
   @cache.misses - earlier
 }
 
-fn SwappedRun.run_rows(edit self) {
-  var left = @sample_size, next = 0, row = 0, first_end = Int.max_value()
+fn SwappedRun.run_rows(edit self, sample: Sample, limit: Int) {
+  var left = limit, next = 0, row = 0, first_end = Int.max_value()
   @crossings.clear()
-  while left > 0 and not (@crossings.is_empty() and next == @sample.entries.size) {
-    if @crossings.is_empty() { row = @sample.entries[next].position / @sample.step }
+  while left > 0 and not (@crossings.is_empty() and next == sample.entries.size) {
+    if @crossings.is_empty() { row = sample.entries[next].position / sample.step }
 
     var is_sorted = true
-    while @sample.entries.get(next) is some(entry) and entry.position < (row + 1) * @sample.step {
-      crossing = @sample.crossing(entry, row)
+    while sample.entries.get(next) is some(entry) and entry.position < (row + 1) * sample.step {
+      crossing = sample.crossing(entry, row)
       is_sorted = is_sorted and @crossings.last().map(last => last.key() <= crossing.key()) != false
       first_end = min(first_end, crossing.end_row)
       @crossings.push(crossing)
@@ -155,7 +238,7 @@ fn SwappedRun.run_rows(edit self) {
     if not is_sorted { @crossings.sort_by(crossing => crossing.key()) }
 
     list_lines(@crossings.first_items(left), row, @cache.line_bits, edit @lines)
-    @cache.touch_lines(@lines, @sample.width)
+    @cache.touch_lines(@lines, @width)
     left -= @crossings.size
     row += 1
     if row == first_end {
@@ -169,7 +252,7 @@ fn SwappedRun.run_rows(edit self) {
 // Takes an entry that begins in this row. The crossing's address is what it would be in row 0.
 inline fn Sample.crossing(self, entry: Entry, row: Int) -> Crossing {
   Entry { position, address, size, rank } = entry
-  column = if rank % 2 == 1 { @columns[rank / 2] } else { Column { stride: 0, passes: 1 } }
+  column = @column_of(entry)
   Crossing {
     offset: position - row * @step,
     rank,
