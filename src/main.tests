@@ -38,6 +38,15 @@ test "--expand gives the trace back" with scenarios {
   })
 }
 
+test "--min-repeats is how many passes a loop needs" with scenarios {
+  (option, needed) = each(("", 4), ("--min-repeats 3", 3), ("--min-repeats 9", 9))
+  passes = each(needed - 1, needed)
+  text = trace_text(List.filled_by(passes, at => load(1, 8 * at)))
+  with_tool(() => {
+    expect run_command(option, input: text).stdout.contains("for i in") == (passes == needed)
+  })
+}
+
 test "the cache can be chosen" with scenarios {
   text = trace_text(by_columns(40, 16, (row, column) => [load(1, 320 * row + 8 * column)]))
   with_tool(() => {
