@@ -119,6 +119,9 @@ fn advise(
   // A swap that's suggested is never estimated to leave things as they are, or make them worse.
   claim if result.verdict is :swap { result.estimate.after < result.estimate.before }
 
+  // It saves at least a tenth of the estimated misses.
+  claim if result.verdict is :swap { 10 * result.estimate.after <= 9 * result.estimate.before }
+
   // It's withheld for too small a gain only if the gain really is under a tenth.
   claim if result.verdict is :gains_too_little and result.estimate.before > 0 {
     10 * result.estimate.after > 9 * result.estimate.before
