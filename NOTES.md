@@ -10,8 +10,19 @@
   the one after. That withholds some safe swaps, such as of `if (a[y][x] < 0) a[y][x] = 0`.
 - **Which loops is a suggestion about?** The recovered ones, as the machine ran them. They differ from
   the source's if the compiler unrolled a loop, or if a loop skips columns in a regular pattern, which
-  looks like two loops. Code that ran only in the very first or last iteration can't be told from code
-  outside the loops, and is taken to stay outside them.
+  looks like two loops. With every ninth column skipped, `a[y][x] = a[y+1][x-9]` is told to swap the
+  inner two of three loops. That's safe, but swapping the source's two isn't. The alternative is to
+  suggest nothing when two outer loops go along a row, which would also silence real cubes and tiles.
+- **Is code just before or after the loops part of them?** No. Code that ran only in the very first or
+  last iteration looks the same, so it's taken to stay outside. That can hide a reversal in a triangle
+  such as `y in 0..n-x`, whose last iteration the swap moves. The alternative would withhold such a
+  triangle's swap whenever the code after it reads the results.
+- **Is a last line without a newline damage?** No, since people write traces that way. But then a trace
+  that was cut off inside its last number is accepted, and `10 R 7f0` is read as a one-byte access.
+  The alternative is to refuse it. A cut between two lines can't be seen either way.
+- **Should more walks count as column-wise?** Only the innermost loop is ever swapped, with one that
+  goes straight along a row. So a band (`y in x..x+30`) and `a[y][x][k]` with k innermost get their
+  formulas, but aren't called column-wise.
 
 ## Rules that must always hold
 1. Expanding an instruction's formulas and leftovers gives back its addresses, exactly and in order.
@@ -26,8 +37,8 @@
 ## Other rules
 - An instruction that makes accesses of several kinds or sizes is listed once for each. M is a write.
 - Two accesses are to the same address if they share a byte. A size is from 1 to 65,535.
-- Formulas are taken modulo 2^64. A triangle's short rows belong to its formula, as long as its
-  longest row repeats enough.
+- Formulas are taken modulo 2^64. A triangle's short rows belong to its formula, as long as enough
+  of its rows repeat enough by themselves. By default that takes four rows of four or more.
 - A nest is column-wise if an outer loop's whole sweep fits within one step of the innermost loop. The
   swap exchanges the innermost loop with the one of those that has the shortest stride.
 - Code at the top or bottom of an outer loop is checked as moving with the first or last iteration

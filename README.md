@@ -45,7 +45,7 @@ out. A line that begins with `#` is skipped. With no file, the trace is read fro
 | `--cache-kib N`, `--cache-ways N`, `--line-bytes N` | The cache for the estimate (32, 8, 64) |
 
 It exits with 1 for a damaged trace, 2 for a wrong option or a file that can't be read, and 3 if
-output was lost.
+output was lost. A closed pipe, as with `| head`, ends it quietly with 141.
 
 **A suggestion is about this trace, and the loops as they're printed.** A trace doesn't show values
 that are carried in registers, such as a running total, or what other input would do. NOTES.md has
@@ -69,7 +69,11 @@ An irregular access takes up to 8 bytes, and under 3 if it stays within an 8 MB 
 An update in place, such as `a[y][x] *= 2`, is usually seen to be safe from its formulas. Other
 swaps are checked address by address. That takes about 2.5 times the size of an array of doubles
 that's written, and up to 170 bytes for each scattered write, for as many loop nests at once as
-there are cores.
+there are cores. If the same loops also write single bytes, such as a mask, it takes about 20 times
+the size of everything that's written, and so up to 1.3 MB for one access of 65,535 bytes.
+
+The estimate takes a few nanoseconds for each access in regular loops. Each column-wise nest also
+costs a pass over the trace from its first call to its last, so thousands of them take seconds.
 
 ## How far to trust it
 
@@ -92,10 +96,11 @@ runs that finish, and doesn't rule out a crash.
   apart, the shortcut for an update in place, the swapped positions and the search itself. Finding
   those instructions, and whether each runs before the walker in its iteration, after it or either,
   is only tested. So is choosing the two loops, and which bound of a triangle moves: the claim takes
-  those from `column_wise`, and assumes that it returns.
+  those from `column_wise`, and assumes that it returns. It's about the loops that are printed.
+  Withholding the swap when another instruction shows different loops is only tested.
 - A swap is suggested only if no access was counted as outside the checked loops, the walk wasn't
-  found to be in parts, and the estimate has fewer misses. It's withheld for too small a gain only if
-  the estimated gain is under a tenth. That count, the parts and the estimate are only tested.
+  found to be in parts, and the estimated gain is at least a tenth. It's withheld for too small a
+  gain only if that's under a tenth. That count, the parts and the estimate are only tested.
 - **The fast readers change nothing.** A stretch of text gives the accesses that reading it a line at
   a time does, or else is refused at its first damaged line, with that line's number and problem
   (`scanner.scan`, `Scanner.add`, `Progress.add`). That covers both line parsers and the templates.
@@ -111,5 +116,6 @@ runs that finish, and doesn't rule out a crash.
 - Rectangles, triangles and pyramids are recovered, and column-wise walks are found.
 - Safe swaps are suggested, and no reversal is made up in unconditional code. Random loop nests are
   compared with a check of every pair of accesses, which also tests the search's inputs.
-- The estimate is what sorting and simulating every access gives (src/plain.tests).
+- The estimate is what sorting and simulating the loops' accesses gives (src/plain.tests). Where
+  they're sampled, it stays close to simulating them all.
 - Loops are read by templates at all, and a long trace can come from a pipe.
