@@ -66,3 +66,56 @@ test "lines keep their order, numbers and instruction across batches" with scena
     expect run_command("", input: plain + "?\n" + plain + "?").stderr.contains("line 30001:")
   })
 }
+
+// `a[y][x] = a[y + down][x - back]`, by columns.
+fn copy_within(columns: [Int], rows: [Int], down: Int, back: Int) -> Text {
+  trace_text(by_columns(rows.size, columns.size, (row, column) => {
+    address = 0x100000 + 512 * rows[row] + 8 * columns[column]
+    [load(0x400, address + 512 * down - 8 * back), store(0x404, address)]
+  }))
+}
+
+test "loops that skip columns or rows aren't told to swap if the source's can't be" with scenarios {
+  (whole, gapped) = (List.filled_by(8, at => at), List.filled_by(16, at => at + at / 4))
+  withheld =
+    "No suggestion: two of these loops may be one in the source, " + "and that swap may be unsafe."
+  (text, loops, misses, verdict) = each(
+    (
+      copy_within(gapped, whole, 1, 5),
+      "i in 0..4, j in 0..4, k in 0..8: 0x1001d8 + 40*i + 8*j + 512*k\n  With j and k",
+      "256 -> about 67 (74% fewer), in the loops' 256",
+      withheld,
+    ),
+    (
+      copy_within(whole, gapped, 4, 1),
+      "i in 0..8, j in 0..4, k in 0..4: 0x1007f8 + 8*i + 2560*j + 512*k\n  With i and k",
+      "256 -> about 48 (81% fewer), in the loops' 256",
+      withheld,
+    ),
+    (
+      copy_within(gapped, whole, 0, 5).repeat(4),
+      "i in 0..4, j in 0..4, k in 0..4, l in 0..8: 0xfffd8 + 40*j + 8*k + 512*l\n  With k and l",
+      "864 -> about 256 (70% fewer), in the loops' 1,024",
+      "Suggestion: swap loops k and l. No write would cross another access to its address.",
+    ),
+    (
+      copy_within(gapped, whole, 1, 1),
+      "i in 0..4, j in 0..4, k in 0..8: 0x1001f8 + 40*i + 8*j + 512*k\n  With j and k",
+      "256 -> about 68 (73% fewer), in the loops' 256",
+      "Keep this order: a swap would move 0x400's read of 0x100200 "
+        + "ahead of an earlier write of it.",
+    ),
+  )
+
+  with_tool(() => {
+    expect run_command("--cache-kib 1 --cache-ways 2", input: text).stdout.contains("""
+      0x400, 0x404 walk down columns
+        for {loops} swapped:
+          inner stride  512 -> 8 bytes
+          cache misses  {misses} accesses
+        {verdict}
+
+      Recovered loops
+      """)
+  })
+}
