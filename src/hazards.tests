@@ -327,3 +327,47 @@ test "a loop that goes over an array in two stretches is never swapped unsafely"
 
   if swap_reverses(events) { expect not suggests_a_swap(events) }
 }
+
+// The values of a loop that leaves out one after every 4, and perhaps more after every 16.
+fn skipping(levels: Int) -> List<Int> {
+  List.filled_by([16, 16, 64][levels], at => [at, at + at / 4, at + at / 4 + at / 16][levels])
+}
+
+// What the loops read before they copy. It's indexed by how many columns they've done.
+type Lookup = nothing | per_module | per_pair_of_modules | packed
+
+// Calls of two loops that copy within an array, each over its own columns and a new array.
+fn copies(calls: [List<Int>], rows: [Int], down: Int, back: Int, lookup: Lookup) -> List<Event> {
+  var events = List<Event>()
+  for call, columns in calls {
+    for done, x in columns {
+      for y in rows {
+        address = 1_000_000 * (call + 1) + cell(y, x)
+        var accesses: List<Access> = [load(1, address + 800 * down - 8 * back), store(2, address)]
+        if lookup is not :nothing {
+          accesses.insert(0, load(0, cell(y, done % [1, 4, 8, 64][Int(lookup)])))
+        }
+
+        for one in accesses {
+          events.push(Event { access: one, swapped_time: (call, y, 0, x) })
+        }
+      }
+    }
+  }
+
+  events
+}
+
+test "two loops with regular gaps are told to swap just if that's safe" (seed: u64) {
+  set_time_limit(120s)
+  var rng = random.new(seed)
+  calls = List.filled_by(rng.between(1, 2), _ => skipping(rng.below(3)))
+  (down, back) = ([0, 1, -1, 4, -4, 5][rng.below(6)], [0, 1, -1, 5, -5, 21][rng.below(6)])
+  lookup = Lookup.all[rng.below(4)]
+  events = copies(calls, skipping(rng.below(2)), down, back, lookup)
+  if swap_reverses(events) {
+    expect not suggests_a_swap(events)
+  } else if down * back <= 0 and down.abs() != 4 and lookup is :nothing {
+    expect suggests_a_swap(events)  // The printed swap is safe too.
+  }
+}
