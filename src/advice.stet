@@ -8,7 +8,7 @@ import ./loops { Nest }
 import ./order { Id }
 import ./recording { Recording }
 import ./safety
-import ./walks { Walk }
+import ./walks { Plan, Walk }
 
 pub type Verdict =
   | swap
@@ -33,7 +33,7 @@ pub fn for_every_walk(recording: Recording, geometry: Geometry) -> List<Advice> 
   var questions = List<Question>()
   for id in 0..unexplained.size {
     var walk = unexplained[id].take() else continue
-    loop_body = Body.find(recording, Id(id), walk.reach)
+    loop_body = Body.find(recording, Id(id), Plan { reach: walk.reach })
     var walkers: List<Id> = [Id(id)]
     for member in loop_body.members {
       other = member.id
@@ -95,7 +95,8 @@ fn Advice.withhold_if_disputed(edit self, loop_body: Body, unsafe: Map<Id, Unsaf
 // A loop nest to advise on.
 type Question { loop_body: Body, walkers: List<Id>, walk: Walk, strays: Int }
   // The swap that's checked is the one that the advice names.
-  claim @loop_body.reach == @walk.reach and @loop_body.members.first()?.id == @walkers.first()
+  claim @loop_body.plan == Plan { reach: @walk.reach }
+  claim @loop_body.members.first()?.id == @walkers.first()
 
 fn advise(
   recording: Recording,

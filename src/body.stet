@@ -6,8 +6,9 @@
 import ./folded { Folded }
 import ./order { Id }
 import ./recording { Recording, Stream }
-import ./schedule { Schedule }
+import ./schedule { Schedule, new_sweep }
 import ./turns { Turns }
+import ./walks { Plan }
 
 // Where an instruction is in the loops, compared with the walker.
 pub type Place = walker | before | after | unknown
@@ -15,7 +16,7 @@ pub type Place = walker | before | after | unknown
 pub data Member { id: Id, place: Place, runs_once_per_iteration: Bool }
 
 // The walker is the first member.
-pub type Body { pub readonly reach: Int, pub readonly members: List<Member> }
+pub type Body { pub readonly plan: Plan, pub readonly members: List<Member> }
 
 // What an instruction did in the gaps between the iterations of a sweep. A gap's level is the
 // number of loops that restart after it.
@@ -29,20 +30,19 @@ type Tally {
 
 type Survey {
   walker: Id,
-  reach: Int,
   schedule: Schedule,
   gap: Int = 0,
-  level: Int,  // The current gap's. This is above the reach between sweeps.
+  level: Int = new_sweep,  // The current gap's.
   sweeps: Int = 1,
-  gaps_by_level: List<Int>,
+  gaps_by_level: List<Int> = [],
   tallies: List<Tally> = [],
   tally_numbers: List<u32>,  // Each instruction's index in `tallies` plus 1, or 0.
 }
 
-pub fn Body.find(recording: Recording, walker: Id, reach: Int) -> Body {
-  claim result.reach == reach and result.members.first()?.id == walker
+pub fn Body.find(recording: Recording, walker: Id, plan: Plan) -> Body {
+  claim result.plan == plan and result.members.first()?.id == walker
 
-  survey = Survey.of(recording, walker, reach)
+  survey = Survey.of(recording, walker, plan)
   var members: List<Member> = [Member { id: walker, place: :walker, runs_once_per_iteration: true }]
 
   for tally in survey.tallies {
@@ -51,17 +51,14 @@ pub fn Body.find(recording: Recording, walker: Id, reach: Int) -> Body {
     members.push(Member { id: tally.id, place, runs_once_per_iteration })
   }
 
-  Body { reach, members }
+  Body { plan, members }
 }
 
-fn Survey.of(recording: Recording, walker: Id, reach: Int) -> Survey {
+fn Survey.of(recording: Recording, walker: Id, plan: Plan) -> Survey {
   var turns = Turns.new(walker)
   var survey = Survey {
     walker,
-    reach,
-    schedule: Schedule.new(reach),
-    level: reach + 1,
-    gaps_by_level: List.filled(reach + 1, 0),
+    schedule: Schedule.new(plan),
     tally_numbers: List.filled(recording.streams.size, u32(0)),
   }
 
@@ -70,7 +67,9 @@ fn Survey.of(recording: Recording, walker: Id, reach: Int) -> Survey {
   for page in recording.pages_of([walker]) {
     if not page.has_any(id => id == walker) {
       turns.flush((ids, times) => survey.add_turns(addresses, ids, times))
-      if survey.level > reach and not page.has_any(id => survey.tally_numbers[id] > 0) { continue }
+      if survey.level == new_sweep and not page.has_any(id => survey.tally_numbers[id] > 0) {
+        continue
+      }
     }
 
     turns.add_page(page, _ => true, (ids, times) => survey.add_turns(addresses, ids, times))
@@ -110,16 +109,19 @@ fn Survey.add_turns(edit self, addresses: Folded, ids: [Id], times: Int) {
 
 inline fn Survey.begin_gap(edit self, addresses: Folded) {
   next = @schedule.next(addresses) else {
-    @level = @reach + 1
+    @level = new_sweep
     return
   }
 
   (@gap, @level, @sweeps) = (@gap + 1, next.restarted, next.sweep + 1)
-  if @level <= @reach { @gaps_by_level[@level] += 1 }
+  if @level == new_sweep { return }
+
+  @gaps_by_level.grow_to(@level + 1, 0)
+  @gaps_by_level[@level] += 1
 }
 
 inline fn Survey.count(edit self, id: Id, times: Int) {
-  if @level > @reach { return }
+  if @level == new_sweep { return }
 
   if @tally_numbers[id] == 0 {
     @tallies.push(Tally { id })

@@ -1,5 +1,5 @@
 import random
-import ./helpers { by_columns, load, record, scanned, store }
+import ./helpers { by_columns, inner_swap, load, record, scanned, store }
 import ./plain
 import ./strips
 import ./trace { Access }
@@ -29,7 +29,7 @@ fn member_at(recording: Recording, body: Body, pc: Int) -> Member? {
 
 test "each instruction is placed in the loops, however often the routine is called" {
   recording = record(List.filled(each(1, 2, 5), routine()).flat_map(accesses => accesses))
-  body = Body.find(recording, id_of(recording, 3), 1)
+  body = Body.find(recording, id_of(recording, 3), inner_swap)
   expect List.filled_by(9, pc => member_at(recording, body, pc)?.place)
     == [none, :before, :before, :walker, :after, :unknown, :unknown, :after, none]
   expect body.members.filter(member => member.runs_once_per_iteration).map(member => member.id)
@@ -38,13 +38,14 @@ test "each instruction is placed in the loops, however often the routine is call
 
 test "an instruction that's also used elsewhere isn't placed" {
   recording = record([store(4, 0)] + routine())
-  expect member_at(recording, Body.find(recording, id_of(recording, 3), 1), 4)?.place == :unknown
+  expect member_at(recording, Body.find(recording, id_of(recording, 3), inner_swap), 4)?.place
+    == :unknown
 }
 
 fn slots_of(pc: Int) -> List<(Int, Int)> {
   recording = record(routine())
   var slots = List<(Int, Int)>()
-  body = Body.find(recording, id_of(recording, 3), 1)
+  body = Body.find(recording, id_of(recording, 3), inner_swap)
   member = member_at(recording, body, pc) else panic("it's in the loops")
   strips.replay(recording, body, strip => {
     strip.each_access((id, _, slot) => {
@@ -68,7 +69,7 @@ test "the members are those that looking at every access finds" (seed: u64) {
   recording = scanned(plain.random_calls(edit rng))
   for body in plain.bodies(recording) {
     expect body.members.map(member => (member.id, member.place, member.runs_once_per_iteration))
-      == plain.members(recording, body.members[0].id, body.reach)
+      == plain.members(recording, body.members[0].id, body.plan.reach)
   }
 }
 
@@ -79,5 +80,6 @@ test "a long loop without the walker is counted in its gap" {
   })
 
   recording = scanned(accesses + inner + [store(4, 0)] + accesses)
-  expect Body.find(recording, 0, 1).members.map(member => member.place) == [:walker, :unknown]
+  expect Body.find(recording, 0, inner_swap).members.map(member => member.place)
+    == [:walker, :unknown]
 }

@@ -21,7 +21,7 @@ pub fn misses(
   sample_size: Int = default_sample_size,
 ) -> Estimate {
   var original = StripCache.new(geometry), accesses = 0
-  grids = schedule.grids(recording.streams[body.members[0].id].addresses, body.reach)
+  grids = schedule.grids(recording.streams[body.members[0].id].addresses, body.plan)
   var swapped = SwappedRun.new(geometry, grids, sample_size)
   strips.replay(recording, body, strip => {
     accesses += strip.passes * strip.lanes.size

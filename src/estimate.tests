@@ -1,6 +1,6 @@
 import random
 import ./cache { Cache }
-import ./helpers { by_columns, load, record, scanned, store }
+import ./helpers { by_columns, inner_swap, load, record, scanned, store }
 import ./plain
 import ./trace { Access }
 
@@ -8,7 +8,7 @@ const tiny = Geometry { kibibytes: 1, ways: 2, line_bytes: 64 }
 
 fn estimate(accesses: [Access], sample_size: Int = default_sample_size) -> Estimate {
   recording = record(accesses)
-  misses(recording, Body.find(recording, 0, 1), tiny, sample_size)
+  misses(recording, Body.find(recording, 0, inner_swap), tiny, sample_size)
 }
 
 fn misses_of(accesses: [Access]) -> Int {
@@ -75,7 +75,7 @@ test "what a helper reads elsewhere doesn't make a useless swap look good" {
   })
 
   recording = record(List.filled(2000, load(3, 0)) + loops)
-  found = misses(recording, Body.find(recording, 1, 1), tiny, 1536)
+  found = misses(recording, Body.find(recording, 1, inner_swap), tiny, 1536)
   expect found.after * 10 > found.before * 9
 }
 

@@ -13,7 +13,7 @@ import ./schedule { runs_first, runs_first_in, swapped_nest }
 import ./shape
 import ./search
 import ./shadow { Overtaking }
-import ./walks
+import ./walks { Plan }
 
 // This access would move ahead of an earlier one to the same address, and one of them is a write.
 pub data Reversal {
@@ -118,7 +118,7 @@ fn updates_in_place(recording: Recording, body: Body, at_risk: [Footprint]) -> B
   walker = recording.streams[body.members[0].id]
   for mine in at_risk {
     stream = recording.streams[mine.member.id]
-    is_in_place = gives_each_iteration_its_own_bytes(stream, walker.addresses, body.reach)
+    is_in_place = gives_each_iteration_its_own_bytes(stream, walker.addresses, body.plan)
       and at_risk.all(theirs => {
         not mine.may_conflict_with(theirs)
           or recording.streams[theirs.member.id].addresses.pieces == stream.addresses.pieces
@@ -134,14 +134,14 @@ fn updates_in_place(recording: Recording, body: Body, at_risk: [Footprint]) -> B
 
 // It takes an instruction that keeps step with the walker, and only compares iterations of one
 // sweep.
-fn gives_each_iteration_its_own_bytes(stream: Stream, walker: Folded, reach: Int) -> Bool {
-  claim if result { has_own_bytes(stream, walker, reach, walker.pieces.size) }
+fn gives_each_iteration_its_own_bytes(stream: Stream, walker: Folded, plan: Plan) -> Bool {
+  claim if result { has_own_bytes(stream, walker, plan, walker.pieces.size) }
 
   pieces = stream.addresses.pieces
   if pieces.size != walker.pieces.size { return false }
 
   for at, piece in pieces {
-    invariant has_own_bytes(stream, walker, reach, at)
+    invariant has_own_bytes(stream, walker, plan, at)
 
     proof {
       piece_is_at_its_offset(walker, at)
@@ -150,14 +150,15 @@ fn gives_each_iteration_its_own_bytes(stream: Stream, walker: Folded, reach: Int
 
     walked = walker.pieces[at]
     if piece.size() != walked.size() { return false }
-    if walks.column_wise(walked)?.1 != reach { continue }  // Each access is a sweep by itself.
+    (walked_nest, reach) = walks.column_wise(walked) else continue
+    if reach != plan.reach { continue }  // Either way, each access is a sweep by itself.
 
     (:regular(mine), :regular(leader)) = (piece, walked) else return false
     if not mine.has_counts_of(leader) { return false }
 
-    nest = Nest.of(mine)
-    if not nest.keeps_apart(reach + 1, stream.instruction.size) { return false }
-    proof nest_keeps_sweeps_apart(nest, mine, reach, stream.instruction.size)
+    (nest, depth) = (Nest.of(mine), plan.depth(walked_nest))
+    if not nest.keeps_apart(depth, stream.instruction.size) { return false }
+    proof nest_keeps_sweeps_apart(nest, mine, depth - 1, stream.instruction.size)
   }
 
   true

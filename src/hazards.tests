@@ -1,7 +1,7 @@
 import random
 import ./advice
 import ./cache { Geometry }
-import ./helpers { access, by_columns, load, record, scanned, store }
+import ./helpers { access, by_columns, inner_swap, load, record, scanned, store }
 import ./plain
 import ./trace { Access, ByteCount, Kind }
 
@@ -12,7 +12,7 @@ fn reversal_in(accesses: [Access]) -> Reversal? {
   recording = record(accesses)
   walker = recording.streams.find_where(stream => stream.instruction.pc == 0) else panic("it ran")
   walk = walks.find(recording.streams[walker].addresses) else panic("it's column-wise")
-  first_reversal(recording, Body.find(recording, Id(walker), walk.reach))
+  first_reversal(recording, Body.find(recording, Id(walker), Plan { reach: walk.reach }))
 }
 
 test "a stencil can be swapped unless it reads along the other diagonal" {
@@ -89,7 +89,7 @@ test "the search keeps its place through long columns that it has no need to loo
 
   // If each column ends a row sooner, the swap runs their last iterations in the opposite order.
   recording = scanned(accesses)
-  expect (first_reversal(recording, Body.find(recording, 0, 1)) is none) == (shrink == 0)
+  expect (first_reversal(recording, Body.find(recording, 0, inner_swap)) is none) == (shrink == 0)
 }
 
 test "the first reversal is the one that looking at every byte finds" (seed: u64) {

@@ -7,6 +7,10 @@ import ./order { Id }
 import ./recording { Recorder, Recording }
 import ./scanner
 import ./trace { Access, ByteCount, DamagedLine, Instruction, Kind }
+import ./walks { Plan }
+
+// The swap of the two innermost loops.
+pub const inner_swap = Plan { reach: 1 }
 
 pub fn access(pc: Int, kind: Kind, address: Int, size: ByteCount = 8) -> Access {
   Access { instruction: Instruction { pc: u64(pc), kind, size }, address: u64(address) }

@@ -1,5 +1,5 @@
 import random
-import ./helpers { by_columns, load, record, scanned, store }
+import ./helpers { by_columns, inner_swap, load, record, scanned, store }
 import ./plain
 import ./trace { Access }
 
@@ -17,7 +17,7 @@ test "one access in another gap breaks step, even between calls" {
   }
 
   recording = record(accesses)
-  body = Body.find(recording, Id(accesses[0].instruction.pc), 1)
+  body = Body.find(recording, Id(accesses[0].instruction.pc), inner_swap)
   expect keeps_step(recording, body, body.members[0])
   expect keeps_step(recording, body, body.members[1]) == (from == to)
 }

@@ -10,7 +10,7 @@ import ./recording { Recording }
 import ./schedule { Grid, Iteration, Schedule }
 import ./strips { Slot }
 import ./trace { Access, ByteCount, Instruction, Kind }
-import ./walks
+import ./walks { Plan }
 
 type Tally {
   count: Int = 0,
@@ -23,7 +23,7 @@ type Tally {
 pub fn members(recording: Recording, walker: Id, reach: Int) -> List<(Id, Place, Bool)> {
   leader = recording.streams[walker]
   var tallies = Map<Id, Tally>(), gaps_by_level = List.filled(reach + 1, 0), sweeps = 1
-  var schedule = Schedule.new(reach), gap = 0, level = reach + 1
+  var schedule = Schedule.new(Plan { reach }), gap = 0, level = reach + 1
   _ = schedule.next(leader.addresses)
   recording.replay(recording.all_ids(), (id, _) => {
     if id == walker {
@@ -68,7 +68,7 @@ fn replay(recording: Recording, body: Body) -> List<(Id, u64, Slot, Bool)> {
   var found = List<(Id, u64, Slot, Bool)>()
 
   addresses = recording.streams[walker].addresses
-  var schedule = Schedule.new(body.reach)
+  var schedule = Schedule.new(body.plan)
   var next = schedule.next(addresses) else panic("an instruction has an access")
   var previous = next
   recording.replay(ids, (index, address) => {
@@ -81,7 +81,7 @@ fn replay(recording: Recording, body: Body) -> List<(Id, u64, Slot, Bool)> {
     is_inside = match place {
       :walker | :after => previous.is_swapped
       :before => next.is_swapped
-      :unknown => previous != next and next.restarted <= body.reach
+      :unknown => previous != next and next.restarted <= body.plan.reach
     }
 
     found.push((id, address, slot_between(previous, next, place), is_inside))
@@ -132,7 +132,7 @@ pub fn misses(
     }
   })
 
-  grids = schedule.grids(recording.streams[body.members[0].id].addresses, body.reach)
+  grids = schedule.grids(recording.streams[body.members[0].id].addresses, body.plan)
   var swapped = Cache.new(geometry), after = 0
   for at, sweep in sweeps {
     is_sampled = lanes[at] > 16 * sample_size
@@ -260,6 +260,8 @@ pub fn random_calls(edit rng: random.Rng) -> List<Access> {
 // Returns the body of each column-wise walk.
 pub fn bodies(recording: Recording) -> List<Body> {
   recording.all_ids().filter_map(id => {
-    Body.find(recording, id, (try walks.find(recording.streams[id].addresses)).reach)
+    Body.find(recording, id, Plan {
+      reach: (try walks.find(recording.streams[id].addresses)).reach,
+    })
   })
 }

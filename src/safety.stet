@@ -48,14 +48,14 @@ pub spec fn could_reverse(recording: Recording, body: Body, earlier: Act, later:
   if not 0 <= earlier.time < later.time < recording.accesses.size { return false }
   (a, b) = iterations_at(recording, body, earlier.member, earlier.time)
   (c, d) = iterations_at(recording, body, later.member, later.time)
-  (walker, reach) = (walker_of(recording, body), body.reach)
+  (walker, plan) = (walker_of(recording, body), body.plan)
   recording.ids()[earlier.time] == earlier.member.id
     and recording.ids()[later.time] == later.member.id
     and conflict(recording.accesses[earlier.time], recording.accesses[later.time])
-    and (runs_first(walker, reach, c, a)
-      or runs_first(walker, reach, c, b)
-      or runs_first(walker, reach, d, a)
-      or runs_first(walker, reach, d, b))
+    and (runs_first(walker, plan, c, a)
+      or runs_first(walker, plan, c, b)
+      or runs_first(walker, plan, d, a)
+      or runs_first(walker, plan, d, b))
 }
 
 pub spec fn is_safe_among(recording: Recording, body: Body, members: [Member]) -> Bool {

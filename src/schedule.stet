@@ -1,25 +1,28 @@
 // Says where each iteration of a column-wise walk would come if its loops were swapped.
 //
-// An iteration is one access by the walking instruction. A sweep is one execution of the outer of
-// the two loops, and the swap only moves iterations within their sweep. An access that the swap
-// doesn't apply to is a sweep by itself.
+// An iteration is one access by the walking instruction. A sweep is one execution of the loops that
+// the plan rearranges, and iterations only move within their sweep. An access that the plan doesn't
+// apply to is a sweep by itself. Here, "the swap" is whichever order the plan has.
 part proofs/schedule
 
 import ./folded { Folded, Piece, piece_is_at_its_offset }
 import ./loops { Nest, are_in_one_sweep }
 import ./shape { Spot }
 import ./sums { dot }
-import ./walks
+import ./walks { Plan }
+
+// This is more than any number of loops.
+pub const new_sweep = Int.max_value()
 
 pub data Iteration {
   position: Int,  // Iterations run in this order after the swap. Some numbers may be skipped.
   sweep: Int,  // These count from 0.
-  restarted: Int,  // How many loops begin again here. It's more than the reach in a new sweep.
+  restarted: Int,  // How many loops begin again here. It's `new_sweep` at a sweep's start.
   is_swapped: Bool = false,  // Whether it's in a nest that the swap applies to.
 }
 
 pub type Schedule {
-  pub readonly reach: Int,
+  pub readonly plan: Plan,
   current: Iteration = Iteration { position: -1, sweep: -1, restarted: 0 },
   next_piece: Int = 0,
   next_base: Int = 0,  // The first position that's left for later pieces.
@@ -31,69 +34,86 @@ pub type Schedule {
 }
 
 // An iteration's position is `base`, plus each loop's variable times its weight.
-type SwappedNest { nest: Nest, base: Int, weights: List<Int>, passes: List<Int>, point: List<Int> }
+type SwappedNest {
+  nest: Nest,
+  depth: Int,  // How many loops a sweep has.
+  base: Int,
+  weights: List<Int>,
+  passes: List<Int>,
+  point: List<Int>,
+}
 
 // The piece's loops, if the swap applies to it.
-pub spec fn swapped_nest(piece: Piece, reach: Int) -> Nest? {
-  if walks.column_wise(piece) is some((nest, own)) and own == reach { nest } else { none }
+pub spec fn swapped_nest(piece: Piece, plan: Plan) -> Nest? {
+  if walks.column_wise(piece) is some((nest, own)) and own == plan.reach { nest } else { none }
 }
 
 // Which loop comes at that place after the swap. The outermost is 0.
-spec fn loop_at(nest: Nest, reach: Int, place: Int) -> Int {
-  last = nest.loops.size - 1
-  if place == last { last - reach } else if place == last - reach { last } else { place }
+spec fn loop_at(nest: Nest, plan: Plan, place: Int) -> Int {
+  require 0 <= plan.reach < nest.loops.size
+
+  (first, last) = (nest.loops.size - plan.depth(nest), nest.loops.size - 1)
+  outer = last - plan.reach
+  match plan.order {
+    :swap => if place == last { outer } else if place == outer { last } else { place }
+    :second if place < first => place
+    :second if place < first + plan.reach => outer + 1 + (place - first)
+    :second => place - plan.reach
+  }
 }
 
 // Whether two points first differ at that place after the swap, and `first` is the lower there.
-spec fn is_ahead(nest: Nest, reach: Int, first: [Int], second: [Int], place: Int) -> Bool {
+spec fn is_ahead(nest: Nest, plan: Plan, first: [Int], second: [Int], place: Int) -> Bool {
+  require 0 <= plan.reach < nest.loops.size
+
   (every outer in 0..place {
-    first.get(loop_at(nest, reach, outer)) == second.get(loop_at(nest, reach, outer))
+    first.get(loop_at(nest, plan, outer)) == second.get(loop_at(nest, plan, outer))
   })
-    and (first.get(loop_at(nest, reach, place)) else 0)
-      < (second.get(loop_at(nest, reach, place)) else 0)
+    and (first.get(loop_at(nest, plan, place)) else 0)
+      < (second.get(loop_at(nest, plan, place)) else 0)
 }
 
-pub spec fn runs_first_in(piece: Piece, reach: Int, first: Int, second: Int) -> Bool {
+pub spec fn runs_first_in(piece: Piece, plan: Plan, first: Int, second: Int) -> Bool {
   :regular(formula) = piece else return false
-  nest = swapped_nest(piece, reach) else return false
+  nest = swapped_nest(piece, plan) else return false
   0 <= min(first, second)
     and max(first, second) < formula.addresses().size
-    and are_in_one_sweep(formula, reach, first, second)
+    and are_in_one_sweep(formula, plan.depth(nest) - 1, first, second)
     and any place in 0..nest.loops.size {
-      is_ahead(nest, reach, nest.point_at(formula, first), nest.point_at(formula, second), place)
+      is_ahead(nest, plan, nest.point_at(formula, first), nest.point_at(formula, second), place)
     }
 }
 
 // Whether two of the walker's iterations are in one sweep, and the swapped loops would come to
 // `first` before `second`. They're numbered in the trace's order.
-pub spec fn runs_first(walker: Folded, reach: Int, first: Int, second: Int) -> Bool {
+pub spec fn runs_first(walker: Folded, plan: Plan, first: Int, second: Int) -> Bool {
   opaque
 
   any at in 0..walker.pieces.size {
-    runs_first_in(walker.pieces[at], reach, first - walker.offset(at), second - walker.offset(at))
+    runs_first_in(walker.pieces[at], plan, first - walker.offset(at), second - walker.offset(at))
   }
 }
 
 // Positions are in the order of the swapped loops.
-pub proof fn positions_follow_the_swap(walker: Folded, reach: Int, first: Int, second: Int) {
-  require runs_first(walker, reach, first, second)
-  claim position_of(walker, reach, first) < position_of(walker, reach, second)
+pub proof fn positions_follow_the_swap(walker: Folded, plan: Plan, first: Int, second: Int) {
+  require runs_first(walker, plan, first, second)
+  claim position_of(walker, plan, first) < position_of(walker, plan, second)
 
   prove every at in 0..walker.pieces.size {
     if runs_first_in(
       walker.pieces[at],
-      reach,
+      plan,
       first - walker.offset(at),
       second - walker.offset(at),
     ) {
-      position_of(walker, reach, first) < position_of(walker, reach, second)
+      position_of(walker, plan, first) < position_of(walker, plan, second)
     }
   } by {
-    position_in_piece(walker, reach, at, first - walker.offset(at))
-    position_in_piece(walker, reach, at, second - walker.offset(at))
+    position_in_piece(walker, plan, at, first - walker.offset(at))
+    position_in_piece(walker, plan, at, second - walker.offset(at))
     ranks_follow_the_swap(
       walker.pieces[at],
-      reach,
+      plan,
       first - walker.offset(at),
       second - walker.offset(at),
     )
@@ -101,11 +121,11 @@ pub proof fn positions_follow_the_swap(walker: Folded, reach: Int, first: Int, s
 }
 
 // Whether it has returned the first `count` of the walker's iterations.
-pub spec fn Schedule.is_at(self, walker: Folded, reach: Int, count: Int) -> Bool {
-  @reach == reach and @follows(walker) and @given(walker) == count
+pub spec fn Schedule.is_at(self, walker: Folded, plan: Plan, count: Int) -> Bool {
+  @plan == plan and @follows(walker) and @given(walker) == count
 }
 
-pub fn Schedule.new(reach: Int) -> Schedule { Schedule { reach } }
+pub fn Schedule.new(plan: Plan) -> Schedule { Schedule { plan } }
 
 // Returns the iterations in the trace's order, and then none.
 pub inline fn Schedule.next(edit self, addresses: Folded) -> Iteration? {
@@ -113,16 +133,16 @@ pub inline fn Schedule.next(edit self, addresses: Folded) -> Iteration? {
   claim if (old self).follows(addresses) {
     if result is some(next) {
       given < addresses.addresses().size
-        and @is_at(addresses, old @reach, given + 1)
-        and next.position == position_of(addresses, @reach, given)
+        and @is_at(addresses, old @plan, given + 1)
+        and next.position == position_of(addresses, @plan, given)
     } else {
-      given == addresses.addresses().size and @is_at(addresses, old @reach, given)
+      given == addresses.addresses().size and @is_at(addresses, old @plan, given)
     }
   }
 
   if @left > 0 {
     @left -= 1
-    @begin(@current.position + @step, if @swapped is none { @reach + 1 } else { 0 })
+    @begin(@current.position + @step, if @swapped is none { new_sweep } else { 0 })
     proof if (old self).follows(addresses) { goes_along(old self, self, addresses, 1) }
   } else if not @next_row(addresses) {
     if @next_piece == addresses.pieces.size { return none }
@@ -144,8 +164,8 @@ pub fn Schedule.skip(edit self, walker: ProofOnly<Folded>, count: Int) -> ignora
   require 0 <= count <= @left_in_row()
   spec given = (old self).given(walker) + count
   claim if (old self).follows(walker) {
-    @is_at(walker, old @reach, given)
-      and (given == 0 or result.position == position_of(walker, @reach, given - 1))
+    @is_at(walker, old @plan, given)
+      and (given == 0 or result.position == position_of(walker, @plan, given - 1))
       and given <= walker.addresses().size
   }
 
@@ -160,7 +180,7 @@ pub fn Schedule.skip(edit self, walker: ProofOnly<Folded>, count: Int) -> ignora
 }
 
 inline fn Schedule.begin(edit self, position: Int, restarted: Int) {
-  sweep = @current.sweep + Int(restarted > @reach)
+  sweep = @current.sweep + Int(restarted == new_sweep)
   @current = Iteration { position, sweep, restarted, is_swapped: @swapped is not none }
 }
 
@@ -168,7 +188,7 @@ fn Schedule.next_row(edit self, addresses: Folded) -> Bool {
   proved require @left <= 0
   spec given = (old self).given(addresses)
   claim if (old self).follows(addresses) {
-    @is_at(addresses, old @reach, given + Int(result))
+    @is_at(addresses, old @plan, given + Int(result))
       and (result or given == addresses.offset(@next_piece))
   }
 
@@ -177,38 +197,39 @@ fn Schedule.next_row(edit self, addresses: Folded) -> Bool {
   level = formula.advance(edit swapped.passes) else return false
   @left = formula.row_at(swapped.passes).count - 1
   position = swapped.row_position()
-  @begin(position, level + 1)
+  @begin(position, if level + 1 < swapped.depth { level + 1 } else { new_sweep })
   proof if (old self).follows(addresses) { goes_to_next_row(old self, self, addresses, level) }
   true
 }
 
 fn Schedule.begin_piece(edit self, addresses: Folded) {
   claim if (old self).follows(addresses) {
-    @is_at(addresses, old @reach, addresses.offset(old @next_piece) + 1)
+    @is_at(addresses, old @plan, addresses.offset(old @next_piece) + 1)
   }
 
   piece = addresses.pieces[@next_piece]
-  proof { begins_piece(addresses, @reach, @next_piece) }
+  proof { begins_piece(addresses, @plan, @next_piece) }
 
   @next_piece += 1
   base = @next_base
   if piece is :regular(formula)
       and walks.column_wise(piece) is some((nest, reach))
-      and reach == @reach {
-    (weights, volume) = swapped_weights(nest, reach)
+      and reach == @plan.reach {
+    (weights, volume) = swapped_weights(nest, @plan)
     point = List.filled(nest.loops.size, 0)
-    var swapped = SwappedNest { nest, base, weights, passes: formula.first_passes(), point }
+    (depth, passes) = (@plan.depth(nest), formula.first_passes())
+    var swapped = SwappedNest { nest, depth, base, weights, passes, point }
     (@left, @step, @next_base) = (formula.first.count - 1, weights[weights.size - 1], base + volume)
     position = swapped.row_position()
     proof shape.through_row(formula.shape(), swapped.passes)
     prove swapped.passes == formula.shape().spot(0).passes
     @swapped = swapped
-    @begin(position, reach + 1)
+    @begin(position, new_sweep)
   } else {
     size = piece.size()
     (@left, @step, @next_base) = (size - 1, 1, base + size)
     @swapped = none
-    @begin(base, @reach + 1)
+    @begin(base, new_sweep)
   }
 }
 
@@ -231,8 +252,8 @@ fn SwappedNest.row_position(edit self) -> Int {
 pub data Grid { start: Int, rows: Int, step: Int }
 
 // Returns a grid for each nest that the swap applies to, in order.
-pub fn grids(addresses: Folded, reach: Int) -> List<Grid> {
-  var found = List<Grid>(), schedule = Schedule.new(reach)
+pub fn grids(addresses: Folded, plan: Plan) -> List<Grid> {
+  var found = List<Grid>(), schedule = Schedule.new(plan)
   for _ in addresses.pieces {
     schedule.begin_piece(addresses)
     swapped = schedule.swapped else continue
@@ -245,16 +266,23 @@ pub fn grids(addresses: Folded, reach: Int) -> List<Grid> {
 
 // Numbers the points of the box around the nest in the swapped order, as digits make a number.
 // Returns each loop's weight, and how many points there are.
-fn swapped_weights(nest: Nest, reach: Int) -> (List<Int>, Int) {
-  require 0 <= reach < nest.loops.size
-  claim result.0 == weights_from(nest, reach, 0) and result.1 == volume_from(nest, reach, 0)
+fn swapped_weights(nest: Nest, plan: Plan) -> (List<Int>, Int) {
+  require 0 <= plan.reach < nest.loops.size
+  claim result.0 == weights_from(nest, plan, 0) and result.1 == volume_from(nest, plan, 0)
 
-  depth = nest.loops.size
-  var new_order = List.filled_by(depth, at => at), weights = List.filled(depth, 0), volume = 1
-  new_order.swap(depth - 1 - reach, depth - 1)
+  count = nest.loops.size
+  (first, outer) = (count - plan.depth(nest), count - 1 - plan.reach)
+  var new_order = List.filled_by(count, at => at), weights = List.filled(count, 0), volume = 1
+  match plan.order {
+    :swap => new_order.swap(outer, count - 1)
+    :second => new_order = new_order[..first] + new_order[outer + 1..] + new_order[first..outer + 1]
+  }
+
+  prove new_order.size == count
+    and every place, at in new_order { at == loop_at(nest, plan, place) }
   for place, at in reverse new_order {
-    invariant weights == weights_from(nest, reach, place)
-      and volume == volume_from(nest, reach, place)
+    invariant weights == weights_from(nest, plan, place)
+      and volume == volume_from(nest, plan, place)
 
     weights[at] = volume
     volume *= nest.loops[at].extent

@@ -1,15 +1,15 @@
-import ./helpers { by_columns, load, record }
+import ./helpers { by_columns, inner_swap, load, record }
 import ./trace { Access }
 
-fn iterations(accesses: [Access], reach: Int) -> List<Iteration> {
+fn iterations(accesses: [Access], plan: Plan) -> List<Iteration> {
   recording = record(accesses)
-  var schedule = Schedule.new(reach), all = List<Iteration>()
+  var schedule = Schedule.new(plan), all = List<Iteration>()
   while schedule.next(recording.streams[0].addresses) is some(iteration) { all.push(iteration) }
   all
 }
 
-fn addresses_after_swap(accesses: [Access], reach: Int) -> List<u64> {
-  all = iterations(accesses, reach)
+fn addresses_after_swap(accesses: [Access], plan: Plan) -> List<u64> {
+  all = iterations(accesses, plan)
   expect all.size == accesses.size
   List
     .filled_by(all.size, at => at)
@@ -27,30 +27,59 @@ test "a swapped rectangle or triangle goes through memory in order" {
     if in_shape(shape, row, column) { [load(1, 9000 + 800 * row + 8 * column)] } else { [] }
   })
 
-  expect addresses_after_swap(accesses, 1) == accesses.map(one => one.address).sorted()
+  expect addresses_after_swap(accesses, inner_swap) == accesses.map(one => one.address).sorted()
 }
 
 test "a swap can reach past a middle loop" {
   cube = List.filled_by(125, at => load(1, 8 * (at / 25) + 64 * (at / 5 % 5) + 512 * (at % 5)))
-  expect addresses_after_swap(cube, 2) == cube.map(one => one.address).sorted()
-  expect iterations(cube, 2)[24..27].map(one => one.restarted) == [0, 2, 0]
+  expect addresses_after_swap(cube, Plan { reach: 2 }) == cube.map(one => one.address).sorted()
+  expect iterations(cube, Plan { reach: 2 })[24..27].map(one => one.restarted) == [0, 2, 0]
 }
 
 test "nothing moves out of its sweep" {
   frame = by_columns(5, 5, (row, column) => [load(1, 800 * row + 8 * column)])
   sorted = frame.map(one => one.address).sorted()
   accesses = frame + frame + frame + frame + [load(1, 7), load(1, 3)] + frame
-  expect addresses_after_swap(accesses, 1) == sorted + sorted + sorted + sorted + [7, 3] + sorted
-  expect iterations(accesses, 1)[99..103].map(one => one.sweep) == [3, 4, 5, 6]
+  expect addresses_after_swap(accesses, inner_swap)
+    == sorted + sorted + sorted + sorted + [7, 3] + sorted
+  expect iterations(accesses, inner_swap)[99..103].map(one => one.sweep) == [3, 4, 5, 6]
+}
+
+// Four loops of four passes, with these strides.
+fn nest_of(strides: [Int]) -> List<Access> {
+  List.filled_by(256, at => {
+    load(1, List.filled_by(4, level => strides[level] * ((at >> (6 - 2 * level)) & 3)).sum())
+  })
+}
+
+test "the second order moves the outer loop innermost, with the run along the row outside it" {
+  // The loops' strides, the swap's reach, and the strides in the second order.
+  (strides, reach, reordered) = each(
+    ([200, 40, 8, 4000], 1, [4000, 200, 40, 8]),
+    ([0, 40, 8, 4000], 1, [0, 4000, 40, 8]),
+    ([40, 90_000, 8, 4000], 1, [40, 90_000, 4000, 8]),
+    ([90_000, 8, 20_000, 4000], 2, [90_000, 20_000, 4000, 8]),
+    ([40, 8, 20_000, 4000], 2, [20_000, 4000, 40, 8]),
+    ([8, 40, 200, 4000], 3, [40, 200, 4000, 8]),
+  )
+
+  expect addresses_after_swap(nest_of(strides), Plan { reach, order: :second })
+    == nest_of(reordered).map(one => one.address)
+}
+
+test "each nest has its own run along the row" {
+  accesses = nest_of([0, 40, 8, 4000]) + nest_of([200, 40, 8, 5000])
+  all = iterations(accesses, Plan { reach: 1, order: :second })
+  expect [63, 64, 255, 256, 511].map(at => all[at].sweep) == [0, 1, 3, 4, 4]
 }
 
 // The claims on safety would say too little if `runs_first` left out some pairs.
-fn check_runs_first(_walker: Folded, _reach: Int) {
+fn check_runs_first(_walker: Folded, _plan: Plan) {
   spec addresses = _walker.addresses()
   tested claim if _walker.pieces.size == 1 and addresses.first() == 77_000 {
     every first, here in addresses {
       every second, there in addresses {
-        runs_first(_walker, _reach, first, second) == (here < there)
+        runs_first(_walker, _plan, first, second) == (here < there)
       }
     }
   }
@@ -65,5 +94,17 @@ test "the order that the claims speak of is that of the swapped loops" {
 
   walker = record(accesses).streams[0].addresses
   expect walker.pieces.size == 1
-  check_runs_first(walker, 1)
+  check_runs_first(walker, inner_swap)
+}
+
+test "the second order that the claims speak of is that of the source's loops, swapped" {
+  set_max_claim_steps(100_000_000)
+  (row_gap, column_gap, reach) = each((0, 1, 1), (1, 0, 2))
+  accesses = by_columns(4 + 12 * row_gap, 4 + 12 * column_gap, (row, column) => {
+    [load(1, 77_000 + 800 * (row + row / 4) + 8 * (column + column / 4))]
+  })
+
+  walker = record(accesses).streams[0].addresses
+  expect walker.pieces.size == 1
+  check_runs_first(walker, Plan { reach, order: :second })
 }

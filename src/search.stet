@@ -9,6 +9,7 @@ import ./safety { Act, could_reverse, has_walker, is_safe_among, iterations_at, 
 import ./schedule { Schedule, position_of, runs_first }
 import ./shadow { CellBits, Overtaking, Placed, Shadow }
 import ./trace { Access }
+import ./walks { Plan }
 
 pub data Found { id: Id, overtaking: Overtaking }
 
@@ -69,7 +70,7 @@ fn Search.new(scope: Scope, cell_bits: CellBits) -> Search {
     walker,
     numbers,
     expanders: List.filled(scope.chosen.size, expander),
-    gap: Gap.first(scope.recording.streams[walker].addresses, scope.body.reach),
+    gap: Gap.first(scope.recording.streams[walker].addresses, scope.body.plan),
     shadow: Shadow.new(cell_bits),
   }
 }
@@ -154,26 +155,26 @@ inline fn Search.add(edit self, scope: Scope, id: Id, done: ProofOnly<List<Id>>)
 // The positions of the walker's latest iteration and its next. At either end, they're the same.
 type Gap { schedule: Schedule, previous: Int, next: Int, walked: Int = 0 }
 
-spec fn Gap.is_after(self, walker: Folded, reach: Int, walked: Int) -> Bool {
+spec fn Gap.is_after(self, walker: Folded, plan: Plan, walked: Int) -> Bool {
   last = walker.addresses().size - 1
   @walked == walked
     and walked >= 0
     and last >= 0
-    and @schedule.is_at(walker, reach, min(walked, last) + 1)
-    and @previous == position_of(walker, reach, min(max(walked - 1, 0), last))
-    and @next == position_of(walker, reach, min(walked, last))
+    and @schedule.is_at(walker, plan, min(walked, last) + 1)
+    and @previous == position_of(walker, plan, min(max(walked - 1, 0), last))
+    and @next == position_of(walker, plan, min(walked, last))
 }
 
 spec fn Gap.is_past(self, earlier: Gap, walker: Folded, count: Int) -> Bool {
-  reach = earlier.schedule.reach
-  not earlier.is_after(walker, reach, earlier.walked)
-    or @is_after(walker, reach, earlier.walked + count)
+  plan = earlier.schedule.plan
+  not earlier.is_after(walker, plan, earlier.walked)
+    or @is_after(walker, plan, earlier.walked + count)
 }
 
-fn Gap.first(walker: Folded, reach: Int) -> Gap {
-  claim result.is_after(walker, reach, 0)
+fn Gap.first(walker: Folded, plan: Plan) -> Gap {
+  claim result.is_after(walker, plan, 0)
 
-  var iterations = Schedule.new(reach)
+  var iterations = Schedule.new(plan)
   proof schedule.schedule_starts(iterations, walker)
   first = iterations.next(walker) else panic("the walker made an access")
   Gap { schedule: iterations, previous: first.position, next: first.position }

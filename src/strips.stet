@@ -41,7 +41,7 @@ pub fn replay<E>(recording: Recording, body: Body, visit: fn(Strip) fails E) {
   var numbers = List.filled(recording.streams.size, u32(0))  // Each index plus 1, or 0.
   for index, track in tracks { numbers[track.member.id] = u32(index + 1) }
 
-  var schedule = Schedule.new(body.reach), turns = Turns.new(walker.id)
+  var schedule = Schedule.new(body.plan), turns = Turns.new(walker.id)
   next = schedule.next(recording.streams[walker.id].addresses) else panic("it made an access")
   var player = Player { walker: walker.id, tracks, numbers, schedule, previous: next, next }
   for page in recording.pages_of(player.tracks.map(track => track.member.id)) {

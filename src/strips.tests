@@ -1,5 +1,5 @@
 import random
-import ./helpers { by_columns, load, scanned, store }
+import ./helpers { by_columns, inner_swap, load, scanned, store }
 import ./plain
 
 test "strips hold the accesses and slots that a plain replay gives" (seed: u64) {
@@ -21,7 +21,7 @@ test "each column of a regular loop is one strip" {
     [load(1, 800 * row + 8 * column), store(2, 8 * column)]
   }))
 
-  body = Body.find(recording, 0, 1)
+  body = Body.find(recording, 0, inner_swap)
   var passes = List<Int>()
   replay(recording, body, strip => passes.push(strip.passes))
   expect passes[..8] == List.filled(8, 900)

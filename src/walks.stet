@@ -19,18 +19,53 @@ pub fn Walk.moves_with(self, other: Walk) -> Bool {
   @reach == other.reach and @accesses == other.accesses and @largest.has_bounds_of(other.largest)
 }
 
-// A nest is column-wise if some outer loop makes its whole sweep within one step of the innermost.
-// This returns how far out that loop is, choosing the shortest stride if there are several.
+// Whether a loop moves, and makes its whole sweep within one step of the innermost.
+fn goes_along_row(nest: Nest, at: Int) -> Bool {
+  require 0 <= at < nest.loops.size
+
+  row_size = distance(nest.loops[nest.loops.size - 1].stride)
+  0 < i128(distance(nest.loops[at].stride)) * (i128(nest.loops[at].extent) - 1) < row_size
+}
+
+// A nest is column-wise if some outer loop goes along the row. This returns how far out that loop
+// is, choosing the shortest stride if there are several.
 pub fn swap_reach(nest: Nest) -> Int? {
   claim if result is some(reach) { 1 <= reach < nest.loops.size }
 
   innermost = nest.loops.size - 1
-  row_size = distance(nest.loops[innermost].stride)
-  along_row = List.filled_by(innermost, at => innermost - 1 - at).filter(at => {
-    0 < i128(distance(nest.loops[at].stride)) * (nest.loops[at].extent - 1) < row_size
-  })
+  outward = List.filled_by(innermost, at => innermost - 1 - at)
+  along_row = outward.filter(at => goes_along_row(nest, at))
 
   innermost - try along_row.min_by(at => distance(nest.loops[at].stride))
+}
+
+// A new order for the nests whose swap has that reach.
+//
+// A loop that skips columns or rows looks like two, so swapping the source's loops may not be the
+// swap of the recovered ones. The second order takes the outer of the two loops, with the unbroken
+// run of loops just outside it that go along the row, and moves those innermost.
+pub data Plan { reach: Int, order: Order = :swap }
+pub type Order = swap | second
+
+// Returns how many of the nest's innermost loops the plan rearranges.
+pub fn Plan.depth(self, nest: Nest) -> Int {
+  require 0 <= @reach < nest.loops.size
+  claim never panics
+  claim terminates
+  spec first = nest.loops.size - result
+  claim @reach < result <= nest.loops.size
+  claim match @order {
+    :swap => result == @reach + 1
+    :second => (first == 0 or not goes_along_row(nest, first - 1))
+      and every at in first..nest.loops.size - 1 - @reach { goes_along_row(nest, at) }
+  }
+
+  var outermost = nest.loops.size - 1 - @reach
+  while @order is :second and outermost > 0 and goes_along_row(nest, outermost - 1) {
+    outermost -= 1
+  }
+
+  nest.loops.size - outermost
 }
 
 // Returns the piece's loops, if it's a column-wise nest.

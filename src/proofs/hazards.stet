@@ -100,16 +100,17 @@ proof fn nest_keeps_sweeps_apart(nest: Nest, formula: Formula, reach: Int, size:
 }
 
 // Whether its first `count` pieces run the walker's loops, and never use a byte twice in a sweep.
-spec fn has_own_bytes(stream: Stream, walker: Folded, reach: Int, count: Int) -> Bool {
+spec fn has_own_bytes(stream: Stream, walker: Folded, plan: Plan, count: Int) -> Bool {
   count <= walker.pieces.size
     and stream.addresses.pieces.size == walker.pieces.size
     and (every at in 0..count + 1 { stream.addresses.offset(at) == walker.offset(at) })
     and every at in 0..count {
-      swapped_nest(walker.pieces[at], reach) is none
-        or (stream.addresses.pieces[at] is :regular(mine)
+      if swapped_nest(walker.pieces[at], plan) is some(nest) {
+        stream.addresses.pieces[at] is :regular(mine)
           and walker.pieces[at] is :regular(leader)
           and shape.have_same_counts(mine.shape(), leader.shape())
-          and keeps_sweeps_apart(mine, reach, stream.instruction.size))
+          and keeps_sweeps_apart(mine, plan.depth(nest) - 1, stream.instruction.size)
+      }
     }
 }
 
@@ -125,7 +126,7 @@ spec fn Footprint.is_in_place(
     and has_own_bytes(
       stream,
       walker_of(recording, body),
-      body.reach,
+      body.plan,
       walker_of(recording, body).pieces.size,
     )
     and every theirs in at_risk {
@@ -146,19 +147,19 @@ proof fn reordered_iterations_are_apart(
   one: Stream,
   other: Stream,
   walker: Folded,
-  reach: Int,
+  plan: Plan,
   first: Int,
   second: Int,
 ) {
-  require has_own_bytes(one, walker, reach, walker.pieces.size),
-    has_own_bytes(other, walker, reach, walker.pieces.size)
-  require one.addresses.pieces == other.addresses.pieces, runs_first(walker, reach, first, second)
+  require has_own_bytes(one, walker, plan, walker.pieces.size),
+    has_own_bytes(other, walker, plan, walker.pieces.size)
+  require one.addresses.pieces == other.addresses.pieces, runs_first(walker, plan, first, second)
   claim are_apart(one, other, first, second)
 
   prove every at in 0..walker.pieces.size {
     if runs_first_in(
       walker.pieces[at],
-      reach,
+      plan,
       first - walker.offset(at),
       second - walker.offset(at),
     ) {
@@ -169,11 +170,13 @@ proof fn reordered_iterations_are_apart(
     piece_is_at_its_offset(walker, at)
     piece_is_at_its_offset(one.addresses, at)
     piece_is_at_its_offset(other.addresses, at)
-    if one.addresses.pieces[at] is :regular(mine) and walker.pieces[at] is :regular(leader) {
+    if one.addresses.pieces[at] is :regular(mine)
+        and walker.pieces[at] is :regular(leader)
+        and swapped_nest(walker.pieces[at], plan) is some(nest) {
       // With the same counts, a sweep of the walker's is a sweep of the member's.
       shape.same_spot(mine.shape(), leader.shape(), here)
       shape.same_spot(mine.shape(), leader.shape(), there)
-      prove here != there and loops.are_in_one_sweep(mine, reach, here, there)
+      prove here != there and loops.are_in_one_sweep(mine, plan.depth(nest) - 1, here, there)
     }
   }
 }
@@ -209,7 +212,7 @@ proof fn updates_in_place_are_safe(recording: Recording, body: Body, at_risk: [F
       recording.streams[theirs.member.id],
       recording.streams[mine.member.id],
       walker_of(recording, body),
-      body.reach,
+      body.plan,
       other,
       own,
     )

@@ -1,50 +1,69 @@
 // What each iteration's position is, and why a Schedule gives those.
 part of schedule
 
+// The inverse of `loop_at`.
+spec fn place_of(nest: Nest, plan: Plan, at: Int) -> Int {
+  require 0 <= plan.reach < nest.loops.size
+
+  (first, outer) = (nest.loops.size - plan.depth(nest), nest.loops.size - 1 - plan.reach)
+  match plan.order {
+    :swap => loop_at(nest, plan, at)
+    :second if at < first => at
+    :second if at <= outer => at + plan.reach
+    :second => first + (at - outer - 1)
+  }
+}
+
 // How many points the loops from that place in have, after the swap.
-spec fn volume_from(nest: Nest, reach: Int, place: Int) -> Int {
+spec fn volume_from(nest: Nest, plan: Plan, place: Int) -> Int {
   opaque
 
+  require 0 <= plan.reach < nest.loops.size
   decreases nest.loops.size - place
 
   if place >= nest.loops.size { return 1 }
-  volume_from(nest, reach, place + 1) * (nest.loops.get(loop_at(nest, reach, place))?.extent else 0)
+  volume_from(nest, plan, place + 1) * (nest.loops.get(loop_at(nest, plan, place))?.extent else 0)
 }
 
-spec fn weight_of(nest: Nest, reach: Int, from: Int, at: Int) -> Int {
-  place = loop_at(nest, reach, at)
-  if place >= from { volume_from(nest, reach, place + 1) } else { 0 }
+spec fn weight_of(nest: Nest, plan: Plan, from: Int, at: Int) -> Int {
+  require 0 <= plan.reach < nest.loops.size
+
+  place = place_of(nest, plan, at)
+  if place >= from { volume_from(nest, plan, place + 1) } else { 0 }
 }
 
-spec fn weights_from(nest: Nest, reach: Int, place: Int) -> [Int] {
+spec fn weights_from(nest: Nest, plan: Plan, place: Int) -> [Int] {
   opaque
 
+  require 0 <= plan.reach < nest.loops.size
   claim result.size == nest.loops.size
-    and every at in 0..result.size { result[at] == weight_of(nest, reach, place, at) }
+    and every at in 0..result.size { result[at] == weight_of(nest, plan, place, at) }
 
-  range_list(0, nest.loops.size).map(at => weight_of(nest, reach, place, at))
+  range_list(0, nest.loops.size).map(at => weight_of(nest, plan, place, at))
 }
 
-spec fn rank_from(nest: Nest, reach: Int, place: Int, point: [Int]) -> Int {
-  dot(weights_from(nest, reach, place), point, nest.loops.size)
+spec fn rank_from(nest: Nest, plan: Plan, place: Int, point: [Int]) -> Int {
+  require 0 <= plan.reach < nest.loops.size
+
+  dot(weights_from(nest, plan, place), point, nest.loops.size)
 }
 
-proof fn rank_is_a_number(nest: Nest, reach: Int, place: Int, point: [Int]) {
-  require 0 <= reach < nest.loops.size, 0 <= place <= nest.loops.size, nest.has_point(point)
+proof fn rank_is_a_number(nest: Nest, plan: Plan, place: Int, point: [Int]) {
+  require 0 <= plan.reach < nest.loops.size, 0 <= place <= nest.loops.size, nest.has_point(point)
   decreases nest.loops.size - place
-  claim 0 <= rank_from(nest, reach, place, point) < volume_from(nest, reach, place)
+  claim 0 <= rank_from(nest, plan, place, point) < volume_from(nest, plan, place)
   claim if place < nest.loops.size {
-    rank_from(nest, reach, place, point)
-      == rank_from(nest, reach, place + 1, point)
-        + volume_from(nest, reach, place + 1) * point[loop_at(nest, reach, place)]
+    rank_from(nest, plan, place, point)
+      == rank_from(nest, plan, place + 1, point)
+        + volume_from(nest, plan, place + 1) * point[loop_at(nest, plan, place)]
   }
 
   if place < nest.loops.size {
-    (at, weight) = (loop_at(nest, reach, place), volume_from(nest, reach, place + 1))
-    rank_is_a_number(nest, reach, place + 1, point)
+    (at, weight) = (loop_at(nest, plan, place), volume_from(nest, plan, place + 1))
+    rank_is_a_number(nest, plan, place + 1, point)
     sums.one_factor_differs(
-      weights_from(nest, reach, place + 1),
-      weights_from(nest, reach, place),
+      weights_from(nest, plan, place + 1),
+      weights_from(nest, plan, place),
       at,
       point,
       nest.loops.size,
@@ -55,61 +74,61 @@ proof fn rank_is_a_number(nest: Nest, reach: Int, place: Int, point: [Int]) {
 
 proof fn ahead_ranks_lower(
   nest: Nest,
-  reach: Int,
+  plan: Plan,
   first: [Int],
   second: [Int],
   place: Int,
   from: Int,
 ) {
-  require 0 <= reach < nest.loops.size, 0 <= from <= place < nest.loops.size
-  require nest.has_point(first), nest.has_point(second), is_ahead(nest, reach, first, second, place)
+  require 0 <= plan.reach < nest.loops.size, 0 <= from <= place < nest.loops.size
+  require nest.has_point(first), nest.has_point(second), is_ahead(nest, plan, first, second, place)
   decreases place - from
-  claim rank_from(nest, reach, from, first) < rank_from(nest, reach, from, second)
+  claim rank_from(nest, plan, from, first) < rank_from(nest, plan, from, second)
 
-  rank_is_a_number(nest, reach, from, first)
-  rank_is_a_number(nest, reach, from, second)
+  rank_is_a_number(nest, plan, from, first)
+  rank_is_a_number(nest, plan, from, second)
   if from < place {
-    ahead_ranks_lower(nest, reach, first, second, place, from + 1)
+    ahead_ranks_lower(nest, plan, first, second, place, from + 1)
   } else {
-    rank_is_a_number(nest, reach, from + 1, first)
-    rank_is_a_number(nest, reach, from + 1, second)
+    rank_is_a_number(nest, plan, from + 1, first)
+    rank_is_a_number(nest, plan, from + 1, second)
   }
 }
 
 // An iteration's position, counted from its piece's first.
-spec fn rank_in(piece: Piece, reach: Int, number: Int) -> Int {
+spec fn rank_in(piece: Piece, plan: Plan, number: Int) -> Int {
   :regular(formula) = piece else return number
-  nest = swapped_nest(piece, reach) else return number
-  rank_from(nest, reach, 0, nest.point_at(formula, number))
+  nest = swapped_nest(piece, plan) else return number
+  rank_from(nest, plan, 0, nest.point_at(formula, number))
 }
 
-proof fn ranks_follow_the_swap(piece: Piece, reach: Int, first: Int, second: Int) {
-  require runs_first_in(piece, reach, first, second),
+proof fn ranks_follow_the_swap(piece: Piece, plan: Plan, first: Int, second: Int) {
+  require runs_first_in(piece, plan, first, second),
     piece is :regular(formula) and shape.are_real(formula.addresses())
-  claim rank_in(piece, reach, first) < rank_in(piece, reach, second)
+  claim rank_in(piece, plan, first) < rank_in(piece, plan, second)
 
-  if piece is :regular(formula) and swapped_nest(piece, reach) is some(nest) {
+  if piece is :regular(formula) and swapped_nest(piece, plan) is some(nest) {
     (here, there) = (nest.point_at(formula, first), nest.point_at(formula, second))
     prove every place in 0..nest.loops.size {
-      if is_ahead(nest, reach, here, there, place) {
-        rank_from(nest, reach, 0, here) < rank_from(nest, reach, 0, there)
+      if is_ahead(nest, plan, here, there, place) {
+        rank_from(nest, plan, 0, here) < rank_from(nest, plan, 0, there)
       }
     } by {
-      ahead_ranks_lower(nest, reach, here, there, place, 0)
+      ahead_ranks_lower(nest, plan, here, there, place, 0)
     }
   }
 }
 
 // The first position that's left for a piece.
-spec fn base_of(walker: Folded, reach: Int, at: Int) -> Int {
+spec fn base_of(walker: Folded, plan: Plan, at: Int) -> Int {
   opaque
 
   decreases at
 
   earlier = walker.pieces.get(at - 1) else return 0
-  base_of(walker, reach, at - 1)
-    + if swapped_nest(earlier, reach) is some(nest) {
-      volume_from(nest, reach, 0)
+  base_of(walker, plan, at - 1)
+    + if swapped_nest(earlier, plan) is some(nest) {
+      volume_from(nest, plan, 0)
     } else {
       walker.offset(at) - walker.offset(at - 1)
     }
@@ -128,12 +147,12 @@ spec fn piece_of(walker: Folded, iteration: Int, count: Int) -> Int {
   }
 }
 
-pub spec fn position_of(walker: Folded, reach: Int, iteration: Int) -> Int {
+pub spec fn position_of(walker: Folded, plan: Plan, iteration: Int) -> Int {
   opaque
 
   at = piece_of(walker, iteration, walker.pieces.size)
   piece = walker.pieces.get(at) else return 0
-  base_of(walker, reach, at) + rank_in(piece, reach, iteration - walker.offset(at))
+  base_of(walker, plan, at) + rank_in(piece, plan, iteration - walker.offset(at))
 }
 
 proof fn finds_piece(walker: Folded, iteration: Int, at: Int, count: Int) {
@@ -145,10 +164,10 @@ proof fn finds_piece(walker: Folded, iteration: Int, at: Int, count: Int) {
   if at + 1 < count { finds_piece(walker, iteration, at, count - 1) }
 }
 
-proof fn position_in_piece(walker: Folded, reach: Int, at: Int, number: Int) {
+proof fn position_in_piece(walker: Folded, plan: Plan, at: Int, number: Int) {
   require 0 <= at < walker.pieces.size, 0 <= number < walker.offset(at + 1) - walker.offset(at)
-  claim position_of(walker, reach, walker.offset(at) + number)
-    == base_of(walker, reach, at) + rank_in(walker.pieces[at], reach, number)
+  claim position_of(walker, plan, walker.offset(at) + number)
+    == base_of(walker, plan, at) + rank_in(walker.pieces[at], plan, number)
 
   finds_piece(walker, walker.offset(at) + number, at, walker.pieces.size)
 }
@@ -171,20 +190,20 @@ pub spec fn Schedule.follows(self, walker: Folded) -> Bool {
 
   claim if result { @given(walker) >= 0 }
 
-  if @next_base != base_of(walker, @reach, @next_piece) { return false }
+  if @next_base != base_of(walker, @plan, @next_piece) { return false }
   piece = walker.pieces.get(@next_piece - 1)
     else return @next_piece == 0 and @left == 0 and @swapped is none
-  (base, number) = (base_of(walker, @reach, @next_piece - 1), @number(walker))
-  if @left < 0 or number < 0 or @current.position != base + rank_in(piece, @reach, number) {
+  (base, number) = (base_of(walker, @plan, @next_piece - 1), @number(walker))
+  if @left < 0 or number < 0 or @current.position != base + rank_in(piece, @plan, number) {
     return false
   }
 
-  swapped = @swapped else return swapped_nest(piece, @reach) is none and @step == 1
+  swapped = @swapped else return swapped_nest(piece, @plan) is none and @step == 1
   :regular(formula) = piece else return false
   spot = formula.shape().spot(number)
-  swapped_nest(piece, @reach) == swapped.nest
+  swapped_nest(piece, @plan) == swapped.nest
     and swapped.base == base
-    and swapped.weights == weights_from(swapped.nest, @reach, 0)
+    and swapped.weights == weights_from(swapped.nest, @plan, 0)
     and swapped.weights.last() == @step
     and formula.shape().reaches(spot.passes)
     and formula.shape().has_row(spot.passes)
@@ -194,17 +213,17 @@ pub spec fn Schedule.follows(self, walker: Folded) -> Bool {
 }
 
 pub proof fn schedule_starts(schedule: Schedule, walker: Folded) {
-  require schedule == Schedule.new(schedule.reach)
-  claim schedule.is_at(walker, schedule.reach, 0)
+  require schedule == Schedule.new(schedule.plan)
+  claim schedule.is_at(walker, schedule.plan, 0)
 }
 
 proof fn current_position(schedule: Schedule, walker: Folded) {
   require schedule.follows(walker), schedule.given(walker) > 0
   claim schedule.given(walker) <= walker.addresses().size
-  claim schedule.current.position == position_of(walker, schedule.reach, schedule.given(walker) - 1)
+  claim schedule.current.position == position_of(walker, schedule.plan, schedule.given(walker) - 1)
 
   piece_is_at_its_offset(walker, schedule.next_piece - 1)
-  position_in_piece(walker, schedule.reach, schedule.next_piece - 1, schedule.number(walker))
+  position_in_piece(walker, schedule.plan, schedule.next_piece - 1, schedule.number(walker))
 }
 
 proof fn goes_along(before: Schedule, after: Schedule, walker: Folded, count: Int) {
@@ -256,7 +275,7 @@ proof fn goes_to_next_row(before: Schedule, after: Schedule, walker: Folded, lev
   }
 }
 
-proof fn begins_piece(walker: Folded, reach: Int, at: Int) {
+proof fn begins_piece(walker: Folded, plan: Plan, at: Int) {
   require 0 <= at < walker.pieces.size
 
   spec piece = walker.pieces[at]
@@ -267,9 +286,9 @@ proof fn begins_piece(walker: Folded, reach: Int, at: Int) {
     :irregular(stretch) => size == stretch.to - stretch.from
   }
 
-  claim base_of(walker, reach, at + 1)
-    == base_of(walker, reach, at)
-      + if swapped_nest(piece, reach) is some(nest) { volume_from(nest, reach, 0) } else { size }
+  claim base_of(walker, plan, at + 1)
+    == base_of(walker, plan, at)
+      + if swapped_nest(piece, plan) is some(nest) { volume_from(nest, plan, 0) } else { size }
 
   piece_is_at_its_offset(walker, at)
   if piece is :regular(formula) { shape.has_an_address(formula.shape()) }

@@ -17,7 +17,7 @@ spec fn Scope.positions(self, act: Act) -> (Int, Int) {
 
   (first, last) = iterations_at(@recording, @body, act.member, act.time)
   walker = walker_of(@recording, @body)
-  (one, other) = (position_of(walker, @body.reach, first), position_of(walker, @body.reach, last))
+  (one, other) = (position_of(walker, @body.plan, first), position_of(walker, @body.plan, last))
   (min(one, other), max(one, other))
 }
 
@@ -64,7 +64,7 @@ spec fn Search.has_reached(self, scope: Scope, time: Int) -> Bool {
     and 0 <= time <= recording.ids().size
     and @numbers.size == recording.streams.size
     and are_numbers_of(@numbers, scope.chosen)
-    and @gap.is_after(walker_of(recording, body), body.reach, recording.count_before(@walker, time))
+    and @gap.is_after(walker_of(recording, body), body.plan, recording.count_before(@walker, time))
     and scope.is_checked(@shadow, time)
     and @expanders.size == scope.chosen.size
     and every index, member in scope.chosen {
@@ -150,15 +150,15 @@ proof fn reversal_shows_in_positions(scope: Scope, earlier: Act, later: Act) {
     could_reverse(scope.recording, scope.body, earlier, later)
   claim scope.positions(later).0 < scope.positions(earlier).1
 
-  (walker, reach) = (walker_of(scope.recording, scope.body), scope.body.reach)
+  (walker, plan) = (walker_of(scope.recording, scope.body), scope.body.plan)
   (a, b) = iterations_at(scope.recording, scope.body, earlier.member, earlier.time)
   (c, d) = iterations_at(scope.recording, scope.body, later.member, later.time)
 
   // Either access may be in either of its iterations.
-  if runs_first(walker, reach, c, a) { schedule.positions_follow_the_swap(walker, reach, c, a) }
-  if runs_first(walker, reach, c, b) { schedule.positions_follow_the_swap(walker, reach, c, b) }
-  if runs_first(walker, reach, d, a) { schedule.positions_follow_the_swap(walker, reach, d, a) }
-  if runs_first(walker, reach, d, b) { schedule.positions_follow_the_swap(walker, reach, d, b) }
+  if runs_first(walker, plan, c, a) { schedule.positions_follow_the_swap(walker, plan, c, a) }
+  if runs_first(walker, plan, c, b) { schedule.positions_follow_the_swap(walker, plan, c, b) }
+  if runs_first(walker, plan, d, a) { schedule.positions_follow_the_swap(walker, plan, d, a) }
+  if runs_first(walker, plan, d, b) { schedule.positions_follow_the_swap(walker, plan, d, b) }
 }
 
 proof fn one_more_is_checked(scope: Scope, before: Shadow, after: Shadow, act: Act) {
