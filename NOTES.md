@@ -8,11 +8,11 @@
 - **Should a swap that can't be shown safe be suggested?** It isn't, though its gain is still given.
   A trace has no branches, so a conditional access counts as part of both the iteration before it and
   the one after. That withholds some safe swaps, such as of `if (a[y][x] < 0) a[y][x] = 0`.
-- **Which loops is a suggestion about?** The recovered ones, as the machine ran them. They differ from
-  the source's if the compiler unrolled a loop, or if a loop skips columns in a regular pattern, which
-  looks like two loops. With every ninth column skipped, `a[y][x] = a[y+1][x-9]` is told to swap the
-  inner two of three loops. That's safe, but swapping the source's two isn't. The alternative is to
-  suggest nothing when two outer loops go along a row, which would also silence real cubes and tiles.
+- **Whose strides decide the second order?** Instructions in one body can differ: with every ninth
+  column skipped, the outer loop goes along the row for `a[y][x]`, but not for `gain[y][x % 9]`. Each
+  column-wise instruction that runs in step has its second order checked, even if it's listed under
+  other loops, and any unsafe one withholds the swap. The alternative is to go by the printed formula
+  alone, which suggests an unsafe swap whenever `gain` is read first.
 - **Is code just before or after the loops part of them?** No. Code that ran only in the very first or
   last iteration looks the same, so it's taken to stay outside. That can hide a reversal in a triangle
   such as `y in 0..n-x`, whose last iteration the swap moves. The alternative would withhold such a
@@ -27,8 +27,8 @@
 ## Rules that must always hold
 1. Expanding an instruction's formulas and leftovers gives back its addresses, exactly and in order.
 2. A stride is claimed only after enough repetitions.
-3. I'm never told to swap two loops if that would reverse a write and another access to the same
-   address, whichever instructions made them.
+3. I'm never told to swap two loops if the swap, or the second order, would reverse a write and
+   another access to the same address, whichever instructions made them.
 4. I'm never told to swap two loops unless the whole loop body is estimated to gain by it.
 5. The trace is read once, so it can come from a pipe, and regular loops aren't kept address by
    address.
@@ -39,8 +39,14 @@
 - Two accesses are to the same address if they share a byte. A size is from 1 to 65,535.
 - Formulas are taken modulo 2^64. A triangle's short rows belong to its formula, as long as enough
   of its rows repeat enough by themselves. By default that takes four rows of four or more.
-- A nest is column-wise if an outer loop's whole sweep fits within one step of the innermost loop. The
-  swap exchanges the innermost loop with the one of those that has the shortest stride.
+- A loop goes along the row if its stride isn't zero and its whole sweep fits within one step of the
+  innermost loop. A nest is column-wise if it has such a loop. The swap exchanges the innermost loop
+  with the one of those that has the shortest stride.
+- The second order takes the outer of those two, with the unbroken run of loops just outside it that go
+  along the row, and moves them innermost. Both groups keep their own order. Each call of a routine has
+  its own run, and the code between that run's passes is checked too.
+- If the second order can't be shown safe, the report says that two of the loops may be one in the
+  source. It says so only in place of a suggestion, so any other reason comes first.
 - Code at the top or bottom of an outer loop is checked as moving with the first or last iteration
   inside it.
 - One verdict covers every call of a routine. There's no suggestion if any call is unsafe, if the

@@ -17,6 +17,7 @@ pub type Verdict =
   | has_strays(Int)     // That many of the walker's accesses aren't in the nests that were checked.
   | fragmented          // The order between the fragments wasn't checked.
   | gains_too_little
+  | may_be_one_loop  // Nothing else is against the swap, but the second order may be unsafe.
 
 pub data Advice {
   walkers: List<Id>,  // The column-wise instructions of one loop body. `walk` is the first one's.
@@ -29,8 +30,8 @@ pub const min_gain_percent = 10
 
 // Returns the advice for each loop nest, with the one that misses the cache most first.
 pub fn for_every_walk(recording: Recording, geometry: Geometry) -> List<Advice> {
-  var unexplained = parallel.map(recording.streams, stream => walks.find(stream.addresses))
-  var questions = List<Question>()
+  all_walks = parallel.map(recording.streams, stream => walks.find(stream.addresses))
+  var unexplained = copy all_walks, questions = List<Question>()
   for id in 0..unexplained.size {
     var walk = unexplained[id].take() else continue
     loop_body = Body.find(recording, Id(id), Plan { reach: walk.reach })
@@ -55,7 +56,10 @@ pub fn for_every_walk(recording: Recording, geometry: Geometry) -> List<Advice> 
   })
 
   unsafe = unsafe_walks(all)
-  for at, one in questions { all[at].withhold_if_disputed(one.loop_body, unsafe) }
+  all.parallel_each((at, edit one) => {
+    one.withhold_if_disputed(questions[at].loop_body, unsafe)
+    one.withhold_if_unsafe(recording, questions[at].second_orders(all_walks))
+  })
 
   all.sorted_by(advice => -advice.estimate.before)
 }
@@ -97,6 +101,51 @@ type Question { loop_body: Body, walkers: List<Id>, walk: Walk, strays: Int }
   // The swap that's checked is the one that the advice names.
   claim @loop_body.plan == Plan { reach: @walk.reach }
   claim @loop_body.members.first()?.id == @walkers.first()
+
+// Returns each different second order that the loops' walkers show, with the first to show it.
+//
+// A loop may go along the row for only one of them, as for `a[y][x]` and not `gain[y][x % 9]`. As
+// in a dispute, only a walker that wants two others of the same loops swapped is left out.
+fn Question.second_orders(self, all_walks: [Walk?]) -> List<(Id, Plan)> {
+  var shown = List<(Id, Walk)>()
+  for member in @loop_body.members {
+    theirs = all_walks[member.id] else continue
+    if member.runs_once_per_iteration
+        and theirs.has_second_order()
+        and (theirs.reach == @walk.reach or not theirs.largest.has_bounds_of(@walk.largest))
+        and not shown.any(((_, known)) => known.has_second_order_of(theirs)) {
+      shown.push((member.id, theirs))
+    }
+  }
+
+  shown.map(((id, walk)) => (id, Plan { reach: walk.reach, order: :second }))
+}
+
+fn Advice.withhold_if_unsafe(edit self, recording: Recording, second_orders: [(Id, Plan)]) {
+  // If the swap is still suggested, none of these orders reverses a write and another access to
+  // the same address either.
+  claim if @verdict is :swap {
+    every order in second_orders {
+      if Body.find(recording, order.0, order.1) returns found {
+        safety.is_safe_among(recording, found, found.members)
+      }
+    }
+  }
+
+  // Every other verdict stays as it is, and so does the rest of the advice.
+  claim self == Advice { ..old self, verdict: @verdict }
+  claim @verdict == old @verdict or (old @verdict is :swap and @verdict is :may_be_one_loop)
+
+  if @verdict is not :swap { return }
+
+  for (walker, plan) in second_orders {
+    // This order's loops may reach further out than the swap's, and so have more code in them.
+    if hazards.first_reversal(recording, Body.find(recording, walker, plan)) is not none {
+      @verdict = :may_be_one_loop
+      return
+    }
+  }
+}
 
 fn advise(
   recording: Recording,

@@ -90,3 +90,54 @@ test "what a helper reads elsewhere doesn't hide the loops' gain" {
   loops = by_columns(40, 16, (row, column) => [load(1, cell(row, column)), load(2, 0)])
   expect verdicts(elsewhere + loops) == [:swap]
 }
+
+// Columns come in modules of four, with a dead column after each.
+fn by_modules(body: fn(Int, Int) -> List<Access>) -> List<Access> {
+  by_columns(40, 32, (row, done) => body(row, done + done / 4))
+}
+
+test "a second order that's unsafe for any walker in step withholds the swap" {
+  (period, expected) = each((5, 1), (10, 2))  // The longer table shows other loops.
+  accesses = by_modules((row, column) => {
+    gain = load(3, 64_000 + cell(row, column % period - column % period / 5))
+    [gain, load(1, cell(row + 1, column - 10)), store(2, cell(row, column))]
+  })
+
+  expect verdicts(accesses) == List.filled(expected, Verdict.may_be_one_loop)
+}
+
+test "code between two modules is in the second order's loops" {
+  (row_read, expected) = each((39, Verdict.may_be_one_loop), (0, Verdict.swap))
+  accesses = by_modules((row, column) => {
+    starts_module = row == 0 and column % 5 == 0
+    edge: List<Access> = if starts_module { [load(2, cell(row_read, column - 2))] } else { [] }
+    edge + [store(1, cell(row, column))]
+  })
+
+  expect verdicts(accesses) == [expected]
+}
+
+test "a sum for each column can be swapped, though only one call has gaps" {
+  sums = by_columns(40, 48, (row, done) => {
+    (base, column) = if done < 32 { (0, done + done / 4) } else { (64_000, done - 32) }
+    start: List<Access> = if row == 0 { [store(2, 8 * column)] } else { [] }
+    start + [load(1, base + cell(row, column)), access(3, :modify, 8 * column)]
+  })
+
+  expect verdicts(sums) == [:swap]
+}
+
+test "an unsafe second order changes no verdict but a suggestion" {
+  accesses = by_modules((row, column) => {
+    [load(1, cell(row + 1, column - 5)), store(2, cell(row, column))]
+  })
+
+  packed = by_modules((row, column) => {
+    done = load(3, 64_000 + cell(row, column - column / 5))
+    [done, load(1, cell(row + 1, column - 5)), store(2, cell(row, column))]
+  })
+
+  expect verdicts(accesses) == [:may_be_one_loop]
+  expect verdicts(accesses + [load(1, 8), store(2, 8)]) == [:has_strays(1)]
+  expect verdicts(packed) is [:reverses(_), :disputed(_)]
+}

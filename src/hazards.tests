@@ -244,11 +244,12 @@ test "the random routines include plenty of safe and unsafe ones" {
     < 240
 }
 
-fn suggests_a_swap(events: [Event]) -> Bool {
+fn advice_on(events: [Event]) -> List<advice.Advice> {
   recording = record(events.map(event => event.access))
-  all = advice.for_every_walk(recording, Geometry { kibibytes: 1, ways: 1, line_bytes: 256 })
-  all.any(one => one.verdict is :swap)
+  advice.for_every_walk(recording, Geometry { kibibytes: 1, ways: 1, line_bytes: 256 })
 }
+
+fn suggests_a_swap(events: [Event]) -> Bool { advice_on(events).any(one => one.verdict is :swap) }
 
 // Ways to index an array that make two loops look like others.
 type Indexing = direct | repeating | mirrored | with_gaps | from_the_diagonal
@@ -368,6 +369,8 @@ test "two loops with regular gaps are told to swap just if that's safe" (seed: u
   if swap_reverses(events) {
     expect not suggests_a_swap(events)
   } else if down * back <= 0 and down.abs() != 4 and lookup is :nothing {
-    expect suggests_a_swap(events)  // The printed swap is safe too.
+    // The printed swap is safe too, so only the gain can be against it.
+    [one] = advice_on(events) else panic("there's one nest")
+    expect (one.verdict is :swap) == (10 * one.estimate.after <= 9 * one.estimate.before)
   }
 }

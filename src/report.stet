@@ -90,6 +90,8 @@ fn verdict_text(streams: [Stream], verdict: Verdict, pair: Str) -> Text {
     :has_strays(count) => "No suggestion: the swap can't be checked for "
       + "{count.with_noun("access", "accesses")} outside these loops."
     :fragmented => "No suggestion: the array is walked in parts, whose order can't be checked."
+    :may_be_one_loop => "No suggestion: two of these loops may be one in the source, "
+      + "and that swap may be unsafe."
     :gains_too_little => "No suggestion: a swap would save under {min_gain_percent}% of the misses."
   }
 }

@@ -12,11 +12,19 @@ pub data Walk {
 
   // Whether two of those nests share an array, and so may be parts of one execution of the loops.
   is_fragmented: Bool,
+  second_depths: List<Int>,  // How many loops the second order rearranges, in each of those nests.
 }
+
+// Whether its second order is anything but the swap, which is all that it can be for two loops.
+pub fn Walk.has_second_order(self) -> Bool { @second_depths.any(depth => depth > 2) }
 
 // Whether two instructions that run in step see the same loops, and want the same two swapped.
 pub fn Walk.moves_with(self, other: Walk) -> Bool {
   @reach == other.reach and @accesses == other.accesses and @largest.has_bounds_of(other.largest)
+}
+
+pub fn Walk.has_second_order_of(self, other: Walk) -> Bool {
+  @moves_with(other) and @second_depths == other.second_depths
 }
 
 // Whether a loop moves, and makes its whole sweep within one step of the innermost.
@@ -89,15 +97,16 @@ pub fn column_wise(piece: Piece) -> (Nest, Int)? {
 pub fn find(addresses: Folded) -> Walk? {
   candidates = addresses.pieces.filter(piece => column_wise(piece) is not none)
   (largest, reach) = try column_wise(try candidates.max_by(piece => piece.size()))
-  var accesses = 0, areas = List<Area>()
+  var accesses = 0, areas = List<Area>(), second_depths = List<Int>()
   for piece in candidates {
-    if piece is :regular(formula) and column_wise(piece)?.1 == reach {
+    if piece is :regular(formula) and column_wise(piece) is some((nest, own)) and own == reach {
       accesses += formula.size()
       areas.push(Area { span: span_of(formula), start: formula.first.start })
+      second_depths.push(Plan { reach, order: :second }.depth(nest))
     }
   }
 
-  Walk { reach, largest, accesses, is_fragmented: any_interleave(areas) }
+  Walk { reach, largest, accesses, is_fragmented: any_interleave(areas), second_depths }
 }
 
 fn span_of(formula: Formula) -> Span {
