@@ -1,5 +1,5 @@
 // These tests run the real main on a simulated machine.
-import server/scenarios { CommandResult, run_command }
+import server/scenarios { CommandResult, run_command, write_file }
 import ./helpers { by_columns, load, store, trace_text }
 
 fn with_tool(scene: fn()) {
@@ -117,5 +117,20 @@ test "loops that skip columns or rows aren't told to swap if the source's can't 
 
       Recovered loops
       """)
+  })
+}
+
+fn cut_off_at(line: Int) -> CommandResult {
+  message = "this line has no newline, so the trace may be cut off"
+  CommandResult { exit_code: 1, stderr: "strides: line {line}: {message}\n" }
+}
+
+test "a trace that stops inside a line gives no report and no expansion" with scenarios {
+  with_tool(() => {
+    expect run_command("", input: "40 R 7f000 8\n40 R 7f008 8\n40 R 7f0") == cut_off_at(3)
+    expect run_command("--expand", input: "40 R 7f000 8\n# second fra") == cut_off_at(2)
+
+    write_file("cut.trace", "I  00400000,3\n L 7f000,16\nI  00400003,3\n S 7f010,1")
+    expect run_command("cut.trace") == cut_off_at(4)
   })
 }
