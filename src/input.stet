@@ -5,7 +5,7 @@ import io
 import streams
 import system
 import ./folded { Repeats }
-import ./notation { read_text }
+import ./notation { is_whole_lines, read_text }
 import ./recording { Recorder, Recording }
 import ./scanner { Scanned, Scanner }
 import ./trace { DamagedLine }
@@ -54,6 +54,13 @@ fn Progress.add(edit self, take scanned: Scanned) fails DamagedLine {
   claim every text: List<u8> {
     if scanned.is_of(text, none) or scanned.is_of(text, old @pc) {
       if fails line { (old self).would_refuse(text, line) } else { @has_read(old self, text) }
+    }
+  }
+
+  // A stretch that stops inside a line is never accepted.
+  claim every text: List<u8> {
+    if succeeds and (scanned.is_of(text, none) or scanned.is_of(text, old @pc)) {
+      is_whole_lines(text)
     }
   }
 

@@ -134,3 +134,19 @@ test "a trace that stops inside a line gives no report and no expansion" with sc
     expect run_command("cut.trace") == cut_off_at(4)
   })
 }
+
+test "wherever a trace is cut, it's accepted only if that's between two lines" with scenarios {
+  set_time_limit(120s)
+  whole = "==7== Lackey\nI  0400,3\n S 7f010,16\n\n # note\n40 R 7f010 8 \r\n"
+  text = whole[..each(0..=whole.size)]
+  with_tool(() => {
+    write_file("cut", text)
+    for found in [run_command("cut"), run_command("--expand", input: text)] {
+      if text.is_empty() or text.ends_with("\n") {
+        expect found.exit_code == 0
+      } else {
+        expect found == cut_off_at(text.count("\n") + 1)
+      }
+    }
+  })
+}
