@@ -17,9 +17,6 @@
   last iteration looks the same, so it's taken to stay outside. That can hide a reversal in a triangle
   such as `y in 0..n-x`, whose last iteration the swap moves. The alternative would withhold such a
   triangle's swap whenever the code after it reads the results.
-- **Is a last line without a newline damage?** No, since people write traces that way. But then a trace
-  that was cut off inside its last number is accepted, and `10 R 7f0` is read as a one-byte access.
-  The alternative is to refuse it. A cut between two lines can't be seen either way.
 - **Should more walks count as column-wise?** Only the innermost loop is ever swapped, with one that
   goes straight along a row. So a band (`y in x..x+30`) and `a[y][x][k]` with k innermost get their
   formulas, but aren't called column-wise.
@@ -33,8 +30,11 @@
 5. The trace is read once, so it can come from a pipe, and regular loops aren't kept address by
    address.
 6. A damaged trace is refused, with the line's number. It never gives a report that looks complete.
+7. A trace that stops inside a line is never accepted.
 
 ## Other rules
+- A last line with no newline is named as cut off, even if it's blank, a comment or wrong in some other
+  way. An earlier damaged line is named first. An empty trace is accepted.
 - An instruction that makes accesses of several kinds or sizes is listed once for each. M is a write.
 - Two accesses are to the same address if they share a byte. A size is from 1 to 65,535.
 - Formulas are taken modulo 2^64. A triangle's short rows belong to its formula, as long as enough

@@ -66,7 +66,8 @@ pub fn listed(leftovers: Leftovers) -> List<u64> {
 // Reads a trace in the plainest way, a line at a time.
 pub fn plain_accesses(text: [u8]) -> List<Access> {
   var accesses = List<Access>(), latest: u64? = none, number = 0
-  for line in text.split('\n') {
+  lines = text.split('\n').list()
+  for line in lines[..lines.size - 1] {
     number += 1
     match trace.parse_line(line) catch problem { fail DamagedLine { number, problem } } {
       :access(found) => accesses.push(found)
@@ -77,6 +78,10 @@ pub fn plain_accesses(text: [u8]) -> List<Access> {
       }
       :comment => {}
     }
+  }
+
+  if not lines[lines.size - 1].is_empty() {
+    fail DamagedLine { number: lines.size, problem: :cut_off }
   }
 
   accesses

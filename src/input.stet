@@ -62,6 +62,8 @@ fn Progress.add(edit self, take scanned: Scanned) fails DamagedLine {
     if succeeds and (scanned.is_of(text, none) or scanned.is_of(text, old @pc)) {
       is_whole_lines(text)
     }
+  } by {
+    notation.only_whole_lines_are_read(text, old @pc)
   }
 
   prove every text: List<u8> {

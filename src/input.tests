@@ -34,7 +34,7 @@ test "a file gives what reading a line at a time does, wherever it's cut" (seed:
 
 test "a line may be longer than a batch" {
   text = "I  5,3\n#{"x".repeat(3000)}\n L 10,8\n1 R{" ".repeat(3000)}18"
-  check_against_plain(text, Sizes { batch: each(1, 100), buffer: 16 })
+  check_against_plain(text + each("\n", ""), Sizes { batch: each(1, 100), buffer: 16 })
 }
 
 test "a file that shrinks is refused, and one that grows is read to its first size" {

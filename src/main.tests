@@ -10,7 +10,7 @@ test "a trace comes from a file or from standard input" with scenarios {
   with_tool(() => {
     from_file = run_command("in")
     expect from_file.stdout.starts_with("2 accesses")
-    expect run_command(each("", "-"), input: "1 R 10 8\r\n1 R 18 8") == from_file
+    expect run_command(each("", "-"), input: "1 R 10 8\r\n1 R 18 8\r\n") == from_file
   })
 }
 

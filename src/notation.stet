@@ -172,7 +172,7 @@ pub spec fn read_text(text: [u8], pc: u64?) -> Reading {
   decreases text.size
 
   if text.size == 0 { return Reading { pc } }
-  end = text.find('\n') else return read_line(text, pc)
+  end = text.find('\n') else return Reading { pc, problem: :cut_off }
   first = read_line(text[..end], pc)
   first.then(read_text(text[end + 1..], first.pc))
 }

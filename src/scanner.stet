@@ -120,7 +120,7 @@ pub fn Scanner.new(pc: u64? = none) -> Scanner {
   Scanner { pc }
 }
 
-// Takes whole lines. Only the trace's last line may lack its newline.
+// Takes whole lines, unless the trace is cut off at the end of them.
 pub fn Scanner.add(edit self, text: [u8]) {
   claim every earlier: List<u8> {
     every pc: u64? {
@@ -188,7 +188,7 @@ simd fn Scanner.add_lines(edit self, text: [u8], edit at: Int) fails Problem {
 
 // Returns the text's first line, and its size with the newline.
 fn parse_any(text: [u8]) -> (Line, Size) fails Problem {
-  end = text.find_or_end('\n')
+  end = text.find('\n') else fail :cut_off
   (trace.parse_line(text[..end]), end + 1)
 }
 

@@ -5,7 +5,8 @@
 //   I  00401136,4               Valgrind's: an instruction,
 //    L 7f0000001000,8           and then each load (L), store (S) or modification (M) that it makes
 //
-// Sizes are decimal. The other numbers are hexadecimal, with or without 0x.
+// Sizes are decimal. The other numbers are hexadecimal, with or without 0x. Every line ends in a
+// newline.
 
 // No trace, however damaged, can crash the parser.
 must not panic
@@ -46,6 +47,7 @@ pub table Problem | message: LogLine {
   bad_size        | "expected a size from 1 to 65535, and then the end of the line"
   past_the_end    | "the access runs past the end of memory"
   no_instruction  | "there's no I line before this access"
+  cut_off         | "this line has no newline, so the trace may be cut off"
 }
 
 // What one line says by itself.

@@ -1,7 +1,8 @@
 import ./helpers { plain_accesses, trace_text }
 
+// The last line gets a newline here.
 fn parse_all(text: Str) -> Text {
-  trace_text(plain_accesses(text) catch damaged { fail damaged.problem })
+  trace_text(plain_accesses(text + "\n") catch damaged { fail damaged.problem })
 }
 
 test "the plain notation" {

@@ -20,3 +20,19 @@ cat trace | "$PROGRAM" | cmp - report
 mkfifo fifo
 cat trace > fifo &
 "$PROGRAM" fifo | cmp - report
+
+# With its last newline cut off, it's refused in each of those ways.
+refuses() {
+  code=0
+  "$PROGRAM" "$@" > out 2> err || code=$?
+  test "$code" = 1
+  test ! -s out
+  grep -q 'line 600000: .*no newline' err
+}
+
+truncate -s -1 trace
+refuses trace
+refuses --expand < trace
+cat trace | refuses
+cat trace > fifo &
+refuses fifo

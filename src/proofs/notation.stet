@@ -19,6 +19,13 @@ pub proof fn more_digits_are_no_less(text: [u8], from: Int, at: Int, end: Int) {
 
 pub spec fn is_whole_lines(text: [u8]) -> Bool { text.size == 0 or text[text.size - 1] == '\n' }
 
+// What the line at `from..end` says, if a newline or the end of the text comes next.
+spec fn line_in(text: [u8], from: Int, end: Int, pc: u64?) -> Reading {
+  require 0 <= from <= end <= text.size
+
+  if end < text.size { read_line(text[from..end], pc) } else { Reading { pc, problem: :cut_off } }
+}
+
 // The first line ends at `end`, with a newline or with the text.
 pub proof fn first_line(text: [u8], end: Int, pc: u64?) {
   require 0 <= end <= text.size,
@@ -26,7 +33,7 @@ pub proof fn first_line(text: [u8], end: Int, pc: u64?) {
     end == text.size or text[end] == '\n',
     every at in 0..end { text[at] != '\n' }
 
-  spec first = read_line(text[..end], pc)
+  spec first = line_in(text, 0, end, pc)
   claim read_text(text, pc) == first.then(read_text(text[min(end + 1, text.size)..], first.pc))
   claim if end + 1 >= text.size { read_text(text, pc) == first }
 }
@@ -41,6 +48,15 @@ pub proof fn reads_in_parts(first: [u8], second: [u8], pc: u64?) {
     first_line(first, end, pc)
     first_line(first + second, end, pc)
     reads_in_parts(first[end + 1..], second, read_line(first[..end], pc).pc)
+  }
+}
+
+pub proof fn only_whole_lines_are_read(text: [u8], pc: u64?) {
+  decreases text.size
+  claim is_whole_lines(text) or read_text(text, pc).problem is not none
+
+  if text.find('\n') is some(end) {
+    only_whole_lines_are_read(text[end + 1..], read_line(text[..end], pc).pc)
   }
 }
 
@@ -82,7 +98,7 @@ pub proof fn next_line(text: [u8], from: Int, end: Int, pc: u64?) {
     every at in 0..end - from { text[from..][at] != '\n' }
 
   spec before = read_text(text[..from], pc)
-  spec through = before.then(read_line(text[from..end], before.pc))
+  spec through = before.then(line_in(text, from, end, before.pc))
   claim read_text(text.first_items(end + 1), pc) == through
   claim through.problem is none or read_text(text, pc) == through
 
