@@ -1,4 +1,5 @@
 import random
+import sim
 import ./advice
 import ./cache { Geometry }
 import ./helpers { access, by_columns, inner_swap, load, record, scanned, store }
@@ -373,4 +374,25 @@ test "two loops with regular gaps are told to swap just if that's safe" (seed: u
     [one] = advice_on(events) else panic("there's one nest")
     expect (one.verdict is :swap) == (10 * one.estimate.after <= 9 * one.estimate.before)
   }
+}
+
+// The memory that it takes to find that a swap is safe. Instruction 0 is the walker, and is first.
+fn bytes_to_check(accesses: [Access]) -> Int {
+  recording = record(accesses)
+  body = Body.find(recording, 0, inner_swap)
+  sim.bytes_allocated(() => { expect first_reversal(recording, body) is none })
+}
+
+test "a mask takes about as much memory as the doubles beside it" {
+  (one_in, is_read) = (each(1, 50), each(false, true))
+  accesses = by_columns(64, 64, (row, column) => {
+    flag = 900_000 + 64 * row + column
+    var made: List<Access> = [load(0, cell(row - 1, column)), access(1, :modify, cell(row, column))]
+    if is_read { made.push(access(2, :load, flag - 64, 1)) }
+    if (row + 64 * column) % one_in == 0 { made.push(access(3, :store, flag, 1)) }
+    made
+  })
+
+  without_mask = bytes_to_check(accesses.filter(one => one.instruction.size == 8))
+  expect bytes_to_check(accesses) < without_mask * 500 / 185
 }
