@@ -396,3 +396,21 @@ test "a mask takes about as much memory as the doubles beside it" {
   without_mask = bytes_to_check(accesses.filter(one => one.instruction.size == 8))
   expect bytes_to_check(accesses) < without_mask * 500 / 185
 }
+
+test "checking two arrays takes no more memory than checking each, whatever their items' sizes" {
+  set_time_limit(120s)
+  (first, second) = (each(2, 4, 8, 16), each(1, 2, 4, 8))
+  if second >= first { return }
+
+  // The second array comes after all of the first, or their rows take turns.
+  (pitch, offset) = each((1024, 65_536), (2048, 1024))
+  [one, other] = [(first, 0), (second, offset)].map(((size, base)) => {
+    by_columns(32, 64, (row, column) => {
+      address = 1_048_576 + base + pitch * row + size * column
+      [access(2 * base, :load, address - pitch, size), access(2 * base + 1, :store, address, size)]
+    })
+  }) else panic("there are two")
+
+  both = List.filled_by(one.size / 2, at => one[2 * at..][..2] + other[2 * at..][..2]).join([])
+  expect bytes_to_check(both) <= bytes_to_check(one) + bytes_to_check(other)
+}
