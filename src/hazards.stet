@@ -12,7 +12,7 @@ import ./safety { Act, could_reverse, has_walker, is_safe_among, walker_of }
 import ./schedule { runs_first, runs_first_in, swapped_nest }
 import ./shape
 import ./search
-import ./shadow { Overtaking }
+import ./shadow { CellBits, Overtaking }
 import ./walks { Plan }
 
 // This access would move ahead of an earlier one to the same address, and one of them is a write.
@@ -32,12 +32,10 @@ pub fn first_reversal(recording: Recording, body: Body) -> Reversal? {
   at_risk = footprints_at_risk(recording, body)
   if updates_in_place(recording, body, at_risk) { return none }
 
-  var odd_bits = u64(0)
-  for footprint in at_risk { odd_bits |= footprint.odd_bits }
-
   chosen = at_risk.map(footprint => footprint.member)
+  cell_bits = at_risk.map(footprint => CellBits(footprint.odd_bits.trailing_zeros()))
   is_certain = chosen.all(member => member.place is not :unknown)
-  search.check(recording, body, chosen, odd_bits.trailing_zeros()) catch found {
+  search.check(recording, body, chosen, cell_bits) catch found {
     Overtaking { address, is_of_write } = found.overtaking
     return Reversal { id: found.id, address, overtakes_write: is_of_write, is_certain }
   }

@@ -1,6 +1,6 @@
 // These tests run the real main on a simulated machine.
 import server/scenarios { CommandResult, run_command, write_file }
-import ./helpers { by_columns, load, store, trace_text }
+import ./helpers { access, by_columns, load, store, trace_text }
 
 fn with_tool(scene: fn()) {
   scenarios.run(main, autostart: false, files: [("in", "1 R 10 8\n1 R 18 8\n")], scene)
@@ -148,5 +148,20 @@ test "wherever a trace is cut, it's accepted only if that's between two lines" w
         expect found == cut_off_at(text.count("\n") + 1)
       }
     }
+  })
+}
+
+test "a byte that's written inside a double is the same address, beside a mask" with scenarios {
+  text = trace_text(by_columns(8, 8, (row, column) => {
+    at = 512 * row + 8 * column
+    inside = access(0x408, :store, 0x1001fb + at, 1)
+    [store(0x404, 0x100000 + at), inside, access(0x40c, :store, 0x200000 + at, 1)]
+  }))
+
+  with_tool(() => {
+    expect run_command("--cache-kib 1 --cache-ways 2", input: text).stdout.contains("""
+          cache misses  143 -> about 177 (24% more), in the loops' 192 accesses
+        Keep this order: a swap would move 0x408's write of 0x100203 ahead of an earlier write of it.
+      """)
   })
 }

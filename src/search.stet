@@ -13,11 +13,13 @@ import ./walks { Plan }
 
 pub data Found { id: Id, overtaking: Overtaking }
 
-pub fn check(recording: Recording, body: Body, chosen: [Member], cell_bits: CellBits) fails Found {
+// `cell_bits` has a size of cell for each chosen member, which all of its accesses cover whole.
+pub fn check(recording: Recording, body: Body, chosen: [Member], cell_bits: [CellBits])
+    fails Found {
   claim if succeeds { is_safe_among(recording, body, chosen) }
 
-  scope = Scope { recording, body, chosen }
-  var search = Search.new(scope, cell_bits)
+  scope = Scope { recording, body, chosen, cell_bits }
+  var search = Search.new(scope)
   needed = chosen.map(member => member.id) + [search.walker]
   (from, to) = recording.page_range(needed)
   prove every id in recording.ids() { needed.has(id) or not scope.needs(id) }
@@ -41,7 +43,7 @@ pub fn check(recording: Recording, body: Body, chosen: [Member], cell_bits: Cell
   proof unfold scope.is_checked(search.shadow, recording.ids().size)
 }
 
-data Scope { recording: read Recording, body: read Body, chosen: [Member] }
+data Scope { recording: read Recording, body: read Body, chosen: [Member], cell_bits: [CellBits] }
 
 type Search {
   walker: Id,
@@ -51,7 +53,7 @@ type Search {
   shadow: Shadow,
 }
 
-fn Search.new(scope: Scope, cell_bits: CellBits) -> Search {
+fn Search.new(scope: Scope) -> Search {
   claim result.has_reached(scope, 0)
 
   var numbers = List.filled(scope.recording.streams.size, u32(0))
@@ -71,7 +73,7 @@ fn Search.new(scope: Scope, cell_bits: CellBits) -> Search {
     numbers,
     expanders: List.filled(scope.chosen.size, expander),
     gap: Gap.first(scope.recording.streams[walker].addresses, scope.body.plan),
-    shadow: Shadow.new(cell_bits),
+    shadow: Shadow.new(),
   }
 }
 
@@ -148,7 +150,10 @@ inline fn Search.add(edit self, scope: Scope, id: Id, done: ProofOnly<List<Id>>)
   (earliest, latest) = @gap.positions(member.place)
   spec act = Act { member, time: done.size }
   prove access == scope.recording.accesses[done.size] and (earliest, latest) == scope.positions(act)
-  @shadow.add(access, earliest, latest) catch overtaking { fail Found { id, overtaking } }
+  @shadow.add(access, scope.cell_bits[index], earliest, latest) catch overtaking {
+    fail Found { id, overtaking }
+  }
+
   proof one_more_is_checked(scope, old @shadow, @shadow, act)
 }
 

@@ -8,7 +8,7 @@ test "it fails just where comparing every pair does, even at the end of memory" 
 ) {
   bits = each(0, 3)
   base = each(u64(0), u64.wrap(-(14 << bits)))
-  var shadow = Shadow.new(bits), added = List<Step>()
+  var shadow = Shadow.new(), added = List<Step>()
   for step in steps {
     size = 1 + step.cells % 3
     overtaken = added.any(earlier => {
@@ -20,12 +20,38 @@ test "it fails just where comparing every pair does, even at the end of memory" 
 
     instruction = Instruction { pc: 0, kind: step.kind, size: size << bits }
     access = Access { instruction, address: base + u64(step.cell << bits) }
-    shadow.add(access, step.earliest, step.earliest + step.slack % 2) catch _ {
+    shadow.add(access, bits, step.earliest, step.earliest + step.slack % 2) catch _ {
       expect overtaken
       return
     }
 
     expect not overtaken
     added.push(step)
+  }
+}
+
+test "with cells of several sizes, it fails at the byte that a history for each byte gives" (
+  steps: List<Step>,
+) {
+  base = each(u64(0), u64.wrap(-32))
+  var shadow = Shadow.new(), bytes = List.filled(32, History {})
+  for step in steps {
+    bits = step.cells % 4
+    (from, size) = ((step.cell % 3) << bits, (1 + step.cells / 4 % 2) << bits)
+    (earliest, latest) = (step.earliest, step.earliest + step.slack % 2)
+    touch = Touch { is_write: step.kind.is_write, earliest, latest }
+    expected = bytes[from..from + size].find_where(byte => byte.is_reversed_by(touch)).map(at => {
+      Overtaking { address: base + u64(from + at), is_of_write: earliest < bytes[from + at].write }
+    })
+
+    instruction = Instruction { pc: 0, kind: step.kind, size }
+    access = Access { instruction, address: base + u64(from) }
+    shadow.add(access, bits, earliest, latest) catch found {
+      expect expected == found
+      return
+    }
+
+    expect expected is none
+    for edit byte in bytes[from..from + size] { byte.add(touch) }
   }
 }
