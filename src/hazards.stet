@@ -33,7 +33,7 @@ pub fn first_reversal(recording: Recording, body: Body) -> Reversal? {
   if updates_in_place(recording, body, at_risk) { return none }
 
   chosen = at_risk.map(footprint => footprint.member)
-  cell_bits = at_risk.map(footprint => CellBits(footprint.odd_bits.trailing_zeros()))
+  cell_bits = at_risk.map(footprint => footprint.cell_bits(at_risk))
   is_certain = chosen.all(member => member.place is not :unknown)
   search.check(recording, body, chosen, cell_bits) catch found {
     Overtaking { address, is_of_write } = found.overtaking
@@ -44,8 +44,17 @@ pub fn first_reversal(recording: Recording, body: Body) -> Reversal? {
 }
 
 // The bytes from `low` to `high` hold all of an instruction's accesses. The lowest bit of
-// `odd_bits` is the lowest that's set in their size or in any of their addresses.
-data Footprint { member: Member, is_write: Bool, low: u64, high: u64, odd_bits: u64 }
+// `odd_bits` is the lowest that's set in their size or in any of their addresses. That of
+// `step_bits` is the lowest that differs between any two of those.
+data Footprint {
+  member: Member,
+  is_write: Bool,
+  count: Int,
+  low: u64,
+  high: u64,
+  odd_bits: u64,
+  step_bits: u64,
+}
 
 // Leaves out the members that can't conflict with any.
 fn footprints_at_risk(recording: Recording, body: Body) -> List<Footprint> {
@@ -74,18 +83,20 @@ fn Footprint.of(member: Member, recording: Recording) -> Footprint {
   spec addresses = stream.addresses.addresses()
   size = u64(stream.instruction.size)
   var expander = Expander.new(), low = u64.max_value(), high = u64(0), odd_bits = size
-  var left = stream.count
+  var left = stream.count, step_bits = u64(0)
   while left > 0 {
     invariant expander.is_at(stream.addresses, stream.count - left)
     invariant every at in 0..stream.count - left { low <= addresses[at] <= high }
 
     address = expander.next(stream.addresses)
+    if left < stream.count { step_bits |= address -% low }
     (low, high, odd_bits) = (min(low, address), max(high, address), odd_bits | address)
     left -= 1
 
     rest = expander.row
     if rest.count > 0 and rest.span() is some(span) {
       (low, high, odd_bits) = (min(low, span.low), max(high, span.high), odd_bits | rest.stride)
+      step_bits |= rest.stride
       expander.skip(stream.addresses, rest.count)
       left -= rest.count
     }
@@ -94,14 +105,33 @@ fn Footprint.of(member: Member, recording: Recording) -> Footprint {
   Footprint {
     member,
     is_write: stream.instruction.kind.is_write,
+    count: stream.count,
     low,
     high: high + (size - 1),
     odd_bits,
+    step_bits,
   }
 }
 
+// Returns the largest cells that its accesses cover whole, unless another instruction uses part of
+// most of its items. That needs small cells all over the array anyway, and sharing those is cheaper
+// than having both sizes. The choice changes no verdict.
+fn Footprint.cell_bits(self, all: [Footprint]) -> CellBits {
+  var odd_bits = @odd_bits
+  for other in all {
+    steps_by_items = other.step_bits.trailing_zeros() >= @odd_bits.trailing_zeros()
+    if steps_by_items and @overlaps(other) and 2 * other.count > @count {
+      odd_bits |= other.odd_bits
+    }
+  }
+
+  odd_bits.trailing_zeros()
+}
+
+fn Footprint.overlaps(self, other: Footprint) -> Bool { @low <= other.high and other.low <= @high }
+
 fn Footprint.may_conflict_with(self, other: Footprint) -> Bool {
-  (@is_write or other.is_write) and @low <= other.high and other.low <= @high
+  (@is_write or other.is_write) and @overlaps(other)
 }
 
 // Whether the formulas show that no two iterations of a sweep can conflict, as in `a[y][x] *= 2`.

@@ -414,3 +414,18 @@ test "checking two arrays takes no more memory than checking each, whatever thei
   both = List.filled_by(one.size / 2, at => one[2 * at..][..2] + other[2 * at..][..2]).join([])
   expect bytes_to_check(both) <= bytes_to_check(one) + bytes_to_check(other)
 }
+
+test "using part of every item takes no more memory than the parts alone" {
+  size = each(1, 4)
+  accesses = by_columns(64, 64, (row, column) => {
+    part_of_it = cell(row, column) + 4
+    [
+      access(0, :load, part_of_it - 800, size),
+      access(1, :store, part_of_it, size),
+      store(2, cell(row, column)),
+    ]
+  })
+
+  parts_alone = bytes_to_check(accesses.filter(one => one.instruction.size == size))
+  expect bytes_to_check(accesses) < parts_alone * 11 / 10
+}
