@@ -34,3 +34,24 @@ awk 'BEGIN {
     }
 }' | "$PROGRAM" > out
 grep -qF 'No suggestion: a swap would save under 10% of the misses.' out
+
+# Runs a[y][x] = a[y + down][x - back] by columns, and skips every ninth x or y.
+with_gaps() {
+  awk -v skips="$1" -v down="$2" -v back="$3" 'BEGIN {
+    for (x = back; x < 450; x++)
+      for (y = 0; y < 450; y++) {
+        if ((skips == "x" ? x : y) % 9 == 8) continue
+        address = 1048576 + 3600 * y + 8 * x
+        printf "10 R %x 8\n14 W %x 8\n", address + 3600 * down - 8 * back, address
+      }
+  }' | "$PROGRAM" > out
+}
+
+with_gaps x 1 9
+grep -qF 'No suggestion: two of these loops may be one in the source' out
+with_gaps y 8 1
+grep -qF 'No suggestion: two of these loops may be one in the source' out
+with_gaps x 0 9
+grep -qF 'Suggestion: swap loops j and k.' out
+with_gaps y 0 1
+grep -qF 'Suggestion: swap loops i and k.' out
