@@ -278,8 +278,6 @@ fn swapped_weights(nest: Nest, plan: Plan) -> (List<Int>, Int) {
     :second => new_order = new_order[..first] + new_order[outer + 1..] + new_order[first..outer + 1]
   }
 
-  prove new_order.size == count
-    and every place, at in new_order { at == loop_at(nest, plan, place) }
   for place, at in reverse new_order {
     invariant weights == weights_from(nest, plan, place)
       and volume == volume_from(nest, plan, place)

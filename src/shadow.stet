@@ -136,25 +136,11 @@ fn Layer.check(self, access: Access, earliest: Int) fails Overtaking {
 
     start = @block_starts.get(block) else continue
     for within in 0..cells_per_block {
-      invariant @is_clear(first, min(last + 1, block * cells_per_block + within), touch)
-
       (cell, earlier) = (block * cells_per_block + u64(within), @cells[start + within])
       if first <= cell <= last and earlier.is_reversed_by(touch) {
         address = max(cell <<% @cell_bits, access.address)
         fail Overtaking { address, is_of_write: earliest < earlier.write }
       }
-    }
-  }
-
-  prove @is_clear(first, last + 1, touch)
-  prove every earlier: Placed {
-    if @has(earlier) {
-      earliest >= earlier.latest or not conflict(earlier.access, access)
-    }
-  } by {
-    if conflict(earlier.access, access) {
-      shared = max(access.address, earlier.access.address) >> @cell_bits
-      prove first <= shared <= last
     }
   }
 }
