@@ -13,13 +13,6 @@
   column-wise instruction that runs in step has its second order checked, even if it's listed under
   other loops, and any unsafe one withholds the swap. The alternative is to go by the printed formula
   alone, which suggests an unsafe swap whenever `gain` is read first.
-- **Is code just before or after the loops part of them?** No. Code that ran only in the very first or
-  last iteration looks the same, so it's taken to stay outside. That can hide a reversal in a triangle
-  such as `y in 0..n-x`, whose last iteration the swap moves. The alternative would withhold such a
-  triangle's swap whenever the code after it reads the results.
-- **Should more walks count as column-wise?** Only the innermost loop is ever swapped, with one that
-  goes straight along a row. So a band (`y in x..x+30`) and `a[y][x][k]` with k innermost get their
-  formulas, but aren't called column-wise.
 
 ## Rules that must always hold
 1. Expanding an instruction's formulas and leftovers gives back its addresses, exactly and in order.
@@ -45,8 +38,12 @@
 - The second order takes the outer of those two, with the unbroken run of loops just outside it that go
   along the row, and moves them innermost. Both groups keep their own order. Each call of a routine has
   its own run, and the code between that run's passes is checked too.
+- A suggestion is about the recovered loops, as the machine ran them, and their second order.
 - If the second order can't be shown safe, the report says that two of the loops may be one in the
   source. It says so only in place of a suggestion, so any other reason comes first.
+- Only the innermost loop is ever swapped. A band (`y in x..x+30`) and `a[y][x][k]` with k innermost
+  get their formulas, but aren't column-wise.
+- Code that runs only in the very first or last iteration is taken to stay outside the loops.
 - Code at the top or bottom of an outer loop is checked as moving with the first or last iteration
   inside it.
 - One verdict covers every call of a routine. There's no suggestion if any call is unsafe, if the
@@ -61,5 +58,7 @@
   Where conditional or scattered accesses leave one execution of the loops in over 2^20 pieces, the
   misses after the swap are scaled up from 32 evenly spaced samples of 65,536 accesses. Each sample
   starts with an empty cache, which counts against the swap, and more so in a large cache.
+- A mask of bytes doesn't multiply the memory for the other arrays. Checking 3000 by 3000 doubles and
+  a mask takes under 500 MB.
 - Without `--all`, the report lists every column-wise walk, the 20 busiest instructions, the 5 largest
   pieces of each, and 4 addresses of each irregular piece.

@@ -33,7 +33,8 @@ optimized code: without `-O`, loop counters are written to memory, which rules o
 
 Any other simulator can write one access on each line, as `PC KIND ADDRESS [SIZE]`. PC and ADDRESS
 are hexadecimal, KIND is R, W or M (read and then write), and SIZE is decimal, and 1 if it's left
-out. A line that begins with `#` is skipped. With no file, the trace is read from standard input:
+out. A line that begins with `#` is skipped. In either notation the last line has to end in a
+newline, or the trace is refused as cut off. With no file, the trace is read from standard input:
 
     printf '40 R %x 8\n' 0 8 16 24 32 999 | tmp/main
 
@@ -47,33 +48,61 @@ out. A line that begins with `#` is skipped. With no file, the trace is read fro
 It exits with 1 for a damaged trace, 2 for a wrong option or a file that can't be read, and 3 if
 output was lost. A closed pipe, as with `| head`, ends it quietly with 141.
 
-**A suggestion is about this trace, and the loops as they're printed.** A trace doesn't show values
-that are carried in registers, such as a running total, or what other input would do. NOTES.md has
-the details.
+A loop that skips columns or rows regularly is printed as two. So a swap is suggested only if a
+*second order* is safe too, which moves innermost the outer of the two loops and the unbroken run of
+loops just outside it that go along the row. With skipped columns that's k, i, j, and with skipped
+rows it's j, k, i. Either is the swap of the two loops that the source has. NOTES.md has the details.
+
+## Limits
+
+- **A suggestion is about this trace.** A trace doesn't show values that are carried in registers,
+  such as a running total, or what other input would do.
+- **Code that runs only in the very first or last iteration is taken to be outside the loops.** It
+  looks just like code before or after them. That can hide a reversal in a triangle such as
+  `y in 0..n-x`, whose last iteration the swap moves.
+- **Your source may have loops that the second order doesn't cover.** Only the printed swap and the
+  second order are checked. If one loop of yours shows as two in another way, as when it goes on from
+  one frame to the next, or the compiler has rearranged your loops, then swapping yours may be neither.
+- **A trace that's cut off between two lines looks complete,** and gets a report on what's there.
 
 ## Speed
 
 `slow/frames.sh` traces four frames of a detector program, which make 48 million accesses, and times
-the report. On four cores, with the file in the system's cache:
+the report. These are medians on four shared cores, with the file in the system's cache. Single runs
+there can take twice as long.
 
-| Notation | Size | Time | Time just to read the file | Memory |
-|-|-|-|-|-|
-| Valgrind's | 2.7 GB | 0.13 s | 0.10 s | 14 MB |
-| Plain | 0.9 GB | 0.06 s | 0.03 s | 16 MB |
+| Notation | Size | Time | Time just to read the file | Memory | Time from a pipe |
+|-|-|-|-|-|-|
+| Valgrind's | 2.7 GB | 0.36 s | 0.21 s | 15 MB | 10 s |
+| Plain | 0.9 GB | 0.18 s | 0.09 s | 16 MB | 2.6 s |
 
-Each core reads its own part of a file, so a pipe is about ten times slower. A loop's passes are read
-by comparing their text with an earlier pass's. Code that's full of branches is read a line at a
-time, at 70 million accesses a second in the plain notation, and 45 million in Valgrind's.
+Each core reads its own part of a file, which a pipe doesn't allow. A loop's passes are read by
+comparing their text with an earlier pass's. Code that's full of branches is read a line at a time.
+A trace of `sort` is reported on at 44 million accesses a second in the plain notation, and 33
+million in Valgrind's.
 
-An irregular access takes up to 8 bytes, and under 3 if it stays within an 8 MB array of doubles.
+An irregular access takes up to 9 bytes, and about 3 if it stays within an 8 MB array of doubles.
 An update in place, such as `a[y][x] *= 2`, is usually seen to be safe from its formulas. Other
-swaps are checked address by address. That takes about 2.5 times the size of an array of doubles
-that's written, and up to 170 bytes for each scattered write, for as many loop nests at once as
-there are cores. If the same loops also write single bytes, such as a mask, it takes about 20 times
-the size of everything that's written, and so up to 1.3 MB for one access of 65,535 bytes.
+swaps are checked address by address, for as many loop nests at once as there are cores, and then
+again if they have a different second order. That takes about 21 bytes for each item of a written
+array, whether it's a double or a byte, and up to 170 bytes for each scattered write.
+`slow/masks.sh` measures `a[y][x] += a[y-1][x]`, by columns over 3000 by 3000 doubles:
+
+| A separate `mask[y][x]` of bytes | Time | Memory |
+|-|-|-|
+| None | 1.8 s | 190 MB |
+| Written | 3.6 s | 375 MB |
+| Written, and `mask[y-1][x]` read | 3.7 s | 375 MB |
+| Written for one pixel in fifty | 2.2 s | 220 MB |
+| The same, and `mask[y-1][x]` read | 4.0 s | 380 MB |
+
+Where the loops use single bytes inside most of an array's items, or its accesses aren't aligned,
+each byte counts as an item. A byte inside each of those doubles takes 1,470 MB, and one access of
+65,535 bytes takes up to 1.4 MB.
 
 The estimate takes a few nanoseconds for each access in regular loops. Each column-wise nest also
-costs a pass over the trace from its first call to its last, so thousands of them take seconds.
+costs a pass over the trace from its first call to its last, so 4,000 of them, called in turn
+over 4 million accesses, take about a second.
 
 ## How far to trust it
 
@@ -98,6 +127,10 @@ runs that finish, and doesn't rule out a crash.
   is only tested. So is choosing the two loops, and which bound of a triangle moves: the claim takes
   those from `column_wise`, and assumes that it returns. It's about the loops that are printed.
   Withholding the swap when another instruction shows different loops is only tested.
+- **Nor does any second order that's checked,** with the same limits, and that check changes no verdict
+  but a suggestion (`Advice.withhold_if_unsafe`). It moves the whole unbroken run (`Plan.depth`).
+  Telling that a loop goes along the row is only tested. So is listing the second orders to check,
+  which leaves out repeats and those that are just the swap.
 - A swap is suggested only if no access was counted as outside the checked loops, the walk wasn't
   found to be in parts, and the estimated gain is at least a tenth. It's withheld for too small a
   gain only if that's under a tenth. That count, the parts and the estimate are only tested.
@@ -105,6 +138,8 @@ runs that finish, and doesn't rule out a crash.
   a time does, or else is refused at its first damaged line, with that line's number and problem
   (`scanner.scan`, `Scanner.add`, `Progress.add`). That covers both line parsers and the templates.
   Cutting the input into stretches of whole lines, and passing those on in order, is only tested.
+- **A stretch that stops inside a line is never accepted** (`Progress.add`). That the last stretch
+  reaches the end of the file or pipe, and that nothing is printed, is only tested.
 - **No text can crash the line parsers or the templates.** That doesn't cover the scanner's own
   counts and tables around them.
 
@@ -116,6 +151,8 @@ runs that finish, and doesn't rule out a crash.
 - Rectangles, triangles and pyramids are recovered, and column-wise walks are found.
 - Safe swaps are suggested, and no reversal is made up in unconditional code. Random loop nests are
   compared with a check of every pair of accesses, which also tests the search's inputs.
+- Two loops with regular gaps aren't told to swap if really swapping them would reverse something.
+- Separate arrays whose items differ in size take no more memory to check together than apart.
 - The estimate is what sorting and simulating the loops' accesses gives (src/plain.tests). Where
   they're sampled, it stays close to simulating them all.
 - Loops are read by templates at all, and a long trace can come from a pipe.
