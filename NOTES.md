@@ -1,18 +1,11 @@
 # Notes
 
 ## Open questions
-- **What does a trace look like?** SPEC.md doesn't say. The command reads one access on each line,
-  as `PC KIND ADDRESS [SIZE]`, and also what Valgrind's simulated machine prints.
-- **How many repetitions are enough?** Four passes of a loop, so the stride was seen three times
-  running. With three, random data is full of accidental loops. The user can choose another number.
-- **Should a swap that can't be shown safe be suggested?** It isn't, though its gain is still given.
-  A trace has no branches, so a conditional access counts as part of both the iteration before it and
-  the one after. That withholds some safe swaps, such as of `if (a[y][x] < 0) a[y][x] = 0`.
-- **Whose strides decide the second order?** Instructions in one body can differ: with every ninth
-  column skipped, the outer loop goes along the row for `a[y][x]`, but not for `gain[y][x % 9]`. Each
-  column-wise instruction that runs in step has its second order checked, even if it's listed under
-  other loops, and any unsafe one withholds the swap. The alternative is to go by the printed formula
-  alone, which suggests an unsafe swap whenever `gain` is read first.
+- **Whose loops may move under `--best`?** Instructions that are listed together can have different
+  second orders, as `gain[y][x % 9]` and `a[y][x]` do. All of those have to be safe, but the printed
+  formula alone decides which loops may move. So if `gain` is read first, fewer orders are tried.
+- **Should today's suggestion stay if `--best` chooses nothing?** It does, as the ticket says. That
+  happens where a swap saves 10% of its own loops' misses, but not of all the loops that may move.
 
 ## Rules that must always hold
 1. Expanding an instruction's formulas and leftovers gives back its addresses, exactly and in order.
@@ -24,8 +17,19 @@
    address.
 6. A damaged trace is refused, with the line's number. It never gives a report that looks complete.
 7. A trace that stops inside a line is never accepted.
+8. I'm never told to use an order or tiles that would reverse a write and another access to the same
+   address, whichever instructions made them.
+9. What I'm told to use saves at least 10% of the estimated misses, and has at most 1.1 times those of
+   any candidate that can be shown safe.
 
 ## Other rules
+- A trace has one access on each line, as `PC KIND ADDRESS [SIZE]`, or is what Valgrind's simulated
+  machine prints.
+- Enough repetitions are four passes of a loop, so the stride was seen three times running. The user
+  can choose another number.
+- A swap that can't be shown safe isn't suggested, though its gain is still given. A trace has no
+  branches, so a conditional access counts as part of both the iteration before it and the one after.
+  That withholds some safe swaps, such as of `if (a[y][x] < 0) a[y][x] = 0`.
 - A last line with no newline is named as cut off, even if it's blank, a comment or wrong in some other
   way. An earlier damaged line is named first. An empty trace is accepted.
 - An instruction that makes accesses of several kinds or sizes is listed once for each. M is a write.
@@ -38,11 +42,13 @@
 - The second order takes the outer of those two, with the unbroken run of loops just outside it that go
   along the row, and moves them innermost. Both groups keep their own order. Each call of a routine has
   its own run, and the code between that run's passes is checked too.
+- Each column-wise instruction that runs in step has its own second order checked, even if it's listed
+  under other loops, and any unsafe one withholds the swap.
 - A suggestion is about the recovered loops, as the machine ran them, and their second order.
 - If the second order can't be shown safe, the report says that two of the loops may be one in the
   source. It says so only in place of a suggestion, so any other reason comes first.
-- Only the innermost loop is ever swapped. A band (`y in x..x+30`) and `a[y][x][k]` with k innermost
-  get their formulas, but aren't column-wise.
+- Without `--best`, only the innermost loop is ever swapped. A band (`y in x..x+30`) and `a[y][x][k]`
+  with k innermost get their formulas, but aren't column-wise, so `--best` leaves them alone too.
 - Code that runs only in the very first or last iteration is taken to stay outside the loops.
 - Code at the top or bottom of an outer loop is checked as moving with the first or last iteration
   inside it.
@@ -62,3 +68,20 @@
   a mask takes under 500 MB.
 - Without `--all`, the report lists every column-wise walk, the 20 busiest instructions, the 5 largest
   pieces of each, and 4 addresses of each irregular piece.
+
+### With `--best`
+- The loops that the second order rearranges may move, and those further out stay where they are.
+- The candidates, in order of preference, are the second order, the swap, every other order of those
+  loops alphabetically, and tiles of 8, 16, 32 and 64. The other orders are left out if more than four
+  loops may move, or if that number differs between calls. After n, loops count in their printed order.
+- Tiles are in the swap's two loops. Every loop keeps its place, those two step by N, and two new
+  innermost loops run over the tile in the same order. Tiles begin where the printed variables are
+  multiples of N, and edges and triangles clip them.
+- Each candidate is estimated as a swap is, over everything in the loops that may move. Of those that
+  save 10% and can be shown safe, the most preferred within 1.1 times the fewest misses is chosen.
+- Nothing is chosen if the swap would be ruled out by an unsafe second order, accesses outside the
+  loops, an array walked in parts, or instructions that show the loops differently, whichever reason
+  the report gives. Otherwise tiles are always safe.
+- A choice replaces the lines on the swap, and covers every call of a routine. With no choice, those
+  lines stay and one more says so. The walks keep their order, and `--expand` is unchanged.
+- A 3000 by 3000 transpose takes under ten seconds from a file.
