@@ -190,6 +190,14 @@ pub fn Nest.locate_row(self, passes: [Int], edit point: [Int]) {
   }
 }
 
+// Returns how many points there are in the box around the loops `from..to`.
+pub fn Nest.volume(self, from: Int, to: Int) -> Int {
+  var points = 1
+  for each_loop in @loops[from..to] { points *= each_loop.extent }
+
+  points
+}
+
 pub fn Nest.has_bounds_of(self, other: Nest) -> Bool {
   @loops.map(mine => (mine.from, mine.to)) == other.loops.map(theirs => (theirs.from, theirs.to))
 }

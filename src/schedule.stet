@@ -55,10 +55,13 @@ spec fn loop_at(nest: Nest, plan: Plan, place: Int) -> Int {
   (first, last) = (nest.loops.size - plan.depth(nest), nest.loops.size - 1)
   outer = last - plan.reach
   match plan.order {
-    :swap => if place == last { outer } else if place == outer { last } else { place }
+    :swap | :wide_swap => if place == last { outer } else if place == outer { last } else { place }
     :second if place < first => place
     :second if place < first + plan.reach => outer + 1 + (place - first)
     :second => place - plan.reach
+    :listed(loops) if loops.size == plan.depth(nest) and first <= place <= last =>
+      first + loops[place - first]
+    :listed(_) => place
   }
 }
 
@@ -248,7 +251,7 @@ fn SwappedNest.row_position(edit self) -> Int {
 }
 
 // From `start` on, each sweep of a nest has `rows` rows of `step` positions. A row is one pass of
-// the loop that the swap moves out.
+// the loop that was innermost.
 pub data Grid { start: Int, rows: Int, step: Int }
 
 // Returns a grid for each nest that the swap applies to, in order.
@@ -257,11 +260,34 @@ pub fn grids(addresses: Folded, plan: Plan) -> List<Grid> {
   for _ in addresses.pieces {
     schedule.begin_piece(addresses)
     swapped = schedule.swapped else continue
-    rows = swapped.nest.loops[swapped.nest.loops.size - 1].extent
+    count = swapped.nest.loops.size
+    rows = swapped.nest.volume(count - swapped.depth, count) / schedule.step
     found.push(Grid { start: swapped.base, rows, step: schedule.step })
   }
 
   found
+}
+
+// Returns all of the nest's loops in the plan's order, outermost first.
+pub fn new_order(nest: Nest, plan: Plan) -> List<Int> {
+  require 0 <= plan.reach < nest.loops.size
+  claim result.size == nest.loops.size
+  claim every place, at in result { at == loop_at(nest, plan, place) }
+  claim if plan.order is :listed(listed) { listed.size == plan.depth(nest) }
+
+  count = nest.loops.size
+  (first, outer) = (count - plan.depth(nest), count - 1 - plan.reach)
+  var loops = List.filled_by(count, at => at)
+  match plan.order {
+    :swap | :wide_swap => loops.swap(outer, count - 1)
+    :second => loops = loops[..first] + loops[outer + 1..] + loops[first..outer + 1]
+    :listed(listed) => {
+      if first + listed.size != count { panic("an order lists every loop that may move") }
+      loops = loops[..first] + listed.map(at => first + at)
+    }
+  }
+
+  loops
 }
 
 // Numbers the points of the box around the nest in the swapped order, as digits make a number.
@@ -270,15 +296,8 @@ fn swapped_weights(nest: Nest, plan: Plan) -> (List<Int>, Int) {
   require 0 <= plan.reach < nest.loops.size
   claim result.0 == weights_from(nest, plan, 0) and result.1 == volume_from(nest, plan, 0)
 
-  count = nest.loops.size
-  (first, outer) = (count - plan.depth(nest), count - 1 - plan.reach)
-  var new_order = List.filled_by(count, at => at), weights = List.filled(count, 0), volume = 1
-  match plan.order {
-    :swap => new_order.swap(outer, count - 1)
-    :second => new_order = new_order[..first] + new_order[outer + 1..] + new_order[first..outer + 1]
-  }
-
-  for place, at in reverse new_order {
+  var weights = List.filled(nest.loops.size, 0), volume = 1
+  for place, at in reverse new_order(nest, plan) {
     invariant weights == weights_from(nest, plan, place)
       and volume == volume_from(nest, plan, place)
 

@@ -1,5 +1,6 @@
 import ./helpers { by_columns, inner_swap, load, record }
 import ./trace { Access }
+import ./walks { Order }
 
 fn iterations(accesses: [Access], plan: Plan) -> List<Iteration> {
   recording = record(accesses)
@@ -67,6 +68,22 @@ test "the second order moves the outer loop innermost, with the run along the ro
     == nest_of(reordered).map(one => one.address)
 }
 
+test "the loops that may move can take any order, and those further out stay" {
+  (order, reordered) = each(
+    (Order.wide_swap, [0, 40, 4000, 8]),
+    (Order.listed([1, 0, 2]), [0, 8, 40, 4000]),
+    (Order.listed([1, 2, 0]), [0, 8, 4000, 40]),
+    (Order.listed([2, 1, 0]), [0, 4000, 8, 40]),
+  )
+
+  (accesses, plan) = (nest_of([0, 40, 8, 4000]), Plan { reach: 1, order })
+  expect addresses_after_swap(accesses, plan) == nest_of(reordered).map(one => one.address)
+  expect [63, 64].map(at => iterations(accesses, plan)[at].sweep) == [0, 1]
+
+  [grid] = grids(record(accesses).streams[0].addresses, plan) else panic("there's one nest")
+  expect grid.rows * grid.step == 64
+}
+
 test "each nest has its own run along the row" {
   accesses = nest_of([0, 40, 8, 4000]) + nest_of([200, 40, 8, 5000])
   all = iterations(accesses, Plan { reach: 1, order: :second })
@@ -107,4 +124,15 @@ test "the second order that the claims speak of is that of the source's loops, s
   walker = record(accesses).streams[0].addresses
   expect walker.pieces.size == 1
   check_runs_first(walker, Plan { reach, order: :second })
+}
+
+test "a listed order that the claims speak of is that of the listed loops" {
+  set_max_claim_steps(100_000_000)
+  accesses = List.filled_by(64, at => {
+    load(1, 77_000 + 8 * (at / 16) + 800 * (at / 4 % 4) + 40 * (at % 4))
+  })
+
+  walker = record(accesses).streams[0].addresses
+  expect walker.pieces.size == 1
+  check_runs_first(walker, Plan { reach: 2, order: :listed([1, 2, 0]) })
 }

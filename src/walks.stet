@@ -53,7 +53,23 @@ pub fn swap_reach(nest: Nest) -> Int? {
 // swap of the recovered ones. The second order takes the outer of the two loops, with the unbroken
 // run of loops just outside it that go along the row, and moves those innermost.
 pub data Plan { reach: Int, order: Order = :swap }
-pub type Order = swap | second
+
+// The loops that the second order rearranges are those that may move. Every order but `swap` takes
+// in all of them, along with the code between their passes.
+pub type Order =
+  | swap
+  | second
+  | wide_swap            // The same two loops change places as in the swap.
+  | listed(Arrangement)  // It's only for nests in which just that many loops may move.
+
+// Some loops in a new order, outermost first. They're numbered from 0 in their old order.
+pub type Arrangement = List<Int> where is_arrangement(it)
+
+fn is_arrangement(loops: [Int]) -> Bool {
+  every place, at in loops {
+    0 <= at < loops.size and loops.find(at) == place and loops.has(place)
+  }
+}
 
 // Returns how many of the nest's innermost loops the plan rearranges.
 pub fn Plan.depth(self, nest: Nest) -> Int {
@@ -64,12 +80,12 @@ pub fn Plan.depth(self, nest: Nest) -> Int {
   claim @reach < result <= nest.loops.size
   claim match @order {
     :swap => result == @reach + 1
-    :second => (first == 0 or not goes_along_row(nest, first - 1))
+    else => (first == 0 or not goes_along_row(nest, first - 1))
       and every at in first..nest.loops.size - 1 - @reach { goes_along_row(nest, at) }
   }
 
   var outermost = nest.loops.size - 1 - @reach
-  while @order is :second and outermost > 0 and goes_along_row(nest, outermost - 1) {
+  while @order is not :swap and outermost > 0 and goes_along_row(nest, outermost - 1) {
     outermost -= 1
   }
 
