@@ -6,6 +6,7 @@ import ./schedule
 import ./streaming { StripCache }
 import ./strips
 import ./swapped { SwappedRun }
+import ./tiles { Side, Tiling }
 
 // Cache misses in the trace's order, and after the swap.
 pub data Estimate { accesses: Int, before: Int, after: Int }
@@ -30,4 +31,24 @@ pub fn misses(
   })
 
   Estimate { accesses, before: original.misses(), after: swapped.finish() }
+}
+
+// The same as `after`, by itself. With a `tile_side`, it's for tiles, and the body's plan has to be
+// the second order.
+pub fn misses_after(
+  recording: Recording,
+  body: Body,
+  geometry: Geometry,
+  tile_side: Side? = none,
+  sample_size: Int = default_sample_size,
+) -> Int {
+  walker = recording.streams[body.members[0].id].addresses
+  var swapped = if tile_side is some(side) {
+    SwappedRun.in_tiles(geometry, Tiling.new(walker, body.plan, side), sample_size)
+  } else {
+    SwappedRun.new(geometry, schedule.grids(walker, body.plan), sample_size)
+  }
+
+  strips.replay(recording, body, strip => swapped.add(strip))
+  swapped.finish()
 }

@@ -3,6 +3,7 @@ import ./cache { Cache }
 import ./helpers { by_columns, inner_swap, load, record, scanned, store }
 import ./plain
 import ./trace { Access }
+import ./walks { Plan }
 
 const tiny = Geometry { kibibytes: 1, ways: 2, line_bytes: 64 }
 
@@ -135,4 +136,63 @@ test "a sample gives about what running every access does" (seed: u64) {
   accesses = uneven_loops(edit rng)
   (sampled, whole) = (estimate(accesses, sample_size: 200), estimate(accesses, accesses.size))
   expect (sampled.after - whole.after).abs() <= whole.accesses / 16
+}
+
+const inner_second = Plan { reach: 1, order: :second }
+
+fn in_tiles(accesses: [Access], side: Side, sample_size: Int = default_sample_size) -> Int {
+  recording = record(accesses)
+  misses_after(recording, Body.find(recording, 0, inner_second), tiny, side, sample_size)
+}
+
+test "the estimate for tiles is what really running them gives" {
+  (side, shape, frames) = (each(8, 16, 64), each(0..3), each(1, 5))
+  var original = List<Access>(), tiled = List<Access>()
+  rows = List.filled_by(30, x => [(0, 37), (x, 37), (30 - x, 37)][shape])
+  for x, (from, to) in rows {
+    for y in from..to { original.append(transpose(y, x)) }
+  }
+
+  // The printed variables begin at 0, so the last shape's tiles begin at row 1.
+  for left in 0..30 by side {
+    for top in Int(shape == 2)..37 by side {
+      for x in left..min(left + side, 30) {
+        for y in max(top, rows[x].0)..min(top + side, 37) { tiled.append(transpose(y, x)) }
+      }
+    }
+  }
+
+  expect in_tiles(original.repeat(frames), side) == misses_of(tiled.repeat(frames))
+}
+
+test "the estimate for tiles is what sorting and simulating every access gives" (seed: u64) {
+  set_time_limit(120s)
+  var rng = random.new(seed)
+  recording = scanned(plain.random_calls(edit rng))
+  side = [2, 8, 16, 64][rng.below(4)]
+  for one in plain.bodies(recording).first_items(2) {
+    reach = one.plan.reach
+    body = Body.find(recording, one.members[0].id, Plan { reach, order: :second })
+    expect misses_after(recording, body, tiny, side)
+      == plain.misses_by_key(recording, body, tiny, point => plain.in_tiles(point, reach, side))
+  }
+}
+
+test "a sample of tiles gives about what running every access does" (seed: u64) {
+  set_time_limit(120s)
+  var rng = random.new(seed)
+  (accesses, side) = (uneven_loops(edit rng), [8, 16][rng.below(2)])
+  whole = in_tiles(accesses, side, accesses.size)
+  expect (in_tiles(accesses, side, sample_size: 400) - whole).abs() <= accesses.size / 16
+}
+
+test "dividing tiles into bands changes nothing if each band fits in its sample" {
+  // Each access of the lookup is a piece, and the long columns below it cross the bands.
+  accesses = by_columns(200, 96, (row, column) => {
+    lookup = load(2, 1_000_000 + 64 * ((row * row + column) % 7))
+    below: List<Access> = [load(1, 832 * row + 8 * column)]
+    if row < 133 { below + [lookup] } else { below }
+  })
+
+  expect in_tiles(accesses, 8, sample_size: 1400) == in_tiles(accesses, 8)
 }

@@ -3,8 +3,10 @@
 import random
 import ./body { Body, Member, Place }
 import ./cache { Cache, Geometry }
+import ./folded { Folded }
 import ./helpers { access }
 import ./history { History, Touch }
+import ./loops { Nest }
 import ./order { Id }
 import ./recording { Recording }
 import ./schedule { Grid, Iteration, Schedule }
@@ -150,6 +152,67 @@ pub fn misses(
   }
 
   (original.misses, after)
+}
+
+// Returns the values of the printed variables in each of the walker's iterations, after the number
+// of its piece.
+fn points(walker: Folded) -> List<List<Int>> {
+  var found = List<List<Int>>()
+  for number, piece in walker.pieces {
+    :regular(formula) = piece else {
+      found.grow_by(piece.size(), [number])
+      continue
+    }
+
+    nest = Nest.of(formula)
+    var point = List.filled(nest.loops.size, 0)
+    formula.each_row((row, passes) => {
+      nest.locate_row(passes, edit point)
+      for at in 0..row.count {
+        found.push([number] + point[..point.size - 1] + [point[point.size - 1] + at])
+      }
+    })
+  }
+
+  found
+}
+
+// Returns the body's misses if its iterations ran in the order of their keys, with none sampled.
+pub fn misses_by_key(
+  recording: Recording,
+  body: Body,
+  geometry: Geometry,
+  key: fn([Int]) -> List<Int>,
+) -> Int {
+  walker = recording.streams[body.members[0].id].addresses
+  var schedule = Schedule.new(body.plan), keys = Map<Int, List<Int>>()
+  for point in points(walker) {
+    iteration = schedule.next(walker) else panic("each point has an iteration")
+    if iteration.is_swapped { keys[iteration.position] = key(point) }
+  }
+
+  var sweeps: List<List<(List<Int>, u64, Int)>> = [[]], cache = Cache.new(geometry)
+  for (id, address, slot) in in_the_loops(recording, body) {
+    both = [slot.earliest, slot.latest].map(at => copy keys.get(at) else panic("it's in a nest"))
+    size = recording.streams[id].instruction.size
+    sweeps.grow_to(slot.sweep + 1, [])
+    sweeps[sweeps.size - 1].push((both[Int(both[1] < both[0])], address, size))
+  }
+
+  for sweep in sweeps {
+    for (_, address, size) in sweep.sorted_by(entry => entry.0[..]) { cache.touch(address, size) }
+  }
+
+  cache.misses
+}
+
+// The values of the tiled loops' variables, outermost first.
+pub fn in_tiles(point: [Int], reach: Int, side: Int) -> List<Int> {
+  (outer, inner) = (point.size - 1 - reach, point.size - 1)
+  var tiled = point + [point[outer], point[inner]]
+  tiled[outer] = point[outer].round_down(side)
+  tiled[inner] = point[inner].round_down(side)
+  tiled
 }
 
 // Takes each access's position, address and size.

@@ -1,7 +1,10 @@
-// Runs each sweep through a cache, in the order that a swap would give it.
+// Runs each sweep through a cache, in the order that a swap or tiles would give it.
 //
 // A strip's lane is kept as one column, whose accesses are `step` positions apart. The swapped
 // order goes across the columns, a row of `step` positions at a time.
+//
+// With tiles, a row is one tile, and a column has `side` accesses next to each other in each row.
+// Otherwise `side` is 1.
 //
 // Irregular code has too many single accesses to keep. Its sweep is divided into bands of rows, and
 // each band's misses are scaled up from its first accesses. One sample wouldn't do, since rows can
@@ -10,6 +13,7 @@ import ./cache { Cache, Geometry }
 import ./formula { moved }
 import ./schedule { Grid }
 import ./strips { Lane, Strip }
+import ./tiles { Side, Tiling }
 
 const band_count = 32
 
@@ -36,7 +40,7 @@ type Band {
 }
 
 // Each band has `span` positions, and the first begins at `start`.
-type Bands { start: Int, span: Int, all: List<Band> }
+type Bands { start: Int, span: Int, side: Side, all: List<Band> }
 
 // An entry that has an access in the current row, `offset` positions from its start.
 data Crossing { offset: Int, rank: u32, size: u16, address: u64, stride: u64, end_row: Int }
@@ -45,6 +49,8 @@ pub type SwappedRun {
   cache: Cache,
   grids: List<Grid>,
   sample_size: Int,
+  tiling: Tiling? = none,
+  side: Side = 1,
   misses: Int = 0,
   sweep: Int = 0,
   width: Int = 1,  // How many accesses an iteration usually has.
@@ -65,6 +71,15 @@ pub type SwappedRun {
 
 pub fn SwappedRun.new(geometry: Geometry, take grids: List<Grid>, sample_size: Int) -> SwappedRun {
   SwappedRun { cache: Cache.new(geometry), grids, sample_size }
+}
+
+// Its strips are to have the positions of the second order.
+pub fn SwappedRun.in_tiles(
+  geometry: Geometry,
+  take tiling: Tiling,
+  sample_size: Int,
+) -> SwappedRun {
+  SwappedRun { ..SwappedRun.new(geometry, tiling.grids, sample_size), side: tiling.side, tiling }
 }
 
 // Takes the strips in the trace's order.
@@ -107,6 +122,34 @@ inline fn SwappedRun.add_lane(edit self, lane: Lane, passes: Int, step: Int) {
   }
 
   column = Column { stride: lane.stride, passes }
+  tiling = @tiling else return @add_column(entry, column, step)
+
+  // Either of an access's two iterations may be the earlier one in tiles.
+  var position = tiling.position(lane.slot.earliest)
+  if lane.slot.latest != lane.slot.earliest {
+    position = min(position, tiling.position(lane.slot.latest))
+  }
+
+  @add_in_tiles(Entry { ..entry, position }, column)
+}
+
+// A column that begins inside a tile has to end there, so the rest becomes a second one.
+fn SwappedRun.add_in_tiles(edit self, entry: Entry, column: Column) {
+  (step, skipped) = (@side * @side, entry.position % @side)
+  passes = if skipped == 0 { column.passes } else { min(column.passes, @side - skipped) }
+  @add_column(entry, Column { ..column, passes }, step)
+  if passes == column.passes { return }
+
+  rest = Entry {
+    ..entry,
+    position: entry.position - skipped + step,
+    address: moved(entry.address, column.stride, passes),
+  }
+
+  @add_column(rest, Column { ..column, passes: column.passes - passes }, step)
+}
+
+inline fn SwappedRun.add_column(edit self, entry: Entry, column: Column, step: Int) {
   if edit @bands is some(bands) {
     bands.add(entry, column, step, @sample_size)
   } else {
@@ -122,6 +165,7 @@ fn SwappedRun.divide(edit self) {
   var bands = Bands {
     start: inside - (inside - grid.start) % (grid.rows * grid.step),
     span: grid.rows.ceil_div(band_count) * grid.step,
+    side: @side,
     all: List.filled(band_count, Band {}),
   }
 
@@ -139,9 +183,10 @@ inline fn Bands.add(edit self, entry: Entry, column: Column, step: Int, sample_s
     // The last access of the sweep before can come after the first of this one.
     number = max(next.position - @start, 0) / @span
     end = @start + (number + 1) * @span
-    passes = if left == 1 { 1 } else { min(left, (end - next.position).ceil_div(step)) }
+    rows = if left == 1 { 1 } else { (end - next.position).ceil_div(step) }
+    passes = min(left, rows * @side)
     @all[number].add(next, Column { ..column, passes }, step, sample_size)
-    next.position += passes * step
+    next.position += rows * step
     next.address = moved(next.address, column.stride, passes)
     left -= passes
   }
@@ -197,7 +242,7 @@ fn SwappedRun.run_band(edit self, take band: Band) {
 fn SwappedRun.run_whole(edit self) {
   var sample = replace(edit @whole, Sample {})
   sample.sort()
-  first = sample.entries[0].position
+  first = sample.entries[0].position.round_down(@side)
   for edit entry in sample.entries { entry.position -= first }
 
   is_repeat = sample == @latest
@@ -228,10 +273,13 @@ fn SwappedRun.run_rows(edit self, sample: Sample, limit: Int) {
 
     var is_sorted = true
     while sample.entries.get(next) is some(entry) and entry.position < (row + 1) * sample.step {
-      crossing = sample.crossing(entry, row)
-      is_sorted = is_sorted and @crossings.last().map(last => last.key() <= crossing.key()) != false
-      first_end = min(first_end, crossing.end_row)
-      @crossings.push(crossing)
+      sample.each_crossing(entry, row, @side, crossing => {
+        is_sorted =
+          is_sorted and @crossings.last().map(last => last.key() <= crossing.key()) != false
+        first_end = min(first_end, crossing.end_row)
+        @crossings.push(crossing)
+      })
+
       next += 1
     }
 
@@ -249,17 +297,20 @@ fn SwappedRun.run_rows(edit self, sample: Sample, limit: Int) {
   }
 }
 
-// Takes an entry that begins in this row. The crossing's address is what it would be in row 0.
-inline fn Sample.crossing(self, entry: Entry, row: Int) -> Crossing {
+// Takes an entry that begins in this row, and gives a crossing for each of its accesses there. A
+// crossing's address is what it would be in row 0.
+inline fn Sample.each_crossing(self, entry: Entry, row: Int, side: Side, visit: fn(Crossing)) {
   Entry { position, address, size, rank } = entry
   column = @column_of(entry)
-  Crossing {
-    offset: position - row * @step,
-    rank,
-    size,
-    address: moved(address, column.stride, -row),
-    stride: column.stride,
-    end_row: row + column.passes,
+  for pass in 0..min(side, column.passes) {
+    visit(Crossing {
+      offset: position + pass - row * @step,
+      rank,
+      size,
+      address: moved(address, column.stride, pass - row * side),
+      stride: column.stride *% u64(side),
+      end_row: row + (column.passes - pass).ceil_div(side),
+    })
   }
 }
 

@@ -1,0 +1,80 @@
+// Says where each iteration of a column-wise walk would come if the swap's two loops ran in tiles.
+//
+// Every loop keeps its place, but those two step by the tile's side, and two new innermost loops
+// run over the tile. Each tile has all of its positions, even if an edge or a triangle clips it.
+import ./folded { Folded }
+import ./schedule { Grid }
+import ./walks { Plan }
+
+pub type Side = Int where it >= 1
+
+pub type Tiling {
+  pub readonly side: Side,
+  layouts: List<Layout> = [],
+  pub readonly grids: List<Grid> = [],  // Each of their rows is a tile.
+}
+
+// A nest's first position in the second order and in tiles, and how many points these parts have.
+data Layout {
+  start: Int,
+  tiled_start: Int,
+  run: Int,  // The loops that may move and are outside the swap's two.
+  outer: Int,
+  middle: Int,  // The loops between the swap's two.
+  inner: Int,
+}
+
+// `second` is the walker's second order.
+pub fn Tiling.new(walker: Folded, second: Plan, side: Side) -> Tiling {
+  require second.order is :second
+
+  nests = walker.pieces.filter_map(piece => {
+    (nest, reach) = try walks.column_wise(piece)
+    if reach == second.reach { nest } else { none }
+  })
+
+  var tiling = Tiling { side }, tiled_start = 0
+  for at, grid in schedule.grids(walker, second) {
+    nest = nests[at]
+    (first, last) = (nest.loops.size - second.depth(nest), nest.loops.size - 1)
+    outer = last - second.reach
+    layout = Layout {
+      start: grid.start,
+      tiled_start,
+      run: nest.volume(first, outer),
+      outer: nest.loops[outer].extent,
+      middle: nest.volume(outer + 1, last),
+      inner: nest.loops[last].extent,
+    }
+
+    rows = layout.run * layout.outer.ceil_div(side) * layout.middle * layout.inner.ceil_div(side)
+    tiling.layouts.push(layout)
+    tiling.grids.push(Grid { start: tiled_start, rows, step: side * side })
+    tiled_start += nest.volume(0, first) * rows * side * side
+  }
+
+  tiling
+}
+
+// Takes an iteration's position in the second order.
+pub fn Tiling.position(self, in_second_order: Int) -> Int {
+  layout = @layouts[@layouts.partition_point(other => other.start <= in_second_order) - 1]
+  var number = in_second_order - layout.start
+  outer = take_digit(edit number, layout.outer)
+  run = take_digit(edit number, layout.run)
+  inner = take_digit(edit number, layout.inner)
+  middle = take_digit(edit number, layout.middle)
+
+  number = number * layout.run + run
+  number = number * layout.outer.ceil_div(@side) + outer / @side
+  number = number * layout.middle + middle
+  number = number * layout.inner.ceil_div(@side) + inner / @side
+  layout.tiled_start + (number * @side + outer % @side) * @side + inner % @side
+}
+
+// Removes the lowest digit of a number, and returns it.
+inline fn take_digit(edit number: Int, base: Int) -> Int {
+  digit = number % base
+  number /= base
+  digit
+}
