@@ -2,7 +2,7 @@
 import parallel
 import ./body { Body }
 import ./cache { Geometry }
-import ./estimate { Estimate }
+import ./estimate { Estimate, gains_enough }
 import ./hazards { Reversal }
 import ./loops { Nest }
 import ./order { Id }
@@ -25,8 +25,6 @@ pub data Advice {
   estimate: Estimate,
   verdict: Verdict,
 }
-
-pub const min_gain_percent = 10
 
 // Returns the advice for each loop nest, with the one that misses the cache most first.
 pub fn for_every_walk(recording: Recording, geometry: Geometry) -> List<Advice> {
@@ -191,8 +189,4 @@ fn advise(
   }
 
   Advice { walkers, walk, estimate: misses, verdict }
-}
-
-fn gains_enough(misses: Estimate) -> Bool {
-  misses.after < misses.before and misses.after * 100 <= misses.before * (100 - min_gain_percent)
 }

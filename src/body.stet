@@ -8,7 +8,7 @@ import ./order { Id }
 import ./recording { Recording, Stream }
 import ./schedule { Schedule, new_sweep }
 import ./turns { Turns }
-import ./walks { Plan }
+import ./walks { Order, Plan }
 
 // Where an instruction is in the loops, compared with the walker.
 pub type Place = walker | before | after | unknown
@@ -52,6 +52,13 @@ pub fn Body.find(recording: Recording, walker: Id, plan: Plan) -> Body {
   }
 
   Body { plan, members }
+}
+
+// Every order but `swap` has the same sweeps, and so the same members.
+pub fn Body.in_order(self, take order: Order) -> Body {
+  require @plan.order is not :swap, order is not :swap
+
+  Body { plan: Plan { ..@plan, order }, members: @members }
 }
 
 fn Survey.of(recording: Recording, walker: Id, plan: Plan) -> Survey {

@@ -11,6 +11,12 @@ import ./tiles { Side, Tiling }
 // Cache misses in the trace's order, and after the swap.
 pub data Estimate { accesses: Int, before: Int, after: Int }
 
+pub const min_gain_percent = 10
+
+pub fn gains_enough(misses: Estimate) -> Bool {
+  misses.after < misses.before and misses.after * 100 <= misses.before * (100 - min_gain_percent)
+}
+
 const default_sample_size = 1 << 16
 
 // If a sweep has too many irregular accesses to keep, only `sample_size` accesses from each band of
@@ -33,8 +39,19 @@ pub fn misses(
   Estimate { accesses, before: original.misses(), after: swapped.finish() }
 }
 
-// The same as `after`, by itself. With a `tile_side`, it's for tiles, and the body's plan has to be
-// the second order.
+// The estimate for leaving the loops as they are.
+pub fn unchanged(recording: Recording, body: Body, geometry: Geometry) -> Estimate {
+  var original = StripCache.new(geometry), accesses = 0
+  strips.replay(recording, body, strip => {
+    accesses += strip.passes * strip.lanes.size
+    original.run(strip)
+  })
+
+  Estimate { accesses, before: original.misses(), after: original.misses() }
+}
+
+// Returns just the misses in the plan's order. With a `tile_side` they're those of tiles instead,
+// and the plan has to be the second order.
 pub fn misses_after(
   recording: Recording,
   body: Body,

@@ -1,8 +1,8 @@
 // The report that a user reads.
 import io
-import ./advice { Advice, Verdict, min_gain_percent }
+import ./advice { Advice, Verdict }
 import ./cache { Geometry }
-import ./estimate { Estimate }
+import ./estimate { Estimate, min_gain_percent }
 import ./folded { Folded, Piece }
 import ./formula { distance }
 import ./hazards { Reversal }

@@ -2,6 +2,7 @@
 import ./folded { Folded, Piece }
 import ./formula { Formula, Span, distance, moved }
 import ./loops { Nest }
+import ./schedule
 import ./shape { are_real }
 
 // The swap exchanges the innermost loop with the one that's `reach` loops further out.
@@ -17,6 +18,11 @@ pub data Walk {
 
 // Whether its second order is anything but the swap, which is all that it can be for two loops.
 pub fn Walk.has_second_order(self) -> Bool { @second_depths.any(depth => depth > 2) }
+
+// Returns the printed loops in that order, outermost first.
+pub fn Walk.loops_in(self, order: Order) -> List<Int> {
+  schedule.new_order(@largest, Plan { reach: @reach, order })
+}
 
 // Whether two instructions that run in step see the same loops, and want the same two swapped.
 pub fn Walk.moves_with(self, other: Walk) -> Bool {

@@ -1,0 +1,88 @@
+// Chooses the best order of a walk's loops, or tiles.
+import parallel
+import ./body { Body }
+import ./cache { Geometry }
+import ./estimate { Estimate, gains_enough }
+import ./hazards
+import ./order { Id }
+import ./recording { Recording }
+import ./tiles { Side }
+import ./walks { Arrangement, Order, Plan, Walk }
+
+pub type Candidate = order(Order) | tiles(Side)
+
+pub data Choice { candidate: Candidate, estimate: Estimate }
+
+// If more loops than this may move, the only orders to be tried are the second and the swap.
+const most_listed_loops = 4
+
+const tile_sides: List<Side> = [8, 16, 32, 64]
+
+// Returns none if no candidate is safe and gains enough, or if the second order may be unsafe.
+pub fn find(recording: Recording, walker: Id, walk: Walk, geometry: Geometry) -> Choice? {
+  second = Body.find(recording, walker, Plan { reach: walk.reach, order: :second })
+  if hazards.first_reversal(recording, second) is not none { return none }
+
+  unchanged = estimate.unchanged(recording, second, geometry)
+  tried = parallel.map(candidates(walk), candidate => {
+    after = match candidate {
+      :order(order) => estimate.misses_after(recording, second.in_order(order), geometry)
+      :tiles(side) => estimate.misses_after(recording, second, geometry, side)
+    }
+
+    Choice { candidate, estimate: Estimate { ..unchanged, after } }
+  })
+
+  choose(tried, candidate => is_shown_safe(recording, second, candidate))
+}
+
+// Returns them with the most preferred first. An order that would come twice is only the first.
+fn candidates(walk: Walk) -> List<Candidate> {
+  var orders: List<Order> = [:second]
+  if walk.has_second_order() { orders.push(:wide_swap) }
+
+  depth = walk.second_depths[0]
+  if depth <= most_listed_loops and walk.second_depths.all(other => other == depth) {
+    var known = orders.map(order => walk.loops_in(order))
+    known.push(List.filled_by(walk.largest.loops.size, at => at))
+    listed = arrangements(depth).map(loops => Order.listed(loops))
+    orders.append(listed.filter(order => not known.has(walk.loops_in(order))))
+  }
+
+  orders.map(order => Candidate.order(order)) + tile_sides.map(side => Candidate.tiles(side))
+}
+
+// Returns every order of that many loops, alphabetically.
+fn arrangements(count: Int) -> List<Arrangement> {
+  var begun: List<List<Int>> = [[]]
+  for _ in 0..count {
+    begun = begun.flat_map(first => {
+      List.filled_by(count, at => at).filter(at => not first.has(at)).map(at => first + [at])
+    })
+  }
+
+  begun.map(loops => Arrangement(loops))
+}
+
+// `second` is the body of the second order, which has been found safe.
+fn is_shown_safe(recording: Recording, second: Body, candidate: Candidate) -> Bool {
+  match candidate {
+    :order(:second) | :tiles(_) => true  // Tiles only reverse what the second order does.
+    :order(order) => hazards.first_reversal(recording, second.in_order(order)) is none
+  }
+}
+
+// Takes the most preferred first. A check of safety is slow, so it makes only those that matter.
+fn choose(tried: [Choice], is_safe: fn(Candidate) -> Bool) -> Choice? {
+  gaining = tried.filter(one => gains_enough(one.estimate))
+  by_misses = gaining.sorted_by(one => one.estimate.after)
+  fewest = try by_misses.first_where(one => is_safe(one.candidate))
+
+  // Those with fewer misses than that were found unsafe.
+  least = fewest.estimate.after
+  gaining.first_where(one => {
+    least <= one.estimate.after
+      and 10 * one.estimate.after <= 11 * least
+      and (one == fewest or is_safe(one.candidate))
+  })
+}
