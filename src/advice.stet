@@ -1,5 +1,6 @@
-// Decides, for each column-wise walk, whether to suggest swapping its loops.
+// Decides, for each column-wise walk, whether to suggest swapping its loops, or something better.
 import parallel
+import ./best { Choice }
 import ./body { Body }
 import ./cache { Geometry }
 import ./estimate { Estimate, gains_enough }
@@ -24,10 +25,20 @@ pub data Advice {
   walk: Walk,
   estimate: Estimate,
   verdict: Verdict,
+  best: Best = :not_sought,
 }
 
+pub type Best = not_sought | not_found | found(Choice)
+
+// Whether to try only the swap, or other orders and tiles too.
+pub type Goal = swap | best
+
 // Returns the advice for each loop nest, with the one that misses the cache most first.
-pub fn for_every_walk(recording: Recording, geometry: Geometry) -> List<Advice> {
+pub fn for_every_walk(
+  recording: Recording,
+  geometry: Geometry,
+  goal: Goal = :swap,
+) -> List<Advice> {
   all_walks = parallel.map(recording.streams, stream => walks.find(stream.addresses))
   var unexplained = copy all_walks, questions = List<Question>()
   for id in 0..unexplained.size {
@@ -55,8 +66,13 @@ pub fn for_every_walk(recording: Recording, geometry: Geometry) -> List<Advice> 
 
   unsafe = unsafe_walks(all)
   all.parallel_each((at, edit one) => {
-    one.withhold_if_disputed(questions[at].loop_body, unsafe)
-    one.withhold_if_unsafe(recording, questions[at].second_orders(all_walks))
+    question = questions[at]
+    (dispute, second_orders) = (question.dispute(unsafe), question.second_orders(all_walks))
+    one.withhold_if_disputed(dispute)
+    one.withhold_if_unsafe(recording, second_orders)
+    if goal is :best {
+      one.best = question.best(recording, dispute, second_orders, geometry)
+    }
   })
 
   all.sorted_by(advice => -advice.estimate.before)
@@ -75,23 +91,12 @@ fn unsafe_walks(all: [Advice]) -> Map<Id, UnsafeWalk> {
   found
 }
 
-// Walkers that run in step can show different loops, as `gain[y][x % 8]` and `a[y][x]` do. Either
-// could be what the programmer wrote, so both swaps have to be safe.
-fn Advice.withhold_if_disputed(edit self, loop_body: Body, unsafe: Map<Id, UnsafeWalk>) {
+fn Advice.withhold_if_disputed(edit self, dispute: Reversal?) {
   // What's proved of a suggestion still holds.
   claim self == Advice { ..old self, verdict: @verdict }
   claim @verdict == old @verdict or @verdict is :disputed(_)
 
-  if @verdict is not :swap { return }
-
-  for member in loop_body.members {
-    if member.runs_once_per_iteration
-        and unsafe.get(member.id) is some(theirs)
-        and not theirs.loops.has_bounds_of(@walk.largest) {
-      @verdict = :disputed(theirs.reversal)
-      return
-    }
-  }
+  if @verdict is :swap and dispute is some(reversal) { @verdict = :disputed(reversal) }
 }
 
 // A loop nest to advise on.
@@ -99,6 +104,21 @@ type Question { loop_body: Body, walkers: List<Id>, walk: Walk, strays: Int }
   // The swap that's checked is the one that the advice names.
   claim @loop_body.plan == Plan { reach: @walk.reach }
   claim @loop_body.members.first()?.id == @walkers.first()
+
+// Walkers that run in step can show different loops, as `gain[y][x % 8]` and `a[y][x]` do. Either
+// could be what the programmer wrote, so both swaps have to be safe. This returns what's against
+// another's.
+fn Question.dispute(self, unsafe: Map<Id, UnsafeWalk>) -> Reversal? {
+  for member in @loop_body.members {
+    if member.runs_once_per_iteration
+        and unsafe.get(member.id) is some(theirs)
+        and not theirs.loops.has_bounds_of(@walk.largest) {
+      return theirs.reversal
+    }
+  }
+
+  none
+}
 
 // Returns each different second order that the loops' walkers show, with the first to show it.
 //
@@ -119,6 +139,27 @@ fn Question.second_orders(self, all_walks: [Walk?]) -> List<(Id, Plan)> {
   shown.map(((id, walk)) => (id, Plan { reach: walk.reach, order: :second }))
 }
 
+// This doesn't go by the verdict, since that only gives the first reason against the swap.
+fn Question.best(
+  self,
+  recording: Recording,
+  dispute: Reversal?,
+  second_orders: [(Id, Plan)],
+  geometry: Geometry,
+) -> Best {
+  if @strays > 0 or @walk.is_fragmented or dispute is not none { return :not_found }
+
+  // The first walker's own is checked as the choice is made.
+  walker = @walkers[0]
+  if not are_safe(recording, second_orders.filter(order => order.0 != walker)) { return :not_found }
+
+  if best.find(recording, walker, @walk, geometry) is some(choice) {
+    :found(choice)
+  } else {
+    :not_found
+  }
+}
+
 fn Advice.withhold_if_unsafe(edit self, recording: Recording, second_orders: [(Id, Plan)]) {
   // If the swap is still suggested, none of these orders reverses a write and another access to
   // the same address either.
@@ -134,15 +175,18 @@ fn Advice.withhold_if_unsafe(edit self, recording: Recording, second_orders: [(I
   claim self == Advice { ..old self, verdict: @verdict }
   claim @verdict == old @verdict or (old @verdict is :swap and @verdict is :may_be_one_loop)
 
-  if @verdict is not :swap { return }
+  if @verdict is :swap and not are_safe(recording, second_orders) { @verdict = :may_be_one_loop }
+}
 
+fn are_safe(recording: Recording, second_orders: [(Id, Plan)]) -> Bool {
   for (walker, plan) in second_orders {
     // This order's loops may reach further out than the swap's, and so have more code in them.
     if hazards.first_reversal(recording, Body.find(recording, walker, plan)) is not none {
-      @verdict = :may_be_one_loop
-      return
+      return false
     }
   }
+
+  true
 }
 
 fn advise(

@@ -141,3 +141,62 @@ test "an unsafe second order changes no verdict but a suggestion" {
   expect verdicts(accesses + [load(1, 8), store(2, 8)]) == [:has_strays(1)]
   expect verdicts(packed) is [:reverses(_), :disputed(_)]
 }
+
+// Returns each walk's verdict on the swap, and whether an order or tiles were chosen.
+fn with_best(accesses: [Access], geometry: Geometry = tiny) -> List<(Verdict, Bool)> {
+  recording = record(accesses)
+  all = for_every_walk(recording, geometry, :best)
+  expect all.map(one => Advice { ..one, best: :not_sought }) == for_every_walk(recording, geometry)
+  all.map(one => (one.verdict, one.best is :found(_)))
+}
+
+fn transposed(row: Int, column: Int) -> Access { store(5, 640_000 + cell(column, row)) }
+
+test "nothing is chosen for a walk that can't all be checked, whatever reason is given" {
+  whole = by_columns(40, 40, (row, column) => [load(1, cell(row, column)), transposed(row, column)])
+  expect with_best(whole) == [(:gains_too_little, true)]
+  expect with_best(whole + [load(1, 8)]) == [(:gains_too_little, false)]
+  expect with_best(whole[..1600] + whole[1680..]) == [(:gains_too_little, false)]
+}
+
+test "nothing is chosen if another walker's loops can't be swapped, whatever reason is given" {
+  (back, is_chosen) = each((32, false), (0, true))
+  accesses = by_columns(40, 128, (row, column) => {
+    pixel = 64_000 + 1600 * row + 8 * column
+    gain = load(3, 256_000 + 1600 * row + 8 * (column % 32))
+    by_rows = List.filled_by(3, at => load(6 + at, 640_000 + 64_064 * at + cell(column, row)))
+    [gain, load(1, pixel + 1600 - 8 * back), store(2, pixel)] + by_rows
+  })
+
+  found = with_best(accesses, Geometry { ..tiny, kibibytes: 2 })
+  expect found.size == 2 and found.any(one => one.0 is :gains_too_little)
+  expect found.all(one => one.1 == is_chosen)
+}
+
+test "nothing is chosen if the second order is unsafe for any walker in step" {
+  (back, expected) = each((10, (Verdict.may_be_one_loop, false)), (0, (Verdict.swap, true)))
+  accesses = by_modules((row, column) => {
+    gain = load(3, 64_000 + cell(row, column % 5))
+    [gain, load(1, cell(row + 1, column - back)), store(2, cell(row, column))]
+  })
+
+  expect with_best(accesses) == [expected]
+}
+
+test "one choice covers every call of a routine" {
+  expect with_best(shift(64_000) + shift(128_000)) == [(:swap, true)]
+  expect with_best(shift(64_000) + shift(0)) is [(:reverses(_), false)]
+}
+
+test "a choice is estimated over the code between two modules too" {
+  (reads, is_chosen) = each((40, true), (3000, false))
+  accesses = by_modules((row, column) => {
+    count = if row == 0 and column % 5 == 0 and column > 0 { reads } else { 0 }
+    List.filled_by(count, at => load(2, 640_000 + 64 * at)) + [load(1, cell(row, column))]
+  })
+
+  [one] = for_every_walk(record(accesses), tiny, :best) else panic("there's one nest")
+  expect one.verdict == :swap and one.estimate.accesses == 1280
+  expect (one.best is :found(_)) == is_chosen
+  if one.best is :found(choice) { expect choice.estimate.accesses == 1280 + 7 * reads }
+}

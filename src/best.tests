@@ -1,6 +1,6 @@
 import random
 import ./cache { Cache }
-import ./helpers { access, by_columns, load, record, store }
+import ./helpers { access, by_columns, load, offset, points, record, store }
 import ./loops { variable_name }
 import ./plain
 import ./trace { Access, Kind }
@@ -18,23 +18,9 @@ fn Candidate.name(self, walk: Walk) -> Text {
   }
 }
 
-// Every value of the variables of loops with these counts, in order.
-fn points(counts: [Int]) -> List<List<Int>> {
-  var all: List<List<Int>> = [[]]
-  for count in counts {
-    all = all.flat_map(outer => List.filled_by(count, at => outer + [at]))
-  }
-
-  all
-}
-
-fn dot(strides: [Int], point: [Int]) -> Int {
-  List.filled_by(point.size, at => strides[at] * point[at]).sum()
-}
-
 // Loops of four passes, with these strides.
 fn nest_of(base: Int, strides: [Int]) -> List<Access> {
-  points(strides.map(_ => 4)).map(point => load(1, base + dot(strides, point)))
+  points(strides.map(_ => 4)).map(point => load(1, base + offset(strides, point)))
 }
 
 fn tried_for(accesses: [Access]) -> Text {
@@ -122,7 +108,7 @@ fn random_routine(edit rng: random.Rng) -> Routine {
     var own = copy strides
     if rng.chance(0.7) { rng.shuffle(edit own) }
     if rng.chance(0.3) { own[rng.below(own.size)] = 0 }
-    shift = dot(strides, strides.map(_ => rng.between(-1, 1)))
+    shift = offset(strides, strides.map(_ => rng.between(-1, 1)))
     base = if rng.chance(0.2) { 100_000 + shift } else { 100_000 * (number + 1) }
     statements.push(Statement { kind: Kind.all[rng.below(3)], base, strides: own })
   }
@@ -138,7 +124,7 @@ fn Routine.run(self, key: fn([Int]) -> List<Int>) -> List<(Int, Access)> {
   List.filled_by(keys.size, at => at).sorted_by(at => keys[at][..]).flat_map(at => {
     List.filled_by(@statements.size, pc => {
       Statement { kind, base, strides } = @statements[pc]
-      (at * @statements.size + pc, access(pc, kind, base + dot(strides, @points[at])))
+      (at * @statements.size + pc, access(pc, kind, base + offset(strides, @points[at])))
     })
   })
 }

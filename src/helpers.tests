@@ -29,6 +29,20 @@ pub fn by_columns(rows: Int, columns: Int, body: fn(Int, Int) -> List<Access>) -
   accesses
 }
 
+// Every value of the variables of loops with these counts, in order.
+pub fn points(counts: [Int]) -> List<List<Int>> {
+  var all: List<List<Int>> = [[]]
+  for count in counts {
+    all = all.flat_map(outer => List.filled_by(count, at => outer + [at]))
+  }
+
+  all
+}
+
+pub fn offset(strides: [Int], point: [Int]) -> Int {
+  List.filled_by(point.size, at => strides[at] * point[at]).sum()
+}
+
 pub fn record(accesses: [Access], min_repeats: Repeats = 4, batch_size: Int = 20_000) -> Recording {
   var recorder = Recorder.new(min_repeats)
   for some_accesses in accesses.chunks(batch_size) {

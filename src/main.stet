@@ -14,6 +14,7 @@ import ./trace { Access, DamagedLine }
 data Options {
   file: cli.FileOrDash?,
   all: Bool,                   // list every instruction, formula and leftover
+  best: Bool,                  // try other orders of the loops, and tiles
   expand: Bool,                // print the trace, rebuilt from the formulas and leftovers
   min_repeats: Repeats = 4,    // claim a stride only after N passes of its loop
   cache_kib: Kibibytes = 32,   // estimate for a cache of N KiB
@@ -36,7 +37,8 @@ fn write_output(recording: Recording, options: Options) {
     if options.expand {
       write_trace(recording, add)
     } else {
-      report.write(recording, geometry, if options.all { :full } else { :brief }, add)
+      detail: report.Detail = if options.all { :full } else { :brief }
+      report.write(recording, geometry, detail, if options.best { :best } else { :swap }, add)
     }
   })
 }

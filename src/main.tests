@@ -1,6 +1,7 @@
 // These tests run the real main on a simulated machine.
 import server/scenarios { CommandResult, run_command, write_file }
-import ./helpers { access, by_columns, load, store, trace_text }
+import ./helpers { access, by_columns, load, offset, points, store, trace_text }
+import ./trace { ByteCount, Kind }
 
 fn with_tool(scene: fn()) {
   scenarios.run(main, autostart: false, files: [("in", "1 R 10 8\n1 R 18 8\n")], scene)
@@ -163,5 +164,131 @@ test "a byte that's written inside a double is the same address, beside a mask" 
           cache misses  143 -> about 177 (24% more), in the loops' 192 accesses
         Keep this order: a swap would move 0x408's write of 0x100203 ahead of an earlier write of it.
       """)
+  })
+}
+
+// Each statement's kind, first address and strides. Their PCs go up in fours from 0x400.
+fn loops_text(counts: [Int], size: ByteCount, statements: [(Kind, Int, List<Int>)]) -> Text {
+  trace_text(points(counts).flat_map(point => {
+    List.filled_by(statements.size, at => {
+      (kind, base, strides) = statements[at]
+      access(0x400 + 4 * at, kind, base + offset(strides, point), size)
+    })
+  }))
+}
+
+fn transpose_text() -> Text {
+  loops_text([20, 20], 8, [(:load, 0x100000, [8, 192]), (:store, 0x200000, [192, 8])])
+}
+
+// Only the lines after the first walk's formula differ from the report without the option.
+fn expect_best(text: Str, lines: Str) {
+  with_tool(() => {
+    usual = run_command("--cache-kib 1 --cache-ways 2", input: text).stdout
+    from = usual.find_bytes("  With ") else panic("it's column-wise")
+    to = usual.find_bytes("\n\nRecovered loops") else panic("it's a whole report")
+    expect run_command("--best --cache-kib 1 --cache-ways 2", input: text)
+      == CommandResult { stdout: "{usual[..from]}  {lines}{usual[to..]}" }
+  })
+}
+
+test "--best names the order that it chooses" with scenarios {
+  (text, order, misses) = each(
+    (
+      loops_text([16, 5, 5], 4, [
+        (:load, 0x100000, [4, 1536, 192]),
+        (:modify, 0x200040, [4, 0, 0]),
+      ]),
+      "j, k, i",
+      "401 -> about 26 (94% fewer), in the loops' 800",
+    ),
+    (
+      loops_text([4, 8, 16], 8, [(:load, 0x100000, [0, 8, 192]), (:store, 0x200040, [0, 8, 192])]),
+      "i, k, j",
+      "1,024 -> about 128 (88% fewer), in the loops' 1,024",
+    ),
+    (
+      loops_text([12, 4, 4], 8, [
+        (:load, 0x100000, [8, 192, 2880]),
+        (:load, 0x200040, [8, 0, 192]),
+        (:modify, 0x300080, [192, 0, 8]),
+      ]),
+      "k, i, j",
+      "194 -> about 95 (51% fewer), in the loops' 576",
+    ),
+  )
+
+  expect_best(text, """
+    With the loops in the order {order}:
+        cache misses  {misses} accesses
+      Suggestion: use this order. No write would cross another access to its address.
+    """)
+}
+
+test "--best chooses tiles for a transpose" with scenarios {
+  triangle = trace_text(by_columns(28, 28, (row, column) => {
+    read = access(0x400, :load, 0x100000 + 192 * row + 4 * column, 4)
+    write = access(0x404, :store, 0x200000 + 192 * column + 4 * row, 4)
+    if row >= column { [read, write] } else { [] }
+  }))
+
+  (text, misses) = each(
+    (transpose_text(), "393 -> about 120 (69% fewer), in the loops' 800"),
+    (triangle, "302 -> about 108 (64% fewer), in the loops' 812"),
+  )
+
+  expect_best(text, """
+    With i and j in tiles of 8 by 8:
+        cache misses  {misses} accesses
+      Suggestion: use these tiles. No write would cross another access to its address.
+    """)
+}
+
+test "if --best chooses nothing, it adds a line to the swap's" with scenarios {
+  (text, pair, stride, misses, verdict) = each(
+    (
+      loops_text([12, 20], 8, [(:load, 0x1000f8, [8, 192]), (:store, 0x100040, [8, 192])]),
+      "i and j",
+      192,
+      "242 -> about 62 (74% fewer), in the loops' 480",
+      "Keep this order: a swap would move 0x400's read of 0x100100 "
+        + "ahead of an earlier write of it.",
+    ),
+    (
+      loops_text([4, 4, 20], 8, [
+        (:load, 0x100158, [40, 8, 320]),
+        (:store, 0x100040, [40, 8, 320]),
+      ]),
+      "j and k",
+      320,
+      "527 -> about 163 (69% fewer), in the loops' 640",
+      "No suggestion: two of these loops may be one in the source, and that swap may be unsafe.",
+    ),
+    (
+      transpose_text().lines()[..774].join("\n") + "\n",
+      "i and j",
+      192,
+      "373 -> about 354 (5% fewer), in the loops' 760",
+      "No suggestion: a swap would save under 10% of the misses.",
+    ),
+  )
+
+  expect_best(text, """
+    With {pair} swapped:
+        inner stride  {stride} -> 8 bytes
+        cache misses  {misses} accesses
+      {verdict}
+      No other order or tiling was found to be safe and save 10%.
+    """)
+}
+
+test "--best works on a file and with --all, and has no effect on --expand" with scenarios {
+  text = transpose_text()
+  with_tool(() => {
+    write_file("t", text)
+    expect run_command("--all --best --min-repeats 5 --cache-kib 1 --cache-ways 2 t")
+      == run_command("--best --cache-kib 1 --cache-ways 2", input: text)
+    expect run_command("--best --expand t") == CommandResult { stdout: text }
+    expect run_command("--best in") == run_command("in")
   })
 }

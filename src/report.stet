@@ -1,6 +1,7 @@
 // The report that a user reads.
 import io
-import ./advice { Advice, Verdict }
+import ./advice { Advice, Goal, Verdict }
+import ./best { Choice }
 import ./cache { Geometry }
 import ./estimate { Estimate, min_gain_percent }
 import ./folded { Folded, Piece }
@@ -9,6 +10,7 @@ import ./hazards { Reversal }
 import ./loops { Nest, variable_name }
 import ./recording { Recording, Stream }
 import ./trace { Instruction }
+import ./walks { Walk }
 
 // How many of each thing a report shows, before it says how many it left out.
 pub table Detail | instructions: Int | pieces: Int     | leftovers: Int {
@@ -20,12 +22,13 @@ pub fn write(
   recording: Recording,
   geometry: Geometry,
   detail: Detail,
+  goal: Goal,
   add: fn([u8]) fails io.Error,
 ) {
   add(summary(recording.streams))
   if recording.streams.is_empty() { return }
 
-  all_advice = advice.for_every_walk(recording, geometry)
+  all_advice = advice.for_every_walk(recording, geometry, goal)
   add(walks_heading(all_advice.size, geometry))
   for one in all_advice { add(advice_text(recording.streams, one)) }
 
@@ -57,30 +60,64 @@ fn walks_heading(count: Int, geometry: Geometry) -> Text {
     + "with {geometry.line_bytes}-byte lines)\n"
 }
 
+const nothing_is_reversed = "No write would cross another access to its address."
+
 fn advice_text(streams: [Stream], one: Advice) -> Text {
-  nest = one.walk.largest
-  inner = nest.loops.size - 1
-  outer = inner - one.walk.reach
-  pair = "{variable_name(outer)} and {variable_name(inner)}"
-  old_stride = distance(nest.loops[inner].stride)
-  new_stride = distance(nest.loops[outer].stride)
   walkers = one.walkers.map(id => "0x{streams[id].instruction.pc.hex(1)}").join(", ")
+  cure = match one.best {
+    :not_sought => swap_text(streams, one)
+    :not_found => swap_text(streams, one)
+      + "\n  No other order or tiling was found to be safe and save {min_gain_percent}%."
+    :found(choice) => choice_text(one.walk, choice)
+  }
 
   """
 
     {walkers} {if one.walkers.size == 1 { "walks" } else { "walk" }} down columns
-      {nest.text()}
-      With {pair} swapped:
+      {one.walk.largest.text()}
+      {cure}
+
+    """
+}
+
+// Names the swap's two loops.
+fn pair_text(walk: Walk) -> Text {
+  inner = walk.largest.loops.size - 1
+  "{variable_name(inner - walk.reach)} and {variable_name(inner)}"
+}
+
+fn swap_text(streams: [Stream], one: Advice) -> Text {
+  (loops, pair) = (one.walk.largest.loops, pair_text(one.walk))
+  old_stride = distance(loops[loops.size - 1].stride)
+  new_stride = distance(loops[loops.size - 1 - one.walk.reach].stride)
+
+  """
+    With {pair} swapped:
         inner stride  {old_stride} -> {new_stride} bytes
         cache misses  {estimate_text(one.estimate)}
       {verdict_text(streams, one.verdict, pair)}
+    """
+}
 
+fn choice_text(walk: Walk, choice: Choice) -> Text {
+  (change, noun) = match choice.candidate {
+    :order(order) => {
+      names = walk.loops_in(order).map(at => variable_name(at))
+      ("the loops in the order {names.join(", ")}", "this order")
+    }
+    :tiles(side) => ("{pair_text(walk)} in tiles of {side} by {side}", "these tiles")
+  }
+
+  """
+    With {change}:
+        cache misses  {estimate_text(choice.estimate)}
+      Suggestion: use {noun}. {nothing_is_reversed}
     """
 }
 
 fn verdict_text(streams: [Stream], verdict: Verdict, pair: Str) -> Text {
   match verdict {
-    :swap => "Suggestion: swap loops {pair}. No write would cross another access to its address."
+    :swap => "Suggestion: swap loops {pair}. {nothing_is_reversed}"
     :reverses(reversal) if reversal.is_certain =>
       "Keep this order: a swap would move {reversal_text(streams, reversal)}."
     :reverses(reversal) => "No suggestion: a swap might move {reversal_text(streams, reversal)}.\n"

@@ -7,6 +7,7 @@ fn report_text(accesses: [Access], detail: Detail = :brief) -> Text {
     record(accesses),
     Geometry { kibibytes: 1, ways: 4, line_bytes: 64 },
     detail,
+    :swap,
     piece => bytes.extend(piece),
   )
   bytes.into_text() else panic("a report is text")
