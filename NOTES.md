@@ -4,6 +4,10 @@
 - **Whose loops may move under `--best`?** Instructions that are listed together can have different
   second orders, as `gain[y][x % 9]` and `a[y][x]` do. All of those have to be safe, but the printed
   formula alone decides which loops may move. So if `gain` is read first, fewer orders are tried.
+- **What does the printed second order mean for a call with a shorter run?** With k, i, j printed for
+  the largest call, another call's i may not go along the row. By the ticket that i stays, but if it's
+  the same loop in the source, following the advice moves it. To keep rule 8, the second order is
+  chosen only if it's safe both ways. A loop with no stride is taken to call the routine, and stays.
 - **Should today's suggestion stay if `--best` chooses nothing?** It does, as the ticket says. That
   happens where a swap saves 10% of its own loops' misses, but not of all the loops that may move.
 

@@ -33,7 +33,7 @@ pub fn find(recording: Recording, walker: Id, walk: Walk, geometry: Geometry) ->
     Choice { candidate, estimate: Estimate { ..unchanged, after } }
   })
 
-  choose(tried, candidate => is_shown_safe(recording, second, candidate))
+  choose(tried, candidate => is_shown_safe(recording, second, walk, candidate))
 }
 
 // Returns them with the most preferred first. An order that would come twice is only the first.
@@ -65,11 +65,22 @@ fn arrangements(count: Int) -> List<Arrangement> {
 }
 
 // `second` is the body of the second order, which has been found safe.
-fn is_shown_safe(recording: Recording, second: Body, candidate: Candidate) -> Bool {
+fn is_shown_safe(recording: Recording, second: Body, walk: Walk, candidate: Candidate) -> Bool {
   match candidate {
-    :order(:second) | :tiles(_) => true  // Tiles only reverse what the second order does.
+    :tiles(_) => true  // They only reverse what the second order does.
+    :order(:second) => is_safe_as_printed(recording, second, walk)
     :order(order) => hazards.first_reversal(recording, second.in_order(order)) is none
   }
+}
+
+// The second order is printed for the largest call. Another call with a shorter run may have the
+// same loops in the source, and then all of those would move in it too.
+fn is_safe_as_printed(recording: Recording, second: Body, walk: Walk) -> Bool {
+  printed = second.plan.depth(walk.largest)
+  if walk.second_depths.all(depth => depth >= printed) { return true }
+
+  plan = Plan { reach: walk.reach, order: :stretched(printed) }
+  hazards.first_reversal(recording, Body.find(recording, second.members[0].id, plan)) is none
 }
 
 // Takes the most preferred first. A check of safety is slow, so it makes only those that matter.

@@ -200,3 +200,25 @@ test "the random routines include every kind of choice" {
 
   expect names.count(name => name.size == 4) > 3
 }
+
+// Three loops that copy within an array. Only a short `outer_stride` goes along the row.
+fn copies(base: Int, outer_stride: Int, rows: Int, source: Int) -> List<Access> {
+  points([4, 4, rows]).flat_map(point => {
+    address = base + offset([outer_stride, 8, 328], point)
+    [load(1, address + source), store(2, address)]
+  })
+}
+
+test "the order that's printed is safe in a call where its outer loop doesn't go along the row" {
+  // In the order k, i, j, a frame that reads a later row of the one before would read it too soon.
+  (outer_stride, source, expected) = each(
+    (90_000, 328 - 90_000, "ikj"),
+    (90_000, -90_000, "kij"),
+    (0, 328, "kij"),  // This loop only calls the routine again, so it stays where it is.
+  )
+
+  recording = record(copies(100_000, 40, 60, 0) + copies(1_000_000, outer_stride, 20, source))
+  walk = walk_in(recording)
+  expect walk.second_depths == [3, 2]
+  expect find(recording, 0, walk, tiny).map(choice => choice.candidate.name(walk)) == expected
+}

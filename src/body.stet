@@ -54,9 +54,9 @@ pub fn Body.find(recording: Recording, walker: Id, plan: Plan) -> Body {
   Body { plan, members }
 }
 
-// Every order but `swap` has the same sweeps, and so the same members.
+// These orders have the second order's sweeps, and so the same members.
 pub fn Body.in_order(self, take order: Order) -> Body {
-  require @plan.order is not :swap, order is not :swap
+  require @plan.order is :second, order is :second | :wide_swap | :listed(_)
 
   Body { plan: Plan { ..@plan, order }, members: @members }
 }

@@ -56,9 +56,9 @@ spec fn loop_at(nest: Nest, plan: Plan, place: Int) -> Int {
   outer = last - plan.reach
   match plan.order {
     :swap | :wide_swap => if place == last { outer } else if place == outer { last } else { place }
-    :second if place < first => place
-    :second if place < first + plan.reach => outer + 1 + (place - first)
-    :second => place - plan.reach
+    :second | :stretched(_) if place < first => place
+    :second | :stretched(_) if place < first + plan.reach => outer + 1 + (place - first)
+    :second | :stretched(_) => place - plan.reach
     :listed(loops) if loops.size == plan.depth(nest) and first <= place <= last =>
       first + loops[place - first]
     :listed(_) => place
@@ -280,7 +280,7 @@ pub fn new_order(nest: Nest, plan: Plan) -> List<Int> {
   var loops = List.filled_by(count, at => at)
   match plan.order {
     :swap | :wide_swap => loops.swap(outer, count - 1)
-    :second => loops = loops[..first] + loops[outer + 1..] + loops[first..outer + 1]
+    :second | :stretched(_) => loops = loops[..first] + loops[outer + 1..] + loops[first..outer + 1]
     :listed(listed) => {
       if first + listed.size != count { panic("an order lists every loop that may move") }
       loops = loops[..first] + listed.map(at => first + at)

@@ -68,6 +68,10 @@ pub type Order =
   | wide_swap            // The same two loops change places as in the swap.
   | listed(Arrangement)  // It's only for nests in which just that many loops may move.
 
+  // The second order, with its run stretched until it rearranges that many loops, if the nest has
+  // them. A loop with no stride only does the walk again, and ends the run.
+  | stretched(Int)
+
 // Some loops in a new order, outermost first. They're numbered from 0 in their old order.
 pub type Arrangement = List<Int> where is_arrangement(it)
 
@@ -86,12 +90,20 @@ pub fn Plan.depth(self, nest: Nest) -> Int {
   claim @reach < result <= nest.loops.size
   claim match @order {
     :swap => result == @reach + 1
+    :stretched(depth) => result >= depth or first == 0 or nest.loops[first - 1].stride == 0
     else => (first == 0 or not goes_along_row(nest, first - 1))
       and every at in first..nest.loops.size - 1 - @reach { goes_along_row(nest, at) }
   }
 
   var outermost = nest.loops.size - 1 - @reach
   while @order is not :swap and outermost > 0 and goes_along_row(nest, outermost - 1) {
+    outermost -= 1
+  }
+
+  while @order is :stretched(depth)
+      and nest.loops.size - outermost < depth
+      and outermost > 0
+      and nest.loops[outermost - 1].stride != 0 {
     outermost -= 1
   }
 

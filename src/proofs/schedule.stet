@@ -8,9 +8,9 @@ spec fn place_of(nest: Nest, plan: Plan, at: Int) -> Int {
   (first, outer) = (nest.loops.size - plan.depth(nest), nest.loops.size - 1 - plan.reach)
   match plan.order {
     :swap | :wide_swap => loop_at(nest, plan, at)
-    :second if at < first => at
-    :second if at <= outer => at + plan.reach
-    :second => first + (at - outer - 1)
+    :second | :stretched(_) if at < first => at
+    :second | :stretched(_) if at <= outer => at + plan.reach
+    :second | :stretched(_) => first + (at - outer - 1)
     :listed(loops) if loops.size == plan.depth(nest) and loops.find(at - first) is some(place) =>
       first + place
     :listed(_) => at
