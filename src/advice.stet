@@ -147,6 +147,17 @@ fn Question.best(
   second_orders: [(Id, Plan)],
   geometry: Geometry,
 ) -> Best {
+  // Nothing is chosen unless all of the walk was checked, and no other walker's loops are unsafe.
+  claim if result is :found(_) {
+    @strays <= 0 and not @walk.is_fragmented and dispute is none and every order in second_orders {
+      if order.0 != @walkers[0] and Body.find(recording, order.0, order.1) returns found {
+        safety.is_safe_among(recording, found, found.members)
+      }
+    }
+  }
+
+  claim if result is :found(choice) { best.find returned choice }
+
   if @strays > 0 or @walk.is_fragmented or dispute is not none { return :not_found }
 
   // The first walker's own is checked as the choice is made.
@@ -179,6 +190,14 @@ fn Advice.withhold_if_unsafe(edit self, recording: Recording, second_orders: [(I
 }
 
 fn are_safe(recording: Recording, second_orders: [(Id, Plan)]) -> Bool {
+  claim if result {
+    every order in second_orders {
+      if Body.find(recording, order.0, order.1) returns found {
+        safety.is_safe_among(recording, found, found.members)
+      }
+    }
+  }
+
   for (walker, plan) in second_orders {
     // This order's loops may reach further out than the swap's, and so have more code in them.
     if hazards.first_reversal(recording, Body.find(recording, walker, plan)) is not none {

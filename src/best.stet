@@ -6,6 +6,7 @@ import ./estimate { Estimate, gains_enough }
 import ./hazards
 import ./order { Id }
 import ./recording { Recording }
+import ./safety
 import ./tiles { Side }
 import ./walks { Arrangement, Order, Plan, Walk }
 
@@ -18,18 +19,48 @@ const most_listed_loops = 4
 
 const tile_sides: List<Side> = [8, 16, 32, 64]
 
+// Whether it reverses no write and another access to the same address. `second` is the body of the
+// second order, which has all the code in the loops that may move.
+pub spec fn is_safe(recording: Recording, second: Body, candidate: Candidate) -> Bool {
+  match candidate {
+    :order(order) => safety.is_safe_among(recording, second.in_order(order), second.members)
+    :tiles(side) => safety.are_tiles_safe(recording, second, side)
+  }
+}
+
 // Returns none if no candidate is safe and gains enough, or if the second order may be unsafe.
 pub fn find(recording: Recording, walker: Id, walk: Walk, geometry: Geometry) -> Choice? {
+  // What's chosen is safe, and so is the second order.
+  // - Finding the body's members and their places is only tested.
+  claim if result is some(choice) {
+    if Body.find(recording, walker, Plan { reach: walk.reach, order: :second }) returns body {
+      is_safe(recording, body, choice.candidate) and is_safe(recording, body, :order(:second))
+    }
+  }
+
+  // It saves at least a tenth of the estimated misses.
+  claim if result is some(choice) {
+    choice.estimate.after < choice.estimate.before
+      and 10 * choice.estimate.after <= 9 * choice.estimate.before
+  }
+
+  // It has at most 1.1 times the misses of any candidate that can be shown safe.
+  claim if result is some(choice)
+      and Body.find(recording, walker, Plan { reach: walk.reach, order: :second }) returns body {
+    every other in candidates(walk) {
+      if is_shown_safe(recording, body, walk, other) returns true
+          and misses_of(recording, body, other, geometry) returns misses {
+        10 * choice.estimate.after <= 11 * misses
+      }
+    }
+  }
+
   second = Body.find(recording, walker, Plan { reach: walk.reach, order: :second })
   if hazards.first_reversal(recording, second) is not none { return none }
 
   unchanged = estimate.unchanged(recording, second, geometry)
   tried = parallel.map(candidates(walk), candidate => {
-    after = match candidate {
-      :order(order) => estimate.misses_after(recording, second.in_order(order), geometry)
-      :tiles(side) => estimate.misses_after(recording, second, geometry, side)
-    }
-
+    after = misses_of(recording, second, candidate, geometry)
     Choice { candidate, estimate: Estimate { ..unchanged, after } }
   })
 
@@ -64,8 +95,25 @@ fn arrangements(count: Int) -> List<Arrangement> {
   begun.map(loops => Arrangement(loops))
 }
 
+fn misses_of(recording: Recording, second: Body, candidate: Candidate, geometry: Geometry) -> Int {
+  match candidate {
+    :order(order) => estimate.misses_after(recording, second.in_order(order), geometry)
+    :tiles(side) => estimate.misses_after(recording, second, geometry, side)
+  }
+}
+
 // `second` is the body of the second order, which has been found safe.
 fn is_shown_safe(recording: Recording, second: Body, walk: Walk, candidate: Candidate) -> Bool {
+  claim if result and second.plan.order is :second and is_safe(recording, second, :order(:second)) {
+    is_safe(recording, second, candidate)
+  }
+
+  proof if second.plan.order is :second
+      and is_safe(recording, second, :order(:second))
+      and candidate is :tiles(side) {
+    safety.tiles_are_safe(recording, second, side)
+  }
+
   match candidate {
     :tiles(_) => true  // They only reverse what the second order does.
     :order(:second) => is_safe_as_printed(recording, second, walk)
@@ -84,16 +132,38 @@ fn is_safe_as_printed(recording: Recording, second: Body, walk: Walk) -> Bool {
 }
 
 // Takes the most preferred first. A check of safety is slow, so it makes only those that matter.
-fn choose(tried: [Choice], is_safe: fn(Candidate) -> Bool) -> Choice? {
+fn choose(tried: [Choice], passes: fn(Candidate) -> Bool) -> Choice? {
+  claim if result is some(choice) {
+    tried.has(choice) and gains_enough(choice.estimate) and passes(choice.candidate)
+  }
+
+  // If any is safe and gains enough, one is chosen, and it has at most 1.1 times that one's misses.
+  claim every other in tried {
+    if gains_enough(other.estimate) and passes(other.candidate) {
+      result is some(choice) and 10 * choice.estimate.after <= 11 * other.estimate.after
+    }
+  }
+
+  // It's the first such: each one before it has over 1.1 times the misses of one that's safe.
+  claim if result is some(choice) {
+    every other in tried[..tried.find(choice) else 0] {
+      if gains_enough(other.estimate) and passes(other.candidate) {
+        any better in tried {
+          passes(better.candidate) and 10 * other.estimate.after > 11 * better.estimate.after
+        }
+      }
+    }
+  }
+
   gaining = tried.filter(one => gains_enough(one.estimate))
   by_misses = gaining.sorted_by(one => one.estimate.after)
-  fewest = try by_misses.first_where(one => is_safe(one.candidate))
+  fewest = try by_misses.first_where(one => passes(one.candidate))
 
   // Those with fewer misses than that were found unsafe.
   least = fewest.estimate.after
   gaining.first_where(one => {
     least <= one.estimate.after
       and 10 * one.estimate.after <= 11 * least
-      and (one == fewest or is_safe(one.candidate))
+      and (one == fewest or passes(one.candidate))
   })
 }

@@ -54,10 +54,8 @@ pub fn Body.find(recording: Recording, walker: Id, plan: Plan) -> Body {
   Body { plan, members }
 }
 
-// These orders have the second order's sweeps, and so the same members.
+// The members stay the same, so it takes an order whose sweeps do too.
 pub fn Body.in_order(self, take order: Order) -> Body {
-  require @plan.order is :second, order is :second | :wide_swap | :listed(_)
-
   Body { plan: Plan { ..@plan, order }, members: @members }
 }
 

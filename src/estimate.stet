@@ -9,7 +9,7 @@ import ./swapped { SwappedRun }
 import ./tiles { Side, Tiling }
 
 // Cache misses in the trace's order, and after the swap.
-pub data Estimate { accesses: Int, before: Int, after: Int }
+pub data Estimate { accesses: Int, before: Int, after: Size }
 
 pub const min_gain_percent = 10
 

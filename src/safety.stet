@@ -1,11 +1,14 @@
-// What it means for a swap to be safe. Only claims use this.
+// What it means for a new order or tiles to be safe. Only claims use this.
 //
 // A time is a position in the trace, and an iteration is one of the walker's accesses.
+part proofs/safety
+
 import ./body { Body, Member }
 import ./folded { Folded }
 import ./recording { Recording }
-import ./schedule { runs_first }
+import ./schedule { runs_first, tiles_reverse }
 import ./shadow { conflict }
+import ./tiles { Side }
 
 pub spec fn has_walker(recording: Recording, body: Body) -> Bool {
   body.members.size > 0 and body.members[0].id < recording.streams.size
@@ -64,6 +67,41 @@ pub spec fn is_safe_among(recording: Recording, body: Body, members: [Member]) -
       not (members.has(earlier.member)
         and members.has(later.member)
         and could_reverse(recording, body, earlier, later))
+    }
+  }
+}
+
+// The same for tiles in the swap's two loops.
+spec fn could_tiles_reverse(
+  recording: Recording,
+  body: Body,
+  side: Side,
+  earlier: Act,
+  later: Act,
+) -> Bool {
+  opaque
+
+  require has_walker(recording, body)
+
+  if not 0 <= earlier.time < later.time < recording.accesses.size { return false }
+  (a, b) = iterations_at(recording, body, earlier.member, earlier.time)
+  (c, d) = iterations_at(recording, body, later.member, later.time)
+  (walker, plan) = (walker_of(recording, body), body.plan)
+  recording.ids()[earlier.time] == earlier.member.id
+    and recording.ids()[later.time] == later.member.id
+    and conflict(recording.accesses[earlier.time], recording.accesses[later.time])
+    and (tiles_reverse(walker, plan, side, c, a)
+      or tiles_reverse(walker, plan, side, c, b)
+      or tiles_reverse(walker, plan, side, d, a)
+      or tiles_reverse(walker, plan, side, d, b))
+}
+
+pub spec fn are_tiles_safe(recording: Recording, body: Body, side: Side) -> Bool {
+  has_walker(recording, body) and every earlier: Act {
+    every later: Act {
+      not (body.members.has(earlier.member)
+        and body.members.has(later.member)
+        and could_tiles_reverse(recording, body, side, earlier, later))
     }
   }
 }

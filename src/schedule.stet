@@ -9,6 +9,7 @@ import ./folded { Folded, Piece, piece_is_at_its_offset }
 import ./loops { Nest, are_in_one_sweep }
 import ./shape { Spot }
 import ./sums { dot }
+import ./tiles { Side }
 import ./walks { Plan }
 
 // This is more than any number of loops.
@@ -94,6 +95,51 @@ pub spec fn runs_first(walker: Folded, plan: Plan, first: Int, second: Int) -> B
 
   any at in 0..walker.pieces.size {
     runs_first_in(walker.pieces[at], plan, first - walker.offset(at), second - walker.offset(at))
+  }
+}
+
+// A point's variables in the tiled loops, outermost first. The swap's two count tiles.
+spec fn in_tiles(point: [Int], reach: Int, side: Side) -> [Int] {
+  require 1 <= reach < point.size
+
+  (outer, inner) = (point.size - 1 - reach, point.size - 1)
+  range_list(0, point.size)
+      .map(at => if at == outer or at == inner { point[at] / side } else { point[at] })
+    + [point[outer], point[inner]]
+}
+
+// Whether two points first differ at that place, and `first` is the lower there.
+spec fn is_lower(first: [Int], second: [Int], place: Int) -> Bool {
+  (every outer in 0..place { first.get(outer) == second.get(outer) })
+    and (first.get(place) else 0) < (second.get(place) else 0)
+}
+
+spec fn tiles_reverse_in(piece: Piece, plan: Plan, side: Side, first: Int, second: Int) -> Bool {
+  :regular(formula) = piece else return false
+  nest = swapped_nest(piece, plan) else return false
+  (here, there) = (nest.point_at(formula, first), nest.point_at(formula, second))
+  0 <= min(first, second)
+    and max(first, second) < formula.addresses().size
+    and are_in_one_sweep(formula, plan.depth(nest) - 1, first, second)
+    and (any place in 0..here.size { is_lower(there, here, place) })
+    and any place in 0..here.size + 2 {
+      is_lower(in_tiles(here, plan.reach, side), in_tiles(there, plan.reach, side), place)
+    }
+}
+
+// Whether two of the walker's iterations are in one sweep, and tiles would come to `first` before
+// `second` though the printed loops come to it later.
+pub spec fn tiles_reverse(walker: Folded, plan: Plan, side: Side, first: Int, second: Int) -> Bool {
+  opaque
+
+  any at in 0..walker.pieces.size {
+    tiles_reverse_in(
+      walker.pieces[at],
+      plan,
+      side,
+      first - walker.offset(at),
+      second - walker.offset(at),
+    )
   }
 }
 

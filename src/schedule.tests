@@ -136,3 +136,33 @@ test "a listed order that the claims speak of is that of the listed loops" {
   expect walker.pieces.size == 1
   check_runs_first(walker, Plan { reach: 2, order: :listed([1, 2, 0]) })
 }
+
+// The claim on tiles would say too little if `tiles_reverse` left out some pairs.
+fn check_tiles_reverse(_walker: Folded) {
+  spec addresses = _walker.addresses()
+  spec times = addresses.map(address => {
+    (row, column) = ((address - 77_000) / 800, (address - 77_000) % 800 / 8)
+    1000 * (column / 3) + 100 * (row / 3) + 10 * column + row
+  })
+
+  tested claim if _walker.pieces.size == 1 and addresses.first() == 77_000 {
+    every first, here in times {
+      every second, there in times {
+        tiles_reverse(_walker, Plan { reach: 1, order: :second }, 3, first, second)
+          == (here < there and first > second)
+      }
+    }
+  }
+}
+
+test "the tiles that the claims speak of are those of the tiled loops" {
+  set_max_claim_steps(100_000_000)
+  shape = each(0..3)
+  accesses = by_columns(7, 7, (row, column) => {
+    if in_shape(shape, row, column) { [load(1, 77_000 + 800 * row + 8 * column)] } else { [] }
+  })
+
+  walker = record(accesses).streams[0].addresses
+  expect walker.pieces.size == 1
+  check_tiles_reverse(walker)
+}

@@ -296,3 +296,86 @@ proof fn begins_piece(walker: Folded, plan: Plan, at: Int) {
   piece_is_at_its_offset(walker, at)
   if piece is :regular(formula) { shape.has_an_address(formula.shape()) }
 }
+
+// Tiles can only reverse points that first differ in the swap's outer loop, and they do so by a
+// loop inside that. The second order moves all of those outside it.
+proof fn ahead_in_tiles(
+  nest: Nest,
+  plan: Plan,
+  side: Side,
+  here: [Int],
+  there: [Int],
+  printed: Int,
+  tiled: Int,
+) {
+  require 1 <= plan.reach < nest.loops.size, plan.order is :second
+  require here.size == nest.loops.size, there.size == nest.loops.size
+  require 0 <= printed < here.size, is_lower(there, here, printed)
+  require 0 <= tiled < here.size + 2,
+    is_lower(in_tiles(here, plan.reach, side), in_tiles(there, plan.reach, side), tiled)
+  claim any place in 0..nest.loops.size { is_ahead(nest, plan, here, there, place) }
+
+  outer = here.size - 1 - plan.reach
+  prove printed == outer and outer < tiled < here.size
+  prove every at in 0..tiled { at == outer or here[at] == there[at] } by {
+    prove in_tiles(here, plan.reach, side).get(at) == in_tiles(there, plan.reach, side).get(at)
+  }
+
+  prove is_ahead(nest, plan, here, there, place_of(nest, plan, tiled))
+}
+
+pub proof fn second_order_reverses_too(
+  walker: Folded,
+  plan: Plan,
+  side: Side,
+  first: Int,
+  second: Int,
+) {
+  require plan.order is :second
+  claim if tiles_reverse(walker, plan, side, first, second) {
+    runs_first(walker, plan, first, second)
+  }
+
+  prove every at in 0..walker.pieces.size {
+    if tiles_reverse_in(
+      walker.pieces[at],
+      plan,
+      side,
+      first - walker.offset(at),
+      second - walker.offset(at),
+    ) {
+      runs_first_in(walker.pieces[at], plan, first - walker.offset(at), second - walker.offset(at))
+    }
+  } by {
+    reverses_too_in(
+      walker.pieces[at],
+      plan,
+      side,
+      first - walker.offset(at),
+      second - walker.offset(at),
+    )
+  }
+}
+
+proof fn reverses_too_in(piece: Piece, plan: Plan, side: Side, first: Int, second: Int) {
+  require plan.order is :second, tiles_reverse_in(piece, plan, side, first, second)
+  claim runs_first_in(piece, plan, first, second)
+
+  if piece is :regular(formula) and swapped_nest(piece, plan) is some(nest) {
+    (here, there) = (nest.point_at(formula, first), nest.point_at(formula, second))
+    prove every printed in 0..here.size {
+      every tiled in 0..here.size + 2 {
+        if is_lower(there, here, printed)
+            and is_lower(
+              in_tiles(here, plan.reach, side),
+              in_tiles(there, plan.reach, side),
+              tiled,
+            ) {
+          any place in 0..nest.loops.size { is_ahead(nest, plan, here, there, place) }
+        }
+      }
+    } by {
+      ahead_in_tiles(nest, plan, side, here, there, printed, tiled)
+    }
+  }
+}
