@@ -83,6 +83,7 @@
   multiples of N, and edges and triangles clip them.
 - Each candidate is estimated as a swap is, over everything in the loops that may move. Of those that
   save 10% and can be shown safe, the most preferred within 1.1 times the fewest misses is chosen.
+- Tiles are only sampled where one step of their outer loop is in over 2^20 pieces.
 - Nothing is chosen if the swap would be ruled out by an unsafe second order, accesses outside the
   loops, an array walked in parts, or instructions that show the loops differently, whichever reason
   the report gives. Otherwise tiles are always safe.

@@ -84,6 +84,29 @@ test "a transpose gets the smallest tiles that use whole lines" {
   expect choice.candidate == :tiles(64 / size) and choice.estimate.after == 2 * 1024 * size
 }
 
+test "with conditional code and stray accesses, each order is judged as a plain replay judges it" (
+  seed: u64,
+) {
+  set_time_limit(120s)
+  var rng = random.new(seed)
+  recording = record(plain.random_calls(edit rng))
+  walker = plain.bodies(recording).first()?.members[0].id else return
+  walk = walks.find(recording.streams[walker].addresses) else panic("it's column-wise")
+  second = Body.find(recording, walker, Plan { reach: walk.reach, order: :second })
+  (all, sample_size) = (candidates(walk), [1 << 16, rng.between(1, 200)][rng.below(2)])
+  match all[rng.below(all.size)] {
+    :order(order) => {
+      body = second.in_order(order)
+      expect estimate.misses_after(recording, body, tiny, sample_size: sample_size)
+        == plain.misses(recording, body, tiny, sample_size).1
+      expect hazards.first_reversal(recording, body)?.id == plain.first_reversal(recording, body)?.0
+    }
+    :tiles(side) => {
+      expect estimate.misses_after(recording, second, tiny, side, sample_size) > 0
+    }
+  }
+}
+
 // The rest of this file really runs random loops in every order that's allowed.
 
 type Statement { kind: Kind, base: Int, strides: List<Int> }

@@ -188,11 +188,22 @@ test "a sample of tiles gives about what running every access does" (seed: u64) 
 
 test "dividing tiles into bands changes nothing if each band fits in its sample" {
   // Each access of the lookup is a piece, and the long columns below it cross the bands.
-  accesses = by_columns(200, 96, (row, column) => {
-    lookup = load(2, 1_000_000 + 64 * ((row * row + column) % 7))
+  accesses = by_columns(2400, 16, (row, column) => {
+    lookup = load(2, 9_000_000 + 64 * ((row * row + column) % 7))
     below: List<Access> = [load(1, 832 * row + 8 * column)]
-    if row < 133 { below + [lookup] } else { below }
+    if row < 1600 { below + [lookup] } else { below }
   })
 
   expect in_tiles(accesses, 8, sample_size: 1400) == in_tiles(accesses, 8)
+}
+
+test "the estimate for tiles takes in what only the lower rows do" {
+  // With 32 stripes, evenly spaced samples would each be of a stripe's top rows.
+  accesses = by_columns(64, 256, (row, column) => {
+    lookup = load(2, 9_000_000 + 64 * (row * row + 4096 * column))
+    walk: List<Access> = [load(1, 2112 * row + 8 * column)]
+    if row >= 32 { walk + [lookup] } else { walk }
+  })
+
+  expect in_tiles(accesses, 8, sample_size: 200) == in_tiles(accesses, 8)
 }

@@ -9,7 +9,7 @@ import ./history { History, Touch }
 import ./loops { Nest }
 import ./order { Id }
 import ./recording { Recording }
-import ./schedule { Grid, Iteration, Schedule }
+import ./schedule { Grid, Iteration, Schedule, new_sweep }
 import ./strips { Slot }
 import ./trace { Access, ByteCount, Instruction, Kind }
 import ./walks { Plan }
@@ -83,7 +83,7 @@ fn replay(recording: Recording, body: Body) -> List<(Id, u64, Slot, Bool)> {
     is_inside = match place {
       :walker | :after => previous.is_swapped
       :before => next.is_swapped
-      :unknown => previous != next and next.restarted <= body.plan.reach
+      :unknown => previous != next and next.restarted != new_sweep
     }
 
     found.push((id, address, slot_between(previous, next, place), is_inside))

@@ -8,7 +8,7 @@
 //
 // Irregular code has too many single accesses to keep. Its sweep is divided into bands of rows, and
 // each band's misses are scaled up from its first accesses. One sample wouldn't do, since rows can
-// differ as much as a triangle's.
+// differ as much as a triangle's. Tiles are run a few stripes at a time, so they seldom need that.
 import ./cache { Cache, Geometry }
 import ./formula { moved }
 import ./schedule { Grid }
@@ -51,6 +51,7 @@ pub type SwappedRun {
   sample_size: Int,
   tiling: Tiling? = none,
   side: Side = 1,
+  stripe_end: Int = 0,
   misses: Int = 0,
   sweep: Int = 0,
   width: Int = 1,  // How many accesses an iteration usually has.
@@ -130,7 +131,16 @@ inline fn SwappedRun.add_lane(edit self, lane: Lane, passes: Int, step: Int) {
     position = min(position, tiling.position(lane.slot.latest))
   }
 
+  if position >= @stripe_end { @begin_stripe(position) }
   @add_in_tiles(Entry { ..entry, position }, column)
+}
+
+// Samples of a whole sweep could all come from the tops of stripes, and miss what's further down.
+fn SwappedRun.begin_stripe(edit self, position: Int) {
+  if @bands is not none or @whole.entries.size > @sample_size { @end_sweep() }
+
+  grid = @grid_around(position)
+  @stripe_end = grid.start + grid.rows * grid.step
 }
 
 // A column that begins inside a tile has to end there, so the rest becomes a second one.
@@ -158,12 +168,17 @@ inline fn SwappedRun.add_column(edit self, entry: Entry, column: Column, step: I
   }
 }
 
+// Returns the grid that starts with that position's sweep.
+fn SwappedRun.grid_around(self, position: Int) -> Grid {
+  grid = @grids[@grids.partition_point(other => other.start <= position) - 1]
+  Grid { ..grid, start: position - (position - grid.start) % (grid.rows * grid.step) }
+}
+
 fn SwappedRun.divide(edit self) {
   whole = replace(edit @whole, Sample {})
-  inside = whole.entries[0].position
-  grid = @grids[@grids.partition_point(other => other.start <= inside) - 1]
+  grid = @grid_around(if @tiling is none { whole.entries[0].position } else { @stripe_end - 1 })
   var bands = Bands {
-    start: inside - (inside - grid.start) % (grid.rows * grid.step),
+    start: grid.start,
     span: grid.rows.ceil_div(band_count) * grid.step,
     side: @side,
     all: List.filled(band_count, Band {}),
@@ -180,7 +195,8 @@ fn SwappedRun.divide(edit self) {
 inline fn Bands.add(edit self, entry: Entry, column: Column, step: Int, sample_size: Int) {
   var next = entry, left = column.passes
   while left > 0 {
-    // The last access of the sweep before can come after the first of this one.
+    // The last access of the sweep before can come after the first of this one, and a stripe's
+    // first band takes any stripes that were held with it.
     number = max(next.position - @start, 0) / @span
     end = @start + (number + 1) * @span
     rows = if left == 1 { 1 } else { (end - next.position).ceil_div(step) }

@@ -2,6 +2,8 @@
 //
 // Every loop keeps its place, but those two step by the tile's side, and two new innermost loops
 // run over the tile. Each tile has all of its positions, even if an edge or a triangle clips it.
+//
+// A stripe is the tiles of one step of the outer of the two loops. No iteration leaves its stripe.
 import ./folded { Folded }
 import ./schedule { Grid }
 import ./walks { Plan }
@@ -11,7 +13,7 @@ pub type Side = Int where it >= 1
 pub type Tiling {
   pub readonly side: Side,
   layouts: List<Layout> = [],
-  pub readonly grids: List<Grid> = [],  // Each of their rows is a tile.
+  pub readonly grids: List<Grid> = [],  // To these, a stripe is a sweep and a tile is a row.
 }
 
 // A nest's first position in the second order and in tiles, and how many points these parts have.
@@ -47,10 +49,11 @@ pub fn Tiling.new(walker: Folded, second: Plan, side: Side) -> Tiling {
       inner: nest.loops[last].extent,
     }
 
-    rows = layout.run * layout.outer.ceil_div(side) * layout.middle * layout.inner.ceil_div(side)
+    stripes = nest.volume(0, outer) * layout.outer.ceil_div(side)
+    rows = layout.middle * layout.inner.ceil_div(side)
     tiling.layouts.push(layout)
     tiling.grids.push(Grid { start: tiled_start, rows, step: side * side })
-    tiled_start += nest.volume(0, first) * rows * side * side
+    tiled_start += stripes * rows * side * side
   }
 
   tiling

@@ -55,3 +55,15 @@ with_gaps x 0 9
 grep -qF 'Suggestion: swap loops j and k.' out
 with_gaps y 0 1
 grep -qF 'Suggestion: swap loops i and k.' out
+
+# With --best, a 3000 by 3000 transpose gets tiles, in under ten seconds from a file.
+awk 'BEGIN {
+  for (x = 0; x < 3000; x++)
+    for (y = 0; y < 3000; y++)
+      printf "10 R %x 8\n14 W %x 8\n", 1048576 + 24000 * y + 8 * x, 268435456 + 24000 * x + 8 * y
+}' > trace
+timeout 10 "$PROGRAM" --best trace > out
+grep -qF 'With i and j in tiles of 8 by 8:' out
+grep -qF '10,125,000 -> about 2,250,000 (78% fewer)' out
+cat trace | "$PROGRAM" --best | cmp - out
+rm trace
