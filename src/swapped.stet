@@ -123,16 +123,11 @@ inline fn SwappedRun.add_lane(edit self, lane: Lane, passes: Int, step: Int) {
   }
 
   column = Column { stride: lane.stride, passes }
-  tiling = @tiling else return @add_column(entry, column, step)
-
-  // Either of an access's two iterations may be the earlier one in tiles.
-  var position = tiling.position(lane.slot.earliest)
-  if lane.slot.latest != lane.slot.earliest {
-    position = min(position, tiling.position(lane.slot.latest))
+  if @tiling is some(tiling) {
+    @add_in_tiles(Entry { ..entry, position: tiling.earliest(lane.slot) }, column)
+  } else {
+    @add_column(entry, column, step)
   }
-
-  if position >= @stripe_end { @begin_stripe(position) }
-  @add_in_tiles(Entry { ..entry, position }, column)
 }
 
 // Samples of a whole sweep could all come from the tops of stripes, and miss what's further down.
@@ -145,6 +140,8 @@ fn SwappedRun.begin_stripe(edit self, position: Int) {
 
 // A column that begins inside a tile has to end there, so the rest becomes a second one.
 fn SwappedRun.add_in_tiles(edit self, entry: Entry, column: Column) {
+  if entry.position >= @stripe_end { @begin_stripe(entry.position) }
+
   (step, skipped) = (@side * @side, entry.position % @side)
   passes = if skipped == 0 { column.passes } else { min(column.passes, @side - skipped) }
   @add_column(entry, Column { ..column, passes }, step)
@@ -318,13 +315,22 @@ fn SwappedRun.run_rows(edit self, sample: Sample, limit: Int) {
 inline fn Sample.each_crossing(self, entry: Entry, row: Int, side: Side, visit: fn(Crossing)) {
   Entry { position, address, size, rank } = entry
   column = @column_of(entry)
+  first = Crossing {
+    offset: position - row * @step,
+    rank,
+    size,
+    address: moved(address, column.stride, -row * side),
+    stride: column.stride *% u64(side),
+    end_row: row + column.passes,
+  }
+
+  if side == 1 { return visit(first) }
+
   for pass in 0..min(side, column.passes) {
     visit(Crossing {
-      offset: position + pass - row * @step,
-      rank,
-      size,
-      address: moved(address, column.stride, pass - row * side),
-      stride: column.stride *% u64(side),
+      ..first,
+      offset: first.offset + pass,
+      address: moved(first.address, column.stride, pass),
       end_row: row + (column.passes - pass).ceil_div(side),
     })
   }

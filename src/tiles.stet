@@ -6,6 +6,7 @@
 // A stripe is the tiles of one step of the outer of the two loops. No iteration leaves its stripe.
 import ./folded { Folded }
 import ./schedule { Grid }
+import ./strips { Slot }
 import ./walks { Plan }
 
 pub type Side = Int where it >= 1
@@ -59,8 +60,13 @@ pub fn Tiling.new(walker: Folded, second: Plan, side: Side) -> Tiling {
   tiling
 }
 
-// Takes an iteration's position in the second order.
-pub fn Tiling.position(self, in_second_order: Int) -> Int {
+// Takes an access's slot in the second order. Either of its iterations may come first in tiles.
+pub fn Tiling.earliest(self, slot: Slot) -> Int {
+  position = @position(slot.earliest)
+  if slot.latest == slot.earliest { position } else { min(position, @position(slot.latest)) }
+}
+
+fn Tiling.position(self, in_second_order: Int) -> Int {
   layout = @layouts[@layouts.partition_point(other => other.start <= in_second_order) - 1]
   var number = in_second_order - layout.start
   outer = take_digit(edit number, layout.outer)
