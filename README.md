@@ -3,6 +3,7 @@
 Reads an address trace once, and folds each instruction's addresses into nested loops, including
 triangular ones. It keeps irregular accesses apart, finds walks down the columns of arrays that are
 stored by rows, and says whether swapping two loops is safe and how many cache misses it would save.
+It can also find the best order of the loops, or tiles.
 
 ## Running it
 
@@ -41,6 +42,7 @@ newline, or the trace is refused as cut off. With no file, the trace is read fro
 | Option | What it does |
 |-|-|
 | `--all` | Lists every instruction, formula and leftover, and not just the largest |
+| `--best` | Tries other orders of the loops, and tiles, for each column-wise walk |
 | `--expand` | Prints the whole trace again, rebuilt from the formulas and leftovers |
 | `--min-repeats N` | Claims a stride only after N passes of its loop (4) |
 | `--cache-kib N`, `--cache-ways N`, `--line-bytes N` | The cache for the estimate (32, 8, 64) |
@@ -53,6 +55,19 @@ A loop that skips columns or rows regularly is printed as two. So a swap is sugg
 loops just outside it that go along the row. With skipped columns that's k, i, j, and with skipped
 rows it's j, k, i. Either is the swap of the two loops that the source has. NOTES.md has the details.
 
+With `--best`, the loops that the second order rearranges may move. It tries the second order, the
+swap, every other order of up to four loops, and tiles of 8, 16, 32 and 64 in the swap's two loops.
+Of those that are safe and save 10%, it takes the first with at most 1.1 times the fewest misses:
+
+    0x10 walks down columns
+      for i in 0..1000, j in 0..1000: 0x100000 + 8*i + 8000*j
+      With i and j in tiles of 8 by 8:
+        cache misses  1,125,000 -> about 250,000 (78% fewer), in the loops' 2,000,000 accesses
+      Suggestion: use these tiles. No write would cross another access to its address.
+
+An order names all the printed loops, outermost first. For tiles, every loop keeps its place, the two
+step by N from 0, and two new innermost loops run over the tile in the same order.
+
 ## Limits
 
 - **A suggestion is about this trace.** A trace doesn't show values that are carried in registers,
@@ -60,7 +75,7 @@ rows it's j, k, i. Either is the swap of the two loops that the source has. NOTE
 - **Code that runs only in the very first or last iteration is taken to be outside the loops.** It
   looks just like code before or after them. That can hide a reversal in a triangle such as
   `y in 0..n-x`, whose last iteration the swap moves.
-- **Your source may have loops that the second order doesn't cover.** Only the printed swap and the
+- **Your source may have loops that the second order doesn't cover.** Only the printed advice and the
   second order are checked. If one loop of yours shows as two in another way, as when it goes on from
   one frame to the next, or the compiler has rearranged your loops, then swapping yours may be neither.
 - **A trace that's cut off between two lines looks complete,** and gets a report on what's there.
@@ -104,11 +119,20 @@ The estimate takes a few nanoseconds for each access in regular loops. Each colu
 costs a pass over the trace from its first call to its last, so 4,000 of them, called in turn
 over 4 million accesses, take about a second.
 
+`--best` makes up to 27 estimates for a nest, as many at once as there are cores, and then checks
+only the candidates that could be chosen. These times are from a file:
+
+| Loops | Accesses | Without | With `--best` | Memory with it |
+|-|-|-|-|-|
+| A 3000 by 3000 transpose | 18 million | 0.4 s | 0.8 s | 190 MB |
+| The same, with a conditional lookup | 21 million | 1.4 s | 5 s | 300 MB |
+| Four loops that may move | 18 million | 0.3 s | 2 s | 150 MB |
+
 ## How far to trust it
 
 The claims rest on three short definitions, which the program never runs: what a trace's text means
-(src/notation.stet), what a formula means (src/shape.stet), and what a safe swap is
-(src/safety.stet). Most of the lemmas are in src/proofs/. Unless it says otherwise, a proof is about
+(src/notation.stet), what a formula means (src/shape.stet), and what a safe order or
+tiling is (src/safety.stet). Most of the lemmas are in src/proofs/. Unless it says otherwise, a proof is about
 runs that finish, and doesn't rule out a crash.
 
 **Proved, and where each proof stops**
@@ -134,6 +158,16 @@ runs that finish, and doesn't rule out a crash.
 - A swap is suggested only if no access was counted as outside the checked loops, the walk wasn't
   found to be in parts, and the estimated gain is at least a tenth. It's withheld for too small a
   gain only if that's under a tenth. That count, the parts and the estimate are only tested.
+- **An order or tiles that `--best` chooses reverse no write and another access to the same byte**
+  (`best.find`), with the same limits as for a swap. Tiles are proved safe whenever the second order
+  is. Printing the choice is only tested, and so is checking the printed second order in a call with
+  a shorter run.
+- **The choice saves at least a tenth of the estimated misses, and has at most 1.1 times those of any
+  candidate that's shown safe** (`best.find`). Among the estimates that it's given, `choose` takes the
+  first such, and takes one if there is one. Listing the candidates and estimating them is only tested.
+- Nothing is chosen if an access was counted as outside the loops, the walk was found to be in parts,
+  another instruction's loops were found unsafe, or a second order that's checked may be unsafe
+  (`Question.best`). Finding the first three is only tested.
 - **The fast readers change nothing.** A stretch of text gives the accesses that reading it a line at
   a time does, or else is refused at its first damaged line, with that line's number and problem
   (`scanner.scan`, `Scanner.add`, `Progress.add`). That covers both line parsers and the templates.
@@ -152,6 +186,7 @@ runs that finish, and doesn't rule out a crash.
 - Safe swaps are suggested, and no reversal is made up in unconditional code. Random loop nests are
   compared with a check of every pair of accesses, which also tests the search's inputs.
 - Two loops with regular gaps aren't told to swap if really swapping them would reverse something.
+- `--best` chooses what really running random loops in every order and tiling does (src/best.tests).
 - Separate arrays whose items differ in size take no more memory to check together than apart.
 - The estimate is what sorting and simulating the loops' accesses gives (src/plain.tests). Where
   they're sampled, it stays close to simulating them all.

@@ -44,6 +44,13 @@ pub fn find(recording: Recording, walker: Id, walk: Walk, geometry: Geometry) ->
       and 10 * choice.estimate.after <= 9 * choice.estimate.before
   }
 
+  // The misses that it gives are its own.
+  claim if result is some(choice)
+      and Body.find(recording, walker, Plan { reach: walk.reach, order: :second }) returns body
+      and misses_of(recording, body, choice.candidate, geometry) returns misses {
+    choice.estimate.after == misses
+  }
+
   // It has at most 1.1 times the misses of any candidate that can be shown safe.
   claim if result is some(choice)
       and Body.find(recording, walker, Plan { reach: walk.reach, order: :second }) returns body {

@@ -15,6 +15,8 @@ pub proof fn tiles_are_safe(recording: Recording, body: Body, side: Side) {
     (walker, plan) = (walker_of(recording, body), body.plan)
     (a, b) = iterations_at(recording, body, earlier.member, earlier.time)
     (c, d) = iterations_at(recording, body, later.member, later.time)
+
+    // Either access may be in either of its iterations.
     schedule.second_order_reverses_too(walker, plan, side, c, a)
     schedule.second_order_reverses_too(walker, plan, side, c, b)
     schedule.second_order_reverses_too(walker, plan, side, d, a)
