@@ -1,15 +1,9 @@
 # Notes
 
 ## Open questions
-- **Whose loops may move under `--best`?** Instructions that are listed together can have different
-  second orders, as `gain[y][x % 9]` and `a[y][x]` do. All of those have to be safe, but the printed
-  formula alone decides which loops may move. So if `gain` is read first, fewer orders are tried.
-- **What does the printed second order mean for a call with a shorter run?** With k, i, j printed for
-  the largest call, another call's i may not go along the row. By the ticket that i stays, but if it's
-  the same loop in the source, following the advice moves it. To keep rule 8, the second order is
-  chosen only if it's safe both ways. A loop with no stride is taken to call the routine, and stays.
-- **Should today's suggestion stay if `--best` chooses nothing?** It does, as the ticket says. That
-  happens where a swap saves 10% of its own loops' misses, but not of all the loops that may move.
+- **Does `--only` hide other instructions from the advice too?** The ticket doesn't say. To keep rules
+  3, 4 and 8, it doesn't. So the loops' accesses can be more than the first line counts, and the reason
+  against a swap can name an instruction that isn't selected.
 
 ## Rules that must always hold
 1. Expanding an instruction's formulas and leftovers gives back its addresses, exactly and in order.
@@ -25,6 +19,8 @@
    address, whichever instructions made them.
 9. What I'm told to use saves at least 10% of the estimated misses, and has at most 1.1 times those of
    any candidate that can be shown safe.
+10. With `--only`, `--expand` gives back exactly the selected instructions' accesses, in order.
+11. A selected instruction's formulas and leftovers are the same as without `--only`.
 
 ## Other rules
 - A trace has one access on each line, as `PC KIND ADDRESS [SIZE]`, or is what Valgrind's simulated
@@ -75,6 +71,11 @@
 
 ### With `--best`
 - The loops that the second order rearranges may move, and those further out stay where they are.
+- Instructions that are listed together can have different second orders, as `gain[y][x % 9]` and
+  `a[y][x]` do. All of those have to be safe, but the printed formula alone decides which loops may move.
+- The second order is printed for the largest call. If another call has a shorter run, it's chosen only
+  if it's safe both with that run and with the printed loops moved. A loop with no stride is taken to
+  call the routine, and stays.
 - The candidates, in order of preference, are the second order, the swap, every other order of those
   loops alphabetically, and tiles of 8, 16, 32 and 64. The other orders are left out if more than four
   loops may move, or if that number differs between calls. After n, loops count in their printed order.
@@ -88,5 +89,18 @@
   loops, an array walked in parts, or instructions that show the loops differently, whichever reason
   the report gives. Otherwise tiles are always safe.
 - A choice replaces the lines on the swap, and covers every call of a routine. With no choice, those
-  lines stay and one more says so. The walks keep their order, and `--expand` is unchanged.
+  lines stay and one more says so. That goes for a suggested swap too, which may save 10% of its own
+  loops' misses but not of all the loops that may move.
+- The walks keep their order, and `--expand` is unchanged.
 - A 3000 by 3000 transpose takes under ten seconds from a file.
+
+### With `--only LOW..HIGH`
+- It selects the instructions whose PC is at least LOW and less than HIGH. Each bound is hexadecimal
+  and fits in 64 bits, in either case, with or without `0x` or `0X`, and with any leading zeros.
+- Any other range, or one whose LOW isn't less than its HIGH, is a wrong option.
+- The first line, the instructions that are named as walking down columns, "Recovered loops" and
+  `--expand` have only the selected instructions. If there are none, the output is an empty trace's.
+- A walk's estimate and verdict are the same as without the option, and so cover everything in its loops.
+- The formula that's printed for a walk is that of the first instruction that's named. If its second
+  order isn't that of the formula printed without the option, `--best` may choose differently.
+- A damaged line is refused, whatever its PC.
