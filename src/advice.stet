@@ -9,6 +9,7 @@ import ./loops { Nest }
 import ./order { Id }
 import ./recording { Recording }
 import ./safety
+import ./selection { PcRange, is_selected }
 import ./walks { Plan, Walk }
 
 pub type Verdict =
@@ -34,10 +35,14 @@ pub type Best = not_sought | not_found | found(Choice)
 pub type Goal = swap | best
 
 // Returns the advice for each loop nest, with the one that misses the cache most first.
+//
+// `only` decides which walkers are named. The others are checked all the same, since what they do
+// can rule out a selected one's swap.
 pub fn for_every_walk(
   recording: Recording,
   geometry: Geometry,
   goal: Goal = :swap,
+  only: PcRange? = none,
 ) -> List<Advice> {
   all_walks = parallel.map(recording.streams, stream => walks.find(stream.addresses))
   var unexplained = copy all_walks, questions = List<Question>()
@@ -66,16 +71,28 @@ pub fn for_every_walk(
 
   unsafe = unsafe_walks(all)
   all.parallel_each((at, edit one) => {
+    one.keep_selected(recording, only, all_walks)
+    if one.walkers.is_empty() { return }
+
     question = questions[at]
     (dispute, second_orders) = (question.dispute(unsafe), question.second_orders(all_walks))
     one.withhold_if_disputed(dispute)
     one.withhold_if_unsafe(recording, second_orders)
     if goal is :best {
-      one.best = question.best(recording, dispute, second_orders, geometry)
+      (walker, walk) = question.chooser(one)
+      one.best = question.best(recording, walker, walk, dispute, second_orders, geometry)
     }
   })
 
+  all.retain(advice => not advice.walkers.is_empty())
   all.sorted_by(advice => -advice.estimate.before)
+}
+
+fn Advice.keep_selected(edit self, recording: Recording, only: PcRange?, all_walks: [Walk?]) {
+  @walkers.retain(id => is_selected(recording, id, only))
+  first = @walkers.first() else return
+  own = all_walks[first] else panic("a walker has a walk")
+  @walk = Walk { ..own, is_fragmented: @walk.is_fragmented }
 }
 
 type UnsafeWalk { loops: Nest, reversal: Reversal }
@@ -139,10 +156,20 @@ fn Question.second_orders(self, all_walks: [Walk?]) -> List<(Id, Plan)> {
   shown.map(((id, walk)) => (id, Plan { reach: walk.reach, order: :second }))
 }
 
+// Returns the walker whose loops `--best` may move. They're those of the printed formula. Where the
+// body's first walker has the same ones it stands in, so that the choice is as without `--only`.
+fn Question.chooser(self, printed: Advice) -> (Id, Walk) {
+  is_alike = printed.walk.has_second_order_of(@walk)
+    and printed.walk.loops_in(:second) == @walk.loops_in(:second)
+  if is_alike { (@walkers[0], @walk) } else { (printed.walkers[0], printed.walk) }
+}
+
 // This doesn't go by the verdict, since that only gives the first reason against the swap.
 fn Question.best(
   self,
   recording: Recording,
+  walker: Id,
+  walk: Walk,
   dispute: Reversal?,
   second_orders: [(Id, Plan)],
   geometry: Geometry,
@@ -150,7 +177,7 @@ fn Question.best(
   // Nothing is chosen unless all of the walk was checked, and no other walker's loops are unsafe.
   claim if result is :found(_) {
     @strays <= 0 and not @walk.is_fragmented and dispute is none and every order in second_orders {
-      if order.0 != @walkers[0] and Body.find(recording, order.0, order.1) returns found {
+      if order.0 != walker and Body.find(recording, order.0, order.1) returns found {
         safety.is_safe_among(recording, found, found.members)
       }
     }
@@ -160,11 +187,16 @@ fn Question.best(
 
   if @strays > 0 or @walk.is_fragmented or dispute is not none { return :not_found }
 
-  // The first walker's own is checked as the choice is made.
-  walker = @walkers[0]
-  if not are_safe(recording, second_orders.filter(order => order.0 != walker)) { return :not_found }
+  // The chooser's own is checked as the choice is made. The first walker's has to be safe whoever
+  // chooses, and `second_orders` leaves it out if it's just the swap.
+  var others = second_orders.filter(order => order.0 != walker)
+  if walker != @walkers[0] {
+    others.push_unique((@walkers[0], Plan { reach: @walk.reach, order: :second }))
+  }
 
-  if best.find(recording, walker, @walk, geometry) is some(choice) {
+  if not are_safe(recording, others) { return :not_found }
+
+  if best.find(recording, walker, walk, geometry) is some(choice) {
     :found(choice)
   } else {
     :not_found

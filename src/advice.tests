@@ -200,3 +200,72 @@ test "a choice is estimated over the code between two modules too" {
   expect (one.best is :found(_)) == is_chosen
   if one.best is :found(choice) { expect choice.estimate.accesses == 1280 + 7 * reads }
 }
+
+// The advice for one instruction, with `--best`.
+fn for_only(pc: u64, accesses: [Access]) -> List<Advice> {
+  for_every_walk(record(accesses), tiny, :best, PcRange { low: pc, high: pc + 1 })
+}
+
+test "only a selected walker is named, with its own formula and the whole body's estimate" {
+  [one] = for_only(2, shift(64_000) + [load(3, 0)]) else panic("there's one nest")
+  expect one.walkers == [1] and one.verdict == :swap and one.estimate.accesses == 1280
+  expect one.walk.largest.text() == "for i in 0..16, j in 0..40: 0x1f400 + 8*i + 320*j"
+  expect for_only(3, shift(64_000) + [load(3, 0)]).is_empty()
+}
+
+test "an instruction that isn't selected still rules out a swap and a choice" {
+  tiled = by_columns(40, 32, (row, column) => {
+    gain = load(3, 64_000 + cell(row, column % 8))
+    [gain, load(1, cell(row + 1, column - 8)), store(2, cell(row, column))]
+  })
+
+  gapped = by_modules((row, column) => {
+    gain = load(3, 64_000 + cell(row, column % 5))
+    [gain, load(1, cell(row + 1, column - 10)), store(2, cell(row, column))]
+  })
+
+  in_parts = by_columns(40, 32, (row, done) => {
+    (call, column) = (done / 16, done % 16)
+    [load(1, cell(row, column + 17 * call)), load(2, 64_000 * (call + 1) + cell(row, column))]
+  })
+
+  expect for_only(each(1, 2), shift(0)) is [Advice { verdict: :reverses(_), best: :not_found, .. }]
+  expect for_only(3, tiled) is [Advice { verdict: :disputed(_), best: :not_found, .. }]
+  expect for_only(3, gapped) is [Advice { verdict: :may_be_one_loop, best: :not_found, .. }]
+  expect for_only(2, in_parts) is [Advice { verdict: :fragmented, best: :not_found, .. }]
+}
+
+test "conditional code between two walkers counts the same whichever is selected" {
+  (at_row, at_column) = (each(0, 1, 38, 39), each(0, 1, 14, 15))
+  accesses = by_columns(40, 16, (row, column) => {
+    is_fixed = row == at_row and column == at_column
+    fixed: List<Access> = if is_fixed { [store(3, cell(row, column))] } else { [] }
+    [load(1, cell(row, column))] + fixed + [store(2, cell(row, column))]
+  })
+
+  [whole] = for_every_walk(record(accesses), tiny, :best) else panic("there's one nest")
+  expect for_only(2, accesses) == [Advice { ..whole, walkers: [whole.walkers[1]] }]
+}
+
+test "the selected walker's formula decides which loops may move" {
+  accesses = by_modules((row, column) => {
+    [load(3, 64_000 + cell(row, column % 5)), store(2, cell(row, column))]
+  })
+
+  (pc, expected) = each((3, [0, 2, 1]), (2, [2, 0, 1]))
+  [Advice { walk, best: :found(choice), .. }] = for_only(u64(pc), accesses) else panic("it's safe")
+  :order(order) = choice.candidate else panic("tiles gain no more")
+  expect walk.loops_in(order) == expected
+}
+
+test "the first walker's swap has to be safe, though another's formula decides" {
+  // This write comes before the selected walker's first access, so it only shows in the other's
+  // loops.
+  (written, is_chosen) = each((cell(0, 1), false), (8, true))
+  accesses = by_modules((row, column) => {
+    early: List<Access> = if row == 0 and column == 0 { [store(4, written)] } else { [] }
+    [load(3, 64_000 + cell(row, column % 5))] + early + [load(2, cell(row, column))]
+  })
+
+  expect for_only(2, accesses).map(one => one.best is :found(_)) == [is_chosen]
+}
