@@ -3,11 +3,13 @@
 // Reads an address trace once, and describes it.
 import cli
 import io
+import ./advice { Goal }
 import ./cache { Geometry, Kibibytes, LineBytes, Ways, makes_whole_sets }
 import ./folded { Repeats }
 import ./input
 import ./recording { Recording }
 import ./report
+import ./selection { PcRange, selected_ids }
 import ./trace { Access, DamagedLine }
 
 // Recovers nested loops and strides from an address trace.
@@ -16,6 +18,7 @@ data Options {
   all: Bool,                   // list every instruction, formula and leftover
   best: Bool,                  // try other orders of the loops, and tiles
   expand: Bool,                // print the trace, rebuilt from the formulas and leftovers
+  only: PcRange?,              // show only the instructions at these hexadecimal addresses
   min_repeats: Repeats = 4,    // claim a stride only after N passes of its loop
   cache_kib: Kibibytes = 32,   // estimate for a cache of N KiB
   cache_ways: Ways = 8,        // with N lines in each set
@@ -24,7 +27,7 @@ data Options {
   where makes_whole_sets(cache_kib, cache_ways, line_bytes),
     "the cache's size must be a multiple of --cache-ways times --line-bytes"
 
-Options is cli.Cli { file as "TRACE" }
+Options is cli.Cli { file as "TRACE", only as "--only LOW..HIGH" }
 
 fn write_output(recording: Recording, options: Options) {
   geometry = Geometry {
@@ -35,17 +38,20 @@ fn write_output(recording: Recording, options: Options) {
 
   io.with_stdout(add => {
     if options.expand {
-      write_trace(recording, add)
+      write_trace(recording, options.only, add)
     } else {
       detail: report.Detail = if options.all { :full } else { :brief }
-      report.write(recording, geometry, detail, if options.best { :best } else { :swap }, add)
+      goal: Goal = if options.best { :best } else { :swap }
+      report.write(recording, options.only, geometry, detail, goal, add)
     }
   })
 }
 
-fn write_trace(recording: Recording, add: fn([u8]) fails io.Error) {
-  recording.replay(recording.all_ids(), (id, address) => {
-    add(Access { instruction: recording.streams[id].instruction, address }.line())
+fn write_trace(recording: Recording, only: PcRange?, add: fn([u8]) fails io.Error) {
+  ids = selected_ids(recording, only)
+  instructions = ids.map(id => recording.streams[id].instruction)
+  recording.replay(ids, (index, address) => {
+    add(Access { instruction: instructions[index], address }.line())
   })
 }
 

@@ -292,3 +292,206 @@ test "--best works on a file and with --all, and has no effect on --expand" with
     expect run_command("--best in") == run_command("in")
   })
 }
+
+// One instruction's pass over that many items.
+fn sweep(pc: Int, kind: Kind, base: Int, count: Int, size: ByteCount) -> List<Access> {
+  List.filled_by(count, at => access(pc, kind, base + size * at, size))
+}
+
+fn column_copy() -> List<Access> {
+  by_columns(20, 16, (row, column) => {
+    at = 160 * row + 8 * column
+    [load(0x401298, 0x10000 + at), store(0x4012a2, 0x20000 + at)]
+  })
+}
+
+// Sets up its data, runs the routines, and reads the result.
+fn program_text(routines: [Access]) -> Text {
+  scattered = [0x900, 0x77c, 0x1234, 0x88, 0x5550].map(at => access(0x4885794, :load, at, 4))
+  set_up = sweep(0x401100, :store, 0x10000, 400, 8) + scattered
+  trace_text(set_up + routines + sweep(0x401400, :load, 0x20000, 30, 8))
+}
+
+test "--only reports on one routine of a program" with scenarios {
+  options = "--only 0000000000401260..00000000004012d0 --cache-kib 1 --cache-ways 2"
+  report = """
+    640 accesses by 2 instructions: 640 in 2 formulas, 0 irregular
+
+    Column-wise walks, most misses first (in a 1 KiB 2-way cache with 64-byte lines)
+
+    0x401298, 0x4012a2 walk down columns
+      for i in 0..16, j in 0..20: 0x10000 + 8*i + 160*j
+      With i and j swapped:
+        inner stride  160 -> 8 bytes
+        cache misses  622 -> about 100 (84% fewer), in the loops' 640 accesses
+      Suggestion: swap loops i and j. No write would cross another access to its address.
+
+    Recovered loops, busiest instruction first
+
+    0x401298 reads 8 bytes, 320 times
+      for i in 0..16, j in 0..20: 0x10000 + 8*i + 160*j
+
+    0x4012a2 writes 8 bytes, 320 times
+      for i in 0..16, j in 0..20: 0x20000 + 8*i + 160*j
+
+    """
+  with_tool(() => {
+    expect run_command(options, input: program_text(column_copy()))
+      == CommandResult { stdout: report }
+  })
+}
+
+test "--only works with --best, on a file" with scenarios {
+  transpose = by_columns(24, 24, (row, column) => {
+    [
+      load(0x4012e0, 0x30000 + 192 * row + 8 * column),
+      store(0x4012e8, 0x40000 + 192 * column + 8 * row),
+    ]
+  })
+
+  report = """
+    1,152 accesses by 2 instructions: 1,152 in 2 formulas, 0 irregular
+
+    Column-wise walks, most misses first (in a 1 KiB 2-way cache with 64-byte lines)
+
+    0x4012e0 walks down columns
+      for i in 0..24, j in 0..24: 0x30000 + 8*i + 192*j
+      With i and j in tiles of 8 by 8:
+        cache misses  648 -> about 144 (78% fewer), in the loops' 1,152 accesses
+      Suggestion: use these tiles. No write would cross another access to its address.
+
+    Recovered loops, busiest instruction first
+
+    0x4012e0 reads 8 bytes, 576 times
+      for i in 0..24, j in 0..24: 0x30000 + 8*i + 192*j
+
+    0x4012e8 writes 8 bytes, 576 times
+      for i in 0..576: 0x40000 + 8*i
+
+    """
+  with_tool(() => {
+    write_file("trace", program_text(column_copy() + transpose))
+    expect run_command("--only 0x4012D0..0x401400 --best --cache-kib 1 --cache-ways 2 trace")
+      == CommandResult { stdout: report }
+  })
+}
+
+fn neighbors() -> List<Access> {
+  sweep(0x49f, :load, 0x1000, 5, 4)
+    + sweep(0x4a0, :store, 0x2000, 6, 4)
+    + sweep(0x4af, :modify, 0x3000, 7, 4)
+    + sweep(0x4b0, :load, 0x4000, 8, 4)
+}
+
+test "--only takes in LOW and leaves out HIGH, in Valgrind's notation too" with scenarios {
+  lines = (column_copy() + neighbors() + [access(0x4a0, :store, 0x9990, 4)]).map(one => {
+    letter = ["L", "S", "M"][Int(one.instruction.kind)]
+    "I  {one.instruction.pc.hex(8)},4\n {letter} {one.address.hex(8)},{one.instruction.size}\n"
+  })
+
+  report = """
+    14 accesses by 2 instructions: 13 in 2 formulas, 1 irregular
+
+    No column-wise walks were found.
+
+    Recovered loops, busiest instruction first
+
+    0x4a0 writes 4 bytes, 7 times (1 irregular)
+      for i in 0..6: 0x2000 + 4*i
+      irregular: 0x9990
+
+    0x4af updates 4 bytes, 7 times
+      for i in 0..7: 0x3000 + 4*i
+
+    """
+  with_tool(() => {
+    expect run_command("--only 4a0..4B0", input: lines.join("")) == CommandResult { stdout: report }
+  })
+}
+
+test "--only lists the 20 busiest of the selected instructions, or all of them" with scenarios {
+  busier = List.filled_by(3, at => sweep(0x100 + at, :load, 0x8000 + 0x1000 * at, 50, 8))
+  mine = List.filled_by(22, at => sweep(0x200 + 4 * at, :load, 0x20000 + 0x100 * at, 26 - at, 4))
+  text = trace_text((busier + mine).join([]))
+  listed = List.filled_by(22, at => """
+
+    0x{(0x200 + 4 * at).hex(1)} reads 4 bytes, {26 - at} times
+      for i in 0..{26 - at}: 0x{(0x20000 + 0x100 * at).hex(1)} + 4*i
+
+    """)
+
+  top = """
+    341 accesses by 22 instructions: 341 in 22 formulas, 0 irregular
+
+    No column-wise walks were found.
+
+    Recovered loops, busiest instruction first
+
+    """
+  with_tool(() => {
+    expect run_command("--only 200..300", input: text).stdout
+      == "{top}{listed[..20].join("")}\nand 2 more instructions, which --all shows\n"
+    expect run_command("--all --only 200..300", input: text).stdout == top + listed.join("")
+  })
+}
+
+test "--only expands just the selected instructions, in the trace's order" with scenarios {
+  mine = List.filled_by(5, at => "ffffffff80000000 W {(0x900 + at * at).hex(1)} 1\n20 M 500 4\n")
+  whole = List.filled_by(5, at => {
+    "10 R {(0x100 + 8 * at).hex(1)} 8\n{mine[at]}1f R {(0x700 - 2 * at).hex(1)} 2\n"
+  })
+
+  with_tool(() => {
+    expect run_command("--only 20..ffffffffffffffff --expand", input: whole.join(""))
+      == CommandResult { stdout: mine.join("") }
+  })
+}
+
+test "if --only selects nothing, the output is an empty trace's" with scenarios {
+  (option, stdout) =
+    each(("", "0 accesses by 0 instructions: 0 in 0 formulas, 0 irregular\n"), (" --expand", ""))
+
+  with_tool(() => {
+    expect run_command("--only 500..600{option}", input: trace_text(neighbors()))
+      == CommandResult { stdout }
+  })
+}
+
+test "a write that isn't selected still keeps the order" with scenarios {
+  text = loops_text([12, 20], 8, [(:load, 0x1000f8, [8, 192]), (:store, 0x100040, [8, 192])])
+  (range, walker, start) =
+    each(("400..404", "0x400", "0x1000f8"), ("404..408", "0x404", "0x100040"))
+  with_tool(() => {
+    expect run_command("--only {range} --cache-kib 1 --cache-ways 2", input: text).stdout
+      .contains("""
+
+        {walker} walks down columns
+          for i in 0..12, j in 0..20: {start} + 8*i + 192*j
+          With i and j swapped:
+            inner stride  192 -> 8 bytes
+            cache misses  242 -> about 62 (74% fewer), in the loops' 480 accesses
+          Keep this order: a swap would move 0x400's read of 0x100100 ahead of an earlier write of it.
+        """)
+  })
+}
+
+test "--only doesn't hide a damaged line" with scenarios {
+  text = "40 R 0 8\n40 R 8 8\n99 R zz 8\n40 R 10 8\n"
+  with_tool(() => {
+    expect run_command("--only 40..50", input: text) == CommandResult {
+      exit_code: 1,
+      stderr: "strides: line 3: expected a hexadecimal number of at most 64 bits\n",
+    }
+
+    expect run_command("--only 40..50", input: "40 R 0 8\n99 R 8") == cut_off_at(2)
+  })
+}
+
+test "a wrong range is a wrong option" with scenarios {
+  range = each(" 40..40", " 50..40", " 40", " 40..", " -4..5", " 0..10000000000000000", "=", "")
+  with_tool(() => {
+    found = run_command("--only{range}", input: "40 R 0 8\n")
+    expect found.exit_code == 2 and found.stdout == ""
+    expect found.stderr.lines()[0].contains("--only")
+  })
+}

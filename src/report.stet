@@ -8,7 +8,9 @@ import ./folded { Folded, Piece }
 import ./formula { distance }
 import ./hazards { Reversal }
 import ./loops { Nest, variable_name }
+import ./order { Id }
 import ./recording { Recording, Stream }
+import ./selection { PcRange, selected_ids }
 import ./trace { Instruction }
 import ./walks { Walk }
 
@@ -20,20 +22,22 @@ pub table Detail | instructions: Int | pieces: Int     | leftovers: Int {
 
 pub fn write(
   recording: Recording,
+  only: PcRange?,
   geometry: Geometry,
   detail: Detail,
   goal: Goal,
   add: fn([u8]) fails io.Error,
 ) {
-  add(summary(recording.streams))
-  if recording.streams.is_empty() { return }
+  ids = selected_ids(recording, only)
+  add(summary(recording.streams, ids))
+  if ids.is_empty() { return }
 
-  all_advice = advice.for_every_walk(recording, geometry, goal)
+  all_advice = advice.for_every_walk(recording, geometry, goal, only)
   add(walks_heading(all_advice.size, geometry))
   for one in all_advice { add(advice_text(recording.streams, one)) }
 
   add("\nRecovered loops, busiest instruction first\n")
-  busiest = recording.all_ids().sorted_by(id => -recording.streams[id].count)
+  busiest = ids.sorted_by(id => -recording.streams[id].count)
   for id in busiest.first_items(detail.instructions) {
     write_stream(recording.streams[id], detail, add)
   }
@@ -43,12 +47,12 @@ pub fn write(
   }
 }
 
-fn summary(streams: [Stream]) -> Text {
-  accesses = streams.sum(stream => stream.count)
-  irregular = streams.sum(stream => stream.addresses.leftovers.size())
-  formulas = streams.sum(stream => stream.addresses.pieces.count(piece => piece is :regular(_)))
+fn summary(streams: [Stream], ids: [Id]) -> Text {
+  accesses = ids.sum(id => streams[id].count)
+  irregular = ids.sum(id => streams[id].addresses.leftovers.size())
+  formulas = ids.sum(id => streams[id].addresses.pieces.count(piece => piece is :regular(_)))
   "{accesses.with_noun("access", "accesses")} "
-    + "by {streams.size.with_noun("instruction")}: "
+    + "by {ids.size.with_noun("instruction")}: "
     + "{(accesses - irregular).with_commas()} in {formulas.with_noun("formula")}, "
     + "{irregular.with_commas()} irregular\n"
 }

@@ -5,6 +5,7 @@ fn report_text(accesses: [Access], detail: Detail = :brief) -> Text {
   var bytes = List<u8>()
   write(
     record(accesses),
+    none,
     Geometry { kibibytes: 1, ways: 4, line_bytes: 64 },
     detail,
     :swap,
