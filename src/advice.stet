@@ -89,6 +89,15 @@ pub fn for_every_walk(
 }
 
 fn Advice.keep_selected(edit self, recording: Recording, only: PcRange?, all_walks: [Walk?]) {
+  // The estimate and the verdict stay as they are, and just the selected walkers are named.
+  claim self == Advice { ..old self, walkers: @walkers, walk: @walk }
+  claim @walkers == (old @walkers).filter(id => is_selected(recording, id, only))
+
+  // The formula that's printed is the first named walker's own.
+  claim if @walkers.first() is some(id) {
+    all_walks[id] is some(own) and @walk.largest == own.largest and @walk.reach == own.reach
+  }
+
   @walkers.retain(id => is_selected(recording, id, only))
   first = @walkers.first() else return
   own = all_walks[first] else panic("a walker has a walk")
@@ -181,6 +190,16 @@ fn Question.best(
         safety.is_safe_among(recording, found, found.members)
       }
     }
+  }
+
+  // Leaving the body's first walker out of the selection doesn't hide that its order is unsafe.
+  claim if result is :found(_)
+      and walker != @walkers[0]
+      and Body.find(recording, @walkers[0], Plan {
+        reach: @walk.reach,
+        order: :second,
+      }) returns found {
+    safety.is_safe_among(recording, found, found.members)
   }
 
   claim if result is :found(choice) { best.find returned choice }

@@ -32,5 +32,18 @@ pub fn is_selected(recording: Recording, id: Id, only: PcRange?) -> Bool {
 }
 
 pub fn selected_ids(recording: Recording, only: PcRange?) -> List<Id> {
+  // It has just the instructions whose PC is at least `low` and less than `high`.
+  claim every id in result { id < recording.streams.size }
+  claim every id, stream in recording.streams {
+    result.has(Id(id))
+      == (only is none
+        or (only is some(range)
+          and range.low <= stream.instruction.pc
+          and stream.instruction.pc < range.high))
+  }
+
+  // None comes twice.
+  claim every at in 1..result.size { result[at - 1] < result[at] }
+
   recording.all_ids().filter(id => is_selected(recording, id, only))
 }
