@@ -4,6 +4,7 @@ import ./advice
 import ./cache { Geometry }
 import ./helpers { access, by_columns, inner_swap, load, record, scanned, store }
 import ./plain
+import ./selection { PcRange }
 import ./trace { Access, ByteCount, Kind }
 
 fn cell(row: Int, column: Int) -> Int { 100_000 + 800 * row + 8 * column }
@@ -243,6 +244,32 @@ test "the random routines include plenty of safe and unsafe ones" {
   expect 60
     < List.filled_by(300, seed => check_routine(u64(seed))).count(reverses => reverses)
     < 240
+}
+
+test "selecting some instructions changes no advice, and hides no reversal" (
+  seed: u64,
+  ends: (u8, u8),
+) {
+  set_time_limit(120s)
+  var rng = random.new(seed)
+  (events, _) = random_routine(edit rng)
+  recording = record(events.map(event => event.access))
+  (low, count) = (u64(ends.0 % 5), 1 + u64(ends.1 % 3))
+  geometry = Geometry { kibibytes: 1, ways: 1, line_bytes: 256 }
+  expected = advice.for_every_walk(recording, geometry, :best).filter_map(one => {
+    walkers = one.walkers.filter(id => low <= recording.streams[id].instruction.pc < low + count)
+    walk = try walks.find(recording.streams[try walkers.first()].addresses)
+    advice.Advice { ..one, walkers, walk }
+  })
+
+  found = advice.for_every_walk(recording, geometry, :best, PcRange { low, high: low + count })
+  expect found == expected
+  if swap_reverses(events) {
+    for one in found {
+      is_named = one.walkers.any(id => recording.streams[id].instruction.pc == 0)
+      expect not is_named or (one.verdict is :reverses(_) and one.best is :not_found)
+    }
+  }
 }
 
 fn advice_on(events: [Event]) -> List<advice.Advice> {

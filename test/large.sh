@@ -66,4 +66,10 @@ timeout 10 "$PROGRAM" --best trace > out
 grep -qF 'With i and j in tiles of 8 by 8:' out
 grep -qF '10,125,000 -> about 2,250,000 (78% fewer)' out
 cat trace | "$PROGRAM" --best | cmp - out
+
+# With --only, half of those accesses are shown, and the estimate still has them all.
+cat trace | "$PROGRAM" --best --only 10..14 > out
+grep -qF '9,000,000 accesses by 1 instruction: 9,000,000 in 1 formula, 0 irregular' out
+grep -qF "10,125,000 -> about 2,250,000 (78% fewer), in the loops' 18,000,000 accesses" out
+test "$("$PROGRAM" --expand --only 14..18 trace | cksum)" = "$(grep '^14 ' trace | cksum)"
 rm trace

@@ -67,3 +67,12 @@ def strides(*options):
 for repeats in ["3", "4", "6"]:
     assert expand_report(strides("--all", "--min-repeats", repeats)) == expected, repeats
     assert strides("--expand", "--min-repeats", repeats) == trace, repeats
+
+# With --only, a selected instruction's part of the report is the same, and the others' are gone.
+whole = strides("--all").split("busiest instruction first\n")[1].strip().split("\n\n")
+for low, high in [(0, 1), (17, 140), (299, 2**64 - 1)]:
+    only = f"--only={low:x}..{high:#x}"
+    parts = strides("--all", only).split("busiest instruction first\n")[1].strip().split("\n\n")
+    assert parts == [part for part in whole if low <= int(part.split()[0], 16) < high], only
+    lines = [line for line in trace.splitlines(True) if low <= int(line.split()[0], 16) < high]
+    assert strides("--expand", only) == "".join(lines), only
