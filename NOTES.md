@@ -97,7 +97,8 @@
 ### With `--only LOW..HIGH`
 - It selects the instructions whose PC is at least LOW and less than HIGH. Each bound is hexadecimal
   and fits in 64 bits, in either case, with or without `0x` or `0X`, and with any leading zeros.
-- Any other range, or one whose LOW isn't less than its HIGH, is a wrong option.
+- Any other range, or one whose LOW isn't less than its HIGH, is a wrong option. Of several
+  ranges, the last counts.
 - The first line, the instructions that are named as walking down columns, "Recovered loops" and
   `--expand` have only the selected instructions. If there are none, the output is an empty trace's.
 - A walk's estimate and verdict are the same as without the option, and so cover everything in its loops.

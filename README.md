@@ -44,11 +44,22 @@ newline, or the trace is refused as cut off. With no file, the trace is read fro
 | `--all` | Lists every instruction, formula and leftover, and not just the largest |
 | `--best` | Tries other orders of the loops, and tiles, for each column-wise walk |
 | `--expand` | Prints the whole trace again, rebuilt from the formulas and leftovers |
+| `--only LOW..HIGH` | Shows only the instructions whose PC is at least LOW and less than HIGH |
 | `--min-repeats N` | Claims a stride only after N passes of its loop (4) |
 | `--cache-kib N`, `--cache-ways N`, `--line-bytes N` | The cache for the estimate (32, 8, 64) |
 
 It exits with 1 for a damaged trace, 2 for a wrong option or a file that can't be read, and 3 if
 output was lost. A closed pipe, as with `| head`, ends it quietly with 141.
+
+To look at one routine, give `--only` its address and the next one's, in hexadecimal, as `nm -n` lists
+them for a program that's built with `-no-pie`:
+
+    tmp/main --only 0000000000401152..00000000004011b0 tmp/trace
+
+The report and `--expand` then have only those instructions. The whole trace is still read and
+checked, so the report takes about as long. The estimates and the checks of safety still cover
+everything in the loops, such as a helper that the routine calls, so the reason against a swap can
+name an instruction outside the range.
 
 A loop that skips columns or rows regularly is printed as two. So a swap is suggested only if a
 *second order* is safe too, which moves innermost the outer of the two loops and the unbroken run of
@@ -168,6 +179,10 @@ runs that finish, and doesn't rule out a crash.
 - Nothing is chosen if an access was counted as outside the loops, the walk was found to be in parts,
   another instruction's loops were found unsafe, or a second order that's checked may be unsafe
   (`Question.best`). Finding the first three is only tested.
+- **`--only` selects just the instructions in its range, each once** (`selected_ids`). Leaving the others
+  out of a walk's advice keeps its estimate and verdict, and gives it the formula of the first that's
+  named (`Advice.keep_selected`). Reading the range, and printing just what's selected, is only tested.
+  So is that `--best` chooses as it does without the option, where the same loops may move.
 - **The fast readers change nothing.** A stretch of text gives the accesses that reading it a line at
   a time does, or else is refused at its first damaged line, with that line's number and problem
   (`scanner.scan`, `Scanner.add`, `Progress.add`). That covers both line parsers and the templates.
