@@ -85,10 +85,12 @@ step by N from 0, and two new innermost loops run over the tile in the same orde
   such as a running total, or what other input would do.
 - **Code that runs only in the very first or last iteration is taken to be outside the loops.** It
   looks just like code before or after them. That can hide a reversal in a triangle such as
-  `y in 0..n-x`, whose last iteration the swap moves.
+  `y in 0..n-x`, whose last iteration the swap moves. So can a separate branch for the whole first
+  column, such as `if (x == 0)`.
 - **Your source may have loops that the second order doesn't cover.** Only the printed advice and the
   second order are checked. If one loop of yours shows as two in another way, as when it goes on from
   one frame to the next, or the compiler has rearranged your loops, then swapping yours may be neither.
+  The same goes for a skewed index, as in `a[x+y][x]`.
 - **A trace that's cut off between two lines looks complete,** and gets a report on what's there.
 
 ## Speed
@@ -141,68 +143,63 @@ only the candidates that could be chosen. These times are from a file:
 
 ## How far to trust it
 
-The claims rest on three short definitions, which the program never runs: what a trace's text means
-(src/notation.stet), what a formula means (src/shape.stet), and what a safe order or
-tiling is (src/safety.stet). Most of the lemmas are in src/proofs/. Unless it says otherwise, a proof is about
-runs that finish, and doesn't rule out a crash.
+Here, an order of the loops is *safe* if it reverses no write and another access to the same byte.
+The names in brackets say where to find the claims.
 
-**Proved, and where each proof stops**
-- **Expansion is exact.** Each instruction's formulas and leftovers expand to the addresses that
-  were read, in order, and the order between instructions is kept too. That covers batches, folding,
-  the packed and shared leftovers, the order's pages and the expander (`Recording`,
-  `Expander.next`). Printing is only tested: the loop behind `--expand`, and the report's text,
-  including its loops' upper bounds.
-- **A stride is claimed only after enough repetitions.** No loop of a formula is ever empty, and
-  each makes enough passes in the longest of its executions (`Folded`). That `--min-repeats` sets
-  the number is only tested.
-- **A suggested swap reverses no write and another access to the same byte,** among the instructions
-  that were found in the loops (`advise`). That covers leaving out instructions whose addresses are
-  apart, the shortcut for an update in place, the swapped positions and the search itself. Finding
-  those instructions, and whether each runs before the walker in its iteration, after it or either,
-  is only tested. So is choosing the two loops, and which bound of a triangle moves: the claim takes
-  those from `column_wise`, and assumes that it returns. It's about the loops that are printed.
-  Withholding the swap when another instruction shows different loops is only tested.
-- **Nor does any second order that's checked,** with the same limits, and that check changes no verdict
-  but a suggestion (`Advice.withhold_if_unsafe`). It moves the whole unbroken run (`Plan.depth`).
-  Telling that a loop goes along the row is only tested. So is listing the second orders to check,
-  which leaves out repeats and those that are just the swap.
-- A swap is suggested only if no access was counted as outside the checked loops, the walk wasn't
-  found to be in parts, and the estimated gain is at least a tenth. It's withheld for too small a
-  gain only if that's under a tenth. That count, the parts and the estimate are only tested.
-- **An order or tiles that `--best` chooses reverse no write and another access to the same byte**
-  (`best.find`), with the same limits as for a swap. Tiles are proved safe whenever the second order
-  is. Printing the choice is only tested, and so is checking the printed second order in a call with
-  a shorter run.
-- **The choice saves at least a tenth of the estimated misses, and has at most 1.1 times those of any
-  candidate that's shown safe** (`best.find`). Among the estimates that it's given, `choose` takes the
-  first such, and takes one if there is one. Listing the candidates and estimating them is only tested.
-- Nothing is chosen if an access was counted as outside the loops, the walk was found to be in parts,
-  another instruction's loops were found unsafe, or a second order that's checked may be unsafe
-  (`Question.best`). Finding the first three is only tested.
-- **`--only` selects just the instructions in its range, each once** (`selected_ids`). Leaving the others
-  out of a walk's advice keeps its estimate and verdict, and gives it the formula of the first that's
-  named (`Advice.keep_selected`). Reading the range, and printing just what's selected, is only tested.
-  So is that `--best` chooses as it does without the option, where the same loops may move.
-- **The fast readers change nothing.** A stretch of text gives the accesses that reading it a line at
-  a time does, or else is refused at its first damaged line, with that line's number and problem
-  (`scanner.scan`, `Scanner.add`, `Progress.add`). That covers both line parsers and the templates.
-  Cutting the input into stretches of whole lines, and passing those on in order, is only tested.
-- **A stretch that stops inside a line is never accepted** (`Progress.add`). That the last stretch
-  reaches the end of the file or pipe, and that nothing is printed, is only tested.
-- **No text can crash the line parsers or the templates.** That doesn't cover the scanner's own
+**Proved**
+- **The trace is read as it's written.** Each stretch of text gives the accesses that reading it a line
+  at a time would. Otherwise it's refused, with the number and the problem of its first damaged line.
+  One that stops inside a line is never accepted (`scanner.scan`, `Scanner.add`, `Progress.add`).
+- **Expansion is exact.** Each instruction's formulas and leftovers give back its addresses, in order.
+  The order between instructions is kept too (`Recording`, `Expander.next`).
+- **A stride is claimed only after enough repetitions.** Each loop of a formula makes enough passes at
+  least once, and is never empty (`Folded`).
+- **A suggested swap is safe,** and so is each second order that's checked for it (`advise`,
+  `Advice.withhold_if_unsafe`).
+- **An order or tiles that `--best` chooses are safe,** and so is each second order that's checked for
+  them (`best.find`, `Question.best`).
+- **A suggestion saves at least 10% of the estimated misses** (`advise`, `best.find`). A swap is turned
+  down as saving under 10% only if the estimate says so.
+- **`--best` chooses nearly the fewest estimated misses:** at most 1.1 times those of any candidate that
+  it can show safe. It takes the first such candidate that saves 10% (`best.find`, `choose`).
+- **Nothing is suggested for a walk that was only partly checked,** because it was found to have accesses
+  outside its loops, or to go over an array in parts (`advise`, `Question.best`).
+- **`--only` selects just the instructions in its range,** each once (`selected_ids`). A walk is given
+  the formula of the first instruction that's named (`Advice.keep_selected`).
+- **No text can crash the parsing of a line, or of a loop's repeated lines.** That doesn't cover the
   counts and tables around them.
 
-**Checked on every run**
-- Indexes, sums and a few assumptions, such as that no instruction is in a loop's body twice. A slip
-  there would stop the program with exit code 101. That no trace sets one off is only tested.
+**Where those proofs stop.** Each of these jobs is only tested.
+- **Estimating the misses.** On small loops, the estimate is tested to be what a plain simulation
+  gives. Large loops may be sampled, and the report doesn't say when. **A sampled estimate can be far
+  off, and a suggested swap can then add misses.** REVIEWS.md has an example.
+- **Finding what to check for safety.** Safety is proved among the instructions that were found in the
+  recovered loops. Finding them, and the iteration that each access belongs to, isn't proved. Nor is
+  choosing the two loops, a triangle's moving bound, the second orders or the candidates for `--best`.
+  See also Limits, above.
+- **Finding the other reasons against a suggestion:** accesses outside the loops, an array walked in
+  parts, another instruction that shows the loops differently, or a call in which fewer loops may move.
+- **Giving the same advice with `--only` as without it.** It's proved only that leaving names out of the
+  advice changes no estimate or verdict. Safety is proved for one instruction's loops, and it's tested
+  that the formula printed in its place has the same ones.
+- **Reading the options and the input,** which includes cutting all of a file or pipe into stretches of
+  whole lines, and passing those on in order.
+- **Printing:** the report, its formulas and their bounds, `--expand`, leaving out what isn't selected,
+  and printing nothing for a refused trace.
 
-**Only tested,** besides what's named above
-- Rectangles, triangles and pyramids are recovered, and column-wise walks are found.
+The other proofs are about runs that finish, and don't rule out a crash. Indexes, sums and a few
+assumptions are checked on every run, and a slip there stops the program with exit code 101.
+
+**Also only tested**
+- Rectangles, triangles and pyramids are recovered, and column-wise walks are found. Some are missed,
+  such as a triangle whose columns shorten at both ends.
 - Safe swaps are suggested, and no reversal is made up in unconditional code. Random loop nests are
-  compared with a check of every pair of accesses, which also tests the search's inputs.
-- Two loops with regular gaps aren't told to swap if really swapping them would reverse something.
-- `--best` chooses what really running random loops in every order and tiling does (src/best.tests).
+  compared with a check of every pair of accesses.
+- Two loops with regular gaps aren't told to swap if really swapping them would be unsafe.
+- `--best` chooses what really running random loops in every order and tiling does.
 - Separate arrays whose items differ in size take no more memory to check together than apart.
-- The estimate is what sorting and simulating the loops' accesses gives (src/plain.tests). Where
-  they're sampled, it stays close to simulating them all.
-- Loops are read by templates at all, and a long trace can come from a pipe.
+- A loop's repeated lines are read the fast way, and a long trace can come from a pipe.
+
+The claims rest on three short definitions, which the program never runs: what a trace's text means
+(src/notation.stet), what a formula means (src/shape.stet), and what's safe (src/safety.stet). Most of
+the lemmas are in src/proofs/.
