@@ -102,3 +102,108 @@ README.md or NOTES.md names or implies each of these gaps. I tried them, and the
   It's withheld because "other instructions show these loops differently".
 
 **A trace that's cut off between two columns** gets a report that looks complete.
+
+## 2027-01-08, a second review, at 62be6cb
+
+The code hasn't changed since the review above, so its bugs are still open, and these are numbered on
+from them.
+
+### What I tried
+- About 30 loops in C under Valgrind, at -O1 or -O2, each also swapped in the source and traced again.
+  I compared the advice with the real misses, from a separate cache model, and with the real results.
+- 10,000 plain nests of three loops, most with a moving bound, with the advice applied to the source's
+  loops and not the printed ones. That found bug 6, and nothing else.
+- 416 triangles, in every direction and called up to six times. All were recovered and found.
+- 12,000 random traces with several calls, conditions, code between the loops, odd caches and
+  `--min-repeats`, with `--best`. None panicked, and a file and a pipe always gave the same report.
+- Seventeen large shapes of up to 18 million accesses, such as 500,000 small calls, and sampled
+  triangles and cubes. None panicked.
+- C++, Rust, OpenMP, `fork`, unrolled AVX2 and static builds, Valgrind's other options, wrong options
+  and damaged text.
+
+### Bugs, worst first
+
+**6. A plain triangle gets the wrong bound, and then a swap that changes the results.** This is a table
+of differences for each pixel. Build it with `gcc -O1 -no-pie`, and trace it as in README.md:
+
+    #include <stdio.h>
+    double d[40][40][600];
+    __attribute__((noinline)) void differences(void) {
+      for (int p = 0; p < 600; p++) for (int n = 1; n < 40; n++) for (int t = 0; t < 40-n; t++)
+        d[n][t][p] = d[n-1][t+1][p] - d[n-1][t][p];
+    }
+    int main(void) {
+      for (int t = 0; t < 40; t++) for (int p = 0; p < 600; p++) d[0][t][p] = t*t;
+      differences();
+      printf("%g\n", d[2][5][0]);
+    }
+
+- Right: `k in 0..39-j` with `192000*j`, which is the size of a plane, and no swap of i and k. With the
+  loops over p and t swapped, `d[n-1][t+1][p]` is read before it's written, and the program prints -11
+  where it printed 2. SPEC.md asks for triangular loops, and rules out such a swap.
+- It printed `j in 0..39, k in j..39` with `187200*j`, and `Suggestion: swap loops i and k. No write
+  would cross another access to its address.` Those loops give the right addresses and are safe to
+  swap, but they aren't the program's. README.md's warning about a skewed index doesn't apply, since
+  the source has none. At -O2 it's the same, and `--best` says to use the order k, j, i.
+- Two loops by rows are misprinted too. `for y in 0..600, x in 0..600-y: a[y][x]`, with rows of 4,800
+  bytes, comes out as `j in i..600: 0x100000 + 4792*i + 8*j`.
+
+**7. It suggests a swap that doubles the misses, and calls it 87% fewer, when each column has its own
+constants.** Nothing here is conditional or sampled, unlike in bug 1. Build it the same way:
+
+    double a[600][600], gain[600][8], dark[600][8];
+    __attribute__((noinline)) void calibrate(void) {
+      for (int x = 0; x < 600; x++) for (int y = 0; y < 600; y++)
+        a[y][x] = (a[y][x] - dark[x][0]) * gain[x][0];
+    }
+    int main(void) { calibrate(); }
+
+- Right: no suggestion. The compiler reads `gain` and `dark` once for each column, but once the loops
+  are swapped they have to be read for each pixel. Swapped in the source and traced again, the routine
+  has 765,001 misses where it had 361,201. Rule 4 in NOTES.md wants the whole body to gain. NOTES.md
+  lets code at the top of a loop be *checked* as part of one iteration, but says nothing of the kind
+  about the estimate.
+- It printed `361,200 -> about 46,200 (87% fewer)` and `Suggestion: swap loops i and j`. `--best` and
+  -O2 give the same figures.
+
+**8. A large `--min-repeats` takes over a minute on loops that are just too short for it.** Few would
+ask for so many, but `--help` allows it.
+
+    python3 -c "
+    for x in range(999):
+      for y in range(999):
+        for k in range(16): print('%x R %x 8' % (16 + 4*k, (k+1 << 32) + 8*x + 8000*y))" > tmp/t
+    tmp/main --min-repeats 1000 tmp/t
+
+- Right: seconds. It's 16 million accesses, and without the option the report takes 0.3 s.
+- It took 85 s to say, rightly, that all of them are irregular.
+
+### For the owner to decide
+README.md or NOTES.md names or implies each of these gaps. The arrays are 600 by 600 doubles, and the
+loops are `for x, for y`.
+
+**One row out of line hides a whole walk.** The report is "No column-wise walks were found", though a
+swap would save nearly 90%. README.md says only that some walks are missed.
+- A `double **a` whose rows come from `calloc`, if the program prints its first line after it has
+  allocated row 0. Without that `puts`, the same loops get their suggestion.
+- A dead row that's skipped, as with `if (y == 100) continue`.
+
+**The report says "swap", and swapping the source adds misses,** where the walk is under a condition
+and the rest of the body goes by rows. With `t += a[x][y]; if (...) b[y][x] += c[y][x]`:
+
+| Condition | The report | Really |
+|-|-|-|
+| `x < 60` | 76,500 -> 14,100 (82% fewer) | 117,002 -> 369,602 |
+| `y % 4 == 0` | 225,000 -> 156,899 (30% fewer) | 225,002 -> 382,502 |
+
+**The report says "swap", and swapping the source changes the results,** where the first or last *row*
+has its own branch, as in `if (y == 0) s[x] = a[1][x-1]; else a[y][x] += b[y][x]`, with x from 1.
+README.md's Limits speak only of the first column.
+
+**Smaller**
+- `b[x][599-y] = a[y][x] * 2`, which gcc vectorizes at -O2, gets "44% fewer" and "swap". Swapping the
+  source saves nothing.
+- A program that forks writes both processes into one log. It's read as one, with no warning, and a
+  plain walk in both wasn't found.
+- As in bug 5, Valgrind's log is refused as damaged if it's made with `--trace-superblocks=yes`,
+  `--trace-syscalls=yes` or `-v -v`.
