@@ -1,9 +1,7 @@
 # Notes
 
 ## Open questions
-- **Does `--only` hide other instructions from the advice too?** The ticket doesn't say. To keep rules
-  3, 4 and 8, it doesn't. So the loops' accesses can be more than the first line counts, and the reason
-  against a swap can name an instruction that isn't selected.
+None.
 
 ## Rules that must always hold
 1. Expanding an instruction's formulas and leftovers gives back its addresses, exactly and in order.
@@ -101,7 +99,9 @@
   ranges, the last counts.
 - The first line, the instructions that are named as walking down columns, "Recovered loops" and
   `--expand` have only the selected instructions. If there are none, the output is an empty trace's.
-- A walk's estimate and verdict are the same as without the option, and so cover everything in its loops.
+- It doesn't hide other instructions from the advice. A walk's estimate and verdict are the same as
+  without the option, and so cover everything in its loops. The loops' accesses can be more than the
+  first line counts, and the reason against a swap can name an instruction that isn't selected.
 - The formula that's printed for a walk is that of the first instruction that's named. If its second
   order isn't that of the formula printed without the option, `--best` may choose differently.
 - A damaged line is refused, whatever its PC.
