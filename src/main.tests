@@ -495,3 +495,40 @@ test "a wrong range is a wrong option" with scenarios {
     expect found.stderr.lines()[0].contains("--only")
   })
 }
+
+// The part of the report that is on walks, for a cache of 16 lines.
+fn advice_on(accesses: [Access], options: Str = "") -> Text {
+  report = run_command("{options}--cache-kib 1 --cache-ways 16", input: trace_text(accesses)).stdout
+  from = report.find_bytes("lines)\n\n") else return report
+  report[from + 8..report.find_bytes("\n\nRecovered loops") else panic("it's a whole report")]
+}
+
+const loops_may_differ =
+  "No suggestion: the source's loops may differ from these, and that swap may be unsafe."
+
+// `for p, n in 1..9, t in 0..9-n: d[n][t][p] = d[n-1][t+1][p] - d[n-1][t][p]`
+fn differences() -> List<Access> {
+  points([8, 8, 8]).filter(point => point[1] + point[2] < 8).flat_map(point => {
+    below = 0x100000 + offset([8, 1728, 192], point)
+    [load(0x400, below + 192), load(0x404, below), store(0x408, below + 1728)]
+  })
+}
+
+test "a triangle isn't told to swap if that's unsafe with its other end moving" with scenarios {
+  with_tool(() => {
+    expect advice_on(differences()) == """
+      0x400, 0x404, 0x408 walk down columns
+        for i in 0..8, j in 0..8, k in j..8: 0x1000c0 + 8*i + 1536*j + 192*k
+        With i and k swapped:
+          inner stride  192 -> 8 bytes
+          cache misses  360 -> about 45 (88% fewer), in the loops' 864 accesses
+        {loops_may_differ}
+      """
+
+    expect advice_on(differences(), "--best ").ends_with("""
+      With the loops in the order j, k, i:
+          cache misses  360 -> about 45 (88% fewer), in the loops' 864 accesses
+        Suggestion: use this order. No write would cross another access to its address.
+      """)
+  })
+}
