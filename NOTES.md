@@ -7,14 +7,15 @@ None.
 1. Expanding an instruction's formulas and leftovers gives back its addresses, exactly and in order.
 2. A stride is claimed only after enough repetitions.
 3. I'm never told to swap two loops if the swap, or the second order, would reverse a write and
-   another access to the same address, whichever instructions made them.
+   another access to the same address, whichever instructions made them, in any form of my loops that's
+   given below.
 4. I'm never told to swap two loops unless the whole loop body is estimated to gain by it.
 5. The trace is read once, so it can come from a pipe, and regular loops aren't kept address by
    address.
 6. A damaged trace is refused, with the line's number. It never gives a report that looks complete.
 7. A trace that stops inside a line is never accepted.
 8. I'm never told to use an order or tiles that would reverse a write and another access to the same
-   address, whichever instructions made them.
+   address, whichever instructions made them, in any of those forms.
 9. What I'm told to use saves at least 10% of the estimated misses, and has at most 1.1 times those of
    any candidate that can be shown safe.
 10. With `--only`, `--expand` gives back exactly the selected instructions' accesses, in order.
@@ -47,6 +48,13 @@ None.
   source. It says so only in place of a suggestion, so any other reason comes first.
 - Without `--best`, only the innermost loop is ever swapped. A band (`y in x..x+30`) and `a[y][x][k]`
   with k innermost get their formulas, but aren't column-wise, so `--best` leaves them alone too.
+- Where a loop's length follows an outer loop whose printed stride is at least as long as its own, the
+  swap and each second order have to be safe with either end of its range moving, in every
+  combination. That goes for any call, and for any column-wise instruction that runs in step.
+- So do they if the outer loop's stride is shorter, but its sweep doesn't fit in one step of that
+  loop, and a loop further in follows it too. The printed end can be the wrong one there as well.
+- If the swap or a second order is unsafe only in another form of the loops, the report says that the
+  source's loops may differ. Every other reason comes first.
 - Code that runs only in the very first or last iteration is taken to stay outside the loops.
 - Code at the top or bottom of an outer loop is checked as moving with the first or last iteration
   inside it.
@@ -86,6 +94,8 @@ None.
 - Nothing is chosen if the swap would be ruled out by an unsafe second order, accesses outside the
   loops, an array walked in parts, or instructions that show the loops differently, whichever reason
   the report gives. Otherwise tiles are always safe.
+- A candidate has to be safe in every form of the loops, and nothing is chosen unless each second order
+  is too.
 - A choice replaces the lines on the swap, and covers every call of a routine. With no choice, those
   lines stay and one more says so. That goes for a suggested swap too, which may save 10% of its own
   loops' misses but not of all the loops that may move.

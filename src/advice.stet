@@ -4,13 +4,14 @@ import ./best { Choice }
 import ./body { Body }
 import ./cache { Geometry }
 import ./estimate { Estimate, gains_enough }
+import ./forms
 import ./hazards { Reversal }
 import ./loops { Nest }
 import ./order { Id }
 import ./recording { Recording }
 import ./safety
 import ./selection { PcRange, is_selected }
-import ./walks { Plan, Walk }
+import ./walks { Order, Plan, Walk }
 
 pub type Verdict =
   | swap
@@ -19,7 +20,8 @@ pub type Verdict =
   | has_strays(Int)     // That many of the walker's accesses aren't in the nests that were checked.
   | fragmented          // The order between the fragments wasn't checked.
   | gains_too_little
-  | may_be_one_loop  // Nothing else is against the swap, but the second order may be unsafe.
+  | may_be_one_loop   // Nothing else is against the swap, but the second order may be unsafe.
+  | loops_may_differ  // All is well as the loops are printed, but not in another of their forms.
 
 pub data Advice {
   walkers: List<Id>,  // The column-wise instructions of one loop body. `walk` is the first one's.
@@ -44,7 +46,7 @@ pub fn for_every_walk(
   goal: Goal = :swap,
   only: PcRange? = none,
 ) -> List<Advice> {
-  all_walks = parallel.map(recording.streams, stream => walks.find(stream.addresses))
+  var all_walks = parallel.map(recording.streams, stream => walks.find(stream.addresses))
   var unexplained = copy all_walks, questions = List<Question>()
   for id in 0..unexplained.size {
     var walk = unexplained[id].take() else continue
@@ -56,9 +58,16 @@ pub fn for_every_walk(
           and unexplained[other] is some(theirs)
           and theirs.moves_with(walk) {
         walk.is_fragmented = walk.is_fragmented or theirs.is_fragmented
+        for pair in theirs.open_pairs { walk.open_pairs.push_unique(pair) }
         walkers.push(other)
         unexplained[other] = none
       }
+    }
+
+    // What's open for one walker is open for the loops, whichever of them is printed.
+    for walker in walkers {
+      edit own = all_walks[walker] else panic("a walker has a walk")
+      own.open_pairs = walk.open_pairs
     }
 
     strays = recording.streams[id].count - walk.accesses
@@ -75,12 +84,12 @@ pub fn for_every_walk(
     if one.walkers.is_empty() { return }
 
     question = questions[at]
-    (dispute, second_orders) = (question.dispute(unsafe), question.second_orders(all_walks))
+    (dispute, views) = (question.dispute(unsafe), question.views(all_walks))
     one.withhold_if_disputed(dispute)
-    one.withhold_if_unsafe(recording, second_orders)
+    one.withhold_if_unsafe(recording, question.loop_body, views)
     if goal is :best {
       (walker, walk) = question.chooser(one)
-      one.best = question.best(recording, walker, walk, dispute, second_orders, geometry)
+      one.best = question.best(recording, walker, walk, dispute, views, geometry)
     }
   })
 
@@ -146,23 +155,32 @@ fn Question.dispute(self, unsafe: Map<Id, UnsafeWalk>) -> Reversal? {
   none
 }
 
-// Returns each different second order that the loops' walkers show, with the first to show it.
+// The loops as one of their walkers shows them.
+data View { walker: Id, walk: Walk }
+
+fn View.body(self, recording: Recording, take order: Order) -> Body {
+  Body.find(recording, @walker, Plan { reach: @walk.reach, order })
+}
+
+// Returns a view for each different second order that the loops' walkers show, with their own
+// first.
 //
 // A loop may go along the row for only one of them, as for `a[y][x]` and not `gain[y][x % 9]`. As
 // in a dispute, only a walker that wants two others of the same loops swapped is left out.
-fn Question.second_orders(self, all_walks: [Walk?]) -> List<(Id, Plan)> {
-  var shown = List<(Id, Walk)>()
+fn Question.views(self, all_walks: [Walk?]) -> List<View> {
+  claim result.first() == View { walker: @walkers[0], walk: @walk }
+
+  var shown: List<View> = [View { walker: @walkers[0], walk: @walk }]
   for member in @loop_body.members {
     theirs = all_walks[member.id] else continue
     if member.runs_once_per_iteration
-        and theirs.has_second_order()
         and (theirs.reach == @walk.reach or not theirs.largest.has_bounds_of(@walk.largest))
-        and not shown.any(((_, known)) => known.has_second_order_of(theirs)) {
-      shown.push((member.id, theirs))
+        and not shown.any(known => known.walk.has_second_order_of(theirs)) {
+      shown.push(View { walker: member.id, walk: theirs })
     }
   }
 
-  shown.map(((id, walk)) => (id, Plan { reach: walk.reach, order: :second }))
+  shown
 }
 
 // Returns the walker whose loops `--best` may move. They're those of the printed formula. Where the
@@ -180,40 +198,30 @@ fn Question.best(
   walker: Id,
   walk: Walk,
   dispute: Reversal?,
-  second_orders: [(Id, Plan)],
+  views: [View],
   geometry: Geometry,
 ) -> Best {
   // Nothing is chosen unless all of the walk was checked, and no other walker's loops are unsafe.
+  // That includes the body's first walker, if it's left out of the selection.
   claim if result is :found(_) {
-    @strays <= 0 and not @walk.is_fragmented and dispute is none and every order in second_orders {
-      if order.0 != walker and Body.find(recording, order.0, order.1) returns found {
-        safety.is_safe_among(recording, found, found.members)
+    @strays <= 0 and not @walk.is_fragmented and dispute is none and every view in views {
+      if view.walker != walker and view.body(recording, :second) returns found {
+        forms.is_safe(recording, found, view.walk)
       }
     }
-  }
-
-  // Leaving the body's first walker out of the selection doesn't hide that its order is unsafe.
-  claim if result is :found(_)
-      and walker != @walkers[0]
-      and Body.find(recording, @walkers[0], Plan {
-        reach: @walk.reach,
-        order: :second,
-      }) returns found {
-    safety.is_safe_among(recording, found, found.members)
   }
 
   claim if result is :found(choice) { best.find returned choice }
 
   if @strays > 0 or @walk.is_fragmented or dispute is not none { return :not_found }
 
-  // The chooser's own is checked as the choice is made. The first walker's has to be safe whoever
-  // chooses, and `second_orders` leaves it out if it's just the swap.
-  var others = second_orders.filter(order => order.0 != walker)
-  if walker != @walkers[0] {
-    others.push_unique((@walkers[0], Plan { reach: @walk.reach, order: :second }))
+  // The chooser's own is checked as the choice is made.
+  for view in views {
+    if view.walker != walker
+        and not forms.are_all_safe(recording, view.body(recording, :second), view.walk) {
+      return :not_found
+    }
   }
-
-  if not are_safe(recording, others) { return :not_found }
 
   if best.find(recording, walker, walk, geometry) is some(choice) {
     :found(choice)
@@ -222,41 +230,49 @@ fn Question.best(
   }
 }
 
-fn Advice.withhold_if_unsafe(edit self, recording: Recording, second_orders: [(Id, Plan)]) {
-  // If the swap is still suggested, none of these orders reverses a write and another access to
-  // the same address either.
+// `loop_body` is that of the first view's swap.
+fn Advice.withhold_if_unsafe(edit self, recording: Recording, loop_body: Body, views: [View]) {
+  // If the swap is still suggested, no second order reverses a write and another access to the same
+  // address either, in any form of the loops.
   claim if @verdict is :swap {
-    every order in second_orders {
-      if Body.find(recording, order.0, order.1) returns found {
-        safety.is_safe_among(recording, found, found.members)
+    every view in views {
+      if view.walk.has_second_order() and view.body(recording, :second) returns found {
+        forms.is_safe(recording, found, view.walk)
       }
     }
+  }
+
+  // The swap itself is as safe in every form as in the printed one.
+  claim if @verdict is :swap and safety.is_safe_among(recording, loop_body, loop_body.members) {
+    forms.is_safe(recording, loop_body, views[0].walk)
   }
 
   // Every other verdict stays as it is, and so does the rest of the advice.
   claim self == Advice { ..old self, verdict: @verdict }
-  claim @verdict == old @verdict or (old @verdict is :swap and @verdict is :may_be_one_loop)
+  claim @verdict == old @verdict
+    or (old @verdict is :swap and @verdict is :may_be_one_loop | :loops_may_differ)
 
-  if @verdict is :swap and not are_safe(recording, second_orders) { @verdict = :may_be_one_loop }
-}
+  if @verdict is not :swap { return }
 
-fn are_safe(recording: Recording, second_orders: [(Id, Plan)]) -> Bool {
-  claim if result {
-    every order in second_orders {
-      if Body.find(recording, order.0, order.1) returns found {
-        safety.is_safe_among(recording, found, found.members)
-      }
-    }
-  }
+  var are_others_safe = forms.are_others_safe(recording, loop_body, views[0].walk)
+    and views[1..].all(view => {
+      forms.are_others_safe(recording, view.body(recording, :swap), view.walk)
+    })
 
-  for (walker, plan) in second_orders {
+  for view in views {
+    if not view.walk.has_second_order() { continue }
+
     // This order's loops may reach further out than the swap's, and so have more code in them.
-    if hazards.first_reversal(recording, Body.find(recording, walker, plan)) is not none {
-      return false
+    second = view.body(recording, :second)
+    if hazards.first_reversal(recording, second) is not none {
+      @verdict = :may_be_one_loop
+      return
     }
+
+    are_others_safe = are_others_safe and forms.are_others_safe(recording, second, view.walk)
   }
 
-  true
+  if not are_others_safe { @verdict = :loops_may_differ }
 }
 
 fn advise(

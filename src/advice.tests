@@ -1,4 +1,4 @@
-import ./helpers { access, by_columns, load, record, store }
+import ./helpers { access, by_columns, load, offset, points, record, store }
 import ./trace { Access }
 
 const tiny = Geometry { kibibytes: 1, ways: 4, line_bytes: 64 }
@@ -268,4 +268,47 @@ test "the first walker's swap has to be safe, though another's formula decides" 
   })
 
   expect for_only(2, accesses).map(one => one.best is :found(_)) == [is_chosen]
+}
+
+// `for p, n, t in 0..8-n: a[p][n][t] = a[p][n-1][t+ahead]`, with these strides. The loops first
+// read an array for each of the `others`.
+fn triangle(strides: [Int], ahead: Int, others: [List<Int>] = []) -> List<Access> {
+  points([8, 8, 8]).filter(point => point[1] + point[2] < 8).flat_map(point => {
+    address = 64_000 + offset(strides, point)
+    List.filled_by(others.size, at => load(3 + at, 640_000 + offset(others[at], point)))
+      + [load(1, address - strides[1] + ahead * strides[2]), store(2, address)]
+  })
+}
+
+test "a triangle that's safe whichever end moves is told to swap" {
+  expect verdicts(triangle([8, 2880, 320], 0)) == [:swap]
+  expect verdicts(triangle([8, 2880, 320], 1)) == [:loops_may_differ]
+}
+
+test "a range's end is in doubt only if the outer loop's printed stride is as long as its own" {
+  (printed, expected) = each((320, Verdict.loops_may_differ), (312, Verdict.swap))
+  accesses = points([8, 8, 8]).filter(point => point[1] + point[2] < 8).flat_map(point => {
+    one_for_each_printed_k = store(2, 8 * (point[1] + point[2]) + 64 * point[0])
+    [load(1, 64_000 + offset([8, printed + 320, 320], point)), one_for_each_printed_k]
+  })
+
+  expect verdicts(accesses)[0] == expected
+}
+
+test "an end that's in doubt for any walker in step is checked, whichever is selected" {
+  // The first walker's stride is too short to leave it in doubt, but its index may be skewed.
+  accesses = triangle([8, 2880, 320], 1, [[8, 3200, 2880]])
+  expect with_best(accesses) == [(:loops_may_differ, true)]
+  expect for_only(each(1, 3), accesses) is [Advice { verdict: :loops_may_differ, .. }]
+}
+
+test "two loops that follow one may both be printed with the wrong end moving" {
+  // `for x, y in 0..8-x, z in x..8: a[z][y][x] = a[z][y+1][x-1]`
+  inside = points([8, 8, 8]).filter(point => point[0] + point[1] < 8 and point[2] >= point[0])
+  accesses = inside.flat_map(point => {
+    address = 64_000 + offset([8, 328, 5256], point)
+    [load(1, address + 320), store(2, address)]
+  })
+
+  expect with_best(accesses) == [(:loops_may_differ, false)]
 }

@@ -3,10 +3,9 @@ import parallel
 import ./body { Body }
 import ./cache { Geometry }
 import ./estimate { Estimate, gains_enough }
-import ./hazards
+import ./forms
 import ./order { Id }
 import ./recording { Recording }
-import ./safety
 import ./tiles { Side }
 import ./walks { Arrangement, Order, Plan, Walk }
 
@@ -19,12 +18,12 @@ const most_listed_loops = 4
 
 const tile_sides: List<Side> = [8, 16, 32, 64]
 
-// Whether it reverses no write and another access to the same address. `second` is the body of the
-// second order, which has all the code in the loops that may move.
-pub spec fn is_safe(recording: Recording, second: Body, candidate: Candidate) -> Bool {
+// Whether it reverses no write and another access to the same address, in any form of the loops.
+// `second` is the body of the second order, which has all the code in the loops that may move.
+pub spec fn is_safe(recording: Recording, second: Body, walk: Walk, candidate: Candidate) -> Bool {
   match candidate {
-    :order(order) => safety.is_safe_among(recording, second.in_order(order), second.members)
-    :tiles(side) => safety.are_tiles_safe(recording, second, side)
+    :order(order) => forms.is_safe(recording, second.in_order(order), walk)
+    :tiles(side) => forms.are_tiles_safe(recording, second, walk, side)
   }
 }
 
@@ -34,7 +33,8 @@ pub fn find(recording: Recording, walker: Id, walk: Walk, geometry: Geometry) ->
   // - Finding the body's members and their places is only tested.
   claim if result is some(choice) {
     if Body.find(recording, walker, Plan { reach: walk.reach, order: :second }) returns body {
-      is_safe(recording, body, choice.candidate) and is_safe(recording, body, :order(:second))
+      is_safe(recording, body, walk, choice.candidate)
+        and is_safe(recording, body, walk, :order(:second))
     }
   }
 
@@ -63,7 +63,7 @@ pub fn find(recording: Recording, walker: Id, walk: Walk, geometry: Geometry) ->
   }
 
   second = Body.find(recording, walker, Plan { reach: walk.reach, order: :second })
-  if hazards.first_reversal(recording, second) is not none { return none }
+  if not forms.are_all_safe(recording, second, walk) { return none }
 
   unchanged = estimate.unchanged(recording, second, geometry)
   tried = parallel.map(candidates(walk), candidate => {
@@ -111,20 +111,22 @@ fn misses_of(recording: Recording, second: Body, candidate: Candidate, geometry:
 
 // `second` is the body of the second order, which has been found safe.
 fn is_shown_safe(recording: Recording, second: Body, walk: Walk, candidate: Candidate) -> Bool {
-  claim if result and second.plan.order is :second and is_safe(recording, second, :order(:second)) {
-    is_safe(recording, second, candidate)
+  claim if result
+      and second.plan.order is :second
+      and is_safe(recording, second, walk, :order(:second)) {
+    is_safe(recording, second, walk, candidate)
   }
 
   proof if second.plan.order is :second
-      and is_safe(recording, second, :order(:second))
+      and is_safe(recording, second, walk, :order(:second))
       and candidate is :tiles(side) {
-    safety.tiles_are_safe(recording, second, side)
+    forms.tiles_are_safe(recording, second, walk, side)
   }
 
   match candidate {
     :tiles(_) => true  // They only reverse what the second order does.
     :order(:second) => is_safe_as_printed(recording, second, walk)
-    :order(order) => hazards.first_reversal(recording, second.in_order(order)) is none
+    :order(order) => forms.are_all_safe(recording, second.in_order(order), walk)
   }
 }
 
@@ -135,7 +137,7 @@ fn is_safe_as_printed(recording: Recording, second: Body, walk: Walk) -> Bool {
   if walk.second_depths.all(depth => depth >= printed) { return true }
 
   plan = Plan { reach: walk.reach, order: :stretched(printed) }
-  hazards.first_reversal(recording, Body.find(recording, second.members[0].id, plan)) is none
+  forms.are_all_safe(recording, Body.find(recording, second.members[0].id, plan), walk)
 }
 
 // Takes the most preferred first. A check of safety is slow, so it makes only those that matter.

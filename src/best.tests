@@ -4,6 +4,7 @@ import ./helpers { access, by_columns, load, offset, points, record, store }
 import ./loops { variable_name }
 import ./plain
 import ./trace { Access, Kind }
+import ./hazards
 
 const tiny = Geometry { kibibytes: 1, ways: 2, line_bytes: 64 }
 

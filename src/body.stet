@@ -4,6 +4,7 @@
 // of one iteration or to the start of the next. That's settled for an instruction that runs exactly
 // once on every pass of one of the loops. Any other is taken to be in both.
 import ./folded { Folded }
+import ./loops { Pair }
 import ./order { Id }
 import ./recording { Recording, Stream }
 import ./schedule { Schedule, new_sweep }
@@ -57,6 +58,10 @@ pub fn Body.find(recording: Recording, walker: Id, plan: Plan) -> Body {
 // The members stay the same, so it takes an order whose sweeps do too.
 pub fn Body.in_order(self, take order: Order) -> Body {
   Body { plan: Plan { ..@plan, order }, members: @members }
+}
+
+pub fn Body.with_flipped(self, take flipped: List<Pair>) -> Body {
+  Body { plan: Plan { ..@plan, flipped }, members: @members }
 }
 
 fn Survey.of(recording: Recording, walker: Id, plan: Plan) -> Survey {

@@ -19,6 +19,10 @@ pub type Loop { from: Bound, to: Bound, pub readonly stride: u64, pub readonly e
 pub type Nest { pub readonly loops: List<Loop>, origin: u64 }
   claim are_nested(@loops.map(each_loop => each_loop.from))
 
+// A loop whose length follows another's variable. They're counted from the innermost, which is 0,
+// since some of a routine's calls may have more loops around them.
+pub data Pair { inner: Int, outer: Int }
+
 // The values of the variables, when the formula makes the address with `number` others before it.
 pub spec fn Nest.point_at(self, formula: Formula, number: Int) -> [Int] {
   @point_in(formula.shape().spot(number))
@@ -53,7 +57,32 @@ fn Bound.at(self, point: [Int]) -> Int {
   value
 }
 
+// Returns the loops that are printed.
 pub fn Nest.of(formula: Formula) -> Nest {
+  claim result.loops.size == formula.outer.size + 1
+  claim if are_real(formula.addresses()) { result.describes(formula) }
+
+  recover(formula, (nest, inner, outer) => nest.likelier_factor(inner, outer))
+}
+
+// Takes the formula's printed loops, and returns those in which each pair's other end moves.
+pub fn Nest.with_flipped(self, formula: Formula, flipped: [Pair]) -> Nest {
+  require @loops.size == formula.outer.size + 1
+  claim result.loops.size == @loops.size
+  claim if are_real(formula.addresses()) and @describes(formula) { result.describes(formula) }
+
+  if flipped.is_empty() { return self }
+
+  recover(formula, (nest, inner, outer) => {
+    factor = nest.likelier_factor(inner, outer)
+    if not flipped.has(@pair(inner, outer)) { return factor }
+    if factor == 0 { -nest.growth(inner, outer) } else { 0 }
+  })
+}
+
+// `choose` is given the loops so far, an inner one and an outer one. It returns the factor of the
+// outer one's variable in the inner one's lower bound. Any choice gives the same addresses.
+fn recover(formula: Formula, choose: fn(Nest, Int, Int) -> Int) -> Nest {
   claim result.loops.size == formula.outer.size + 1
   claim if are_real(formula.addresses()) { result.describes(formula) }
 
@@ -74,7 +103,8 @@ pub fn Nest.of(formula: Formula) -> Nest {
     for outer in reverse 0..inner {
       invariant nest.agrees_with(formula.shape()) and nest.is_unrecovered(inner, outer)
 
-      nest.recover_lower_bound(inner, outer, proof_only(formula.shape()))
+      factor = choose(nest, inner, outer)
+      nest.move_lower_bound(inner, outer, factor, proof_only(formula.shape()))
     }
   }
 
@@ -90,24 +120,79 @@ fn Nest.push_inner(edit self, count: Int, take growth: List<Int>, stride: u64) {
   @loops.push(Loop { from, to: Bound { constant: count, factors: growth }, stride })
 }
 
+// How much longer the inner loop gets with each pass of the outer one.
+fn Nest.growth(self, inner: Int, outer: Int) -> Int {
+  @loops[inner].to.factors[outer] - @loops[inner].from.factors[outer]
+}
+
 // If the inner loop's count follows the outer loop, either of its bounds could be the one that
 // moves. This takes it to be the lower one if that leaves the outer loop a shorter stride.
-fn Nest.recover_lower_bound(edit self, inner: Int, outer: Int, meant: ProofOnly<Shape>) {
+fn Nest.likelier_factor(self, inner: Int, outer: Int) -> Int {
+  growth = @growth(inner, outer)
+  stride = moved(@loops[outer].stride, @loops[inner].stride, growth)
+  if distance(stride) < distance(@loops[outer].stride) { -growth } else { 0 }
+}
+
+fn Nest.move_lower_bound(edit self, inner: Int, outer: Int, factor: Int, meant: ProofOnly<Shape>) {
   proved require 0 <= outer < inner and @agrees_with(meant) and @is_unrecovered(inner, outer + 1)
   claim @agrees_with(meant) and @is_unrecovered(inner, outer)
 
-  growth = @loops[inner].to.factors[outer]
-  stride = moved(@loops[outer].stride, @loops[inner].stride, growth)
-  if distance(stride) >= distance(@loops[outer].stride) { return }
+  if factor == 0 { return }
 
-  @loops[outer].stride = stride
-  @loops[inner].from.factors[outer] = -growth
-  @loops[inner].to.factors[outer] = 0
+  @loops[outer].stride = moved(@loops[outer].stride, @loops[inner].stride, -factor)
+  @loops[inner].from.factors[outer] = factor
+  @loops[inner].to.factors[outer] += factor
   for edit deeper in @loops[inner + 1..] {
-    deeper.to.factors[outer] += growth * deeper.to.factors[inner]
+    deeper.to.factors[outer] -= factor * deeper.to.factors[inner]
   }
 
-  proof still_agrees(old self, self, meant, inner, outer, growth)
+  proof still_agrees(old self, self, meant, inner, outer, -factor)
+}
+
+fn Nest.pair(self, inner: Int, outer: Int) -> Pair {
+  Pair { inner: @loops.size - 1 - inner, outer: @loops.size - 1 - outer }
+}
+
+// Whether one loop's length follows the other, directly or by way of a loop between them.
+pub fn Nest.follows(self, inner: Int, outer: Int) -> Bool {
+  for between in outer..inner {
+    if @growth(inner, between) != 0 and (between == outer or @follows(between, outer)) {
+      return true
+    }
+  }
+
+  false
+}
+
+// Whether a loop moves, and makes its whole sweep within one step of another.
+pub fn Nest.fits_in_a_step(self, at: Int, other: Int) -> Bool {
+  require 0 <= at < @loops.size, 0 <= other < @loops.size
+
+  step = distance(@loops[other].stride)
+  0 < i128(distance(@loops[at].stride)) * (i128(@loops[at].extent) - 1) < step
+}
+
+// Returns the pairs in which the addresses leave it open which end of the range moves.
+pub fn Nest.open_pairs(self) -> List<Pair> {
+  var found = List<Pair>()
+  for inner in 1..@loops.size {
+    for outer in 0..inner {
+      if @follows(inner, outer) and @is_open(inner, outer) { found.push(@pair(inner, outer)) }
+    }
+  }
+
+  found
+}
+
+fn Nest.is_open(self, inner: Int, outer: Int) -> Bool {
+  // Rows of 40 with `t in 0..40-n` make the same addresses as rows of 39 with `t in n..40`.
+  (stride, step) = (distance(@loops[outer].stride), distance(@loops[inner].stride))
+  if stride >= step { return true }
+
+  // This end was chosen before the later loops', and what those add to the stride can mislead it.
+  stride > 0
+    and not @fits_in_a_step(outer, inner)
+    and any later in inner + 1..@loops.size { @follows(later, outer) }
 }
 
 // Finds each variable's range, and shifts it to start at 0.

@@ -133,6 +133,8 @@ fn verdict_text(streams: [Stream], verdict: Verdict, pair: Str) -> Text {
     :fragmented => "No suggestion: the array is walked in parts, whose order can't be checked."
     :may_be_one_loop => "No suggestion: two of these loops may be one in the source, "
       + "and that swap may be unsafe."
+    :loops_may_differ =>
+      "No suggestion: the source's loops may differ from these, " + "and that swap may be unsafe."
     :gains_too_little => "No suggestion: a swap would save under {min_gain_percent}% of the misses."
   }
 }

@@ -6,6 +6,7 @@
 part proofs/schedule
 
 import ./folded { Folded, Piece, piece_is_at_its_offset }
+import ./formula { Formula }
 import ./loops { Nest, are_in_one_sweep }
 import ./shape { Spot }
 import ./sums { dot }
@@ -36,7 +37,7 @@ pub type Schedule {
 
 // An iteration's position is `base`, plus each loop's variable times its weight.
 type SwappedNest {
-  nest: Nest,
+  nest: Nest,  // As the plan takes the source to have it.
   depth: Int,  // How many loops a sweep has.
   base: Int,
   weights: List<Int>,
@@ -47,6 +48,13 @@ type SwappedNest {
 // The piece's loops, if the swap applies to it.
 pub spec fn swapped_nest(piece: Piece, plan: Plan) -> Nest? {
   if walks.column_wise(piece) is some((nest, own)) and own == plan.reach { nest } else { none }
+}
+
+// The loops that the plan takes the source to have. The printed ones decide which of them move.
+spec fn source_of(nest: Nest, formula: Formula, plan: Plan) -> Nest {
+  require nest.loops.size == formula.outer.size + 1
+
+  nest.with_flipped(formula, plan.flipped)
 }
 
 // Which loop comes at that place after the swap. The outermost is 0.
@@ -80,12 +88,12 @@ spec fn is_ahead(nest: Nest, plan: Plan, first: [Int], second: [Int], place: Int
 pub spec fn runs_first_in(piece: Piece, plan: Plan, first: Int, second: Int) -> Bool {
   :regular(formula) = piece else return false
   nest = swapped_nest(piece, plan) else return false
+  source = source_of(nest, formula, plan)
+  (here, there) = (source.point_at(formula, first), source.point_at(formula, second))
   0 <= min(first, second)
     and max(first, second) < formula.addresses().size
     and are_in_one_sweep(formula, plan.depth(nest) - 1, first, second)
-    and any place in 0..nest.loops.size {
-      is_ahead(nest, plan, nest.point_at(formula, first), nest.point_at(formula, second), place)
-    }
+    and any place in 0..nest.loops.size { is_ahead(nest, plan, here, there, place) }
 }
 
 // Whether two of the walker's iterations are in one sweep, and the swapped loops would come to
@@ -117,7 +125,8 @@ spec fn is_lower(first: [Int], second: [Int], place: Int) -> Bool {
 spec fn tiles_reverse_in(piece: Piece, plan: Plan, side: Side, first: Int, second: Int) -> Bool {
   :regular(formula) = piece else return false
   nest = swapped_nest(piece, plan) else return false
-  (here, there) = (nest.point_at(formula, first), nest.point_at(formula, second))
+  source = source_of(nest, formula, plan)
+  (here, there) = (source.point_at(formula, first), source.point_at(formula, second))
   0 <= min(first, second)
     and max(first, second) < formula.addresses().size
     and are_in_one_sweep(formula, plan.depth(nest) - 1, first, second)
@@ -264,10 +273,11 @@ fn Schedule.begin_piece(edit self, addresses: Folded) {
   if piece is :regular(formula)
       and walks.column_wise(piece) is some((nest, reach))
       and reach == @plan.reach {
-    (weights, volume) = swapped_weights(nest, @plan)
+    source = nest.with_flipped(formula, @plan.flipped)
+    (weights, volume) = swapped_weights(nest, source, @plan)
     point = List.filled(nest.loops.size, 0)
     (depth, passes) = (@plan.depth(nest), formula.first_passes())
-    var swapped = SwappedNest { nest, depth, base, weights, passes, point }
+    var swapped = SwappedNest { nest: source, depth, base, weights, passes, point }
     (@left, @step, @next_base) = (formula.first.count - 1, weights[weights.size - 1], base + volume)
     position = swapped.row_position()
     proof shape.through_row(formula.shape(), swapped.passes)
@@ -336,19 +346,20 @@ pub fn new_order(nest: Nest, plan: Plan) -> List<Int> {
   loops
 }
 
-// Numbers the points of the box around the nest in the swapped order, as digits make a number.
+// Numbers the points of the box around `source` in the swapped order, as digits make a number.
 // Returns each loop's weight, and how many points there are.
-fn swapped_weights(nest: Nest, plan: Plan) -> (List<Int>, Int) {
+fn swapped_weights(nest: Nest, source: Nest, plan: Plan) -> (List<Int>, Int) {
   require 0 <= plan.reach < nest.loops.size
-  claim result.0 == weights_from(nest, plan, 0) and result.1 == volume_from(nest, plan, 0)
+  claim result.0 == weights_from(nest, source, plan, 0)
+    and result.1 == volume_from(nest, source, plan, 0)
 
   var weights = List.filled(nest.loops.size, 0), volume = 1
   for place, at in reverse new_order(nest, plan) {
-    invariant weights == weights_from(nest, plan, place)
-      and volume == volume_from(nest, plan, place)
+    invariant weights == weights_from(nest, source, plan, place)
+      and volume == volume_from(nest, source, plan, place)
 
     weights[at] = volume
-    volume *= nest.loops[at].extent
+    volume *= source.loops[at].extent
   }
 
   (weights, volume)

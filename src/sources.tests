@@ -121,5 +121,5 @@ test "many of the programs are told to swap, and many aren't" {
   set_time_limit(120s)
   var rng = random.new(1)
   verdicts = List.filled_by(600, _ => random_program(edit rng)).filter_map(follow_advice)
-  expect 150 < verdicts.count(verdict => verdict is :swap) < verdicts.size - 100
+  expect 100 < verdicts.count(verdict => verdict is :swap) < verdicts.size - 100
 }

@@ -1,7 +1,7 @@
 // Finds the instructions that walk down the columns of an array that's stored by rows.
 import ./folded { Folded, Piece }
 import ./formula { Formula, Span, distance, moved }
-import ./loops { Nest }
+import ./loops { Nest, Pair }
 import ./schedule
 import ./shape { are_real }
 
@@ -14,6 +14,7 @@ pub data Walk {
   // Whether two of those nests share an array, and so may be parts of one execution of the loops.
   is_fragmented: Bool,
   second_depths: List<Int>,  // How many loops the second order rearranges, in each of those nests.
+  open_pairs: List<Pair>,    // In any of those nests.
 }
 
 // Whether its second order is anything but the swap, which is all that it can be for two loops.
@@ -37,8 +38,7 @@ pub fn Walk.has_second_order_of(self, other: Walk) -> Bool {
 fn goes_along_row(nest: Nest, at: Int) -> Bool {
   require 0 <= at < nest.loops.size
 
-  row_size = distance(nest.loops[nest.loops.size - 1].stride)
-  0 < i128(distance(nest.loops[at].stride)) * (i128(nest.loops[at].extent) - 1) < row_size
+  nest.fits_in_a_step(at, nest.loops.size - 1)
 }
 
 // A nest is column-wise if some outer loop goes along the row. This returns how far out that loop
@@ -58,7 +58,9 @@ pub fn swap_reach(nest: Nest) -> Int? {
 // A loop that skips columns or rows looks like two, so swapping the source's loops may not be the
 // swap of the recovered ones. The second order takes the outer of the two loops, with the unbroken
 // run of loops just outside it that go along the row, and moves those innermost.
-pub data Plan { reach: Int, order: Order = :swap }
+//
+// In the pairs that are `flipped`, the source's range moves at the other end from the printed one.
+pub data Plan { reach: Int, order: Order = :swap, flipped: List<Pair> = [] }
 
 // The loops that the second order rearranges are those that may move. Every order but `swap` takes
 // in all of them, along with the code between their passes.
@@ -131,16 +133,18 @@ pub fn column_wise(piece: Piece) -> (Nest, Int)? {
 pub fn find(addresses: Folded) -> Walk? {
   candidates = addresses.pieces.filter(piece => column_wise(piece) is not none)
   (largest, reach) = try column_wise(try candidates.max_by(piece => piece.size()))
-  var accesses = 0, areas = List<Area>(), second_depths = List<Int>()
+  var accesses = 0, areas = List<Area>(), second_depths = List<Int>(), open_pairs = List<Pair>()
   for piece in candidates {
     if piece is :regular(formula) and column_wise(piece) is some((nest, own)) and own == reach {
       accesses += formula.size()
       areas.push(Area { span: span_of(formula), start: formula.first.start })
       second_depths.push(Plan { reach, order: :second }.depth(nest))
+      for pair in nest.open_pairs() { open_pairs.push_unique(pair) }
     }
   }
 
-  Walk { reach, largest, accesses, is_fragmented: any_interleave(areas), second_depths }
+  is_fragmented = any_interleave(areas)
+  Walk { reach, largest, accesses, is_fragmented, second_depths, open_pairs }
 }
 
 fn span_of(formula: Formula) -> Span {

@@ -18,65 +18,68 @@ spec fn place_of(nest: Nest, plan: Plan, at: Int) -> Int {
 }
 
 // How many points the loops from that place in have, after the swap.
-spec fn volume_from(nest: Nest, plan: Plan, place: Int) -> Int {
+spec fn volume_from(nest: Nest, source: Nest, plan: Plan, place: Int) -> Int {
   opaque
 
   require 0 <= plan.reach < nest.loops.size
   decreases nest.loops.size - place
 
   if place >= nest.loops.size { return 1 }
-  volume_from(nest, plan, place + 1) * (nest.loops.get(loop_at(nest, plan, place))?.extent else 0)
+  volume_from(nest, source, plan, place + 1)
+    * (source.loops.get(loop_at(nest, plan, place))?.extent else 0)
 }
 
-spec fn weight_of(nest: Nest, plan: Plan, from: Int, at: Int) -> Int {
+spec fn weight_of(nest: Nest, source: Nest, plan: Plan, from: Int, at: Int) -> Int {
   require 0 <= plan.reach < nest.loops.size
 
   place = place_of(nest, plan, at)
-  if place >= from { volume_from(nest, plan, place + 1) } else { 0 }
+  if place >= from { volume_from(nest, source, plan, place + 1) } else { 0 }
 }
 
-spec fn weights_from(nest: Nest, plan: Plan, place: Int) -> [Int] {
+spec fn weights_from(nest: Nest, source: Nest, plan: Plan, place: Int) -> [Int] {
   opaque
 
   require 0 <= plan.reach < nest.loops.size
   claim result.size == nest.loops.size
-    and every at in 0..result.size { result[at] == weight_of(nest, plan, place, at) }
+    and every at in 0..result.size { result[at] == weight_of(nest, source, plan, place, at) }
 
-  range_list(0, nest.loops.size).map(at => weight_of(nest, plan, place, at))
+  range_list(0, nest.loops.size).map(at => weight_of(nest, source, plan, place, at))
 }
 
-spec fn rank_from(nest: Nest, plan: Plan, place: Int, point: [Int]) -> Int {
+spec fn rank_from(nest: Nest, source: Nest, plan: Plan, place: Int, point: [Int]) -> Int {
   require 0 <= plan.reach < nest.loops.size
 
-  dot(weights_from(nest, plan, place), point, nest.loops.size)
+  dot(weights_from(nest, source, plan, place), point, nest.loops.size)
 }
 
-proof fn rank_is_a_number(nest: Nest, plan: Plan, place: Int, point: [Int]) {
-  require 0 <= plan.reach < nest.loops.size, 0 <= place <= nest.loops.size, nest.has_point(point)
+proof fn rank_is_a_number(nest: Nest, source: Nest, plan: Plan, place: Int, point: [Int]) {
+  require 0 <= plan.reach < nest.loops.size, 0 <= place <= nest.loops.size
+  require source.loops.size == nest.loops.size, source.has_point(point)
   decreases nest.loops.size - place
-  claim 0 <= rank_from(nest, plan, place, point) < volume_from(nest, plan, place)
+  claim 0 <= rank_from(nest, source, plan, place, point) < volume_from(nest, source, plan, place)
   claim if place < nest.loops.size {
-    rank_from(nest, plan, place, point)
-      == rank_from(nest, plan, place + 1, point)
-        + volume_from(nest, plan, place + 1) * point[loop_at(nest, plan, place)]
+    rank_from(nest, source, plan, place, point)
+      == rank_from(nest, source, plan, place + 1, point)
+        + volume_from(nest, source, plan, place + 1) * point[loop_at(nest, plan, place)]
   }
 
   if place < nest.loops.size {
-    (at, weight) = (loop_at(nest, plan, place), volume_from(nest, plan, place + 1))
-    rank_is_a_number(nest, plan, place + 1, point)
+    (at, weight) = (loop_at(nest, plan, place), volume_from(nest, source, plan, place + 1))
+    rank_is_a_number(nest, source, plan, place + 1, point)
     sums.one_factor_differs(
-      weights_from(nest, plan, place + 1),
-      weights_from(nest, plan, place),
+      weights_from(nest, source, plan, place + 1),
+      weights_from(nest, source, plan, place),
       at,
       point,
       nest.loops.size,
     )
-    prove 0 <= weight * point[at] <= weight * (nest.loops[at].extent - 1)
+    prove 0 <= weight * point[at] <= weight * (source.loops[at].extent - 1)
   }
 }
 
 proof fn ahead_ranks_lower(
   nest: Nest,
+  source: Nest,
   plan: Plan,
   first: [Int],
   second: [Int],
@@ -84,17 +87,18 @@ proof fn ahead_ranks_lower(
   from: Int,
 ) {
   require 0 <= plan.reach < nest.loops.size, 0 <= from <= place < nest.loops.size
-  require nest.has_point(first), nest.has_point(second), is_ahead(nest, plan, first, second, place)
+  require source.loops.size == nest.loops.size, source.has_point(first), source.has_point(second)
+  require is_ahead(nest, plan, first, second, place)
   decreases place - from
-  claim rank_from(nest, plan, from, first) < rank_from(nest, plan, from, second)
+  claim rank_from(nest, source, plan, from, first) < rank_from(nest, source, plan, from, second)
 
-  rank_is_a_number(nest, plan, from, first)
-  rank_is_a_number(nest, plan, from, second)
+  rank_is_a_number(nest, source, plan, from, first)
+  rank_is_a_number(nest, source, plan, from, second)
   if from < place {
-    ahead_ranks_lower(nest, plan, first, second, place, from + 1)
+    ahead_ranks_lower(nest, source, plan, first, second, place, from + 1)
   } else {
-    rank_is_a_number(nest, plan, from + 1, first)
-    rank_is_a_number(nest, plan, from + 1, second)
+    rank_is_a_number(nest, source, plan, from + 1, first)
+    rank_is_a_number(nest, source, plan, from + 1, second)
   }
 }
 
@@ -102,7 +106,8 @@ proof fn ahead_ranks_lower(
 spec fn rank_in(piece: Piece, plan: Plan, number: Int) -> Int {
   :regular(formula) = piece else return number
   nest = swapped_nest(piece, plan) else return number
-  rank_from(nest, plan, 0, nest.point_at(formula, number))
+  source = source_of(nest, formula, plan)
+  rank_from(nest, source, plan, 0, source.point_at(formula, number))
 }
 
 proof fn ranks_follow_the_swap(piece: Piece, plan: Plan, first: Int, second: Int) {
@@ -111,15 +116,23 @@ proof fn ranks_follow_the_swap(piece: Piece, plan: Plan, first: Int, second: Int
   claim rank_in(piece, plan, first) < rank_in(piece, plan, second)
 
   if piece is :regular(formula) and swapped_nest(piece, plan) is some(nest) {
-    (here, there) = (nest.point_at(formula, first), nest.point_at(formula, second))
+    source = source_of(nest, formula, plan)
+    (here, there) = (source.point_at(formula, first), source.point_at(formula, second))
     prove every place in 0..nest.loops.size {
       if is_ahead(nest, plan, here, there, place) {
-        rank_from(nest, plan, 0, here) < rank_from(nest, plan, 0, there)
+        rank_from(nest, source, plan, 0, here) < rank_from(nest, source, plan, 0, there)
       }
     } by {
-      ahead_ranks_lower(nest, plan, here, there, place, 0)
+      ahead_ranks_lower(nest, source, plan, here, there, place, 0)
     }
   }
+}
+
+// How many positions a piece of that size takes up.
+spec fn room_for(piece: Piece, plan: Plan, size: Int) -> Int {
+  :regular(formula) = piece else return size
+  nest = swapped_nest(piece, plan) else return size
+  volume_from(nest, source_of(nest, formula, plan), plan, 0)
 }
 
 // The first position that's left for a piece.
@@ -129,12 +142,7 @@ spec fn base_of(walker: Folded, plan: Plan, at: Int) -> Int {
   decreases at
 
   earlier = walker.pieces.get(at - 1) else return 0
-  base_of(walker, plan, at - 1)
-    + if swapped_nest(earlier, plan) is some(nest) {
-      volume_from(nest, plan, 0)
-    } else {
-      walker.offset(at) - walker.offset(at - 1)
-    }
+  base_of(walker, plan, at - 1) + room_for(earlier, plan, walker.offset(at) - walker.offset(at - 1))
 }
 
 // The piece that has an iteration, if it's among the first `count`.
@@ -203,10 +211,11 @@ pub spec fn Schedule.follows(self, walker: Folded) -> Bool {
 
   swapped = @swapped else return swapped_nest(piece, @plan) is none and @step == 1
   :regular(formula) = piece else return false
+  nest = swapped_nest(piece, @plan) else return false
   spot = formula.shape().spot(number)
-  swapped_nest(piece, @plan) == swapped.nest
+  swapped.nest == source_of(nest, formula, @plan)
     and swapped.base == base
-    and swapped.weights == weights_from(swapped.nest, @plan, 0)
+    and swapped.weights == weights_from(nest, swapped.nest, @plan, 0)
     and swapped.weights.last() == @step
     and formula.shape().reaches(spot.passes)
     and formula.shape().has_row(spot.passes)
@@ -289,9 +298,7 @@ proof fn begins_piece(walker: Folded, plan: Plan, at: Int) {
     :irregular(stretch) => size == stretch.to - stretch.from
   }
 
-  claim base_of(walker, plan, at + 1)
-    == base_of(walker, plan, at)
-      + if swapped_nest(piece, plan) is some(nest) { volume_from(nest, plan, 0) } else { size }
+  claim base_of(walker, plan, at + 1) == base_of(walker, plan, at) + room_for(piece, plan, size)
 
   piece_is_at_its_offset(walker, at)
   if piece is :regular(formula) { shape.has_an_address(formula.shape()) }
@@ -362,7 +369,8 @@ proof fn reverses_too_in(piece: Piece, plan: Plan, side: Side, first: Int, secon
   claim runs_first_in(piece, plan, first, second)
 
   if piece is :regular(formula) and swapped_nest(piece, plan) is some(nest) {
-    (here, there) = (nest.point_at(formula, first), nest.point_at(formula, second))
+    source = source_of(nest, formula, plan)
+    (here, there) = (source.point_at(formula, first), source.point_at(formula, second))
     prove every printed in 0..here.size {
       every tiled in 0..here.size + 2 {
         if is_lower(there, here, printed)

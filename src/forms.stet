@@ -1,0 +1,88 @@
+// Checks a new order in the other forms that the source's loops could have.
+//
+// Different loops can make the same trace, and the same order of them can then do different things.
+import ./body { Body }
+import ./folded { Folded }
+import ./hazards
+import ./loops { Pair }
+import ./recording { Recording }
+import ./safety
+import ./schedule
+import ./tiles { Side }
+import ./walks { Plan, Walk }
+
+// Whether the body's order reverses no write and another access to the same address, whichever end
+// moves in each of the walk's open pairs.
+pub spec fn is_safe(recording: Recording, body: Body, walk: Walk) -> Bool {
+  safety.has_walker(recording, body)
+    and safety.is_safe_among(recording, body, body.members)
+    and every flipped in flips(safety.walker_of(recording, body), body.plan, walk) {
+      safety.is_safe_among(recording, body.with_flipped(flipped), body.members)
+    }
+}
+
+// The same for tiles. `second` is the body of the second order.
+pub spec fn are_tiles_safe(recording: Recording, second: Body, walk: Walk, side: Side) -> Bool {
+  safety.has_walker(recording, second)
+    and safety.are_tiles_safe(recording, second, side)
+    and every flipped in flips(safety.walker_of(recording, second), second.plan, walk) {
+      safety.are_tiles_safe(recording, second.with_flipped(flipped), side)
+    }
+}
+
+pub proof fn tiles_are_safe(recording: Recording, second: Body, walk: Walk, side: Side) {
+  require second.plan.order is :second, is_safe(recording, second, walk)
+  claim are_tiles_safe(recording, second, walk, side)
+
+  safety.tiles_are_safe(recording, second, side)
+  prove every flipped in flips(safety.walker_of(recording, second), second.plan, walk) {
+    safety.are_tiles_safe(recording, second.with_flipped(flipped), side)
+  } by {
+    safety.tiles_are_safe(recording, second.with_flipped(flipped), side)
+  }
+}
+
+pub fn are_all_safe(recording: Recording, body: Body, walk: Walk) -> Bool {
+  claim if result { is_safe(recording, body, walk) }
+
+  hazards.first_reversal(recording, body) is none and are_others_safe(recording, body, walk)
+}
+
+// Checks all but the printed form.
+pub fn are_others_safe(recording: Recording, body: Body, walk: Walk) -> Bool {
+  claim if result and safety.is_safe_among(recording, body, body.members) {
+    is_safe(recording, body, walk)
+  }
+
+  walker = recording.streams[body.members[0].id].addresses
+  for flipped in flips(walker, body.plan, walk) {
+    if hazards.first_reversal(recording, body.with_flipped(flipped)) is not none { return false }
+  }
+
+  true
+}
+
+// Returns each choice of one or more of the open pairs, unless they'd all run in the same order.
+pub fn flips(walker: Folded, plan: Plan, walk: Walk) -> List<List<Pair>> {
+  if walk.open_pairs.is_empty() or not moves_past_a_bound(walker, plan) { return [] }
+
+  var choices: List<List<Pair>> = [[]]
+  for pair in walk.open_pairs { choices.append(choices.map(others => others + [pair])) }
+  choices.split_off(1)
+}
+
+// Whether the plan puts some loop outside one that its length follows. Only then does it matter
+// where the loop's range begins.
+fn moves_past_a_bound(walker: Folded, plan: Plan) -> Bool {
+  walker.pieces.any(piece => {
+    (nest, reach) = walks.column_wise(piece) else return false
+    if reach != plan.reach { return false }
+
+    order = schedule.new_order(nest, plan)
+    for place, moved in order {
+      if order[place + 1..].any(passed => nest.follows(moved, passed)) { return true }
+    }
+
+    false
+  })
+}
