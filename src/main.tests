@@ -532,3 +532,81 @@ test "a triangle isn't told to swap if that's unsafe with its other end moving" 
       """)
   })
 }
+
+// `for x in 0..columns { top(x); for y in 0..rows { cell(y, x) }; bottom(x) }`
+fn with_edges(
+  rows: Int,
+  columns: Int,
+  top: fn(Int) -> List<Access>,
+  cell: fn(Int, Int) -> Access,
+  bottom: fn(Int) -> List<Access>,
+) -> List<Access> {
+  List.filled_by(columns, x => top(x) + List.filled_by(rows, y => cell(y, x)) + bottom(x)).join([])
+}
+
+test "a branch for the first row isn't told to swap if that's unsafe" with scenarios {
+  // `if (y == 0) s[x] = a[1][x-1]; else a[y][x] += ...`
+  accesses = with_edges(
+    20,
+    15,
+    x => [load(0x400, 0x1000c0 + 8 * x), store(0x404, 0x200008 + 8 * x)],
+    (y, x) => access(0x408, :modify, 0x1000c8 + 192 * y + 8 * x),
+    _ => [],
+  )
+
+  with_tool(() => {
+    expect advice_on(accesses, "--best ") == """
+      0x408 walks down columns
+        for i in 0..15, j in 0..20: 0x1000c8 + 8*i + 192*j
+        With i and j swapped:
+          inner stride  192 -> 8 bytes
+          cache misses  316 -> about 42 (87% fewer), in the loops' 330 accesses
+        {loops_may_differ}
+        No other order or tiling was found to be safe and save 10%.
+      """
+  })
+}
+
+test "nor is a branch for the last row" with scenarios {
+  accesses = with_edges(
+    20,
+    15,
+    _ => [],
+    (y, x) => load(0x400, 0x100000 + 192 * y + 8 * x),
+    x => [store(0x404, 0x100e48 + 8 * x)],
+  )
+
+  with_tool(() => {
+    expect advice_on(accesses).ends_with("""
+      301 -> about 40 (87% fewer), in the loops' 315 accesses
+        {loops_may_differ}
+      """)
+  })
+}
+
+test "loops that are safe in every form are still told to swap" with scenarios {
+  triangle = points([16, 8, 8]).filter(point => point[1] + point[2] < 8).map(point => {
+    access(0x400, :modify, 0x100000 + offset([8, 1728, 192], point))
+  })
+
+  counted_columns = with_edges(
+    20,
+    16,
+    _ => [access(0x500, :modify, 0x300000)],
+    (y, x) => load(0x504, 0x200000 + 192 * y + 8 * x),
+    x => [store(0x508, 0x280000 + 8 * x)],
+  )
+
+  with_tool(() => {
+    report = advice_on(triangle + counted_columns)
+    expect report.contains("""
+      576 -> about 72 (88% fewer), in the loops' 576 accesses
+        Suggestion: swap loops i and k.
+      """)
+
+    expect report.contains("""
+      352 -> about 43 (88% fewer), in the loops' 352 accesses
+        Suggestion: swap loops i and j.
+      """)
+  })
+}
