@@ -27,9 +27,19 @@ fn Range.at(self, outer: [Int]) -> (Int, Int) {
   (from.0 + from.1 * value, to.0 + to.1 * value)
 }
 
-type Statement { kind: Kind, base: Int, strides: List<Int> }
+// Code is in the innermost loop, or at the top or the bottom of the loop with that number.
+type Where = inside | top(Int) | bottom(Int)
 
-type Program { ranges: List<Range>, body: List<Statement> }
+type Statement {
+  place: Where = :inside,
+  kind: Kind,
+  base: Int,
+  strides: List<Int>,
+  is_conditional: Bool = false,
+}
+
+// With `has_edge_rows`, the code at the top and the bottom is a branch for a row of its own.
+type Program { ranges: List<Range>, statements: List<Statement>, has_edge_rows: Bool = false }
 
 // An access, and the values of the source's variables when it was made.
 type Event { access: Access, point: List<Int> }
@@ -47,27 +57,72 @@ fn random_program(edit rng: random.Rng) -> Program {
   while strides[depth - 1] == 8 or rng.chance(0.5) { rng.shuffle(edit strides) }
   if strides[0] == 8 and rng.chance(0.5) { strides[1..].sort_by(stride => -stride) }
 
-  near = 1_000_000 + offset(strides, strides.map(_ => rng.between(-1, 1)))
-  body: List<Statement> = [
-    Statement { kind: :load, base: near, strides },
+  beside = List.filled_by(3, _ => offset(strides, strides.map(_ => rng.between(-1, 1))))
+  var statements: List<Statement> = [
+    Statement { kind: :load, base: 1_000_000 + beside[0] * rng.below(2), strides },
     Statement { kind: :store, base: 1_000_000, strides },
   ]
 
-  Program { ranges, body }
+  // This code is in the loops that move, and uses the same array.
+  for shift in beside[1..] {
+    if rng.chance(0.6) { continue }
+    at = rng.between(strides.find(8) else panic("it's the first"), depth - 2)
+    edge = Statement {
+      place: if rng.chance(0.5) { :top(at) } else { :bottom(at) },
+      kind: Kind.all[rng.below(3)],
+      base: 1_000_000 + shift,
+      strides,
+      is_conditional: rng.chance(0.2),
+    }
+
+    statements.insert(if edge.place is :top(_) { 0 } else { statements.size }, edge)
+  }
+
+  Program { ranges, statements, has_edge_rows: rng.chance(0.7) }
 }
 
-fn Program.run(self, point: [Int], edit events: List<Event>) {
-  range = @ranges.get(point.size) else {
-    for pc, statement in @body {
+// Returns the values of the variables in each iteration.
+fn Program.points(self) -> List<List<Int>> {
+  var all: List<List<Int>> = [[]]
+  for range in @ranges {
+    all = all.flat_map(outer => {
+      (from, to) = range.at(outer)
+      List.filled_by(to - from, at => outer + [from + at])
+    })
+  }
+
+  all
+}
+
+fn Program.is_inside(self, pc: u64) -> Bool { @statements[pc].place is :inside }
+
+fn Program.run(self) -> List<Event> {
+  points = @points()
+  var events = List<Event>()
+  for number, own in points {
+    for pc, statement in @statements {
+      // A step to the iteration before or after has to leave the statement's loop's pass.
+      (step, loops) = match statement.place {
+        :inside => (0, 0)
+        :top(at) => (-1, at + 1)
+        :bottom(at) => (1, at + 1)
+      }
+
+      if step != 0
+          and points.get(number + step).map(other => other[..loops] == own[..loops]) == true {
+        continue
+      }
+
+      if statement.is_conditional and own[loops - 1] % 3 == 1 { continue }
+
+      var point = copy own
+      if @has_edge_rows { point[point.size - 1] += step }
       address = statement.base + offset(statement.strides, point)
       events.push(Event { access: access(pc, statement.kind, address), point })
     }
-
-    return
   }
 
-  (from, to) = range.at(point)
-  for value in from..to { @run(point + [value], edit events) }
+  events
 }
 
 // Whether running the events in the order of their keys reverses a write and another access.
@@ -89,11 +144,12 @@ fn reverses_in(events: [Event], loops: [Int]) -> Bool {
 
 // Returns the verdict on the swap, if the loops were recovered and are column-wise.
 fn follow_advice(program: Program) -> advice.Verdict? {
-  var events = List<Event>()
-  program.run([], edit events)
-
+  events = program.run()
   recording = record(events.map(event => event.access))
-  Advice { walk, verdict, best, .. } = try advice.for_every_walk(recording, tiny, :best).first()
+  Advice { walk, verdict, best, .. } = try advice.for_every_walk(recording, tiny, :best)
+    .first_where(
+      one => one.walkers.any(id => program.is_inside(recording.streams[id].instruction.pc))
+    )
   if walk.largest.loops.size != program.ranges.size {
     expect verdict is not :swap and best is :not_found
     return none
