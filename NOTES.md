@@ -57,7 +57,10 @@ None.
   source's loops may differ. Every other reason comes first.
 - Code that runs only in the very first or last iteration is taken to stay outside the loops.
 - Code at the top or bottom of an outer loop is checked as moving with the first or last iteration
-  inside it.
+  inside it. It's checked again as a row of its own: all of it in an extra pass of the innermost loop,
+  just before the first iteration or just after the last. That's another form of the loops.
+- An instruction counts as such code if it runs more often between two passes of an outer loop than it
+  ever does between two iterations of the innermost. So it may be conditional, or a shared helper's.
 - One verdict covers every call of a routine. There's no suggestion if any call is unsafe, if the
   instruction also made accesses outside such nests (as when a trace is cut off inside a column), or
   if its nests start at different places in one array.

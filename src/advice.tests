@@ -107,10 +107,11 @@ test "a second order that's unsafe for any walker in step withholds the swap" {
 }
 
 test "code between two modules is in the second order's loops" {
-  (row_read, expected) = each((39, Verdict.may_be_one_loop), (0, Verdict.swap))
+  (row_read, back, expected) =
+    each((39, 2, Verdict.may_be_one_loop), (0, 2, Verdict.loops_may_differ), (0, 0, Verdict.swap))
   accesses = by_modules((row, column) => {
     starts_module = row == 0 and column % 5 == 0
-    edge: List<Access> = if starts_module { [load(2, cell(row_read, column - 2))] } else { [] }
+    edge: List<Access> = if starts_module { [load(2, cell(row_read, column - back))] } else { [] }
     edge + [store(1, cell(row, column))]
   })
 
@@ -311,4 +312,53 @@ test "two loops that follow one may both be printed with the wrong end moving" {
   })
 
   expect with_best(accesses) == [(:loops_may_differ, false)]
+}
+
+// Updates each column, after `top` and before `bottom`.
+fn between(top: fn(Int) -> List<Access>, bottom: fn(Int) -> List<Access>) -> List<Access> {
+  List
+    .filled_by(
+      16,
+      x => top(x) + List.filled_by(40, y => access(1, :modify, cell(y, x))) + bottom(x),
+    )
+    .join([])
+}
+
+test "a row of its own may be conditional, or have an instruction twice" {
+  (times, one_in) = each((1, 1), (1, 3), (2, 1))
+  (row, expected) = each((0, Verdict.loops_may_differ), (-1, Verdict.swap))
+  accesses =
+    between(x => List.filled(times * Int(x % one_in == 0), load(2, cell(row, x - 2))), _ => [])
+  expect with_best(accesses) == [(expected, expected is :swap)]
+}
+
+test "a row of its own may call a helper that the other rows call too" {
+  accesses = by_columns(40, 16, (row, column) => {
+    first: List<Access> = if row == 0 { [load(2, cell(0, column - 2))] } else { [] }
+    first + [load(2, 64_000 + cell(row, column)), store(1, cell(row, column))]
+  })
+
+  expect verdicts(accesses) == [:loops_may_differ]
+}
+
+test "conditional code in every row isn't taken for a row of its own" {
+  accesses = by_columns(40, 16, (row, column) => {
+    sometimes: List<Access> = if row % 7 == 0 { [load(2, cell(0, column - 2))] } else { [] }
+    sometimes + [store(1, cell(row, column))]
+  })
+
+  expect verdicts(accesses) == [:swap]
+}
+
+test "rows of their own stay within their call" {
+  call = between(x => [store(2, cell(0, x))], x => [store(3, cell(39, x))])
+  expect verdicts(call.repeat(each(1, 2, 5))) == [:swap]
+}
+
+test "every other reason comes before that the loops may differ" {
+  accesses = between(x => [load(2, cell(0, x - 1))], _ => [])
+  expect verdicts(accesses) == [:loops_may_differ]
+  expect verdicts(accesses + [access(1, :modify, 8)]) == [:has_strays(1)]
+  expect for_every_walk(record(accesses), Geometry { ..tiny, kibibytes: 32 })[0].verdict
+    == :gains_too_little
 }

@@ -14,10 +14,24 @@ import ./walks { Order, Plan }
 // Where an instruction is in the loops, compared with the walker.
 pub type Place = walker | before | after | unknown
 
-pub data Member { id: Id, place: Place, runs_once_per_iteration: Bool }
+pub data Member {
+  id: Id,
+  place: Place,
+  runs_once_per_iteration: Bool,
 
-// The walker is the first member.
-pub type Body { pub readonly plan: Plan, pub readonly members: List<Member> }
+  // Whether it's at the top or the bottom of an outer loop, since it runs more often between two
+  // rows than it ever does between two iterations of one.
+  is_at_edge: Bool = false,
+}
+
+pub type Body {
+  pub readonly plan: Plan,
+  pub readonly members: List<Member>,  // The walker is the first.
+
+  // Whether the members at an edge are taken to be in an extra pass of the innermost loop, and not
+  // in its first or last.
+  pub readonly has_edge_rows: Bool = false,
+}
 
 // What an instruction did in the gaps between the iterations of a sweep. A gap's level is the
 // number of loops that restart after it.
@@ -26,7 +40,11 @@ type Tally {
   count: Int = 0,
   lowest_level: Int = Int.max_value(),
   last_gap: Int = -1,
-  ran_twice_in_a_gap: Bool = false,
+  in_last_gap: Int = 0,
+
+  // The most times that it ran in one gap.
+  most_in_a_row: Int = 0,
+  most_between_rows: Int = 0,
 }
 
 type Survey {
@@ -49,7 +67,8 @@ pub fn Body.find(recording: Recording, walker: Id, plan: Plan) -> Body {
   for tally in survey.tallies {
     place = survey.place(tally, recording.streams[tally.id], recording.streams[walker])
     runs_once_per_iteration = place is not :unknown and tally.lowest_level == 0
-    members.push(Member { id: tally.id, place, runs_once_per_iteration })
+    is_at_edge = tally.most_between_rows > tally.most_in_a_row
+    members.push(Member { id: tally.id, place, runs_once_per_iteration, is_at_edge })
   }
 
   Body { plan, members }
@@ -57,12 +76,16 @@ pub fn Body.find(recording: Recording, walker: Id, plan: Plan) -> Body {
 
 // The members stay the same, so it takes an order whose sweeps do too.
 pub fn Body.in_order(self, take order: Order) -> Body {
-  Body { plan: Plan { ..@plan, order }, members: @members }
+  Body { ..self, plan: Plan { ..@plan, order } }
 }
 
 pub fn Body.with_flipped(self, take flipped: List<Pair>) -> Body {
-  Body { plan: Plan { ..@plan, flipped }, members: @members }
+  Body { ..self, plan: Plan { ..@plan, flipped } }
 }
+
+pub fn Body.with_edge_rows(self) -> Body { Body { ..self, has_edge_rows: true } }
+
+pub fn Body.has_own_row(self, member: Member) -> Bool { @has_edge_rows and member.is_at_edge }
 
 fn Survey.of(recording: Recording, walker: Id, plan: Plan) -> Survey {
   var turns = Turns.new(walker)
@@ -144,15 +167,19 @@ inline fn Survey.count(edit self, id: Id, times: Int) {
 inline fn Tally.add(edit self, gap: Int, level: Int, times: Int) {
   @count += times
   @lowest_level = min(@lowest_level, level)
-  if @last_gap == gap { @ran_twice_in_a_gap = true }
+  @in_last_gap = times + if @last_gap == gap { @in_last_gap } else { 0 }
   @last_gap = gap
+
+  edit most = if level == 0 { @most_in_a_row } else { @most_between_rows }
+  most = max(most, @in_last_gap)
 }
 
 // An instruction that runs on every pass of a loop is seen once in each gap at that level or above,
 // and once more for each sweep. Its first and last accesses show at which end of the sweep that is.
 fn Survey.place(self, tally: Tally, stream: Stream, walker: Stream) -> Place {
   is_in_every_gap = tally.count == @gaps_by_level[tally.lowest_level..].sum()
-  if tally.ran_twice_in_a_gap or not is_in_every_gap or stream.count != tally.count + @sweeps {
+  ran_twice_in_a_gap = max(tally.most_in_a_row, tally.most_between_rows) > 1
+  if ran_twice_in_a_gap or not is_in_every_gap or stream.count != tally.count + @sweeps {
     return :unknown
   }
 

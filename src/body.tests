@@ -34,6 +34,10 @@ test "each instruction is placed in the loops, however often the routine is call
     == [none, :before, :before, :walker, :after, :unknown, :unknown, :after, none]
   expect body.members.filter(member => member.runs_once_per_iteration).map(member => member.id)
     == [3, 4, 2].map(pc => id_of(recording, pc))
+  expect List
+      .filled_by(9, pc => pc)
+      .filter(pc => member_at(recording, body, pc)?.is_at_edge == true)
+    == [1, 5, 7]
 }
 
 test "an instruction that's also used elsewhere isn't placed" {

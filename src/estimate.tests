@@ -46,11 +46,11 @@ test "a sample that fits in the cache doesn't make later sweeps look free" {
 
   // These are too irregular to be run in full. Their lookups cost a miss in each band's sample.
   lookups = by_columns(
-    64,
+    62,
     40,
     (row, column) => read_cell(row, column) + [load(2, 1_000_000 + (row * row + column) % 7)],
   )
-  expect estimate(lookups.repeat(5), sample_size: 80).after == 5 * (320 + 32 * 2)
+  expect estimate(lookups.repeat(5), sample_size: 80).after == 5 * (310 + 31 * 2)
 }
 
 test "the estimate is what sorting and simulating every access gives" (seed: u64) {

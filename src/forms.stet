@@ -12,22 +12,33 @@ import ./tiles { Side }
 import ./walks { Plan, Walk }
 
 // Whether the body's order reverses no write and another access to the same address, whichever end
-// moves in each of the walk's open pairs.
+// moves in each of the walk's open pairs, and whether or not the code at an edge is a row of its
+// own.
 pub spec fn is_safe(recording: Recording, body: Body, walk: Walk) -> Bool {
   safety.has_walker(recording, body)
-    and safety.is_safe_among(recording, body, body.members)
+    and is_safe_both_ways(recording, body)
     and every flipped in flips(safety.walker_of(recording, body), body.plan, walk) {
-      safety.is_safe_among(recording, body.with_flipped(flipped), body.members)
+      is_safe_both_ways(recording, body.with_flipped(flipped))
     }
+}
+
+spec fn is_safe_both_ways(recording: Recording, body: Body) -> Bool {
+  safety.is_safe_among(recording, body, body.members)
+    and safety.is_safe_among(recording, body.with_edge_rows(), body.members)
 }
 
 // The same for tiles. `second` is the body of the second order.
 pub spec fn are_tiles_safe(recording: Recording, second: Body, walk: Walk, side: Side) -> Bool {
   safety.has_walker(recording, second)
-    and safety.are_tiles_safe(recording, second, side)
+    and are_tiles_safe_both_ways(recording, second, side)
     and every flipped in flips(safety.walker_of(recording, second), second.plan, walk) {
-      safety.are_tiles_safe(recording, second.with_flipped(flipped), side)
+      are_tiles_safe_both_ways(recording, second.with_flipped(flipped), side)
     }
+}
+
+spec fn are_tiles_safe_both_ways(recording: Recording, second: Body, side: Side) -> Bool {
+  safety.are_tiles_safe(recording, second, side)
+    and safety.are_tiles_safe(recording, second.with_edge_rows(), side)
 }
 
 pub proof fn tiles_are_safe(recording: Recording, second: Body, walk: Walk, side: Side) {
@@ -35,10 +46,12 @@ pub proof fn tiles_are_safe(recording: Recording, second: Body, walk: Walk, side
   claim are_tiles_safe(recording, second, walk, side)
 
   safety.tiles_are_safe(recording, second, side)
+  safety.tiles_are_safe(recording, second.with_edge_rows(), side)
   prove every flipped in flips(safety.walker_of(recording, second), second.plan, walk) {
-    safety.are_tiles_safe(recording, second.with_flipped(flipped), side)
+    are_tiles_safe_both_ways(recording, second.with_flipped(flipped), side)
   } by {
     safety.tiles_are_safe(recording, second.with_flipped(flipped), side)
+    safety.tiles_are_safe(recording, second.with_flipped(flipped).with_edge_rows(), side)
   }
 }
 
@@ -54,16 +67,20 @@ pub fn are_others_safe(recording: Recording, body: Body, walk: Walk) -> Bool {
     is_safe(recording, body, walk)
   }
 
+  if not hazards.are_edge_rows_safe(recording, body) { return false }
+
   walker = recording.streams[body.members[0].id].addresses
   for flipped in flips(walker, body.plan, walk) {
-    if hazards.first_reversal(recording, body.with_flipped(flipped)) is not none { return false }
+    other = body.with_flipped(flipped)
+    if hazards.first_reversal(recording, other) is not none { return false }
+    if not hazards.are_edge_rows_safe(recording, other) { return false }
   }
 
   true
 }
 
 // Returns each choice of one or more of the open pairs, unless they'd all run in the same order.
-pub fn flips(walker: Folded, plan: Plan, walk: Walk) -> List<List<Pair>> {
+fn flips(walker: Folded, plan: Plan, walk: Walk) -> List<List<Pair>> {
   if walk.open_pairs.is_empty() or not moves_past_a_bound(walker, plan) { return [] }
 
   var choices: List<List<Pair>> = [[]]

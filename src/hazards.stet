@@ -9,7 +9,7 @@ import ./order { Id }
 import ./pace
 import ./recording { Recording, Stream, access_is_in_its_stream }
 import ./safety { Act, could_reverse, has_walker, is_safe_among, walker_of }
-import ./schedule { runs_first, runs_first_in, swapped_nest }
+import ./schedule { Pass, runs_first, runs_first_in, swapped_nest }
 import ./shape
 import ./search
 import ./shadow { CellBits, Overtaking }
@@ -41,6 +41,16 @@ pub fn first_reversal(recording: Recording, body: Body) -> Reversal? {
   }
 
   none
+}
+
+// Takes a body that's safe as it is, and checks it with the code at its edges as rows of their own.
+pub fn are_edge_rows_safe(recording: Recording, body: Body) -> Bool {
+  claim if result and is_safe_among(recording, body, body.members) {
+    is_safe_among(recording, body.with_edge_rows(), body.members)
+  }
+
+  not body.members.any(member => member.is_at_edge)
+    or first_reversal(recording, body.with_edge_rows()) is none
 }
 
 // The bytes from `low` to `high` hold all of an instruction's accesses. The lowest bit of
@@ -151,6 +161,7 @@ fn updates_in_place(recording: Recording, body: Body, at_risk: [Footprint]) -> B
         not mine.may_conflict_with(theirs)
           or recording.streams[theirs.member.id].addresses.pieces == stream.addresses.pieces
       })
+      and not body.has_own_row(mine.member)
       and pace.keeps_step(recording, body, mine.member)
 
     if not is_in_place { return false }

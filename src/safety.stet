@@ -6,7 +6,7 @@ part proofs/safety
 import ./body { Body, Member }
 import ./folded { Folded }
 import ./recording { Recording }
-import ./schedule { runs_first, tiles_reverse }
+import ./schedule { Pass, runs_first, tiles_reverse }
 import ./shadow { conflict }
 import ./tiles { Side }
 
@@ -42,6 +42,23 @@ pub spec fn iterations_at(
 // An access, by the member that made it and its time.
 pub spec data Act { member: Member, time: Int }
 
+// The first and the last pass of the innermost loop that it could belong to. Code that's a row of
+// its own is in the pass after an iteration that came before it, and before one that comes after.
+pub spec fn passes_of(recording: Recording, body: Body, act: Act) -> (Pass, Pass) {
+  require has_walker(recording, body)
+
+  (first, last) = iterations_at(recording, body, act.member, act.time)
+  if not body.has_own_row(act.member) {
+    return (Pass { iteration: first }, Pass { iteration: last })
+  }
+
+  walked = recording.count_before(body.members[0].id, act.time + 1)
+  (
+    Pass { iteration: first, shift: if first < walked { 1 } else { -1 } },
+    Pass { iteration: last, shift: if last < walked { 1 } else { -1 } },
+  )
+}
+
 // Whether the swap could reverse a write and another access to the same byte.
 pub spec fn could_reverse(recording: Recording, body: Body, earlier: Act, later: Act) -> Bool {
   opaque
@@ -49,8 +66,8 @@ pub spec fn could_reverse(recording: Recording, body: Body, earlier: Act, later:
   require has_walker(recording, body)
 
   if not 0 <= earlier.time < later.time < recording.accesses.size { return false }
-  (a, b) = iterations_at(recording, body, earlier.member, earlier.time)
-  (c, d) = iterations_at(recording, body, later.member, later.time)
+  (a, b) = passes_of(recording, body, earlier)
+  (c, d) = passes_of(recording, body, later)
   (walker, plan) = (walker_of(recording, body), body.plan)
   recording.ids()[earlier.time] == earlier.member.id
     and recording.ids()[later.time] == later.member.id
@@ -84,8 +101,8 @@ spec fn could_tiles_reverse(
   require has_walker(recording, body)
 
   if not 0 <= earlier.time < later.time < recording.accesses.size { return false }
-  (a, b) = iterations_at(recording, body, earlier.member, earlier.time)
-  (c, d) = iterations_at(recording, body, later.member, later.time)
+  (a, b) = passes_of(recording, body, earlier)
+  (c, d) = passes_of(recording, body, later)
   (walker, plan) = (walker_of(recording, body), body.plan)
   recording.ids()[earlier.time] == earlier.member.id
     and recording.ids()[later.time] == later.member.id

@@ -16,12 +16,24 @@ import ./walks { Plan }
 // This is more than any number of loops.
 pub const new_sweep = Int.max_value()
 
+// The positions leave room for this many more passes of the innermost loop, one at each end.
+pub const spare_passes = 2
+
 pub data Iteration {
   position: Int,  // Iterations run in this order after the swap. Some numbers may be skipped.
   sweep: Int,  // These count from 0.
   restarted: Int,  // How many loops begin again here. It's `new_sweep` at a sweep's start.
   is_swapped: Bool = false,  // Whether it's in a nest that the swap applies to.
+  step: Int = 0,  // If so, how many positions later the innermost loop's next pass comes.
 }
+
+// Returns the position of the pass that's `shift` on from it, in a numbering that has the spare
+// ones.
+pub inline fn Iteration.shifted(self, shift: Int) -> Int { @position + (1 + shift) * @step }
+
+// A pass of the innermost loop: an iteration's own, or with a shift of -1 or 1, the one just before
+// or just after it.
+pub spec data Pass { iteration: Int, shift: Int = 0 }
 
 pub type Schedule {
   pub readonly plan: Plan,
@@ -57,6 +69,29 @@ spec fn source_of(nest: Nest, formula: Formula, plan: Plan) -> Nest {
   nest.with_flipped(formula, plan.flipped)
 }
 
+// The values of the source's variables in a pass.
+spec fn point_of(nest: Nest, formula: Formula, plan: Plan, pass: Pass) -> [Int] {
+  require nest.loops.size == formula.outer.size + 1
+
+  point = source_of(nest, formula, plan).point_at(formula, pass.iteration)
+  point.with_item_at(point.size - 1, point[point.size - 1] + pass.shift)
+}
+
+// The same pass, counted from the start of one of the walker's pieces.
+pub spec fn Pass.within(self, walker: Folded, at: Int) -> Pass {
+  require 0 <= at < walker.pieces.size
+
+  Pass { ..self, iteration: @iteration - walker.offset(at) }
+}
+
+spec fn share_a_sweep(nest: Nest, formula: Formula, plan: Plan, first: Pass, second: Pass) -> Bool {
+  require 0 <= plan.reach < nest.loops.size
+
+  0 <= min(first.iteration, second.iteration)
+    and max(first.iteration, second.iteration) < formula.addresses().size
+    and are_in_one_sweep(formula, plan.depth(nest) - 1, first.iteration, second.iteration)
+}
+
 // Which loop comes at that place after the swap. The outermost is 0.
 spec fn loop_at(nest: Nest, plan: Plan, place: Int) -> Int {
   require 0 <= plan.reach < nest.loops.size
@@ -85,24 +120,21 @@ spec fn is_ahead(nest: Nest, plan: Plan, first: [Int], second: [Int], place: Int
       < (second.get(loop_at(nest, plan, place)) else 0)
 }
 
-pub spec fn runs_first_in(piece: Piece, plan: Plan, first: Int, second: Int) -> Bool {
+pub spec fn runs_first_in(piece: Piece, plan: Plan, first: Pass, second: Pass) -> Bool {
   :regular(formula) = piece else return false
   nest = swapped_nest(piece, plan) else return false
-  source = source_of(nest, formula, plan)
-  (here, there) = (source.point_at(formula, first), source.point_at(formula, second))
-  0 <= min(first, second)
-    and max(first, second) < formula.addresses().size
-    and are_in_one_sweep(formula, plan.depth(nest) - 1, first, second)
+  (here, there) = (point_of(nest, formula, plan, first), point_of(nest, formula, plan, second))
+  share_a_sweep(nest, formula, plan, first, second)
     and any place in 0..nest.loops.size { is_ahead(nest, plan, here, there, place) }
 }
 
-// Whether two of the walker's iterations are in one sweep, and the swapped loops would come to
-// `first` before `second`. They're numbered in the trace's order.
-pub spec fn runs_first(walker: Folded, plan: Plan, first: Int, second: Int) -> Bool {
+// Whether two passes are in one sweep, and the swapped loops would come to `first` before `second`.
+// The walker's iterations are numbered in the trace's order.
+pub spec fn runs_first(walker: Folded, plan: Plan, first: Pass, second: Pass) -> Bool {
   opaque
 
   any at in 0..walker.pieces.size {
-    runs_first_in(walker.pieces[at], plan, first - walker.offset(at), second - walker.offset(at))
+    runs_first_in(walker.pieces[at], plan, first.within(walker, at), second.within(walker, at))
   }
 }
 
@@ -112,7 +144,7 @@ spec fn in_tiles(point: [Int], reach: Int, side: Side) -> [Int] {
 
   (outer, inner) = (point.size - 1 - reach, point.size - 1)
   range_list(0, point.size)
-      .map(at => if at == outer or at == inner { point[at] / side } else { point[at] })
+      .map(at => if at == outer or at == inner { point[at].floor_div(side) } else { point[at] })
     + [point[outer], point[inner]]
 }
 
@@ -122,23 +154,26 @@ spec fn is_lower(first: [Int], second: [Int], place: Int) -> Bool {
     and (first.get(place) else 0) < (second.get(place) else 0)
 }
 
-spec fn tiles_reverse_in(piece: Piece, plan: Plan, side: Side, first: Int, second: Int) -> Bool {
+spec fn tiles_reverse_in(piece: Piece, plan: Plan, side: Side, first: Pass, second: Pass) -> Bool {
   :regular(formula) = piece else return false
   nest = swapped_nest(piece, plan) else return false
-  source = source_of(nest, formula, plan)
-  (here, there) = (source.point_at(formula, first), source.point_at(formula, second))
-  0 <= min(first, second)
-    and max(first, second) < formula.addresses().size
-    and are_in_one_sweep(formula, plan.depth(nest) - 1, first, second)
+  (here, there) = (point_of(nest, formula, plan, first), point_of(nest, formula, plan, second))
+  share_a_sweep(nest, formula, plan, first, second)
     and (any place in 0..here.size { is_lower(there, here, place) })
     and any place in 0..here.size + 2 {
       is_lower(in_tiles(here, plan.reach, side), in_tiles(there, plan.reach, side), place)
     }
 }
 
-// Whether two of the walker's iterations are in one sweep, and tiles would come to `first` before
-// `second` though the printed loops come to it later.
-pub spec fn tiles_reverse(walker: Folded, plan: Plan, side: Side, first: Int, second: Int) -> Bool {
+// Whether two passes are in one sweep, and tiles would come to `first` before `second` though the
+// loops as they are come to it later.
+pub spec fn tiles_reverse(
+  walker: Folded,
+  plan: Plan,
+  side: Side,
+  first: Pass,
+  second: Pass,
+) -> Bool {
   opaque
 
   any at in 0..walker.pieces.size {
@@ -146,35 +181,26 @@ pub spec fn tiles_reverse(walker: Folded, plan: Plan, side: Side, first: Int, se
       walker.pieces[at],
       plan,
       side,
-      first - walker.offset(at),
-      second - walker.offset(at),
+      first.within(walker, at),
+      second.within(walker, at),
     )
   }
 }
 
 // Positions are in the order of the swapped loops.
-pub proof fn positions_follow_the_swap(walker: Folded, plan: Plan, first: Int, second: Int) {
-  require runs_first(walker, plan, first, second)
-  claim position_of(walker, plan, first) < position_of(walker, plan, second)
+pub proof fn positions_follow_the_swap(walker: Folded, plan: Plan, first: Pass, second: Pass) {
+  require runs_first(walker, plan, first, second), first.shift.abs() <= 1, second.shift.abs() <= 1
+  claim first.position(walker, plan) < second.position(walker, plan)
 
   prove every at in 0..walker.pieces.size {
-    if runs_first_in(
-      walker.pieces[at],
-      plan,
-      first - walker.offset(at),
-      second - walker.offset(at),
-    ) {
-      position_of(walker, plan, first) < position_of(walker, plan, second)
+    if runs_first_in(walker.pieces[at], plan, first.within(walker, at), second.within(walker, at)) {
+      first.position(walker, plan) < second.position(walker, plan)
     }
   } by {
-    position_in_piece(walker, plan, at, first - walker.offset(at))
-    position_in_piece(walker, plan, at, second - walker.offset(at))
-    ranks_follow_the_swap(
-      walker.pieces[at],
-      plan,
-      first - walker.offset(at),
-      second - walker.offset(at),
-    )
+    (here, there) = (first.within(walker, at), second.within(walker, at))
+    position_in_piece(walker, plan, at, here.iteration)
+    position_in_piece(walker, plan, at, there.iteration)
+    ranks_follow_the_swap(walker.pieces[at], plan, here, there)
   }
 }
 
@@ -192,7 +218,7 @@ pub inline fn Schedule.next(edit self, addresses: Folded) -> Iteration? {
     if result is some(next) {
       given < addresses.addresses().size
         and @is_at(addresses, old @plan, given + 1)
-        and next.position == position_of(addresses, @plan, given)
+        and next.is_number(addresses, @plan, given)
     } else {
       given == addresses.addresses().size and @is_at(addresses, old @plan, given)
     }
@@ -223,7 +249,7 @@ pub fn Schedule.skip(edit self, walker: ProofOnly<Folded>, count: Int) -> ignora
   spec given = (old self).given(walker) + count
   claim if (old self).follows(walker) {
     @is_at(walker, old @plan, given)
-      and (given == 0 or result.position == position_of(walker, @plan, given - 1))
+      and (given == 0 or result.is_number(walker, @plan, given - 1))
       and given <= walker.addresses().size
   }
 
@@ -239,7 +265,13 @@ pub fn Schedule.skip(edit self, walker: ProofOnly<Folded>, count: Int) -> ignora
 
 inline fn Schedule.begin(edit self, position: Int, restarted: Int) {
   sweep = @current.sweep + Int(restarted == new_sweep)
-  @current = Iteration { position, sweep, restarted, is_swapped: @swapped is not none }
+  @current = Iteration {
+    position,
+    sweep,
+    restarted,
+    is_swapped: @swapped is not none,
+    step: if @swapped is none { 0 } else { @step },
+  }
 }
 
 fn Schedule.next_row(edit self, addresses: Folded) -> Bool {
@@ -317,7 +349,8 @@ pub fn grids(addresses: Folded, plan: Plan) -> List<Grid> {
     schedule.begin_piece(addresses)
     swapped = schedule.swapped else continue
     count = swapped.nest.loops.size
-    rows = swapped.nest.volume(count - swapped.depth, count) / schedule.step
+    passes = swapped.nest.loops[count - 1].extent + spare_passes
+    rows = swapped.nest.volume(count - swapped.depth, count - 1) * passes / schedule.step
     found.push(Grid { start: swapped.base, rows, step: schedule.step })
   }
 
@@ -359,7 +392,7 @@ fn swapped_weights(nest: Nest, source: Nest, plan: Plan) -> (List<Int>, Int) {
       and volume == volume_from(nest, source, plan, place)
 
     weights[at] = volume
-    volume *= source.loops[at].extent
+    volume *= source.loops[at].extent + if at == nest.loops.size - 1 { spare_passes } else { 0 }
   }
 
   (weights, volume)

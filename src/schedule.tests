@@ -81,7 +81,7 @@ test "the loops that may move can take any order, and those further out stay" {
   expect [63, 64].map(at => iterations(accesses, plan)[at].sweep) == [0, 1]
 
   [grid] = grids(record(accesses).streams[0].addresses, plan) else panic("there's one nest")
-  expect grid.rows * grid.step == 64
+  expect grid.rows * grid.step == 16 * (4 + spare_passes)
 }
 
 test "each nest has its own run along the row" {
@@ -96,7 +96,8 @@ fn check_runs_first(_walker: Folded, _plan: Plan) {
   tested claim if _walker.pieces.size == 1 and addresses.first() == 77_000 {
     every first, here in addresses {
       every second, there in addresses {
-        runs_first(_walker, _plan, first, second) == (here < there)
+        runs_first(_walker, _plan, Pass { iteration: first }, Pass { iteration: second })
+          == (here < there)
       }
     }
   }
@@ -148,8 +149,13 @@ fn check_tiles_reverse(_walker: Folded) {
   tested claim if _walker.pieces.size == 1 and addresses.first() == 77_000 {
     every first, here in times {
       every second, there in times {
-        tiles_reverse(_walker, Plan { reach: 1, order: :second }, 3, first, second)
-          == (here < there and first > second)
+        tiles_reverse(
+          _walker,
+          Plan { reach: 1, order: :second },
+          3,
+          Pass { iteration: first },
+          Pass { iteration: second },
+        ) == (here < there and first > second)
       }
     }
   }

@@ -5,8 +5,8 @@ import ./body { Body, Member, Place }
 import ./folded { Expander, Folded }
 import ./order { Id, cycled, ids_of }
 import ./recording { Recording, access_is_in_its_stream }
-import ./safety { Act, could_reverse, has_walker, is_safe_among, iterations_at, walker_of }
-import ./schedule { Schedule, position_of, runs_first }
+import ./safety { Act, could_reverse, has_walker, is_safe_among, passes_of, walker_of }
+import ./schedule { Iteration, Schedule, runs_first }
 import ./shadow { CellBits, Overtaking, Placed, Shadow }
 import ./trace { Access }
 import ./walks { Plan }
@@ -66,13 +66,14 @@ fn Search.new(scope: Scope) -> Search {
   }
 
   (walker, expander) = (scope.body.members[0].id, Expander.new())
-  prove every stream in scope.recording.streams { expander.is_at(stream.addresses, 0) }
+  prove every each_stream in scope.recording.streams { expander.is_at(each_stream.addresses, 0) }
 
+  stream = scope.recording.streams[walker]
   Search {
     walker,
     numbers,
     expanders: List.filled(scope.chosen.size, expander),
-    gap: Gap.first(scope.recording.streams[walker].addresses, scope.body.plan),
+    gap: Gap.first(stream.addresses, stream.count, scope.body.plan),
     shadow: Shadow.new(),
   }
 }
@@ -147,7 +148,7 @@ inline fn Search.add(edit self, scope: Scope, id: Id, done: ProofOnly<List<Id>>)
     address: @expanders[index].next(stream.addresses),
   }
 
-  (earliest, latest) = @gap.positions(member.place)
+  (earliest, latest) = @gap.positions(member.place, scope.body.has_own_row(member))
   spec act = Act { member, time: done.size }
   prove access == scope.recording.accesses[done.size] and (earliest, latest) == scope.positions(act)
   @shadow.add(access, scope.cell_bits[index], earliest, latest) catch overtaking {
@@ -157,17 +158,18 @@ inline fn Search.add(edit self, scope: Scope, id: Id, done: ProofOnly<List<Id>>)
   proof one_more_is_checked(scope, old @shadow, @shadow, act)
 }
 
-// The positions of the walker's latest iteration and its next. At either end, they're the same.
-type Gap { schedule: Schedule, previous: Int, next: Int, walked: Int = 0 }
+// The walker's latest iteration and its next. At either end, they're the same.
+type Gap { schedule: Schedule, previous: Iteration, next: Iteration, walked: Int = 0, count: Int }
 
 spec fn Gap.is_after(self, walker: Folded, plan: Plan, walked: Int) -> Bool {
   last = walker.addresses().size - 1
   @walked == walked
     and walked >= 0
     and last >= 0
+    and @count == last + 1
     and @schedule.is_at(walker, plan, min(walked, last) + 1)
-    and @previous == position_of(walker, plan, min(max(walked - 1, 0), last))
-    and @next == position_of(walker, plan, min(walked, last))
+    and @previous.is_number(walker, plan, min(max(walked - 1, 0), last))
+    and @next.is_number(walker, plan, min(walked, last))
 }
 
 spec fn Gap.is_past(self, earlier: Gap, walker: Folded, count: Int) -> Bool {
@@ -176,20 +178,21 @@ spec fn Gap.is_past(self, earlier: Gap, walker: Folded, count: Int) -> Bool {
     or @is_after(walker, plan, earlier.walked + count)
 }
 
-fn Gap.first(walker: Folded, plan: Plan) -> Gap {
+fn Gap.first(walker: Folded, count: Int, plan: Plan) -> Gap {
+  proved require count == walker.addresses().size
   claim result.is_after(walker, plan, 0)
 
   var iterations = Schedule.new(plan)
   proof schedule.schedule_starts(iterations, walker)
   first = iterations.next(walker) else panic("the walker made an access")
-  Gap { schedule: iterations, previous: first.position, next: first.position }
+  Gap { schedule: iterations, previous: first, next: first, count }
 }
 
 inline fn Gap.advance(edit self, walker: Folded) {
   claim @is_past(old self, walker, 1)
 
   (@previous, @walked) = (@next, @walked + 1)
-  @next = @schedule.next(walker)?.position else @previous
+  @next = @schedule.next(walker) else @previous
 }
 
 // Advances `count` times, a row at a time.
@@ -202,18 +205,20 @@ fn Gap.skip(edit self, walker: Folded, count: Int) {
     invariant 0 <= left <= count and @is_past(old self, walker, count - left)
 
     along_row = min(left - 1, @schedule.left_in_row())
-    @previous = @schedule.skip(proof_only(walker), along_row).position
-    @next = @schedule.next(walker)?.position else @previous
+    @previous = @schedule.skip(proof_only(walker), along_row)
+    @next = @schedule.next(walker) else @previous
     @walked += along_row + 1
     left -= along_row + 1
   }
 }
 
 // Returns the earliest and the latest position that an access in this gap could have.
-inline fn Gap.positions(self, place: Place) -> (Int, Int) {
+inline fn Gap.positions(self, place: Place, has_own_row: Bool) -> (Int, Int) {
+  previous = @previous.shifted(if not has_own_row { 0 } else if @walked > 0 { 1 } else { -1 })
+  next = @next.shifted(if not has_own_row { 0 } else if @walked < @count { -1 } else { 1 })
   match place {
-    :walker | :after => (@previous, @previous)
-    :before => (@next, @next)
-    :unknown => (min(@previous, @next), max(@previous, @next))
+    :walker | :after => (previous, previous)
+    :before => (next, next)
+    :unknown => (min(previous, next), max(previous, next))
   }
 }

@@ -71,7 +71,7 @@ fn Tiling.position(self, in_second_order: Int) -> Int {
   var number = in_second_order - layout.start
   outer = take_digit(edit number, layout.outer)
   run = take_digit(edit number, layout.run)
-  inner = take_digit(edit number, layout.inner)
+  inner = take_digit(edit number, layout.inner + schedule.spare_passes)
   middle = take_digit(edit number, layout.middle)
 
   number = number * layout.run + run

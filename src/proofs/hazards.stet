@@ -122,6 +122,7 @@ spec fn Footprint.is_in_place(
 ) -> Bool {
   stream = recording.streams.get(@member.id) else return false
   has_walker(recording, body)
+    and not body.has_own_row(@member)
     and pace.is_in_step(recording, body, @member)
     and has_own_bytes(
       stream,
@@ -153,15 +154,16 @@ proof fn reordered_iterations_are_apart(
 ) {
   require has_own_bytes(one, walker, plan, walker.pieces.size),
     has_own_bytes(other, walker, plan, walker.pieces.size)
-  require one.addresses.pieces == other.addresses.pieces, runs_first(walker, plan, first, second)
+  require one.addresses.pieces == other.addresses.pieces
+  require runs_first(walker, plan, Pass { iteration: first }, Pass { iteration: second })
   claim are_apart(one, other, first, second)
 
   prove every at in 0..walker.pieces.size {
     if runs_first_in(
       walker.pieces[at],
       plan,
-      first - walker.offset(at),
-      second - walker.offset(at),
+      Pass { iteration: first }.within(walker, at),
+      Pass { iteration: second }.within(walker, at),
     ) {
       are_apart(one, other, first, second)
     }

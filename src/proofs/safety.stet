@@ -13,10 +13,10 @@ pub proof fn tiles_are_safe(recording: Recording, body: Body, side: Side) {
     }
   } by {
     (walker, plan) = (walker_of(recording, body), body.plan)
-    (a, b) = iterations_at(recording, body, earlier.member, earlier.time)
-    (c, d) = iterations_at(recording, body, later.member, later.time)
+    (a, b) = passes_of(recording, body, earlier)
+    (c, d) = passes_of(recording, body, later)
 
-    // Either access may be in either of its iterations.
+    // Either access may be in either of its passes.
     schedule.second_order_reverses_too(walker, plan, side, c, a)
     schedule.second_order_reverses_too(walker, plan, side, c, b)
     schedule.second_order_reverses_too(walker, plan, side, d, a)

@@ -17,6 +17,16 @@ spec fn place_of(nest: Nest, plan: Plan, at: Int) -> Int {
   }
 }
 
+// How many values a loop has room for.
+spec fn room_of(source: Nest, at: Int) -> Int {
+  (source.loops.get(at)?.extent else 0) + if at == source.loops.size - 1 { spare_passes } else { 0 }
+}
+
+spec fn has_room_for(source: Nest, point: [Int]) -> Bool {
+  point.size == source.loops.size
+    and every at in 0..point.size { 0 <= point[at] < room_of(source, at) }
+}
+
 // How many points the loops from that place in have, after the swap.
 spec fn volume_from(nest: Nest, source: Nest, plan: Plan, place: Int) -> Int {
   opaque
@@ -25,8 +35,7 @@ spec fn volume_from(nest: Nest, source: Nest, plan: Plan, place: Int) -> Int {
   decreases nest.loops.size - place
 
   if place >= nest.loops.size { return 1 }
-  volume_from(nest, source, plan, place + 1)
-    * (source.loops.get(loop_at(nest, plan, place))?.extent else 0)
+  volume_from(nest, source, plan, place + 1) * room_of(source, loop_at(nest, plan, place))
 }
 
 spec fn weight_of(nest: Nest, source: Nest, plan: Plan, from: Int, at: Int) -> Int {
@@ -54,7 +63,7 @@ spec fn rank_from(nest: Nest, source: Nest, plan: Plan, place: Int, point: [Int]
 
 proof fn rank_is_a_number(nest: Nest, source: Nest, plan: Plan, place: Int, point: [Int]) {
   require 0 <= plan.reach < nest.loops.size, 0 <= place <= nest.loops.size
-  require source.loops.size == nest.loops.size, source.has_point(point)
+  require source.loops.size == nest.loops.size, has_room_for(source, point)
   decreases nest.loops.size - place
   claim 0 <= rank_from(nest, source, plan, place, point) < volume_from(nest, source, plan, place)
   claim if place < nest.loops.size {
@@ -73,7 +82,7 @@ proof fn rank_is_a_number(nest: Nest, source: Nest, plan: Plan, place: Int, poin
       point,
       nest.loops.size,
     )
-    prove 0 <= weight * point[at] <= weight * (source.loops[at].extent - 1)
+    prove 0 <= weight * point[at] <= weight * (room_of(source, at) - 1)
   }
 }
 
@@ -87,7 +96,9 @@ proof fn ahead_ranks_lower(
   from: Int,
 ) {
   require 0 <= plan.reach < nest.loops.size, 0 <= from <= place < nest.loops.size
-  require source.loops.size == nest.loops.size, source.has_point(first), source.has_point(second)
+  require source.loops.size == nest.loops.size,
+    has_room_for(source, first),
+    has_room_for(source, second)
   require is_ahead(nest, plan, first, second, place)
   decreases place - from
   claim rank_from(nest, source, plan, from, first) < rank_from(nest, source, plan, from, second)
@@ -110,16 +121,56 @@ spec fn rank_in(piece: Piece, plan: Plan, number: Int) -> Int {
   rank_from(nest, source, plan, 0, source.point_at(formula, number))
 }
 
-proof fn ranks_follow_the_swap(piece: Piece, plan: Plan, first: Int, second: Int) {
-  require runs_first_in(piece, plan, first, second),
-    piece is :regular(formula) and shape.are_real(formula.addresses())
-  claim rank_in(piece, plan, first) < rank_in(piece, plan, second)
+spec fn step_in(piece: Piece, plan: Plan) -> Int {
+  :regular(formula) = piece else return 0
+  nest = swapped_nest(piece, plan) else return 0
+  weights_from(nest, source_of(nest, formula, plan), plan, 0)[nest.loops.size - 1]
+}
+
+spec fn Pass.rank_in(self, piece: Piece, plan: Plan) -> Int {
+  rank_in(piece, plan, @iteration) + (1 + @shift) * step_in(piece, plan)
+}
+
+// A pass's point, once the innermost loop counts from the spare pass before its first.
+spec fn point_in_room(nest: Nest, formula: Formula, plan: Plan, pass: Pass) -> [Int] {
+  require nest.loops.size == formula.outer.size + 1
+
+  point_of(nest, formula, plan, Pass { ..pass, shift: pass.shift + 1 })
+}
+
+proof fn rank_of_pass(nest: Nest, formula: Formula, plan: Plan, pass: Pass) {
+  require swapped_nest(:regular(formula), plan) == nest, shape.are_real(formula.addresses())
+  require 0 <= pass.iteration < formula.addresses().size, pass.shift.abs() <= 1
+
+  spec source = source_of(nest, formula, plan)
+  spec point = point_in_room(nest, formula, plan, pass)
+  claim has_room_for(source, point)
+  claim pass.rank_in(:regular(formula), plan) == rank_from(nest, source, plan, 0, point)
+
+  (own, count) = (source.point_at(formula, pass.iteration), nest.loops.size)
+  prove source.has_point(own)
+  sums.one_value_differs(weights_from(nest, source, plan, 0), own, point, count - 1, count)
+}
+
+proof fn ranks_follow_the_swap(piece: Piece, plan: Plan, first: Pass, second: Pass) {
+  require runs_first_in(piece, plan, first, second), first.shift.abs() <= 1, second.shift.abs() <= 1
+  require piece is :regular(formula) and shape.are_real(formula.addresses())
+  claim first.rank_in(piece, plan) < second.rank_in(piece, plan)
 
   if piece is :regular(formula) and swapped_nest(piece, plan) is some(nest) {
     source = source_of(nest, formula, plan)
-    (here, there) = (source.point_at(formula, first), source.point_at(formula, second))
+    (here, there) =
+      (point_in_room(nest, formula, plan, first), point_in_room(nest, formula, plan, second))
+    rank_of_pass(nest, formula, plan, first)
+    rank_of_pass(nest, formula, plan, second)
     prove every place in 0..nest.loops.size {
-      if is_ahead(nest, plan, here, there, place) {
+      if is_ahead(
+        nest,
+        plan,
+        point_of(nest, formula, plan, first),
+        point_of(nest, formula, plan, second),
+        place,
+      ) {
         rank_from(nest, source, plan, 0, here) < rank_from(nest, source, plan, 0, there)
       }
     } by {
@@ -158,12 +209,28 @@ spec fn piece_of(walker: Folded, iteration: Int, count: Int) -> Int {
   }
 }
 
-pub spec fn position_of(walker: Folded, plan: Plan, iteration: Int) -> Int {
+spec fn position_of(walker: Folded, plan: Plan, iteration: Int) -> Int {
   opaque
 
   at = piece_of(walker, iteration, walker.pieces.size)
   piece = walker.pieces.get(at) else return 0
   base_of(walker, plan, at) + rank_in(piece, plan, iteration - walker.offset(at))
+}
+
+spec fn step_of(walker: Folded, plan: Plan, iteration: Int) -> Int {
+  opaque
+
+  piece = walker.pieces.get(piece_of(walker, iteration, walker.pieces.size)) else return 0
+  step_in(piece, plan)
+}
+
+// Whether it's the walker's iteration that has that many before it.
+pub spec fn Iteration.is_number(self, walker: Folded, plan: Plan, number: Int) -> Bool {
+  @position == position_of(walker, plan, number) and @step == step_of(walker, plan, number)
+}
+
+pub spec fn Pass.position(self, walker: Folded, plan: Plan) -> Int {
+  position_of(walker, plan, @iteration) + (1 + @shift) * step_of(walker, plan, @iteration)
 }
 
 proof fn finds_piece(walker: Folded, iteration: Int, at: Int, count: Int) {
@@ -179,6 +246,7 @@ proof fn position_in_piece(walker: Folded, plan: Plan, at: Int, number: Int) {
   require 0 <= at < walker.pieces.size, 0 <= number < walker.offset(at + 1) - walker.offset(at)
   claim position_of(walker, plan, walker.offset(at) + number)
     == base_of(walker, plan, at) + rank_in(walker.pieces[at], plan, number)
+  claim step_of(walker, plan, walker.offset(at) + number) == step_in(walker.pieces[at], plan)
 
   finds_piece(walker, walker.offset(at) + number, at, walker.pieces.size)
 }
@@ -209,6 +277,8 @@ pub spec fn Schedule.follows(self, walker: Folded) -> Bool {
     return false
   }
 
+  if @current.step != step_in(piece, @plan) { return false }
+
   swapped = @swapped else return swapped_nest(piece, @plan) is none and @step == 1
   :regular(formula) = piece else return false
   nest = swapped_nest(piece, @plan) else return false
@@ -232,7 +302,7 @@ pub proof fn schedule_starts(schedule: Schedule, walker: Folded) {
 proof fn current_position(schedule: Schedule, walker: Folded) {
   require schedule.follows(walker), schedule.given(walker) > 0
   claim schedule.given(walker) <= walker.addresses().size
-  claim schedule.current.position == position_of(walker, schedule.plan, schedule.given(walker) - 1)
+  claim schedule.current.is_number(walker, schedule.plan, schedule.given(walker) - 1)
 
   piece_is_at_its_offset(walker, schedule.next_piece - 1)
   position_in_piece(walker, schedule.plan, schedule.next_piece - 1, schedule.number(walker))
@@ -244,6 +314,7 @@ proof fn goes_along(before: Schedule, after: Schedule, walker: Folded, count: In
     after == Schedule { ..before, left: after.left, current: after.current }
   require after.left == before.left - count,
     after.current.position == before.current.position + count * before.step
+  require after.current.step == if before.swapped is none { 0 } else { before.step }
   claim after.follows(walker)
 
   unfold before.follows(walker)
@@ -273,6 +344,7 @@ proof fn goes_to_next_row(before: Schedule, after: Schedule, walker: Folded, lev
     and walker.pieces.get(before.next_piece - 1) is some(:regular(formula))
     and now == SwappedNest { ..was, passes: now.passes, point: now.point }
     and formula.shape().advances(was.passes, now.passes, level)
+    and after.current.step == before.step
     and after.left == formula.shape().row(now.passes).count - 1
     and after.current.position
       == now.base
@@ -335,8 +407,8 @@ pub proof fn second_order_reverses_too(
   walker: Folded,
   plan: Plan,
   side: Side,
-  first: Int,
-  second: Int,
+  first: Pass,
+  second: Pass,
 ) {
   require plan.order is :second
   claim if tiles_reverse(walker, plan, side, first, second) {
@@ -348,29 +420,28 @@ pub proof fn second_order_reverses_too(
       walker.pieces[at],
       plan,
       side,
-      first - walker.offset(at),
-      second - walker.offset(at),
+      first.within(walker, at),
+      second.within(walker, at),
     ) {
-      runs_first_in(walker.pieces[at], plan, first - walker.offset(at), second - walker.offset(at))
+      runs_first_in(walker.pieces[at], plan, first.within(walker, at), second.within(walker, at))
     }
   } by {
     reverses_too_in(
       walker.pieces[at],
       plan,
       side,
-      first - walker.offset(at),
-      second - walker.offset(at),
+      first.within(walker, at),
+      second.within(walker, at),
     )
   }
 }
 
-proof fn reverses_too_in(piece: Piece, plan: Plan, side: Side, first: Int, second: Int) {
+proof fn reverses_too_in(piece: Piece, plan: Plan, side: Side, first: Pass, second: Pass) {
   require plan.order is :second, tiles_reverse_in(piece, plan, side, first, second)
   claim runs_first_in(piece, plan, first, second)
 
   if piece is :regular(formula) and swapped_nest(piece, plan) is some(nest) {
-    source = source_of(nest, formula, plan)
-    (here, there) = (source.point_at(formula, first), source.point_at(formula, second))
+    (here, there) = (point_of(nest, formula, plan, first), point_of(nest, formula, plan, second))
     prove every printed in 0..here.size {
       every tiled in 0..here.size + 2 {
         if is_lower(there, here, printed)

@@ -15,9 +15,9 @@ spec fn Scope.has(self, act: Act) -> Bool {
 spec fn Scope.positions(self, act: Act) -> (Int, Int) {
   require has_walker(@recording, @body)
 
-  (first, last) = iterations_at(@recording, @body, act.member, act.time)
+  (first, last) = passes_of(@recording, @body, act)
   walker = walker_of(@recording, @body)
-  (one, other) = (position_of(walker, @body.plan, first), position_of(walker, @body.plan, last))
+  (one, other) = (first.position(walker, @body.plan), last.position(walker, @body.plan))
   (min(one, other), max(one, other))
 }
 
@@ -151,10 +151,10 @@ proof fn reversal_shows_in_positions(scope: Scope, earlier: Act, later: Act) {
   claim scope.positions(later).0 < scope.positions(earlier).1
 
   (walker, plan) = (walker_of(scope.recording, scope.body), scope.body.plan)
-  (a, b) = iterations_at(scope.recording, scope.body, earlier.member, earlier.time)
-  (c, d) = iterations_at(scope.recording, scope.body, later.member, later.time)
+  (a, b) = passes_of(scope.recording, scope.body, earlier)
+  (c, d) = passes_of(scope.recording, scope.body, later)
 
-  // Either access may be in either of its iterations.
+  // Either access may be in either of its passes.
   if runs_first(walker, plan, c, a) { schedule.positions_follow_the_swap(walker, plan, c, a) }
   if runs_first(walker, plan, c, b) { schedule.positions_follow_the_swap(walker, plan, c, b) }
   if runs_first(walker, plan, d, a) { schedule.positions_follow_the_swap(walker, plan, d, a) }
