@@ -99,11 +99,17 @@ test "with conditional code and stray accesses, each order is judged as a plain 
     :order(order) => {
       body = second.in_order(order)
       expect estimate.misses_after(recording, body, tiny, sample_size: sample_size)
-        == plain.misses(recording, body, tiny, sample_size).1
+        == plain.misses(recording, body, tiny).1
       expect hazards.first_reversal(recording, body)?.id == plain.first_reversal(recording, body)?.0
     }
     :tiles(side) => {
-      expect estimate.misses_after(recording, second, tiny, side, sample_size) > 0
+      expect estimate.misses_after(recording, second, tiny, side, sample_size)
+        == plain.misses_by_key(
+          recording,
+          second,
+          tiny,
+          point => plain.in_tiles(point, walk.reach, side),
+        )
     }
   }
 }

@@ -66,7 +66,7 @@ test "the estimate is what sorting and simulating every access gives" (seed: u64
   sample_size = [default_sample_size, rng.between(1, 30), rng.between(200, 1000)][rng.below(3)]
   for body in plain.bodies(recording) {
     found = misses(recording, body, geometry, sample_size)
-    expect (found.before, found.after) == plain.misses(recording, body, geometry, sample_size)
+    expect (found.before, found.after) == plain.misses(recording, body, geometry)
   }
 }
 

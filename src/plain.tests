@@ -9,7 +9,7 @@ import ./history { History, Touch }
 import ./loops { Nest }
 import ./order { Id }
 import ./recording { Recording }
-import ./schedule { Grid, Iteration, Schedule, new_sweep }
+import ./schedule { Iteration, Schedule, new_sweep }
 import ./strips { Slot }
 import ./trace { Access, ByteCount, Instruction, Kind }
 import ./walks { Plan }
@@ -111,47 +111,18 @@ fn slot_between(previous: Iteration, next: Iteration, place: Place) -> Slot {
 }
 
 // Returns the body's misses in the trace's order, and after the swap.
-pub fn misses(
-  recording: Recording,
-  body: Body,
-  geometry: Geometry,
-  sample_size: Int,
-) -> (Int, Int) {
-  var original = Cache.new(geometry), sweeps: List<List<(Int, u64, Int)>> = [[]]
-  for (id, address, slot) in in_the_loops(recording, body) {
-    size = recording.streams[id].instruction.size
-    original.touch(address, size)
-    sweeps.grow_to(slot.sweep + 1, [])
-    sweeps[sweeps.size - 1].push((slot.earliest, address, size))
+pub fn misses(recording: Recording, body: Body, geometry: Geometry) -> (Int, Int) {
+  var original = Cache.new(geometry), swapped = Cache.new(geometry)
+  accesses = in_the_loops(recording, body)
+  for (id, address, _) in accesses {
+    original.touch(address, recording.streams[id].instruction.size)
   }
 
-  // Whether a sweep is sampled depends on how many lanes it takes to hold it.
-  var lanes = List.filled(sweeps.size, 0), latest = 0
-  strips.replay(recording, body, strip => {
-    for lane in strip.lanes {
-      latest = max(latest, lane.slot.sweep)
-      lanes[latest] += 1
-    }
-  })
-
-  grids = schedule.grids(recording.streams[body.members[0].id].addresses, body.plan)
-  var swapped = Cache.new(geometry), after = 0
-  for at, sweep in sweeps {
-    is_sampled = lanes[at] > 16 * sample_size
-    for band in (if is_sampled { bands_of(sweep, grids) } else { [sweep] }) {
-      earlier = swapped.misses
-      in_order = band.sorted_by(entry => entry.0)
-      sample = in_order.first_items(if is_sampled { sample_size } else { band.size })
-      for (_, address, size) in sample { swapped.touch(address, size) }
-      if not sample.is_empty() {
-        after += (swapped.misses - earlier) * band.size / sample.size
-      }
-
-      if sample.size < band.size { swapped.evict_all() }
-    }
+  for (id, address, _) in accesses.sorted_by(one => one.2.earliest) {
+    swapped.touch(address, recording.streams[id].instruction.size)
   }
 
-  (original.misses, after)
+  (original.misses, swapped.misses)
 }
 
 // Returns the values of the printed variables in each of the walker's iterations, after the number
@@ -177,7 +148,7 @@ fn points(walker: Folded) -> List<List<Int>> {
   found
 }
 
-// Returns the body's misses if its iterations ran in the order of their keys, with none sampled.
+// Returns the body's misses if its iterations ran in the order of their keys.
 pub fn misses_by_key(
   recording: Recording,
   body: Body,
@@ -213,19 +184,6 @@ pub fn in_tiles(point: [Int], reach: Int, side: Int) -> List<Int> {
   tiled[outer] = point[outer].round_down(side)
   tiled[inner] = point[inner].round_down(side)
   tiled
-}
-
-// Takes each access's position, address and size.
-fn bands_of(sweep: [(Int, u64, Int)], grids: [Grid]) -> List<List<(Int, u64, Int)>> {
-  last = sweep.map(entry => entry.0).max() else panic("it has accesses")
-  grid = grids.last_where(other => other.start <= last) else panic("it's in a nest")
-  first_row = ((last - grid.start) / grid.step).round_down(grid.rows)
-  List.filled_by(32, band => {
-    sweep.filter(entry => {
-      row = max((entry.0 - grid.start) / grid.step - first_row, 0)
-      row / grid.rows.ceil_div(32) == band
-    })
-  })
 }
 
 // Returns the first access that a swap could move ahead of a conflicting one, and the byte at which
