@@ -20,6 +20,7 @@ None.
    any candidate that can be shown safe.
 10. With `--only`, `--expand` gives back exactly the selected instructions' accesses, in order.
 11. A selected instruction's formulas and leftovers are the same as without `--only`.
+12. However large the loops, the estimate is what running the whole new order through the cache gives.
 
 ## Other rules
 - A trace has one access on each line, as `PC KIND ADDRESS [SIZE]`, or is what Valgrind's simulated
@@ -70,9 +71,8 @@ None.
 - The estimate leaves out what the loops' instructions do elsewhere in the trace. If it isn't known
   where an instruction is in the loops, it counts only between their first iteration and their last.
 - The cache has one level, evicts the least recently used line, starts empty and doesn't prefetch.
-  Where conditional or scattered accesses leave one execution of the loops in over 2^20 pieces, the
-  misses after the swap are scaled up from 32 evenly spaced samples of 65,536 accesses. Each sample
-  starts with an empty cache, which counts against the swap, and more so in a large cache.
+- A spectrum of 32 readings for each of 512 by 512 pixels, with hits in a quarter of them, takes under
+  20 seconds and 1 GB, also with `--best`.
 - A mask of bytes doesn't multiply the memory for the other arrays. Checking 3000 by 3000 doubles and
   a mask takes under 500 MB.
 - Without `--all`, the report lists every column-wise walk, the 20 busiest instructions, the 5 largest
@@ -93,7 +93,6 @@ None.
   multiples of N, and edges and triangles clip them.
 - Each candidate is estimated as a swap is, over everything in the loops that may move. Of those that
   save 10% and can be shown safe, the most preferred within 1.1 times the fewest misses is chosen.
-- Tiles are only sampled where one step of their outer loop is in over 2^20 pieces.
 - Nothing is chosen if the swap would be ruled out by an unsafe second order, accesses outside the
   loops, an array walked in parts, or instructions that show the loops differently, whichever reason
   the report gives. Otherwise tiles are always safe.

@@ -94,22 +94,20 @@ test "with conditional code and stray accesses, each order is judged as a plain 
   walker = plain.bodies(recording).first()?.members[0].id else return
   walk = walks.find(recording.streams[walker].addresses) else panic("it's column-wise")
   second = Body.find(recording, walker, Plan { reach: walk.reach, order: :second })
-  (all, sample_size) = (candidates(walk), [1 << 16, rng.between(1, 200)][rng.below(2)])
+  (all, pieces) = (candidates(walk), [1 << 16, rng.between(1, 200)][rng.below(2)])
   match all[rng.below(all.size)] {
     :order(order) => {
       body = second.in_order(order)
-      expect estimate.misses_after(recording, body, tiny, sample_size: sample_size)
-        == plain.misses(recording, body, tiny).1
+      expect estimate.misses_after(recording, body, tiny) == plain.misses(recording, body, tiny).1
       expect hazards.first_reversal(recording, body)?.id == plain.first_reversal(recording, body)?.0
     }
     :tiles(side) => {
-      expect estimate.misses_after(recording, second, tiny, side, sample_size)
-        == plain.misses_by_key(
-          recording,
-          second,
-          tiny,
-          point => plain.in_tiles(point, walk.reach, side),
-        )
+      expect estimate.misses_after(recording, second, tiny, side, pieces) == plain.misses_by_key(
+        recording,
+        second,
+        tiny,
+        point => plain.in_tiles(point, walk.reach, side),
+      )
     }
   }
 }

@@ -34,8 +34,6 @@ pub fn Cache.new(geometry: Geometry) -> Cache {
   }
 }
 
-pub fn Cache.evict_all(edit self) { @lines.fill(no_line) }
-
 pub inline fn Cache.touch(edit self, address: u64, size: Int) {
   var line = address >> @line_bits
   while line <= (address + u64(size - 1)) >> @line_bits {

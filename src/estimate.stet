@@ -2,7 +2,6 @@
 import ./body { Body }
 import ./cache { Geometry }
 import ./recording { Recording }
-import ./schedule
 import ./streaming { StripCache }
 import ./strips
 import ./swapped { SwappedRun }
@@ -17,19 +16,9 @@ pub fn gains_enough(misses: Estimate) -> Bool {
   misses.after < misses.before and misses.after * 100 <= misses.before * (100 - min_gain_percent)
 }
 
-const default_sample_size = 1 << 16
-
-// If a sweep has too many irregular accesses to keep, only `sample_size` accesses from each band of
-// it are run in the swapped order.
-pub fn misses(
-  recording: Recording,
-  body: Body,
-  geometry: Geometry,
-  sample_size: Int = default_sample_size,
-) -> Estimate {
+pub fn misses(recording: Recording, body: Body, geometry: Geometry) -> Estimate {
   var original = StripCache.new(geometry), accesses = 0
-  grids = schedule.grids(recording.streams[body.members[0].id].addresses, body.plan)
-  var swapped = SwappedRun.new(geometry, grids, sample_size)
+  var swapped = SwappedRun.new(geometry, body.members[0].id)
   strips.replay(recording, body, strip => {
     accesses += strip.passes * strip.lanes.size
     original.run(strip)
@@ -50,6 +39,9 @@ pub fn unchanged(recording: Recording, body: Body, geometry: Geometry) -> Estima
   Estimate { accesses, before: original.misses(), after: original.misses() }
 }
 
+// Tiles are run a few stripes at a time, when about this many pieces of them have come.
+const default_pieces = 1 << 16
+
 // Returns just the misses in the plan's order. With a `tile_side` they're those of tiles instead,
 // and the plan has to be the second order.
 pub fn misses_after(
@@ -57,13 +49,14 @@ pub fn misses_after(
   body: Body,
   geometry: Geometry,
   tile_side: Side? = none,
-  sample_size: Int = default_sample_size,
+  pieces: Int = default_pieces,
 ) -> Int {
-  walker = recording.streams[body.members[0].id].addresses
+  walker = body.members[0].id
   var swapped = if tile_side is some(side) {
-    SwappedRun.in_tiles(geometry, Tiling.new(walker, body.plan, side), sample_size)
+    tiling = Tiling.new(recording.streams[walker].addresses, body.plan, side)
+    SwappedRun.in_tiles(geometry, walker, tiling, pieces)
   } else {
-    SwappedRun.new(geometry, schedule.grids(walker, body.plan), sample_size)
+    SwappedRun.new(geometry, walker)
   }
 
   strips.replay(recording, body, strip => swapped.add(strip))

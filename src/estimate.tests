@@ -7,9 +7,9 @@ import ./walks { Plan }
 
 const tiny = Geometry { kibibytes: 1, ways: 2, line_bytes: 64 }
 
-fn estimate(accesses: [Access], sample_size: Int = default_sample_size) -> Estimate {
+fn estimate(accesses: [Access]) -> Estimate {
   recording = record(accesses)
-  misses(recording, Body.find(recording, 0, inner_swap), tiny, sample_size)
+  misses(recording, Body.find(recording, 0, inner_swap), tiny)
 }
 
 fn misses_of(accesses: [Access]) -> Int {
@@ -23,8 +23,6 @@ fn read_cell(row: Int, column: Int) -> List<Access> { [load(1, 320 * row + 8 * c
 test "a column walk misses every time, and a row walk once for each line" {
   accesses = by_columns(64, 40, read_cell)
   expect estimate(accesses) == Estimate { accesses: 2560, before: 2560, after: 320 }
-  expect estimate(accesses, sample_size: each(80, 400, 2000))
-    == Estimate { accesses: 2560, before: 2560, after: 320 }
 }
 
 fn transpose(row: Int, column: Int) -> List<Access> {
@@ -40,17 +38,17 @@ test "the estimate is what really running the swapped loops gives" {
     == Estimate { accesses: original.size, before: misses_of(original), after: misses_of(swapped) }
 }
 
-test "a sample that fits in the cache doesn't make later sweeps look free" {
-  frames = List.filled(5, by_columns(64, 40, read_cell)).flat_map(frame => frame)
-  expect estimate(frames, sample_size: 80) == estimate(frames)
+test "each sweep of irregular loops has its own misses" {
+  frames = by_columns(64, 40, read_cell).repeat(5)
+  expect estimate(frames).after == 5 * 320
 
-  // These are too irregular to be run in full. Their lookups cost a miss in each band's sample.
+  // The lookups' line stays in the cache.
   lookups = by_columns(
-    62,
+    64,
     40,
     (row, column) => read_cell(row, column) + [load(2, 1_000_000 + (row * row + column) % 7)],
   )
-  expect estimate(lookups.repeat(5), sample_size: 80).after == 5 * (310 + 31 * 2)
+  expect estimate(lookups.repeat(5)).after == 5 * 320 + 1
 }
 
 test "the estimate is what sorting and simulating every access gives" (seed: u64) {
@@ -63,9 +61,8 @@ test "the estimate is what sorting and simulating every access gives" (seed: u64
     line_bytes: [16, 64, 128][rng.below(3)],
   }
 
-  sample_size = [default_sample_size, rng.between(1, 30), rng.between(200, 1000)][rng.below(3)]
   for body in plain.bodies(recording) {
-    found = misses(recording, body, geometry, sample_size)
+    found = misses(recording, body, geometry)
     expect (found.before, found.after) == plain.misses(recording, body, geometry)
   }
 }
@@ -76,7 +73,7 @@ test "what a helper reads elsewhere doesn't make a useless swap look good" {
   })
 
   recording = record(List.filled(2000, load(3, 0)) + loops)
-  found = misses(recording, Body.find(recording, 1, inner_swap), tiny, 1536)
+  found = misses(recording, Body.find(recording, 1, inner_swap), tiny)
   expect found.after * 10 > found.before * 9
 }
 
@@ -85,7 +82,6 @@ test "the estimate doesn't depend on what the loops' instructions do outside the
   var rng = random.new(seed)
   calls = plain.random_calls(edit rng)
   instructions = record(calls).streams.map(stream => stream.instruction)
-  sample_size = rng.between(1, 1000)
   var estimates = List<List<Estimate>>()
   for most_rounds in [1, 200] {
     var accesses = List<Access>()
@@ -99,14 +95,14 @@ test "the estimate doesn't depend on what the loops' instructions do outside the
     }
 
     recording = record(accesses)
-    estimates.push(plain.bodies(recording).map(body => misses(recording, body, tiny, sample_size)))
+    estimates.push(plain.bodies(recording).map(body => misses(recording, body, tiny)))
   }
 
   expect estimates[0] == estimates[1]
 }
 
 // Loops whose swapped rows aren't all alike: a triangle, code that runs on only some rows, or a
-// second inner loop. Most have an irregular lookup, and so are too large to be run in full.
+// second inner loop. Most have an irregular lookup.
 fn uneven_loops(edit rng: random.Rng) -> List<Access> {
   (shape, has_second_loop, has_lookup) = (rng.below(3), rng.chance(0.3), rng.chance(0.7))
   statements = List.filled_by(rng.between(1, 2), _ => {
@@ -130,19 +126,19 @@ fn uneven_loops(edit rng: random.Rng) -> List<Access> {
   })
 }
 
-test "a sample gives about what running every access does" (seed: u64) {
+test "uneven loops get the misses of every access" (seed: u64) {
   set_time_limit(120s)
   var rng = random.new(seed)
-  accesses = uneven_loops(edit rng)
-  (sampled, whole) = (estimate(accesses, sample_size: 200), estimate(accesses, accesses.size))
-  expect (sampled.after - whole.after).abs() <= whole.accesses / 16
+  recording = record(uneven_loops(edit rng))
+  body = Body.find(recording, 0, inner_swap)
+  expect misses(recording, body, tiny).after == plain.misses(recording, body, tiny).1
 }
 
 const inner_second = Plan { reach: 1, order: :second }
 
-fn in_tiles(accesses: [Access], side: Side, sample_size: Int = default_sample_size) -> Int {
+fn in_tiles(accesses: [Access], side: Side, pieces: Int = default_pieces) -> Int {
   recording = record(accesses)
-  misses_after(recording, Body.find(recording, 0, inner_second), tiny, side, sample_size)
+  misses_after(recording, Body.find(recording, 0, inner_second), tiny, side, pieces)
 }
 
 test "the estimate for tiles is what really running them gives" {
@@ -169,41 +165,39 @@ test "the estimate for tiles is what sorting and simulating every access gives" 
   set_time_limit(120s)
   var rng = random.new(seed)
   recording = scanned(plain.random_calls(edit rng))
-  side = [2, 8, 16, 64][rng.below(4)]
+  (side, pieces) = ([2, 8, 16, 64][rng.below(4)], [default_pieces, rng.below(30)][rng.below(2)])
   for one in plain.bodies(recording).first_items(2) {
     reach = one.plan.reach
     body = Body.find(recording, one.members[0].id, Plan { reach, order: :second })
-    expect misses_after(recording, body, tiny, side)
+    expect misses_after(recording, body, tiny, side, pieces)
       == plain.misses_by_key(recording, body, tiny, point => plain.in_tiles(point, reach, side))
   }
 }
 
-test "a sample of tiles gives about what running every access does" (seed: u64) {
+test "running tiles a few stripes at a time changes nothing" (seed: u64) {
   set_time_limit(120s)
   var rng = random.new(seed)
   (accesses, side) = (uneven_loops(edit rng), [8, 16][rng.below(2)])
-  whole = in_tiles(accesses, side, accesses.size)
-  expect (in_tiles(accesses, side, sample_size: 400) - whole).abs() <= accesses.size / 16
+  expect in_tiles(accesses, side, rng.below(400)) == in_tiles(accesses, side, accesses.size)
 }
 
-test "dividing tiles into bands changes nothing if each band fits in its sample" {
-  // Each access of the lookup is a piece, and the long columns below it cross the bands.
+test "a stripe is run whole, however many pieces it has" {
+  // Each access of the lookup is a piece, and the columns below it are long.
   accesses = by_columns(2400, 16, (row, column) => {
     lookup = load(2, 9_000_000 + 64 * ((row * row + column) % 7))
     below: List<Access> = [load(1, 832 * row + 8 * column)]
     if row < 1600 { below + [lookup] } else { below }
   })
 
-  expect in_tiles(accesses, 8, sample_size: 1400) == in_tiles(accesses, 8)
+  expect in_tiles(accesses, 8, pieces: 1400) == in_tiles(accesses, 8)
 }
 
 test "the estimate for tiles takes in what only the lower rows do" {
-  // With 32 stripes, evenly spaced samples would each be of a stripe's top rows.
   accesses = by_columns(64, 256, (row, column) => {
     lookup = load(2, 9_000_000 + 64 * (row * row + 4096 * column))
     walk: List<Access> = [load(1, 2112 * row + 8 * column)]
     if row >= 32 { walk + [lookup] } else { walk }
   })
 
-  expect in_tiles(accesses, 8, sample_size: 200) == in_tiles(accesses, 8)
+  expect in_tiles(accesses, 8, pieces: 200) == in_tiles(accesses, 8)
 }

@@ -14,7 +14,7 @@ pub type Side = Int where it >= 1
 pub type Tiling {
   pub readonly side: Side,
   layouts: List<Layout> = [],
-  pub readonly grids: List<Grid> = [],  // To these, a stripe is a sweep and a tile is a row.
+  grids: List<Grid> = [],  // To these, a stripe is a sweep and a tile is a row.
 }
 
 // A nest's first position in the second order and in tiles, and how many points these parts have.
@@ -64,6 +64,12 @@ pub fn Tiling.new(walker: Folded, second: Plan, side: Side) -> Tiling {
 pub fn Tiling.earliest(self, slot: Slot) -> Int {
   position = @position(slot.earliest)
   if slot.latest == slot.earliest { position } else { min(position, @position(slot.latest)) }
+}
+
+// Returns the first position after the stripe that has this one.
+pub fn Tiling.stripe_end(self, position: Int) -> Int {
+  grid = @grids[@grids.partition_point(other => other.start <= position) - 1]
+  grid.start + (position - grid.start + 1).round_up(grid.rows * grid.step)
 }
 
 fn Tiling.position(self, in_second_order: Int) -> Int {

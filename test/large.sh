@@ -1,5 +1,5 @@
 #!/bin/sh
-# Pipes in 18 million accesses, which is far more than the estimate's sample.
+# Pipes in 18 million accesses.
 set -eu
 
 # Scales a 3000 by 3000 array by columns. With 1, one access near the very end forbids the swap.
