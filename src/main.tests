@@ -610,3 +610,27 @@ test "loops that are safe in every form are still told to swap" with scenarios {
       """)
   })
 }
+
+test "constants for each column are read again whenever the new order comes back" with scenarios {
+  // `a[y][x] = (a[y][x] - dark[x][0]) * gain[x][0]`
+  accesses = with_edges(
+    24,
+    24,
+    x => [load(0x400, 0x200000 + 64 * x), load(0x404, 0x300000 + 64 * x)],
+    (y, x) => access(0x408, :modify, 0x100000 + 192 * y + 8 * x),
+    _ => [],
+  )
+
+  with_tool(() => {
+    expect advice_on(accesses).ends_with("""
+      624 -> about 1,224 (96% more), in the loops' 624 accesses
+        No suggestion: a swap would save under 10% of the misses.
+      """)
+
+    expect advice_on(accesses, "--best ").ends_with("""
+      With i and j in tiles of 8 by 8:
+          cache misses  624 -> about 216 (65% fewer), in the loops' 624 accesses
+        Suggestion: use these tiles. No write would cross another access to its address.
+      """)
+  })
+}
