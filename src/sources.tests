@@ -1,10 +1,14 @@
 // Draws programs, and carries out the advice on their own loops, as a user would.
 import random
 import ./advice { Advice }
-import ./cache { Geometry }
+import ./body { Body }
+import ./cache { Cache, Geometry }
 import ./helpers { access, offset, record }
 import ./plain
 import ./trace { Access, Kind }
+import ./walks { Arrangement, Order, Plan }
+import ./order { Id }
+import ./estimate
 
 const tiny = Geometry { kibibytes: 1, ways: 2, line_bytes: 64 }
 
@@ -96,24 +100,29 @@ fn Program.points(self) -> List<List<Int>> {
 
 fn Program.is_inside(self, pc: u64) -> Bool { @statements[pc].place is :inside }
 
-fn Program.run(self) -> List<Event> {
-  points = @points()
+fn Program.run(self) -> List<Event> { @run_as(point => copy point, at => at + 1) }
+
+// Runs the program with new loops, whose variables `key` gives. Code at the top or the bottom of an
+// old loop goes inside as many of the new ones as `home` says.
+fn Program.run_as(self, key: fn([Int]) -> List<Int>, home: fn(Int) -> Int) -> List<Event> {
+  points = @points().map(point => (key(point), point)).sorted_by(one => one.0[..])
   var events = List<Event>()
-  for number, own in points {
+  for number, (variables, own) in points {
     for pc, statement in @statements {
-      // A step to the iteration before or after has to leave the statement's loop's pass.
-      (step, loops) = match statement.place {
+      (step, at) = match statement.place {
         :inside => (0, 0)
-        :top(at) => (-1, at + 1)
-        :bottom(at) => (1, at + 1)
+        :top(at) => (-1, at)
+        :bottom(at) => (1, at)
       }
 
+      // It runs only if the iteration before, or the one after, is in another pass of its loop.
       if step != 0
-          and points.get(number + step).map(other => other[..loops] == own[..loops]) == true {
+          and points.get(number + step) is some((others, _))
+          and others[..home(at)] == variables[..home(at)] {
         continue
       }
 
-      if statement.is_conditional and own[loops - 1] % 3 == 1 { continue }
+      if statement.is_conditional and own[at] % 3 == 1 { continue }
 
       var point = copy own
       if @has_edge_rows { point[point.size - 1] += step }
@@ -178,4 +187,86 @@ test "many of the programs are told to swap, and many aren't" {
   var rng = random.new(1)
   verdicts = List.filled_by(600, _ => random_program(edit rng)).filter_map(follow_advice)
   expect 100 < verdicts.count(verdict => verdict is :swap) < verdicts.size - 100
+}
+
+// Code at the top or the bottom of a loop, with an array of its own.
+fn random_edge(edit rng: random.Rng, depth: Int, number: Int) -> Statement {
+  at = rng.below(depth - 1)
+  Statement {
+    place: if rng.chance(0.5) { :top(at) } else { :bottom(at) },
+    kind: :load,
+    base: 2_000_000 + 100_000 * number,
+    strides: List.filled_by(depth, loop_at => if loop_at > at {
+      0
+    } else {
+      [0, 8, 64, 512][rng.below(4)]
+    }),
+  }
+}
+
+// Where a statement comes in the source.
+fn Statement.line(self) -> Int {
+  match @place {
+    :top(at) => at - size
+    :inside => 0
+    :bottom(at) => size - at
+  }
+}
+
+fn misses_of(events: [Event]) -> Int {
+  var simulated = Cache.new(tiny)
+  for event in events { simulated.touch(event.access.address, 8) }
+  simulated.misses
+}
+
+// Returns false if the program's own loops weren't recovered.
+fn check_estimates(edit rng: random.Rng) -> Bool {
+  var program = Program { ..random_program(edit rng), has_edge_rows: false }
+  depth = program.ranges.size
+  program.statements.retain(statement => statement.place is :inside)
+  inside = record(program.run().map(event => event.access))
+  walk = walks.find(inside.streams[0].addresses) else return false
+  if walk.largest.loops.size != depth or not walk.open_pairs.is_empty() { return false }
+
+  // What's further out than the loops that may move isn't counted.
+  plan = Plan { reach: walk.reach, order: :second }
+  fixed = depth - plan.depth(walk.largest)
+  edges = List.filled_by(3, number => random_edge(edit rng, depth, number))
+  program.statements.append(
+    edges.filter(edge => edge.place is :top(at) | :bottom(at) and at >= fixed)
+  )
+  program.statements.sort_by(statement => statement.line())
+
+  recording = record(program.run().map(event => event.access))
+  walker =
+    program.statements.find_where(statement => statement.place is :inside) else panic("it's there")
+  second = Body.find(recording, Id(walker), plan)
+
+  var moving = List.filled_by(depth - fixed, at => at)
+  rng.shuffle(edit moving)
+  listed = Order.listed(Arrangement(moving))
+  loops = walk.loops_in(listed)
+  reordered = program.run_as(
+    point => loops.map(at => point[at]),
+    edge => (loops.find_last_where(at => at <= edge) else panic("it has every loop")) + 1,
+  )
+
+  expect estimate.misses_after(recording, second.in_order(listed), tiny) == misses_of(reordered)
+
+  (side, outer) = (rng.between(2, 4), depth - 1 - walk.reach)
+  tiled = program.run_as(
+    point => plain.in_tiles(point, walk.reach, side),
+    edge => if edge < outer { edge + 1 } else { depth + 1 },
+  )
+
+  expect estimate.misses_after(recording, second, tiny, side, rng.below(200)) == misses_of(tiled)
+  true
+}
+
+test "the estimate is what the program gives when it's rewritten in any order or tiles" (
+  seed: u64,
+) {
+  set_time_limit(120s)
+  var rng = random.new(seed)
+  while not check_estimates(edit rng) {}
 }
