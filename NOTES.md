@@ -70,6 +70,13 @@ None.
 - A swap is suggested only if it saves at least 10% of the misses of everything in its loops.
 - The estimate leaves out what the loops' instructions do elsewhere in the trace. If it isn't known
   where an instruction is in the loops, it counts only between their first iteration and their last.
+- In every estimate, an instruction that runs once in each pass of an outer loop runs again each time
+  the new order or tiles come back to that pass: at its top on entering, and at its bottom on leaving.
+  That's in each pass of the innermost new loop that's that loop or was outside it. So it's in every
+  iteration after two loops are swapped, and in every row of a tile. Only the misses after the change
+  count this.
+- If it isn't known at which end such an instruction is, it's at the top if it first ran before the
+  loops did. One that skips some passes, or runs several times in one, isn't run again.
 - The cache has one level, evicts the least recently used line, starts empty and doesn't prefetch.
 - A spectrum of 32 readings for each of 512 by 512 pixels, with hits in a quarter of them, takes under
   20 seconds and 1 GB, also with `--best`.

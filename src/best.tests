@@ -102,12 +102,8 @@ test "with conditional code and stray accesses, each order is judged as a plain 
       expect hazards.first_reversal(recording, body)?.id == plain.first_reversal(recording, body)?.0
     }
     :tiles(side) => {
-      expect estimate.misses_after(recording, second, tiny, side, pieces) == plain.misses_by_key(
-        recording,
-        second,
-        tiny,
-        point => plain.in_tiles(point, walk.reach, side),
-      )
+      expect estimate.misses_after(recording, second, tiny, side, pieces)
+        == plain.misses_in_tiles(recording, second, tiny, side)
     }
   }
 }

@@ -22,7 +22,11 @@ pub data Member {
   // Whether it's at the top or the bottom of an outer loop, since it runs more often between two
   // rows than it ever does between two iterations of one.
   is_at_edge: Bool = false,
+  per_pass: PerPass? = none,
 }
+
+// Code that runs once in each pass of the loop that's `level` loops outside the innermost.
+pub data PerPass { level: Int, is_at_top: Bool }
 
 pub type Body {
   pub readonly plan: Plan,
@@ -65,10 +69,15 @@ pub fn Body.find(recording: Recording, walker: Id, plan: Plan) -> Body {
   var members: List<Member> = [Member { id: walker, place: :walker, runs_once_per_iteration: true }]
 
   for tally in survey.tallies {
-    place = survey.place(tally, recording.streams[tally.id], recording.streams[walker])
-    runs_once_per_iteration = place is not :unknown and tally.lowest_level == 0
-    is_at_edge = tally.most_between_rows > tally.most_in_a_row
-    members.push(Member { id: tally.id, place, runs_once_per_iteration, is_at_edge })
+    (stream, leader) = (recording.streams[tally.id], recording.streams[walker])
+    place = survey.place(tally, stream, leader)
+    members.push(Member {
+      id: tally.id,
+      place,
+      runs_once_per_iteration: place is not :unknown and tally.lowest_level == 0,
+      is_at_edge: tally.most_between_rows > tally.most_in_a_row,
+      per_pass: survey.per_pass(tally, stream, leader),
+    })
   }
 
   Body { plan, members }
@@ -177,15 +186,27 @@ inline fn Tally.add(edit self, gap: Int, level: Int, times: Int) {
 // An instruction that runs on every pass of a loop is seen once in each gap at that level or above,
 // and once more for each sweep. Its first and last accesses show at which end of the sweep that is.
 fn Survey.place(self, tally: Tally, stream: Stream, walker: Stream) -> Place {
-  is_in_every_gap = tally.count == @gaps_by_level[tally.lowest_level..].sum()
-  ran_twice_in_a_gap = max(tally.most_in_a_row, tally.most_between_rows) > 1
-  if ran_twice_in_a_gap or not is_in_every_gap or stream.count != tally.count + @sweeps {
-    return :unknown
-  }
+  if not @is_once_in_every_gap(tally) or stream.count != tally.count + @sweeps { return :unknown }
 
   match (stream.first_time < walker.first_time, stream.last_time < walker.last_time) {
     (true, true) => :before
     (false, false) => :after
     else => :unknown
   }
+}
+
+// This is only for the estimate, so the instruction's place needn't be certain. It isn't if the
+// instruction is also used elsewhere, or runs in a pass whose inner loop is empty.
+fn Survey.per_pass(self, tally: Tally, stream: Stream, walker: Stream) -> PerPass? {
+  if tally.lowest_level == 0 or not @is_once_in_every_gap(tally) or stream.count == tally.count {
+    return none
+  }
+
+  PerPass { level: tally.lowest_level, is_at_top: stream.first_time < walker.first_time }
+}
+
+// That's every gap at its lowest level or above.
+fn Survey.is_once_in_every_gap(self, tally: Tally) -> Bool {
+  max(tally.most_in_a_row, tally.most_between_rows) == 1
+    and tally.count == @gaps_by_level[tally.lowest_level..].sum()
 }

@@ -5,7 +5,7 @@ import ./recording { Recording }
 import ./streaming { StripCache }
 import ./strips
 import ./swapped { SwappedRun }
-import ./tiles { Side, Tiling }
+import ./tiles { Side }
 
 // Cache misses in the trace's order, and after the swap.
 pub data Estimate { accesses: Int, before: Int, after: Size }
@@ -18,7 +18,7 @@ pub fn gains_enough(misses: Estimate) -> Bool {
 
 pub fn misses(recording: Recording, body: Body, geometry: Geometry) -> Estimate {
   var original = StripCache.new(geometry), accesses = 0
-  var swapped = SwappedRun.new(geometry, body.members[0].id)
+  var swapped = SwappedRun.new(recording, body, geometry)
   strips.replay(recording, body, strip => {
     accesses += strip.passes * strip.lanes.size
     original.run(strip)
@@ -51,14 +51,7 @@ pub fn misses_after(
   tile_side: Side? = none,
   pieces: Int = default_pieces,
 ) -> Int {
-  walker = body.members[0].id
-  var swapped = if tile_side is some(side) {
-    tiling = Tiling.new(recording.streams[walker].addresses, body.plan, side)
-    SwappedRun.in_tiles(geometry, walker, tiling, pieces)
-  } else {
-    SwappedRun.new(geometry, walker)
-  }
-
+  var swapped = SwappedRun.new(recording, body, geometry, tile_side, pieces)
   strips.replay(recording, body, strip => swapped.add(strip))
   swapped.finish()
 }

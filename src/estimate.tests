@@ -170,7 +170,7 @@ test "the estimate for tiles is what sorting and simulating every access gives" 
     reach = one.plan.reach
     body = Body.find(recording, one.members[0].id, Plan { reach, order: :second })
     expect misses_after(recording, body, tiny, side, pieces)
-      == plain.misses_by_key(recording, body, tiny, point => plain.in_tiles(point, reach, side))
+      == plain.misses_in_tiles(recording, body, tiny, side)
   }
 }
 
@@ -200,4 +200,40 @@ test "the estimate for tiles takes in what only the lower rows do" {
   })
 
   expect in_tiles(accesses, 8, pieces: 200) == in_tiles(accesses, 8)
+}
+
+test "a constant is read in every iteration even if its place in the loops isn't certain" {
+  // The last column is empty, and its constant is read all the same.
+  accesses = List
+    .filled_by(
+      41,
+      x => [load(2, 64_000 + 64 * x)] + List.filled_by(40 - x, y => read_cell(y, x)[0]),
+    )
+    .join([])
+
+  recording = record(accesses)
+  body = Body.find(recording, 1, inner_swap)
+  expect body.members[1].place is :unknown
+
+  // It counts only between the first iteration and the last, which leaves out the first column's.
+  swapped = by_columns(40, 40, (x, y) => {
+    constant: List<Access> = if x > 0 { [load(2, 64_000 + 64 * x)] } else { [] }
+    if x + y < 40 { constant + read_cell(y, x) } else { [] }
+  })
+
+  expect misses(recording, body, tiny).after == misses_of(swapped)
+}
+
+test "code that's left out of some passes isn't run again" {
+  accesses = by_columns(64, 40, (row, column) => {
+    every_other: List<Access> = if row == 0 and column % 2 == 1 {
+      [load(2, 64_000 + 64 * column)]
+    } else {
+      []
+    }
+
+    every_other + read_cell(row, column)
+  })
+
+  expect estimate(accesses).after == 320 + 20
 }

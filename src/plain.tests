@@ -1,7 +1,7 @@
 // The analysis as it was before it was tuned, an access at a time. The fast one is compared with
 // it.
 import random
-import ./body { Body, Member, Place }
+import ./body { Body, Member, PerPass, Place }
 import ./cache { Cache, Geometry }
 import ./folded { Folded }
 import ./helpers { access }
@@ -64,7 +64,11 @@ pub fn members(recording: Recording, walker: Id, reach: Int) -> List<(Id, Place,
 }
 
 // Returns the accesses of a body's members in the trace's order, and whether each is in the loops.
-fn replay(recording: Recording, body: Body) -> List<(Id, u64, Slot, Bool)> {
+fn replay(
+  recording: Recording,
+  body: Body,
+  is_for_estimate: Bool = false,
+) -> List<(Id, u64, Slot, Bool)> {
   walker = body.members[0].id
   ids = body.members.map(member => member.id)
   var found = List<(Id, u64, Slot, Bool)>()
@@ -79,21 +83,29 @@ fn replay(recording: Recording, body: Body) -> List<(Id, u64, Slot, Bool)> {
       next = schedule.next(addresses) else previous
     }
 
-    Member { id, place, .. } = body.members[index]
+    Member { id, place, per_pass, .. } = body.members[index]
     is_inside = match place {
       :walker | :after => previous.is_swapped
       :before => next.is_swapped
       :unknown => previous != next and next.restarted != new_sweep
     }
 
-    found.push((id, address, slot_between(previous, next, place), is_inside))
+    likeliest = if not is_for_estimate {
+      place
+    } else {
+      per_pass.map(own => if own.is_at_top { Place.before } else { Place.after }) else place
+    }
+
+    found.push((id, address, slot_between(previous, next, likeliest), is_inside))
   })
 
   found
 }
 
 pub fn in_the_loops(recording: Recording, body: Body) -> List<(Id, u64, Slot)> {
-  replay(recording, body).filter(one => one.3).map(one => (one.0, one.1, one.2))
+  replay(recording, body, is_for_estimate: true)
+    .filter(one => one.3)
+    .map(one => (one.0, one.1, one.2))
 }
 
 fn slot_between(previous: Iteration, next: Iteration, place: Place) -> Slot {
@@ -112,17 +124,36 @@ fn slot_between(previous: Iteration, next: Iteration, place: Place) -> Slot {
 
 // Returns the body's misses in the trace's order, and after the swap.
 pub fn misses(recording: Recording, body: Body, geometry: Geometry) -> (Int, Int) {
-  var original = Cache.new(geometry), swapped = Cache.new(geometry)
-  accesses = in_the_loops(recording, body)
-  for (id, address, _) in accesses {
+  var original = Cache.new(geometry)
+  for (id, address, _) in in_the_loops(recording, body) {
     original.touch(address, recording.streams[id].instruction.size)
   }
 
-  for (id, address, _) in accesses.sorted_by(one => one.2.earliest) {
-    swapped.touch(address, recording.streams[id].instruction.size)
-  }
+  pieces = recording.streams[body.members[0].id].addresses.pieces
+  orders = pieces.map(piece => {
+    (nest, reach) = try walks.column_wise(piece)
+    if reach == body.plan.reach { schedule.new_order(nest, body.plan) } else { none }
+  })
 
-  (original.misses, swapped.misses)
+  after = misses_in_new_loops(recording, body, geometry, (point, level) => {
+    loops = orders[point[0]] else panic("the swap applies to it")
+    needed = loops.find_last_where(at => at < loops.size - level) else -1
+    [point[0]] + loops[..needed + 1].map(at => point[at + 1])
+  })
+
+  (original.misses, after)
+}
+
+// The same for tiles.
+pub fn misses_in_tiles(recording: Recording, second: Body, geometry: Geometry, side: Int) -> Int {
+  misses_in_new_loops(recording, second, geometry, (point, level) => {
+    tiled = in_tiles(point, second.plan.reach, side)
+    if level > second.plan.reach {
+      copy point[..point.size - level]
+    } else {
+      copy tiled[..tiled.size - min(level, 1)]
+    }
+  })
 }
 
 // Returns the values of the printed variables in each of the walker's iterations, after the number
@@ -148,30 +179,48 @@ fn points(walker: Folded) -> List<List<Int>> {
   found
 }
 
-// Returns the body's misses if its iterations ran in the order of their keys.
-pub fn misses_by_key(
+// `key` takes a point and a level. It returns the variables of the new loops that are around the
+// code at that level, whose iterations' is 0.
+fn misses_in_new_loops(
   recording: Recording,
   body: Body,
   geometry: Geometry,
-  key: fn([Int]) -> List<Int>,
+  key: fn([Int], Int) -> List<Int>,
 ) -> Int {
   walker = recording.streams[body.members[0].id].addresses
-  var schedule = Schedule.new(body.plan), keys = Map<Int, List<Int>>()
+  var schedule = Schedule.new(body.plan), by_position = Map<Int, List<Int>>()
   for point in points(walker) {
     iteration = schedule.next(walker) else panic("each point has an iteration")
-    if iteration.is_swapped { keys[iteration.position] = key(point) }
+    if iteration.is_swapped { by_position[iteration.position] = point }
   }
 
-  var sweeps: List<List<(List<Int>, u64, Int)>> = [[]], cache = Cache.new(geometry)
+  // A loop's top comes before all that has its key's variables, and its bottom after.
+  var timed = List<(List<Int>, Id, u64)>(), passes = Map<(Int, List<Int>), Set<List<Int>>>()
+  for level in Set.of(body.members.filter_map(member => member.per_pass?.level)) {
+    for _, point in by_position {
+      passes.get_or_insert((level, copy point[..point.size - level]), Set()).add(key(point, level))
+    }
+  }
+
   for (id, address, slot) in in_the_loops(recording, body) {
-    both = [slot.earliest, slot.latest].map(at => copy keys.get(at) else panic("it's in a nest"))
-    size = recording.streams[id].instruction.size
-    sweeps.grow_to(slot.sweep + 1, [])
-    sweeps[sweeps.size - 1].push((both[Int(both[1] < both[0])], address, size))
+    both = [slot.earliest, slot.latest].map(at => by_position.get(at) else panic("it's in a nest"))
+    member = body.members.first_where(one => one.id == id) else panic("it's a member")
+    PerPass { level, is_at_top } = member.per_pass else {
+      keys = both.map(point => key(point, 0))
+      timed.push((keys[Int(keys[1] < keys[0])] + [0], id, address))
+      continue
+    }
+
+    visits =
+      passes.get((level, copy both[0][..both[0].size - level])) else panic("it has iterations")
+    for visit in visits {
+      timed.push((visit + if is_at_top { [] } else { [Int.max_value()] }, id, address))
+    }
   }
 
-  for sweep in sweeps {
-    for (_, address, size) in sweep.sorted_by(entry => entry.0[..]) { cache.touch(address, size) }
+  var cache = Cache.new(geometry)
+  for (_, id, address) in timed.sorted_by(one => one.0[..]) {
+    cache.touch(address, recording.streams[id].instruction.size)
   }
 
   cache.misses

@@ -338,9 +338,14 @@ fn SwappedNest.row_position(edit self) -> Int {
   position
 }
 
-// From `start` on, each sweep of a nest has `rows` rows of `step` positions. A row is one pass of
-// the loop that was innermost.
-pub data Grid { start: Int, rows: Int, step: Int }
+// A nest's positions begin at `start`, and those along one of the walker's rows are `step` apart.
+//
+// A visit to a pass of the loop that's `level` loops outside the innermost takes up
+// `visit_sizes[level]` positions. The last of those is a whole sweep's.
+pub data Grid { start: Int, step: Int, visit_sizes: List<Int> }
+
+// In some of a routine's calls, that loop may be outside the sweep.
+pub fn Grid.visit_size(self, level: Int) -> Int { @visit_sizes[min(level, @visit_sizes.size - 1)] }
 
 // Returns a grid for each nest that the swap applies to, in order.
 pub fn grids(addresses: Folded, plan: Plan) -> List<Grid> {
@@ -348,10 +353,15 @@ pub fn grids(addresses: Folded, plan: Plan) -> List<Grid> {
   for _ in addresses.pieces {
     schedule.begin_piece(addresses)
     swapped = schedule.swapped else continue
+
+    // A visit lasts for as long as that loop, and each one outside it, stays on its pass.
     count = swapped.nest.loops.size
-    passes = swapped.nest.loops[count - 1].extent + spare_passes
-    rows = swapped.nest.volume(count - swapped.depth, count - 1) * passes / schedule.step
-    found.push(Grid { start: swapped.base, rows, step: schedule.step })
+    sweep_size = (schedule.next_base - swapped.base) / swapped.nest.volume(0, count - swapped.depth)
+    visit_sizes = List.filled_by(swapped.depth + 1, level => {
+      swapped.weights[count - swapped.depth..count - level].min() else sweep_size
+    })
+
+    found.push(Grid { start: swapped.base, step: schedule.step, visit_sizes })
   }
 
   found

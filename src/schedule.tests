@@ -81,7 +81,7 @@ test "the loops that may move can take any order, and those further out stay" {
   expect [63, 64].map(at => iterations(accesses, plan)[at].sweep) == [0, 1]
 
   [grid] = grids(record(accesses).streams[0].addresses, plan) else panic("there's one nest")
-  expect grid.rows * grid.step == 16 * (4 + spare_passes)
+  expect grid.visit_size(3) == 16 * (4 + spare_passes)
 }
 
 test "each nest has its own run along the row" {

@@ -1,5 +1,5 @@
 // Replays the accesses of a loop's body in the trace's order, many passes at a time where it can.
-import ./body { Body, Member, Place }
+import ./body { Body, Member }
 import ./folded { Expander }
 import ./formula { Run, moved }
 import ./order { Id }
@@ -119,7 +119,7 @@ inline fn Player.play_once(edit self, recording: Recording, ids: [Id]) -> Int {
     row = track.expander.row
     more = if replace(edit track.last_pass, @pass) == @pass { 0 } else { min(more, row.count) }
     needs_next = needs_next or track.member.place is :before | :unknown
-    slot = slot_between(@previous, @next, track.member.place) else continue
+    slot = slot_between(@previous, @next, track.member) else continue
     @lanes.push(Lane { id, size: stream.instruction.size, address, stride: row.stride, slot })
   }
 
@@ -144,11 +144,12 @@ inline fn Player.advance(edit self, recording: Recording) {
 
 // Returns none outside the loops. If an access's place is unknown, that's anywhere but between two
 // iterations of one sweep.
-inline fn slot_between(previous: Iteration, next: Iteration, place: Place) -> Slot? {
-  match place {
+inline fn slot_between(previous: Iteration, next: Iteration, member: Member) -> Slot? {
+  match member.place {
     :walker | :after => slot_in(previous)
     :before => slot_in(next)
     :unknown if previous.sweep != next.sweep or previous.position == next.position => none
+    :unknown if member.per_pass is some(own) => slot_in(if own.is_at_top { next } else { previous })
     :unknown => Slot {
       earliest: min(previous.position, next.position),
       latest: max(previous.position, next.position),

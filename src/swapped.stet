@@ -5,15 +5,27 @@
 //
 // With tiles, a row is one tile, and a column has `side` accesses next to each other in each row.
 // Otherwise `side` is 1.
+//
+// Code that runs once in each pass of an outer loop is kept as columns too, with an access for each
+// visit to that pass.
+import ./body { Body }
 import ./cache { Cache, Geometry }
 import ./formula { moved }
 import ./order { Id }
 import ./strips { Lane, Strip }
+import ./recording { Recording }
 import ./tiles { Side, Tiling }
+import ./visits { Itinerary }
 
-// A single access, or the first of a column. Accesses at one position keep the order in which they
+// What runs at one position, in order: a loop's top, an iteration, and a loop's bottom.
+type Phase = entering | inside | leaving
+
+// A single access, or the first of a column. Accesses in one phase keep the order in which they
 // were added. That's the order of their ranks, and a column's rank is odd and its own.
-data Entry { position: Int, address: u64, size: u16, rank: u32 }
+data Entry { position: Int, phase: Phase = :inside, address: u64, size: u16, rank: u32 = 0 }
+
+// Numbers the phases of all the positions.
+inline fn moment(position: Int, phase: Phase) -> Int { Phase.all.size * position + Int(phase) }
 
 data Column { stride: u64, passes: Int }
 
@@ -24,14 +36,15 @@ type Held {
   step: Int = 0,
 }
 
-// An entry that has an access in the current row, `offset` positions from its start.
+// An entry that has an access in the current row, `offset` moments from its start.
 data Crossing { offset: Int, rank: u32, size: u16, address: u64, stride: u64, end_row: Int }
 
 pub type SwappedRun {
   cache: Cache,
   walker: Id,
-  tiling: Tiling? = none,
-  side: Side = 1,
+  itinerary: Itinerary,
+  tiling: Tiling?,
+  side: Side,
   misses: Int = 0,
   width: Int = 1,  // How many accesses an iteration usually has.
 
@@ -39,7 +52,7 @@ pub type SwappedRun {
   // there are more than `enough` entries, it's only until the `end` of their stripe.
   held: Held = Held {},
   sweep: Int = 0,
-  enough: Int = Int.max_value(),
+  enough: Int,
   end: Int? = none,
   beyond: Held = Held {},  // Other instructions may get there first.
 
@@ -53,18 +66,26 @@ pub type SwappedRun {
   lines: List<u64> = [],
 }
 
-pub fn SwappedRun.new(geometry: Geometry, walker: Id) -> SwappedRun {
-  SwappedRun { cache: Cache.new(geometry), walker }
-}
-
-// Its strips are to have the positions of the second order.
-pub fn SwappedRun.in_tiles(
+// For tiles, the body's plan has to be the second order.
+pub fn SwappedRun.new(
+  recording: Recording,
+  body: Body,
   geometry: Geometry,
-  walker: Id,
-  take tiling: Tiling,
-  enough: Int,
+  tile_side: Side? = none,
+  enough: Int = Int.max_value(),
 ) -> SwappedRun {
-  SwappedRun { ..SwappedRun.new(geometry, walker), side: tiling.side, tiling, enough }
+  walker = body.members[0].id
+  addresses = recording.streams[walker].addresses
+  tiling = tile_side.map(side => Tiling.new(addresses, body.plan, side))
+  itinerary = Itinerary.new(addresses, body, tiling)
+  SwappedRun {
+    cache: Cache.new(geometry),
+    walker,
+    itinerary,
+    tiling,
+    side: tile_side else 1,
+    enough,
+  }
 }
 
 // Takes the strips in the trace's order.
@@ -84,7 +105,7 @@ pub fn SwappedRun.add(edit self, strip: Strip) {
     if lane.slot.earliest <= first { @add_lane(lane, strip.passes, strip.step) }
   }
 
-  @width = strip.lanes.size
+  @width = strip.lanes.size + @itinerary.per_iteration
 }
 
 // Returns the misses of all the sweeps.
@@ -95,16 +116,28 @@ pub fn SwappedRun.finish(take self) -> Int {
 }
 
 inline fn SwappedRun.add_lane(edit self, lane: Lane, passes: Int, step: Int) {
+  if @itinerary.per_pass(lane.id) is some(own) {
+    return @add_visits(lane, if own.is_at_top { :entering } else { :leaving })
+  }
+
   position = if @tiling is some(tiling) { tiling.earliest(lane.slot) } else { lane.slot.earliest }
   if lane.id == @walker { @walk_to(lane.slot.sweep, position) }
 
-  entry = Entry { position, address: lane.address, size: u16(lane.size), rank: 0 }
+  entry = Entry { position, address: lane.address, size: u16(lane.size) }
   column = Column { stride: lane.stride, passes }
   edit held = if @is_beyond(lane.slot.sweep, position) { @beyond } else { @held }
   if @tiling is none {
     held.add(entry, column, step)
   } else {
     held.add_in_tiles(entry, column, @side)
+  }
+}
+
+fn SwappedRun.add_visits(edit self, lane: Lane, phase: Phase) {
+  for one in @itinerary.visits(lane.id, lane.slot.earliest, @tiling) {
+    entry = Entry { position: one.position, phase, address: lane.address, size: u16(lane.size) }
+    edit held = if @is_beyond(lane.slot.sweep, one.position) { @beyond } else { @held }
+    held.add(entry, Column { stride: 0, passes: one.count }, one.step)
   }
 }
 
@@ -154,7 +187,7 @@ fn SwappedRun.run_held(edit self) {
   var held = replace(edit @held, replace(edit @beyond, Held {}))
   if held.entries.is_empty() { return }
 
-  held.entries.sort_by_int(entry => entry.position)
+  held.entries.sort_by_int(entry => moment(entry.position, entry.phase))
   first = held.entries[0].position.round_down(@side)
   for edit entry in held.entries { entry.position -= first }
 
@@ -211,10 +244,10 @@ fn SwappedRun.run_rows(edit self, held: Held) {
 // Takes an entry that begins in this row, and gives a crossing for each of its accesses there. A
 // crossing's address is what it would be in row 0.
 inline fn Held.each_crossing(self, entry: Entry, row: Int, side: Side, visit: fn(Crossing)) {
-  Entry { position, address, size, rank } = entry
+  Entry { position, phase, address, size, rank } = entry
   column = @column_of(entry)
   first = Crossing {
-    offset: position - row * @step,
+    offset: moment(position - row * @step, phase),
     rank,
     size,
     address: moved(address, column.stride, -row * side),
@@ -222,12 +255,12 @@ inline fn Held.each_crossing(self, entry: Entry, row: Int, side: Side, visit: fn
     end_row: row + column.passes,
   }
 
-  if side == 1 { return visit(first) }
+  if side == 1 or phase is not :inside { return visit(first) }
 
   for pass in 0..min(side, column.passes) {
     visit(Crossing {
       ..first,
-      offset: first.offset + pass,
+      offset: moment(position - row * @step + pass, phase),
       address: moved(first.address, column.stride, pass),
       end_row: row + (column.passes - pass).ceil_div(side),
     })

@@ -14,7 +14,7 @@ pub type Side = Int where it >= 1
 pub type Tiling {
   pub readonly side: Side,
   layouts: List<Layout> = [],
-  grids: List<Grid> = [],  // To these, a stripe is a sweep and a tile is a row.
+  pub readonly grids: List<Grid> = [],
 }
 
 // A nest's first position in the second order and in tiles, and how many points these parts have.
@@ -26,6 +26,8 @@ data Layout {
   middle: Int,  // The loops between the swap's two.
   inner: Int,
 }
+
+fn Layout.stripe_size(self, side: Side) -> Int { @middle * @inner.round_up(side) * side }
 
 // `second` is the walker's second order.
 pub fn Tiling.new(walker: Folded, second: Plan, side: Side) -> Tiling {
@@ -50,11 +52,21 @@ pub fn Tiling.new(walker: Folded, second: Plan, side: Side) -> Tiling {
       inner: nest.loops[last].extent,
     }
 
-    stripes = nest.volume(0, outer) * layout.outer.ceil_div(side)
-    rows = layout.middle * layout.inner.ceil_div(side)
+    // Each row of a tile is a visit to the loops from the swap's outer one in.
+    all_stripes = layout.outer.ceil_div(side) * layout.stripe_size(side)
+    visit_sizes = List.filled_by(last - first + 2, level => {
+      if level == 0 {
+        1
+      } else if level <= second.reach {
+        side
+      } else {
+        nest.volume(last + 1 - level, outer) * all_stripes
+      }
+    })
+
     tiling.layouts.push(layout)
-    tiling.grids.push(Grid { start: tiled_start, rows, step: side * side })
-    tiled_start += stripes * rows * side * side
+    tiling.grids.push(Grid { start: tiled_start, step: side * side, visit_sizes })
+    tiled_start += nest.volume(0, outer) * all_stripes
   }
 
   tiling
@@ -68,11 +80,11 @@ pub fn Tiling.earliest(self, slot: Slot) -> Int {
 
 // Returns the first position after the stripe that has this one.
 pub fn Tiling.stripe_end(self, position: Int) -> Int {
-  grid = @grids[@grids.partition_point(other => other.start <= position) - 1]
-  grid.start + (position - grid.start + 1).round_up(grid.rows * grid.step)
+  layout = @layouts[@layouts.partition_point(other => other.tiled_start <= position) - 1]
+  layout.tiled_start + (position - layout.tiled_start + 1).round_up(layout.stripe_size(@side))
 }
 
-fn Tiling.position(self, in_second_order: Int) -> Int {
+pub fn Tiling.position(self, in_second_order: Int) -> Int {
   layout = @layouts[@layouts.partition_point(other => other.start <= in_second_order) - 1]
   var number = in_second_order - layout.start
   outer = take_digit(edit number, layout.outer)
