@@ -634,3 +634,31 @@ test "constants for each column are read again whenever the new order comes back
       """)
   })
 }
+
+test "columns that shorten or lengthen at both ends are walks" with scenarios {
+  shortening = by_columns(40, 16, (y, x) => {
+    if x <= y < 40 - x { [load(0x400, 0x100000 + 320 * y + 8 * x)] } else { [] }
+  })
+
+  lengthening = by_columns(35, 18, (y, x) => {
+    if 17 - x <= y < 18 + x { [store(0x500, 0x200000 + 320 * y + 8 * x)] } else { [] }
+  })
+
+  with_tool(() => {
+    expect advice_on(shortening + lengthening) == """
+      0x400 walks down columns
+        for i in 0..16, j in i..40-i: 0x100000 + 8*i + 320*j
+        With i and j swapped:
+          inner stride  320 -> 8 bytes
+          cache misses  364 -> about 64 (82% fewer), in the loops' 400 accesses
+        Suggestion: swap loops i and j. No write would cross another access to its address.
+
+      0x500 walks down columns
+        for i in 0..18, j in 17-i..i+18: 0x200000 + 8*i + 320*j
+        With i and j swapped:
+          inner stride  320 -> 8 bytes
+          cache misses  275 -> about 81 (71% fewer), in the loops' 324 accesses
+        Suggestion: swap loops i and j. No write would cross another access to its address.
+      """
+  })
+}
