@@ -12,17 +12,22 @@ import ./estimate
 
 const tiny = Geometry { kibibytes: 1, ways: 2, line_bytes: 64 }
 
-// Every variable stays below this.
+// Every variable stays below this, unless both ends of its range move.
 const size = 7
 
-// How a loop's range follows the variable of a loop further out.
+// How a loop's range follows the variable of a loop further out, as a constant and a factor.
 table Ends   | from: (Int, Int) | to: (Int, Int) {
   fixed      | (0, 0)           | (size, 0)
   rising     | (0, 1)           | (size, 0)
   shortening | (0, 0)           | (size, -1)
   growing    | (0, 0)           | (1, 1)
   falling    | (size - 1, -1)   | (size, 0)
+  narrowing  | (0, 1)           | (2 * size, -1)
+  widening   | (size - 1, -1)   | (size, 1)
+  lopsided   | (0, 2)           | (3 * size, -1)
 }
+
+fn Ends.are_both_moving(self) -> Bool { @from.1 != 0 and @to.1 != 0 }
 
 type Range { ends: Ends = :fixed, follows: Int = 0 }
 
@@ -52,19 +57,27 @@ type Event { access: Access, point: List<Int> }
 // the last.
 fn random_program(edit rng: random.Rng) -> Program {
   depth = [2, 3, 3, 3, 4][rng.below(5)]
-  ranges = List.filled_by(depth, at => {
-    if at == 0 { return Range {} }
-    Range { ends: Ends.all[rng.below(Ends.all.size)], follows: rng.below(at) }
-  })
+  var ranges: List<Range> = [Range {}]
+  for at in 1..depth {
+    follows = rng.below(at)
+    may_follow = not ranges[follows].ends.are_both_moving()
+    ranges.push(
+      if may_follow {
+        Range { ends: Ends.all[rng.below(Ends.all.size)], follows }
+      } else {
+        Range {}
+      }
+    )
+  }
 
-  var strides = copy [8, 328, 5256, 84_104][..depth]
+  var strides = copy [8, 328, 10_504, 336_136][..depth]
   while strides[depth - 1] == 8 or rng.chance(0.5) { rng.shuffle(edit strides) }
   if strides[0] == 8 and rng.chance(0.5) { strides[1..].sort_by(stride => -stride) }
 
   beside = List.filled_by(3, _ => offset(strides, strides.map(_ => rng.between(-1, 1))))
   var statements: List<Statement> = [
-    Statement { kind: :load, base: 1_000_000 + beside[0] * rng.below(2), strides },
-    Statement { kind: :store, base: 1_000_000, strides },
+    Statement { kind: :load, base: 10_000_000 + beside[0] * rng.below(2), strides },
+    Statement { kind: :store, base: 10_000_000, strides },
   ]
 
   // This code is in the loops that move, and uses the same array.
@@ -74,7 +87,7 @@ fn random_program(edit rng: random.Rng) -> Program {
     edge = Statement {
       place: if rng.chance(0.5) { :top(at) } else { :bottom(at) },
       kind: Kind.all[rng.below(3)],
-      base: 1_000_000 + shift,
+      base: 10_000_000 + shift,
       strides,
       is_conditional: rng.chance(0.2),
     }
@@ -195,7 +208,7 @@ fn random_edge(edit rng: random.Rng, depth: Int, number: Int) -> Statement {
   Statement {
     place: if rng.chance(0.5) { :top(at) } else { :bottom(at) },
     kind: :load,
-    base: 2_000_000 + 100_000 * number,
+    base: 20_000_000 + 100_000 * number,
     strides: List.filled_by(depth, loop_at => if loop_at > at {
       0
     } else {
@@ -269,4 +282,32 @@ test "the estimate is what the program gives when it's rewritten in any order or
   set_time_limit(120s)
   var rng = random.new(seed)
   while not check_estimates(edit rng) {}
+}
+
+test "where the addresses settle each end, the program's own loops are found as a walk" (
+  seed: u64,
+) {
+  set_time_limit(120s)
+  var rng = random.new(seed)
+  for _ in 0..10 {
+    program = random_program(edit rng)
+    strides = program.statements[0].strides
+
+    // Each range follows a loop along its row. Two that follow the same one move both their ends.
+    is_settled = every at, range in program.ranges {
+      range.ends is :fixed
+        or (strides[range.follows] < strides[at]
+          and (range.ends.are_both_moving()
+            or program.ranges.count(
+              other => other.ends is not :fixed and other.follows == range.follows
+            ) == 1))
+    }
+
+    if not is_settled { continue }
+
+    accesses = program.points().map(point => access(0, :load, offset(strides, point)))
+    walk = walks.find(record(accesses).streams[0].addresses) else panic("it goes down columns")
+    expect walk.accesses == accesses.size
+    expect walk.largest.loops.map(found => Int(found.stride)) == strides
+  }
 }
