@@ -36,6 +36,9 @@ None.
 - Two accesses are to the same address if they share a byte. A size is from 1 to 65,535.
 - Formulas are taken modulo 2^64. A triangle's short rows belong to its formula, as long as enough
   of its rows repeat enough by themselves. By default that takes four rows of four or more.
+- A range is printed with both ends moving, towards each other or apart, only if the loop that it
+  follows then makes its whole sweep within one of its steps. Otherwise one end moves: the one that
+  leaves the outer loop the shorter stride.
 - A loop goes along the row if its stride isn't zero and its whole sweep fits within one step of the
   innermost loop. A nest is column-wise if it has such a loop. The swap exchanges the innermost loop
   with the one of those that has the shortest stride.

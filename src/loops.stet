@@ -62,7 +62,11 @@ pub fn Nest.of(formula: Formula) -> Nest {
   claim result.loops.size == formula.outer.size + 1
   claim if are_real(formula.addresses()) { result.describes(formula) }
 
-  recover(formula, (nest, inner, outer) => nest.likelier_factor(inner, outer))
+  usual = recover(formula, :one_end, [])
+  if not usual.has_pair((inner, outer) => usual.growth(inner, outer).abs() > 1) { return usual }
+
+  other = recover(formula, :both_ends, [])
+  if other.has_two_ended_columns() { other } else { usual }
 }
 
 // Takes the formula's printed loops, and returns those in which each pair's other end moves.
@@ -73,16 +77,14 @@ pub fn Nest.with_flipped(self, formula: Formula, flipped: [Pair]) -> Nest {
 
   if flipped.is_empty() { return self }
 
-  recover(formula, (nest, inner, outer) => {
-    factor = nest.likelier_factor(inner, outer)
-    if not flipped.has(@pair(inner, outer)) { return factor }
-    if factor == 0 { -nest.growth(inner, outer) } else { 0 }
-  })
+  recover(formula, if @has_two_ended_columns() { :both_ends } else { :one_end }, flipped)
 }
 
-// `choose` is given the loops so far, an inner one and an outer one. It returns the factor of the
-// outer one's variable in the inner one's lower bound. Any choice gives the same addresses.
-fn recover(formula: Formula, choose: fn(Nest, Int, Int) -> Int) -> Nest {
+// How many of a range's ends may follow one outer loop.
+type Moving = one_end | both_ends
+
+// Any choice of the lower bounds gives the same addresses.
+fn recover(formula: Formula, moving: Moving, flipped: [Pair]) -> Nest {
   claim result.loops.size == formula.outer.size + 1
   claim if are_real(formula.addresses()) { result.describes(formula) }
 
@@ -103,7 +105,7 @@ fn recover(formula: Formula, choose: fn(Nest, Int, Int) -> Int) -> Nest {
     for outer in reverse 0..inner {
       invariant nest.agrees_with(formula.shape()) and nest.is_unrecovered(inner, outer)
 
-      factor = choose(nest, inner, outer)
+      factor = nest.lower_factor(inner, outer, moving, flipped.has(nest.pair(inner, outer)))
       nest.move_lower_bound(inner, outer, factor, proof_only(formula.shape()))
     }
   }
@@ -125,12 +127,71 @@ fn Nest.growth(self, inner: Int, outer: Int) -> Int {
   @loops[inner].to.factors[outer] - @loops[inner].from.factors[outer]
 }
 
+// Returns the factor of the outer loop's variable in the inner one's lower bound.
+fn Nest.lower_factor(self, inner: Int, outer: Int, moving: Moving, is_flipped: Bool) -> Int {
+  factor = match moving {
+    :one_end => @likelier_factor(inner, outer)
+    :both_ends => @shared_factor(inner, outer)
+  }
+
+  if not is_flipped { factor } else if factor == 0 { -@growth(inner, outer) } else { 0 }
+}
+
 // If the inner loop's count follows the outer loop, either of its bounds could be the one that
 // moves. This takes it to be the lower one if that leaves the outer loop a shorter stride.
 fn Nest.likelier_factor(self, inner: Int, outer: Int) -> Int {
   growth = @growth(inner, outer)
   stride = moved(@loops[outer].stride, @loops[inner].stride, growth)
   if distance(stride) < distance(@loops[outer].stride) { -growth } else { 0 }
+}
+
+// This shares the growth between the two bounds so as to leave the outer loop the shortest stride,
+// once the loops further in that take longer steps have had their share of it.
+fn Nest.shared_factor(self, inner: Int, outer: Int) -> Int {
+  // A loop that follows another of these has its share in that one's stride.
+  sharers = List
+    .filled_by(@loops.size - inner, at => inner + at)
+    .filter(at => @loops[at].to.factors[inner..].all(factor => factor == 0))
+
+  var stride = @loops[outer].stride
+  for at in sharers.sorted_by(at => ~distance(@loops[at].stride)) {
+    if at == inner { break }
+    stride = moved(stride, @loops[at].stride, -@steps_in(stride, at, outer))
+  }
+
+  @steps_in(stride, inner, outer)
+}
+
+// Returns the number of the inner loop's steps that's nearest to a stride, of those that keep its
+// two bounds from moving the same way.
+fn Nest.steps_in(self, stride: u64, inner: Int, outer: Int) -> Int {
+  (step, most) = (i128(Int.wrap(@loops[inner].stride)), -@growth(inner, outer))
+  if step == 0 { return 0 }
+
+  nearest = (2 * i128(Int.wrap(stride)) + step).floor_div(2 * step)
+  Int(nearest.clamp(min(most, 0), max(most, 0)))
+}
+
+// Whether some ranges move at both ends, and each of those follows a loop along its row.
+fn Nest.has_two_ended_columns(self) -> Bool {
+  @has_pair((inner, outer) => @moves_both_ends(inner, outer)) and not @has_pair((inner, outer) => {
+    @moves_both_ends(inner, outer) and not @fits_in_a_step(outer, inner)
+  })
+}
+
+fn Nest.moves_both_ends(self, inner: Int, outer: Int) -> Bool {
+  @loops[inner].from.factors[outer] != 0 and @loops[inner].to.factors[outer] != 0
+}
+
+// Whether it's so of any loop and one further out.
+fn Nest.has_pair(self, is_so: fn(Int, Int) -> Bool) -> Bool {
+  for inner in 1..@loops.size {
+    for outer in 0..inner {
+      if is_so(inner, outer) { return true }
+    }
+  }
+
+  false
 }
 
 fn Nest.move_lower_bound(edit self, inner: Int, outer: Int, factor: Int, meant: ProofOnly<Shape>) {

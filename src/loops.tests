@@ -16,6 +16,18 @@ test "loops are written as a programmer would" {
   expect flat(1, 72, 9, -64, 1).text() == "for i in 0..9, j in 8-i..9: 0xdc0 + 8*i + 72*j"
 }
 
+test "both ends move only where that shows a walk down columns" {
+  expect flat(19, 800, 9, 808, -2).text() == "for i in 0..9, j in i..19-i: 0x1000 + 8*i + 800*j"
+  expect flat(19, -800, 5, -1608, -3).text()
+    == "for i in 0..5, j in 2*i..19-i: 0x1000 - 8*i - 800*j"
+
+  // These are a triangle by rows, a list that's read from both ends in, and two bands.
+  expect flat(19, 8, 9, 808, -2).text() == "for i in 0..9, j in 2*i..19: 0x1000 + 792*i + 8*j"
+  expect flat(19, 8, 9, 8, -2).text() == "for i in 0..9, j in 0..19-2*i: 0x1000 + 8*i + 8*j"
+  expect flat(19, 800, 9, 808, 0).text() == "for i in 0..9, j in 0..19: 0x1000 + 808*i + 800*j"
+  expect flat(19, 800, 9, 808, 2).text() == "for i in 0..9, j in 0..2*i+19: 0x1000 + 808*i + 800*j"
+}
+
 // Runs the loops as they're written.
 fn run(nest: Nest, point: [Int], edit addresses: List<u64>) {
   next = nest.loops.get(point.size) else {

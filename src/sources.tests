@@ -306,7 +306,16 @@ test "where the addresses settle each end, the program's own loops are found as 
     if not is_settled { continue }
 
     accesses = program.points().map(point => access(0, :load, offset(strides, point)))
-    walk = walks.find(record(accesses).streams[0].addresses) else panic("it goes down columns")
+    folded = record(accesses).streams[0].addresses
+
+    // A pyramid this small may have too few whole triangles to be one formula.
+    is_pyramid = program.ranges.any(range => {
+      range.ends is not :fixed and program.ranges[range.follows].ends is not :fixed
+    })
+
+    if is_pyramid and folded.pieces.size > 1 { continue }
+
+    walk = walks.find(folded) else panic("it goes down columns")
     expect walk.accesses == accesses.size
     expect walk.largest.loops.map(found => Int(found.stride)) == strides
   }
