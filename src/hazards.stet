@@ -3,7 +3,7 @@ part proofs/hazards
 
 import ./body { Body, Member }
 import ./folded { Expander, Folded, Piece, piece_is_at_its_offset }
-import ./formula { Formula }
+import ./formula { Formula, Span }
 import ./loops { Nest }
 import ./order { Id }
 import ./pace
@@ -11,7 +11,7 @@ import ./recording { Recording, Stream, access_is_in_its_stream }
 import ./safety { Act, could_reverse, has_walker, is_safe_among, walker_of }
 import ./schedule { Pass, runs_first, runs_first_in, swapped_nest }
 import ./shape
-import ./search
+import ./search { is_safe_within, is_seen }
 import ./shadow { CellBits, Overtaking }
 import ./walks { Plan }
 
@@ -25,6 +25,8 @@ pub data Reversal {
   is_certain: Bool,
 }
 
+const all_of_memory = Span { low: 0, high: u64.max_value() }
+
 pub fn first_reversal(recording: Recording, body: Body) -> Reversal? {
   // If it finds none, the swap reverses no write and another access by any of the members.
   claim if result is none { is_safe_among(recording, body, body.members) }
@@ -35,7 +37,7 @@ pub fn first_reversal(recording: Recording, body: Body) -> Reversal? {
   chosen = at_risk.map(footprint => footprint.member)
   cell_bits = at_risk.map(footprint => footprint.cell_bits(at_risk))
   is_certain = chosen.all(member => member.place is not :unknown)
-  search.check(recording, body, chosen, cell_bits) catch found {
+  search.check(recording, body, chosen, cell_bits, [all_of_memory]) catch found {
     Overtaking { address, is_of_write } = found.overtaking
     return Reversal { id: found.id, address, overtakes_write: is_of_write, is_certain }
   }
@@ -49,8 +51,26 @@ pub fn are_edge_rows_safe(recording: Recording, body: Body) -> Bool {
     is_safe_among(recording, body.with_edge_rows(), body.members)
   }
 
-  not body.members.any(member => member.is_at_edge)
-    or first_reversal(recording, body.with_edge_rows()) is none
+  if not body.members.any(member => member.is_at_edge) { return true }
+
+  // Only that code moves, so a new reversal is of an address that it uses.
+  other = body.with_edge_rows()
+  at_risk = footprints_at_risk(recording, other)
+  windows = at_risk
+    .filter(footprint => footprint.member.is_at_edge)
+    .map(footprint => Span { low: footprint.low, high: footprint.high })
+
+  if not windows.is_empty() {
+    chosen = at_risk.map(footprint => footprint.member)
+    cell_bits = at_risk.map(footprint => footprint.cell_bits(at_risk))
+    search.check(recording, other, chosen, cell_bits, windows) catch _ { return false }
+  }
+
+  proof if is_safe_among(recording, body, body.members) {
+    only_edges_matter(recording, body, at_risk, windows)
+  }
+
+  true
 }
 
 // The bytes from `low` to `high` hold all of an instruction's accesses. The lowest bit of

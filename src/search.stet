@@ -3,9 +3,10 @@ part proofs/search
 
 import ./body { Body, Member, Place }
 import ./folded { Expander, Folded }
+import ./formula { Span }
 import ./order { Id, cycled, ids_of }
 import ./recording { Recording, access_is_in_its_stream }
-import ./safety { Act, could_reverse, has_walker, is_safe_among, passes_of, walker_of }
+import ./safety { Act, could_reverse, has_walker, passes_of, walker_of }
 import ./schedule { Iteration, Schedule, runs_first }
 import ./shadow { CellBits, Overtaking, Placed, Shadow }
 import ./trace { Access }
@@ -13,12 +14,47 @@ import ./walks { Plan }
 
 pub data Found { id: Id, overtaking: Overtaking }
 
-// `cell_bits` has a size of cell for each chosen member, which all of its accesses cover whole.
-pub fn check(recording: Recording, body: Body, chosen: [Member], cell_bits: [CellBits])
-    fails Found {
-  claim if succeeds { is_safe_among(recording, body, chosen) }
+// Whether the access that's made then has a byte in one of the windows.
+pub spec fn is_seen(recording: Recording, act: Act, windows: [Span]) -> Bool {
+  recording.accesses.get(act.time) is some(access) and any window in windows {
+    window.low < access.address + access.instruction.size and access.address <= window.high
+  }
+}
 
-  scope = Scope { recording, body, chosen, cell_bits }
+inline fn is_in_a_window(access: Access, windows: [Span]) -> Bool {
+  last = access.address + u64(access.instruction.size - 1)
+  windows.any(window => window.low <= last and access.address <= window.high)
+}
+
+// Whether the swap reverses no two of the members' accesses that are both in windows.
+pub spec fn is_safe_within(
+  recording: Recording,
+  body: Body,
+  members: [Member],
+  windows: [Span],
+) -> Bool {
+  has_walker(recording, body) and every earlier: Act {
+    every later: Act {
+      not (members.has(earlier.member)
+        and members.has(later.member)
+        and could_reverse(recording, body, earlier, later)
+        and is_seen(recording, earlier, windows)
+        and is_seen(recording, later, windows))
+    }
+  }
+}
+
+// `cell_bits` has a size of cell for each chosen member, which all of its accesses cover whole.
+pub fn check(
+  recording: Recording,
+  body: Body,
+  chosen: [Member],
+  cell_bits: [CellBits],
+  windows: [Span],
+) fails Found {
+  claim if succeeds { is_safe_within(recording, body, chosen, windows) }
+
+  scope = Scope { recording, body, chosen, cell_bits, windows }
   var search = Search.new(scope)
   needed = chosen.map(member => member.id) + [search.walker]
   (from, to) = recording.page_range(needed)
@@ -43,7 +79,13 @@ pub fn check(recording: Recording, body: Body, chosen: [Member], cell_bits: [Cel
   proof unfold scope.is_checked(search.shadow, recording.ids().size)
 }
 
-data Scope { recording: read Recording, body: read Body, chosen: [Member], cell_bits: [CellBits] }
+data Scope {
+  recording: read Recording,
+  body: read Body,
+  chosen: [Member],
+  cell_bits: [CellBits],
+  windows: [Span],
+}
 
 type Search {
   walker: Id,
@@ -148,9 +190,15 @@ inline fn Search.add(edit self, scope: Scope, id: Id, done: ProofOnly<List<Id>>)
     address: @expanders[index].next(stream.addresses),
   }
 
-  (earliest, latest) = @gap.positions(member.place, scope.body.has_own_row(member))
   spec act = Act { member, time: done.size }
-  prove access == scope.recording.accesses[done.size] and (earliest, latest) == scope.positions(act)
+  prove access == scope.recording.accesses[done.size]
+  if not is_in_a_window(access, scope.windows) {
+    proof one_more_is_unseen(scope, @shadow, act)
+    return
+  }
+
+  (earliest, latest) = @gap.positions(member.place, scope.body.has_own_row(member))
+  prove (earliest, latest) == scope.positions(act)
   @shadow.add(access, scope.cell_bits[index], earliest, latest) catch overtaking {
     fail Found { id, overtaking }
   }

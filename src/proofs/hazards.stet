@@ -222,3 +222,43 @@ proof fn updates_in_place_are_safe(recording: Recording, body: Body, at_risk: [F
     access_is_in_its_stream(recording, later.time)
   }
 }
+
+// Two accesses that aren't at an edge have the same passes with edge rows as without.
+proof fn only_edges_matter(
+  recording: Recording,
+  body: Body,
+  at_risk: [Footprint],
+  windows: [Span],
+) {
+  spec other = body.with_edge_rows()
+
+  require is_safe_among(recording, body, body.members)
+  require every footprint in at_risk {
+    body.members.has(footprint.member)
+      and footprint.is_right(recording)
+      and (not footprint.member.is_at_edge
+        or windows.has(Span { low: footprint.low, high: footprint.high }))
+  }
+
+  require windows.is_empty() or is_safe_within(recording, other, members_of(at_risk), windows)
+
+  claim is_safe_among(recording, other, members_of(at_risk))
+
+  prove every earlier: Act {
+    every later: Act {
+      not (members_of(at_risk).has(earlier.member)
+        and members_of(at_risk).has(later.member)
+        and could_reverse(recording, other, earlier, later))
+    }
+  } by {
+    (mine, theirs) = (footprint_for(at_risk, earlier), footprint_for(at_risk, later))
+    unfold could_reverse(recording, other, earlier, later)
+    unfold could_reverse(recording, body, earlier, later)
+    prove not could_reverse(recording, body, earlier, later)
+    prove mine.member.is_at_edge or theirs.member.is_at_edge
+    access_is_in_its_stream(recording, earlier.time)
+    access_is_in_its_stream(recording, later.time)
+    prove is_seen(recording, earlier, windows)
+    prove is_seen(recording, later, windows)
+  }
+}

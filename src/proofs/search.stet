@@ -8,7 +8,11 @@ spec fn Scope.is_chosen(self, id: Id) -> Bool {
 spec fn Scope.needs(self, id: Id) -> Bool { @body.members.first()?.id == id or @is_chosen(id) }
 
 spec fn Scope.has(self, act: Act) -> Bool {
-  @chosen.has(act.member) and @recording.ids().get(act.time) == act.member.id
+  @sees(act) and @recording.ids().get(act.time) == act.member.id
+}
+
+spec fn Scope.sees(self, act: Act) -> Bool {
+  @chosen.has(act.member) and is_seen(@recording, act, @windows)
 }
 
 // The earliest and the latest position that an access could have.
@@ -41,8 +45,8 @@ spec fn Scope.is_checked(self, shadow: Shadow, time: Int) -> Bool {
     and every earlier: Act {
       every later: Act {
         not (later.time < time
-          and @chosen.has(earlier.member)
-          and @chosen.has(later.member)
+          and @sees(earlier)
+          and @sees(later)
           and could_reverse(@recording, @body, earlier, later))
       }
     }
@@ -161,6 +165,12 @@ proof fn reversal_shows_in_positions(scope: Scope, earlier: Act, later: Act) {
   if runs_first(walker, plan, d, b) { schedule.positions_follow_the_swap(walker, plan, d, b) }
 }
 
+proof fn one_more_is_unseen(scope: Scope, shadow: Shadow, act: Act) {
+  require has_walker(scope.recording, scope.body), scope.is_checked(shadow, act.time)
+  require not is_seen(scope.recording, act, scope.windows)
+  claim scope.is_checked(shadow, act.time + 1)
+}
+
 proof fn one_more_is_checked(scope: Scope, before: Shadow, after: Shadow, act: Act) {
   require has_walker(scope.recording, scope.body),
     scope.has(act),
@@ -181,8 +191,7 @@ proof fn one_more_is_checked(scope: Scope, before: Shadow, after: Shadow, act: A
   claim scope.is_checked(after, act.time + 1)
 
   prove every earlier: Act {
-    not (scope.chosen.has(earlier.member)
-      and could_reverse(scope.recording, scope.body, earlier, act))
+    not (scope.sees(earlier) and could_reverse(scope.recording, scope.body, earlier, act))
   } by {
     reversal_shows_in_positions(scope, earlier, act)
   }
