@@ -92,9 +92,7 @@ fn flips(walker: Folded, plan: Plan, walk: Walk) -> List<List<Pair>> {
 // where the loop's range begins.
 fn moves_past_a_bound(walker: Folded, plan: Plan) -> Bool {
   walker.pieces.any(piece => {
-    (nest, reach) = walks.column_wise(piece) else return false
-    if reach != plan.reach { return false }
-
+    (nest, _) = plan.loops_of(piece) else return false
     order = schedule.new_order(nest, plan)
     for place, moved in order {
       if order[place + 1..].any(passed => nest.follows(moved, passed)) { return true }

@@ -9,7 +9,7 @@ import ./order { Id }
 import ./pace
 import ./recording { Recording, Stream, access_is_in_its_stream }
 import ./safety { Act, could_reverse, has_walker, is_safe_among, walker_of }
-import ./schedule { Pass, runs_first, runs_first_in, swapped_nest }
+import ./schedule { Pass, runs_first, runs_first_in }
 import ./shape
 import ./search { is_safe_within, is_seen }
 import ./shadow { CellBits, Overtaking }

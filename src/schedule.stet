@@ -57,23 +57,11 @@ type SwappedNest {
   point: List<Int>,
 }
 
-// The piece's loops, if the swap applies to it.
-pub spec fn swapped_nest(piece: Piece, plan: Plan) -> Nest? {
-  if walks.column_wise(piece) is some((nest, own)) and own == plan.reach { nest } else { none }
-}
-
-// The loops that the plan takes the source to have. The printed ones decide which of them move.
-spec fn source_of(nest: Nest, formula: Formula, plan: Plan) -> Nest {
-  require nest.loops.size == formula.outer.size + 1
-
-  nest.with_flipped(formula, plan.flipped)
-}
-
 // The values of the source's variables in a pass.
-spec fn point_of(nest: Nest, formula: Formula, plan: Plan, pass: Pass) -> [Int] {
-  require nest.loops.size == formula.outer.size + 1
+spec fn point_of(source: Nest, formula: Formula, pass: Pass) -> [Int] {
+  require source.loops.size > 0
 
-  point = source_of(nest, formula, plan).point_at(formula, pass.iteration)
+  point = source.point_at(formula, pass.iteration)
   point.with_item_at(point.size - 1, point[point.size - 1] + pass.shift)
 }
 
@@ -122,8 +110,8 @@ spec fn is_ahead(nest: Nest, plan: Plan, first: [Int], second: [Int], place: Int
 
 pub spec fn runs_first_in(piece: Piece, plan: Plan, first: Pass, second: Pass) -> Bool {
   :regular(formula) = piece else return false
-  nest = swapped_nest(piece, plan) else return false
-  (here, there) = (point_of(nest, formula, plan, first), point_of(nest, formula, plan, second))
+  (nest, source) = plan.loops_of(piece) else return false
+  (here, there) = (point_of(source, formula, first), point_of(source, formula, second))
   share_a_sweep(nest, formula, plan, first, second)
     and any place in 0..nest.loops.size { is_ahead(nest, plan, here, there, place) }
 }
@@ -156,8 +144,8 @@ spec fn is_lower(first: [Int], second: [Int], place: Int) -> Bool {
 
 spec fn tiles_reverse_in(piece: Piece, plan: Plan, side: Side, first: Pass, second: Pass) -> Bool {
   :regular(formula) = piece else return false
-  nest = swapped_nest(piece, plan) else return false
-  (here, there) = (point_of(nest, formula, plan, first), point_of(nest, formula, plan, second))
+  (nest, source) = plan.loops_of(piece) else return false
+  (here, there) = (point_of(source, formula, first), point_of(source, formula, second))
   share_a_sweep(nest, formula, plan, first, second)
     and (any place in 0..here.size { is_lower(there, here, place) })
     and any place in 0..here.size + 2 {
@@ -302,10 +290,7 @@ fn Schedule.begin_piece(edit self, addresses: Folded) {
 
   @next_piece += 1
   base = @next_base
-  if piece is :regular(formula)
-      and walks.column_wise(piece) is some((nest, reach))
-      and reach == @plan.reach {
-    source = nest.with_flipped(formula, @plan.flipped)
+  if piece is :regular(formula) and @plan.loops_of(piece) is some((nest, source)) {
     (weights, volume) = swapped_weights(nest, source, @plan)
     point = List.filled(nest.loops.size, 0)
     (depth, passes) = (@plan.depth(nest), formula.first_passes())
@@ -392,7 +377,7 @@ pub fn new_order(nest: Nest, plan: Plan) -> List<Int> {
 // Numbers the points of the box around `source` in the swapped order, as digits make a number.
 // Returns each loop's weight, and how many points there are.
 fn swapped_weights(nest: Nest, source: Nest, plan: Plan) -> (List<Int>, Int) {
-  require 0 <= plan.reach < nest.loops.size
+  require 0 <= plan.reach < nest.loops.size, source.loops.size == nest.loops.size
   claim result.0 == weights_from(nest, source, plan, 0)
     and result.1 == volume_from(nest, source, plan, 0)
 

@@ -1,4 +1,5 @@
-import ./helpers { by_columns, inner_swap, load, record }
+import ./helpers { by_columns, inner_swap, load, offset, points, record }
+import ./loops { Pair }
 import ./trace { Access }
 import ./walks { Order }
 
@@ -136,6 +137,34 @@ test "a listed order that the claims speak of is that of the listed loops" {
   walker = record(accesses).streams[0].addresses
   expect walker.pieces.size == 1
   check_runs_first(walker, Plan { reach: 2, order: :listed([1, 2, 0]) })
+}
+
+// `times` has each iteration's time in the swapped source, where an extra pass is 1000 away.
+fn check_other_form(_walker: Folded, _plan: Plan, _times: [Int], _shift: Int) {
+  tested claim if _walker.pieces.size == 1 and _times.first() == 77_000 {
+    every first, here in _times {
+      every second, there in _times {
+        runs_first(
+          _walker,
+          _plan,
+          Pass { iteration: first, shift: _shift },
+          Pass { iteration: second },
+        ) == (here + 1000 * _shift < there)
+      }
+    }
+  }
+}
+
+test "the other forms that the claims speak of are those of the source's loops" {
+  set_max_claim_steps(100_000_000)
+  inside = points([3, 5, 5]).filter(point => point[1] + point[2] < 5)
+  walker =
+    record(inside.map(point => load(1, offset([8, 8000, 800], point))), 3).streams[0].addresses
+  expect walker.pieces.size == 1
+
+  plan = Plan { reach: 2, flipped: [Pair { inner: 0, outer: 1 }] }
+  times = inside.map(point => 77_000 + offset([1, 10, 1000], point))
+  check_other_form(walker, plan, times, each(-1, 1))
 }
 
 // The claim on tiles would say too little if `tiles_reverse` left out some pairs.

@@ -129,6 +129,26 @@ pub fn column_wise(piece: Piece) -> (Nest, Int)? {
   (nest, reach)
 }
 
+// Returns the piece's loops if the plan applies to it: first as they're printed, which decides
+// which of them move, and then as the plan takes the source to have them.
+pub fn Plan.loops_of(self, piece: Piece) -> (Nest, Nest)? {
+  claim if result is some((printed, source)) {
+    column_wise(piece) == (printed, @reach)
+      and piece is :regular(formula)
+      and 1 <= @reach < printed.loops.size
+      and printed.loops.size == formula.outer.size + 1
+      and source.loops.size == printed.loops.size
+      and (source.describes(formula) or not are_real(formula.addresses()))
+  }
+
+  (nest, reach) = try column_wise(piece)
+  :regular(formula) = piece else return none
+  if reach != @reach { return none }
+
+  source = nest.with_flipped(formula, @flipped)
+  (nest, source)
+}
+
 // The largest of an instruction's column-wise nests decides which swap is considered.
 pub fn find(addresses: Folded) -> Walk? {
   candidates = addresses.pieces.filter(piece => column_wise(piece) is not none)

@@ -105,7 +105,7 @@ spec fn has_own_bytes(stream: Stream, walker: Folded, plan: Plan, count: Int) ->
     and stream.addresses.pieces.size == walker.pieces.size
     and (every at in 0..count + 1 { stream.addresses.offset(at) == walker.offset(at) })
     and every at in 0..count {
-      if swapped_nest(walker.pieces[at], plan) is some(nest) {
+      if plan.loops_of(walker.pieces[at]) is some((nest, _)) {
         stream.addresses.pieces[at] is :regular(mine)
           and walker.pieces[at] is :regular(leader)
           and shape.have_same_counts(mine.shape(), leader.shape())
@@ -174,7 +174,7 @@ proof fn reordered_iterations_are_apart(
     piece_is_at_its_offset(other.addresses, at)
     if one.addresses.pieces[at] is :regular(mine)
         and walker.pieces[at] is :regular(leader)
-        and swapped_nest(walker.pieces[at], plan) is some(nest) {
+        and plan.loops_of(walker.pieces[at]) is some((nest, _)) {
       // With the same counts, a sweep of the walker's is a sweep of the member's.
       shape.same_spot(mine.shape(), leader.shape(), here)
       shape.same_spot(mine.shape(), leader.shape(), there)

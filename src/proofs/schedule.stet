@@ -116,15 +116,13 @@ proof fn ahead_ranks_lower(
 // An iteration's position, counted from its piece's first.
 spec fn rank_in(piece: Piece, plan: Plan, number: Int) -> Int {
   :regular(formula) = piece else return number
-  nest = swapped_nest(piece, plan) else return number
-  source = source_of(nest, formula, plan)
+  (nest, source) = plan.loops_of(piece) else return number
   rank_from(nest, source, plan, 0, source.point_at(formula, number))
 }
 
 spec fn step_in(piece: Piece, plan: Plan) -> Int {
-  :regular(formula) = piece else return 0
-  nest = swapped_nest(piece, plan) else return 0
-  weights_from(nest, source_of(nest, formula, plan), plan, 0)[nest.loops.size - 1]
+  (nest, source) = plan.loops_of(piece) else return 0
+  weights_from(nest, source, plan, 0)[nest.loops.size - 1]
 }
 
 spec fn Pass.rank_in(self, piece: Piece, plan: Plan) -> Int {
@@ -132,18 +130,17 @@ spec fn Pass.rank_in(self, piece: Piece, plan: Plan) -> Int {
 }
 
 // A pass's point, once the innermost loop counts from the spare pass before its first.
-spec fn point_in_room(nest: Nest, formula: Formula, plan: Plan, pass: Pass) -> [Int] {
-  require nest.loops.size == formula.outer.size + 1
+spec fn point_in_room(source: Nest, formula: Formula, pass: Pass) -> [Int] {
+  require source.loops.size > 0
 
-  point_of(nest, formula, plan, Pass { ..pass, shift: pass.shift + 1 })
+  point_of(source, formula, Pass { ..pass, shift: pass.shift + 1 })
 }
 
-proof fn rank_of_pass(nest: Nest, formula: Formula, plan: Plan, pass: Pass) {
-  require swapped_nest(:regular(formula), plan) == nest, shape.are_real(formula.addresses())
+proof fn rank_of_pass(nest: Nest, source: Nest, formula: Formula, plan: Plan, pass: Pass) {
+  require plan.loops_of(:regular(formula)) == (nest, source), shape.are_real(formula.addresses())
   require 0 <= pass.iteration < formula.addresses().size, pass.shift.abs() <= 1
 
-  spec source = source_of(nest, formula, plan)
-  spec point = point_in_room(nest, formula, plan, pass)
+  spec point = point_in_room(source, formula, pass)
   claim has_room_for(source, point)
   claim pass.rank_in(:regular(formula), plan) == rank_from(nest, source, plan, 0, point)
 
@@ -157,18 +154,16 @@ proof fn ranks_follow_the_swap(piece: Piece, plan: Plan, first: Pass, second: Pa
   require piece is :regular(formula) and shape.are_real(formula.addresses())
   claim first.rank_in(piece, plan) < second.rank_in(piece, plan)
 
-  if piece is :regular(formula) and swapped_nest(piece, plan) is some(nest) {
-    source = source_of(nest, formula, plan)
-    (here, there) =
-      (point_in_room(nest, formula, plan, first), point_in_room(nest, formula, plan, second))
-    rank_of_pass(nest, formula, plan, first)
-    rank_of_pass(nest, formula, plan, second)
+  if piece is :regular(formula) and plan.loops_of(piece) is some((nest, source)) {
+    (here, there) = (point_in_room(source, formula, first), point_in_room(source, formula, second))
+    rank_of_pass(nest, source, formula, plan, first)
+    rank_of_pass(nest, source, formula, plan, second)
     prove every place in 0..nest.loops.size {
       if is_ahead(
         nest,
         plan,
-        point_of(nest, formula, plan, first),
-        point_of(nest, formula, plan, second),
+        point_of(source, formula, first),
+        point_of(source, formula, second),
         place,
       ) {
         rank_from(nest, source, plan, 0, here) < rank_from(nest, source, plan, 0, there)
@@ -181,9 +176,8 @@ proof fn ranks_follow_the_swap(piece: Piece, plan: Plan, first: Pass, second: Pa
 
 // How many positions a piece of that size takes up.
 spec fn room_for(piece: Piece, plan: Plan, size: Int) -> Int {
-  :regular(formula) = piece else return size
-  nest = swapped_nest(piece, plan) else return size
-  volume_from(nest, source_of(nest, formula, plan), plan, 0)
+  (nest, source) = plan.loops_of(piece) else return size
+  volume_from(nest, source, plan, 0)
 }
 
 // The first position that's left for a piece.
@@ -279,11 +273,11 @@ pub spec fn Schedule.follows(self, walker: Folded) -> Bool {
 
   if @current.step != step_in(piece, @plan) { return false }
 
-  swapped = @swapped else return swapped_nest(piece, @plan) is none and @step == 1
+  swapped = @swapped else return @plan.loops_of(piece) is none and @step == 1
   :regular(formula) = piece else return false
-  nest = swapped_nest(piece, @plan) else return false
+  (nest, source) = @plan.loops_of(piece) else return false
   spot = formula.shape().spot(number)
-  swapped.nest == source_of(nest, formula, @plan)
+  swapped.nest == source
     and swapped.base == base
     and swapped.weights == weights_from(nest, swapped.nest, @plan, 0)
     and swapped.weights.last() == @step
@@ -440,8 +434,8 @@ proof fn reverses_too_in(piece: Piece, plan: Plan, side: Side, first: Pass, seco
   require plan.order is :second, tiles_reverse_in(piece, plan, side, first, second)
   claim runs_first_in(piece, plan, first, second)
 
-  if piece is :regular(formula) and swapped_nest(piece, plan) is some(nest) {
-    (here, there) = (point_of(nest, formula, plan, first), point_of(nest, formula, plan, second))
+  if piece is :regular(formula) and plan.loops_of(piece) is some((nest, source)) {
+    (here, there) = (point_of(source, formula, first), point_of(source, formula, second))
     prove every printed in 0..here.size {
       every tiled in 0..here.size + 2 {
         if is_lower(there, here, printed)
