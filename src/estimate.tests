@@ -1,4 +1,5 @@
 import random
+import sim
 import ./cache { Cache }
 import ./helpers { by_columns, inner_swap, load, record, scanned, store }
 import ./plain
@@ -236,4 +237,33 @@ test "code that's left out of some passes isn't run again" {
   })
 
   expect estimate(accesses).after == 320 + 20
+}
+
+// After some rows of each column, there's another loop of a few instructions, with a jump in it.
+fn with_side_loops(rows: Int, passes: Int, width: Int, every_nth: Int) -> List<Access> {
+  by_columns(rows, 12, (row, column) => {
+    count = if (row + 1) % every_nth == 0 { passes } else { 0 }
+    read_cell(row, column) + List.filled_by(count * width, at => {
+      (pass, pc) = (at / width, at % width)
+      load(2 + pc, 100_000 * (pc + 1) + 8 * column + (24 + 296 * pc) * (pass + pass / 50))
+    })
+  })
+}
+
+test "a second inner loop gets the misses of every access" {
+  accesses = with_side_loops(20, each(3, 17, 130), each(1, 3), each(7, 20))
+  recording = record(accesses.repeat(each(1, 3)))
+  body = Body.find(recording, 0, inner_second)
+  expect misses(recording, body, tiny).after == plain.misses(recording, body, tiny).1
+  expect misses_after(recording, body, tiny, 8, 10)
+    == plain.misses_in_tiles(recording, body, tiny, 8)
+}
+
+test "a second inner loop isn't kept address by address" {
+  accesses = with_side_loops(20, 5000, 2, 20)
+  recording = record(accesses)
+  body = Body.find(recording, 0, inner_swap)
+  to_replay = sim.bytes_allocated(() => { _ = unchanged(recording, body, tiny) })
+  expect sim.bytes_allocated(() => { _ = misses(recording, body, tiny) })
+    < to_replay + 8 * accesses.size
 }

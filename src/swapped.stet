@@ -12,7 +12,8 @@ import ./body { Body }
 import ./cache { Cache, Geometry }
 import ./formula { moved }
 import ./order { Id }
-import ./strips { Lane, Strip }
+import ./side_loops { SideLoop }
+import ./strips { Lane, Slot, Strip }
 import ./recording { Recording }
 import ./tiles { Side, Tiling }
 import ./visits { Itinerary }
@@ -24,6 +25,9 @@ type Phase = entering | inside | leaving
 // were added. That's the order of their ranks, and a column's rank is odd and its own.
 data Entry { position: Int, phase: Phase = :inside, address: u64, size: u16, rank: u32 = 0 }
 
+// An entry of this size is a whole side loop, and its address is that one's index.
+const side_loop = 0
+
 // Numbers the phases of all the positions.
 inline fn moment(position: Int, phase: Phase) -> Int { Phase.all.size * position + Int(phase) }
 
@@ -34,6 +38,7 @@ type Held {
   entries: List<Entry> = [],
   columns: List<Column> = [],  // An entry's is at half its rank.
   step: Int = 0,
+  side_loops: List<SideLoop> = [],
 }
 
 // An entry that has an access in the current row, `offset` moments from its start.
@@ -90,10 +95,7 @@ pub fn SwappedRun.new(
 
 // Takes the strips in the trace's order.
 pub fn SwappedRun.add(edit self, strip: Strip) {
-  if strip.passes == 1 {
-    for lane in strip.lanes { @add_lane(lane, 1, 0) }
-    return
-  }
+  if strip.passes == 1 { return @add_singles(strip.lanes) }
 
   // A lane that's a step ahead comes to each position a pass before the others do.
   first = strip.lanes[0].slot.earliest
@@ -115,12 +117,38 @@ pub fn SwappedRun.finish(take self) -> Int {
   @misses
 }
 
+fn SwappedRun.add_singles(edit self, lanes: [Lane]) {
+  var at = 0
+  while at < lanes.size {
+    if SideLoop.at_start_of(lanes[at..]) is some(found) {
+      slot = lanes[at].slot
+      at += found.size()
+      @add_side_loop(found, slot)
+    } else {
+      @add_lane(lanes[at], 1, 0)
+      at += 1
+    }
+  }
+}
+
+fn SwappedRun.add_side_loop(edit self, take found: SideLoop, slot: Slot) {
+  position = @position_of(slot)
+  edit held = if @is_beyond(slot.sweep, position) { @beyond } else { @held }
+  entry = Entry { position, address: u64(held.side_loops.size), size: side_loop }
+  held.add(entry, Column { stride: 0, passes: 1 }, 0)
+  held.side_loops.push(found)
+}
+
+inline fn SwappedRun.position_of(self, slot: Slot) -> Int {
+  if @tiling is some(tiling) { tiling.earliest(slot) } else { slot.earliest }
+}
+
 inline fn SwappedRun.add_lane(edit self, lane: Lane, passes: Int, step: Int) {
   if @itinerary.per_pass(lane.id) is some(own) {
     return @add_visits(lane, if own.is_at_top { :entering } else { :leaving })
   }
 
-  position = if @tiling is some(tiling) { tiling.earliest(lane.slot) } else { lane.slot.earliest }
+  position = @position_of(lane.slot)
   if lane.id == @walker { @walk_to(lane.slot.sweep, position) }
 
   entry = Entry { position, address: lane.address, size: u16(lane.size) }
@@ -203,7 +231,7 @@ fn SwappedRun.run_held(edit self) {
 fn SwappedRun.run(edit self, held: Held) -> Int {
   earlier = @cache.misses
   if held.columns.is_empty() {
-    for entry in held.entries { @cache.touch(entry.address, entry.size) }
+    for entry in held.entries { held.touch(edit @cache, entry.address, entry.size) }
   } else {
     @run_rows(held)
   }
@@ -211,12 +239,16 @@ fn SwappedRun.run(edit self, held: Held) -> Int {
   @cache.misses - earlier
 }
 
+inline fn Held.touch(self, edit cache: Cache, address: u64, size: u16) {
+  if size == side_loop { @side_loops[address].run(edit cache) } else { cache.touch(address, size) }
+}
+
 fn SwappedRun.run_rows(edit self, held: Held) {
   var next = 0, row = 0, first_end = Int.max_value()
   while not (@crossings.is_empty() and next == held.entries.size) {
     if @crossings.is_empty() { row = held.entries[next].position / held.step }
 
-    var is_sorted = true
+    var is_sorted = true, has_side_loop = false
     while held.entries.get(next) is some(entry) and entry.position < (row + 1) * held.step {
       held.each_crossing(entry, row, @side, crossing => {
         is_sorted =
@@ -225,13 +257,21 @@ fn SwappedRun.run_rows(edit self, held: Held) {
         @crossings.push(crossing)
       })
 
+      has_side_loop = has_side_loop or entry.size == side_loop
       next += 1
     }
 
     if not is_sorted { @crossings.sort_by(crossing => crossing.key()) }
 
-    list_lines(@crossings, row, @cache.line_bits, edit @lines)
-    @cache.touch_lines(@lines, @width)
+    if has_side_loop {
+      for one in @crossings {
+        held.touch(edit @cache, moved(one.address, one.stride, row), one.size)
+      }
+    } else {
+      list_lines(@crossings, row, @cache.line_bits, edit @lines)
+      @cache.touch_lines(@lines, @width)
+    }
+
     row += 1
     if row == first_end {
       @crossings.retain(crossing => crossing.end_row > row)
