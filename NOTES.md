@@ -1,7 +1,13 @@
 # Notes
 
 ## Open questions
-None.
+- **Is a range's end also in doubt where two loops follow one?** `for x, y in 0..n-x, z in x..n:
+  a[z][y][x]` is printed with the wrong end of y moving, though x's printed stride is the shorter. To
+  keep rules 3 and 8, it is: both ends are checked if the outer loop's stride isn't zero, its sweep
+  doesn't fit in one step of that loop, and a loop further in follows it too.
+- **May the estimate hold a body with a very short loop address by address?** Rule 5 is against that,
+  and rule 12 needs every access. For now it does, for one execution of the loops, if a loop inside
+  the walk's innermost makes under 8 accesses.
 
 ## Rules that must always hold
 1. Expanding an instruction's formulas and leftovers gives back its addresses, exactly and in order.
@@ -47,7 +53,8 @@ None.
   its own run, and the code between that run's passes is checked too.
 - Each column-wise instruction that runs in step has its own second order checked, even if it's listed
   under other loops, and any unsafe one withholds the swap.
-- A suggestion is about the recovered loops, as the machine ran them, and their second order.
+- A suggestion is about the recovered loops, as the machine ran them, their second order, and the other
+  forms below.
 - If the second order can't be shown safe, the report says that two of the loops may be one in the
   source. It says so only in place of a suggestion, so any other reason comes first.
 - Without `--best`, only the innermost loop is ever swapped. A band (`y in x..x+30`) and `a[y][x][k]`
@@ -55,8 +62,6 @@ None.
 - Where a loop's length follows an outer loop whose printed stride is at least as long as its own, the
   swap and each second order have to be safe with either end of its range moving, in every
   combination. That goes for any call, and for any column-wise instruction that runs in step.
-- So do they if the outer loop's stride is shorter, but its sweep doesn't fit in one step of that
-  loop, and a loop further in follows it too. The printed end can be the wrong one there as well.
 - If the swap or a second order is unsafe only in another form of the loops, the report says that the
   source's loops may differ. Every other reason comes first.
 - Code that runs only in the very first or last iteration is taken to stay outside the loops.

@@ -66,6 +66,14 @@ A loop that skips columns or rows regularly is printed as two. So a swap is sugg
 loops just outside it that go along the row. With skipped columns that's k, i, j, and with skipped
 rows it's j, k, i. Either is the swap of the two loops that the source has. NOTES.md has the details.
 
+Different loops can make the same trace, so advice also has to be safe in their other *forms*:
+- Where a loop's length follows an outer loop whose stride is at least as long as its own, either end
+  of its range may be the one that moves. `k in j..39` may be your `k in 0..39-j`.
+- Code at the top or bottom of an outer loop may be a row of its own, as with `if (y == 0)`.
+
+The estimate runs every access of the new order through the cache. What's read or written once for
+each column, such as a constant, counts again each time the new order comes back to that column.
+
 With `--best`, the loops that the second order rearranges may move. It tries the second order, the
 swap, every other order of up to four loops, and tiles of 8, 16, 32 and 64 in the swap's two loops.
 Of those that are safe and save 10%, it takes the first with at most 1.1 times the fewest misses:
@@ -87,10 +95,17 @@ step by N from 0, and two new innermost loops run over the tile in the same orde
   looks just like code before or after them. That can hide a reversal in a triangle such as
   `y in 0..n-x`, whose last iteration the swap moves. So can a separate branch for the whole first
   column, such as `if (x == 0)`.
-- **Your source may have loops that the second order doesn't cover.** Only the printed advice and the
-  second order are checked. If one loop of yours shows as two in another way, as when it goes on from
-  one frame to the next, or the compiler has rearranged your loops, then swapping yours may be neither.
-  The same goes for a skewed index, as in `a[x+y][x]`.
+- **Your source may have loops that none of the forms cover.** Only the printed advice and the second
+  order are checked, in the forms above. If one loop of yours shows as two in another way, as when it
+  goes on from one frame to the next, or the compiler has rearranged your loops, then swapping yours
+  may be neither.
+- **A trace can't show a skewed index in two loops.** `for x, y in 0..n-x: a[x+y][x]` is printed and
+  checked as `for x, y in x..n: a[y][x]`, whose swap isn't yours. With `y in 0..n-2*x`, it looks like
+  columns that shorten at both ends.
+- **Only one extra row is checked at each end.** That doesn't cover separate branches for the first two
+  rows.
+- **The estimate is for the loops that the walk shows.** If the walk itself is under a condition, such
+  as `x < 60`, and the rest of the body goes by rows, swapping your loops can add misses.
 - **A trace that's cut off between two lines looks complete,** and gets a report on what's there.
 
 ## Speed
@@ -112,8 +127,9 @@ million in Valgrind's.
 An irregular access takes up to 9 bytes, and about 3 if it stays within an 8 MB array of doubles.
 An update in place, such as `a[y][x] *= 2`, is usually seen to be safe from its formulas. Other
 swaps are checked address by address, for as many loop nests at once as there are cores, and then
-again if they have a different second order. That takes about 21 bytes for each item of a written
-array, whether it's a double or a byte, and up to 170 bytes for each scattered write.
+again if they have a different second order or form. Each range whose end is in doubt doubles the
+forms. A check takes about 21 bytes for each item of a written array, whether it's a double or a byte,
+and up to 170 bytes for each scattered write.
 `slow/masks.sh` measures `a[y][x] += a[y-1][x]`, by columns over 3000 by 3000 doubles:
 
 | A separate `mask[y][x]` of bytes | Time | Memory |
@@ -128,9 +144,11 @@ Where the loops use single bytes inside most of an array's items, or its accesse
 each byte counts as an item. A byte inside each of those doubles takes 1,470 MB, and one access of
 65,535 bytes takes up to 1.4 MB.
 
-The estimate takes a few nanoseconds for each access in regular loops. Each column-wise nest also
-costs a pass over the trace from its first call to its last, so 4,000 of them, called in turn
-over 4 million accesses, take about a second.
+The estimate takes a few nanoseconds for each access in regular loops. It holds one execution of the
+loops at a time, in about 90 bytes for each instruction in each column. Where a column is broken up by
+conditional or scattered accesses, or by a loop of under 8, that's about 36 bytes for each access.
+Each column-wise nest also costs a pass over the trace from its first call to its last, so 4,000 of
+them, called in turn over 4 million accesses, take about a second.
 
 `--best` makes up to 27 estimates for a nest, as many at once as there are cores, and then checks
 only the candidates that could be chosen. These times are from a file:
@@ -138,7 +156,8 @@ only the candidates that could be chosen. These times are from a file:
 | Loops | Accesses | Without | With `--best` | Memory with it |
 |-|-|-|-|-|
 | A 3000 by 3000 transpose | 18 million | 0.4 s | 0.8 s | 190 MB |
-| The same, with a conditional lookup | 21 million | 1.4 s | 5 s | 300 MB |
+| The same, with a conditional lookup | 21 million | 3.4 s | 10 s | 800 MB |
+| A spectrum for each of 512 by 512 pixels | 13 million | 1.7 s | 5 s | 410 MB |
 | Four loops that may move | 18 million | 0.3 s | 2 s | 150 MB |
 
 ## How far to trust it
@@ -154,10 +173,10 @@ The names in brackets say where to find the claims.
   The order between instructions is kept too (`Recording`, `Expander.next`).
 - **A stride is claimed only after enough repetitions.** Each loop of a formula makes enough passes at
   least once, and is never empty (`Folded`).
-- **A suggested swap is safe,** and so is each second order that's checked for it (`advise`,
-  `Advice.withhold_if_unsafe`).
+- **A suggested swap is safe,** and so is each second order that's checked for it, in each form of the
+  loops that was found (`advise`, `Advice.withhold_if_unsafe`).
 - **An order or tiles that `--best` chooses are safe,** and so is each second order that's checked for
-  them (`best.find`, `Question.best`).
+  them, in each of those forms (`best.find`, `Question.best`).
 - **A suggestion saves at least 10% of the estimated misses** (`advise`, `best.find`). A swap is turned
   down as saving under 10% only if the estimate says so.
 - **`--best` chooses nearly the fewest estimated misses:** at most 1.1 times those of any candidate that
@@ -170,13 +189,13 @@ The names in brackets say where to find the claims.
   counts and tables around them.
 
 **Where those proofs stop.** Each of these jobs is only tested.
-- **Estimating the misses.** On small loops, the estimate is tested to be what a plain simulation
-  gives. Large loops may be sampled, and the report doesn't say when. **A sampled estimate can be far
-  off, and a suggested swap can then add misses.** REVIEWS.md has an example.
+- **Estimating the misses.** The estimate is tested to be what a plain simulation gives, and what random
+  programs give when they're really rewritten in another order or in tiles.
 - **Finding what to check for safety.** Safety is proved among the instructions that were found in the
   recovered loops. Finding them, and the iteration that each access belongs to, isn't proved. Nor is
   choosing the two loops, a triangle's moving bound, the second orders or the candidates for `--best`.
-  See also Limits, above.
+  Nor is finding the forms: which ends are in doubt, what the loops are with the other end moving, and
+  which code is at a loop's top or bottom. See also Limits, above.
 - **Finding the other reasons against a suggestion:** accesses outside the loops, an array walked in
   parts, another instruction that shows the loops differently, or a call in which fewer loops may move.
 - **Giving the same advice with `--only` as without it.** It's proved only that leaving names out of the
@@ -191,15 +210,17 @@ The other proofs are about runs that finish, and don't rule out a crash. Indexes
 assumptions are checked on every run, and a slip there stops the program with exit code 101.
 
 **Also only tested**
-- Rectangles, triangles and pyramids are recovered, and column-wise walks are found. Some are missed,
-  such as a triangle whose columns shorten at both ends.
+- Rectangles, triangles and pyramids are recovered, and column-wise walks are found, including columns
+  that shorten or lengthen at both ends. Some are missed, such as one with a single row out of line.
 - Safe swaps are suggested, and no reversal is made up in unconditional code. Random loop nests are
   compared with a check of every pair of accesses.
 - Two loops with regular gaps aren't told to swap if really swapping them would be unsafe.
+- Carrying out the advice on a random program's own loops is safe, whichever ends of its ranges move,
+  and with branches for its first and last rows.
 - `--best` chooses what really running random loops in every order and tiling does.
 - Separate arrays whose items differ in size take no more memory to check together than apart.
 - A loop's repeated lines are read the fast way, and a long trace can come from a pipe.
 
 The claims rest on three short definitions, which the program never runs: what a trace's text means
-(src/notation.stet), what a formula means (src/shape.stet), and what's safe (src/safety.stet). Most of
-the lemmas are in src/proofs/.
+(src/notation.stet), what a formula means (src/shape.stet), and what's safe (src/safety.stet and the
+top of src/forms.stet). Most of the lemmas are in src/proofs/.
