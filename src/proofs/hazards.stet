@@ -252,8 +252,8 @@ proof fn only_edges_matter(
     }
   } by {
     (mine, theirs) = (footprint_for(at_risk, earlier), footprint_for(at_risk, later))
-    unfold could_reverse(recording, other, earlier, later)
-    unfold could_reverse(recording, body, earlier, later)
+
+    // The reversal is new, so one of the two has moved. They share a byte, which is in its window.
     prove not could_reverse(recording, body, earlier, later)
     prove mine.member.is_at_edge or theirs.member.is_at_edge
     access_is_in_its_stream(recording, earlier.time)

@@ -145,7 +145,6 @@ proof fn rank_of_pass(nest: Nest, source: Nest, formula: Formula, plan: Plan, pa
   claim pass.rank_in(:regular(formula), plan) == rank_from(nest, source, plan, 0, point)
 
   (own, count) = (source.point_at(formula, pass.iteration), nest.loops.size)
-  prove source.has_point(own)
   sums.one_value_differs(weights_from(nest, source, plan, 0), own, point, count - 1, count)
 }
 
