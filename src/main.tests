@@ -58,6 +58,84 @@ test "the cache can be chosen" with scenarios {
   })
 }
 
+test "a cache that doesn't divide into sets is refused with the reason" with scenarios {
+  with_tool(() => {
+    found = run_command("--cache-ways 7", input: "40 R 0 8\n")
+    expect found.exit_code == 2 and found.stdout == "" and found.stderr.contains("multiple")
+  })
+}
+
+test "one trace may mix the notations, and a colon may follow the PC" with scenarios {
+  text = "# frame 1\n41: R 10 4\n0x41\tW 0x7F00\r\n\n==7== Lackey\nI  00000050,3\n M 20,16\n  41 R 14 4\n"
+  with_tool(() => {
+    expect run_command("--expand", input: text)
+      == CommandResult { stdout: "41 R 10 4\n41 W 7f00 1\n50 M 20 16\n41 R 14 4\n" }
+  })
+}
+
+test "a brief report has the largest pieces in the trace's order, and --all has every one"
+    with scenarios {
+  runs = [
+    (0x1000, 4, 9),
+    (0x9000, -4, 5),
+    (0x2300, 8, 8),
+    (0x7700, 4, 4),
+    (0x3100, 16, 7),
+    (0xf000, -8, 10),
+    (0x5500, 4, 6),
+  ]
+  regular = runs.flat_map(((start, stride, count)) => {
+    List.filled_by(count, at => access(0x10, :load, start + stride * at, 4))
+  })
+
+  scattered = [0x70, 0x11, 0x12, 0x13, 0x99, 0x5].map(at => access(0x20, :modify, at, 1))
+  text = trace_text(regular + scattered)
+  with_tool(() => {
+    expect run_command("", input: text).stdout == """
+      55 accesses by 2 instructions: 49 in 7 formulas, 6 irregular
+
+      No column-wise walks were found.
+
+      Recovered loops, busiest instruction first
+
+      0x10 reads 4 bytes, 49 times
+        for i in 0..9: 0x1000 + 4*i
+        for i in 0..8: 0x2300 + 8*i
+        for i in 0..7: 0x3100 + 16*i
+        for i in 0..10: 0xf000 - 8*i
+        for i in 0..6: 0x5500 + 4*i
+        and 2 more pieces, which --all shows
+
+      0x20 updates 1 byte, 6 times (6 irregular)
+        irregular: 0x70 0x11 0x12 0x13 and 2 more
+
+      """
+
+    expect run_command("--all --min-repeats 3", input: text).stdout == """
+      55 accesses by 2 instructions: 52 in 8 formulas, 3 irregular
+
+      No column-wise walks were found.
+
+      Recovered loops, busiest instruction first
+
+      0x10 reads 4 bytes, 49 times
+        for i in 0..9: 0x1000 + 4*i
+        for i in 0..5: 0x9000 - 4*i
+        for i in 0..8: 0x2300 + 8*i
+        for i in 0..4: 0x7700 + 4*i
+        for i in 0..7: 0x3100 + 16*i
+        for i in 0..10: 0xf000 - 8*i
+        for i in 0..6: 0x5500 + 4*i
+
+      0x20 updates 1 byte, 6 times (3 irregular)
+        irregular: 0x70
+        for i in 0..3: 0x11 + 1*i
+        irregular: 0x99 0x5
+
+      """
+  })
+}
+
 test "lines keep their order, numbers and instruction across batches" with scenarios {
   plain = trace_text(List.filled_by(30_000, at => load(5, at * at)))
   valgrind = "I  5,3\n" + List.filled_by(30_000, at => " L {(at * at).hex(1)},8\n").join("")
@@ -659,6 +737,108 @@ test "columns that shorten or lengthen at both ends are walks" with scenarios {
           inner stride  320 -> 8 bytes
           cache misses  275 -> about 81 (71% fewer), in the loops' 324 accesses
         Suggestion: swap loops i and j. No write would cross another access to its address.
+      """
+  })
+}
+
+test "a walk that can't all be checked is given its gain, and the reason" with scenarios {
+  cut_off = by_columns(24, 17, (y, x) => [load(0x400, 0x100000 + 192 * y + 8 * x)])[..387]
+  in_parts = by_columns(20, 22, (y, x) => {
+    if 8 <= x < 16 { [] } else { [store(0x500, 0x200000 + 192 * y + 8 * x)] }
+  })
+
+  with_tool(() => {
+    expect advice_on(cut_off + in_parts) == """
+      0x400 walks down columns
+        for i in 0..16, j in 0..24: 0x100000 + 8*i + 192*j
+        With i and j swapped:
+          inner stride  192 -> 8 bytes
+          cache misses  384 -> about 48 (88% fewer), in the loops' 384 accesses
+        No suggestion: the swap can't be checked for 3 accesses outside these loops.
+
+      0x500 walks down columns
+        for i in 0..8, j in 0..20: 0x200000 + 8*i + 192*j
+        With i and j swapped:
+          inner stride  192 -> 8 bytes
+          cache misses  280 -> about 40 (86% fewer), in the loops' 280 accesses
+        No suggestion: the array is walked in parts, whose order can't be checked.
+      """
+  })
+}
+
+test "a table's own loops aren't told to swap if the array's can't be" with scenarios {
+  accesses = by_columns(12, 16, (y, x) => {
+    pixel = 0x100040 + 192 * y + 8 * x
+    [load(0x400, 0x200000 + 192 * y + 8 * (x % 4)), load(0x404, pixel + 160), store(0x408, pixel)]
+  })
+
+  with_tool(() => {
+    expect advice_on(accesses) == """
+      0x400 walks down columns
+        for i in 0..4, j in 0..4, k in 0..12: 0x200000 + 8*j + 192*k
+        With j and k swapped:
+          inner stride  192 -> 8 bytes
+          cache misses  488 -> about 122 (75% fewer), in the loops' 576 accesses
+        No suggestion: other instructions show these loops differently.
+        A swap of theirs might move 0x404's read of 0x100100 ahead of an earlier write of it.
+
+      0x404, 0x408 walk down columns
+        for i in 0..16, j in 0..12: 0x1000e0 + 8*i + 192*j
+        With i and j swapped:
+          inner stride  192 -> 8 bytes
+          cache misses  488 -> about 50 (90% fewer), in the loops' 576 accesses
+        Keep this order: a swap would move 0x404's read of 0x100100 ahead of an earlier write of it.
+      """
+  })
+}
+
+test "both ends are checked where two loops follow one" with scenarios {
+  // `for x, y in 0..8-x, z in x..8: a[z][y][x] = a[z][y+1][x-1]`
+  inside = points([8, 8, 8]).filter(point => point[0] + point[1] < 8 and point[2] >= point[0])
+  accesses = inside.flat_map(point => {
+    address = 0x100000 + offset([8, 328, 5256], point)
+    [load(0x400, address + 320), store(0x404, address)]
+  })
+
+  with_tool(() => {
+    expect advice_on(accesses, "--best ") == """
+      0x400, 0x404 walk down columns
+        for i in 0..8, j in i..8, k in i..8: 0x100140 - 320*i + 328*j + 5256*k
+        With i and k swapped:
+          inner stride  5256 -> 320 bytes
+          cache misses  295 -> about 95 (68% fewer), in the loops' 408 accesses
+        No suggestion: the source's loops may differ from these, and that swap may be unsafe.
+        No other order or tiling was found to be safe and save 10%.
+      """
+  })
+}
+
+test "a short loop in each iteration counts until the walk's last access" with scenarios {
+  text = trace_text(by_columns(40, 8, (y, x) => {
+    [load(0x400, 0x100000 + 192 * y + 8 * x)] + sweep(0x404, :load, 0x200000, 4, 8)
+  }))
+
+  with_tool(() => {
+    expect run_command("--cache-kib 1 --cache-ways 32 --line-bytes 32", input: text).stdout == """
+      1,600 accesses by 2 instructions: 1,600 in 2 formulas, 0 irregular
+
+      Column-wise walks, most misses first (in a 1 KiB 32-way cache with 32-byte lines)
+
+      0x400 walks down columns
+        for i in 0..8, j in 0..40: 0x100000 + 8*i + 192*j
+        With i and j swapped:
+          inner stride  192 -> 8 bytes
+          cache misses  321 -> about 81 (75% fewer), in the loops' 1,596 accesses
+        Suggestion: swap loops i and j. No write would cross another access to its address.
+
+      Recovered loops, busiest instruction first
+
+      0x404 reads 8 bytes, 1,280 times
+        for i in 0..320, j in 0..4: 0x200000 + 8*j
+
+      0x400 reads 8 bytes, 320 times
+        for i in 0..8, j in 0..40: 0x100000 + 8*i + 192*j
+
       """
   })
 }
