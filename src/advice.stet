@@ -7,7 +7,7 @@ import ./estimate { Estimate, gains_enough }
 import ./forms
 import ./hazards { Reversal }
 import ./loops { Nest }
-import ./order { Id }
+import ./sequence { Id }
 import ./recording { Recording }
 import ./safety
 import ./selection { PcRange, is_selected }

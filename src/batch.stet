@@ -7,7 +7,7 @@ part proofs/batch
 import ./folder { Folder }
 import ./formula { Run, find_even_spacing, moved }
 import ./leftovers { Leftovers, SharedBlocks }
-import ./order { Id, Order, Page }
+import ./sequence { Id, Sequence, Page }
 import ./shape { stepped }
 import ./trace { Access, Instruction, addresses_of }
 
@@ -163,7 +163,7 @@ pub type Batch {
   pub readonly accesses: ProofOnly<List<Access>>,
 }
   claim are_shares_of(@parts, @accesses) and are_distinct(instructions_of(@parts))
-  claim is_order_of(order.ids_of(@pages), instructions_of(@parts), @accesses)
+  claim is_sequence_of(sequence.ids_of(@pages), instructions_of(@parts), @accesses)
   claim are_timed(@parts, @accesses)
 
 pub fn Batch.into_pages(take self) -> List<Page> { @pages }
@@ -177,11 +177,11 @@ pub type Gatherer {
 
   // A guess at each instruction's id, by its hash, which saves most lookups in `ids`.
   recent_ids: List<Id> = List.filled(1 << recent_bits, Id(0)),
-  order: Order = Order.new(),
+  sequence: Sequence = Sequence.new(),
   pub readonly accesses: ProofOnly<List<Access>> = proof_only([]),
 }
   claim are_shares_of(@parts, @accesses) and is_index_of(@ids, instructions_of(@parts))
-  claim is_order_of(@order.ids(), instructions_of(@parts), @accesses)
+  claim is_sequence_of(@sequence.ids(), instructions_of(@parts), @accesses)
   claim @time == @accesses.size and are_timed(@parts, @accesses)
 
 // The instructions that it has seen, by id.
@@ -205,7 +205,7 @@ pub inline fn Gatherer.add(edit self, access: Access) -> ignorable Id {
   part.count += 1
   part.last_time = @time
   @time += 1
-  @order.add(id)
+  @sequence.add(id)
   @accesses = proof_only(@accesses + [access])
   prove instructions_of(@parts) == known
   id
@@ -324,7 +324,7 @@ pub fn Gatherer.add_passes(
     @parts[id].last_time = @time - size + at
   }
 
-  @order.add_loop(cycle.ids, passes.count)
+  @sequence.add_loop(cycle.ids, passes.count)
 }
 
 inline fn add_by_pass(
@@ -423,7 +423,7 @@ pub fn Gatherer.finish(take self) -> Batch {
     @parts[at].singles.share(edit known_blocks)
   }
 
-  Batch { parts: @parts, pages: @order.finish(), accesses: @accesses }
+  Batch { parts: @parts, pages: @sequence.finish(), accesses: @accesses }
 }
 
 inline fn Gatherer.id_of(edit self, instruction: Instruction) -> Id {
@@ -443,7 +443,7 @@ fn Gatherer.look_up(edit self, instruction: Instruction) -> Id {
   claim @instructions().get(result) == instruction and @accesses == old @accesses
   claim (old self).instructions().is_prefix_of(@instructions())
 
-  proof unknown_instruction(@order.ids(), @instructions(), @accesses, instruction)
+  proof unknown_instruction(@sequence.ids(), @instructions(), @accesses, instruction)
   id = @ids.get_or_insert(instruction, Id(@parts.size))
   if id == @parts.size { @parts.push(Part { instruction, first_time: @time }) }
   id

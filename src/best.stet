@@ -4,7 +4,7 @@ import ./body { Body }
 import ./cache { Geometry }
 import ./estimate { Estimate, gains_enough }
 import ./forms
-import ./order { Id }
+import ./sequence { Id }
 import ./recording { Recording }
 import ./tiles { Side }
 import ./walks { Arrangement, Order, Plan, Walk }

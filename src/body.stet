@@ -5,7 +5,7 @@
 // once on every pass of one of the loops. Any other is taken to be in both.
 import ./folded { Folded }
 import ./loops { Pair }
-import ./order { Id }
+import ./sequence { Id }
 import ./recording { Recording, Stream }
 import ./schedule { Schedule, new_sweep }
 import ./turns { Turns }

@@ -5,7 +5,7 @@ import ./body { Body, Member }
 import ./folded { Expander, Folded, Piece, piece_is_at_its_offset }
 import ./formula { Formula, Span }
 import ./loops { Nest }
-import ./order { Id }
+import ./sequence { Id }
 import ./pace
 import ./recording { Recording, Stream, access_is_in_its_stream }
 import ./safety { Act, could_reverse, has_walker, is_safe_among, walker_of }

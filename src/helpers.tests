@@ -3,7 +3,7 @@ import random
 import ./batch { Gatherer }
 import ./folded { Repeats }
 import ./leftovers { Leftovers }
-import ./order { Id }
+import ./sequence { Id }
 import ./recording { Recorder, Recording }
 import ./scanner
 import ./trace { Access, ByteCount, DamagedLine, Instruction, Kind }
@@ -54,7 +54,7 @@ pub fn record(accesses: [Access], min_repeats: Repeats = 4, batch_size: Int = 20
   recorder.finish()
 }
 
-// The same by way of the accesses' text, which is how whole loops get into the order.
+// The same by way of the accesses' text, which is how whole loops get into the sequence.
 pub fn scanned(accesses: [Access]) -> Recording {
   var recorder = Recorder.new(4)
   for some_accesses in accesses.chunks(6000) {

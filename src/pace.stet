@@ -1,7 +1,7 @@
 // Checks that an instruction keeps step with the walker, so that its nth access is in the nth
 // iteration.
 import ./body { Body, Member }
-import ./order { Id, Page, cycled, ids_of }
+import ./sequence { Id, Page, cycled, ids_of }
 import ./recording { Recording, access_is_in_its_stream }
 import ./safety { has_walker, iterations_at }
 
@@ -56,7 +56,7 @@ fn Pace.is_kept(self, recording: Recording) -> Bool {
 
   (from, to) = recording.page_range([@walker, @member])
   spec skipped = ids_of(recording.pages[..from])
-  proof order.first_pages_come_first(recording.pages, from)
+  proof sequence.first_pages_come_first(recording.pages, from)
   prove not skipped.has(@member) and not skipped.has(@walker)
 
   var ahead = 0
@@ -67,14 +67,14 @@ fn Pace.is_kept(self, recording: Recording) -> Bool {
 
     ahead = @after_page(recording.pages[at], ahead) else return false
     proof {
-      order.first_pages_come_first(recording.pages, at + 1)
+      sequence.first_pages_come_first(recording.pages, at + 1)
       holds_in_parts(self, done, recording.pages[at].ids(), 0)
     }
   }
 
   spec checked = ids_of(recording.pages[..max(from, to)])
   proof {
-    order.first_pages_come_first(recording.pages, max(from, to))
+    sequence.first_pages_come_first(recording.pages, max(from, to))
     prove not recording.ids()[checked.size..].has(@member)
     holds_in_parts(self, checked, recording.ids()[checked.size..], 0)
   }
@@ -117,7 +117,7 @@ fn Pace.after(self, ids: [Id], ahead: Int) -> Int? {
       // Turns that repeat the latest one are passed over in bulk.
       size = at - replace(edit turn, at)
       repeats = if size > 0 and ids[at - size] == @member {
-        order.shared_size(ids[at..], ids[at - size..]) / size
+        sequence.shared_size(ids[at..], ids[at - size..]) / size
       } else {
         0
       }
@@ -155,7 +155,7 @@ proof fn holds_on_every_pass(pace: Pace, ids: [Id], passes: Int, ahead: Int) {
 
   if passes > 0 {
     holds_on_every_pass(pace, ids, passes - 1, ahead)
-    order.after_whole_passes(ids, passes - 1, ids.size)
+    sequence.after_whole_passes(ids, passes - 1, ids.size)
     holds_in_parts(pace, cycled(ids, ids.size * (passes - 1)), ids, ahead)
   }
 }
@@ -171,7 +171,7 @@ proof fn holds_on_equal_turns(pace: Pace, ids: [Id], ahead: Int, at: Int, size: 
 
   (earlier, turn) = (ids[..at - size], ids[at - size..at])
 
-  order.repeating_continues(ids[..end], at, size)
+  sequence.repeating_continues(ids[..end], at, size)
   holds_on_every_pass(pace, turn, repeats, pace.lead)
   holds_in_parts(pace, ids[..at], cycled(turn, size * repeats), ahead)
 }

@@ -7,7 +7,7 @@ import ./folded { Folded }
 import ./helpers { access }
 import ./history { History, Touch }
 import ./loops { Nest }
-import ./order { Id }
+import ./sequence { Id }
 import ./recording { Recording }
 import ./schedule { Iteration, Schedule, new_sweep }
 import ./strips { Slot }

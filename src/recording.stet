@@ -1,9 +1,9 @@
-// A whole trace, folded: each instruction's addresses, and the order in which instructions ran.
-import ./batch { Batch, Part, instructions_of, is_index_of, is_order_of }
+// A whole trace, folded: each instruction's addresses, and the sequence in which they ran.
+import ./batch { Batch, Part, instructions_of, is_index_of, is_sequence_of }
 import ./folded { Expander, Folded, Repeats }
 import ./folder { Folder }
 import ./leftovers { SharedBlocks }
-import ./order { Id, Order, Page, are_numbered, ids_of }
+import ./sequence { Id, Sequence, Page, are_numbered, ids_of }
 import ./trace { Access, Instruction, addresses_of, runs_within }
 
 // An instruction's accesses. A time is a position in the trace, counted in accesses from 0.
@@ -28,8 +28,8 @@ pub type Recording {
   claim are_numbered(@pages) and every stream in @streams {
     runs_within(@accesses, stream.instruction, stream.first_time, stream.last_time)
   }
-  // No instruction is left out, and the pages have the order in which they ran.
-  claim is_order_of(ids_of(@pages), @streams.map(stream => stream.instruction), @accesses)
+  // No instruction is left out, and the pages have the sequence in which they ran.
+  claim is_sequence_of(ids_of(@pages), @streams.map(stream => stream.instruction), @accesses)
   claim batch.are_distinct(@streams.map(stream => stream.instruction))
 
 // The instruction that made each access.
@@ -132,12 +132,12 @@ pub type Recorder {
   pub readonly min_repeats: Repeats,
   tracks: List<Track> = [],
   ids: Map<Instruction, Id> = Map(),
-  order: Order = Order.new(),
+  sequence: Sequence = Sequence.new(),
   pub readonly accesses: ProofOnly<List<Access>> = proof_only([]),
 }
   claim every track in @tracks { track.has_folded(@accesses, @min_repeats) }
   claim is_index_of(@ids, tracked(@tracks))
-    and is_order_of(@order.ids(), tracked(@tracks), @accesses)
+    and is_sequence_of(@sequence.ids(), tracked(@tracks), @accesses)
 
 spec fn tracked(tracks: [Track]) -> [Instruction] { tracks.map(track => track.instruction) }
 
@@ -161,7 +161,7 @@ pub fn Recorder.add(edit self, take next: Batch) {
 
   spec (earlier, all) = (@accesses, @accesses + next.accesses)
   spec (known, added) = (tracked(@tracks), instructions_of(next.parts))
-  start = @order.size()
+  start = @sequence.size()
   var ids = List<Id>(), known_blocks = SharedBlocks.new()
   for done, part in next.parts {
     invariant is_index_of(@ids, tracked(@tracks)) and known.is_prefix_of(tracked(@tracks))
@@ -174,7 +174,7 @@ pub fn Recorder.add(edit self, take next: Batch) {
       )
     }
 
-    proof batch.unknown_instruction(@order.ids(), known, earlier, part.instruction)
+    proof batch.unknown_instruction(@sequence.ids(), known, earlier, part.instruction)
     prove added[done] == part.instruction and not added[..done].has(part.instruction)
     id = @ids.get_or_insert(part.instruction, Id(@tracks.size))
     if id == @tracks.size {
@@ -205,7 +205,7 @@ pub fn Recorder.add(edit self, take next: Batch) {
   }
 
   @accesses = proof_only(all)
-  @order.add_pages(next.into_pages(), ids)
+  @sequence.add_pages(next.into_pages(), ids)
 }
 
 inline fn Track.add(edit self, part: Part, start: Int, edit known_blocks: SharedBlocks) {
@@ -233,7 +233,7 @@ pub fn Recorder.finish(take self) -> Recording {
   }
 
   prove streams.map(stream => stream.instruction) == tracked(old @tracks)
-  Recording { streams, pages: @order.finish(), accesses: @accesses }
+  Recording { streams, pages: @sequence.finish(), accesses: @accesses }
 }
 
 spec fn is_finished(track: Track, stream: Stream) -> Bool {

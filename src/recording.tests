@@ -1,5 +1,5 @@
 import ./helpers { access, by_columns, load, record, replayed, store }
-import ./order { page_size }
+import ./sequence { page_size }
 import ./trace { Kind }
 
 test "any trace is replayed exactly" (steps: List<(u8, Kind, Bool, u8)>, batch_size: u8) {

@@ -8,7 +8,7 @@ import ./folded { Folded, Piece }
 import ./formula { distance }
 import ./hazards { Reversal }
 import ./loops { Nest, variable_name }
-import ./order { Id }
+import ./sequence { Id }
 import ./recording { Recording, Stream }
 import ./selection { PcRange, selected_ids }
 import ./trace { Instruction }

@@ -4,7 +4,7 @@
 // text between two of its accesses then becomes a template, which reads the loop's further passes.
 import ./batch { Batch, Cycle, Gatherer, Passes }
 import ./notation { Reading, is_whole_lines, read_text }
-import ./order { Id }
+import ./sequence { Id }
 import ./template { Template, group, longest_period, matches_in_parts }
 import ./trace { Line, Problem }
 import ./usual

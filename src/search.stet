@@ -4,7 +4,7 @@ part proofs/search
 import ./body { Body, Member, Place }
 import ./folded { Expander, Folded }
 import ./formula { Span }
-import ./order { Id, cycled, ids_of }
+import ./sequence { Id, cycled, ids_of }
 import ./recording { Recording, access_is_in_its_stream }
 import ./safety { Act, could_reverse, has_walker, passes_of, walker_of }
 import ./schedule { Iteration, Schedule, runs_first }
@@ -60,7 +60,7 @@ pub fn check(
   (from, to) = recording.page_range(needed)
   prove every id in recording.ids() { needed.has(id) or not scope.needs(id) }
   proof {
-    order.first_pages_come_first(recording.pages, from)
+    sequence.first_pages_come_first(recording.pages, from)
     passes_over(search, scope, 0, ids_of(recording.pages[..from]).size)
   }
 
@@ -128,7 +128,7 @@ fn Search.add_page(edit self, scope: Scope, at: Size) fails Found {
   claim if succeeds { @has_reached(scope, through.size) }
 
   page = scope.recording.pages[at]
-  proof order.first_pages_come_first(scope.recording.pages, at + 1)
+  proof sequence.first_pages_come_first(scope.recording.pages, at + 1)
   if not page.has_any(id => id == @walker or @numbers.get(id) != 0) {
     proof passes_over(self, scope, before.size, through.size)
     return

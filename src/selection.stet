@@ -1,6 +1,6 @@
 // Which instructions the output is about. The others are still recorded, since they may run in the
 // same loops.
-import ./order { Id }
+import ./sequence { Id }
 import ./recording { Recording }
 
 // It leaves out its upper end.

@@ -7,7 +7,7 @@ import ./helpers { access, offset, record }
 import ./plain
 import ./trace { Access, Kind }
 import ./walks { Arrangement, Order, Plan }
-import ./order { Id }
+import ./sequence { Id }
 import ./estimate
 
 const tiny = Geometry { kibibytes: 1, ways: 2, line_bytes: 64 }

@@ -2,7 +2,7 @@
 import ./body { Body, Member }
 import ./folded { Expander }
 import ./formula { Run, moved }
-import ./order { Id }
+import ./sequence { Id }
 import ./recording { Recording }
 import ./schedule { Iteration, Schedule }
 import ./trace { ByteCount }

@@ -11,7 +11,7 @@
 import ./body { Body }
 import ./cache { Cache, Geometry }
 import ./formula { moved }
-import ./order { Id }
+import ./sequence { Id }
 import ./side_loops { SideLoop }
 import ./strips { Lane, Slot, Strip }
 import ./recording { Recording }

@@ -11,7 +11,7 @@ import ./formula { Run, moved }
 import ./notation {
   Reading, are_hex, digit_value, hex_value, is_hex, is_whole_lines, read_line, read_text,
 }
-import ./order
+import ./sequence
 import ./shape { stepped }
 import ./trace { Access, Instruction }
 import ./usual { byte_of, eight_digits, packed_digits, word_value }
@@ -131,7 +131,7 @@ pub fn Template.of(text: [u8], pc: u64?) -> Template? {
     invariant bytes.size == period + at and bytes[..period] == pattern
     invariant every i in 0..bytes.size { bytes[i] == pattern[i % period] }
 
-    proof order.remainder_after_passes(period, 1, at)
+    proof sequence.remainder_after_passes(period, 1, at)
     bytes.push(bytes[at])
   }
 

@@ -1,8 +1,8 @@
-// Cuts the order of instructions into turns, and counts equal turns that come together.
+// Cuts the sequence of instructions into turns, and counts equal turns that come together.
 //
 // A turn goes from one of the leader's accesses up to its next. A regular loop is then one turn and
 // a count, wherever the pages' ends fall.
-import ./order { Id, Page }
+import ./sequence { Id, Page }
 
 // A longer turn is passed on in parts.
 const longest_turn = 4096

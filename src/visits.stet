@@ -5,7 +5,7 @@
 // positions.
 import ./body { Body, PerPass }
 import ./folded { Folded }
-import ./order { Id }
+import ./sequence { Id }
 import ./schedule { Grid, Iteration, Schedule }
 import ./tiles { Tiling }
 

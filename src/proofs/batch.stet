@@ -39,7 +39,7 @@ pub spec fn is_index_of(ids: Map<Instruction, Id>, known: [Instruction]) -> Bool
 }
 
 // Whether the ids say which instruction made each of the accesses.
-pub spec fn is_order_of(ids: [Id], known: [Instruction], accesses: [Access]) -> Bool {
+pub spec fn is_sequence_of(ids: [Id], known: [Instruction], accesses: [Access]) -> Bool {
   ids.size == accesses.size
     and every at in 0..ids.size { known.get(ids[at]) == accesses[at].instruction }
 }
@@ -74,7 +74,7 @@ pub proof fn unknown_instruction(
   accesses: [Access],
   instruction: Instruction,
 ) {
-  require is_order_of(ids, known, accesses)
+  require is_sequence_of(ids, known, accesses)
   claim known.has(instruction) or addresses_of(accesses, instruction) == []
 }
 
@@ -141,10 +141,14 @@ proof fn order_of_passes(
 ) {
   require cycle.names(body, known), count >= 0
   decreases count
-  claim is_order_of(order.cycled(cycle.ids, body.size * count), known, passes.accesses(body, count))
+  claim is_sequence_of(
+    sequence.cycled(cycle.ids, body.size * count),
+    known,
+    passes.accesses(body, count),
+  )
 
   if count > 0 {
     order_of_passes(cycle, passes, body, known, count - 1)
-    order.after_whole_passes(cycle.ids, count - 1, body.size)
+    sequence.after_whole_passes(cycle.ids, count - 1, body.size)
   }
 }

@@ -138,7 +138,7 @@ proof fn count_in_loop(ids: [Id], times: Int, wanted: Id) {
 
   if times > 0 {
     count_in_loop(ids, times - 1, wanted)
-    order.after_whole_passes(ids, times - 1, ids.size)
+    sequence.after_whole_passes(ids, times - 1, ids.size)
   }
 }
 

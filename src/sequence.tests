@@ -12,9 +12,9 @@ fn all_ids(pages: [Page]) -> List<Id> {
 
 test "ids and loops come back in order, through any batches" (seed: u64) {
   set_time_limit(120s)
-  var rng = random.new(seed), whole = Order.new(), expected = List<Id>()
+  var rng = random.new(seed), whole = Sequence.new(), expected = List<Id>()
   for _ in 0..rng.below(4) {
-    var batch = Order.new()
+    var batch = Sequence.new()
     for _ in 0..rng.below(8) {
       ids = List.filled_by(rng.between(1, [2, 3, 700][rng.below(3)]), _ => Id(rng.below(2)))
       passes = rng.between(1, [3, 9000 / ids.size][rng.below(2)])
@@ -34,9 +34,9 @@ test "ids and loops come back in order, through any batches" (seed: u64) {
 }
 
 test "a loop that was cut into batches is one page again" {
-  var whole = Order.new()
+  var whole = Sequence.new()
   for _ in 0..50 {
-    var batch = Order.new()
+    var batch = Sequence.new()
     batch.add(7)
     batch.add_loop([8, 9, 7], 5000)
     batch.add(8)

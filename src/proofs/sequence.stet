@@ -1,5 +1,5 @@
 // Why phrases and loops give back the ids that they were made from.
-part of order
+part of sequence
 
 // Whether each phrase only looks back at ids that are there.
 spec fn are_valid(phrases: [Phrase]) -> Bool {

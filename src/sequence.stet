@@ -1,8 +1,8 @@
-// The order in which instructions made their accesses, which the formulas alone don't give.
+// The sequence in which instructions made their accesses, which the formulas alone don't give.
 //
 // It's kept in pages that can each be unpacked alone. A loop repeats the same few instructions, so
 // a page of one takes a few bytes.
-part proofs/order
+part proofs/sequence
 
 // An instruction's position in the recording.
 pub type Id = u32
@@ -191,7 +191,7 @@ pub fn Page.renumbered(take self, new_ids: [Id]) -> Page {
 const long_loop = page_size / 4
 
 // Collects ids into pages.
-pub type Order {
+pub type Sequence {
   pages: List<Page> = [],
   paged_size: Int = 0,
   unpacked: List<Id> = [],
@@ -205,23 +205,23 @@ pub type Order {
   claim @paged_size == ids_of(@pages).size and 0 <= @loop_size <= @unpacked.size and @passes >= 0
   claim 0 <= @phase < max(@loop_size, 1) and are_numbered(@pages)
 
-pub spec fn Order.ids(self) -> [Id] {
+pub spec fn Sequence.ids(self) -> [Id] {
   ids_of(@pages) + continued(@unpacked, @loop_size, @loop_size * @passes + @phase)
 }
 
-pub fn Order.new() -> Order {
+pub fn Sequence.new() -> Sequence {
   claim result.ids() == []
 
-  Order {}
+  Sequence {}
 }
 
-pub fn Order.size(self) -> Int {
+pub fn Sequence.size(self) -> Int {
   claim result == @ids().size
 
   @paged_size + @unpacked.size + @loop_size * @passes + @phase
 }
 
-pub inline fn Order.add(edit self, id: Id) {
+pub inline fn Sequence.add(edit self, id: Id) {
   claim @ids() == (old self).ids() + [id]
 
   if @loop_size > 0 {
@@ -239,7 +239,7 @@ pub inline fn Order.add(edit self, id: Id) {
 }
 
 // Adds the ids `passes` times over.
-pub fn Order.add_loop(edit self, ids: [Id], passes: Int) {
+pub fn Sequence.add_loop(edit self, ids: [Id], passes: Int) {
   require 1 <= ids.size <= long_loop, passes >= 1
   claim @ids() == (old self).ids() + cycled(ids, ids.size * passes)
 
@@ -266,7 +266,7 @@ pub fn Order.add_loop(edit self, ids: [Id], passes: Int) {
   proof after_whole_passes(ids, 1, ids.size * (passes - 1))
 }
 
-pub fn Order.add_page(edit self, take page: Page) {
+pub fn Sequence.add_page(edit self, take page: Page) {
   claim @ids() == (old self).ids() + page.ids()
 
   if page.unpacked_size() > 256 {
@@ -281,8 +281,8 @@ pub fn Order.add_page(edit self, take page: Page) {
   page.each_stretch((ids, times) => @add_stretch(ids, times))
 }
 
-// Adds another order's pages, whose ids are positions in `new_ids`.
-pub fn Order.add_pages(edit self, take pages: List<Page>, new_ids: [Id]) {
+// Adds another sequence's pages, whose ids are positions in `new_ids`.
+pub fn Sequence.add_pages(edit self, take pages: List<Page>, new_ids: [Id]) {
   spec earlier = (old self).ids()
   claim earlier.is_prefix_of(@ids())
     and are_renumbered(@ids()[earlier.size..], ids_of(pages), new_ids)
@@ -298,7 +298,7 @@ pub fn Order.add_pages(edit self, take pages: List<Page>, new_ids: [Id]) {
   }
 }
 
-fn Order.add_stretch(edit self, ids: [Id], times: Int) {
+fn Sequence.add_stretch(edit self, ids: [Id], times: Int) {
   claim if times >= 1 { @ids() == (old self).ids() + cycled(ids, ids.size * times) }
 
   if times > 1 {
@@ -312,7 +312,7 @@ fn Order.add_stretch(edit self, ids: [Id], times: Int) {
   }
 }
 
-pub fn Order.finish(take self) -> List<Page> {
+pub fn Sequence.finish(take self) -> List<Page> {
   claim ids_of(result) == @ids() and are_numbered(result)
 
   @end_loop()
@@ -320,9 +320,9 @@ pub fn Order.finish(take self) -> List<Page> {
   @pages
 }
 
-inline fn Order.loop_ids(self) -> [Id] { @unpacked[@unpacked.size - @loop_size..] }
+inline fn Sequence.loop_ids(self) -> [Id] { @unpacked[@unpacked.size - @loop_size..] }
 
-fn Order.end_loop(edit self) {
+fn Sequence.end_loop(edit self) {
   claim @ids() == (old self).ids() and @loop_size == 0
 
   written = @unpacked.size
@@ -342,7 +342,7 @@ fn Order.end_loop(edit self) {
   (@loop_size, @passes, @phase) = (0, 0, 0)
 }
 
-fn Order.end_page(edit self) {
+fn Sequence.end_page(edit self) {
   proved require @loop_size == 0
   claim @ids() == (old self).ids() and @unpacked == [] and @loop_size == 0
 
@@ -352,7 +352,7 @@ fn Order.end_page(edit self) {
   @unpacked.clear()
 }
 
-fn Order.push(edit self, take page: Page) {
+fn Sequence.push(edit self, take page: Page) {
   claim ids_of(@pages) == ids_of(old @pages) + page.ids()
 
   page.start = @paged_size
