@@ -130,7 +130,7 @@ fn is_shown_safe(recording: Recording, second: Body, walk: Walk, candidate: Cand
   }
 }
 
-// The second order is printed for the largest call. Another call with a shorter run may have the
+// The second order is printed for the largest call. Another call with a shorter chain may have the
 // same loops in the source, and then all of those would move in it too.
 fn is_safe_as_printed(recording: Recording, second: Body, walk: Walk) -> Bool {
   printed = second.plan.depth(walk.largest)

@@ -20,7 +20,7 @@ pub data Member {
   runs_once_per_iteration: Bool,
 
   // Whether it's at the top or the bottom of an outer loop, since it runs more often between two
-  // rows than it ever does between two iterations of one.
+  // runs than it ever does between two iterations of one.
   is_at_edge: Bool = false,
   per_pass: PerPass? = none,
 }
@@ -47,8 +47,8 @@ type Tally {
   in_last_gap: Int = 0,
 
   // The most times that it ran in one gap.
-  most_in_a_row: Int = 0,
-  most_between_rows: Int = 0,
+  most_in_a_run: Int = 0,
+  most_between_runs: Int = 0,
 }
 
 type Survey {
@@ -75,7 +75,7 @@ pub fn Body.find(recording: Recording, walker: Id, plan: Plan) -> Body {
       id: tally.id,
       place,
       runs_once_per_iteration: place is not :unknown and tally.lowest_level == 0,
-      is_at_edge: tally.most_between_rows > tally.most_in_a_row,
+      is_at_edge: tally.most_between_runs > tally.most_in_a_run,
       per_pass: survey.per_pass(tally, stream, leader),
     })
   }
@@ -134,8 +134,8 @@ fn Survey.add_turns(edit self, addresses: Folded, ids: [Id], times: Int) {
       return
     }
 
-    // The row's other gaps only add to the counts.
-    more = if @level == 0 { min(left, @schedule.left_in_row()) } else { 0 }
+    // The run's other gaps only add to the counts.
+    more = if @level == 0 { min(left, @schedule.left_in_run()) } else { 0 }
     if more == 0 { continue }
 
     @schedule.skip(proof_only(addresses), more)
@@ -179,7 +179,7 @@ inline fn Tally.add(edit self, gap: Int, level: Int, times: Int) {
   @in_last_gap = times + if @last_gap == gap { @in_last_gap } else { 0 }
   @last_gap = gap
 
-  edit most = if level == 0 { @most_in_a_row } else { @most_between_rows }
+  edit most = if level == 0 { @most_in_a_run } else { @most_between_runs }
   most = max(most, @in_last_gap)
 }
 
@@ -207,6 +207,6 @@ fn Survey.per_pass(self, tally: Tally, stream: Stream, walker: Stream) -> PerPas
 
 // That's every gap at its lowest level or above.
 fn Survey.is_once_in_every_gap(self, tally: Tally) -> Bool {
-  max(tally.most_in_a_row, tally.most_between_rows) == 1
+  max(tally.most_in_a_run, tally.most_between_runs) == 1
     and tally.count == @gaps_by_level[tally.lowest_level..].sum()
 }

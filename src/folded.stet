@@ -308,7 +308,7 @@ fn Folded.drop_leftovers(edit self, count: Int) {
 pub type Expander {
   next_piece: Int,
   passes: List<Int> = [],
-  pub readonly row: Run = Run { start: 0, stride: 0, count: 0 },  // What's left of the current row.
+  pub readonly run: Run = Run { start: 0, stride: 0, count: 0 },  // What's left of the current run.
   stretch: Stretch = Stretch { from: 0, to: 0 },  // What's left of the current stretch.
 }
 
@@ -326,9 +326,9 @@ pub inline fn Expander.next(edit self, folded: Folded) -> u64 {
     folded.addresses().get(at) == Int(result) and @is_at(folded, at + 1)
   }
 
-  if @row.count == 0 and @stretch.from == @stretch.to { @refill(folded) }
-  if @row.count > 0 {
-    address = @row.take_first()
+  if @run.count == 0 and @stretch.from == @stretch.to { @refill(folded) }
+  if @run.count > 0 {
+    address = @run.take_first()
     return address
   }
 
@@ -349,8 +349,8 @@ fn Expander.takes_formula(edit self, folded: Folded, formula: Formula) -> Bool {
     invariant formula.shape().reaches(passes) and @is_at(folded, from + done)
     invariant folded.addresses()[from..from + done] == formula.addresses().first_items(done)
 
-    proof shape.through_row(formula.shape(), passes)
-    if not @takes_run(folded, formula.row_at(passes)) { return false }
+    proof shape.through_run(formula.shape(), passes)
+    if not @takes_run(folded, formula.run_at(passes)) { return false }
     if formula.advance(edit passes) is none { return true }
   }
 }
@@ -385,24 +385,24 @@ pub fn Expander.skip(edit self, folded: Folded, count: Int) {
   while left > 0 {
     invariant if applies { left >= 0 and @is_at(folded, end - left) }
 
-    if @row.count == 0 and @stretch.from == @stretch.to { @refill(folded) }
-    in_row = min(left, @row.count)
+    if @run.count == 0 and @stretch.from == @stretch.to { @refill(folded) }
+    in_run = min(left, @run.count)
     in_stretch = min(left, @stretch.to - @stretch.from)
-    @row.skip(in_row)
+    @run.skip(in_run)
     @stretch.from += in_stretch
-    left -= in_row + in_stretch
+    left -= in_run + in_stretch
   }
 }
 
 fn Expander.refill(edit self, folded: Folded) {
-  proved require @row.count == 0 and @stretch.from == @stretch.to
+  proved require @run.count == 0 and @stretch.from == @stretch.to
   spec applies = (old self).follows(folded)
   claim if applies { @is_at(folded, (old self).position(folded)) and @ready() > 0 }
 
   if not @passes.is_empty() and folded.pieces[@next_piece - 1] is :regular(nest) {
     if nest.advance(edit @passes) is not none {
-      @row = nest.row_at(@passes)
-      proof if applies { begins_row(self, folded, nest) }
+      @run = nest.run_at(@passes)
+      proof if applies { begins_run(self, folded, nest) }
       return
     }
   }
@@ -411,7 +411,7 @@ fn Expander.refill(edit self, folded: Folded) {
   match folded.pieces[@next_piece] {
     :regular(formula) => {
       @passes.grow_to(formula.outer.size, 0)
-      @row = formula.first
+      @run = formula.first
     }
     :irregular(stretch) => @stretch = stretch
   }

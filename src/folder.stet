@@ -12,7 +12,7 @@ import ./leftovers { SharedBlocks }
 import ./shape { Shape, are_real, spaced, stepped }
 
 pub type Folder {
-  // The rest of the predicted row.
+  // The rest of the predicted run.
   expected: Run = Run { start: 0, stride: 0, count: 0 },
 
   // How many addresses of the open run, or of the open nest's unfinished pass, have been predicted.
@@ -20,7 +20,7 @@ pub type Folder {
   predicted: Int = 0,
 
   // The formula that's still growing, which comes after everything in `folded`. A nest's outermost
-  // loop counts only its finished passes, and `passes` picks the predicted row, in the next one.
+  // loop counts only its finished passes, and `passes` picks the predicted run, in the next one.
   open: Formula? = none,
   passes: List<Int> = [],
   folded: Folded,
@@ -144,8 +144,8 @@ fn Folder.give_way(edit self) {
   claim @extends(old self, [])
 
   if @expected.count == 0 {
-    @leave_row()
-    @predict_row()
+    @leave_run()
+    @predict_run()
   } else {
     @close()
   }
@@ -170,20 +170,20 @@ fn Folder.open_nest(edit self, take nest: Formula) {
   @passes = nest.first_passes()
   @passes[nest.outer.size - 1] = nest.pass_count()
   @predicted = 0
-  proof shape.first_row(next_pass(nest), @passes)
+  proof shape.first_run(next_pass(nest), @passes)
   @open = nest
-  @predict_row()
+  @predict_run()
 }
 
-// Moves on from a row that has arrived in full, and counts the pass if that was its last.
-fn Folder.leave_row(edit self) {
+// Moves on from a run that has arrived in full, and counts the pass if that was its last.
+fn Folder.leave_run(edit self) {
   proved require @is_valid() and @expected.count == 0
-  claim @is_between_rows() and @addresses() == (old self).addresses()
+  claim @is_between_runs() and @addresses() == (old self).addresses()
 
   edit nest = @open else panic("a nest is open")
   spec before = nest
   level = nest.advance(edit @passes)
-  proof if nest.outer.size > 0 { leaves_row(nest, old @passes, @passes, level) }
+  proof if nest.outer.size > 0 { leaves_run(nest, old @passes, @passes, level) }
   if level is none {
     top = nest.outer.size - 1
     nest.outer[top].count += 1
@@ -191,22 +191,22 @@ fn Folder.leave_row(edit self) {
     @passes[top] = nest.outer[top].count
     @predicted = 0
     proof one_more_pass(before, nest, @min_repeats())
-    proof shape.first_row(next_pass(nest), @passes)
+    proof shape.first_run(next_pass(nest), @passes)
   }
 }
 
-fn Folder.predict_row(edit self) {
-  proved require @is_between_rows()
+fn Folder.predict_run(edit self) {
+  proved require @is_between_runs()
   claim @extends(old self, [])
 
   nest = @open else panic("a nest is open")
-  if nest.has_row(@passes) {
+  if nest.has_run(@passes) {
     proof {
       shape.within_pass(nest.shape(), @passes)
-      shape.row_is_at_its_offset(next_pass(nest), @passes)
+      shape.run_is_at_its_offset(next_pass(nest), @passes)
     }
 
-    @expected = nest.row_at(@passes)
+    @expected = nest.run_at(@passes)
     @predicted += @expected.count
   } else {
     @close()  // A triangle has shrunk to nothing.
@@ -231,7 +231,7 @@ fn Folder.close(edit self) {
 }
 
 // Adds a formula's first `count` addresses, and doesn't look at what follows them. Past a
-// triangle's end, even the first row may not exist.
+// triangle's end, even the first run may not exist.
 fn Folder.add_first(edit self, formula: Formula, count: Int) {
   proved require @is_valid()
   proved require 0 <= count <= formula.addresses().size and are_real(formula.addresses()[..count])
@@ -244,10 +244,10 @@ fn Folder.add_first(edit self, formula: Formula, count: Int) {
     invariant formula.shape().reaches(passes) and done == formula.shape().offset(passes)
     invariant done < count and @extends(old self, formula.addresses()[..done])
 
-    row = formula.row_at(passes)
-    taken = min(row.count, count - done)
-    proof shape.row_of_first(formula.shape(), passes, count, taken)
-    @add_run(Run { ..row, count: taken })
+    run = formula.run_at(passes)
+    taken = min(run.count, count - done)
+    proof shape.run_of_first(formula.shape(), passes, count, taken)
+    @add_run(Run { ..run, count: taken })
     done += taken
     if done == count { return }
     _ = formula.advance(edit passes) else panic("the formula has that many addresses")

@@ -76,22 +76,22 @@ test "each operand of a matrix product is one formula" {
 
 test "a triangle that shrinks keeps its short rows" {
   upper = grid(9, i => (i, 9), (i, j) => 72 * i + 8 * j)
-  expect fold(upper).pieces == [nest(0, 8, 9, [Loop { count: 9, stride: 80, row_growth: -1 }])]
+  expect fold(upper).pieces == [nest(0, 8, 9, [Loop { count: 9, stride: 80, run_growth: -1 }])]
 }
 
 test "a triangle may shrink past nothing" {
   steep = grid(6, i => (0, 11 - 2 * i), (i, j) => 800 * i + 8 * j)
-  expect fold(steep).pieces == [nest(0, 8, 11, [Loop { count: 6, stride: 800, row_growth: -2 }])]
+  expect fold(steep).pieces == [nest(0, 8, 11, [Loop { count: 6, stride: 800, run_growth: -2 }])]
 }
 
 test "a triangle that grows gets its short rows back" {
   lower = grid(9, i => (0, i + 1), (i, j) => 72 * i + 8 * j)
-  expect fold(lower).pieces == [nest(0, 8, 1, [Loop { count: 9, stride: 72, row_growth: 1 }])]
+  expect fold(lower).pieces == [nest(0, 8, 1, [Loop { count: 9, stride: 72, run_growth: 1 }])]
 }
 
 test "a first row that runs into the second is split from it" {
   corner = grid(9, i => (0, 9 - i), (i, j) => 72 * i + 8 * j)
-  expect fold(corner).pieces == [nest(0, 8, 9, [Loop { count: 9, stride: 72, row_growth: -1 }])]
+  expect fold(corner).pieces == [nest(0, 8, 9, [Loop { count: 9, stride: 72, run_growth: -1 }])]
 }
 
 // Which of a loop's bounds follows the loop outside it.

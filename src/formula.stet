@@ -4,15 +4,15 @@
 // shape.stet says what a formula means, and the claims here tie the code to that.
 import ./shape { Level, Shape, Spot, are_real, is_later, spaced, stepped }
 
-// The addresses of one execution of an innermost loop, which is called a row.
+// The addresses of one execution of an innermost loop. It may be a row of an array, or a column.
 pub data Run { start: u64, stride: u64, count: Int }
 
-// A loop around the rows. `count` is its number of passes when every loop outside it is on its
-// first. Each pass moves the rows by `stride`, and in a triangular nest it also changes the counts
-// inside: that of the rows by `row_growth`, and that of `outer[level]` by `growth[level]`.
-pub data Loop { count: Int, stride: u64, row_growth: Int = 0, growth: List<Int> = [] }
+// A loop around the runs. `count` is its number of passes when every loop outside it is on its
+// first. Each pass moves the runs by `stride`, and in a triangular nest it also changes the counts
+// inside: that of the runs by `run_growth`, and that of `outer[level]` by `growth[level]`.
+pub data Loop { count: Int, stride: u64, run_growth: Int = 0, growth: List<Int> = [] }
 
-// `outer` begins with the loop that's just outside the rows. A list of `passes` picks one row, by
+// `outer` begins with the loop that's just outside the runs. A list of `passes` picks one run, by
 // saying which pass each of those loops is on. No loop is ever empty.
 pub data Formula { first: Run, outer: List<Loop> = [] }
 
@@ -23,7 +23,7 @@ pub spec fn Run.shape(self) -> Shape {
 }
 
 pub spec fn Loop.level(self) -> Level {
-  Level { count: @count, stride: @stride, row_growth: @row_growth, growth: @growth }
+  Level { count: @count, stride: @stride, run_growth: @run_growth, growth: @growth }
 }
 
 pub spec fn Formula.shape(self) -> Shape {
@@ -115,26 +115,26 @@ pub fn Formula.pass_count(self) -> Int {
 pub fn Formula.first_passes(self) -> List<Int> {
   claim result.size == @outer.size and every pass in result { pass == 0 }
   claim @shape().reaches(result) and @shape().offset(result) == 0
-  claim @shape().row(result) == @first.shape()
+  claim @shape().run(result) == @first.shape()
 
   passes = List.filled(@outer.size, 0)
-  proof shape.first_row(@shape(), passes)
+  proof shape.first_run(@shape(), passes)
   passes
 }
 
-pub fn Formula.row_at(self, passes: [Int]) -> Run {
-  claim result.shape() == @shape().row(passes)
+pub fn Formula.run_at(self, passes: [Int]) -> Run {
+  claim result.shape() == @shape().run(passes)
 
-  var row = @first
+  var run = @first
   for level, outer in reverse @outer {
-    invariant row.shape() == Shape { ..@shape().inside(passes, level), outer: [] }
+    invariant run.shape() == Shape { ..@shape().inside(passes, level), outer: [] }
 
     proof shape.fixing_a_loop(@shape(), passes, level)
-    row.start = moved(row.start, outer.stride, passes[level])
-    row.count += outer.row_growth * passes[level]
+    run.start = moved(run.start, outer.stride, passes[level])
+    run.count += outer.run_growth * passes[level]
   }
 
-  row
+  run
 }
 
 fn Formula.count_at(self, level: Int, passes: [Int]) -> Int {
@@ -151,19 +151,19 @@ fn Formula.count_at(self, level: Int, passes: [Int]) -> Int {
   count
 }
 
-// Whether no loop is empty there. A formula that's carried on past its ends may have no such row.
-pub fn Formula.has_row(self, passes: [Int]) -> Bool {
-  claim result == @shape().has_row(passes)
+// Whether no loop is empty there. A formula that's carried on past its ends may have no such run.
+pub fn Formula.has_run(self, passes: [Int]) -> Bool {
+  claim result == @shape().has_run(passes)
 
   for level in 0..@outer.size {
     if @count_at(level, passes) < 1 { return false }
   }
 
-  @row_at(passes).count >= 1
+  @run_at(passes).count >= 1
 }
 
-// Moves to the next row, and returns the level of the loop that began a new pass. After the last
-// row, it returns none and changes nothing.
+// Moves to the next run, and returns the level of the loop that began a new pass. After the last
+// run, it returns none and changes nothing.
 pub fn Formula.advance(self, edit passes: [Int]) -> Int? {
   require passes.size == @outer.size
   spec nest = @shape()
@@ -174,9 +174,9 @@ pub fn Formula.advance(self, edit passes: [Int]) -> Int? {
   }
 
   // No address is skipped or visited twice.
-  claim if nest.reaches(old passes) and nest.has_row(old passes) {
+  claim if nest.reaches(old passes) and nest.has_run(old passes) {
     nest.reaches(passes)
-      and nest.row_end(old passes)
+      and nest.run_end(old passes)
         == if result is none { @addresses().size } else { nest.offset(passes) }
   }
 
@@ -185,27 +185,27 @@ pub fn Formula.advance(self, edit passes: [Int]) -> Int? {
       passes[level] += 1
       passes[..level].fill(0)
 
-      proof if nest.reaches(old passes) and nest.has_row(old passes) {
-        shape.next_row(nest, old passes, passes, level)
+      proof if nest.reaches(old passes) and nest.has_run(old passes) {
+        shape.next_run(nest, old passes, passes, level)
       }
 
       return level
     }
   }
 
-  proof if nest.reaches(passes) and nest.has_row(passes) { shape.last_row(nest, passes) }
+  proof if nest.reaches(passes) and nest.has_run(passes) { shape.last_run(nest, passes) }
   none
 }
 
-pub fn Formula.each_row(self, visit: fn(Run, [Int])) {
+pub fn Formula.each_run(self, visit: fn(Run, [Int])) {
   var passes = @first_passes()
   loop {
-    visit(@row_at(passes), passes)
+    visit(@run_at(passes), passes)
     if @advance(edit passes) is none { return }
   }
 }
 
-// Moves to the next corner, which is a row at which every loop is on its first pass or its last.
+// Moves to the next corner, which is a run at which every loop is on its first pass or its last.
 // Since no loop is empty, anything that's linear in the passes has its least and greatest values
 // among those. It returns false after the last.
 pub fn Formula.next_corner(self, edit passes: [Int]) -> Bool {
@@ -256,8 +256,8 @@ pub fn Formula.size(self) -> Int {
       @shape().reaches(passes) and size == @shape().offset(passes)
     }
 
-    proof if are_real(@addresses()) { shape.row_is_at_its_offset(@shape(), passes) }
-    size += @row_at(passes).count
+    proof if are_real(@addresses()) { shape.run_is_at_its_offset(@shape(), passes) }
+    size += @run_at(passes).count
     if @advance(edit passes) is none { return size }
   }
 }
@@ -277,7 +277,7 @@ pub fn Formula.pass(self, number: Int) -> Formula {
   first = Run {
     start: moved(@first.start, top.stride, number),
     stride: @first.stride,
-    count: @first.count + top.row_growth * number,
+    count: @first.count + top.run_growth * number,
   }
 
   Formula { first, outer: inner }
@@ -299,8 +299,8 @@ pub fn Formula.has_empty_loop(self) -> Bool {
   claim if not result { are_real(@addresses()) }
 
   var passes = @first_passes()
-  while @has_row(passes) {
-    proof shape.real_through_row(@shape(), passes)
+  while @has_run(passes) {
+    proof shape.real_through_run(@shape(), passes)
     if @advance(edit passes) is none { return false }
   }
 
@@ -317,16 +317,16 @@ pub fn Formula.repeats_at_least(self, repeats: Int) -> Bool {
   }
 
   spec applies = are_real(@addresses()) and repeats > 1
-  var passes = @first_passes(), longest_row = 0, last_passes = @first_passes()
+  var passes = @first_passes(), longest_run = 0, last_passes = @first_passes()
   loop {
     invariant if applies {
-      @shape().reaches(passes) and shape.has_made(@shape(), longest_row, last_passes, repeats)
+      @shape().reaches(passes) and shape.has_made(@shape(), longest_run, last_passes, repeats)
     }
 
-    proof if applies { shape.row_has_made(@shape(), passes, repeats) }
-    longest_row = max(longest_row, @row_at(passes).count)
+    proof if applies { shape.run_has_made(@shape(), passes, repeats) }
+    longest_run = max(longest_run, @run_at(passes).count)
     for level, pass in passes {
-      invariant if applies { shape.has_made(@shape(), longest_row, last_passes, repeats) }
+      invariant if applies { shape.has_made(@shape(), longest_run, last_passes, repeats) }
 
       last_passes[level] = max(last_passes[level], pass)
     }
@@ -334,7 +334,7 @@ pub fn Formula.repeats_at_least(self, repeats: Int) -> Bool {
     if @advance(edit passes) is none { break }
   }
 
-  longest_row >= repeats and last_passes.all(pass => pass + 1 >= repeats)
+  longest_run >= repeats and last_passes.all(pass => pass + 1 >= repeats)
 }
 
 // Whether the two run the same loops, whatever their addresses.
@@ -360,12 +360,12 @@ pub fn Formula.loop_to(self, next: Formula) -> Loop? {
     }
 
     theirs = next.outer[level]
-    if mine.stride != theirs.stride or mine.row_growth != theirs.row_growth { return none }
+    if mine.stride != theirs.stride or mine.run_growth != theirs.run_growth { return none }
     if mine.growth != theirs.growth { return none }
     growth.push(theirs.count - mine.count)
   }
 
   stride = next.first.start -% @first.start
-  step = Loop { count: 2, stride, row_growth: next.first.count - @first.count, growth }
+  step = Loop { count: 2, stride, run_growth: next.first.count - @first.count, growth }
   step
 }

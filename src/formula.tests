@@ -1,7 +1,7 @@
 fn addresses(formula: Formula) -> List<u64> {
   var all = List<u64>()
-  formula.each_row((row, _) => {
-    for at in 0..row.count { all.push(moved(row.start, row.stride, at)) }
+  formula.each_run((run, _) => {
+    for at in 0..run.count { all.push(moved(run.start, run.stride, at)) }
   })
 
   expect all.size == formula.size()
@@ -12,7 +12,7 @@ fn addresses(formula: Formula) -> List<u64> {
 const pyramid = Formula {
   first: Run { start: 0, stride: 1, count: 1 },
   outer: [
-    Loop { count: 1, stride: 10, row_growth: 1 },
+    Loop { count: 1, stride: 10, run_growth: 1 },
     Loop { count: 3, stride: 100, growth: [1] },
   ],
 }

@@ -123,7 +123,7 @@ fn Footprint.of(member: Member, recording: Recording) -> Footprint {
     (low, high, odd_bits) = (min(low, address), max(high, address), odd_bits | address)
     left -= 1
 
-    rest = expander.row
+    rest = expander.run
     if rest.count > 0 and rest.span() is some(span) {
       (low, high, odd_bits) = (min(low, span.low), max(high, span.high), odd_bits | rest.stride)
       step_bits |= rest.stride

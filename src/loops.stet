@@ -96,8 +96,8 @@ fn recover(formula: Formula, moving: Moving, flipped: [Pair]) -> Nest {
     nest.push_inner(formula.outer[level].count, growth.reversed(), formula.outer[level].stride)
   }
 
-  row_growth = formula.outer.map(above => above.row_growth)
-  nest.push_inner(formula.first.count, row_growth.reversed(), formula.first.stride)
+  run_growth = formula.outer.map(above => above.run_growth)
+  nest.push_inner(formula.first.count, run_growth.reversed(), formula.first.stride)
   proof agrees_from_zero(nest, formula.shape())
   for inner in 1..nest.loops.size {
     invariant nest.agrees_with(formula.shape()) and nest.is_unrecovered(inner, inner)
@@ -293,22 +293,22 @@ fn Nest.ranges(self, formula: Formula) -> Ranges {
   loop {
     invariant every corner: Spot {
       if loops.is_corner(corner.passes) and is_later(passes, corner.passes) {
-        ranges.cover_row(starts, loops, corner.passes)
+        ranges.cover_run(starts, loops, corner.passes)
       }
     }
 
-    @locate_row(passes, edit point)
+    @locate_run(passes, edit point)
     spec before = ranges
-    ranges.widen(point, formula.row_at(passes).count)
-    prove every row: Spot {
-      if before.cover_row(starts, loops, row.passes) { ranges.cover_row(starts, loops, row.passes) }
+    ranges.widen(point, formula.run_at(passes).count)
+    prove every run: Spot {
+      if before.cover_run(starts, loops, run.passes) { ranges.cover_run(starts, loops, run.passes) }
     }
 
     if not formula.next_corner(edit passes) { return ranges }
   }
 }
 
-// Takes in a row that begins at `point`.
+// Takes in a run that begins at `point`.
 inline fn Ranges.widen(edit self, point: [Int], count: Int) {
   proved require @lows.size == point.size and @highs.size == point.size
   claim @cover(point, count)
@@ -322,8 +322,8 @@ inline fn Ranges.widen(edit self, point: [Int], count: Int) {
   }
 }
 
-// Sets `point` to the values of the variables at the start of one of the formula's rows.
-pub fn Nest.locate_row(self, passes: [Int], edit point: [Int]) {
+// Sets `point` to the values of the variables at the start of one of the formula's runs.
+pub fn Nest.locate_run(self, passes: [Int], edit point: [Int]) {
   require passes.size + 1 == @loops.size, point.size == @loops.size
   spec indexes = indexes_at(Spot { passes })
   claim point == point_of(@starts(), indexes)

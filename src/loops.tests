@@ -1,10 +1,10 @@
 import random
 import ./formula as formulas
 
-fn flat(count: Int, stride: Int, rows: Int, row_stride: Int, row_growth: Int) -> Nest {
+fn flat(count: Int, stride: Int, runs: Int, run_stride: Int, run_growth: Int) -> Nest {
   Nest.of(Formula {
     first: formulas.Run { start: 0x1000, stride: u64.wrap(stride), count },
-    outer: [formulas.Loop { count: rows, stride: u64.wrap(row_stride), row_growth }],
+    outer: [formulas.Loop { count: runs, stride: u64.wrap(run_stride), run_growth }],
   })
 }
 
@@ -48,7 +48,7 @@ test "the written loops give the formula's addresses" (seed: u64) {
   outer = List.filled_by(rng.below(4), level => formulas.Loop {
     count: rng.between(1, 5),
     stride: u64.wrap(rng.between(-9, 9)),
-    row_growth: rng.between(-1, 2),
+    run_growth: rng.between(-1, 2),
     growth: List.filled_by(level, _ => rng.between(-1, 1)),
   })
 
@@ -57,8 +57,8 @@ test "the written loops give the formula's addresses" (seed: u64) {
   if formula.has_empty_loop() { return }
 
   var expected = List<u64>(), written = List<u64>()
-  formula.each_row((row, _) => {
-    for at in 0..row.count { expected.push(moved(row.start, row.stride, at)) }
+  formula.each_run((one, _) => {
+    for at in 0..one.count { expected.push(moved(one.start, one.stride, at)) }
   })
 
   run(Nest.of(formula), [], edit written)
@@ -67,10 +67,10 @@ test "the written loops give the formula's addresses" (seed: u64) {
   // Each variable reaches both ends of its extent.
   nest = Nest.of(formula)
   var point = List.filled(nest.loops.size, 0), seen = List.filled(point.size, Set<Int>())
-  formula.each_row((row, passes) => {
-    nest.locate_row(passes, edit point)
+  formula.each_run((one, passes) => {
+    nest.locate_run(passes, edit point)
     for at, value in point { seen[at].add(value) }
-    seen[point.size - 1].add(point[point.size - 1] + row.count - 1)
+    seen[point.size - 1].add(point[point.size - 1] + one.count - 1)
   })
 
   for at, values in seen {

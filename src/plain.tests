@@ -168,9 +168,9 @@ fn points(walker: Folded) -> List<List<Int>> {
 
     nest = Nest.of(formula)
     var point = List.filled(nest.loops.size, 0)
-    formula.each_row((row, passes) => {
-      nest.locate_row(passes, edit point)
-      for at in 0..row.count {
+    formula.each_run((run, passes) => {
+      nest.locate_run(passes, edit point)
+      for at in 0..run.count {
         found.push([number] + point[..point.size - 1] + [point[point.size - 1] + at])
       }
     })

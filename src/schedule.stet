@@ -41,7 +41,7 @@ pub type Schedule {
   next_piece: Int = 0,
   next_base: Int = 0,  // The first position that's left for later pieces.
 
-  // The rest of the current row, or of a piece that the swap doesn't apply to.
+  // The rest of the current run, or of a piece that the swap doesn't apply to.
   left: Int = 0,
   pub readonly step: Int = 1,
   swapped: SwappedNest? = none,
@@ -216,7 +216,7 @@ pub inline fn Schedule.next(edit self, addresses: Folded) -> Iteration? {
     @left -= 1
     @begin(@current.position + @step, if @swapped is none { new_sweep } else { 0 })
     proof if (old self).follows(addresses) { goes_along(old self, self, addresses, 1) }
-  } else if not @next_row(addresses) {
+  } else if not @next_run(addresses) {
     if @next_piece == addresses.pieces.size { return none }
     @begin_piece(addresses)
   }
@@ -225,15 +225,15 @@ pub inline fn Schedule.next(edit self, addresses: Folded) -> Iteration? {
   @current
 }
 
-// Returns how many more iterations the current row has, if the swap applies to it. Each comes
+// Returns how many more iterations the current run has, if the swap applies to it. Each comes
 // `step` positions after the one before.
-pub fn Schedule.left_in_row(self) -> Int {
+pub fn Schedule.left_in_run(self) -> Int {
   if @swapped is none { 0 } else { @left }
 }
 
 // Passes over some of those, and returns the last.
 pub fn Schedule.skip(edit self, walker: ProofOnly<Folded>, count: Int) -> ignorable Iteration {
-  require 0 <= count <= @left_in_row()
+  require 0 <= count <= @left_in_run()
   spec given = (old self).given(walker) + count
   claim if (old self).follows(walker) {
     @is_at(walker, old @plan, given)
@@ -262,7 +262,7 @@ inline fn Schedule.begin(edit self, position: Int, restarted: Int) {
   }
 }
 
-fn Schedule.next_row(edit self, addresses: Folded) -> Bool {
+fn Schedule.next_run(edit self, addresses: Folded) -> Bool {
   proved require @left <= 0
   spec given = (old self).given(addresses)
   claim if (old self).follows(addresses) {
@@ -273,10 +273,10 @@ fn Schedule.next_row(edit self, addresses: Folded) -> Bool {
   edit swapped = @swapped else return false
   :regular(formula) = addresses.pieces[@next_piece - 1] else panic("a nest is a formula")
   level = formula.advance(edit swapped.passes) else return false
-  @left = formula.row_at(swapped.passes).count - 1
-  position = swapped.row_position()
+  @left = formula.run_at(swapped.passes).count - 1
+  position = swapped.run_position()
   @begin(position, if level + 1 < swapped.depth { level + 1 } else { new_sweep })
-  proof if (old self).follows(addresses) { goes_to_next_row(old self, self, addresses, level) }
+  proof if (old self).follows(addresses) { goes_to_next_run(old self, self, addresses, level) }
   true
 }
 
@@ -296,8 +296,8 @@ fn Schedule.begin_piece(edit self, addresses: Folded) {
     (depth, passes) = (@plan.depth(nest), formula.first_passes())
     var swapped = SwappedNest { nest: source, depth, base, weights, passes, point }
     (@left, @step, @next_base) = (formula.first.count - 1, weights[weights.size - 1], base + volume)
-    position = swapped.row_position()
-    proof shape.through_row(formula.shape(), swapped.passes)
+    position = swapped.run_position()
+    proof shape.through_run(formula.shape(), swapped.passes)
     prove swapped.passes == formula.shape().spot(0).passes
     @swapped = swapped
     @begin(position, new_sweep)
@@ -309,10 +309,10 @@ fn Schedule.begin_piece(edit self, addresses: Folded) {
   }
 }
 
-fn SwappedNest.row_position(edit self) -> Int {
+fn SwappedNest.run_position(edit self) -> Int {
   claim result == @base + dot(@weights, @nest.point_in(Spot { passes: @passes }), @nest.loops.size)
 
-  @nest.locate_row(@passes, edit @point)
+  @nest.locate_run(@passes, edit @point)
   var position = @base
   for at, value in @point {
     invariant position == @base + dot(@weights, @point, at)
@@ -323,7 +323,7 @@ fn SwappedNest.row_position(edit self) -> Int {
   position
 }
 
-// A nest's positions begin at `start`, and those along one of the walker's rows are `step` apart.
+// A nest's positions begin at `start`, and those along one of the walker's runs are `step` apart.
 //
 // A visit to a pass of the loop that's `level` loops outside the innermost takes up
 // `visit_sizes[level]` positions. The last of those is a whole sweep's.

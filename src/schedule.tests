@@ -54,7 +54,7 @@ fn nest_of(strides: [Int]) -> List<Access> {
   })
 }
 
-test "the second order moves the outer loop innermost, with the run along the row outside it" {
+test "the second order moves the outer loop innermost, with the chain along the row outside it" {
   // The loops' strides, the swap's reach, and the strides in the second order.
   (strides, reach, reordered) = each(
     ([200, 40, 8, 4000], 1, [4000, 200, 40, 8]),
@@ -85,7 +85,7 @@ test "the loops that may move can take any order, and those further out stay" {
   expect grid.visit_size(3) == 16 * (4 + spare_passes)
 }
 
-test "each nest has its own run along the row" {
+test "each nest has its own chain along the row" {
   accesses = nest_of([0, 40, 8, 4000]) + nest_of([200, 40, 8, 5000])
   all = iterations(accesses, Plan { reach: 1, order: :second })
   expect [63, 64, 255, 256, 511].map(at => all[at].sweep) == [0, 1, 3, 4, 4]

@@ -243,7 +243,7 @@ inline fn Gap.advance(edit self, walker: Folded) {
   @next = @schedule.next(walker) else @previous
 }
 
-// Advances `count` times, a row at a time.
+// Advances `count` times, a run at a time.
 fn Gap.skip(edit self, walker: Folded, count: Int) {
   require count >= 0
   claim @is_past(old self, walker, count)
@@ -252,11 +252,11 @@ fn Gap.skip(edit self, walker: Folded, count: Int) {
   while left > 0 {
     invariant 0 <= left <= count and @is_past(old self, walker, count - left)
 
-    along_row = min(left - 1, @schedule.left_in_row())
-    @previous = @schedule.skip(proof_only(walker), along_row)
+    along_run = min(left - 1, @schedule.left_in_run())
+    @previous = @schedule.skip(proof_only(walker), along_run)
     @next = @schedule.next(walker) else @previous
-    @walked += along_row + 1
-    left -= along_row + 1
+    @walked += along_run + 1
+    left -= along_run + 1
   }
 }
 

@@ -1,12 +1,12 @@
 // What a formula means: the addresses that its loops make, and how often those loops repeat.
 //
 // Only claims use this. It runs the loops from the outside in, with numbers that can't overflow,
-// and shares nothing with the code in formula.stet, which goes from row to row.
+// and shares nothing with the code in formula.stet, which goes from run to run.
 part proofs/shape, proofs/corners
 
 // These have the fields of a Formula and its Loops.
 pub spec data Shape { start: u64, stride: u64, count: Int, outer: List<Level> }
-pub spec data Level { count: Int, stride: u64, row_growth: Int, growth: List<Int> }
+pub spec data Level { count: Int, stride: u64, run_growth: Int, growth: List<Int> }
 
 // An empty loop gives this, so a formula that has one never equals a list of real addresses.
 const no_address = -1
@@ -40,7 +40,7 @@ pub spec fn Shape.shifted(self, around: Level, times: Int) -> Shape {
   opaque
 
   claim result.start == stepped(@start, around.stride, times) and result.stride == @stride
-  claim result.count == @count + around.row_growth * times and result.outer.size == @outer.size
+  claim result.count == @count + around.run_growth * times and result.outer.size == @outer.size
   claim every at in 0..@outer.size {
     result.outer[at]
       == Level { ..@outer[at], count: @outer[at].count + (around.growth.get(at) else 0) * times }
@@ -49,7 +49,7 @@ pub spec fn Shape.shifted(self, around: Level, times: Int) -> Shape {
   Shape {
     start: stepped(@start, around.stride, times),
     stride: @stride,
-    count: @count + around.row_growth * times,
+    count: @count + around.run_growth * times,
     outer: range_list(0, @outer.size).map(at => {
       Level { ..@outer[at], count: @outer[at].count + (around.growth.get(at) else 0) * times }
     }),
@@ -101,7 +101,7 @@ pub spec fn Shape.repeats(self, passes: Int) -> Bool {
   every depth in 0..@outer.size + 1 { @ever_makes(depth, passes) }
 }
 
-// In the rest of this file, a list of `passes` picks a row, as it does for a Formula.
+// In the rest of this file, a list of `passes` picks a run, as it does for a Formula.
 
 // What's left once the loops from `level` out are each fixed at their pass.
 pub spec fn Shape.inside(self, passes: [Int], level: Int) -> Shape {
@@ -114,7 +114,7 @@ pub spec fn Shape.inside(self, passes: [Int], level: Int) -> Shape {
   @pass(passes.get(@outer.size - 1) else 0).inside(passes, level)
 }
 
-pub spec fn Shape.row(self, passes: [Int]) -> Shape { @inside(passes, 0) }
+pub spec fn Shape.run(self, passes: [Int]) -> Shape { @inside(passes, 0) }
 
 pub spec fn Shape.count_at(self, passes: [Int], level: Int) -> Int {
   opaque
@@ -131,13 +131,13 @@ pub spec fn Shape.reaches(self, passes: [Int]) -> Bool {
   }
 }
 
-pub spec fn Shape.has_row(self, passes: [Int]) -> Bool {
+pub spec fn Shape.has_run(self, passes: [Int]) -> Bool {
   opaque
 
-  @row(passes).count >= 1 and every level in 0..@outer.size { @count_at(passes, level) >= 1 }
+  @run(passes).count >= 1 and every level in 0..@outer.size { @count_at(passes, level) >= 1 }
 }
 
-// How many addresses come before the row.
+// How many addresses come before the run.
 pub spec fn Shape.offset(self, passes: [Int]) -> Int {
   opaque
 
@@ -149,17 +149,17 @@ pub spec fn Shape.offset(self, passes: [Int]) -> Int {
   @passes(0, number).size + @pass(number).offset(passes)
 }
 
-pub spec fn Shape.row_end(self, passes: [Int]) -> Int { @offset(passes) + @row(passes).count }
+pub spec fn Shape.run_end(self, passes: [Int]) -> Int { @offset(passes) + @run(passes).count }
 
 // Whether each loop inside `level` is on its last pass.
 pub spec fn Shape.is_last(self, passes: [Int], level: Int) -> Bool {
   level <= passes.size and every inner in 0..level { passes[inner] + 1 >= @count_at(passes, inner) }
 }
 
-// A row, and a place in it.
+// A run, and a place in it.
 pub spec data Spot { passes: List<Int>, at: Int = 0 }
 
-// The row that follows, if the loops inside `level` are on their last passes.
+// The run that follows, if the loops inside `level` are on their last passes.
 spec fn Shape.next_passes(self, passes: [Int], level: Int) -> [Int] {
   opaque
 
@@ -181,11 +181,11 @@ pub spec fn Shape.spot(self, number: Int) -> Spot {
 
   if number <= 0 { return Spot { passes: @outer.map(_ => 0) } }
   last = @spot(number - 1)
-  if last.at + 1 < @row(last.passes).count { return Spot { ..last, at: last.at + 1 } }
+  if last.at + 1 < @run(last.passes).count { return Spot { ..last, at: last.at + 1 } }
   Spot { passes: @next_passes(last.passes, 0) }
 }
 
-// Whether `after` is the row that follows `before`, because the loop at `level` begins a new pass.
+// Whether `after` is the run that follows `before`, because the loop at `level` begins a new pass.
 pub spec fn Shape.advances(self, before: [Int], after: [Int], level: Int) -> Bool {
   opaque
 

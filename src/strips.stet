@@ -19,7 +19,7 @@ pub fn Lane.run(self, passes: Int) -> Run {
 }
 
 // Each pass makes the lanes' accesses in order, `step` positions later than the pass before. If
-// there's more than one pass, they're all in one row of the walker.
+// there's more than one pass, they're all in one run of the walker.
 pub data Strip { lanes: [Lane], passes: Int = 1, step: Int = 0 }
 
 pub inline fn Strip.each_access<E>(self, visit: fn(Id, u64, Slot) fails E) {
@@ -106,7 +106,7 @@ fn Player.play<E>(
 }
 
 // Adds a lane for each access in the loops. If the ids are a turn, it returns how many more such
-// turns would go on in the same rows.
+// turns would go on in the same runs.
 inline fn Player.play_once(edit self, recording: Recording, ids: [Id]) -> Int {
   var more = Int.max_value(), needs_next = false
   @pass += 1
@@ -116,15 +116,15 @@ inline fn Player.play_once(edit self, recording: Recording, ids: [Id]) -> Int {
 
     edit track = @tracks[@numbers[id] - 1]
     address = track.expander.next(stream.addresses)
-    row = track.expander.row
-    more = if replace(edit track.last_pass, @pass) == @pass { 0 } else { min(more, row.count) }
+    run = track.expander.run
+    more = if replace(edit track.last_pass, @pass) == @pass { 0 } else { min(more, run.count) }
     needs_next = needs_next or track.member.place is :before | :unknown
     slot = slot_between(@previous, @next, track.member) else continue
-    @lanes.push(Lane { id, size: stream.instruction.size, address, stride: row.stride, slot })
+    @lanes.push(Lane { id, size: stream.instruction.size, address, stride: run.stride, slot })
   }
 
-  // After a row's last iteration, the next one isn't a step further on.
-  if @next.restarted > 0 { 0 } else { min(more, @schedule.left_in_row() + Int(not needs_next)) }
+  // After a run's last iteration, the next one isn't a step further on.
+  if @next.restarted > 0 { 0 } else { min(more, @schedule.left_in_run() + Int(not needs_next)) }
 }
 
 fn Player.skip(edit self, recording: Recording, ids: [Id], passes: Int) {

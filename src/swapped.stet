@@ -1,10 +1,10 @@
 // Runs each sweep through a cache, in the order that a swap or tiles would give it.
 //
 // A strip's lane is kept as one column, whose accesses are `step` positions apart. The swapped
-// order goes across the columns, a row of `step` positions at a time.
+// order goes across the columns, a round of `step` positions at a time.
 //
-// With tiles, a row is one tile, and a column has `side` accesses next to each other in each row.
-// Otherwise `side` is 1.
+// With tiles, a round is one tile, and a column has `side` accesses next to each other in each
+// round. Otherwise `side` is 1.
 //
 // Code that runs once in each pass of an outer loop is kept as columns too, with an access for each
 // visit to that pass.
@@ -41,8 +41,8 @@ type Held {
   side_loops: List<SideLoop> = [],
 }
 
-// An entry that has an access in the current row, `offset` moments from its start.
-data Crossing { offset: Int, rank: u32, size: u16, address: u64, stride: u64, end_row: Int }
+// An entry that has an access in the current round, `offset` moments from its start.
+data Crossing { offset: Int, rank: u32, size: u16, address: u64, stride: u64, end_round: Int }
 
 pub type SwappedRun {
   cache: Cache,
@@ -233,7 +233,7 @@ fn SwappedRun.run(edit self, held: Held) -> Int {
   if held.columns.is_empty() {
     for entry in held.entries { held.touch(edit @cache, entry.address, entry.size) }
   } else {
-    @run_rows(held)
+    @run_rounds(held)
   }
 
   @cache.misses - earlier
@@ -243,17 +243,17 @@ inline fn Held.touch(self, edit cache: Cache, address: u64, size: u16) {
   if size == side_loop { @side_loops[address].run(edit cache) } else { cache.touch(address, size) }
 }
 
-fn SwappedRun.run_rows(edit self, held: Held) {
-  var next = 0, row = 0, first_end = Int.max_value()
+fn SwappedRun.run_rounds(edit self, held: Held) {
+  var next = 0, round = 0, first_end = Int.max_value()
   while not (@crossings.is_empty() and next == held.entries.size) {
-    if @crossings.is_empty() { row = held.entries[next].position / held.step }
+    if @crossings.is_empty() { round = held.entries[next].position / held.step }
 
     var is_sorted = true, has_side_loop = false
-    while held.entries.get(next) is some(entry) and entry.position < (row + 1) * held.step {
-      held.each_crossing(entry, row, @side, crossing => {
+    while held.entries.get(next) is some(entry) and entry.position < (round + 1) * held.step {
+      held.each_crossing(entry, round, @side, crossing => {
         is_sorted =
           is_sorted and @crossings.last().map(last => last.key() <= crossing.key()) != false
-        first_end = min(first_end, crossing.end_row)
+        first_end = min(first_end, crossing.end_round)
         @crossings.push(crossing)
       })
 
@@ -265,34 +265,34 @@ fn SwappedRun.run_rows(edit self, held: Held) {
 
     if has_side_loop {
       for one in @crossings {
-        held.touch(edit @cache, moved(one.address, one.stride, row), one.size)
+        held.touch(edit @cache, moved(one.address, one.stride, round), one.size)
       }
     } else {
-      list_lines(@crossings, row, @cache.line_bits, edit @lines)
+      list_lines(@crossings, round, @cache.line_bits, edit @lines)
       @cache.touch_lines(@lines, @width)
     }
 
-    row += 1
-    if row == first_end {
-      @crossings.retain(crossing => crossing.end_row > row)
+    round += 1
+    if round == first_end {
+      @crossings.retain(crossing => crossing.end_round > round)
       first_end = Int.max_value()
-      for crossing in @crossings { first_end = min(first_end, crossing.end_row) }
+      for crossing in @crossings { first_end = min(first_end, crossing.end_round) }
     }
   }
 }
 
-// Takes an entry that begins in this row, and gives a crossing for each of its accesses there. A
-// crossing's address is what it would be in row 0.
-inline fn Held.each_crossing(self, entry: Entry, row: Int, side: Side, visit: fn(Crossing)) {
+// Takes an entry that begins in this round, and gives a crossing for each of its accesses there. A
+// crossing's address is what it would be in round 0.
+inline fn Held.each_crossing(self, entry: Entry, round: Int, side: Side, visit: fn(Crossing)) {
   Entry { position, phase, address, size, rank } = entry
   column = @column_of(entry)
   first = Crossing {
-    offset: moment(position - row * @step, phase),
+    offset: moment(position - round * @step, phase),
     rank,
     size,
-    address: moved(address, column.stride, -row * side),
+    address: moved(address, column.stride, -round * side),
     stride: column.stride *% u64(side),
-    end_row: row + column.passes,
+    end_round: round + column.passes,
   }
 
   if side == 1 or phase is not :inside { return visit(first) }
@@ -300,24 +300,24 @@ inline fn Held.each_crossing(self, entry: Entry, row: Int, side: Side, visit: fn
   for pass in 0..min(side, column.passes) {
     visit(Crossing {
       ..first,
-      offset: moment(position - row * @step + pass, phase),
+      offset: moment(position - round * @step + pass, phase),
       address: moved(first.address, column.stride, pass),
-      end_row: row + (column.passes - pass).ceil_div(side),
+      end_round: round + (column.passes - pass).ceil_div(side),
     })
   }
 }
 
 inline fn Crossing.key(self) -> (Int, u32) { (@offset, @rank) }
 
-// Replaces `lines` by those that the row touches, in order.
-fn list_lines(crossings: [Crossing], row: Int, line_bits: Int, edit lines: List<u64>) {
+// Replaces `lines` by those that the round touches, in order.
+fn list_lines(crossings: [Crossing], round: Int, line_bits: Int, edit lines: List<u64>) {
   lines.truncate(crossings.size)
   lines.grow_to(crossings.size, 0)
 
   // Nearly always, each access is within one line.
   var changed_bits = u64(0)
   for at, crossing in crossings {
-    address = moved(crossing.address, crossing.stride, row)
+    address = moved(crossing.address, crossing.stride, round)
     lines[at] = address >> line_bits
     changed_bits |= address ^ (address + u64(crossing.size - 1))
   }
@@ -326,7 +326,7 @@ fn list_lines(crossings: [Crossing], row: Int, line_bits: Int, edit lines: List<
 
   lines.clear()
   for crossing in crossings {
-    address = moved(crossing.address, crossing.stride, row)
+    address = moved(crossing.address, crossing.stride, round)
     for line in address >> line_bits..=(address + u64(crossing.size - 1)) >> line_bits {
       lines.push(line)
     }

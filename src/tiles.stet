@@ -21,7 +21,7 @@ pub type Tiling {
 data Layout {
   start: Int,
   tiled_start: Int,
-  run: Int,  // The loops that may move and are outside the swap's two.
+  chain: Int,  // The loops that may move and are outside the swap's two.
   outer: Int,
   middle: Int,  // The loops between the swap's two.
   inner: Int,
@@ -46,7 +46,7 @@ pub fn Tiling.new(walker: Folded, second: Plan, side: Side) -> Tiling {
     layout = Layout {
       start: grid.start,
       tiled_start,
-      run: nest.volume(first, outer),
+      chain: nest.volume(first, outer),
       outer: nest.loops[outer].extent,
       middle: nest.volume(outer + 1, last),
       inner: nest.loops[last].extent,
@@ -88,11 +88,11 @@ pub fn Tiling.position(self, in_second_order: Int) -> Int {
   layout = @layouts[@layouts.partition_point(other => other.start <= in_second_order) - 1]
   var number = in_second_order - layout.start
   outer = take_digit(edit number, layout.outer)
-  run = take_digit(edit number, layout.run)
+  chain = take_digit(edit number, layout.chain)
   inner = take_digit(edit number, layout.inner + schedule.spare_passes)
   middle = take_digit(edit number, layout.middle)
 
-  number = number * layout.run + run
+  number = number * layout.chain + chain
   number = number * layout.outer.ceil_div(@side) + outer / @side
   number = number * layout.middle + middle
   number = number * layout.inner.ceil_div(@side) + inner / @side

@@ -25,11 +25,11 @@ type Cursor {
   per_pass: PerPass,
   schedule: Schedule,
   next: Iteration?,
-  rows: List<Row> = [],  // Those of the current pass.
+  runs: List<RunEnds> = [],  // Those of the current pass.
 }
 
-// The positions of the first and the last iteration of one of the walker's rows.
-data Row { first: Int, last: Int }
+// The positions of the first and the last iteration of one of the walker's runs.
+data RunEnds { first: Int, last: Int }
 
 pub fn Itinerary.new(walker: Folded, body: Body, tiling: Tiling?) -> Itinerary {
   from walker
@@ -77,11 +77,11 @@ pub fn Itinerary.visits(edit self, id: Id, position: Int, tiling: Tiling?) -> Li
   while cursor.edge() != position { cursor.next_pass(@walker) }
 
   var found = List<Visits>()
-  for row in cursor.rows {
+  for run in cursor.runs {
     (first, last) = if tiling is some(tiles) {
-      (tiles.position(row.first), tiles.position(row.last))
+      (tiles.position(run.first), tiles.position(run.last))
     } else {
-      (row.first, row.last)
+      (run.first, run.last)
     }
 
     grid = @grids[@grids.partition_point(other => other.start <= first) - 1]
@@ -99,21 +99,21 @@ pub fn Itinerary.visits(edit self, id: Id, position: Int, tiling: Tiling?) -> Li
 
 // The position of the iteration at the cursor's end of the current pass.
 fn Cursor.edge(self) -> Int? {
-  if @per_pass.is_at_top { @rows.first()?.first } else { @rows.last()?.last }
+  if @per_pass.is_at_top { @runs.first()?.first } else { @runs.last()?.last }
 }
 
 fn Cursor.next_pass(edit self, walker: Folded) {
-  @rows.clear()
+  @runs.clear()
   loop {
     first = @next else panic("each access is in one of the walker's passes")
-    last = @schedule.skip(proof_only(walker), @schedule.left_in_row())
-    @rows.push(Row { first: first.position, last: last.position })
+    last = @schedule.skip(proof_only(walker), @schedule.left_in_run())
+    @runs.push(RunEnds { first: first.position, last: last.position })
     @next = @schedule.next(walker)
     if not (@next is some(next) and next.restarted < @per_pass.level) { return }
   }
 }
 
-// Several of a pass's rows can go through the same visit. This leaves each visit in only once.
+// Several of a pass's runs can go through the same visit. This leaves each visit in only once.
 fn merged(take all: List<Visits>) -> List<Visits> {
   all.sort_by(one => (one.position % one.step, one.position))
   var kept = List<Visits>()

@@ -57,7 +57,7 @@ pub fn swap_reach(nest: Nest) -> Int? {
 //
 // A loop that skips columns or rows looks like two, so swapping the source's loops may not be the
 // swap of the recovered ones. The second order takes the outer of the two loops, with the unbroken
-// run of loops just outside it that go along the row, and moves those innermost.
+// chain of loops just outside it that go along the row, and moves those innermost.
 //
 // In the pairs that are `flipped`, the source's range moves at the other end from the printed one.
 pub data Plan { reach: Int, order: Order = :swap, flipped: List<Pair> = [] }
@@ -70,8 +70,8 @@ pub type Order =
   | wide_swap            // The same two loops change places as in the swap.
   | listed(Arrangement)  // It's only for nests in which just that many loops may move.
 
-  // The second order, with its run stretched until it rearranges that many loops, if the nest has
-  // them. A loop with no stride only does the walk again, and ends the run.
+  // The second order, with its chain stretched until it rearranges that many loops, if the nest has
+  // them. A loop with no stride only does the walk again, and ends the chain.
   | stretched(Int)
 
 // Some loops in a new order, outermost first. They're numbered from 0 in their old order.
@@ -169,10 +169,10 @@ pub fn find(addresses: Folded) -> Walk? {
 
 fn span_of(formula: Formula) -> Span {
   var span = Span { low: u64.max_value(), high: 0 }
-  formula.each_row((row, _) => {
-    last = moved(row.start, row.stride, row.count - 1)
-    span.low = min(span.low, min(row.start, last))
-    span.high = max(span.high, max(row.start, last))
+  formula.each_run((run, _) => {
+    last = moved(run.start, run.stride, run.count - 1)
+    span.low = min(span.low, min(run.start, last))
+    span.high = max(span.high, max(run.start, last))
   })
 
   span

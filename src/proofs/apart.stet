@@ -112,8 +112,8 @@ pub proof fn addresses_are_apart(
     Point { values: nest.point_at(formula, first) },
     Point { values: nest.point_at(formula, second) },
   )
-  shape.spot_is_in_its_row(formula.shape(), first)
-  shape.spot_is_in_its_row(formula.shape(), second)
+  shape.spot_is_in_its_run(formula.shape(), first)
+  shape.spot_is_in_its_run(formula.shape(), second)
   point_has_its_indexes(nest.starts(), indexes_at(this))
   point_has_its_indexes(nest.starts(), indexes_at(that))
   same_indexes_same_point(nest.starts(), here.values, there.values, formula.outer.size - reach)

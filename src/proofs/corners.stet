@@ -1,55 +1,55 @@
-// Where each address is in a shape's loops, and how its corners bound its other rows.
+// Where each address is in a shape's loops, and how its corners bound its other runs.
 part of shape
 
 proof fn finds_next_passes(shape: Shape, passes: [Int], level: Int) {
   require passes.size == shape.outer.size, level >= 0, shape.is_last(passes, level)
   require shape.reaches(passes),
-    shape.has_row(passes),
-    shape.row_end(passes) < shape.addresses().size
+    shape.has_run(passes),
+    shape.run_end(passes) < shape.addresses().size
   decreases passes.size - level
 
   spec next = shape.next_passes(passes, level)
-  claim shape.reaches(next) and shape.offset(next) == shape.row_end(passes)
+  claim shape.reaches(next) and shape.offset(next) == shape.run_end(passes)
 
   if level == passes.size {
-    last_row(shape, passes)
+    last_run(shape, passes)
   } else if passes[level] + 1 >= shape.count_at(passes, level) {
     finds_next_passes(shape, passes, level + 1)
   } else {
-    next_row(shape, passes, next, level)
+    next_run(shape, passes, next, level)
   }
 }
 
-pub proof fn spot_is_in_its_row(shape: Shape, number: Int) {
+pub proof fn spot_is_in_its_run(shape: Shape, number: Int) {
   require are_real(shape.addresses()), 0 <= number < shape.addresses().size
   decreases number
 
   spec spot = shape.spot(number)
-  spec row = shape.row(spot.passes)
-  claim shape.reaches(spot.passes) and shape.has_row(spot.passes) and 0 <= spot.at < row.count
+  spec run = shape.run(spot.passes)
+  claim shape.reaches(spot.passes) and shape.has_run(spot.passes) and 0 <= spot.at < run.count
   claim shape.offset(spot.passes) + spot.at == number
-    and shape.row_end(spot.passes) <= shape.addresses().size
-  claim shape.addresses()[number] == stepped(row.start, row.stride, spot.at)
+    and shape.run_end(spot.passes) <= shape.addresses().size
+  claim shape.addresses()[number] == stepped(run.start, run.stride, spot.at)
 
   if number == 0 {
-    first_row(shape, spot.passes)
+    first_run(shape, spot.passes)
   } else {
-    spot_is_in_its_row(shape, number - 1)
+    spot_is_in_its_run(shape, number - 1)
     if spot.at == 0 { finds_next_passes(shape, shape.spot(number - 1).passes, 0) }
   }
 
-  row_is_at_its_offset(shape, spot.passes)
+  run_is_at_its_offset(shape, spot.passes)
 }
 
-pub proof fn further_along_row(shape: Shape, number: Int, more: Int) {
+pub proof fn further_along_run(shape: Shape, number: Int, more: Int) {
   spec spot = shape.spot(number)
 
-  require number >= 0, more >= 0, spot.at + more < shape.row(spot.passes).count
+  require number >= 0, more >= 0, spot.at + more < shape.run(spot.passes).count
   decreases more
 
   claim shape.spot(number + more) == Spot { ..spot, at: spot.at + more }
 
-  if more > 0 { further_along_row(shape, number, more - 1) }
+  if more > 0 { further_along_run(shape, number, more - 1) }
 }
 
 proof fn advances_to_next_passes(shape: Shape, before: [Int], after: [Int], level: Int, from: Int) {
@@ -62,11 +62,11 @@ proof fn advances_to_next_passes(shape: Shape, before: [Int], after: [Int], leve
   }
 }
 
-pub proof fn start_of_next_row(shape: Shape, number: Int, after: [Int], level: Int) {
+pub proof fn start_of_next_run(shape: Shape, number: Int, after: [Int], level: Int) {
   spec last = shape.spot(number)
 
   require number >= 0,
-    last.at + 1 == shape.row(last.passes).count,
+    last.at + 1 == shape.run(last.passes).count,
     shape.advances(last.passes, after, level)
 
   claim shape.spot(number + 1) == Spot { passes: after }
@@ -156,7 +156,7 @@ pub proof fn mix_is_between(mix: Mix, mixed: Int, first: Int, second: Int) {
   claim min(first, second) <= mixed <= max(first, second)
 }
 
-// Three rows, of which the first is between the others in the loops from some level out.
+// Three runs, of which the first is between the others in the loops from some level out.
 pub spec data Between { mix: Mix, mixed: List<Int>, first: List<Int>, second: List<Int> }
 
 pub spec fn Between.holds_from(self, level: Int) -> Bool {
@@ -167,41 +167,41 @@ pub spec fn Between.holds_from(self, level: Int) -> Bool {
     and every at in level..@mixed.size { @mix.gives(@mixed[at], @first[at], @second[at]) }
 }
 
-// The count of the loop at that depth, of which the rows' is 0.
+// The count of the loop at that depth, of which the runs' is 0.
 pub spec fn Shape.count_of(self, depth: Int) -> Int { @outer.get(depth - 1)?.count else @count }
 
-pub proof fn mixes_count(shape: Shape, rows: Between, level: Int, depth: Int) {
-  require rows.holds_from(level),
+pub proof fn mixes_count(shape: Shape, runs: Between, level: Int, depth: Int) {
+  require runs.holds_from(level),
     0 <= depth <= level <= shape.outer.size,
-    rows.mixed.size == shape.outer.size
+    runs.mixed.size == shape.outer.size
   decreases shape.outer.size - level
-  claim rows.mix.gives(
-    shape.inside(rows.mixed, level).count_of(depth),
-    shape.inside(rows.first, level).count_of(depth),
-    shape.inside(rows.second, level).count_of(depth),
+  claim runs.mix.gives(
+    shape.inside(runs.mixed, level).count_of(depth),
+    shape.inside(runs.first, level).count_of(depth),
+    shape.inside(runs.second, level).count_of(depth),
   )
 
   if level < shape.outer.size {
-    mixes_count(shape, rows, level + 1, depth)
-    fixing_a_loop(shape, rows.mixed, level)
-    fixing_a_loop(shape, rows.first, level)
-    fixing_a_loop(shape, rows.second, level)
+    mixes_count(shape, runs, level + 1, depth)
+    fixing_a_loop(shape, runs.mixed, level)
+    fixing_a_loop(shape, runs.first, level)
+    fixing_a_loop(shape, runs.second, level)
     counts = (
-      shape.inside(rows.mixed, level + 1).count_of(depth),
-      shape.inside(rows.first, level + 1).count_of(depth),
-      shape.inside(rows.second, level + 1).count_of(depth),
+      shape.inside(runs.mixed, level + 1).count_of(depth),
+      shape.inside(runs.first, level + 1).count_of(depth),
+      shape.inside(runs.second, level + 1).count_of(depth),
     )
     growth = if depth == 0 {
-      shape.outer[level].row_growth
+      shape.outer[level].run_growth
     } else {
       shape.outer[level].growth.get(depth - 1) else 0
     }
 
-    mixes_sum(rows.mix, counts, growth, (rows.mixed[level], rows.first[level], rows.second[level]))
+    mixes_sum(runs.mix, counts, growth, (runs.mixed[level], runs.first[level], runs.second[level]))
   }
 }
 
-// Whether the row is there, and the loops in `from..to` are each on their first pass or their last.
+// Whether the run is there, and the loops in `from..to` are each on their first pass or their last.
 pub spec fn Shape.is_at_ends(self, passes: [Int], from: Int, to: Int) -> Bool {
   passes.size == @outer.size
     and @reaches(passes)
@@ -227,7 +227,7 @@ proof fn to_last_pass(shape: Shape, passes: [Int], level: Int, to: Int) {
   spec last = passes.with_item_at(level, shape.count_at(passes, level) - 1)
   claim shape.is_at_ends(last, 0, to)
 
-  through_row(shape, passes)
+  through_run(shape, passes)
   prove every above in level..passes.size {
     shape.count_at(last, above) == shape.count_at(passes, above)
   } by {
@@ -235,44 +235,44 @@ proof fn to_last_pass(shape: Shape, passes: [Int], level: Int, to: Int) {
   }
 }
 
-// Puts the loops inside `level` of the two outer rows at the same ends as the middle one's.
-spec fn with_same_ends(shape: Shape, rows: Between, level: Int, to: Int) -> Between {
+// Puts the loops inside `level` of the two outer runs at the same ends as the middle one's.
+spec fn with_same_ends(shape: Shape, runs: Between, level: Int, to: Int) -> Between {
   opaque
 
   require are_real(shape.addresses()),
     0 <= level < to,
-    rows.holds_from(level),
-    shape.is_at_ends(rows.mixed, 0, level)
-  require shape.is_at_ends(rows.first, 0, to), shape.is_at_ends(rows.second, 0, to)
-  require every inner in 0..level { rows.first[inner] == 0 and rows.second[inner] == 0 }
+    runs.holds_from(level),
+    shape.is_at_ends(runs.mixed, 0, level)
+  require shape.is_at_ends(runs.first, 0, to), shape.is_at_ends(runs.second, 0, to)
+  require every inner in 0..level { runs.first[inner] == 0 and runs.second[inner] == 0 }
   decreases level
-  claim result.mixed == rows.mixed and result.holds_from(0)
+  claim result.mixed == runs.mixed and result.holds_from(0)
   claim shape.is_at_ends(result.first, 0, to) and shape.is_at_ends(result.second, 0, to)
 
-  if level == 0 { return rows }
+  if level == 0 { return runs }
   at = level - 1
-  mixes_constant(rows.mix, 0)
-  if rows.mixed[at] == 0 { return with_same_ends(shape, rows, at, to) }
+  mixes_constant(runs.mix, 0)
+  if runs.mixed[at] == 0 { return with_same_ends(shape, runs, at, to) }
 
   counts = (
-    shape.count_at(rows.mixed, at),
-    shape.count_at(rows.first, at),
-    shape.count_at(rows.second, at),
+    shape.count_at(runs.mixed, at),
+    shape.count_at(runs.first, at),
+    shape.count_at(runs.second, at),
   )
-  mixes_count(shape, rows, level, level)
-  unfold shape.count_at(rows.mixed, at)
-  unfold shape.count_at(rows.first, at)
-  unfold shape.count_at(rows.second, at)
-  mixes_constant(rows.mix, 1)
-  mixes_sum(rows.mix, counts, -1, (1, 1, 1))
-  to_last_pass(shape, rows.first, at, to)
-  to_last_pass(shape, rows.second, at, to)
+  mixes_count(shape, runs, level, level)
+  unfold shape.count_at(runs.mixed, at)
+  unfold shape.count_at(runs.first, at)
+  unfold shape.count_at(runs.second, at)
+  mixes_constant(runs.mix, 1)
+  mixes_sum(runs.mix, counts, -1, (1, 1, 1))
+  to_last_pass(shape, runs.first, at, to)
+  to_last_pass(shape, runs.second, at, to)
   (first, second) =
-    (rows.first.with_item_at(at, counts.1 - 1), rows.second.with_item_at(at, counts.2 - 1))
-  with_same_ends(shape, Between { ..rows, first, second }, at, to)
+    (runs.first.with_item_at(at, counts.1 - 1), runs.second.with_item_at(at, counts.2 - 1))
+  with_same_ends(shape, Between { ..runs, first, second }, at, to)
 }
 
-// A row is between two that have one more loop at an end. So in the end it's between corners.
+// A run is between two that have one more loop at an end. So in the end it's between corners.
 pub spec fn Shape.ends_around(self, passes: [Int], level: Int) -> Between {
   opaque
 

@@ -139,14 +139,14 @@ proof fn stretch_is_in_range(pieces: [Piece], count: Int, at: Int) {
   }
 }
 
-// How many addresses are left of the current row or stretch.
-spec fn Expander.ready(self) -> Int { @row.count + @stretch.to - @stretch.from }
+// How many addresses are left of the current run or stretch.
+spec fn Expander.ready(self) -> Int { @run.count + @stretch.to - @stretch.from }
 
 pub spec fn Expander.position(self, folded: Folded) -> Int {
   opaque
 
   if @passes.size > 0 and folded.pieces.get(@next_piece - 1) is some(:regular(nest)) {
-    folded.offset(@next_piece - 1) + nest.shape().row_end(@passes) - @ready()
+    folded.offset(@next_piece - 1) + nest.shape().run_end(@passes) - @ready()
   } else {
     folded.offset(@next_piece) - @ready()
   }
@@ -160,14 +160,14 @@ pub spec fn Expander.follows(self, folded: Folded) -> Bool {
   at = @position(folded)
   0 <= @next_piece <= folded.pieces.size
     and 0 <= @stretch.from <= @stretch.to <= folded.leftovers.items().size
-    and (@row.count == 0 or (@row.count > 0 and @stretch.from == @stretch.to))
+    and (@run.count == 0 or (@run.count > 0 and @stretch.from == @stretch.to))
     and 0 <= at <= folded.addresses().size - @ready()
     and folded.addresses()[at..at + @ready()]
-      == @row.addresses() + @stretch.addresses(folded.leftovers.items())
+      == @run.addresses() + @stretch.addresses(folded.leftovers.items())
     and (@passes.size == 0
       or (folded.pieces.get(@next_piece - 1) is some(:regular(nest))
         and nest.shape().reaches(@passes)
-        and nest.shape().has_row(@passes)))
+        and nest.shape().has_run(@passes)))
 }
 
 pub proof fn expander_starts(expander: Expander, folded: Folded, piece: Int) {
@@ -177,11 +177,11 @@ pub proof fn expander_starts(expander: Expander, folded: Folded, piece: Int) {
   first_pieces_come_first(folded.pieces, folded.leftovers.items(), piece)
 }
 
-proof fn begins_row(expander: Expander, folded: Folded, nest: Formula) {
+proof fn begins_run(expander: Expander, folded: Folded, nest: Formula) {
   spec passes = expander.passes
 
   require folded.pieces.get(expander.next_piece - 1) == :regular(nest), nest.shape().reaches(passes)
-  require expander.row.shape() == nest.shape().row(passes)
+  require expander.run.shape() == nest.shape().run(passes)
   require 0 <= expander.stretch.from <= folded.leftovers.items().size,
     expander.stretch.to == expander.stretch.from
 
@@ -189,26 +189,26 @@ proof fn begins_row(expander: Expander, folded: Folded, nest: Formula) {
     and expander.ready() > 0
 
   piece_is_at_its_offset(folded, expander.next_piece - 1)
-  shape.row_is_at_its_offset(nest.shape(), passes)
+  shape.run_is_at_its_offset(nest.shape(), passes)
 }
 
 proof fn begins_piece(expander: Expander, folded: Folded) {
   require 0 < expander.next_piece <= folded.pieces.size
   require match folded.pieces[expander.next_piece - 1] {
-    :regular(formula) => expander.row == formula.first
+    :regular(formula) => expander.run == formula.first
       and expander.passes.size == formula.outer.size
       and (every pass in expander.passes { pass == 0 })
       and 0 <= expander.stretch.from <= folded.leftovers.items().size
       and expander.stretch.to == expander.stretch.from
     :irregular(stretch) =>
-      expander.stretch == stretch and expander.row.count == 0 and expander.passes.size == 0
+      expander.stretch == stretch and expander.run.count == 0 and expander.passes.size == 0
   }
 
   claim expander.is_at(folded, folded.offset(expander.next_piece - 1)) and expander.ready() > 0
 
   if folded.pieces[expander.next_piece - 1] is :regular(formula) {
-    shape.first_row(formula.shape(), expander.passes)
-    begins_row(expander, folded, formula)
+    shape.first_run(formula.shape(), expander.passes)
+    begins_run(expander, folded, formula)
   } else {
     piece_is_at_its_offset(folded, expander.next_piece - 1)
   }

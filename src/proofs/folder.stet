@@ -32,7 +32,7 @@ spec fn is_in_next_pass(nest: Formula, passes: [Int]) -> Bool {
     and next_pass(nest).reaches(passes)
 }
 
-spec fn Folder.is_between_rows(self) -> Bool {
+spec fn Folder.is_between_runs(self) -> Bool {
   nest = @open else return false
   @can_close()
     and is_in_next_pass(nest, @passes)
@@ -51,33 +51,33 @@ pub spec fn Folder.is_valid(self) -> Bool {
 
   next = next_pass(open)
   is_in_next_pass(open, @passes)
-    and next.has_row(@passes)
-    and @predicted == next.row_end(@passes)
+    and next.has_run(@passes)
+    and @predicted == next.run_end(@passes)
     and next.addresses()[@arrived()..@predicted] == @expected.addresses()
 }
 
 proof fn predictions_arrive(before: Folder, after: Folder, count: Int) {
-  spec row = before.expected
+  spec run = before.expected
 
   require before.is_valid(),
-    0 < count <= row.count,
+    0 < count <= run.count,
     identical(after, Folder { ..before, expected: after.expected })
-  require after.expected.start == stepped(row.start, row.stride, count),
-    after.expected.stride == row.stride,
-    after.expected.count == row.count - count
+  require after.expected.start == stepped(run.start, run.stride, count),
+    after.expected.stride == run.stride,
+    after.expected.count == run.count - count
 
-  claim after.extends(before, spaced(row.start, row.stride, count))
+  claim after.extends(before, spaced(run.start, run.stride, count))
 
-  shape.spaced_splits(row.start, row.stride, row.count, count)
+  shape.spaced_splits(run.start, run.stride, run.count, count)
   if before.open is some(open) and open.outer.size == 0 {
-    shape.spaced_splits(open.first.start, row.stride, after.arrived(), before.arrived())
+    shape.spaced_splits(open.first.start, run.stride, after.arrived(), before.arrived())
   }
 }
 
-proof fn leaves_row(nest: Formula, before: [Int], after: [Int], level: Int?) {
+proof fn leaves_run(nest: Formula, before: [Int], after: [Int], level: Int?) {
   spec next = next_pass(nest)
 
-  require is_in_next_pass(nest, before), next.has_row(before)
+  require is_in_next_pass(nest, before), next.has_run(before)
   require if level is some(moving) {
     nest.shape().advances(before, after, moving)
   } else {
@@ -85,16 +85,16 @@ proof fn leaves_row(nest: Formula, before: [Int], after: [Int], level: Int?) {
   }
 
   claim if level is none {
-    next.row_end(before) == next.addresses().size
+    next.run_end(before) == next.addresses().size
   } else {
-    is_in_next_pass(nest, after) and next.offset(after) == next.row_end(before)
+    is_in_next_pass(nest, after) and next.offset(after) == next.run_end(before)
   }
 
   shape.within_pass(nest.shape(), before)
   if level is some(moving) {
-    shape.next_row(next, before, after, moving)
+    shape.next_run(next, before, after, moving)
   } else {
-    shape.last_row(next, before)
+    shape.last_run(next, before)
   }
 }
 

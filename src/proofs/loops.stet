@@ -79,7 +79,7 @@ proof fn same_indexes_same_point(starts: [Bound], these: [Int], those: [Int], co
   if count > 0 { same_indexes_same_point(starts, these, those, count - 1) }
 }
 
-proof fn point_along_row(starts: [Bound], spot: Spot) {
+proof fn point_along_run(starts: [Bound], spot: Spot) {
   require are_nested(starts), starts.size == spot.passes.size + 1
 
   spec last = spot.passes.size
@@ -92,17 +92,17 @@ proof fn point_along_row(starts: [Bound], spot: Spot) {
   same_indexes_same_point(starts, first, point, last)
 }
 
-pub proof fn along_row(nest: Nest, spot: Spot) {
+pub proof fn along_run(nest: Nest, spot: Spot) {
   require nest.loops.size == spot.passes.size + 1
 
   spec first = nest.point_in(Spot { passes: spot.passes })
   claim nest.point_in(spot)
     == first.with_item_at(spot.passes.size, first[spot.passes.size] + spot.at)
 
-  point_along_row(nest.starts(), spot)
+  point_along_run(nest.starts(), spot)
 }
 
-proof fn start_of_row(loops: Shape, spot: Spot, level: Int) {
+proof fn start_of_run(loops: Shape, spot: Spot, level: Int) {
   require spot.passes.size == loops.outer.size, 0 <= level <= loops.outer.size
 
   spec fixed = loops.outer.size - level
@@ -114,7 +114,7 @@ proof fn start_of_row(loops: Shape, spot: Spot, level: Int) {
   claim loops.inside(spot.passes, level).stride == loops.stride
 
   if fixed > 0 {
-    start_of_row(loops, spot, level + 1)
+    start_of_run(loops, spot, level + 1)
     shape.fixing_a_loop(loops, spot.passes, level)
   }
 }
@@ -129,8 +129,8 @@ proof fn address_of_spot(loops: Shape, number: Int) {
   spec spot = loops.spot(number)
   claim loops.addresses()[number] == address_of(loops, indexes_at(spot))
 
-  shape.spot_is_in_its_row(loops, number)
-  start_of_row(loops, spot, 0)
+  shape.spot_is_in_its_run(loops, number)
+  start_of_run(loops, spot, 0)
 }
 
 spec fn Nest.agrees_at(self, loops: Shape, point: Point) -> Bool {
@@ -220,7 +220,7 @@ proof fn still_agrees(
   }
 }
 
-// Whether they take in a row of that many addresses that begins at `point`.
+// Whether they take in a run of that many addresses that begins at `point`.
 spec fn Ranges.cover(self, point: [Int], count: Int) -> Bool {
   @lows.size == point.size and @highs.size == point.size and every at in 0..point.size {
     @lows[at] <= point[at]
@@ -228,19 +228,19 @@ spec fn Ranges.cover(self, point: [Int], count: Int) -> Bool {
   }
 }
 
-spec fn row_start(starts: [Bound], passes: [Int]) -> [Int] {
+spec fn run_start(starts: [Bound], passes: [Int]) -> [Int] {
   point_of(starts, indexes_at(Spot { passes }))
 }
 
-spec fn Ranges.cover_row(self, starts: [Bound], loops: Shape, passes: [Int]) -> Bool {
+spec fn Ranges.cover_run(self, starts: [Bound], loops: Shape, passes: [Int]) -> Bool {
   opaque
 
-  @cover(row_start(starts, passes), loops.row(passes).count)
+  @cover(run_start(starts, passes), loops.run(passes).count)
 }
 
 spec fn Ranges.cover_corners(self, starts: [Bound], loops: Shape) -> Bool {
   every corner: Spot {
-    if loops.is_corner(corner.passes) { @cover_row(starts, loops, corner.passes) }
+    if loops.is_corner(corner.passes) { @cover_run(starts, loops, corner.passes) }
   }
 }
 
@@ -274,32 +274,32 @@ proof fn mixes_dot(factors: [Int], points: Between, count: Int) {
   }
 }
 
-proof fn mixes_points(starts: [Bound], rows: Between, count: Int) {
+proof fn mixes_points(starts: [Bound], runs: Between, count: Int) {
   require are_nested(starts),
-    rows.holds_from(0),
-    starts.size == rows.mixed.size + 1,
+    runs.holds_from(0),
+    starts.size == runs.mixed.size + 1,
     count <= starts.size
   decreases count
 
   spec (mixed, first, second) =
-    (row_start(starts, rows.mixed), row_start(starts, rows.first), row_start(starts, rows.second))
-  claim every at in 0..count { rows.mix.gives(mixed[at], first[at], second[at]) }
+    (run_start(starts, runs.mixed), run_start(starts, runs.first), run_start(starts, runs.second))
+  claim every at in 0..count { runs.mix.gives(mixed[at], first[at], second[at]) }
 
   if count > 0 {
     at = count - 1
     (constant, factors) = (starts[at].constant, starts[at].factors)
     (a, b, c) = (
-      indexes_at(Spot { passes: rows.mixed }),
-      indexes_at(Spot { passes: rows.first }),
-      indexes_at(Spot { passes: rows.second }),
+      indexes_at(Spot { passes: runs.mixed }),
+      indexes_at(Spot { passes: runs.first }),
+      indexes_at(Spot { passes: runs.second }),
     )
-    mixes_points(starts, rows, at)
-    mixes_dot(factors, Between { mix: rows.mix, mixed, first, second }, at)
+    mixes_points(starts, runs, at)
+    mixes_dot(factors, Between { mix: runs.mix, mixed, first, second }, at)
     point_has_its_indexes(starts, a)
     point_has_its_indexes(starts, b)
     point_has_its_indexes(starts, c)
     shape.mixes_sum(
-      rows.mix,
+      runs.mix,
       (starts[at].value(mixed), starts[at].value(first), starts[at].value(second)),
       1,
       (a[at], b[at], c[at]),
@@ -307,44 +307,44 @@ proof fn mixes_points(starts: [Bound], rows: Between, count: Int) {
   }
 }
 
-proof fn corners_cover_row(ranges: Ranges, starts: [Bound], loops: Shape, row: Spot, level: Int) {
+proof fn corners_cover_run(ranges: Ranges, starts: [Bound], loops: Shape, run: Spot, level: Int) {
   require are_nested(starts), starts.size == loops.outer.size + 1, are_real(loops.addresses())
-  require ranges.cover_corners(starts, loops), level >= 0, loops.is_at_ends(row.passes, 0, level)
+  require ranges.cover_corners(starts, loops), level >= 0, loops.is_at_ends(run.passes, 0, level)
   decreases loops.outer.size - level
-  claim ranges.cover_row(starts, loops, row.passes)
+  claim ranges.cover_run(starts, loops, run.passes)
 
-  if level == loops.outer.size {} else if row.passes[level] == 0 {
-    corners_cover_row(ranges, starts, loops, row, level + 1)
+  if level == loops.outer.size {} else if run.passes[level] == 0 {
+    corners_cover_run(ranges, starts, loops, run, level + 1)
   } else {
-    rows = loops.ends_around(row.passes, level)
-    corners_cover_row(ranges, starts, loops, Spot { passes: rows.first }, level + 1)
-    corners_cover_row(ranges, starts, loops, Spot { passes: rows.second }, level + 1)
-    covers_row_between(ranges, starts, loops, rows)
+    runs = loops.ends_around(run.passes, level)
+    corners_cover_run(ranges, starts, loops, Spot { passes: runs.first }, level + 1)
+    corners_cover_run(ranges, starts, loops, Spot { passes: runs.second }, level + 1)
+    covers_run_between(ranges, starts, loops, runs)
   }
 }
 
-proof fn covers_row_between(ranges: Ranges, starts: [Bound], loops: Shape, rows: Between) {
+proof fn covers_run_between(ranges: Ranges, starts: [Bound], loops: Shape, runs: Between) {
   require are_nested(starts),
     starts.size == loops.outer.size + 1,
-    rows.holds_from(0),
-    rows.mixed.size == loops.outer.size
-  require ranges.cover_row(starts, loops, rows.first), ranges.cover_row(starts, loops, rows.second)
-  claim ranges.cover_row(starts, loops, rows.mixed)
+    runs.holds_from(0),
+    runs.mixed.size == loops.outer.size
+  require ranges.cover_run(starts, loops, runs.first), ranges.cover_run(starts, loops, runs.second)
+  claim ranges.cover_run(starts, loops, runs.mixed)
 
   (mixed, first, second) =
-    (row_start(starts, rows.mixed), row_start(starts, rows.first), row_start(starts, rows.second))
+    (run_start(starts, runs.mixed), run_start(starts, runs.first), run_start(starts, runs.second))
   (last, counts) = (
     loops.outer.size,
-    (loops.row(rows.mixed).count, loops.row(rows.first).count, loops.row(rows.second).count),
+    (loops.run(runs.mixed).count, loops.run(runs.first).count, loops.run(runs.second).count),
   )
-  mixes_points(starts, rows, starts.size)
+  mixes_points(starts, runs, starts.size)
   prove every at in 0..starts.size {
     min(first[at], second[at]) <= mixed[at] <= max(first[at], second[at])
   }
 
-  shape.mixes_count(loops, rows, 0, 0)
+  shape.mixes_count(loops, runs, 0, 0)
   shape.mix_is_between(
-    rows.mix,
+    runs.mix,
     mixed[last] + counts.0,
     first[last] + counts.1,
     second[last] + counts.2,
@@ -391,9 +391,9 @@ proof fn shifted_nest_describes(before: Nest, after: Nest, formula: Formula, ran
 
     same_indexes_same_point(before.starts(), unshifted, earlier, size)
     prove unshifted == earlier
-    shape.spot_is_in_its_row(loops, number)
-    corners_cover_row(ranges, before.starts(), loops, spot, 0)
-    point_along_row(before.starts(), spot)
+    shape.spot_is_in_its_run(loops, number)
+    corners_cover_run(ranges, before.starts(), loops, spot, 0)
+    point_along_run(before.starts(), spot)
     prove after.has_point(point)
     address_of_spot(loops, number)
     prove before.agrees_at(loops, Point { values: earlier })

@@ -246,7 +246,7 @@ proof fn position_in_piece(walker: Folded, plan: Plan, at: Int, number: Int) {
 
 pub spec fn Schedule.given(self, walker: Folded) -> Int {
   if @swapped is some(swapped) and walker.pieces.get(@next_piece - 1) is some(:regular(formula)) {
-    walker.offset(@next_piece - 1) + formula.shape().row_end(swapped.passes) - @left
+    walker.offset(@next_piece - 1) + formula.shape().run_end(swapped.passes) - @left
   } else {
     walker.offset(@next_piece) - @left
   }
@@ -281,10 +281,10 @@ pub spec fn Schedule.follows(self, walker: Folded) -> Bool {
     and swapped.weights == weights_from(nest, swapped.nest, @plan, 0)
     and swapped.weights.last() == @step
     and formula.shape().reaches(spot.passes)
-    and formula.shape().has_row(spot.passes)
-    and formula.shape().row_end(spot.passes) <= formula.addresses().size
+    and formula.shape().has_run(spot.passes)
+    and formula.shape().run_end(spot.passes) <= formula.addresses().size
     and swapped.passes == spot.passes
-    and spot.at + @left + 1 == formula.shape().row(spot.passes).count
+    and spot.at + @left + 1 == formula.shape().run(spot.passes).count
 }
 
 pub proof fn schedule_starts(schedule: Schedule, walker: Folded) {
@@ -313,8 +313,8 @@ proof fn goes_along(before: Schedule, after: Schedule, walker: Folded, count: In
   unfold before.follows(walker)
   if before.swapped is some(swapped) and walker.pieces[before.next_piece - 1] is :regular(formula) {
     (nest, number) = (swapped.nest, before.number(walker))
-    shape.further_along_row(formula.shape(), number, count)
-    loops.along_row(nest, formula.shape().spot(number))
+    shape.further_along_run(formula.shape(), number, count)
+    loops.along_run(nest, formula.shape().spot(number))
     sums.one_value_differs(
       swapped.weights,
       nest.point_at(formula, number),
@@ -328,7 +328,7 @@ proof fn goes_along(before: Schedule, after: Schedule, walker: Folded, count: In
   }
 }
 
-proof fn goes_to_next_row(before: Schedule, after: Schedule, walker: Folded, level: Int) {
+proof fn goes_to_next_run(before: Schedule, after: Schedule, walker: Folded, level: Int) {
   require before.follows(walker),
     before.left == 0,
     after == Schedule { ..before, left: after.left, current: after.current, swapped: after.swapped }
@@ -338,7 +338,7 @@ proof fn goes_to_next_row(before: Schedule, after: Schedule, walker: Folded, lev
     and now == SwappedNest { ..was, passes: now.passes, point: now.point }
     and formula.shape().advances(was.passes, now.passes, level)
     and after.current.step == before.step
-    and after.left == formula.shape().row(now.passes).count - 1
+    and after.left == formula.shape().run(now.passes).count - 1
     and after.current.position
       == now.base
         + dot(now.weights, now.nest.point_in(Spot { passes: now.passes }), now.nest.loops.size)
@@ -346,9 +346,9 @@ proof fn goes_to_next_row(before: Schedule, after: Schedule, walker: Folded, lev
 
   if after.swapped is some(now) and walker.pieces[before.next_piece - 1] is :regular(formula) {
     number = before.number(walker)
-    shape.next_row(formula.shape(), formula.shape().spot(number).passes, now.passes, level)
-    shape.through_row(formula.shape(), now.passes)
-    shape.start_of_next_row(formula.shape(), number, now.passes, level)
+    shape.next_run(formula.shape(), formula.shape().spot(number).passes, now.passes, level)
+    shape.through_run(formula.shape(), now.passes)
+    shape.start_of_next_run(formula.shape(), number, now.passes, level)
   }
 }
 

@@ -1,4 +1,4 @@
-// Why going from row to row visits a shape's addresses in order.
+// Why going from run to run visits a shape's addresses in order.
 part of shape
 
 // A stride can be taken as a step down.
@@ -46,18 +46,18 @@ pub proof fn one_level_in(shape: Shape, passes: [Int], level: Int) {
   if level + 1 < shape.outer.size { one_level_in(inner, passes, level) }
 }
 
-// A row of a nest is a row of one of its passes.
+// A run of a nest is a run of one of its passes.
 pub proof fn within_pass(shape: Shape, passes: [Int]) {
   require 0 < shape.outer.size <= passes.size
 
   spec top = shape.outer.size - 1
   spec inner = shape.pass(passes[top])
-  claim shape.row(passes) == inner.row(passes) and shape.count_at(passes, top) == shape.pass_count()
+  claim shape.run(passes) == inner.run(passes) and shape.count_at(passes, top) == shape.pass_count()
   claim every level in 0..top {
     shape.count_at(passes, level) == inner.count_at(passes, level)
   }
 
-  claim shape.has_row(passes) == (shape.pass_count() >= 1 and inner.has_row(passes))
+  claim shape.has_run(passes) == (shape.pass_count() >= 1 and inner.has_run(passes))
   claim shape.reaches(passes)
     == ((passes[top] == 0 or 0 < passes[top] < shape.pass_count()) and inner.reaches(passes))
   claim shape.offset(passes)
@@ -68,63 +68,63 @@ pub proof fn within_pass(shape: Shape, passes: [Int]) {
     }
 }
 
-pub proof fn first_row(shape: Shape, passes: [Int]) {
+pub proof fn first_run(shape: Shape, passes: [Int]) {
   require shape.outer.size <= passes.size, every level in 0..shape.outer.size { passes[level] == 0 }
   decreases shape.outer.size
   claim shape.reaches(passes) and shape.offset(passes) == 0
-  claim shape.row(passes) == Shape { ..shape, outer: [] }
+  claim shape.run(passes) == Shape { ..shape, outer: [] }
 
-  if shape.outer.size > 0 { first_row(shape.pass(0), passes) }
+  if shape.outer.size > 0 { first_run(shape.pass(0), passes) }
 }
 
-pub proof fn row_is_at_its_offset(shape: Shape, passes: [Int]) {
+pub proof fn run_is_at_its_offset(shape: Shape, passes: [Int]) {
   require shape.reaches(passes)
   decreases shape.outer.size
 
   spec all = shape.addresses()
-  spec row = shape.row(passes)
+  spec run = shape.run(passes)
   claim shape.offset(passes) < all.size
-  claim shape.has_row(passes) == (all[shape.offset(passes)] != no_address)
-  claim if shape.has_row(passes) {
-    row.count >= 1
-      and shape.row_end(passes) <= all.size
-      and all[shape.offset(passes)..shape.row_end(passes)]
-        == spaced(row.start, row.stride, row.count)
+  claim shape.has_run(passes) == (all[shape.offset(passes)] != no_address)
+  claim if shape.has_run(passes) {
+    run.count >= 1
+      and shape.run_end(passes) <= all.size
+      and all[shape.offset(passes)..shape.run_end(passes)]
+        == spaced(run.start, run.stride, run.count)
   }
 
   if shape.outer.size > 0 {
     within_pass(shape, passes)
     number = passes[shape.outer.size - 1]
     if shape.pass_count() >= 1 {
-      row_is_at_its_offset(shape.pass(number), passes)
+      run_is_at_its_offset(shape.pass(number), passes)
       around_pass(shape, number)
     }
   }
 }
 
-pub proof fn last_row(shape: Shape, passes: [Int]) {
-  require shape.reaches(passes), shape.has_row(passes), shape.is_last(passes, shape.outer.size)
+pub proof fn last_run(shape: Shape, passes: [Int]) {
+  require shape.reaches(passes), shape.has_run(passes), shape.is_last(passes, shape.outer.size)
   decreases shape.outer.size
-  claim shape.row_end(passes) == shape.addresses().size
+  claim shape.run_end(passes) == shape.addresses().size
 
   if shape.outer.size > 0 {
     within_pass(shape, passes)
-    last_row(shape.pass(passes[shape.outer.size - 1]), passes)
+    last_run(shape.pass(passes[shape.outer.size - 1]), passes)
   }
 }
 
-pub proof fn next_row(shape: Shape, before: [Int], after: [Int], level: Int) {
-  require shape.reaches(before), shape.has_row(before), shape.advances(before, after, level)
+pub proof fn next_run(shape: Shape, before: [Int], after: [Int], level: Int) {
+  require shape.reaches(before), shape.has_run(before), shape.advances(before, after, level)
   decreases shape.outer.size
-  claim shape.reaches(after) and shape.offset(after) == shape.row_end(before)
+  claim shape.reaches(after) and shape.offset(after) == shape.run_end(before)
 
   top = shape.outer.size - 1
   within_pass(shape, before)
   if level == top {
-    last_row(shape.pass(before[top]), before)
-    first_row(shape.pass(after[top]), after)
+    last_run(shape.pass(before[top]), before)
+    first_run(shape.pass(after[top]), after)
   } else {
-    next_row(shape.pass(before[top]), before, after, level)
+    next_run(shape.pass(before[top]), before, after, level)
   }
 }
 
@@ -148,7 +148,7 @@ pub proof fn fixing_a_loop(shape: Shape, passes: [Int], level: Int) {
   spec outer = shape.inside(passes, level + 1)
   spec inner = shape.inside(passes, level)
   claim inner.start == stepped(outer.start, fixed.stride, number) and inner.stride == outer.stride
-  claim inner.count == outer.count + fixed.row_growth * number
+  claim inner.count == outer.count + fixed.run_growth * number
   claim every at in 0..level {
     inner.outer[at].count == outer.outer[at].count + (fixed.growth.get(at) else 0) * number
   }
@@ -161,18 +161,18 @@ pub proof fn has_an_address(shape: Shape) {
   claim if are_real(shape.addresses()) { shape.pass_count() >= 1 }
 }
 
-// A row shows that each loop has made at least as many passes as it took to get there.
-pub proof fn row_shows_passes(shape: Shape, passes: [Int], depth: Int, made: Int) {
+// A run shows that each loop has made at least as many passes as it took to get there.
+pub proof fn run_shows_passes(shape: Shape, passes: [Int], depth: Int, made: Int) {
   require shape.reaches(passes),
-    shape.has_row(passes),
+    shape.has_run(passes),
     0 <= depth <= shape.outer.size <= passes.size
-  require made <= if depth == 0 { shape.row(passes).count } else { passes[depth - 1] + 1 }
+  require made <= if depth == 0 { shape.run(passes).count } else { passes[depth - 1] + 1 }
   decreases shape.outer.size
   claim shape.ever_makes(depth, made)
 
   if shape.outer.size > 0 {
     if depth < shape.outer.size {
-      row_shows_passes(shape.pass(passes[shape.outer.size - 1]), passes, depth, made)
+      run_shows_passes(shape.pass(passes[shape.outer.size - 1]), passes, depth, made)
     }
   }
 }
@@ -235,13 +235,13 @@ pub proof fn more_passes_still_repeat(nest: Shape, whole: Shape, from: Int, pass
   }
 }
 
-pub proof fn real_through_row(shape: Shape, passes: [Int]) {
-  require shape.reaches(passes), shape.has_row(passes)
+pub proof fn real_through_run(shape: Shape, passes: [Int]) {
+  require shape.reaches(passes), shape.has_run(passes)
   require are_real(shape.addresses().first_items(shape.offset(passes)))
-  claim 0 <= shape.row_end(passes)
-    and are_real(shape.addresses().first_items(shape.row_end(passes)))
+  claim 0 <= shape.run_end(passes)
+    and are_real(shape.addresses().first_items(shape.run_end(passes)))
 
-  row_is_at_its_offset(shape, passes)
+  run_is_at_its_offset(shape, passes)
 }
 
 // A loop around enough passes repeats enough, if its first pass does.
@@ -259,35 +259,35 @@ pub proof fn first_executions_repeat(shape: Shape, passes: Int) {
 }
 
 // Whether each loop that seems to have made enough passes, by these numbers, really has.
-pub spec fn has_made(shape: Shape, longest_row: Int, last_passes: [Int], enough: Int) -> Bool {
-  (longest_row < enough or shape.ever_makes(0, enough)) and every level in 0..last_passes.size {
+pub spec fn has_made(shape: Shape, longest_run: Int, last_passes: [Int], enough: Int) -> Bool {
+  (longest_run < enough or shape.ever_makes(0, enough)) and every level in 0..last_passes.size {
     last_passes[level] + 1 < enough or shape.ever_makes(level + 1, enough)
   }
 }
 
-pub proof fn row_has_made(shape: Shape, passes: [Int], enough: Int) {
+pub proof fn run_has_made(shape: Shape, passes: [Int], enough: Int) {
   require shape.reaches(passes), are_real(shape.addresses()), passes.size == shape.outer.size
-  claim shape.has_row(passes) and has_made(shape, shape.row(passes).count, passes, enough)
+  claim shape.has_run(passes) and has_made(shape, shape.run(passes).count, passes, enough)
 
-  row_is_at_its_offset(shape, passes)
-  if shape.row(passes).count >= enough { row_shows_passes(shape, passes, 0, enough) }
+  run_is_at_its_offset(shape, passes)
+  if shape.run(passes).count >= enough { run_shows_passes(shape, passes, 0, enough) }
 }
 
-// The first `taken` addresses of a row that begins among the shape's first `count`.
-pub proof fn row_of_first(shape: Shape, passes: [Int], count: Int, taken: Int) {
+// The first `taken` addresses of a run that begins among the shape's first `count`.
+pub proof fn run_of_first(shape: Shape, passes: [Int], count: Int, taken: Int) {
   spec from = shape.offset(passes)
-  spec row = shape.row(passes)
+  spec run = shape.run(passes)
 
   require shape.reaches(passes),
     from < count <= shape.addresses().size,
     are_real(shape.addresses()[..count])
-  require taken == min(row.count, count - from)
+  require taken == min(run.count, count - from)
 
-  claim shape.has_row(passes) and taken > 0
+  claim shape.has_run(passes) and taken > 0
   claim shape.addresses()[..from + taken]
-    == shape.addresses()[..from] + spaced(row.start, row.stride, taken)
+    == shape.addresses()[..from] + spaced(run.start, run.stride, taken)
 
-  row_is_at_its_offset(shape, passes)
+  run_is_at_its_offset(shape, passes)
 }
 
 pub proof fn real_pass(shape: Shape, number: Int) {
@@ -305,13 +305,13 @@ pub proof fn one_more_step(start: u64, stride: u64, count: Int) {
   claim stepped(start, stride, 0) == start
 }
 
-pub proof fn through_row(shape: Shape, passes: [Int]) {
+pub proof fn through_run(shape: Shape, passes: [Int]) {
   require shape.reaches(passes), are_real(shape.addresses())
 
-  spec row = shape.row(passes)
-  claim shape.has_row(passes) and row.count > 0 and shape.row_end(passes) <= shape.addresses().size
-  claim shape.addresses()[..shape.row_end(passes)]
-    == shape.addresses()[..shape.offset(passes)] + spaced(row.start, row.stride, row.count)
+  spec run = shape.run(passes)
+  claim shape.has_run(passes) and run.count > 0 and shape.run_end(passes) <= shape.addresses().size
+  claim shape.addresses()[..shape.run_end(passes)]
+    == shape.addresses()[..shape.offset(passes)] + spaced(run.start, run.stride, run.count)
 
-  row_is_at_its_offset(shape, passes)
+  run_is_at_its_offset(shape, passes)
 }
