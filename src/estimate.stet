@@ -1,13 +1,13 @@
-// Estimates what a swap would gain, by running the whole loop body through a cache in both orders.
+// Estimates what a new order or tiles would gain, by running the whole loop body through a cache.
 import ./body { Body }
 import ./cache { Geometry }
 import ./recording { Recording }
 import ./streaming { StripCache }
 import ./strips
-import ./swapped { SwappedRun }
+import ./reordered { ReorderedCache }
 import ./tiles { Side }
 
-// Cache misses in the trace's order, and after the swap.
+// Cache misses in the trace's order, and in the new order.
 pub data Estimate { accesses: Int, before: Int, after: Size }
 
 pub const min_gain_percent = 10
@@ -18,14 +18,14 @@ pub fn gains_enough(misses: Estimate) -> Bool {
 
 pub fn misses(recording: Recording, body: Body, geometry: Geometry) -> Estimate {
   var original = StripCache.new(geometry), accesses = 0
-  var swapped = SwappedRun.new(recording, body, geometry)
+  var reordered = ReorderedCache.new(recording, body, geometry)
   strips.replay(recording, body, strip => {
     accesses += strip.passes * strip.lanes.size
     original.run(strip)
-    swapped.add(strip)
+    reordered.add(strip)
   })
 
-  Estimate { accesses, before: original.misses(), after: swapped.finish() }
+  Estimate { accesses, before: original.misses(), after: reordered.finish() }
 }
 
 // The estimate for leaving the loops as they are.
@@ -51,7 +51,7 @@ pub fn misses_after(
   tile_side: Side? = none,
   pieces: Int = default_pieces,
 ) -> Int {
-  var swapped = SwappedRun.new(recording, body, geometry, tile_side, pieces)
-  strips.replay(recording, body, strip => swapped.add(strip))
-  swapped.finish()
+  var reordered = ReorderedCache.new(recording, body, geometry, tile_side, pieces)
+  strips.replay(recording, body, strip => reordered.add(strip))
+  reordered.finish()
 }

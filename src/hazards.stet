@@ -1,4 +1,4 @@
-// Checks every access in a walk's loops for one that the swap would reverse.
+// Checks every access in a walk's loops for one that the plan would reverse.
 part proofs/hazards
 
 import ./body { Body, Member }
@@ -28,7 +28,7 @@ pub data Reversal {
 const all_of_memory = Span { low: 0, high: u64.max_value() }
 
 pub fn first_reversal(recording: Recording, body: Body) -> Reversal? {
-  // If it finds none, the swap reverses no write and another access by any of the members.
+  // If it finds none, the plan reverses no write and another access by any of the members.
   claim if result is none { is_safe_among(recording, body, body.members) }
 
   at_risk = footprints_at_risk(recording, body)
@@ -165,7 +165,7 @@ fn Footprint.may_conflict_with(self, other: Footprint) -> Bool {
 }
 
 // Whether the formulas show that no two iterations of a sweep can conflict, as in `a[y][x] *= 2`.
-// A swap keeps the order within an iteration, and that of the sweeps, so it then reverses nothing.
+// A plan keeps the order within an iteration, and that of the sweeps, so it then reverses nothing.
 fn updates_in_place(recording: Recording, body: Body, at_risk: [Footprint]) -> Bool {
   proved require every footprint in at_risk {
     body.members.has(footprint.member) and footprint.is_right(recording)

@@ -1,5 +1,4 @@
-// The analysis as it was before it was tuned, an access at a time. The fast one is compared with
-// it.
+// Slow, plain models of the analysis, which go an access at a time. The tests compare it with them.
 import random
 import ./body { Body, Member, PerPass, Place }
 import ./cache { Cache, Geometry }
@@ -85,8 +84,8 @@ fn replay(
 
     Member { id, place, per_pass, .. } = body.members[index]
     is_inside = match place {
-      :walker | :after => previous.is_swapped
-      :before => next.is_swapped
+      :walker | :after => previous.is_reordered
+      :before => next.is_reordered
       :unknown => previous != next and next.restarted != new_sweep
     }
 
@@ -122,7 +121,7 @@ fn slot_between(previous: Iteration, next: Iteration, place: Place) -> Slot {
   }
 }
 
-// Returns the body's misses in the trace's order, and after the swap.
+// Returns the body's misses in the trace's order, and in the new order.
 pub fn misses(recording: Recording, body: Body, geometry: Geometry) -> (Int, Int) {
   var original = Cache.new(geometry)
   for (id, address, _) in in_the_loops(recording, body) {
@@ -136,7 +135,7 @@ pub fn misses(recording: Recording, body: Body, geometry: Geometry) -> (Int, Int
   })
 
   after = misses_in_new_loops(recording, body, geometry, (point, level) => {
-    loops = orders[point[0]] else panic("the swap applies to it")
+    loops = orders[point[0]] else panic("the plan applies to it")
     needed = loops.find_last_where(at => at < loops.size - level) else -1
     [point[0]] + loops[..needed + 1].map(at => point[at + 1])
   })
@@ -191,7 +190,7 @@ fn misses_in_new_loops(
   var schedule = Schedule.new(body.plan), by_position = Map<Int, List<Int>>()
   for point in points(walker) {
     iteration = schedule.next(walker) else panic("each point has an iteration")
-    if iteration.is_swapped { by_position[iteration.position] = point }
+    if iteration.is_reordered { by_position[iteration.position] = point }
   }
 
   // A loop's top comes before all that has its key's variables, and its bottom after.
@@ -235,8 +234,8 @@ pub fn in_tiles(point: [Int], reach: Int, side: Int) -> List<Int> {
   tiled
 }
 
-// Returns the first access that a swap could move ahead of a conflicting one, and the byte at which
-// it would. It looks at every byte of every member's accesses.
+// Returns the first access that the plan could move ahead of a conflicting one, and the byte at
+// which it would. It looks at every byte of every member's accesses.
 pub fn first_reversal(recording: Recording, body: Body) -> (Id, u64, Bool)? {
   var histories = Map<u64, History>()
   for (id, address, slot, _) in replay(recording, body) {

@@ -59,7 +59,7 @@ pub spec fn passes_of(recording: Recording, body: Body, act: Act) -> (Pass, Pass
   )
 }
 
-// Whether the swap could reverse a write and another access to the same byte.
+// Whether the plan could reverse a write and another access to the same byte.
 pub spec fn could_reverse(recording: Recording, body: Body, earlier: Act, later: Act) -> Bool {
   opaque
 

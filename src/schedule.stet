@@ -1,8 +1,8 @@
-// Says where each iteration of a column-wise walk would come if its loops were swapped.
+// Says where each iteration of a column-wise walk would come if its loops were reordered.
 //
 // An iteration is one access by the walking instruction. A sweep is one execution of the loops that
 // the plan rearranges, and iterations only move within their sweep. An access that the plan doesn't
-// apply to is a sweep by itself. Here, "the swap" is whichever order the plan has.
+// apply to is a sweep by itself.
 part proofs/schedule
 
 import ./folded { Folded, Piece, piece_is_at_its_offset }
@@ -20,10 +20,10 @@ pub const new_sweep = Int.max_value()
 pub const spare_passes = 2
 
 pub data Iteration {
-  position: Int,  // Iterations run in this order after the swap. Some numbers may be skipped.
+  position: Int,  // The reordered loops run the iterations by this. Some numbers may be skipped.
   sweep: Int,  // These count from 0.
   restarted: Int,  // How many loops begin again here. It's `new_sweep` at a sweep's start.
-  is_swapped: Bool = false,  // Whether it's in a nest that the swap applies to.
+  is_reordered: Bool = false,  // Whether it's in a nest that the plan applies to.
   step: Int = 0,  // If so, how many positions later the innermost loop's next pass comes.
 }
 
@@ -41,14 +41,14 @@ pub type Schedule {
   next_piece: Int = 0,
   next_base: Int = 0,  // The first position that's left for later pieces.
 
-  // The rest of the current run, or of a piece that the swap doesn't apply to.
+  // The rest of the current run, or of a piece that the plan doesn't apply to.
   left: Int = 0,
   pub readonly step: Int = 1,
-  swapped: SwappedNest? = none,
+  reordered: ReorderedNest? = none,
 }
 
 // An iteration's position is `base`, plus each loop's variable times its weight.
-type SwappedNest {
+type ReorderedNest {
   nest: Nest,  // As the plan takes the source to have it.
   depth: Int,  // How many loops a sweep has.
   base: Int,
@@ -80,7 +80,7 @@ spec fn share_a_sweep(nest: Nest, formula: Formula, plan: Plan, first: Pass, sec
     and are_in_one_sweep(formula, plan.depth(nest) - 1, first.iteration, second.iteration)
 }
 
-// Which loop comes at that place after the swap. The outermost is 0.
+// Which loop comes at that place in the new order. The outermost is 0.
 spec fn loop_at(nest: Nest, plan: Plan, place: Int) -> Int {
   require 0 <= plan.reach < nest.loops.size
 
@@ -97,7 +97,7 @@ spec fn loop_at(nest: Nest, plan: Plan, place: Int) -> Int {
   }
 }
 
-// Whether two points first differ at that place after the swap, and `first` is the lower there.
+// Whether two points first differ at that place in the new order, and `first` is the lower there.
 spec fn is_ahead(nest: Nest, plan: Plan, first: [Int], second: [Int], place: Int) -> Bool {
   require 0 <= plan.reach < nest.loops.size
 
@@ -116,8 +116,8 @@ pub spec fn runs_first_in(piece: Piece, plan: Plan, first: Pass, second: Pass) -
     and any place in 0..nest.loops.size { is_ahead(nest, plan, here, there, place) }
 }
 
-// Whether two passes are in one sweep, and the swapped loops would come to `first` before `second`.
-// The walker's iterations are numbered in the trace's order.
+// Whether two passes are in one sweep, and the reordered loops would come to `first` before
+// `second`. The walker's iterations are numbered in the trace's order.
 pub spec fn runs_first(walker: Folded, plan: Plan, first: Pass, second: Pass) -> Bool {
   opaque
 
@@ -175,8 +175,8 @@ pub spec fn tiles_reverse(
   }
 }
 
-// Positions are in the order of the swapped loops.
-pub proof fn positions_follow_the_swap(walker: Folded, plan: Plan, first: Pass, second: Pass) {
+// Positions are in the order of the reordered loops.
+pub proof fn positions_follow_the_plan(walker: Folded, plan: Plan, first: Pass, second: Pass) {
   require runs_first(walker, plan, first, second), first.shift.abs() <= 1, second.shift.abs() <= 1
   claim first.position(walker, plan) < second.position(walker, plan)
 
@@ -188,7 +188,7 @@ pub proof fn positions_follow_the_swap(walker: Folded, plan: Plan, first: Pass, 
     (here, there) = (first.within(walker, at), second.within(walker, at))
     position_in_piece(walker, plan, at, here.iteration)
     position_in_piece(walker, plan, at, there.iteration)
-    ranks_follow_the_swap(walker.pieces[at], plan, here, there)
+    ranks_follow_the_plan(walker.pieces[at], plan, here, there)
   }
 }
 
@@ -214,7 +214,7 @@ pub inline fn Schedule.next(edit self, addresses: Folded) -> Iteration? {
 
   if @left > 0 {
     @left -= 1
-    @begin(@current.position + @step, if @swapped is none { new_sweep } else { 0 })
+    @begin(@current.position + @step, if @reordered is none { new_sweep } else { 0 })
     proof if (old self).follows(addresses) { goes_along(old self, self, addresses, 1) }
   } else if not @next_run(addresses) {
     if @next_piece == addresses.pieces.size { return none }
@@ -225,10 +225,10 @@ pub inline fn Schedule.next(edit self, addresses: Folded) -> Iteration? {
   @current
 }
 
-// Returns how many more iterations the current run has, if the swap applies to it. Each comes
+// Returns how many more iterations the current run has, if the plan applies to it. Each comes
 // `step` positions after the one before.
 pub fn Schedule.left_in_run(self) -> Int {
-  if @swapped is none { 0 } else { @left }
+  if @reordered is none { 0 } else { @left }
 }
 
 // Passes over some of those, and returns the last.
@@ -257,8 +257,8 @@ inline fn Schedule.begin(edit self, position: Int, restarted: Int) {
     position,
     sweep,
     restarted,
-    is_swapped: @swapped is not none,
-    step: if @swapped is none { 0 } else { @step },
+    is_reordered: @reordered is not none,
+    step: if @reordered is none { 0 } else { @step },
   }
 }
 
@@ -270,12 +270,12 @@ fn Schedule.next_run(edit self, addresses: Folded) -> Bool {
       and (result or given == addresses.offset(@next_piece))
   }
 
-  edit swapped = @swapped else return false
+  edit reordered = @reordered else return false
   :regular(formula) = addresses.pieces[@next_piece - 1] else panic("a nest is a formula")
-  level = formula.advance(edit swapped.passes) else return false
-  @left = formula.run_at(swapped.passes).count - 1
-  position = swapped.run_position()
-  @begin(position, if level + 1 < swapped.depth { level + 1 } else { new_sweep })
+  level = formula.advance(edit reordered.passes) else return false
+  @left = formula.run_at(reordered.passes).count - 1
+  position = reordered.run_position()
+  @begin(position, if level + 1 < reordered.depth { level + 1 } else { new_sweep })
   proof if (old self).follows(addresses) { goes_to_next_run(old self, self, addresses, level) }
   true
 }
@@ -291,25 +291,25 @@ fn Schedule.begin_piece(edit self, addresses: Folded) {
   @next_piece += 1
   base = @next_base
   if piece is :regular(formula) and @plan.loops_of(piece) is some((nest, source)) {
-    (weights, volume) = swapped_weights(nest, source, @plan)
+    (weights, volume) = weights_in_new_order(nest, source, @plan)
     point = List.filled(nest.loops.size, 0)
     (depth, passes) = (@plan.depth(nest), formula.first_passes())
-    var swapped = SwappedNest { nest: source, depth, base, weights, passes, point }
+    var reordered = ReorderedNest { nest: source, depth, base, weights, passes, point }
     (@left, @step, @next_base) = (formula.first.count - 1, weights[weights.size - 1], base + volume)
-    position = swapped.run_position()
-    proof shape.through_run(formula.shape(), swapped.passes)
-    prove swapped.passes == formula.shape().spot(0).passes
-    @swapped = swapped
+    position = reordered.run_position()
+    proof shape.through_run(formula.shape(), reordered.passes)
+    prove reordered.passes == formula.shape().spot(0).passes
+    @reordered = reordered
     @begin(position, new_sweep)
   } else {
     size = piece.size()
     (@left, @step, @next_base) = (size - 1, 1, base + size)
-    @swapped = none
+    @reordered = none
     @begin(base, new_sweep)
   }
 }
 
-fn SwappedNest.run_position(edit self) -> Int {
+fn ReorderedNest.run_position(edit self) -> Int {
   claim result == @base + dot(@weights, @nest.point_in(Spot { passes: @passes }), @nest.loops.size)
 
   @nest.locate_run(@passes, edit @point)
@@ -332,21 +332,22 @@ pub data Grid { start: Int, step: Int, visit_sizes: List<Int> }
 // In some of a routine's calls, that loop may be outside the sweep.
 pub fn Grid.visit_size(self, level: Int) -> Int { @visit_sizes[min(level, @visit_sizes.size - 1)] }
 
-// Returns a grid for each nest that the swap applies to, in order.
+// Returns a grid for each nest that the plan applies to, in order.
 pub fn grids(addresses: Folded, plan: Plan) -> List<Grid> {
   var found = List<Grid>(), schedule = Schedule.new(plan)
   for _ in addresses.pieces {
     schedule.begin_piece(addresses)
-    swapped = schedule.swapped else continue
+    reordered = schedule.reordered else continue
 
     // A visit lasts for as long as that loop, and each one outside it, stays on its pass.
-    count = swapped.nest.loops.size
-    sweep_size = (schedule.next_base - swapped.base) / swapped.nest.volume(0, count - swapped.depth)
-    visit_sizes = List.filled_by(swapped.depth + 1, level => {
-      swapped.weights[count - swapped.depth..count - level].min() else sweep_size
+    count = reordered.nest.loops.size
+    sweep_size =
+      (schedule.next_base - reordered.base) / reordered.nest.volume(0, count - reordered.depth)
+    visit_sizes = List.filled_by(reordered.depth + 1, level => {
+      reordered.weights[count - reordered.depth..count - level].min() else sweep_size
     })
 
-    found.push(Grid { start: swapped.base, step: schedule.step, visit_sizes })
+    found.push(Grid { start: reordered.base, step: schedule.step, visit_sizes })
   }
 
   found
@@ -374,9 +375,9 @@ pub fn new_order(nest: Nest, plan: Plan) -> List<Int> {
   loops
 }
 
-// Numbers the points of the box around `source` in the swapped order, as digits make a number.
+// Numbers the points of the box around `source` in the reordered loops, as digits make a number.
 // Returns each loop's weight, and how many points there are.
-fn swapped_weights(nest: Nest, source: Nest, plan: Plan) -> (List<Int>, Int) {
+fn weights_in_new_order(nest: Nest, source: Nest, plan: Plan) -> (List<Int>, Int) {
   require 0 <= plan.reach < nest.loops.size, source.loops.size == nest.loops.size
   claim result.0 == weights_from(nest, source, plan, 0)
     and result.1 == volume_from(nest, source, plan, 0)

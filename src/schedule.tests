@@ -10,7 +10,7 @@ fn iterations(accesses: [Access], plan: Plan) -> List<Iteration> {
   all
 }
 
-fn addresses_after_swap(accesses: [Access], plan: Plan) -> List<u64> {
+fn reordered_addresses(accesses: [Access], plan: Plan) -> List<u64> {
   all = iterations(accesses, plan)
   expect all.size == accesses.size
   List
@@ -29,12 +29,12 @@ test "a swapped rectangle or triangle goes through memory in order" {
     if in_shape(shape, row, column) { [load(1, 9000 + 800 * row + 8 * column)] } else { [] }
   })
 
-  expect addresses_after_swap(accesses, inner_swap) == accesses.map(one => one.address).sorted()
+  expect reordered_addresses(accesses, inner_swap) == accesses.map(one => one.address).sorted()
 }
 
 test "a swap can reach past a middle loop" {
   cube = List.filled_by(125, at => load(1, 8 * (at / 25) + 64 * (at / 5 % 5) + 512 * (at % 5)))
-  expect addresses_after_swap(cube, Plan { reach: 2 }) == cube.map(one => one.address).sorted()
+  expect reordered_addresses(cube, Plan { reach: 2 }) == cube.map(one => one.address).sorted()
   expect iterations(cube, Plan { reach: 2 })[24..27].map(one => one.restarted) == [0, 2, 0]
 }
 
@@ -42,7 +42,7 @@ test "nothing moves out of its sweep" {
   frame = by_columns(5, 5, (row, column) => [load(1, 800 * row + 8 * column)])
   sorted = frame.map(one => one.address).sorted()
   accesses = frame + frame + frame + frame + [load(1, 7), load(1, 3)] + frame
-  expect addresses_after_swap(accesses, inner_swap)
+  expect reordered_addresses(accesses, inner_swap)
     == sorted + sorted + sorted + sorted + [7, 3] + sorted
   expect iterations(accesses, inner_swap)[99..103].map(one => one.sweep) == [3, 4, 5, 6]
 }
@@ -65,7 +65,7 @@ test "the second order moves the outer loop innermost, with the chain along the 
     ([8, 40, 200, 4000], 3, [40, 200, 4000, 8]),
   )
 
-  expect addresses_after_swap(nest_of(strides), Plan { reach, order: :second })
+  expect reordered_addresses(nest_of(strides), Plan { reach, order: :second })
     == nest_of(reordered).map(one => one.address)
 }
 
@@ -78,7 +78,7 @@ test "the loops that may move can take any order, and those further out stay" {
   )
 
   (accesses, plan) = (nest_of([0, 40, 8, 4000]), Plan { reach: 1, order })
-  expect addresses_after_swap(accesses, plan) == nest_of(reordered).map(one => one.address)
+  expect reordered_addresses(accesses, plan) == nest_of(reordered).map(one => one.address)
   expect [63, 64].map(at => iterations(accesses, plan)[at].sweep) == [0, 1]
 
   [grid] = grids(record(accesses).streams[0].addresses, plan) else panic("there's one nest")

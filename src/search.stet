@@ -1,4 +1,4 @@
-// Goes through the accesses of some of a loop body's members, for one that a swap would reverse.
+// Goes through the accesses of some of a loop body's members, for one that the plan would reverse.
 part proofs/search
 
 import ./body { Body, Member, Place }
@@ -26,7 +26,7 @@ inline fn is_in_a_window(access: Access, windows: [Span]) -> Bool {
   windows.any(window => window.low <= last and access.address <= window.high)
 }
 
-// Whether the swap reverses no two of the members' accesses that are both in windows.
+// Whether the plan reverses no two of the members' accesses that are both in windows.
 pub spec fn is_safe_within(
   recording: Recording,
   body: Body,

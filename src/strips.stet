@@ -8,7 +8,7 @@ import ./schedule { Iteration, Schedule }
 import ./trace { ByteCount }
 import ./turns { Turns }
 
-// The positions that an access could have after the swap.
+// The positions that an access could have in the new order.
 pub data Slot { earliest: Int, latest: Int, sweep: Int }
 
 // An access that's made on each pass of a strip. `address` and `slot` are the first pass's.
@@ -159,6 +159,6 @@ inline fn slot_between(previous: Iteration, next: Iteration, member: Member) -> 
 }
 
 inline fn slot_in(iteration: Iteration) -> Slot? {
-  if not iteration.is_swapped { return none }
+  if not iteration.is_reordered { return none }
   Slot { earliest: iteration.position, latest: iteration.position, sweep: iteration.sweep }
 }

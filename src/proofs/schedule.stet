@@ -27,7 +27,7 @@ spec fn has_room_for(source: Nest, point: [Int]) -> Bool {
     and every at in 0..point.size { 0 <= point[at] < room_of(source, at) }
 }
 
-// How many points the loops from that place in have, after the swap.
+// How many points the loops from that place in have, in the new order.
 spec fn volume_from(nest: Nest, source: Nest, plan: Plan, place: Int) -> Int {
   opaque
 
@@ -148,7 +148,7 @@ proof fn rank_of_pass(nest: Nest, source: Nest, formula: Formula, plan: Plan, pa
   sums.one_value_differs(weights_from(nest, source, plan, 0), own, point, count - 1, count)
 }
 
-proof fn ranks_follow_the_swap(piece: Piece, plan: Plan, first: Pass, second: Pass) {
+proof fn ranks_follow_the_plan(piece: Piece, plan: Plan, first: Pass, second: Pass) {
   require runs_first_in(piece, plan, first, second), first.shift.abs() <= 1, second.shift.abs() <= 1
   require piece is :regular(formula) and shape.are_real(formula.addresses())
   claim first.rank_in(piece, plan) < second.rank_in(piece, plan)
@@ -245,8 +245,9 @@ proof fn position_in_piece(walker: Folded, plan: Plan, at: Int, number: Int) {
 }
 
 pub spec fn Schedule.given(self, walker: Folded) -> Int {
-  if @swapped is some(swapped) and walker.pieces.get(@next_piece - 1) is some(:regular(formula)) {
-    walker.offset(@next_piece - 1) + formula.shape().run_end(swapped.passes) - @left
+  if @reordered is some(reordered)
+      and walker.pieces.get(@next_piece - 1) is some(:regular(formula)) {
+    walker.offset(@next_piece - 1) + formula.shape().run_end(reordered.passes) - @left
   } else {
     walker.offset(@next_piece) - @left
   }
@@ -264,7 +265,7 @@ pub spec fn Schedule.follows(self, walker: Folded) -> Bool {
 
   if @next_base != base_of(walker, @plan, @next_piece) { return false }
   piece = walker.pieces.get(@next_piece - 1)
-    else return @next_piece == 0 and @left == 0 and @swapped is none
+    else return @next_piece == 0 and @left == 0 and @reordered is none
   (base, number) = (base_of(walker, @plan, @next_piece - 1), @number(walker))
   if @left < 0 or number < 0 or @current.position != base + rank_in(piece, @plan, number) {
     return false
@@ -272,18 +273,18 @@ pub spec fn Schedule.follows(self, walker: Folded) -> Bool {
 
   if @current.step != step_in(piece, @plan) { return false }
 
-  swapped = @swapped else return @plan.loops_of(piece) is none and @step == 1
+  reordered = @reordered else return @plan.loops_of(piece) is none and @step == 1
   :regular(formula) = piece else return false
   (nest, source) = @plan.loops_of(piece) else return false
   spot = formula.shape().spot(number)
-  swapped.nest == source
-    and swapped.base == base
-    and swapped.weights == weights_from(nest, swapped.nest, @plan, 0)
-    and swapped.weights.last() == @step
+  reordered.nest == source
+    and reordered.base == base
+    and reordered.weights == weights_from(nest, reordered.nest, @plan, 0)
+    and reordered.weights.last() == @step
     and formula.shape().reaches(spot.passes)
     and formula.shape().has_run(spot.passes)
     and formula.shape().run_end(spot.passes) <= formula.addresses().size
-    and swapped.passes == spot.passes
+    and reordered.passes == spot.passes
     and spot.at + @left + 1 == formula.shape().run(spot.passes).count
 }
 
@@ -307,35 +308,37 @@ proof fn goes_along(before: Schedule, after: Schedule, walker: Folded, count: In
     after == Schedule { ..before, left: after.left, current: after.current }
   require after.left == before.left - count,
     after.current.position == before.current.position + count * before.step
-  require after.current.step == if before.swapped is none { 0 } else { before.step }
+  require after.current.step == if before.reordered is none { 0 } else { before.step }
   claim after.follows(walker)
 
   unfold before.follows(walker)
-  if before.swapped is some(swapped) and walker.pieces[before.next_piece - 1] is :regular(formula) {
-    (nest, number) = (swapped.nest, before.number(walker))
+  if before.reordered is some(reordered)
+      and walker.pieces[before.next_piece - 1] is :regular(formula) {
+    (nest, number) = (reordered.nest, before.number(walker))
     shape.further_along_run(formula.shape(), number, count)
     loops.along_run(nest, formula.shape().spot(number))
     sums.one_value_differs(
-      swapped.weights,
+      reordered.weights,
       nest.point_at(formula, number),
       nest.point_at(formula, number + count),
       nest.loops.size - 1,
       nest.loops.size,
     )
     (here, there) = (nest.point_at(formula, number), nest.point_at(formula, number + count))
-    prove dot(swapped.weights, there, nest.loops.size)
-      == dot(swapped.weights, here, nest.loops.size) + count * before.step
+    prove dot(reordered.weights, there, nest.loops.size)
+      == dot(reordered.weights, here, nest.loops.size) + count * before.step
   }
 }
 
 proof fn goes_to_next_run(before: Schedule, after: Schedule, walker: Folded, level: Int) {
   require before.follows(walker),
     before.left == 0,
-    after == Schedule { ..before, left: after.left, current: after.current, swapped: after.swapped }
-  require before.swapped is some(was)
-    and after.swapped is some(now)
+    after
+      == Schedule { ..before, left: after.left, current: after.current, reordered: after.reordered }
+  require before.reordered is some(was)
+    and after.reordered is some(now)
     and walker.pieces.get(before.next_piece - 1) is some(:regular(formula))
-    and now == SwappedNest { ..was, passes: now.passes, point: now.point }
+    and now == ReorderedNest { ..was, passes: now.passes, point: now.point }
     and formula.shape().advances(was.passes, now.passes, level)
     and after.current.step == before.step
     and after.left == formula.shape().run(now.passes).count - 1
@@ -344,7 +347,7 @@ proof fn goes_to_next_run(before: Schedule, after: Schedule, walker: Folded, lev
         + dot(now.weights, now.nest.point_in(Spot { passes: now.passes }), now.nest.loops.size)
   claim after.follows(walker) and after.given(walker) == before.given(walker) + 1
 
-  if after.swapped is some(now) and walker.pieces[before.next_piece - 1] is :regular(formula) {
+  if after.reordered is some(now) and walker.pieces[before.next_piece - 1] is :regular(formula) {
     number = before.number(walker)
     shape.next_run(formula.shape(), formula.shape().spot(number).passes, now.passes, level)
     shape.through_run(formula.shape(), now.passes)

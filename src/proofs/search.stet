@@ -159,10 +159,10 @@ proof fn reversal_shows_in_positions(scope: Scope, earlier: Act, later: Act) {
   (c, d) = passes_of(scope.recording, scope.body, later)
 
   // Either access may be in either of its passes.
-  if runs_first(walker, plan, c, a) { schedule.positions_follow_the_swap(walker, plan, c, a) }
-  if runs_first(walker, plan, c, b) { schedule.positions_follow_the_swap(walker, plan, c, b) }
-  if runs_first(walker, plan, d, a) { schedule.positions_follow_the_swap(walker, plan, d, a) }
-  if runs_first(walker, plan, d, b) { schedule.positions_follow_the_swap(walker, plan, d, b) }
+  if runs_first(walker, plan, c, a) { schedule.positions_follow_the_plan(walker, plan, c, a) }
+  if runs_first(walker, plan, c, b) { schedule.positions_follow_the_plan(walker, plan, c, b) }
+  if runs_first(walker, plan, d, a) { schedule.positions_follow_the_plan(walker, plan, d, a) }
+  if runs_first(walker, plan, d, b) { schedule.positions_follow_the_plan(walker, plan, d, b) }
 }
 
 proof fn one_more_is_unseen(scope: Scope, shadow: Shadow, act: Act) {

@@ -1,6 +1,6 @@
-// Runs each sweep through a cache, in the order that a swap or tiles would give it.
+// Runs each sweep through a cache, in the order that a plan or tiles would give it.
 //
-// A strip's lane is kept as one column, whose accesses are `step` positions apart. The swapped
+// A strip's lane is kept as one column, whose accesses are `step` positions apart. The new
 // order goes across the columns, a round of `step` positions at a time.
 //
 // With tiles, a round is one tile, and a column has `side` accesses next to each other in each
@@ -44,7 +44,7 @@ type Held {
 // An entry that has an access in the current round, `offset` moments from its start.
 data Crossing { offset: Int, rank: u32, size: u16, address: u64, stride: u64, end_round: Int }
 
-pub type SwappedRun {
+pub type ReorderedCache {
   cache: Cache,
   walker: Id,
   itinerary: Itinerary,
@@ -72,18 +72,18 @@ pub type SwappedRun {
 }
 
 // For tiles, the body's plan has to be the second order.
-pub fn SwappedRun.new(
+pub fn ReorderedCache.new(
   recording: Recording,
   body: Body,
   geometry: Geometry,
   tile_side: Side? = none,
   enough: Int = Int.max_value(),
-) -> SwappedRun {
+) -> ReorderedCache {
   walker = body.members[0].id
   addresses = recording.streams[walker].addresses
   tiling = tile_side.map(side => Tiling.new(addresses, body.plan, side))
   itinerary = Itinerary.new(addresses, body, tiling)
-  SwappedRun {
+  ReorderedCache {
     cache: Cache.new(geometry),
     walker,
     itinerary,
@@ -94,7 +94,7 @@ pub fn SwappedRun.new(
 }
 
 // Takes the strips in the trace's order.
-pub fn SwappedRun.add(edit self, strip: Strip) {
+pub fn ReorderedCache.add(edit self, strip: Strip) {
   if strip.passes == 1 { return @add_singles(strip.lanes) }
 
   // A lane that's a step ahead comes to each position a pass before the others do.
@@ -111,13 +111,13 @@ pub fn SwappedRun.add(edit self, strip: Strip) {
 }
 
 // Returns the misses of all the sweeps.
-pub fn SwappedRun.finish(take self) -> Int {
+pub fn ReorderedCache.finish(take self) -> Int {
   @run_held()
   @run_held()  // This is what was beyond.
   @misses
 }
 
-fn SwappedRun.add_singles(edit self, lanes: [Lane]) {
+fn ReorderedCache.add_singles(edit self, lanes: [Lane]) {
   var at = 0
   while at < lanes.size {
     if SideLoop.at_start_of(lanes[at..]) is some(found) {
@@ -131,7 +131,7 @@ fn SwappedRun.add_singles(edit self, lanes: [Lane]) {
   }
 }
 
-fn SwappedRun.add_side_loop(edit self, take found: SideLoop, slot: Slot) {
+fn ReorderedCache.add_side_loop(edit self, take found: SideLoop, slot: Slot) {
   position = @position_of(slot)
   edit held = if @is_beyond(slot.sweep, position) { @beyond } else { @held }
   entry = Entry { position, address: u64(held.side_loops.size), size: side_loop }
@@ -139,11 +139,11 @@ fn SwappedRun.add_side_loop(edit self, take found: SideLoop, slot: Slot) {
   held.side_loops.push(found)
 }
 
-inline fn SwappedRun.position_of(self, slot: Slot) -> Int {
+inline fn ReorderedCache.position_of(self, slot: Slot) -> Int {
   if @tiling is some(tiling) { tiling.earliest(slot) } else { slot.earliest }
 }
 
-inline fn SwappedRun.add_lane(edit self, lane: Lane, passes: Int, step: Int) {
+inline fn ReorderedCache.add_lane(edit self, lane: Lane, passes: Int, step: Int) {
   if @itinerary.per_pass(lane.id) is some(own) {
     return @add_visits(lane, if own.is_at_top { :entering } else { :leaving })
   }
@@ -161,7 +161,7 @@ inline fn SwappedRun.add_lane(edit self, lane: Lane, passes: Int, step: Int) {
   }
 }
 
-fn SwappedRun.add_visits(edit self, lane: Lane, phase: Phase) {
+fn ReorderedCache.add_visits(edit self, lane: Lane, phase: Phase) {
   for one in @itinerary.visits(lane.id, lane.slot.earliest, @tiling) {
     entry = Entry { position: one.position, phase, address: lane.address, size: u16(lane.size) }
     edit held = if @is_beyond(lane.slot.sweep, one.position) { @beyond } else { @held }
@@ -169,11 +169,11 @@ fn SwappedRun.add_visits(edit self, lane: Lane, phase: Phase) {
   }
 }
 
-inline fn SwappedRun.is_beyond(self, sweep: Int, position: Int) -> Bool {
+inline fn ReorderedCache.is_beyond(self, sweep: Int, position: Int) -> Bool {
   sweep > @sweep or (@end is some(end) and position >= end)
 }
 
-inline fn SwappedRun.walk_to(edit self, sweep: Int, position: Int) {
+inline fn ReorderedCache.walk_to(edit self, sweep: Int, position: Int) {
   if @is_beyond(sweep, position) {
     @run_held()
     (@sweep, @end) = (sweep, none)
@@ -211,7 +211,7 @@ inline fn Held.column_of(self, entry: Entry) -> Column {
   if entry.rank % 2 == 1 { @columns[entry.rank / 2] } else { Column { stride: 0, passes: 1 } }
 }
 
-fn SwappedRun.run_held(edit self) {
+fn ReorderedCache.run_held(edit self) {
   var held = replace(edit @held, replace(edit @beyond, Held {}))
   if held.entries.is_empty() { return }
 
@@ -228,7 +228,7 @@ fn SwappedRun.run_held(edit self) {
 }
 
 // Takes sorted entries, and returns how many of their accesses miss.
-fn SwappedRun.run(edit self, held: Held) -> Int {
+fn ReorderedCache.run(edit self, held: Held) -> Int {
   earlier = @cache.misses
   if held.columns.is_empty() {
     for entry in held.entries { held.touch(edit @cache, entry.address, entry.size) }
@@ -243,7 +243,7 @@ inline fn Held.touch(self, edit cache: Cache, address: u64, size: u16) {
   if size == side_loop { @side_loops[address].run(edit cache) } else { cache.touch(address, size) }
 }
 
-fn SwappedRun.run_rounds(edit self, held: Held) {
+fn ReorderedCache.run_rounds(edit self, held: Held) {
   var next = 0, round = 0, first_end = Int.max_value()
   while not (@crossings.is_empty() and next == held.entries.size) {
     if @crossings.is_empty() { round = held.entries[next].position / held.step }
