@@ -4,6 +4,7 @@
 // of one iteration or to the start of the next. That's settled for an instruction that runs exactly
 // once on every pass of one of the loops. Any other is taken to be in both.
 import ./folded { Folded }
+import ./indexes { Indexes }
 import ./loops { Pair }
 import ./sequence { Id }
 import ./recording { Recording, Stream }
@@ -59,7 +60,7 @@ type Survey {
   sweeps: Int = 1,
   gaps_by_level: List<Int> = [],
   tallies: List<Tally> = [],
-  tally_numbers: List<u32>,  // Each instruction's index in `tallies` plus 1, or 0.
+  indexes: Indexes = Indexes.new(),  // These are into `tallies`.
 }
 
 pub fn Body.find(recording: Recording, walker: Id, plan: Plan) -> Body {
@@ -98,20 +99,13 @@ pub fn Body.has_own_row(self, member: Member) -> Bool { @has_edge_rows and membe
 
 fn Survey.of(recording: Recording, walker: Id, plan: Plan) -> Survey {
   var turns = Turns.new(walker)
-  var survey = Survey {
-    walker,
-    schedule: Schedule.new(plan),
-    tally_numbers: List.filled(recording.streams.size, u32(0)),
-  }
-
+  var survey = Survey { walker, schedule: Schedule.new(plan) }
   addresses = recording.streams[walker].addresses
   _ = survey.schedule.next(addresses)
   for page in recording.pages_of([walker]) {
     if not page.has_any(id => id == walker) {
       turns.flush((ids, times) => survey.add_turns(addresses, ids, times))
-      if survey.level == new_sweep and not page.has_any(id => survey.tally_numbers[id] > 0) {
-        continue
-      }
+      if survey.level == new_sweep and not page.has_any(id => survey.indexes.has(id)) { continue }
     }
 
     turns.add_page(page, _ => true, (ids, times) => survey.add_turns(addresses, ids, times))
@@ -143,7 +137,7 @@ fn Survey.add_turns(edit self, addresses: Folded, ids: [Id], times: Int) {
     @gaps_by_level[0] += more
     left -= more
     for id in ids[1..] {
-      edit tally = @tallies[@tally_numbers[id] - 1]
+      edit tally = @tallies[@indexes.at(id)]
       (tally.count, tally.last_gap) = (tally.count + more, @gap)
     }
   }
@@ -165,12 +159,12 @@ inline fn Survey.begin_gap(edit self, addresses: Folded) {
 inline fn Survey.count(edit self, id: Id, times: Int) {
   if @level == new_sweep { return }
 
-  if @tally_numbers[id] == 0 {
+  if not @indexes.has(id) {
+    @indexes.add(id, @tallies.size)
     @tallies.push(Tally { id })
-    @tally_numbers[id] = u32(@tallies.size)
   }
 
-  @tallies[@tally_numbers[id] - 1].add(@gap, @level, times)
+  @tallies[@indexes.at(id)].add(@gap, @level, times)
 }
 
 inline fn Tally.add(edit self, gap: Int, level: Int, times: Int) {

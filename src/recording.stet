@@ -2,6 +2,7 @@
 import ./batch { Batch, Part, instructions_of, is_index_of, is_sequence_of }
 import ./folded { Expander, Folded, Repeats }
 import ./folder { Folder }
+import ./indexes { Indexes }
 import ./leftovers { SharedBlocks }
 import ./sequence { Id, Sequence, Page, are_numbered, ids_of }
 import ./trace { Access, Instruction, addresses_of, runs_within }
@@ -106,15 +107,13 @@ pub fn Recording.page_range(self, ids: [Id]) -> (Size, Size) {
 
 // Visits the accesses of some instructions in the trace's order, each with its index in `ids`.
 pub fn Recording.replay<E>(self, ids: [Id], visit: fn(Int, u64) fails E) {
-  var numbers = List.filled(@streams.size, u32(0))  // Each index plus 1, or 0 for the others.
-  for index, id in ids { numbers[id] = u32(index + 1) }
-
+  indexes = Indexes.of(ids)
   var expanders = List.filled(ids.size, Expander.new())
   for page in @pages_of(ids) {
-    if not page.has_any(id => numbers[id] > 0) { continue }
+    if not page.has_any(id => indexes.has(id)) { continue }
     page.each_id(id => {
-      index = Int(numbers[id]) - 1
-      if index >= 0 { visit(index, expanders[index].next(@streams[id].addresses)) }
+      index = indexes.get(id) else return
+      visit(index, expanders[index].next(@streams[id].addresses))
     })
   }
 }

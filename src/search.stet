@@ -5,6 +5,7 @@ import ./body { Body, Member, Place }
 import ./folded { Expander, Folded }
 import ./formula { Span }
 import ./sequence { Id, cycled, ids_of }
+import ./indexes { Indexes }
 import ./recording { Recording, access_is_in_its_stream }
 import ./safety { Act, could_reverse, has_walker, passes_of, walker_of }
 import ./schedule { Iteration, Schedule, runs_first }
@@ -89,23 +90,15 @@ data Scope {
 
 type Search {
   walker: Id,
-  numbers: List<u32>,  // Each instruction's index in `chosen` plus 1, or 0.
+  indexes: Indexes,  // These are into `chosen`.
   expanders: List<Expander>,
   gap: Gap,
   shadow: Shadow,
 }
 
 fn Search.new(scope: Scope) -> Search {
+  require scope.chosen.all(member => member.id < scope.recording.streams.size)
   claim result.has_reached(scope, 0)
-
-  var numbers = List.filled(scope.recording.streams.size, u32(0))
-  for index, member in scope.chosen {
-    invariant are_numbers_of(numbers, scope.chosen[..index])
-      and numbers.size == scope.recording.streams.size
-
-    if numbers[member.id] > 0 { panic("an instruction is a member only once") }
-    numbers[member.id] = u32(index + 1)
-  }
 
   (walker, expander) = (scope.body.members[0].id, Expander.new())
   prove every each_stream in scope.recording.streams { expander.is_at(each_stream.addresses, 0) }
@@ -113,7 +106,7 @@ fn Search.new(scope: Scope) -> Search {
   stream = scope.recording.streams[walker]
   Search {
     walker,
-    numbers,
+    indexes: Indexes.of(scope.chosen.map(member => member.id)),
     expanders: List.filled(scope.chosen.size, expander),
     gap: Gap.first(stream.addresses, stream.count, scope.body.plan),
     shadow: Shadow.new(),
@@ -129,7 +122,7 @@ fn Search.add_page(edit self, scope: Scope, at: Size) fails Found {
 
   page = scope.recording.pages[at]
   proof sequence.first_pages_come_first(scope.recording.pages, at + 1)
-  if not page.has_any(id => id == @walker or @numbers.get(id) != 0) {
+  if not page.has_any(id => id == @walker or @indexes.has(id)) {
     proof passes_over(self, scope, before.size, through.size)
     return
   }
@@ -147,7 +140,7 @@ fn Search.add_stretch(edit self, scope: Scope, ids: [Id], times: Int, done: Proo
   proved require (done + cycled(ids, ids.size * times)).is_prefix_of(scope.recording.ids())
   claim if succeeds { @has_reached(scope, end) }
 
-  if ids.all(id => @numbers[id] == 0) {
+  if not ids.any(id => @indexes.has(id)) {
     @gap.skip(scope.recording.streams[@walker].addresses, times * ids.count(id => id == @walker))
     proof {
       prove scope.recording.ids()[done.size..end] == cycled(ids, ids.size * times)
@@ -178,8 +171,7 @@ inline fn Search.add(edit self, scope: Scope, id: Id, done: ProofOnly<List<Id>>)
 
   if id == @walker { @gap.advance(scope.recording.streams[id].addresses) }
 
-  index = Int(@numbers[id]) - 1
-  if index < 0 {
+  index = @indexes.get(id) else {
     proof skips(old self, self, scope, done.size, done.size + 1)
     return
   }

@@ -3,6 +3,7 @@ import ./body { Body, Member }
 import ./folded { Expander }
 import ./formula { Run, moved }
 import ./sequence { Id }
+import ./indexes { Indexes }
 import ./recording { Recording }
 import ./schedule { Iteration, Schedule }
 import ./trace { ByteCount }
@@ -37,18 +38,17 @@ pub inline fn Strip.each_access<E>(self, visit: fn(Id, u64, Slot) fails E) {
 pub fn replay<E>(recording: Recording, body: Body, visit: fn(Strip) fails E) {
   walker = body.members[0]
   tracks = body.members.map(member => Track { member })
-
-  var numbers = List.filled(recording.streams.size, u32(0))  // Each index plus 1, or 0.
-  for index, track in tracks { numbers[track.member.id] = u32(index + 1) }
+  members = body.members.map(member => member.id)
+  indexes = Indexes.of(members)
 
   var schedule = Schedule.new(body.plan), turns = Turns.new(walker.id)
   next = schedule.next(recording.streams[walker.id].addresses) else panic("it made an access")
-  var player = Player { walker: walker.id, tracks, numbers, schedule, previous: next, next }
-  for page in recording.pages_of(player.tracks.map(track => track.member.id)) {
-    if not page.has_any(id => numbers[id] > 0) { continue }
+  var player = Player { walker: walker.id, tracks, indexes, schedule, previous: next, next }
+  for page in recording.pages_of(members) {
+    if not page.has_any(id => indexes.has(id)) { continue }
     turns.add_page(
       page,
-      id => numbers[id] > 0,
+      id => indexes.has(id),
       (ids, times) => { player.play(recording, ids, times, visit) },
     )
   }
@@ -71,7 +71,7 @@ const fewest_passes = 4
 type Player {
   walker: Id,
   tracks: List<Track>,
-  numbers: List<u32>,
+  indexes: Indexes,  // These are into `tracks`.
   schedule: Schedule,
   previous: Iteration,  // That of the walker's latest access.
   next: Iteration,
@@ -114,7 +114,7 @@ inline fn Player.play_once(edit self, recording: Recording, ids: [Id]) -> Int {
     stream = recording.streams[id]
     if id == @walker { @advance(recording) }
 
-    edit track = @tracks[@numbers[id] - 1]
+    edit track = @tracks[@indexes.at(id)]
     address = track.expander.next(stream.addresses)
     run = track.expander.run
     more = if replace(edit track.last_pass, @pass) == @pass { 0 } else { min(more, run.count) }
@@ -129,7 +129,7 @@ inline fn Player.play_once(edit self, recording: Recording, ids: [Id]) -> Int {
 
 fn Player.skip(edit self, recording: Recording, ids: [Id], passes: Int) {
   for id in ids {
-    @tracks[@numbers[id] - 1].expander.skip(recording.streams[id].addresses, passes)
+    @tracks[@indexes.at(id)].expander.skip(recording.streams[id].addresses, passes)
   }
 
   _walker = recording.streams[@walker].addresses

@@ -6,6 +6,7 @@
 import ./body { Body, PerPass }
 import ./folded { Folded }
 import ./sequence { Id }
+import ./indexes { Indexes }
 import ./schedule { Grid, Iteration, Schedule }
 import ./tiles { Tiling }
 
@@ -15,7 +16,7 @@ pub data Visits { position: Int, count: Int, step: Int }
 pub type Itinerary {
   walker: read Folded,
   grids: List<Grid> = [],
-  numbers: List<u32> = [],  // Each instruction's index in `cursors` plus 1, or 0.
+  indexes: Indexes = Indexes.new(),  // These are into `cursors`.
   cursors: List<Cursor> = [],
   pub readonly per_iteration: Int = 0,  // How many members usually come to run in every iteration.
 }
@@ -59,21 +60,19 @@ fn Itinerary.add(edit self, id: Id, per_pass: PerPass, body: Body) {
     @cursors.push(Cursor { per_pass, schedule: iterations, next })
   }
 
-  @numbers.grow_to(id + 1, 0)
-  @numbers[id] = u32(at + 1)
+  @indexes.add(id, at)
   @per_iteration += Int(@grids[0].visit_size(per_pass.level) == 1)
 }
 
 // Returns none unless the instruction runs once in each pass of an outer loop.
 pub inline fn Itinerary.per_pass(self, id: Id) -> PerPass? {
-  number = try @numbers.get(id)
-  if number == 0 { none } else { @cursors[number - 1].per_pass }
+  @cursors[try @indexes.get(id)].per_pass
 }
 
 // Takes such an instruction's accesses in the trace's order, each with the position of the
 // iteration that it's next to. Returns every visit to that pass.
 pub fn Itinerary.visits(edit self, id: Id, position: Int, tiling: Tiling?) -> List<Visits> {
-  edit cursor = @cursors[@numbers[id] - 1]
+  edit cursor = @cursors[@indexes.at(id)]
   while cursor.edge() != position { cursor.next_pass(@walker) }
 
   var found = List<Visits>()

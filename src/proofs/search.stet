@@ -52,30 +52,18 @@ spec fn Scope.is_checked(self, shadow: Shadow, time: Int) -> Bool {
     }
 }
 
-spec fn are_numbers_of(numbers: [u32], chosen: [Member]) -> Bool {
-  (every index, member in chosen {
-    numbers.get(member.id) is some(number) and number == index + 1
-  })
-    and every id, number in numbers {
-      number == 0 or (chosen.get(number - 1) is some(member) and member.id == id)
-    }
-}
-
 spec fn Search.has_reached(self, scope: Scope, time: Int) -> Bool {
   (recording, body) = (scope.recording, scope.body)
   has_walker(recording, body)
     and @walker == body.members[0].id
     and 0 <= time <= recording.ids().size
-    and @numbers.size == recording.streams.size
-    and are_numbers_of(@numbers, scope.chosen)
+    and @indexes.are_of(scope.chosen.map(member => member.id))
     and @gap.is_after(walker_of(recording, body), body.plan, recording.count_before(@walker, time))
     and scope.is_checked(@shadow, time)
     and @expanders.size == scope.chosen.size
     and every index, member in scope.chosen {
-      @expanders[index].is_at(
-        recording.streams[member.id].addresses,
-        recording.count_before(member.id, time),
-      )
+      recording.streams.get(member.id) is some(stream)
+        and @expanders[index].is_at(stream.addresses, recording.count_before(member.id, time))
     }
 }
 
