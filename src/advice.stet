@@ -54,7 +54,7 @@ pub fn for_every_walk(
     var walkers: List<Id> = [Id(id)]
     for member in loop_body.members {
       other = member.id
-      if member.runs_once_per_iteration
+      if member.place.is_once_per_iteration()
           and unexplained[other] is some(theirs)
           and theirs.moves_with(walk) {
         walk.is_fragmented = walk.is_fragmented or theirs.is_fragmented
@@ -145,7 +145,7 @@ type Question { loop_body: Body, walkers: List<Id>, walk: Walk, strays: Int }
 // another's.
 fn Question.dispute(self, unsafe: Map<Id, UnsafeWalk>) -> Reversal? {
   for member in @loop_body.members {
-    if member.runs_once_per_iteration
+    if member.place.is_once_per_iteration()
         and unsafe.get(member.id) is some(theirs)
         and not theirs.loops.has_bounds_of(@walk.largest) {
       return theirs.reversal
@@ -173,7 +173,7 @@ fn Question.views(self, all_walks: [Walk?]) -> List<View> {
   var shown: List<View> = [View { walker: @walkers[0], walk: @walk }]
   for member in @loop_body.members {
     theirs = all_walks[member.id] else continue
-    if member.runs_once_per_iteration
+    if member.place.is_once_per_iteration()
         and (theirs.reach == @walk.reach or not theirs.largest.has_bounds_of(@walk.largest))
         and not shown.any(known => known.walk.has_second_order_of(theirs)) {
       shown.push(View { walker: member.id, walk: theirs })

@@ -12,22 +12,50 @@ import ./schedule { Schedule, new_sweep }
 import ./turns { Turns }
 import ./walks { Order, Plan }
 
-// Where an instruction is in the loops, compared with the walker.
-pub type Place = walker | before | after | unknown
+pub data Member { id: Id, place: Place }
 
-pub data Member {
-  id: Id,
-  place: Place,
-  runs_once_per_iteration: Bool,
+// Where an instruction is in the loops.
+pub type Place =
+  | walker
+  | before  // It runs once in each iteration, before the walker.
+  | after
+  | per_pass(PerPass)
 
-  // Whether it's at the top or the bottom of an outer loop, since it runs more often between two
+  // It seems to, but it's also used elsewhere, or runs in a pass whose inner loop is empty. That's
+  // good enough for the estimate, and not for a check of safety.
+  | probably_per_pass(PerPass)
+
+  // It's somewhere at the top or the bottom of an outer loop, since it runs more often between two
   // runs than it ever does between two iterations of one.
-  is_at_edge: Bool = false,
-  per_pass: PerPass? = none,
-}
+  | at_an_edge
+  | unknown
 
 // Code that runs once in each pass of the loop that's `level` loops outside the innermost.
 pub data PerPass { level: Int, is_at_top: Bool }
+
+// The iteration that an access belongs to, when it comes between two of the walker's. The walker's
+// own access counts as coming just after itself.
+pub type Owner = previous | next | either
+
+pub inline fn Place.owner(self) -> Owner {
+  match self {
+    :walker | :after => :previous
+    :before => :next
+    :per_pass(code) => if code.is_at_top { :next } else { :previous }
+    :probably_per_pass(_) | :at_an_edge | :unknown => :either
+  }
+}
+
+pub fn Place.is_once_per_iteration(self) -> Bool { self is :walker | :before | :after }
+
+pub fn Place.is_at_an_edge(self) -> Bool {
+  self is :per_pass(_) | :probably_per_pass(_) | :at_an_edge
+}
+
+// Returns what the estimate runs again, whenever a new order comes back to a pass of an outer loop.
+pub fn Place.repeated_code(self) -> PerPass? {
+  if self is :per_pass(code) | :probably_per_pass(code) { code } else { none }
+}
 
 pub type Body {
   pub readonly plan: Plan,
@@ -48,7 +76,7 @@ type Tally {
   in_last_gap: Int = 0,
 
   // The most times that it ran in one gap.
-  most_in_a_run: Int = 0,
+  most_within_a_run: Int = 0,
   most_between_runs: Int = 0,
 }
 
@@ -67,21 +95,12 @@ pub fn Body.find(recording: Recording, walker: Id, plan: Plan) -> Body {
   claim result.plan == plan and result.members.first()?.id == walker
 
   survey = Survey.of(recording, walker, plan)
-  var members: List<Member> = [Member { id: walker, place: :walker, runs_once_per_iteration: true }]
+  others = survey.tallies.map(tally => {
+    place = survey.place(tally, recording.streams[tally.id], recording.streams[walker])
+    Member { id: tally.id, place }
+  })
 
-  for tally in survey.tallies {
-    (stream, leader) = (recording.streams[tally.id], recording.streams[walker])
-    place = survey.place(tally, stream, leader)
-    members.push(Member {
-      id: tally.id,
-      place,
-      runs_once_per_iteration: place is not :unknown and tally.lowest_level == 0,
-      is_at_edge: tally.most_between_runs > tally.most_in_a_run,
-      per_pass: survey.per_pass(tally, stream, leader),
-    })
-  }
-
-  Body { plan, members }
+  Body { plan, members: [Member { id: walker, place: :walker }] + others }
 }
 
 // The members stay the same, so it takes an order whose sweeps do too.
@@ -95,7 +114,9 @@ pub fn Body.with_flipped(self, take flipped: List<Pair>) -> Body {
 
 pub fn Body.with_edge_rows(self) -> Body { Body { ..self, has_edge_rows: true } }
 
-pub fn Body.has_own_row(self, member: Member) -> Bool { @has_edge_rows and member.is_at_edge }
+pub fn Body.has_own_row(self, member: Member) -> Bool {
+  @has_edge_rows and member.place.is_at_an_edge()
+}
 
 fn Survey.of(recording: Recording, walker: Id, plan: Plan) -> Survey {
   var turns = Turns.new(walker)
@@ -173,34 +194,36 @@ inline fn Tally.add(edit self, gap: Int, level: Int, times: Int) {
   @in_last_gap = times + if @last_gap == gap { @in_last_gap } else { 0 }
   @last_gap = gap
 
-  edit most = if level == 0 { @most_in_a_run } else { @most_between_runs }
+  edit most = if level == 0 { @most_within_a_run } else { @most_between_runs }
   most = max(most, @in_last_gap)
 }
 
 // An instruction that runs on every pass of a loop is seen once in each gap at that level or above,
 // and once more for each sweep. Its first and last accesses show at which end of the sweep that is.
 fn Survey.place(self, tally: Tally, stream: Stream, walker: Stream) -> Place {
-  if not @is_once_in_every_gap(tally) or stream.count != tally.count + @sweeps { return :unknown }
-
-  match (stream.first_time < walker.first_time, stream.last_time < walker.last_time) {
-    (true, true) => :before
-    (false, false) => :after
-    else => :unknown
-  }
-}
-
-// This is only for the estimate, so the instruction's place needn't be certain. It isn't if the
-// instruction is also used elsewhere, or runs in a pass whose inner loop is empty.
-fn Survey.per_pass(self, tally: Tally, stream: Stream, walker: Stream) -> PerPass? {
-  if tally.lowest_level == 0 or not @is_once_in_every_gap(tally) or stream.count == tally.count {
-    return none
+  if not @is_once_in_every_gap(tally) {
+    return if tally.most_between_runs > tally.most_within_a_run { :at_an_edge } else { :unknown }
   }
 
-  PerPass { level: tally.lowest_level, is_at_top: stream.first_time < walker.first_time }
+  is_first = stream.first_time < walker.first_time
+  is_certain =
+    stream.count == tally.count + @sweeps and is_first == (stream.last_time < walker.last_time)
+  if tally.lowest_level == 0 {
+    return if not is_certain { :unknown } else if is_first { :before } else { :after }
+  }
+
+  code = PerPass { level: tally.lowest_level, is_at_top: is_first }
+  if is_certain {
+    :per_pass(code)
+  } else if stream.count > tally.count {
+    :probably_per_pass(code)
+  } else {
+    :at_an_edge
+  }
 }
 
 // That's every gap at its lowest level or above.
 fn Survey.is_once_in_every_gap(self, tally: Tally) -> Bool {
-  max(tally.most_in_a_run, tally.most_between_runs) == 1
+  max(tally.most_within_a_run, tally.most_between_runs) == 1
     and tally.count == @gaps_by_level[tally.lowest_level..].sum()
 }

@@ -30,13 +30,17 @@ fn member_at(recording: Recording, body: Body, pc: Int) -> Member? {
 test "each instruction is placed in the loops, however often the routine is called" {
   recording = record(List.filled(each(1, 2, 5), routine()).flat_map(accesses => accesses))
   body = Body.find(recording, id_of(recording, 3), inner_swap)
+  top = Place.per_pass(PerPass { level: 1, is_at_top: true })
+  bottom = Place.per_pass(PerPass { level: 1, is_at_top: false })
   expect List.filled_by(9, pc => member_at(recording, body, pc)?.place)
-    == [none, :before, :before, :walker, :after, :unknown, :unknown, :after, none]
-  expect body.members.filter(member => member.runs_once_per_iteration).map(member => member.id)
+    == [none, top, :before, :walker, :after, :at_an_edge, :unknown, bottom, none]
+  expect body.members
+      .filter(member => member.place.is_once_per_iteration())
+      .map(member => member.id)
     == [3, 4, 2].map(pc => id_of(recording, pc))
   expect List
       .filled_by(9, pc => pc)
-      .filter(pc => member_at(recording, body, pc)?.is_at_edge == true)
+      .filter(pc => member_at(recording, body, pc)?.place.is_at_an_edge() == true)
     == [1, 5, 7]
 }
 
@@ -72,7 +76,8 @@ test "the members are those that looking at every access finds" (seed: u64) {
   var rng = random.new(seed)
   recording = scanned(plain.random_calls(edit rng))
   for body in plain.bodies(recording) {
-    expect body.members.map(member => (member.id, member.place, member.runs_once_per_iteration))
+    expect body.members[0].place is :walker
+    expect body.members.map(one => (one.id, one.place.owner(), one.place.is_once_per_iteration()))
       == plain.members(recording, body.members[0].id, body.plan.reach)
   }
 }
@@ -85,5 +90,5 @@ test "a long loop without the walker is counted in its gap" {
 
   recording = scanned(accesses + inner + [store(4, 0)] + accesses)
   expect Body.find(recording, 0, inner_swap).members.map(member => member.place)
-    == [:walker, :unknown]
+    == [:walker, :at_an_edge]
 }

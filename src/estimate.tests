@@ -214,7 +214,7 @@ test "a constant is read in every iteration even if its place in the loops isn't
 
   recording = record(accesses)
   body = Body.find(recording, 1, inner_swap)
-  expect body.members[1].place is :unknown
+  expect body.members[1].place is :probably_per_pass(_)
 
   // It counts only between the first iteration and the last, which leaves out the first column's.
   swapped = by_columns(40, 40, (x, y) => {

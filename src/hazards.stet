@@ -36,7 +36,7 @@ pub fn first_reversal(recording: Recording, body: Body) -> Reversal? {
 
   chosen = at_risk.map(footprint => footprint.member)
   cell_bits = at_risk.map(footprint => footprint.cell_bits(at_risk))
-  is_certain = chosen.all(member => member.place is not :unknown)
+  is_certain = chosen.all(member => member.place.owner() is not :either)
   search.check(recording, body, chosen, cell_bits, [all_of_memory]) catch found {
     Overtaking { address, is_of_write } = found.overtaking
     return Reversal { id: found.id, address, overtakes_write: is_of_write, is_certain }
@@ -51,13 +51,13 @@ pub fn are_edge_rows_safe(recording: Recording, body: Body) -> Bool {
     is_safe_among(recording, body.with_edge_rows(), body.members)
   }
 
-  if not body.members.any(member => member.is_at_edge) { return true }
+  if not body.members.any(member => member.place.is_at_an_edge()) { return true }
 
   // Only that code moves, so a new reversal is of an address that it uses.
   other = body.with_edge_rows()
   at_risk = footprints_at_risk(recording, other)
   windows = at_risk
-    .filter(footprint => footprint.member.is_at_edge)
+    .filter(footprint => footprint.member.place.is_at_an_edge())
     .map(footprint => Span { low: footprint.low, high: footprint.high })
 
   if not windows.is_empty() {

@@ -1,6 +1,6 @@
 // Slow, plain models of the analysis, which go an access at a time. The tests compare it with them.
 import random
-import ./body { Body, Member, PerPass, Place }
+import ./body { Body, Member, Owner, PerPass }
 import ./cache { Cache, Geometry }
 import ./folded { Folded }
 import ./helpers { access }
@@ -20,8 +20,9 @@ type Tally {
   ran_twice_in_a_gap: Bool = false,
 }
 
-// Returns each member's id, its place, and whether it runs once in each iteration.
-pub fn members(recording: Recording, walker: Id, reach: Int) -> List<(Id, Place, Bool)> {
+// Returns each member's id, the iteration that it belongs to, and whether it runs once in each
+// iteration.
+pub fn members(recording: Recording, walker: Id, reach: Int) -> List<(Id, Owner, Bool)> {
   leader = recording.streams[walker]
   var tallies = Map<Id, Tally>(), gaps_by_level = List.filled(reach + 1, 0), sweeps = 1
   var schedule = Schedule.new(Plan { reach }), gap = 0, level = reach + 1
@@ -41,22 +42,22 @@ pub fn members(recording: Recording, walker: Id, reach: Int) -> List<(Id, Place,
     }
   })
 
-  var found: List<(Id, Place, Bool)> = [(walker, :walker, true)]
+  var found: List<(Id, Owner, Bool)> = [(walker, :previous, true)]
   for id, tally in tallies {
     stream = recording.streams[id]
     is_regular = not tally.ran_twice_in_a_gap
       and tally.count == gaps_by_level[tally.lowest_level..].sum()
       and stream.count == tally.count + sweeps
-    place: Place = match (
+    owner: Owner = match (
       stream.first_time < leader.first_time,
       stream.last_time < leader.last_time,
     ) {
-      (true, true) if is_regular => :before
-      (false, false) if is_regular => :after
-      else => :unknown
+      (true, true) if is_regular => :next
+      (false, false) if is_regular => :previous
+      else => :either
     }
 
-    found.push((id, place, place is not :unknown and tally.lowest_level == 0))
+    found.push((id, owner, owner is not :either and tally.lowest_level == 0))
   }
 
   found
@@ -82,17 +83,16 @@ fn replay(
       next = schedule.next(addresses) else previous
     }
 
-    Member { id, place, per_pass, .. } = body.members[index]
-    is_inside = match place {
-      :walker | :after => previous.is_reordered
-      :before => next.is_reordered
-      :unknown => previous != next and next.restarted != new_sweep
+    Member { id, place } = body.members[index]
+    is_inside = match place.owner() {
+      :previous => previous.is_reordered
+      :next => next.is_reordered
+      :either => previous != next and next.restarted != new_sweep
     }
 
-    likeliest = if not is_for_estimate {
-      place
-    } else {
-      per_pass.map(own => if own.is_at_top { Place.before } else { Place.after }) else place
+    likeliest: Owner = match place.repeated_code() {
+      some(code) if is_for_estimate => if code.is_at_top { :next } else { :previous }
+      else => place.owner()
     }
 
     found.push((id, address, slot_between(previous, next, likeliest), is_inside))
@@ -107,11 +107,11 @@ pub fn in_the_loops(recording: Recording, body: Body) -> List<(Id, u64, Slot)> {
     .map(one => (one.0, one.1, one.2))
 }
 
-fn slot_between(previous: Iteration, next: Iteration, place: Place) -> Slot {
-  (a, b) = match place {
-    :walker | :after => (previous, previous)
-    :before => (next, next)
-    :unknown => (previous, next)
+fn slot_between(previous: Iteration, next: Iteration, owner: Owner) -> Slot {
+  (a, b) = match owner {
+    :previous => (previous, previous)
+    :next => (next, next)
+    :either => (previous, next)
   }
 
   Slot {
@@ -195,7 +195,7 @@ fn misses_in_new_loops(
 
   // A loop's top comes before all that has its key's variables, and its bottom after.
   var timed = List<(List<Int>, Id, u64)>(), passes = Map<(Int, List<Int>), Set<List<Int>>>()
-  for level in Set.of(body.members.filter_map(member => member.per_pass?.level)) {
+  for level in Set.of(body.members.filter_map(member => member.place.repeated_code()?.level)) {
     for _, point in by_position {
       passes.get_or_insert((level, copy point[..point.size - level]), Set()).add(key(point, level))
     }
@@ -204,7 +204,7 @@ fn misses_in_new_loops(
   for (id, address, slot) in in_the_loops(recording, body) {
     both = [slot.earliest, slot.latest].map(at => by_position.get(at) else panic("it's in a nest"))
     member = body.members.first_where(one => one.id == id) else panic("it's a member")
-    PerPass { level, is_at_top } = member.per_pass else {
+    PerPass { level, is_at_top } = member.place.repeated_code() else {
       keys = both.map(point => key(point, 0))
       timed.push((keys[Int(keys[1] < keys[0])] + [0], id, address))
       continue

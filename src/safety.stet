@@ -32,10 +32,10 @@ pub spec fn iterations_at(
   walked = recording.count_before(body.members[0].id, time + 1)
   last = walker_of(recording, body).addresses().size - 1
   (previous, next) = (min(max(walked - 1, 0), last), min(walked, last))
-  match member.place {
-    :walker | :after => (previous, previous)
-    :before => (next, next)
-    :unknown => (previous, next)
+  match member.place.owner() {
+    :previous => (previous, previous)
+    :next => (next, next)
+    :either => (previous, next)
   }
 }
 

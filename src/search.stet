@@ -1,7 +1,7 @@
 // Goes through the accesses of some of a loop body's members, for one that the plan would reverse.
 part proofs/search
 
-import ./body { Body, Member, Place }
+import ./body { Body, Member, Owner }
 import ./folded { Expander, Folded }
 import ./formula { Span }
 import ./sequence { Id, cycled, ids_of }
@@ -189,7 +189,7 @@ inline fn Search.add(edit self, scope: Scope, id: Id, done: ProofOnly<List<Id>>)
     return
   }
 
-  (earliest, latest) = @gap.positions(member.place, scope.body.has_own_row(member))
+  (earliest, latest) = @gap.positions(member.place.owner(), scope.body.has_own_row(member))
   prove (earliest, latest) == scope.positions(act)
   @shadow.add(access, scope.cell_bits[index], earliest, latest) catch overtaking {
     fail Found { id, overtaking }
@@ -253,12 +253,12 @@ fn Gap.skip(edit self, walker: Folded, count: Int) {
 }
 
 // Returns the earliest and the latest position that an access in this gap could have.
-inline fn Gap.positions(self, place: Place, has_own_row: Bool) -> (Int, Int) {
+inline fn Gap.positions(self, owner: Owner, has_own_row: Bool) -> (Int, Int) {
   previous = @previous.shifted(if not has_own_row { 0 } else if @walked > 0 { 1 } else { -1 })
   next = @next.shifted(if not has_own_row { 0 } else if @walked < @count { -1 } else { 1 })
-  match place {
-    :walker | :after => (previous, previous)
-    :before => (next, next)
-    :unknown => (min(previous, next), max(previous, next))
+  match owner {
+    :previous => (previous, previous)
+    :next => (next, next)
+    :either => (min(previous, next), max(previous, next))
   }
 }

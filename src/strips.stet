@@ -118,7 +118,7 @@ inline fn Player.play_once(edit self, recording: Recording, ids: [Id]) -> Int {
     address = track.expander.next(stream.addresses)
     run = track.expander.run
     more = if replace(edit track.last_pass, @pass) == @pass { 0 } else { min(more, run.count) }
-    needs_next = needs_next or track.member.place is :before | :unknown
+    needs_next = needs_next or track.member.place.owner() is not :previous
     slot = slot_between(@previous, @next, track.member) else continue
     @lanes.push(Lane { id, size: stream.instruction.size, address, stride: run.stride, slot })
   }
@@ -145,12 +145,13 @@ inline fn Player.advance(edit self, recording: Recording) {
 // Returns none outside the loops. If an access's place is unknown, that's anywhere but between two
 // iterations of one sweep.
 inline fn slot_between(previous: Iteration, next: Iteration, member: Member) -> Slot? {
-  match member.place {
-    :walker | :after => slot_in(previous)
-    :before => slot_in(next)
-    :unknown if previous.sweep != next.sweep or previous.position == next.position => none
-    :unknown if member.per_pass is some(own) => slot_in(if own.is_at_top { next } else { previous })
-    :unknown => Slot {
+  match member.place.owner() {
+    :previous => slot_in(previous)
+    :next => slot_in(next)
+    :either if previous.sweep != next.sweep or previous.position == next.position => none
+    :either if member.place is :probably_per_pass(code) =>
+      slot_in(if code.is_at_top { next } else { previous })
+    :either => Slot {
       earliest: min(previous.position, next.position),
       latest: max(previous.position, next.position),
       sweep: previous.sweep,

@@ -37,7 +37,7 @@ pub fn Itinerary.new(walker: Folded, body: Body, tiling: Tiling?) -> Itinerary {
 
   var itinerary = Itinerary { walker }
   for member in body.members {
-    per_pass = member.per_pass else continue
+    per_pass = member.place.repeated_code() else continue
     if itinerary.grids.is_empty() {
       itinerary.grids = if tiling is some(tiles) {
         tiles.grids

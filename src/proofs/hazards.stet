@@ -236,7 +236,7 @@ proof fn only_edges_matter(
   require every footprint in at_risk {
     body.members.has(footprint.member)
       and footprint.is_right(recording)
-      and (not footprint.member.is_at_edge
+      and (not footprint.member.place.is_at_an_edge()
         or windows.has(Span { low: footprint.low, high: footprint.high }))
   }
 
@@ -255,7 +255,7 @@ proof fn only_edges_matter(
 
     // The reversal is new, so one of the two has moved. They share a byte, which is in its window.
     prove not could_reverse(recording, body, earlier, later)
-    prove mine.member.is_at_edge or theirs.member.is_at_edge
+    prove mine.member.place.is_at_an_edge() or theirs.member.place.is_at_an_edge()
     access_is_in_its_stream(recording, earlier.time)
     access_is_in_its_stream(recording, later.time)
     prove is_seen(recording, earlier, windows)
