@@ -4,8 +4,8 @@
 // of one iteration or to the start of the next. That's settled for an instruction that runs exactly
 // once on every pass of one of the loops. Any other is taken to be in both.
 import ./folded { Folded }
+import ./forms { Form }
 import ./indexes { Indexes }
-import ./loops { Pair }
 import ./sequence { Id }
 import ./recording { Recording, Stream }
 import ./schedule { Schedule, new_sweep }
@@ -60,10 +60,6 @@ pub fn Place.repeated_code(self) -> PerPass? {
 pub type Body {
   pub readonly plan: Plan,
   pub readonly members: List<Member>,  // The walker is the first.
-
-  // Whether the members at an edge are taken to be in an extra pass of the innermost loop, and not
-  // in its first or last.
-  pub readonly has_edge_rows: Bool = false,
 }
 
 // What an instruction did in the gaps between the iterations of a sweep. A gap's level is the
@@ -108,14 +104,12 @@ pub fn Body.in_order(self, take order: Order) -> Body {
   Body { ..self, plan: Plan { ..@plan, order } }
 }
 
-pub fn Body.with_flipped(self, take flipped: List<Pair>) -> Body {
-  Body { ..self, plan: Plan { ..@plan, flipped } }
-}
+pub fn Body.in_form(self, take form: Form) -> Body { Body { ..self, plan: Plan { ..@plan, form } } }
 
-pub fn Body.with_edge_rows(self) -> Body { Body { ..self, has_edge_rows: true } }
+pub fn Body.with_edge_rows(self) -> Body { @in_form(Form { ..@plan.form, has_edge_rows: true }) }
 
 pub fn Body.has_own_row(self, member: Member) -> Bool {
-  @has_edge_rows and member.place.is_at_an_edge()
+  @plan.form.has_edge_rows and member.place.is_at_an_edge()
 }
 
 fn Survey.of(recording: Recording, walker: Id, plan: Plan) -> Survey {

@@ -11,6 +11,15 @@ import ./schedule
 import ./tiles { Side }
 import ./walks { Plan, Walk }
 
+// A way for the source to have the loops. With neither change, it's the printed one.
+pub data Form {
+  flipped: List<Pair> = [],  // In these, the range moves at the other end from the printed one.
+
+  // Whether the code at an edge is in an extra pass of the innermost loop, and not in its first or
+  // last.
+  has_edge_rows: Bool = false,
+}
+
 // Whether the body's order reverses no write and another access to the same address, whichever end
 // moves in each of the walk's open pairs, and whether or not the code at an edge is a row of its
 // own.
@@ -18,7 +27,7 @@ pub spec fn is_safe(recording: Recording, body: Body, walk: Walk) -> Bool {
   safety.has_walker(recording, body)
     and is_safe_both_ways(recording, body)
     and every flipped in flips(safety.walker_of(recording, body), body.plan, walk) {
-      is_safe_both_ways(recording, body.with_flipped(flipped))
+      is_safe_both_ways(recording, body.in_form(Form { flipped }))
     }
 }
 
@@ -32,7 +41,7 @@ pub spec fn are_tiles_safe(recording: Recording, second: Body, walk: Walk, side:
   safety.has_walker(recording, second)
     and are_tiles_safe_both_ways(recording, second, side)
     and every flipped in flips(safety.walker_of(recording, second), second.plan, walk) {
-      are_tiles_safe_both_ways(recording, second.with_flipped(flipped), side)
+      are_tiles_safe_both_ways(recording, second.in_form(Form { flipped }), side)
     }
 }
 
@@ -48,10 +57,10 @@ pub proof fn tiles_are_safe(recording: Recording, second: Body, walk: Walk, side
   safety.tiles_are_safe(recording, second, side)
   safety.tiles_are_safe(recording, second.with_edge_rows(), side)
   prove every flipped in flips(safety.walker_of(recording, second), second.plan, walk) {
-    are_tiles_safe_both_ways(recording, second.with_flipped(flipped), side)
+    are_tiles_safe_both_ways(recording, second.in_form(Form { flipped }), side)
   } by {
-    safety.tiles_are_safe(recording, second.with_flipped(flipped), side)
-    safety.tiles_are_safe(recording, second.with_flipped(flipped).with_edge_rows(), side)
+    safety.tiles_are_safe(recording, second.in_form(Form { flipped }), side)
+    safety.tiles_are_safe(recording, second.in_form(Form { flipped }).with_edge_rows(), side)
   }
 }
 
@@ -71,7 +80,7 @@ pub fn are_others_safe(recording: Recording, body: Body, walk: Walk) -> Bool {
 
   walker = recording.streams[body.members[0].id].addresses
   for flipped in flips(walker, body.plan, walk) {
-    other = body.with_flipped(flipped)
+    other = body.in_form(Form { flipped })
     if hazards.first_reversal(recording, other) is not none { return false }
     if not hazards.are_edge_rows_safe(recording, other) { return false }
   }

@@ -1,3 +1,4 @@
+import ./forms { Form }
 import ./helpers { by_columns, inner_swap, load, offset, points, record }
 import ./loops { Pair }
 import ./trace { Access }
@@ -162,7 +163,7 @@ test "the other forms that the claims speak of are those of the source's loops" 
     record(inside.map(point => load(1, offset([8, 8000, 800], point))), 3).streams[0].addresses
   expect walker.pieces.size == 1
 
-  plan = Plan { reach: 2, flipped: [Pair { inner: 0, outer: 1 }] }
+  plan = Plan { reach: 2, form: Form { flipped: [Pair { inner: 0, outer: 1 }] } }
   times = inside.map(point => 77_000 + offset([1, 10, 1000], point))
   check_other_form(walker, plan, times, each(-1, 1))
 }

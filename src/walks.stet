@@ -1,5 +1,6 @@
 // Finds the instructions that walk down the columns of an array that's stored by rows.
 import ./folded { Folded, Piece }
+import ./forms { Form }
 import ./formula { Formula, Span, distance, moved }
 import ./loops { Nest, Pair }
 import ./schedule
@@ -53,14 +54,13 @@ pub fn swap_reach(nest: Nest) -> Int? {
   innermost - try along_row.min_by(at => distance(nest.loops[at].stride))
 }
 
-// A new order for the nests whose swap has that reach.
+// A new order for the nests whose swap has that reach, and the form that their source is taken to
+// have.
 //
 // A loop that skips columns or rows looks like two, so swapping the source's loops may not be the
 // swap of the recovered ones. The second order takes the outer of the two loops, with the unbroken
 // chain of loops just outside it that go along the row, and moves those innermost.
-//
-// In the pairs that are `flipped`, the source's range moves at the other end from the printed one.
-pub data Plan { reach: Int, order: Order = :swap, flipped: List<Pair> = [] }
+pub data Plan { reach: Int, order: Order = :swap, form: Form = Form {} }
 
 // The loops that the second order rearranges are those that may move. Every order but `swap` takes
 // in all of them, along with the code between their passes.
@@ -145,7 +145,7 @@ pub fn Plan.loops_of(self, piece: Piece) -> (Nest, Nest)? {
   :regular(formula) = piece else return none
   if reach != @reach { return none }
 
-  source = nest.with_flipped(formula, @flipped)
+  source = nest.with_flipped(formula, @form.flipped)
   (nest, source)
 }
 
