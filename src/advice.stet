@@ -206,7 +206,7 @@ fn Question.best(
   claim if result is :found(_) {
     @strays <= 0 and not @walk.is_fragmented and dispute is none and every view in views {
       if view.walker != walker and view.body(recording, :second) returns found {
-        forms.is_safe(recording, found, view.walk)
+        safety.is_safe(recording, found, view.walk)
       }
     }
   }
@@ -237,14 +237,14 @@ fn Advice.withhold_if_unsafe(edit self, recording: Recording, loop_body: Body, v
   claim if @verdict is :swap {
     every view in views {
       if view.walk.has_second_order() and view.body(recording, :second) returns found {
-        forms.is_safe(recording, found, view.walk)
+        safety.is_safe(recording, found, view.walk)
       }
     }
   }
 
   // The swap itself is as safe in every form as in the printed one.
   claim if @verdict is :swap and safety.is_safe_among(recording, loop_body, loop_body.members) {
-    forms.is_safe(recording, loop_body, views[0].walk)
+    safety.is_safe(recording, loop_body, views[0].walk)
   }
 
   // Every other verdict stays as it is, and so does the rest of the advice.

@@ -4,6 +4,7 @@ import ./body { Body }
 import ./cache { Geometry }
 import ./estimate { Estimate, gains_enough }
 import ./forms
+import ./safety { is_candidate_safe }
 import ./sequence { Id }
 import ./recording { Recording }
 import ./tiles { Side }
@@ -18,23 +19,14 @@ const most_listed_loops = 4
 
 const tile_sides: List<Side> = [8, 16, 32, 64]
 
-// Whether it reverses no write and another access to the same address, in any form of the loops.
-// `second` is the body of the second order, which has all the code in the loops that may move.
-pub spec fn is_safe(recording: Recording, second: Body, walk: Walk, candidate: Candidate) -> Bool {
-  match candidate {
-    :order(order) => forms.is_safe(recording, second.in_order(order), walk)
-    :tiles(side) => forms.are_tiles_safe(recording, second, walk, side)
-  }
-}
-
 // Returns none if no candidate is safe and gains enough, or if the second order may be unsafe.
 pub fn find(recording: Recording, walker: Id, walk: Walk, geometry: Geometry) -> Choice? {
   // What's chosen is safe, and so is the second order.
   // - Finding the body's members and their places is only tested.
   claim if result is some(choice) {
     if Body.find(recording, walker, Plan { reach: walk.reach, order: :second }) returns body {
-      is_safe(recording, body, walk, choice.candidate)
-        and is_safe(recording, body, walk, :order(:second))
+      is_candidate_safe(recording, body, walk, choice.candidate)
+        and is_candidate_safe(recording, body, walk, :order(:second))
     }
   }
 
@@ -113,14 +105,14 @@ fn misses_of(recording: Recording, second: Body, candidate: Candidate, geometry:
 fn is_shown_safe(recording: Recording, second: Body, walk: Walk, candidate: Candidate) -> Bool {
   claim if result
       and second.plan.order is :second
-      and is_safe(recording, second, walk, :order(:second)) {
-    is_safe(recording, second, walk, candidate)
+      and is_candidate_safe(recording, second, walk, :order(:second)) {
+    is_candidate_safe(recording, second, walk, candidate)
   }
 
   proof if second.plan.order is :second
-      and is_safe(recording, second, walk, :order(:second))
+      and is_candidate_safe(recording, second, walk, :order(:second))
       and candidate is :tiles(side) {
-    forms.tiles_are_safe(recording, second, walk, side)
+    safety.tiles_are_safe(recording, second, walk, side)
   }
 
   match candidate {

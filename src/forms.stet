@@ -6,9 +6,8 @@ import ./folded { Folded }
 import ./hazards
 import ./loops { Pair }
 import ./recording { Recording }
-import ./safety
+import ./safety { is_safe }
 import ./schedule
-import ./tiles { Side }
 import ./walks { Plan, Walk }
 
 // A way for the source to have the loops. With neither change, it's the printed one.
@@ -18,50 +17,6 @@ pub data Form {
   // Whether the code at an edge is in an extra pass of the innermost loop, and not in its first or
   // last.
   has_edge_rows: Bool = false,
-}
-
-// Whether the body's order reverses no write and another access to the same address, whichever end
-// moves in each of the walk's open pairs, and whether or not the code at an edge is a row of its
-// own.
-pub spec fn is_safe(recording: Recording, body: Body, walk: Walk) -> Bool {
-  safety.has_walker(recording, body)
-    and is_safe_both_ways(recording, body)
-    and every flipped in flips(safety.walker_of(recording, body), body.plan, walk) {
-      is_safe_both_ways(recording, body.in_form(Form { flipped }))
-    }
-}
-
-spec fn is_safe_both_ways(recording: Recording, body: Body) -> Bool {
-  safety.is_safe_among(recording, body, body.members)
-    and safety.is_safe_among(recording, body.with_edge_rows(), body.members)
-}
-
-// The same for tiles. `second` is the body of the second order.
-pub spec fn are_tiles_safe(recording: Recording, second: Body, walk: Walk, side: Side) -> Bool {
-  safety.has_walker(recording, second)
-    and are_tiles_safe_both_ways(recording, second, side)
-    and every flipped in flips(safety.walker_of(recording, second), second.plan, walk) {
-      are_tiles_safe_both_ways(recording, second.in_form(Form { flipped }), side)
-    }
-}
-
-spec fn are_tiles_safe_both_ways(recording: Recording, second: Body, side: Side) -> Bool {
-  safety.are_tiles_safe(recording, second, side)
-    and safety.are_tiles_safe(recording, second.with_edge_rows(), side)
-}
-
-pub proof fn tiles_are_safe(recording: Recording, second: Body, walk: Walk, side: Side) {
-  require second.plan.order is :second, is_safe(recording, second, walk)
-  claim are_tiles_safe(recording, second, walk, side)
-
-  safety.tiles_are_safe(recording, second, side)
-  safety.tiles_are_safe(recording, second.with_edge_rows(), side)
-  prove every flipped in flips(safety.walker_of(recording, second), second.plan, walk) {
-    are_tiles_safe_both_ways(recording, second.in_form(Form { flipped }), side)
-  } by {
-    safety.tiles_are_safe(recording, second.in_form(Form { flipped }), side)
-    safety.tiles_are_safe(recording, second.in_form(Form { flipped }).with_edge_rows(), side)
-  }
 }
 
 pub fn are_all_safe(recording: Recording, body: Body, walk: Walk) -> Bool {
@@ -89,7 +44,7 @@ pub fn are_others_safe(recording: Recording, body: Body, walk: Walk) -> Bool {
 }
 
 // Returns each choice of one or more of the open pairs, unless they'd all run in the same order.
-fn flips(walker: Folded, plan: Plan, walk: Walk) -> List<List<Pair>> {
+pub fn flips(walker: Folded, plan: Plan, walk: Walk) -> List<List<Pair>> {
   if walk.open_pairs.is_empty() or not moves_past_a_bound(walker, plan) { return [] }
 
   var choices: List<List<Pair>> = [[]]

@@ -8,8 +8,9 @@ import ./loops { Nest }
 import ./sequence { Id }
 import ./pace
 import ./recording { Recording, Stream, access_is_in_its_stream }
-import ./safety { Act, could_reverse, has_walker, is_safe_among, walker_of }
-import ./schedule { Pass, runs_first, runs_first_in }
+import ./safety {
+  Act, Pass, could_reverse, has_walker, is_safe_among, runs_first, runs_first_in, walker_of,
+}
 import ./shape
 import ./search { is_safe_within, is_seen }
 import ./shadow { CellBits, Overtaking }
@@ -51,7 +52,10 @@ pub fn are_edge_rows_safe(recording: Recording, body: Body) -> Bool {
     is_safe_among(recording, body.with_edge_rows(), body.members)
   }
 
-  if not body.members.any(member => member.place.is_at_an_edge()) { return true }
+  if not body.members.any(member => member.place.is_at_an_edge()) {
+    proof if is_safe_among(recording, body, body.members) { no_edge_matters(recording, body) }
+    return true
+  }
 
   // Only that code moves, so a new reversal is of an address that it uses.
   other = body.with_edge_rows()

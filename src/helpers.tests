@@ -29,6 +29,11 @@ pub fn by_columns(rows: Int, columns: Int, body: fn(Int, Int) -> List<Access>) -
   accesses
 }
 
+// Whether a cell is in a square of 12, or in one of its four triangles.
+pub fn in_shape(shape: Int, row: Int, column: Int) -> Bool {
+  [true, row <= column, row >= column, row + column < 12, row + column >= 11][shape]
+}
+
 // Every value of the variables of loops with these counts, in order.
 pub fn points(counts: [Int]) -> List<List<Int>> {
   var all: List<List<Int>> = [[]]

@@ -7,10 +7,10 @@ part proofs/schedule
 
 import ./folded { Folded, Piece, piece_is_at_its_offset }
 import ./formula { Formula }
-import ./loops { Nest, are_in_one_sweep }
+import ./loops { Nest }
+import ./safety { Pass, is_ahead, loop_at, point_of, runs_first, runs_first_in }
 import ./shape { Spot }
 import ./sums { dot }
-import ./tiles { Side }
 import ./walks { Plan }
 
 // This is more than any number of loops.
@@ -30,10 +30,6 @@ pub data Iteration {
 // Returns the position of the pass that's `shift` on from it, in a numbering that has the spare
 // ones.
 pub inline fn Iteration.shifted(self, shift: Int) -> Int { @position + (1 + shift) * @step }
-
-// A pass of the innermost loop: an iteration's own, or with a shift of -1 or 1, the one just before
-// or just after it.
-pub spec data Pass { iteration: Int, shift: Int = 0 }
 
 pub type Schedule {
   pub readonly plan: Plan,
@@ -57,132 +53,14 @@ type ReorderedNest {
   point: List<Int>,
 }
 
-// The values of the source's variables in a pass.
-spec fn point_of(source: Nest, formula: Formula, pass: Pass) -> [Int] {
-  require source.loops.size > 0
-
-  point = source.point_at(formula, pass.iteration)
-  point.with_item_at(point.size - 1, point[point.size - 1] + pass.shift)
-}
-
-// The same pass, counted from the start of one of the walker's pieces.
-pub spec fn Pass.within(self, walker: Folded, at: Int) -> Pass {
-  require 0 <= at < walker.pieces.size
-
-  Pass { ..self, iteration: @iteration - walker.offset(at) }
-}
-
-spec fn share_a_sweep(nest: Nest, formula: Formula, plan: Plan, first: Pass, second: Pass) -> Bool {
-  require 0 <= plan.reach < nest.loops.size
-
-  0 <= min(first.iteration, second.iteration)
-    and max(first.iteration, second.iteration) < formula.addresses().size
-    and are_in_one_sweep(formula, plan.depth(nest) - 1, first.iteration, second.iteration)
-}
-
-// Which loop comes at that place in the new order. The outermost is 0.
-spec fn loop_at(nest: Nest, plan: Plan, place: Int) -> Int {
-  require 0 <= plan.reach < nest.loops.size
-
-  (first, last) = (nest.loops.size - plan.depth(nest), nest.loops.size - 1)
-  outer = last - plan.reach
-  match plan.order {
-    :swap | :wide_swap => if place == last { outer } else if place == outer { last } else { place }
-    :second | :stretched(_) if place < first => place
-    :second | :stretched(_) if place < first + plan.reach => outer + 1 + (place - first)
-    :second | :stretched(_) => place - plan.reach
-    :listed(loops) if loops.size == plan.depth(nest) and first <= place <= last =>
-      first + loops[place - first]
-    :listed(_) => place
-  }
-}
-
-// Whether two points first differ at that place in the new order, and `first` is the lower there.
-spec fn is_ahead(nest: Nest, plan: Plan, first: [Int], second: [Int], place: Int) -> Bool {
-  require 0 <= plan.reach < nest.loops.size
-
-  (every outer in 0..place {
-    first.get(loop_at(nest, plan, outer)) == second.get(loop_at(nest, plan, outer))
-  })
-    and (first.get(loop_at(nest, plan, place)) else 0)
-      < (second.get(loop_at(nest, plan, place)) else 0)
-}
-
-pub spec fn runs_first_in(piece: Piece, plan: Plan, first: Pass, second: Pass) -> Bool {
-  :regular(formula) = piece else return false
-  (nest, source) = plan.loops_of(piece) else return false
-  (here, there) = (point_of(source, formula, first), point_of(source, formula, second))
-  share_a_sweep(nest, formula, plan, first, second)
-    and any place in 0..nest.loops.size { is_ahead(nest, plan, here, there, place) }
-}
-
-// Whether two passes are in one sweep, and the reordered loops would come to `first` before
-// `second`. The walker's iterations are numbered in the trace's order.
-pub spec fn runs_first(walker: Folded, plan: Plan, first: Pass, second: Pass) -> Bool {
-  opaque
-
-  any at in 0..walker.pieces.size {
-    runs_first_in(walker.pieces[at], plan, first.within(walker, at), second.within(walker, at))
-  }
-}
-
-// A point's variables in the tiled loops, outermost first. The swap's two count tiles.
-spec fn in_tiles(point: [Int], reach: Int, side: Side) -> [Int] {
-  require 1 <= reach < point.size
-
-  (outer, inner) = (point.size - 1 - reach, point.size - 1)
-  range_list(0, point.size)
-      .map(at => if at == outer or at == inner { point[at].floor_div(side) } else { point[at] })
-    + [point[outer], point[inner]]
-}
-
-// Whether two points first differ at that place, and `first` is the lower there.
-spec fn is_lower(first: [Int], second: [Int], place: Int) -> Bool {
-  (every outer in 0..place { first.get(outer) == second.get(outer) })
-    and (first.get(place) else 0) < (second.get(place) else 0)
-}
-
-spec fn tiles_reverse_in(piece: Piece, plan: Plan, side: Side, first: Pass, second: Pass) -> Bool {
-  :regular(formula) = piece else return false
-  (nest, source) = plan.loops_of(piece) else return false
-  (here, there) = (point_of(source, formula, first), point_of(source, formula, second))
-  share_a_sweep(nest, formula, plan, first, second)
-    and (any place in 0..here.size { is_lower(there, here, place) })
-    and any place in 0..here.size + 2 {
-      is_lower(in_tiles(here, plan.reach, side), in_tiles(there, plan.reach, side), place)
-    }
-}
-
-// Whether two passes are in one sweep, and tiles would come to `first` before `second` though the
-// loops as they are come to it later.
-pub spec fn tiles_reverse(
-  walker: Folded,
-  plan: Plan,
-  side: Side,
-  first: Pass,
-  second: Pass,
-) -> Bool {
-  opaque
-
-  any at in 0..walker.pieces.size {
-    tiles_reverse_in(
-      walker.pieces[at],
-      plan,
-      side,
-      first.within(walker, at),
-      second.within(walker, at),
-    )
-  }
-}
-
 // Positions are in the order of the reordered loops.
 pub proof fn positions_follow_the_plan(walker: Folded, plan: Plan, first: Pass, second: Pass) {
   require runs_first(walker, plan, first, second), first.shift.abs() <= 1, second.shift.abs() <= 1
-  claim first.position(walker, plan) < second.position(walker, plan)
+  claim position_of_pass(walker, plan, first) < position_of_pass(walker, plan, second)
 
   prove every at in 0..walker.pieces.size {
     if runs_first_in(walker.pieces[at], plan, first.within(walker, at), second.within(walker, at)) {
-      first.position(walker, plan) < second.position(walker, plan)
+      position_of_pass(walker, plan, first) < position_of_pass(walker, plan, second)
     }
   } by {
     (here, there) = (first.within(walker, at), second.within(walker, at))

@@ -7,8 +7,8 @@ import ./formula { Span }
 import ./sequence { Id, cycled, ids_of }
 import ./indexes { Indexes }
 import ./recording { Recording, access_is_in_its_stream }
-import ./safety { Act, could_reverse, has_walker, passes_of, walker_of }
-import ./schedule { Iteration, Schedule, runs_first }
+import ./safety { Act, conflict, could_reverse, has_walker, passes_of, runs_first, walker_of }
+import ./schedule { Iteration, Schedule, position_of_pass }
 import ./shadow { CellBits, Overtaking, Placed, Shadow }
 import ./trace { Access }
 import ./walks { Plan }

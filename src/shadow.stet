@@ -4,6 +4,7 @@
 // are. None is made up either, as long as every access covers whole cells. There's a layer for
 // each size of cell, so that writing single bytes doesn't split every double into eight cells.
 import ./history { History, Touch }
+import ./safety { conflict }
 import ./trace { Access }
 
 const cells_per_block = 8
@@ -12,13 +13,6 @@ pub type CellBits = Int where 0 <= it < 64
 
 // An access would move ahead of an earlier one at this address.
 pub data Overtaking { address: u64, is_of_write: Bool }
-
-// Whether two accesses share a byte, and one of them is a write.
-pub spec fn conflict(first: Access, second: Access) -> Bool {
-  (first.instruction.kind is not :load or second.instruction.kind is not :load)
-    and first.address < second.address + second.instruction.size
-    and second.address < first.address + first.instruction.size
-}
 
 // An access, and the latest position that it could have in the new order.
 pub spec data Placed { access: Access, latest: Int }

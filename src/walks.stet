@@ -86,23 +86,29 @@ fn is_arrangement(loops: [Int]) -> Bool {
 // Returns how many of the nest's innermost loops the plan rearranges.
 pub fn Plan.depth(self, nest: Nest) -> Int {
   require 0 <= @reach < nest.loops.size
+
+  @order.depth(nest, @reach)
+}
+
+fn Order.depth(self, nest: Nest, reach: Int) -> Int {
+  require 0 <= reach < nest.loops.size
   claim never panics
   claim terminates
   spec first = nest.loops.size - result
-  claim @reach < result <= nest.loops.size
-  claim match @order {
-    :swap => result == @reach + 1
+  claim reach < result <= nest.loops.size
+  claim match self {
+    :swap => result == reach + 1
     :stretched(depth) => result >= depth or first == 0 or nest.loops[first - 1].stride == 0
     else => (first == 0 or not goes_along_row(nest, first - 1))
-      and every at in first..nest.loops.size - 1 - @reach { goes_along_row(nest, at) }
+      and every at in first..nest.loops.size - 1 - reach { goes_along_row(nest, at) }
   }
 
-  var outermost = nest.loops.size - 1 - @reach
-  while @order is not :swap and outermost > 0 and goes_along_row(nest, outermost - 1) {
+  var outermost = nest.loops.size - 1 - reach
+  while self is not :swap and outermost > 0 and goes_along_row(nest, outermost - 1) {
     outermost -= 1
   }
 
-  while @order is :stretched(depth)
+  while self is :stretched(depth)
       and nest.loops.size - outermost < depth
       and outermost > 0
       and nest.loops[outermost - 1].stride != 0 {

@@ -223,6 +223,22 @@ proof fn updates_in_place_are_safe(recording: Recording, body: Body, at_risk: [F
   }
 }
 
+proof fn no_edge_matters(recording: Recording, body: Body) {
+  require is_safe_among(recording, body, body.members)
+  require every member in body.members { not member.place.is_at_an_edge() }
+  claim is_safe_among(recording, body.with_edge_rows(), body.members)
+
+  prove every earlier: Act {
+    every later: Act {
+      not (body.members.has(earlier.member)
+        and body.members.has(later.member)
+        and could_reverse(recording, body.with_edge_rows(), earlier, later))
+    }
+  } by {
+    safety.edge_rows_move_only_edges(recording, body, earlier, later)
+  }
+}
+
 // Two accesses that aren't at an edge have the same passes with edge rows as without.
 proof fn only_edges_matter(
   recording: Recording,
@@ -254,6 +270,7 @@ proof fn only_edges_matter(
     (mine, theirs) = (footprint_for(at_risk, earlier), footprint_for(at_risk, later))
 
     // The reversal is new, so one of the two has moved. They share a byte, which is in its window.
+    safety.edge_rows_move_only_edges(recording, body, earlier, later)
     prove not could_reverse(recording, body, earlier, later)
     prove mine.member.place.is_at_an_edge() or theirs.member.place.is_at_an_edge()
     access_is_in_its_stream(recording, earlier.time)

@@ -2,7 +2,7 @@
 part of schedule
 
 // The inverse of `loop_at`.
-spec fn place_of(nest: Nest, plan: Plan, at: Int) -> Int {
+pub spec fn place_of(nest: Nest, plan: Plan, at: Int) -> Int {
   require 0 <= plan.reach < nest.loops.size
 
   (first, outer) = (nest.loops.size - plan.depth(nest), nest.loops.size - 1 - plan.reach)
@@ -125,8 +125,8 @@ spec fn step_in(piece: Piece, plan: Plan) -> Int {
   weights_from(nest, source, plan, 0)[nest.loops.size - 1]
 }
 
-spec fn Pass.rank_in(self, piece: Piece, plan: Plan) -> Int {
-  rank_in(piece, plan, @iteration) + (1 + @shift) * step_in(piece, plan)
+spec fn rank_of_pass(piece: Piece, plan: Plan, pass: Pass) -> Int {
+  rank_in(piece, plan, pass.iteration) + (1 + pass.shift) * step_in(piece, plan)
 }
 
 // A pass's point, once the innermost loop counts from the spare pass before its first.
@@ -136,13 +136,19 @@ spec fn point_in_room(source: Nest, formula: Formula, pass: Pass) -> [Int] {
   point_of(source, formula, Pass { ..pass, shift: pass.shift + 1 })
 }
 
-proof fn rank_of_pass(nest: Nest, source: Nest, formula: Formula, plan: Plan, pass: Pass) {
+proof fn pass_ranks_as_its_point(
+  nest: Nest,
+  source: Nest,
+  formula: Formula,
+  plan: Plan,
+  pass: Pass,
+) {
   require plan.loops_of(:regular(formula)) == (nest, source), shape.are_real(formula.addresses())
   require 0 <= pass.iteration < formula.addresses().size, pass.shift.abs() <= 1
 
   spec point = point_in_room(source, formula, pass)
   claim has_room_for(source, point)
-  claim pass.rank_in(:regular(formula), plan) == rank_from(nest, source, plan, 0, point)
+  claim rank_of_pass(:regular(formula), plan, pass) == rank_from(nest, source, plan, 0, point)
 
   (own, count) = (source.point_at(formula, pass.iteration), nest.loops.size)
   sums.one_value_differs(weights_from(nest, source, plan, 0), own, point, count - 1, count)
@@ -151,12 +157,12 @@ proof fn rank_of_pass(nest: Nest, source: Nest, formula: Formula, plan: Plan, pa
 proof fn ranks_follow_the_plan(piece: Piece, plan: Plan, first: Pass, second: Pass) {
   require runs_first_in(piece, plan, first, second), first.shift.abs() <= 1, second.shift.abs() <= 1
   require piece is :regular(formula) and shape.are_real(formula.addresses())
-  claim first.rank_in(piece, plan) < second.rank_in(piece, plan)
+  claim rank_of_pass(piece, plan, first) < rank_of_pass(piece, plan, second)
 
   if piece is :regular(formula) and plan.loops_of(piece) is some((nest, source)) {
     (here, there) = (point_in_room(source, formula, first), point_in_room(source, formula, second))
-    rank_of_pass(nest, source, formula, plan, first)
-    rank_of_pass(nest, source, formula, plan, second)
+    pass_ranks_as_its_point(nest, source, formula, plan, first)
+    pass_ranks_as_its_point(nest, source, formula, plan, second)
     prove every place in 0..nest.loops.size {
       if is_ahead(
         nest,
@@ -222,8 +228,9 @@ pub spec fn Iteration.is_number(self, walker: Folded, plan: Plan, number: Int) -
   @position == position_of(walker, plan, number) and @step == step_of(walker, plan, number)
 }
 
-pub spec fn Pass.position(self, walker: Folded, plan: Plan) -> Int {
-  position_of(walker, plan, @iteration) + (1 + @shift) * step_of(walker, plan, @iteration)
+pub spec fn position_of_pass(walker: Folded, plan: Plan, pass: Pass) -> Int {
+  position_of(walker, plan, pass.iteration)
+    + (1 + pass.shift) * step_of(walker, plan, pass.iteration)
 }
 
 proof fn finds_piece(walker: Folded, iteration: Int, at: Int, count: Int) {
@@ -370,87 +377,4 @@ proof fn begins_piece(walker: Folded, plan: Plan, at: Int) {
 
   piece_is_at_its_offset(walker, at)
   if piece is :regular(formula) { shape.has_an_address(formula.shape()) }
-}
-
-// Tiles can only reverse points that first differ in the swap's outer loop, and they do so by a
-// loop inside that. The second order moves all of those outside it.
-proof fn ahead_in_tiles(
-  nest: Nest,
-  plan: Plan,
-  side: Side,
-  here: [Int],
-  there: [Int],
-  printed: Int,
-  tiled: Int,
-) {
-  require 1 <= plan.reach < nest.loops.size, plan.order is :second
-  require here.size == nest.loops.size, there.size == nest.loops.size
-  require 0 <= printed < here.size, is_lower(there, here, printed)
-  require 0 <= tiled < here.size + 2,
-    is_lower(in_tiles(here, plan.reach, side), in_tiles(there, plan.reach, side), tiled)
-  claim any place in 0..nest.loops.size { is_ahead(nest, plan, here, there, place) }
-
-  outer = here.size - 1 - plan.reach
-  prove printed == outer and outer < tiled < here.size
-  prove every at in 0..tiled { at == outer or here[at] == there[at] } by {
-    prove in_tiles(here, plan.reach, side).get(at) == in_tiles(there, plan.reach, side).get(at)
-  }
-
-  prove is_ahead(nest, plan, here, there, place_of(nest, plan, tiled))
-}
-
-pub proof fn second_order_reverses_too(
-  walker: Folded,
-  plan: Plan,
-  side: Side,
-  first: Pass,
-  second: Pass,
-) {
-  require plan.order is :second
-  claim if tiles_reverse(walker, plan, side, first, second) {
-    runs_first(walker, plan, first, second)
-  }
-
-  prove every at in 0..walker.pieces.size {
-    if tiles_reverse_in(
-      walker.pieces[at],
-      plan,
-      side,
-      first.within(walker, at),
-      second.within(walker, at),
-    ) {
-      runs_first_in(walker.pieces[at], plan, first.within(walker, at), second.within(walker, at))
-    }
-  } by {
-    reverses_too_in(
-      walker.pieces[at],
-      plan,
-      side,
-      first.within(walker, at),
-      second.within(walker, at),
-    )
-  }
-}
-
-proof fn reverses_too_in(piece: Piece, plan: Plan, side: Side, first: Pass, second: Pass) {
-  require plan.order is :second, tiles_reverse_in(piece, plan, side, first, second)
-  claim runs_first_in(piece, plan, first, second)
-
-  if piece is :regular(formula) and plan.loops_of(piece) is some((nest, source)) {
-    (here, there) = (point_of(source, formula, first), point_of(source, formula, second))
-    prove every printed in 0..here.size {
-      every tiled in 0..here.size + 2 {
-        if is_lower(there, here, printed)
-            and is_lower(
-              in_tiles(here, plan.reach, side),
-              in_tiles(there, plan.reach, side),
-              tiled,
-            ) {
-          any place in 0..nest.loops.size { is_ahead(nest, plan, here, there, place) }
-        }
-      }
-    } by {
-      ahead_in_tiles(nest, plan, side, here, there, printed, tiled)
-    }
-  }
 }

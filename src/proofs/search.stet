@@ -20,8 +20,8 @@ spec fn Scope.positions(self, act: Act) -> (Int, Int) {
   require has_walker(@recording, @body)
 
   (first, last) = passes_of(@recording, @body, act)
-  walker = walker_of(@recording, @body)
-  (one, other) = (first.position(walker, @body.plan), last.position(walker, @body.plan))
+  (walker, plan) = (walker_of(@recording, @body), @body.plan)
+  (one, other) = (position_of_pass(walker, plan, first), position_of_pass(walker, plan, last))
   (min(one, other), max(one, other))
 }
 
@@ -104,7 +104,7 @@ proof fn skips(before: Search, after: Search, scope: Scope, from: Int, to: Int) 
         and could_reverse(scope.recording, scope.body, earlier, later))
     }
   } by {
-    unfold could_reverse(scope.recording, scope.body, earlier, later)
+    unfold safety.could_change_reverse(scope.recording, scope.body, none, earlier, later)
   }
 
   unfold scope.is_checked(before.shadow, from)
@@ -171,8 +171,7 @@ proof fn one_more_is_checked(scope: Scope, before: Shadow, after: Shadow, act: A
   require every earlier: Placed {
     if before.has(earlier) {
       after.has(earlier)
-        and (scope.positions(act).0 >= earlier.latest
-          or not shadow.conflict(earlier.access, access))
+        and (scope.positions(act).0 >= earlier.latest or not conflict(earlier.access, access))
     }
   }
 
