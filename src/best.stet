@@ -7,7 +7,7 @@ import ./forms
 import ./safety { is_candidate_safe }
 import ./sequence { Id }
 import ./recording { Recording }
-import ./tiles { Side }
+import ./tiles { Side, Tiling }
 import ./walks { Arrangement, Order, Plan, Walk }
 
 pub type Candidate = order(Order) | tiles(Side)
@@ -57,7 +57,7 @@ pub fn find(recording: Recording, walker: Id, walk: Walk, geometry: Geometry) ->
   second = Body.find(recording, walker, Plan { reach: walk.reach, order: :second })
   if not forms.are_all_safe(recording, second, walk) { return none }
 
-  unchanged = estimate.unchanged(recording, second, geometry)
+  unchanged = estimate.unchanged(recording, second, geometry, _ => {})
   tried = parallel.map(candidates(walk), candidate => {
     after = misses_of(recording, second, candidate, geometry)
     Choice { candidate, estimate: Estimate { ..unchanged, after } }
@@ -97,7 +97,8 @@ fn arrangements(count: Int) -> List<Arrangement> {
 fn misses_of(recording: Recording, second: Body, candidate: Candidate, geometry: Geometry) -> Int {
   match candidate {
     :order(order) => estimate.misses_after(recording, second.in_order(order), geometry)
-    :tiles(side) => estimate.misses_after(recording, second, geometry, side)
+    :tiles(side) =>
+      estimate.misses_after(recording, second, geometry, Tiling.new(recording, second, side))
   }
 }
 

@@ -102,8 +102,13 @@ test "with conditional code and stray accesses, each order is judged as a plain 
       expect hazards.first_reversal(recording, body)?.id == plain.first_reversal(recording, body)?.0
     }
     :tiles(side) => {
-      expect estimate.misses_after(recording, second, tiny, side, pieces)
-        == plain.misses_in_tiles(recording, second, tiny, side)
+      expect estimate.misses_after(
+        recording,
+        second,
+        tiny,
+        Tiling.new(recording, second, side),
+        pieces,
+      ) == plain.misses_in_tiles(recording, second, tiny, side)
     }
   }
 }

@@ -3,6 +3,7 @@ import sim
 import ./cache { Cache }
 import ./helpers { by_columns, inner_swap, load, record, scanned, store }
 import ./plain
+import ./tiles { Side }
 import ./trace { Access }
 import ./walks { Plan }
 
@@ -139,7 +140,8 @@ const inner_second = Plan { reach: 1, order: :second }
 
 fn in_tiles(accesses: [Access], side: Side, pieces: Int = default_pieces) -> Int {
   recording = record(accesses)
-  misses_after(recording, Body.find(recording, 0, inner_second), tiny, side, pieces)
+  body = Body.find(recording, 0, inner_second)
+  misses_after(recording, body, tiny, Tiling.new(recording, body, side), pieces)
 }
 
 test "the estimate for tiles is what really running them gives" {
@@ -170,7 +172,7 @@ test "the estimate for tiles is what sorting and simulating every access gives" 
   for one in plain.bodies(recording).first_items(2) {
     reach = one.plan.reach
     body = Body.find(recording, one.members[0].id, Plan { reach, order: :second })
-    expect misses_after(recording, body, tiny, side, pieces)
+    expect misses_after(recording, body, tiny, Tiling.new(recording, body, side), pieces)
       == plain.misses_in_tiles(recording, body, tiny, side)
   }
 }
@@ -255,7 +257,7 @@ test "a second inner loop gets the misses of every access" {
   recording = record(accesses.repeat(each(1, 3)))
   body = Body.find(recording, 0, inner_second)
   expect misses(recording, body, tiny).after == plain.misses(recording, body, tiny).1
-  expect misses_after(recording, body, tiny, 8, 10)
+  expect misses_after(recording, body, tiny, Tiling.new(recording, body, 8), 10)
     == plain.misses_in_tiles(recording, body, tiny, 8)
 }
 
@@ -263,7 +265,10 @@ test "a second inner loop isn't kept address by address" {
   accesses = with_side_loops(20, 5000, 2, 20)
   recording = record(accesses)
   body = Body.find(recording, 0, inner_swap)
-  to_replay = sim.bytes_allocated(() => { _ = unchanged(recording, body, tiny) })
+  to_replay = sim.bytes_allocated(() => {
+    _ = unchanged(recording, body, tiny, _ => {})
+  })
+
   expect sim.bytes_allocated(() => { _ = misses(recording, body, tiny) })
     < to_replay + 8 * accesses.size
 }

@@ -5,6 +5,7 @@ import ./body { Body }
 import ./cache { Cache, Geometry }
 import ./helpers { access, offset, record }
 import ./plain
+import ./tiles { Tiling }
 import ./trace { Access, Kind }
 import ./walks { Arrangement, Order, Plan }
 import ./sequence { Id }
@@ -272,7 +273,8 @@ fn check_estimates(edit rng: random.Rng) -> Bool {
     edge => if edge < outer { edge + 1 } else { depth + 1 },
   )
 
-  expect estimate.misses_after(recording, second, tiny, side, rng.below(200)) == misses_of(tiled)
+  tiling = Tiling.new(recording, second, side)
+  expect estimate.misses_after(recording, second, tiny, tiling, rng.below(200)) == misses_of(tiled)
   true
 }
 

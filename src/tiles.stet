@@ -4,10 +4,11 @@
 // run over the tile. Each tile has all of its positions, even if an edge or a triangle clips it.
 //
 // A stripe is the tiles of one step of the outer of the two loops. No iteration leaves its stripe.
-import ./folded { Folded }
+import ./body { Body }
+import ./recording { Recording }
 import ./schedule { Grid }
 import ./strips { Slot }
-import ./walks { Plan }
+import ./walks
 
 pub type Side = Int where it >= 1
 
@@ -29,10 +30,11 @@ data Layout {
 
 fn Layout.stripe_size(self, side: Side) -> Int { @middle * @inner.round_up(side) * side }
 
-// `second` is the walker's second order.
-pub fn Tiling.new(walker: Folded, second: Plan, side: Side) -> Tiling {
-  require second.order is :second
+// `body` is that of the second order.
+pub fn Tiling.new(recording: Recording, body: Body, side: Side) -> Tiling {
+  require body.plan.order is :second
 
+  (walker, second) = (recording.streams[body.members[0].id].addresses, body.plan)
   nests = walker.pieces.filter_map(piece => {
     (nest, reach) = try walks.column_wise(piece)
     if reach == second.reach { nest } else { none }
@@ -65,12 +67,15 @@ pub fn Tiling.new(walker: Folded, second: Plan, side: Side) -> Tiling {
     })
 
     tiling.layouts.push(layout)
-    tiling.grids.push(Grid { start: tiled_start, step: side * side, visit_sizes })
+    tiling.grids.push(Grid { start: tiled_start, step: tiling.step(), visit_sizes })
     tiled_start += nest.volume(0, outer) * all_stripes
   }
 
   tiling
 }
+
+// How many positions apart two tiles are, along the innermost loop.
+pub fn Tiling.step(self) -> Int { @side * @side }
 
 // Takes an access's slot in the second order. Either of its iterations may come first in tiles.
 pub fn Tiling.earliest(self, slot: Slot) -> Int {
