@@ -1,7 +1,7 @@
 import random
 import sim
 import ./cache { Cache }
-import ./helpers { by_columns, inner_swap, load, record, scanned, store }
+import ./helpers { by_columns, inner_swap, load, offset, points, record, scanned, store }
 import ./plain
 import ./tiles { Side }
 import ./trace { Access }
@@ -261,14 +261,63 @@ test "a second inner loop gets the misses of every access" {
     == plain.misses_in_tiles(recording, body, tiny, 8)
 }
 
-test "a second inner loop isn't kept address by address" {
-  accesses = with_side_loops(20, 5000, 2, 20)
-  recording = record(accesses)
-  body = Body.find(recording, 0, inner_swap)
-  to_replay = sim.bytes_allocated(() => {
-    _ = unchanged(recording, body, tiny, _ => {})
+// Each iteration has the same short loops, in two instructions. `shift` says where in their arrays
+// they begin.
+fn with_short_loops(rows: Int, counts: [Int], shift: fn(Int, Int) -> Int) -> List<Access> {
+  offsets = points(counts).map(point => offset([200, 8].last_items(counts.size), point))
+  by_columns(rows, 12, (row, column) => {
+    read_cell(row, column)
+      + offsets.flat_map(at => {
+        [load(2, 100_000 + at + shift(row, column)), load(3, 200_000 + 3 * at)]
+      })
+      + [store(4, 300_000 + 320 * row + 8 * column)]
+  })
+}
+
+test "short loops in each iteration get the misses of every access" {
+  set_time_limit(120s)
+  (counts, pattern) = (each([1], [2], [3], [4], [9], copy [3, 3][..], copy [2, 5][..]), each(0..4))
+  accesses = with_short_loops(21, counts, (row, column) => {
+    [0, 328 * row + 8 * column, 64 * (row % 7), 8 * row * row][pattern]
   })
 
-  expect sim.bytes_allocated(() => { _ = misses(recording, body, tiny) })
-    < to_replay + 8 * accesses.size
+  recording = record(accesses.repeat(each(1, 3)))
+  body = Body.find(recording, 0, inner_second)
+  found = misses(recording, body, tiny)
+  expect (found.before, found.after) == plain.misses(recording, body, tiny)
+  expect misses_after(recording, body, tiny, Tiling.new(recording, body, 8), 10)
+    == plain.misses_in_tiles(recording, body, tiny, 8)
+}
+
+// The memory that it takes to hold the accesses, beyond what replaying them takes.
+fn bytes_to_hold(accesses: [Access]) -> Int {
+  recording = record(accesses)
+  body = Body.find(recording, 0, inner_swap)
+  sim.bytes_allocated(() => { _ = misses(recording, body, tiny) }) - sim.bytes_allocated(() => {
+    _ = unchanged(recording, body, tiny, _ => {})
+  })
+}
+
+test "short loops in each iteration take about as much memory in columns ten times as long" {
+  set_time_limit(120s)
+  (counts, pitch) = (each([2], [4], [16], copy [3, 3][..], copy [2, 5][..]), each(0, 328))
+  [short, long] = [40, 400].map(rows => {
+    bytes_to_hold(with_short_loops(rows, counts, (row, column) => pitch * row + 8 * column))
+  }) else panic("there are two")
+
+  expect long < short * 5 / 4
+}
+
+test "a long loop in each iteration takes about as much memory as one a tenth as long" {
+  set_time_limit(120s)
+  [short, long] = [50, 500].map(count => {
+    bytes_to_hold(with_short_loops(8, [count], (row, _) => 8000 * row))
+  }) else panic("there are two")
+
+  expect long < short * 5 / 4
+}
+
+test "a second inner loop isn't kept address by address" {
+  accesses = with_side_loops(20, 5000, 2, 20)
+  expect bytes_to_hold(accesses) < 8 * accesses.size
 }

@@ -1,8 +1,9 @@
 // Holds accesses with their positions in a new order, and runs them through a cache in that order.
 //
-// What an instruction does in one run of the innermost loop is held as one column, whose passes are
-// `step` positions apart. The new order goes across the columns, a round of `step` positions at a
-// time. With tiles, a round is one tile, and a column has several passes together in each round.
+// What an instruction or a side loop does in one run of the innermost loop is held as one column,
+// whose passes are `step` positions apart. The new order goes across the columns, a round of `step`
+// positions at a time. With tiles, a round is one tile, and a column has several passes together in
+// each round.
 import ./cache { Cache, Geometry }
 import ./formula { moved }
 import ./side_loops { SideLoop }
@@ -20,13 +21,13 @@ data Single { moment: Int, rank: u32, address: u64, size: u16 }
 data Column { position: Int, phase: Phase, rank: u32, passes: Int, work: Work }
 
 // What a column does in its first pass.
-type Work = access(address: u64, stride: u64, size: u16) | side_loop(index: Int)
+type Work = access(address: u64, stride: u64, size: u16) | side_loop(index: Int, later: Int)
 
 // Returns what it does that many passes later.
 inline fn Work.after(self, passes: Int) -> Work {
   match self {
     :access(address, stride, size) => :access(moved(address, stride, passes), stride, size)
-    :side_loop(_) => self
+    :side_loop(index, later) => :side_loop(index, later + passes)
   }
 }
 
@@ -56,15 +57,21 @@ pub inline fn Held.add(edit self, lane: Lane, position: Int, phase: Phase, passe
   }
 }
 
-pub fn Held.add_side_loop(edit self, take side_loop: SideLoop, position: Int) {
-  work = Work.side_loop(@side_loops.size)
+pub fn Held.add_side_loop(
+  edit self,
+  take side_loop: SideLoop,
+  position: Int,
+  passes: Int,
+  step: Int,
+) {
+  work = Work.side_loop(@side_loops.size, 0)
   @side_loops.push(side_loop)
-  @columns.push(Column { position, phase: :inside, rank: u32(@size()), passes: 1, work })
+  @add_column(Column { position, phase: :inside, rank: u32(@size()), passes, work }, step)
 }
 
 // A column that begins inside a tile has to end there, so the rest becomes a second one.
 inline fn Held.add_column(edit self, column: Column, step: Int) {
-  @step = step
+  if column.passes > 1 { @step = step }
   together = @together_in(column)
   skipped = if together == 1 { 0 } else { column.position % together }
   passes = if skipped == 0 { column.passes } else { min(column.passes, together - skipped) }
@@ -192,7 +199,7 @@ inline fn HeldCache.run_round(edit self, held: Held, round: Int, singles: [Singl
 
     match crossing.work.after(passes) {
       :access(address, _, size) => @cache.touch(address, size)
-      :side_loop(index) => held.side_loops[index].run(edit @cache)
+      :side_loop(index, later) => held.side_loops[index].run(edit @cache, later)
     }
   }
 

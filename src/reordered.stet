@@ -58,18 +58,12 @@ pub fn ReorderedCache.new(
 
 // Takes the strips in the trace's order.
 pub fn ReorderedCache.add(edit self, strip: Strip) {
-  if strip.passes == 1 { return @add_singles(strip.lanes) }
+  if strip.passes == 1 { return @add_lanes(strip, _ => true) }
 
   // A lane that's a step ahead comes to each position a pass before the others do.
-  (first, step) = (strip.lanes[0].slot.earliest, @tiling?.step() else strip.step)
-  for lane in strip.lanes {
-    if lane.slot.earliest > first { @add_lane(lane, strip.passes, step) }
-  }
-
-  for lane in strip.lanes {
-    if lane.slot.earliest <= first { @add_lane(lane, strip.passes, step) }
-  }
-
+  first = strip.lanes[0].slot.earliest
+  @add_lanes(strip, slot => slot.earliest > first)
+  @add_lanes(strip, slot => slot.earliest <= first)
   @cache.width = strip.lanes.size + @itinerary.per_iteration
 }
 
@@ -80,16 +74,19 @@ pub fn ReorderedCache.finish(take self) -> Int {
   @misses
 }
 
-fn ReorderedCache.add_singles(edit self, lanes: [Lane]) {
+inline fn ReorderedCache.add_lanes(edit self, strip: Strip, is_wanted: fn(Slot) -> Bool) {
+  (lanes, passes, step) = (strip.lanes, strip.passes, @tiling?.step() else strip.step)
+  may_have_loop = passes == 1 or strip.has_side_loop
   var at = 0
-  while at < lanes.size {
-    if SideLoop.at_start_of(lanes[at..]) is some(found) {
-      slot = lanes[at].slot
+  while lanes.get(at) is some(lane) {
+    if not is_wanted(lane.slot) {
+      at += 1
+    } else if may_have_loop and SideLoop.at_start_of(lanes[at..]) is some(found) {
       at += found.size()
-      position = @position_of(slot)
-      @holder(slot.sweep, position).add_side_loop(found, position)
+      position = @position_of(lane.slot)
+      @holder(lane.slot.sweep, position).add_side_loop(found, position, passes, step)
     } else {
-      @add_lane(lanes[at], 1, 0)
+      @add_lane(lane, passes, step)
       at += 1
     }
   }

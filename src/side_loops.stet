@@ -9,6 +9,9 @@ import ./trace { ByteCount }
 // A shorter loop takes about as little memory as single accesses.
 const fewest_accesses = 8
 
+// Any two passes are evenly spaced.
+const fewest_passes = 3
+
 // This bounds the search through code that isn't a loop.
 const longest_body = 64
 
@@ -16,9 +19,11 @@ pub type SideLoop { steps: List<Step>, passes: Int }
 
 SideLoop is Equal
 
-data Step { address: u64, stride: u64, size: ByteCount }
+// It moves by `stride` in each pass, and by `shift` from one of the walker's iterations to the
+// next.
+data Step { address: u64, stride: u64, shift: u64, size: ByteCount }
 
-// Takes single accesses in the trace's order, and returns the loop that they begin with.
+// Takes some of a strip's lanes, and returns the loop that they begin with.
 pub inline fn SideLoop.at_start_of(lanes: [Lane]) -> SideLoop? {
   if lanes.get(fewest_accesses - 1)?.slot == lanes[0].slot { SideLoop.find(lanes) } else { none }
 }
@@ -29,33 +34,38 @@ fn SideLoop.find(lanes: [Lane]) -> SideLoop? {
   var end = period
   while lanes.get(end) is some(lane)
       and lane.slot == first.slot
-      and follows(lane, lanes[end - period]) {
+      and follows(lanes[..end], period, lane) {
     end += 1
   }
 
   passes = end / period
-  if passes < 2 or passes * period < fewest_accesses { return none }
+  if passes < fewest_passes or passes * period < fewest_accesses { return none }
 
-  steps = lanes[..period].map(lane => Step {
-    address: lane.address,
-    stride: lane.stride,
-    size: lane.size,
+  steps = List.filled_by(period, at => {
+    Lane { address, stride, size, .. } = lanes[at]
+    Step { address, stride: lanes[period + at].address -% address, shift: stride, size }
   })
 
   SideLoop { steps, passes }
 }
 
-fn follows(lane: Lane, earlier: Lane) -> Bool {
-  lane == Lane { ..earlier, address: earlier.address +% earlier.stride }
+// Whether the lane repeats the one `period` before it, with its address evenly spaced.
+inline fn follows(earlier: [Lane], period: Int, lane: Lane) -> Bool {
+  last = earlier[earlier.size - period]
+  lane.id == last.id
+    and lane.stride == last.stride
+    and (earlier.size < 2 * period
+      or lane.address -% last.address == last.address -% earlier[earlier.size - 2 * period].address)
 }
 
 // Returns how many accesses it makes.
 pub fn SideLoop.size(self) -> Int { @steps.size * @passes }
 
-pub fn SideLoop.run(self, edit cache: Cache) {
+// Runs it as it is that many of the walker's iterations later.
+pub fn SideLoop.run(self, edit cache: Cache, later: Int) {
   for pass in 0..@passes {
     for step in @steps {
-      cache.touch(moved(step.address, step.stride, pass), step.size)
+      cache.touch(moved(moved(step.address, step.shift, later), step.stride, pass), step.size)
     }
   }
 }

@@ -21,7 +21,12 @@ pub fn Lane.run(self, passes: Int) -> Run {
 
 // Each pass makes the lanes' accesses in order, `step` positions later than the pass before. If
 // there's more than one pass, they're all in one run of the walker.
-pub data Strip { lanes: [Lane], passes: Int = 1, step: Int = 0 }
+pub data Strip {
+  lanes: [Lane],
+  passes: Int = 1,
+  step: Int = 0,
+  has_side_loop: Bool = false,  // Whether it has several passes, with an instruction twice in each.
+}
 
 pub inline fn Strip.each_access<E>(self, visit: fn(Id, u64, Slot) fails E) {
   for pass in 0..@passes {
@@ -76,7 +81,8 @@ type Player {
   previous: Iteration,  // That of the walker's latest access.
   next: Iteration,
   pass: Int = 0,
-  lanes: List<Lane> = [],  // These haven't been visited yet.
+  lanes: List<Lane> = [],   // These haven't been visited yet.
+  joined: List<Lane> = [],  // Scratch space.
 }
 
 fn Player.play<E>(
@@ -89,26 +95,35 @@ fn Player.play<E>(
   var left = times
   while left > 0 {
     from = @lanes.size
-    more = min(@play_once(recording, ids), left - 1)
-    if ids[0] == @walker and 1 + more >= fewest_passes {
+    outlook = @play_once(recording, ids)
+    left -= 1
+
+    in_run = if ids[0] == @walker { min(outlook.in_run, left) } else { 0 }
+    if outlook.has_side_loop {
+      if 1 + in_run >= fewest_passes { left -= @join_turns(recording, ids, in_run, visit) }
+    } else if 1 + min(in_run, outlook.in_formulas) >= fewest_passes {
+      more = min(in_run, outlook.in_formulas)
       if from > 0 { visit(Strip { lanes: @lanes[..from] }) }
       visit(Strip { lanes: @lanes[from..], passes: 1 + more, step: @schedule.step })
       @lanes.clear()
       @skip(recording, ids, more)
       left -= more
-    } else if @lanes.size >= most_lanes {
+    }
+
+    if @lanes.size >= most_lanes {
       visit(Strip { lanes: @lanes })
       @lanes.clear()
     }
-
-    left -= 1
   }
 }
 
-// Adds a lane for each access in the loops. If the ids are a turn, it returns how many more such
-// turns would go on in the same runs.
-inline fn Player.play_once(edit self, recording: Recording, ids: [Id]) -> Int {
-  var more = Int.max_value(), needs_next = false
+// If the ids that were played are a turn, this says how many more such turns would be in the same
+// run of the walker, and how many would go on by the lanes' strides.
+data Outlook { in_run: Int, in_formulas: Int, has_side_loop: Bool }
+
+// Adds a lane for each access in the loops.
+inline fn Player.play_once(edit self, recording: Recording, ids: [Id]) -> Outlook {
+  var in_formulas = Int.max_value(), has_side_loop = false, needs_next = false
   @pass += 1
   for id in ids {
     stream = recording.streams[id]
@@ -117,14 +132,56 @@ inline fn Player.play_once(edit self, recording: Recording, ids: [Id]) -> Int {
     edit track = @tracks[@indexes.at(id)]
     address = track.expander.next(stream.addresses)
     run = track.expander.run
-    more = if replace(edit track.last_pass, @pass) == @pass { 0 } else { min(more, run.count) }
+    in_formulas = min(in_formulas, run.count)
+    if replace(edit track.last_pass, @pass) == @pass { has_side_loop = true }
     needs_next = needs_next or track.member.place.owner() is not :previous
     slot = slot_between(@previous, @next, track.member) else continue
     @lanes.push(Lane { id, size: stream.instruction.size, address, stride: run.stride, slot })
   }
 
   // After a run's last iteration, the next one isn't a step further on.
-  if @next.restarted > 0 { 0 } else { min(more, @schedule.left_in_run() + Int(not needs_next)) }
+  in_run = if @next.restarted > 0 { 0 } else { @schedule.left_in_run() + Int(not needs_next) }
+  Outlook { in_run, in_formulas, has_side_loop }
+}
+
+// A side loop's own strides don't say where it is in the next turn. So after one turn, this plays
+// up to `most` more, for as long as each of their accesses moves evenly. If enough do, it visits
+// them as a strip. Returns how many it played.
+fn Player.join_turns<E>(
+  edit self,
+  recording: Recording,
+  ids: [Id],
+  most: Int,
+  visit: fn(Strip) fails E,
+) -> Int {
+  (from, to) = (@lanes.size - ids.size, @lanes.size)
+  _ = @play_once(recording, ids)
+  @joined.clear()
+  for at, first in @lanes[from..to] {
+    @joined.push(Lane { ..first, stride: @lanes[to + at].address -% first.address })
+  }
+
+  var passes = 2, played = 1
+  while played < most {
+    _ = @play_once(recording, ids)
+    played += 1
+    if not is_pass_of(@lanes.last_items(ids.size), @joined, passes) { break }
+
+    passes += 1
+    if passes >= fewest_passes { @lanes.truncate(from) }
+  }
+
+  if passes >= fewest_passes {
+    if from > 0 { visit(Strip { lanes: @lanes[..from] }) }
+    visit(Strip { lanes: @joined, passes, step: @schedule.step, has_side_loop: true })
+    @lanes.remove_range(0, from)  // This leaves any turn that didn't fit.
+  }
+
+  played
+}
+
+inline fn is_pass_of(turn: [Lane], lanes: [Lane], pass: Int) -> Bool {
+  every at, lane in lanes { turn[at].address == moved(lane.address, lane.stride, pass) }
 }
 
 fn Player.skip(edit self, recording: Recording, ids: [Id], passes: Int) {

@@ -30,3 +30,11 @@ awk 'BEGIN {
 "$PROGRAM" --cache-kib 16384 --cache-ways 16 trace > out
 grep -qF '589,824 -> about 589,824 (no change)' out
 rm trace
+
+# Has a loop of four reads in each iteration. slow/short_loops.sh measures the memory for it.
+awk 'BEGIN {
+  for (k = 0; k < 4; k++) reads = reads sprintf("14 R %x 8\n", 268435456 + 8 * k)
+  for (x = 0; x < 2000; x++)
+    for (y = 0; y < 2000; y++) printf "10 R %x 8\n%s", 1048576 + 16000 * y + 8 * x, reads
+}' | "$PROGRAM" > out
+grep -qF "4,000,001 -> about 500,001 (87% fewer), in the loops' 19,999,996 accesses" out
