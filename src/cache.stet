@@ -7,6 +7,9 @@ pub type Ways = Int where 1 <= it <= 64
 pub type LineBytes = Int
   where 16 <= it <= 4096 and it.is_power_of_two(), "must be a power of two from 16 to 4096"
 
+// How many of an address's bits are its place in a line.
+pub type LineBits = Int where 0 <= it < 64
+
 pub data Geometry { kibibytes: Kibibytes, ways: Ways, line_bytes: LineBytes }
   where makes_whole_sets(kibibytes, ways, line_bytes)
 
@@ -18,7 +21,7 @@ const no_line = u64.max_value()
 
 pub type Cache {
   ways: Ways,
-  pub readonly line_bits: Int,
+  pub readonly line_bits: LineBits,
   sets: u64,
   lines: List<u64>,  // Each set's lines, most recently used first.
   pub readonly misses: Int = 0,

@@ -4,7 +4,7 @@
 // whose passes are `step` positions apart. The new order goes across the columns, a round of `step`
 // positions at a time. With tiles, a round is one tile, and a column has several passes together in
 // each round.
-import ./cache { Cache, Geometry }
+import ./cache { Cache, Geometry, LineBits }
 import ./formula { moved }
 import ./side_loops { SideLoop }
 import ./strips { Lane }
@@ -16,12 +16,14 @@ pub type Phase = entering | inside | leaving
 // Numbers the phases of all the positions.
 inline fn moment(position: Int, phase: Phase) -> Int { Phase.all.size * position + Int(phase) }
 
+type AccessSize = u16 where it >= 1
+
 // What has the same moment runs in the order in which it was added, which is that of the ranks.
-data Single { moment: Int, rank: u32, address: u64, size: u16 }
+data Single { moment: Int, rank: u32, address: u64, size: AccessSize }
 data Column { position: Int, phase: Phase, rank: u32, passes: Int, work: Work }
 
 // What a column does in its first pass.
-type Work = access(address: u64, stride: u64, size: u16) | side_loop(index: Int, later: Int)
+type Work = access(address: u64, stride: u64, size: AccessSize) | side_loop(index: Int, later: Int)
 
 // Returns what it does that many passes later.
 inline fn Work.after(self, passes: Int) -> Work {
@@ -48,7 +50,7 @@ pub inline fn Held.size(self) -> Int { @singles.size + @columns.size }
 
 // Adds that many passes of the lane, from that position on.
 pub inline fn Held.add(edit self, lane: Lane, position: Int, phase: Phase, passes: Int, step: Int) {
-  (rank, size) = (u32(@size()), u16(lane.size))
+  (rank, size) = (u32(@size()), AccessSize(lane.size))
   if passes == 1 {
     @singles.push(Single { moment: moment(position, phase), rank, address: lane.address, size })
   } else {
@@ -163,10 +165,10 @@ inline fn count_while<T>(items: [T], is_so: fn(T) -> Bool) -> Int {
 }
 
 fn HeldCache.begin(edit self, held: Held, columns: [Column], round: Int) {
-  var is_sorted = true
+  var is_sorted = true, last_key = @crossings.last()?.key() else (0, 0)
   for column in columns {
     held.each_crossing(column, round, crossing => {
-      is_sorted = is_sorted and @crossings.last().map(last => last.key() <= crossing.key()) != false
+      if crossing.key() < replace(edit last_key, crossing.key()) { is_sorted = false }
       @first_end = min(@first_end, crossing.end_round)
       @crossings.push(crossing)
     })
@@ -183,40 +185,54 @@ fn HeldCache.end_before(edit self, round: Int) {
 
 // `singles` are those that haven't run, up to the round's end.
 inline fn HeldCache.run_round(edit self, held: Held, round: Int, singles: [Single]) {
-  passes = round * held.together
-  if singles.is_empty() and list_lines(@crossings, passes, @cache.line_bits, edit @lines) {
+  (start, passes) = (moment(round * held.step, :entering), round * held.together)
+  var from = 0
+  for single in singles {
+    key = (single.moment - start, single.rank)
+    to = from + count_while(@crossings[from..], crossing => crossing.key() < key)
+    @run_crossings(held, from, to, passes)
+    @cache.touch(single.address, single.size)
+    from = to
+  }
+
+  @run_crossings(held, from, @crossings.size, passes)
+}
+
+// From this many crossings on, it pays to touch their lines together.
+const many_crossings = 8
+
+inline fn HeldCache.run_crossings(edit self, held: Held, from: Int, to: Int, passes: Int) {
+  crossings = @crossings[from..to]
+  if crossings.size >= many_crossings
+      and list_lines(crossings, passes, @cache.line_bits, edit @lines) {
     return @cache.touch_lines(@lines, @width)
   }
 
-  start = moment(round * held.step, :entering)
-  var next = 0
-  for crossing in @crossings {
-    while singles.get(next) is some(single)
-        and (single.moment - start, single.rank) < crossing.key() {
-      @cache.touch(single.address, single.size)
-      next += 1
-    }
-
+  for crossing in crossings {
     match crossing.work.after(passes) {
       :access(address, _, size) => @cache.touch(address, size)
       :side_loop(index, later) => held.side_loops[index].run(edit @cache, later)
     }
   }
-
-  for single in singles[next..] { @cache.touch(single.address, single.size) }
 }
 
 // Replaces `lines` by those that the crossings touch that many passes on. Returns false unless each
 // is an access within one line, as nearly all are.
-fn list_lines(crossings: [Crossing], passes: Int, line_bits: Int, edit lines: List<u64>) -> Bool {
+fn list_lines(
+  crossings: [Crossing],
+  passes: Int,
+  line_bits: LineBits,
+  edit lines: List<u64>,
+) -> Bool {
   lines.truncate(crossings.size)
   lines.grow_to(crossings.size, 0)
 
   var changed_bits = u64(0)
   for at, crossing in crossings {
-    :access(address, _, size) = crossing.work.after(passes) else return false
+    :access(first, stride, size) = crossing.work else return false
+    address = moved(first, stride, passes)
     lines[at] = address >> line_bits
-    changed_bits |= address ^ (address + u64(size - 1))
+    changed_bits |= address ^ (address + (u64(size) - 1))
   }
 
   changed_bits >> line_bits == 0
