@@ -1,13 +1,11 @@
-import ./helpers { access, by_columns, load, offset, points, record, store }
+import ./helpers {
+  access, by_columns, cell, load, offset, points, record, store, tiny_four_way, with_edges,
+}
 import ./trace { Access }
 
-const tiny = Geometry { kibibytes: 1, ways: 4, line_bytes: 64 }
-
 fn verdicts(accesses: [Access]) -> List<Verdict> {
-  for_every_walk(record(accesses), tiny).map(advice => advice.verdict)
+  for_every_walk(record(accesses), tiny_four_way).map(advice => advice.verdict)
 }
-
-fn cell(row: Int, column: Int) -> Int { 64_000 + 320 * row + 8 * column }
 
 fn scale(base: Int, rows: Int = 40) -> List<Access> {
   by_columns(rows, 16, (row, column) => {
@@ -16,7 +14,7 @@ fn scale(base: Int, rows: Int = 40) -> List<Access> {
 }
 
 test "the walkers of one loop body get one suggestion" {
-  [advice] = for_every_walk(record(scale(0)), tiny) else panic("there's one nest")
+  [advice] = for_every_walk(record(scale(0)), tiny_four_way) else panic("there's one nest")
   expect advice.walkers == [0, 1] and advice.verdict == :swap
   expect advice.estimate == Estimate { accesses: 1280, before: 640, after: 80 }
 }
@@ -144,7 +142,7 @@ test "an unsafe second order changes no verdict but a suggestion" {
 }
 
 // Returns each walk's verdict on the swap, and whether an order or tiles were chosen.
-fn with_best(accesses: [Access], geometry: Geometry = tiny) -> List<(Verdict, Bool)> {
+fn with_best(accesses: [Access], geometry: Geometry = tiny_four_way) -> List<(Verdict, Bool)> {
   recording = record(accesses)
   all = for_every_walk(recording, geometry, :best)
   expect all.map(one => Advice { ..one, best: :not_sought }) == for_every_walk(recording, geometry)
@@ -169,7 +167,7 @@ test "nothing is chosen if another walker's loops can't be swapped, whatever rea
     [gain, load(1, pixel + 1600 - 8 * back), store(2, pixel)] + by_rows
   })
 
-  found = with_best(accesses, Geometry { ..tiny, kibibytes: 2 })
+  found = with_best(accesses, Geometry { ..tiny_four_way, kibibytes: 2 })
   expect found.size == 2 and found.any(one => one.0 is :gains_too_little)
   expect found.all(one => one.1 == is_chosen)
 }
@@ -196,7 +194,7 @@ test "a choice is estimated over the code between two modules too" {
     List.filled_by(count, at => load(2, 640_000 + 64 * at)) + [load(1, cell(row, column))]
   })
 
-  [one] = for_every_walk(record(accesses), tiny, :best) else panic("there's one nest")
+  [one] = for_every_walk(record(accesses), tiny_four_way, :best) else panic("there's one nest")
   expect one.verdict == :swap and one.estimate.accesses == 1280
   expect (one.best is :found(_)) == is_chosen
   if one.best is :found(choice) { expect choice.estimate.accesses == 1280 + 7 * reads }
@@ -204,7 +202,7 @@ test "a choice is estimated over the code between two modules too" {
 
 // The advice for one instruction, with `--best`.
 fn for_only(pc: u64, accesses: [Access]) -> List<Advice> {
-  for_every_walk(record(accesses), tiny, :best, PcRange { low: pc, high: pc + 1 })
+  for_every_walk(record(accesses), tiny_four_way, :best, PcRange { low: pc, high: pc + 1 })
 }
 
 test "only a selected walker is named, with its own formula and the whole body's estimate" {
@@ -244,7 +242,7 @@ test "conditional code between two walkers counts the same whichever is selected
     [load(1, cell(row, column))] + fixed + [store(2, cell(row, column))]
   })
 
-  [whole] = for_every_walk(record(accesses), tiny, :best) else panic("there's one nest")
+  [whole] = for_every_walk(record(accesses), tiny_four_way, :best) else panic("there's one nest")
   expect for_only(2, accesses) == [Advice { ..whole, walkers: [whole.walkers[1]] }]
 }
 
@@ -314,21 +312,18 @@ test "two loops that follow one may both be printed with the wrong end moving" {
   expect with_best(accesses) == [(:loops_may_differ, false)]
 }
 
-// Updates each column, after `top` and before `bottom`.
-fn between(top: fn(Int) -> List<Access>, bottom: fn(Int) -> List<Access>) -> List<Access> {
-  List
-    .filled_by(
-      16,
-      x => top(x) + List.filled_by(40, y => access(1, :modify, cell(y, x))) + bottom(x),
-    )
-    .join([])
-}
+fn update(row: Int, column: Int) -> Access { access(1, :modify, cell(row, column)) }
 
 test "a row of its own may be conditional, or have an instruction twice" {
   (times, one_in) = each((1, 1), (1, 3), (2, 1))
   (row, expected) = each((0, Verdict.loops_may_differ), (-1, Verdict.swap))
-  accesses =
-    between(x => List.filled(times * Int(x % one_in == 0), load(2, cell(row, x - 2))), _ => [])
+  accesses = with_edges(
+    40,
+    16,
+    x => List.filled(times * Int(x % one_in == 0), load(2, cell(row, x - 2))),
+    update,
+    _ => [],
+  )
   expect with_best(accesses) == [(expected, expected is :swap)]
 }
 
@@ -351,14 +346,14 @@ test "conditional code in every row isn't taken for a row of its own" {
 }
 
 test "rows of their own stay within their call" {
-  call = between(x => [store(2, cell(0, x))], x => [store(3, cell(39, x))])
+  call = with_edges(40, 16, x => [store(2, cell(0, x))], update, x => [store(3, cell(39, x))])
   expect verdicts(call.repeat(each(1, 2, 5))) == [:swap]
 }
 
 test "every other reason comes before that the loops may differ" {
-  accesses = between(x => [load(2, cell(0, x - 1))], _ => [])
+  accesses = with_edges(40, 16, x => [load(2, cell(0, x - 1))], update, _ => [])
   expect verdicts(accesses) == [:loops_may_differ]
   expect verdicts(accesses + [access(1, :modify, 8)]) == [:has_strays(1)]
-  expect for_every_walk(record(accesses), Geometry { ..tiny, kibibytes: 32 })[0].verdict
+  expect for_every_walk(record(accesses), Geometry { ..tiny_four_way, kibibytes: 32 })[0].verdict
     == :gains_too_little
 }

@@ -1,12 +1,10 @@
 import random
 import ./cache { Cache }
-import ./helpers { access, by_columns, load, offset, points, record, store }
+import ./helpers { access, by_columns, load, nest_of, offset, points, record, store, tiny }
 import ./loops { variable_name }
 import ./plain
 import ./trace { Access, Kind }
 import ./hazards
-
-const tiny = Geometry { kibibytes: 1, ways: 2, line_bytes: 64 }
 
 fn walk_in(recording: Recording) -> Walk {
   walks.find(recording.streams[0].addresses) else panic("it's column-wise")
@@ -17,11 +15,6 @@ fn Candidate.name(self, walk: Walk) -> Text {
     :order(order) => walk.loops_in(order).map(at => variable_name(at)).join("")
     :tiles(side) => "{side}"
   }
-}
-
-// Loops of four passes, with these strides.
-fn nest_of(base: Int, strides: [Int]) -> List<Access> {
-  points(strides.map(_ => 4)).map(point => load(1, base + offset(strides, point)))
 }
 
 fn tried_for(accesses: [Access]) -> Text {
@@ -43,13 +36,13 @@ test "the candidates are the second order, the swap, the others alphabetically, 
     ),
   )
 
-  expect tried_for(nest_of(0, strides)) == "{orders} 8 16 32 64"
+  expect tried_for(nest_of(strides)) == "{orders} 8 16 32 64"
 }
 
 test "the other orders are left out if the number of loops that may move differs between calls" {
-  first = nest_of(0, [40, 8, 9000])
-  expect tried_for(first + nest_of(1_000_000, [8, 5000])) == "kij ikj 8 16 32 64"
-  expect tried_for(first + nest_of(1_000_000, [48, 8, 5000])) == tried_for(first)
+  first = nest_of([40, 8, 9000])
+  expect tried_for(first + nest_of([8, 5000], 1_000_000)) == "kij ikj 8 16 32 64"
+  expect tried_for(first + nest_of([48, 8, 5000], 1_000_000)) == tried_for(first)
 }
 
 // Takes each candidate's misses out of 1000, and whether it's safe. Returns the chosen one's index.

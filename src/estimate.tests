@@ -1,23 +1,14 @@
 import random
 import sim
-import ./cache { Cache }
-import ./helpers { by_columns, inner_swap, load, offset, points, record, scanned, store }
-import ./plain
+import ./helpers { by_columns, inner_swap, load, offset, points, record, scanned, store, tiny }
+import ./plain { misses_of }
 import ./tiles { Side }
 import ./trace { Access }
 import ./walks { Plan }
 
-const tiny = Geometry { kibibytes: 1, ways: 2, line_bytes: 64 }
-
 fn estimate(accesses: [Access]) -> Estimate {
   recording = record(accesses)
   misses(recording, Body.find(recording, 0, inner_swap), tiny)
-}
-
-fn misses_of(accesses: [Access]) -> Int {
-  var simulated = Cache.new(tiny)
-  for one in accesses { simulated.touch(one.address, one.instruction.size) }
-  simulated.misses
 }
 
 fn read_cell(row: Int, column: Int) -> List<Access> { [load(1, 320 * row + 8 * column)] }

@@ -2,12 +2,10 @@ import random
 import sim
 import ./advice
 import ./cache { Geometry }
-import ./helpers { access, by_columns, inner_swap, load, record, scanned, store }
+import ./helpers { access, by_columns, cell, inner_swap, load, record, scanned, store }
 import ./plain
 import ./selection { PcRange }
 import ./trace { Access, ByteCount, Kind }
-
-fn cell(row: Int, column: Int) -> Int { 100_000 + 800 * row + 8 * column }
 
 // Instruction 0 is the walker.
 fn reversal_in(accesses: [Access]) -> Reversal? {
@@ -284,11 +282,11 @@ type Indexing = direct | repeating | mirrored | with_gaps | from_the_diagonal
 
 fn Indexing.address(self, row: Int, column: Int) -> Int {
   match self {
-    :direct => cell(row, column)
-    :repeating => cell(row, column % 4)
-    :mirrored => cell(row, min(column, 15 - column))
-    :with_gaps => cell(row, column + column / 4)
-    :from_the_diagonal => cell(row - column, column)
+    :direct => cell(row, column, 800)
+    :repeating => cell(row, column % 4, 800)
+    :mirrored => cell(row, min(column, 15 - column), 800)
+    :with_gaps => cell(row, column + column / 4, 800)
+    :from_the_diagonal => cell(row - column, column, 800)
   }
 }
 
@@ -347,7 +345,7 @@ test "a loop that goes over an array in two stretches is never swapped unsafely"
   var events = List<Event>()
   for x, column in going + coming {
     for y in 0..20 {
-      accesses = [load(1, cell(down * (y + 1), column)), store(2, cell(down * y, column))]
+      accesses = [load(1, cell(down * (y + 1), column, 800)), store(2, cell(down * y, column, 800))]
       for one in accesses {
         events.push(Event { access: one, swapped_time: (0, y, 0, x) })
       }
@@ -371,10 +369,10 @@ fn copies(calls: [List<Int>], rows: [Int], down: Int, back: Int, lookup: Lookup)
   for call, columns in calls {
     for done, x in columns {
       for y in rows {
-        address = 1_000_000 * (call + 1) + cell(y, x)
+        address = 1_000_000 * (call + 1) + cell(y, x, 800)
         var accesses: List<Access> = [load(1, address + 800 * down - 8 * back), store(2, address)]
         if lookup is not :nothing {
-          accesses.insert(0, load(0, cell(y, done % [1, 4, 8, 64][Int(lookup)])))
+          accesses.insert(0, load(0, cell(y, done % [1, 4, 8, 64][Int(lookup)], 800)))
         }
 
         for one in accesses {
@@ -414,7 +412,10 @@ test "a mask takes about as much memory as the doubles beside it" {
   (one_in, is_read) = (each(1, 50), each(false, true))
   accesses = by_columns(64, 64, (row, column) => {
     flag = 900_000 + 64 * row + column
-    var made: List<Access> = [load(0, cell(row - 1, column)), access(1, :modify, cell(row, column))]
+    var made: List<Access> = [
+      load(0, cell(row - 1, column, 800)),
+      access(1, :modify, cell(row, column, 800)),
+    ]
     if is_read { made.push(access(2, :load, flag - 64, 1)) }
     if (row + 64 * column) % one_in == 0 { made.push(access(3, :store, flag, 1)) }
     made
@@ -445,11 +446,11 @@ test "checking two arrays takes no more memory than checking each, whatever thei
 test "using part of every item takes no more memory than the parts alone" {
   size = each(1, 4)
   accesses = by_columns(64, 64, (row, column) => {
-    part_of_it = cell(row, column) + 4
+    part_of_it = cell(row, column, 800) + 4
     [
       access(0, :load, part_of_it - 800, size),
       access(1, :store, part_of_it, size),
-      store(2, cell(row, column)),
+      store(2, cell(row, column, 800)),
     ]
   })
 

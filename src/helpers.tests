@@ -1,6 +1,7 @@
 // Builds traces for the other tests.
 import random
 import ./batch { Gatherer }
+import ./cache { Geometry }
 import ./folded { Repeats }
 import ./leftovers { Leftovers }
 import ./sequence { Id }
@@ -11,6 +12,13 @@ import ./walks { Plan }
 
 // The swap of the two innermost loops.
 pub const inner_swap = Plan { reach: 1 }
+
+// These have 16 lines, so that small loops don't fit.
+pub const tiny = Geometry { kibibytes: 1, ways: 2, line_bytes: 64 }
+pub const tiny_four_way = Geometry { ..tiny, ways: 4 }
+
+// The address of a double in an array whose rows are `pitch` bytes apart.
+pub fn cell(row: Int, column: Int, pitch: Int = 320) -> Int { 64_000 + pitch * row + 8 * column }
 
 pub fn access(pc: Int, kind: Kind, address: Int, size: ByteCount = 8) -> Access {
   Access { instruction: Instruction { pc: u64(pc), kind, size }, address: u64(address) }
@@ -27,6 +35,19 @@ pub fn by_columns(rows: Int, columns: Int, body: fn(Int, Int) -> List<Access>) -
   }
 
   accesses
+}
+
+// `for x in 0..columns { top(x); for y in 0..rows { inside(y, x) }; bottom(x) }`
+pub fn with_edges(
+  rows: Int,
+  columns: Int,
+  top: fn(Int) -> List<Access>,
+  inside: fn(Int, Int) -> Access,
+  bottom: fn(Int) -> List<Access>,
+) -> List<Access> {
+  List
+    .filled_by(columns, x => top(x) + List.filled_by(rows, y => inside(y, x)) + bottom(x))
+    .join([])
 }
 
 // Whether a cell is in a square of 12, or in one of its four triangles.
@@ -46,6 +67,11 @@ pub fn points(counts: [Int]) -> List<List<Int>> {
 
 pub fn offset(strides: [Int], point: [Int]) -> Int {
   List.filled_by(point.size, at => strides[at] * point[at]).sum()
+}
+
+// Loops of four passes, with these strides.
+pub fn nest_of(strides: [Int], base: Int = 0) -> List<Access> {
+  points(strides.map(_ => 4)).map(point => load(1, base + offset(strides, point)))
 }
 
 pub fn record(accesses: [Access], min_repeats: Repeats = 4, batch_size: Int = 20_000) -> Recording {

@@ -1,6 +1,6 @@
 // These tests run the real main on a simulated machine.
 import server/scenarios { CommandResult, run_command, write_file }
-import ./helpers { access, by_columns, load, offset, points, store, trace_text }
+import ./helpers { access, by_columns, load, offset, points, store, trace_text, with_edges }
 import ./trace { ByteCount, Kind }
 
 fn with_tool(scene: fn()) {
@@ -609,17 +609,6 @@ test "a triangle isn't told to swap if that's unsafe with its other end moving" 
         Suggestion: use this order. No write would cross another access to its address.
       """)
   })
-}
-
-// `for x in 0..columns { top(x); for y in 0..rows { cell(y, x) }; bottom(x) }`
-fn with_edges(
-  rows: Int,
-  columns: Int,
-  top: fn(Int) -> List<Access>,
-  cell: fn(Int, Int) -> Access,
-  bottom: fn(Int) -> List<Access>,
-) -> List<Access> {
-  List.filled_by(columns, x => top(x) + List.filled_by(rows, y => cell(y, x)) + bottom(x)).join([])
 }
 
 test "a branch for the first row isn't told to swap if that's unsafe" with scenarios {

@@ -3,7 +3,7 @@ import random
 import ./body { Body, Member, Owner, PerPass }
 import ./cache { Cache, Geometry }
 import ./folded { Folded }
-import ./helpers { access }
+import ./helpers { access, tiny }
 import ./history { History, Touch }
 import ./loops { Nest }
 import ./sequence { Id }
@@ -119,6 +119,13 @@ fn slot_between(previous: Iteration, next: Iteration, owner: Owner) -> Slot {
     latest: max(a.position, b.position),
     sweep: a.sweep,
   }
+}
+
+// Runs the accesses through the tiny cache.
+pub fn misses_of(accesses: [Access]) -> Int {
+  var simulated = Cache.new(tiny)
+  for one in accesses { simulated.touch(one.address, one.instruction.size) }
+  simulated.misses
 }
 
 // Returns the body's misses in the trace's order, and in the new order.

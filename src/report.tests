@@ -1,16 +1,9 @@
-import ./helpers { access, by_columns, load, record, store }
+import ./helpers { access, by_columns, cell, load, record, store, tiny_four_way }
 import ./trace { Access }
 
 fn report_text(accesses: [Access], detail: Detail = :brief) -> Text {
   var bytes = List<u8>()
-  write(
-    record(accesses),
-    none,
-    Geometry { kibibytes: 1, ways: 4, line_bytes: 64 },
-    detail,
-    :swap,
-    piece => bytes.extend(piece),
-  )
+  write(record(accesses), none, tiny_four_way, detail, :swap, piece => bytes.extend(piece))
   bytes.into_text() else panic("a report is text")
 }
 
@@ -53,8 +46,6 @@ test "a brief report says what it leaves out, and a full one leaves out nothing"
   expect full.count("for i") == 7 and full.count("irregular: 0x0\n") == 21
 }
 
-fn cell(row: Int, column: Int) -> Int { 0x10000 + 320 * row + 8 * column }
-
 test "a column-wise walk gets an estimate and a suggestion" {
   accesses = by_columns(40, 16, (row, column) => {
     [load(0x10, cell(row, column)), store(0x14, cell(row, column))]
@@ -64,7 +55,7 @@ test "a column-wise walk gets an estimate and a suggestion" {
     Column-wise walks, most misses first (in a 1 KiB 4-way cache with 64-byte lines)
 
     0x10, 0x14 walk down columns
-      for i in 0..16, j in 0..40: 0x10000 + 8*i + 320*j
+      for i in 0..16, j in 0..40: 0xfa00 + 8*i + 320*j
       With i and j swapped:
         inner stride  320 -> 8 bytes
         cache misses  640 -> about 80 (88% fewer), in the loops' 1,280 accesses
@@ -96,9 +87,9 @@ test "a swap that's withheld comes with its reason" {
   })
 
   (accesses, reason) = each(
-    (tiled, "show these loops differently.\n  A swap of theirs might move 0x10's read of 0x10140"),
-    (clamped, "No suggestion: a swap might move 0x14's write of 0x130c0 ahead of an earlier read"),
-    (diagonal, "a swap would move 0x10's read of 0x10140 ahead of an earlier write of it."),
+    (tiled, "show these loops differently.\n  A swap of theirs might move 0x10's read of 0xfb40"),
+    (clamped, "No suggestion: a swap might move 0x14's write of 0x12ac0 ahead of an earlier read"),
+    (diagonal, "a swap would move 0x10's read of 0xfb40 ahead of an earlier write of it."),
     (copy columns[..603], "No suggestion: the swap can't be checked for 3 accesses outside"),
     (columns[..200] + columns[240..], "No suggestion: the array is walked in parts"),
     (columns.filter(one => one.address < u64(cell(8, 0))), "a swap would save under 10%"),

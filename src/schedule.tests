@@ -1,4 +1,4 @@
-import ./helpers { by_columns, in_shape, inner_swap, load, record }
+import ./helpers { by_columns, in_shape, inner_swap, load, nest_of, record }
 import ./trace { Access }
 import ./walks { Order }
 
@@ -40,13 +40,6 @@ test "nothing moves out of its sweep" {
   expect reordered_addresses(accesses, inner_swap)
     == sorted + sorted + sorted + sorted + [7, 3] + sorted
   expect iterations(accesses, inner_swap)[99..103].map(one => one.sweep) == [3, 4, 5, 6]
-}
-
-// Four loops of four passes, with these strides.
-fn nest_of(strides: [Int]) -> List<Access> {
-  List.filled_by(256, at => {
-    load(1, List.filled_by(4, level => strides[level] * ((at >> (6 - 2 * level)) & 3)).sum())
-  })
 }
 
 test "the second order moves the outer loop innermost, with the chain along the row outside it" {

@@ -2,16 +2,13 @@
 import random
 import ./advice { Advice }
 import ./body { Body }
-import ./cache { Cache, Geometry }
-import ./helpers { access, offset, record }
+import ./helpers { access, offset, record, tiny }
 import ./plain
 import ./tiles { Tiling }
 import ./trace { Access, Kind }
 import ./walks { Arrangement, Order, Plan }
 import ./sequence { Id }
 import ./estimate
-
-const tiny = Geometry { kibibytes: 1, ways: 2, line_bytes: 64 }
 
 // Every variable stays below this, unless both ends of its range move.
 const size = 7
@@ -227,12 +224,6 @@ fn Statement.line(self) -> Int {
   }
 }
 
-fn misses_of(events: [Event]) -> Int {
-  var simulated = Cache.new(tiny)
-  for event in events { simulated.touch(event.access.address, 8) }
-  simulated.misses
-}
-
 // Returns false if the program's own loops weren't recovered.
 fn check_estimates(edit rng: random.Rng) -> Bool {
   var program = Program { ..random_program(edit rng), has_edge_rows: false }
@@ -265,7 +256,8 @@ fn check_estimates(edit rng: random.Rng) -> Bool {
     edge => (loops.find_last_where(at => at <= edge) else panic("it has every loop")) + 1,
   )
 
-  expect estimate.misses_after(recording, second.in_order(listed), tiny) == misses_of(reordered)
+  expect estimate.misses_after(recording, second.in_order(listed), tiny)
+    == plain.misses_of(reordered.map(event => event.access))
 
   (side, outer) = (rng.between(2, 4), depth - 1 - walk.reach)
   tiled = program.run_as(
@@ -274,7 +266,8 @@ fn check_estimates(edit rng: random.Rng) -> Bool {
   )
 
   tiling = Tiling.new(recording, second, side)
-  expect estimate.misses_after(recording, second, tiny, tiling, rng.below(200)) == misses_of(tiled)
+  expect estimate.misses_after(recording, second, tiny, tiling, rng.below(200))
+    == plain.misses_of(tiled.map(event => event.access))
   true
 }
 
