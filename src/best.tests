@@ -1,8 +1,8 @@
 import random
-import ./cache { Cache }
 import ./helpers { access, by_columns, load, nest_of, offset, points, record, store, tiny }
 import ./loops { variable_name }
 import ./plain
+import ./programs { Program, Range, Statement, accesses_of, reverses, up_to }
 import ./trace { Access, Kind }
 import ./hazards
 
@@ -108,10 +108,8 @@ test "with conditional code and stray accesses, each order is judged as a plain 
 
 // The rest of this file really runs random loops in every order that's allowed.
 
-type Statement { kind: Kind, base: Int, strides: List<Int> }
-
 // The first `fixed` loops stay where they are.
-type Routine { points: List<List<Int>>, statements: List<Statement>, fixed: Int, reach: Int }
+type Routine { program: Program, fixed: Int, reach: Int }
 
 fn random_routine(edit rng: random.Rng) -> Routine {
   // The walker's strides, the loops' counts, how many are fixed, and the swap's reach.
@@ -135,39 +133,23 @@ fn random_routine(edit rng: random.Rng) -> Routine {
     statements.push(Statement { kind: Kind.all[rng.below(3)], base, strides: own })
   }
 
-  is_triangle = counts.size == 2 and counts[1] >= counts[0] and rng.chance(0.5)
-  inside = points(counts).filter(point => not is_triangle or point[1] >= point[0])
-  Routine { points: inside, statements, fixed, reach }
-}
-
-// Returns each access with its place in the original order.
-fn Routine.run(self, key: fn([Int]) -> List<Int>) -> List<(Int, Access)> {
-  keys = @points.map(point => key(point))
-  List.filled_by(keys.size, at => at).sorted_by(at => keys[at][..]).flat_map(at => {
-    List.filled_by(@statements.size, pc => {
-      Statement { kind, base, strides } = @statements[pc]
-      (at * @statements.size + pc, access(pc, kind, base + offset(strides, @points[at])))
-    })
-  })
-}
-
-// Returns none if a write and another access to its address are reversed.
-fn misses_if_safe(run: [(Int, Access)]) -> Int? {
-  var simulated = Cache.new(tiny), earlier = Map<u64, List<(Int, Bool)>>()
-  for (time, one) in run {
-    is_write = one.instruction.kind is not :load
-    edit others = earlier.get_or_insert(one.address, [])
-    if others.any(((then, wrote)) => then > time and (wrote or is_write)) { return none }
-    others.push((time, is_write))
-    simulated.touch(one.address, 8)
+  var ranges = counts.map(up_to)
+  if counts.size == 2 and counts[1] >= counts[0] and rng.chance(0.5) {
+    ranges[1] = Range { ..ranges[1], from: (0, 1) }
   }
 
-  simulated.misses
+  Routine { program: Program { ranges, statements }, fixed, reach }
+}
+
+// Takes the variables of new loops, and returns none if they reverse a write and another access.
+fn Routine.misses_if_safe(self, key: fn([Int]) -> List<Int>) -> Int? {
+  if reverses(@program.run(), key) { return none }
+  plain.misses_of(accesses_of(@program.run_as(key, _ => panic("all of its code is inside"))))
 }
 
 // Returns the name of the choice, and the misses before and after it.
 fn Routine.plain_choice(self) -> (Text, Int, Int)? {
-  count = @points[0].size
+  count = @program.ranges.size
   all = List.filled_by(count, at => at)
   outer = count - 1 - @reach
   var swap = copy all
@@ -178,17 +160,17 @@ fn Routine.plain_choice(self) -> (Text, Int, Int)? {
 
   var tried = orders.map(order => {
     name = order.map(at => variable_name(at)).join("")
-    (name, misses_if_safe(@run(point => order.map(at => point[at]))))
+    (name, @misses_if_safe(point => order.map(at => point[at])))
   })
 
   if tried[0].1 is none { return none }
   for side in [8, 16, 32, 64] {
-    misses = misses_if_safe(@run(point => plain.in_tiles(point, @reach, side)))
+    misses = @misses_if_safe(point => plain.in_tiles(point, @reach, side))
     expect misses is not none
     tried.push(("{side}", misses))
   }
 
-  before = try misses_if_safe(@run(point => copy point))
+  before = try @misses_if_safe(point => copy point)
   kept =
     tried.filter_map(((name, after)) => (name, try after)).filter(one => 10 * one.1 <= 9 * before)
   fewest = try kept.map(one => one.1).min()
@@ -200,7 +182,7 @@ fn Routine.plain_choice(self) -> (Text, Int, Int)? {
 fn check_routine(seed: u64) -> Text {
   var rng = random.new(seed)
   routine = random_routine(edit rng)
-  recording = record(routine.run(point => copy point).map(one => one.1))
+  recording = record(accesses_of(routine.program.run()))
   walk = walk_in(recording)
   found = find(recording, 0, walk, tiny).map(choice => {
     (choice.candidate.name(walk), choice.estimate.before, choice.estimate.after)
