@@ -83,7 +83,7 @@ test "with conditional code and stray accesses, each order is judged as a plain 
 ) {
   set_time_limit(120s)
   var rng = random.new(seed)
-  recording = record(plain.random_calls(edit rng))
+  recording = record(programs.random_calls(edit rng))
   walker = plain.bodies(recording).first()?.members[0].id else return
   walk = walks.find(recording.streams[walker].addresses) else panic("it's column-wise")
   second = Body.find(recording, walker, Plan { reach: walk.reach, order: :second })

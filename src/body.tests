@@ -1,6 +1,7 @@
 import random
 import ./helpers { by_columns, inner_swap, load, record, scanned, store }
 import ./plain
+import ./programs
 import ./strips
 import ./trace { Access }
 
@@ -74,7 +75,7 @@ test "an access moves with its iteration, or with either if that isn't known" {
 test "the members are those that looking at every access finds" (seed: u64) {
   set_time_limit(120s)
   var rng = random.new(seed)
-  recording = scanned(plain.random_calls(edit rng))
+  recording = scanned(programs.random_calls(edit rng))
   for body in plain.bodies(recording) {
     expect body.members[0].place is :walker
     expect body.members.map(one => (one.id, one.place.owner(), one.place.is_once_per_iteration()))

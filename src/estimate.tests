@@ -2,6 +2,7 @@ import random
 import sim
 import ./helpers { by_columns, inner_swap, load, offset, points, record, scanned, store, tiny }
 import ./plain { misses_of }
+import ./programs
 import ./tiles { Side }
 import ./trace { Access }
 import ./walks { Plan }
@@ -47,7 +48,7 @@ test "each sweep of irregular loops has its own misses" {
 test "the estimate is what sorting and simulating every access gives" (seed: u64) {
   set_time_limit(120s)
   var rng = random.new(seed)
-  recording = scanned(plain.random_calls(edit rng))
+  recording = scanned(programs.random_calls(edit rng))
   geometry = Geometry {
     kibibytes: [1, 1, 3][rng.below(3)],
     ways: [1, 2, 4, 8][rng.below(4)],
@@ -73,7 +74,7 @@ test "what a helper reads elsewhere doesn't make a useless swap look good" {
 test "the estimate doesn't depend on what the loops' instructions do outside them" (seed: u64) {
   set_time_limit(120s)
   var rng = random.new(seed)
-  calls = plain.random_calls(edit rng)
+  calls = programs.random_calls(edit rng)
   instructions = record(calls).streams.map(stream => stream.instruction)
   var estimates = List<List<Estimate>>()
   for most_rounds in [1, 200] {
@@ -158,7 +159,7 @@ test "the estimate for tiles is what really running them gives" {
 test "the estimate for tiles is what sorting and simulating every access gives" (seed: u64) {
   set_time_limit(120s)
   var rng = random.new(seed)
-  recording = scanned(plain.random_calls(edit rng))
+  recording = scanned(programs.random_calls(edit rng))
   (side, pieces) = ([2, 8, 16, 64][rng.below(4)], [default_pieces, rng.below(30)][rng.below(2)])
   for one in plain.bodies(recording).first_items(2) {
     reach = one.plan.reach

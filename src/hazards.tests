@@ -4,13 +4,14 @@ import ./advice
 import ./cache { Geometry }
 import ./helpers { access, by_columns, cell, inner_swap, load, record, scanned, store }
 import ./plain
+import ./programs { Event, accesses_of, random_routine, reverses_in, routine_swap }
 import ./selection { PcRange }
-import ./trace { Access, ByteCount, Kind }
+import ./trace { Access }
 
-// Instruction 0 is the walker.
-fn reversal_in(accesses: [Access]) -> Reversal? {
+fn reversal_in(accesses: [Access], walker_pc: Int = 0) -> Reversal? {
   recording = record(accesses)
-  walker = recording.streams.find_where(stream => stream.instruction.pc == 0) else panic("it ran")
+  walker =
+    recording.streams.find_where(stream => stream.instruction.pc == walker_pc) else panic("it ran")
   walk = walks.find(recording.streams[walker].addresses) else panic("it's column-wise")
   first_reversal(recording, Body.find(recording, Id(walker), Plan { reach: walk.reach }))
 }
@@ -95,7 +96,7 @@ test "the search keeps its place through long columns that it has no need to loo
 test "the first reversal is the one that looking at every byte finds" (seed: u64) {
   set_time_limit(120s)
   var rng = random.new(seed)
-  recording = scanned(plain.random_calls(edit rng))
+  recording = scanned(programs.random_calls(edit rng))
   for body in plain.bodies(recording) {
     found = first_reversal(recording, body).map(one => (one.id, one.address, one.overtakes_write))
     expect found == plain.first_reversal(recording, body)
@@ -104,127 +105,28 @@ test "the first reversal is the one that looking at every byte finds" (seed: u64
 
 // The rest of this file runs random loop nests in both orders, and compares every pair of accesses.
 
-type When = always | on_column_start | on_column_end | sometimes
-
-type Statement {
-  when: When,
-  kind: Kind,
-  size: ByteCount,
-  offset: Int,
-  per_row: Int,
-  per_column: Int,
-}
-
-// An access, and the loops' variables when it was made, in the swapped order.
-type Event { access: Access, swapped_time: (Int, Int, Int, Int) }
-
-fn random_statement(edit rng: random.Rng, when: When) -> Statement {
-  (per_row, per_column) = [(800, 8), (800, 8), (800, 8), (8, 800), (0, 8), (800, 0)][rng.below(6)]
-  Statement {
-    when,
-    kind: [Kind.load, Kind.load, Kind.store, Kind.modify][rng.below(4)],
-    size: [8, 8, 4, 16][rng.below(4)],
-    offset: 50_000 * rng.below(3) + 800 * rng.between(-1, 1) + 4 * rng.between(-2, 2),
-    per_row,
-    per_column,
-  }
-}
-
-fn rows_of(shape: Int, column: Int) -> (Int, Int) {
-  [(0, 8), (0, column + 1), (column, 8), (0, 8 - column), (7 - column, 8)][shape]
-}
-
-// Returns the events, and whether every statement is unconditional.
-fn random_routine(edit rng: random.Rng) -> (List<Event>, Bool) {
-  var statements = List.filled_by(rng.between(1, 4), _ => {
-    random_statement(edit rng, if rng.chance(0.2) { :sometimes } else { :always })
-  })
-
-  if rng.chance(0.3) {
-    statements.insert(0, random_statement(edit rng, :on_column_start))
-  }
-
-  walker = rng.between(Int(statements[0].when is :on_column_start), statements.size)
-  statements.insert(walker, Statement {
-    ..random_statement(edit rng, :always),
-    per_row: 800,
-    per_column: 8,
-  })
-
-  if rng.chance(0.3) { statements.push(random_statement(edit rng, :on_column_end)) }
-
-  shape = rng.below(5)
-  (frames, planes) = [(1, 1), (2, 1), (5, 1), (1, 4)][rng.below(4)]
-  var events = List<Event>()
-  for frame in 0..frames {
-    for column in 0..8 {
-      (from, to) = rows_of(shape, column)
-      for plane in 0..planes {
-        for row in from..to {
-          for at, statement in statements {
-            runs = match statement.when {
-              :always => true
-              :on_column_start => row == from
-              :on_column_end => row == to - 1
-              :sometimes => rng.chance(0.3) or (column == 3 and row == from)
-            }
-
-            if not runs { continue }
-
-            address = 100_000
-              + statement.offset
-              + 8000 * plane
-              + statement.per_row * row
-              + statement.per_column * column
-            pc = if at == walker { 0 } else { at + 1 }
-            events.push(Event {
-              access: access(pc, statement.kind, address, statement.size),
-              swapped_time: (frame, row, plane, column),
-            })
-          }
-        }
-      }
-    }
-  }
-
-  (events, statements.all(statement => statement.when is not :sometimes))
-}
-
-fn swap_reverses(events: [Event]) -> Bool {
-  for at, later in events {
-    for earlier in events[..at] {
-      (a, b) = (earlier.access, later.access)
-      if a.address < b.address + u64(b.instruction.size)
-          and b.address < a.address + u64(a.instruction.size)
-          and (a.instruction.kind is not :load or b.instruction.kind is not :load)
-          and later.swapped_time < earlier.swapped_time {
-        return true
-      }
-    }
-  }
-
-  false
-}
-
-// The advice that names instruction 0 may have been worked out for another walker.
-fn verdict_on(accesses: [Access]) -> advice.Verdict {
+// The advice that names the walker may have been worked out for another walker.
+fn verdict_on(accesses: [Access], walker_pc: Int) -> advice.Verdict {
   recording = record(accesses)
   all = advice.for_every_walk(recording, Geometry { kibibytes: 1, ways: 1, line_bytes: 256 })
-  [named] = all.filter(one => one.walkers.any(id => recording.streams[id].instruction.pc == 0))
-    else panic("each walker is advised once")
+  [named] = all.filter(
+    one => one.walkers.any(id => recording.streams[id].instruction.pc == walker_pc)
+  ) else panic("each walker is advised once")
   named.verdict
 }
 
 // Returns whether the swap really reverses something.
 fn check_routine(seed: u64) -> Bool {
   var rng = random.new(seed)
-  (events, is_unconditional) = random_routine(edit rng)
-  accesses = events.map(event => event.access)
-  found = reversal_in(accesses)
-  reverses = swap_reverses(events)
+  (routine, walker) = random_routine(edit rng)
+  is_unconditional = routine.statements.all(statement => statement.when is :always)
+  events = routine.run()
+  accesses = accesses_of(events)
+  found = reversal_in(accesses, walker)
+  reverses = reverses_in(events, routine_swap)
   if reverses {
     expect found is not none
-    expect verdict_on(accesses) is :reverses(_)
+    expect verdict_on(accesses, walker) is :reverses(_)
   } else {
     expect found is none or (not is_unconditional and found?.is_certain == false)
   }
@@ -250,8 +152,9 @@ test "selecting some instructions changes no advice, and hides no reversal" (
 ) {
   set_time_limit(120s)
   var rng = random.new(seed)
-  (events, _) = random_routine(edit rng)
-  recording = record(events.map(event => event.access))
+  (routine, walker) = random_routine(edit rng)
+  events = routine.run()
+  recording = record(accesses_of(events))
   (low, count) = (u64(ends.0 % 5), 1 + u64(ends.1 % 3))
   geometry = Geometry { kibibytes: 1, ways: 1, line_bytes: 256 }
   expected = advice.for_every_walk(recording, geometry, :best).filter_map(one => {
@@ -262,16 +165,16 @@ test "selecting some instructions changes no advice, and hides no reversal" (
 
   found = advice.for_every_walk(recording, geometry, :best, PcRange { low, high: low + count })
   expect found == expected
-  if swap_reverses(events) {
+  if reverses_in(events, routine_swap) {
     for one in found {
-      is_named = one.walkers.any(id => recording.streams[id].instruction.pc == 0)
+      is_named = one.walkers.any(id => recording.streams[id].instruction.pc == walker)
       expect not is_named or (one.verdict is :reverses(_) and one.best is :not_found)
     }
   }
 }
 
 fn advice_on(events: [Event]) -> List<advice.Advice> {
-  recording = record(events.map(event => event.access))
+  recording = record(accesses_of(events))
   advice.for_every_walk(recording, Geometry { kibibytes: 1, ways: 1, line_bytes: 256 })
 }
 
@@ -314,9 +217,7 @@ fn routine_of(
         store(2, address),
       ]
 
-      for one in accesses {
-        events.push(Event { access: one, swapped_time: (0, row, 0, column) })
-      }
+      for one in accesses { events.push(Event { access: one, point: [column, row] }) }
     }
   }
 
@@ -327,7 +228,7 @@ test "no instruction's view of two loops gets an unsafe swap of them suggested" 
   set_time_limit(120s)
   (down, back) = (each(-1, 0, 1), each(0, 1, 4, 8))
   events = routine_of(each(Indexing.all), each(false, true), down, back, each(false, true))
-  if swap_reverses(events) { expect not suggests_a_swap(events) }
+  if reverses_in(events, [1, 0]) { expect not suggests_a_swap(events) }
 }
 
 // The columns of one stretch of a loop.
@@ -346,13 +247,11 @@ test "a loop that goes over an array in two stretches is never swapped unsafely"
   for x, column in going + coming {
     for y in 0..20 {
       accesses = [load(1, cell(down * (y + 1), column, 800)), store(2, cell(down * y, column, 800))]
-      for one in accesses {
-        events.push(Event { access: one, swapped_time: (0, y, 0, x) })
-      }
+      for one in accesses { events.push(Event { access: one, point: [x, y] }) }
     }
   }
 
-  if swap_reverses(events) { expect not suggests_a_swap(events) }
+  if reverses_in(events, [1, 0]) { expect not suggests_a_swap(events) }
 }
 
 // The values of a loop that leaves out one after every 4, and perhaps more after every 16.
@@ -375,9 +274,7 @@ fn copies(calls: [List<Int>], rows: [Int], down: Int, back: Int, lookup: Lookup)
           accesses.insert(0, load(0, cell(y, done % [1, 4, 8, 64][Int(lookup)], 800)))
         }
 
-        for one in accesses {
-          events.push(Event { access: one, swapped_time: (call, y, 0, x) })
-        }
+        for one in accesses { events.push(Event { access: one, point: [call, x, y] }) }
       }
     }
   }
@@ -392,7 +289,7 @@ test "two loops with regular gaps are told to swap just if that's safe" (seed: u
   (down, back) = ([0, 1, -1, 4, -4, 5][rng.below(6)], [0, 1, -1, 5, -5, 21][rng.below(6)])
   lookup = Lookup.all[rng.below(4)]
   events = copies(calls, skipping(rng.below(2)), down, back, lookup)
-  if swap_reverses(events) {
+  if reverses_in(events, [0, 2, 1]) {
     expect not suggests_a_swap(events)
   } else if down * back <= 0 and down.abs() != 4 and lookup is :nothing {
     // The printed swap is safe too, so only the gain can be against it.

@@ -1,6 +1,7 @@
 import random
 import ./helpers { by_columns, inner_swap, load, record, scanned, store }
 import ./plain
+import ./programs
 import ./trace { Access }
 
 test "one access in another gap breaks step, even between calls" {
@@ -25,7 +26,7 @@ test "one access in another gap breaks step, even between calls" {
 test "a member keeps step just if it and the walker take turns" (seed: u64) {
   set_time_limit(120s)
   var rng = random.new(seed)
-  recording = scanned(plain.random_calls(edit rng))
+  recording = scanned(programs.random_calls(edit rng))
   for body in plain.bodies(recording) {
     for member in body.members[1..] {
       var turns = List<Int>()

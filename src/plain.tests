@@ -1,16 +1,15 @@
 // Slow, plain models of the analysis, which go an access at a time. The tests compare it with them.
-import random
 import ./body { Body, Member, Owner, PerPass }
 import ./cache { Cache, Geometry }
 import ./folded { Folded }
-import ./helpers { access, tiny }
+import ./helpers { tiny }
 import ./history { History, Touch }
 import ./loops { Nest }
 import ./sequence { Id }
 import ./recording { Recording }
 import ./schedule { Iteration, Schedule, new_sweep }
 import ./strips { Slot }
-import ./trace { Access, ByteCount, Instruction, Kind }
+import ./trace { Access, Instruction }
 import ./walks { Plan }
 
 type Tally {
@@ -256,81 +255,6 @@ pub fn first_reversal(recording: Recording, body: Body) -> (Id, u64, Bool)? {
   }
 
   none
-}
-
-type When = always | twice | on_column_start | on_column_end | sometimes
-
-type Statement {
-  when: When,
-  kind: Kind,
-  size: ByteCount,
-  base: Int,
-  per_row: Int,
-  per_column: Int,
-  is_scattered: Bool,
-}
-
-// A few calls of a routine that goes down columns, among other accesses by the same instructions.
-pub fn random_calls(edit rng: random.Rng) -> List<Access> {
-  (rows, columns) = (rng.between(4, [9, 70, 200][rng.below(3)]), rng.between(4, 12))
-  (pitch, width) = ([1024, 2000, 512, 96, -1024, 1032][rng.below(6)], [8, 8, 4][rng.below(3)])
-  is_tidy = rng.chance(0.6)
-  odds = if is_tidy { 0.03 } else { 0.3 }
-  statements = List.filled_by(rng.between(1, 4), _ => {
-    (per_row, per_column) = if rng.chance(odds) {
-      [(width, pitch), (0, width), (pitch, 0), (0, 0), (64, width)][rng.below(5)]
-    } else {
-      (pitch, width)
-    }
-
-    Statement {
-      when: if rng.chance(odds) { When.all[rng.below(5)] } else { :always },
-      kind: Kind.all[rng.below(3)],
-      size: if rng.chance(odds) { [1, 12, 16, 130][rng.below(4)] } else { ByteCount(width) },
-      base: (4 + rng.below(3)) * 1_048_576
-        + if rng.chance(odds) { pitch - rng.below(9) } else { 0 },
-      per_row,
-      per_column,
-      is_scattered: rng.chance(odds / 3.0),
-    }
-  })
-
-  (shape, planes, drift) = (rng.below(6), [1, 1, 4][rng.below(3)], [0, 0, 40][rng.below(3)])
-  var accesses = List<Access>()
-  for call in 0..[1, 2, 4][rng.below(3)] {
-    if rng.chance(odds) {
-      pc = rng.below(statements.size)
-      for at in 0..rng.below(9) { accesses.push(access(pc, statements[pc].kind, 8 * at, 8)) }
-    }
-
-    for column in 0..columns {
-      (from, to) = [(column, rows + 12), (0, rows + column), (12 - column, rows + 12)].get(shape)
-        else (0, rows)
-      for plane in 0..planes {
-        for row in from..to {
-          for pc, statement in statements {
-            times = match statement.when {
-              :always => 1
-              :twice => 2
-              :on_column_start => Int(row == from)
-              :on_column_end => Int(row == to - 1)
-              :sometimes => Int(rng.chance(0.1))
-            }
-
-            address = statement.base
-              + drift * call
-              + 300 * pitch * plane
-              + statement.per_row * (if statement.is_scattered { rng.below(rows) } else { row })
-              + statement.per_column * column
-            accesses.grow_by(times, access(pc, statement.kind, address, statement.size))
-          }
-        }
-      }
-    }
-  }
-
-  if rng.chance(odds) { accesses.truncate(rng.below(accesses.size + 1)) }
-  accesses
 }
 
 // Returns the body of each column-wise walk.

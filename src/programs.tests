@@ -21,7 +21,10 @@ pub type Where = inside | top(Int) | bottom(Int)
 
 pub type When =
   | always
+  | twice
   | skips_passes  // It's left out of every third pass of its loop.
+  | rarely        // At random, in one iteration in ten.
+  | sometimes     // In three in ten, and whenever a run begins with the second variable at 3.
 
 // Its PC is its position in the program.
 pub data Statement {
@@ -31,10 +34,16 @@ pub data Statement {
   size: ByteCount = 8,
   base: Int,
   strides: List<Int>,
+  scatter: Int? = none,  // If given, its innermost index is a random number below this.
 }
 
 // With `has_edge_rows`, the code at the top and the bottom is a branch for a row of its own.
-pub data Program { ranges: List<Range>, statements: List<Statement>, has_edge_rows: Bool = false }
+pub data Program {
+  ranges: List<Range>,
+  statements: List<Statement>,
+  has_edge_rows: Bool = false,
+  seed: u64 = 0,  // For what its statements do at random.
+}
 
 // An access, and the values of the source's variables when it was made.
 pub data Event { access: Access, point: List<Int> }
@@ -60,7 +69,7 @@ pub fn Program.run(self) -> List<Event> { @run_as(point => copy point, at => at 
 // old loop goes inside as many of the new ones as `home` says.
 pub fn Program.run_as(self, key: fn([Int]) -> List<Int>, home: fn(Int) -> Int) -> List<Event> {
   points = @points().map(point => (key(point), point)).sorted_by(one => one.0[..])
-  var events = List<Event>()
+  var events = List<Event>(), rng = random.new(@seed)
   for number, (variables, own) in points {
     for pc, statement in @statements {
       (step, at) = match statement.place {
@@ -76,16 +85,34 @@ pub fn Program.run_as(self, key: fn([Int]) -> List<Int>, home: fn(Int) -> Int) -
         continue
       }
 
-      if statement.when is :skips_passes and own[at] % 3 == 1 { continue }
+      times = match statement.when {
+        :always => 1
+        :twice => 2
+        :skips_passes => Int(own[at] % 3 != 1)
+        :rarely => Int(rng.chance(0.1))
+        :sometimes => Int(rng.chance(0.3) or (own[1] == 3 and @begins_a_run(own)))
+      }
 
       var point = copy own
       if @has_edge_rows { point[point.size - 1] += step }
-      address = statement.base + offset(statement.strides, point)
-      events.push(Event { access: access(pc, statement.kind, address, statement.size), point })
+      address = statement.address(point, edit rng)
+      events.grow_by(times, Event {
+        access: access(pc, statement.kind, address, statement.size),
+        point,
+      })
     }
   }
 
   events
+}
+
+fn Program.begins_a_run(self, point: [Int]) -> Bool {
+  point.last() == @ranges[@ranges.size - 1].at(point).0
+}
+
+fn Statement.address(self, point: [Int], edit rng: random.Rng) -> Int {
+  count = @scatter else return @base + offset(@strides, point)
+  @base + offset(@strides, point[..point.size - 1] + [rng.below(count)])
 }
 
 // Whether running the events in the order of their keys reverses a write and another access to the
@@ -117,7 +144,7 @@ pub fn reverses_in(events: [Event], loops: [Int]) -> Bool {
   reverses(events, point => loops.map(at => point[at]))
 }
 
-// Every variable stays below this, unless both ends of its range move.
+// In these, every variable stays below this, unless both ends of its range move.
 const size = 7
 
 // How a loop's range follows the variable of a loop further out, as a constant and a factor.
@@ -173,4 +200,109 @@ pub fn random_copies(edit rng: random.Rng) -> Program {
   }
 
   Program { ranges, statements, has_edge_rows: rng.chance(0.7) }
+}
+
+// The loops of a routine are over frames, columns, planes and rows, and this is their swap.
+pub const routine_swap: List<Int> = [0, 3, 2, 1]
+
+fn random_neighbor(
+  edit rng: random.Rng,
+  place: Where = :inside,
+  when: When = :always,
+) -> Statement {
+  (per_row, per_column) = [(800, 8), (800, 8), (800, 8), (8, 800), (0, 8), (800, 0)][rng.below(6)]
+  Statement {
+    place,
+    when,
+    kind: [Kind.load, Kind.load, Kind.store, Kind.modify][rng.below(4)],
+    size: [8, 8, 4, 16][rng.below(4)],
+    base: 100_000 + 50_000 * rng.below(3) + 800 * rng.between(-1, 1) + 4 * rng.between(-2, 2),
+    strides: [0, per_column, 8000, per_row],
+  }
+}
+
+// Returns a routine whose accesses often overlap, and the PC of one that goes down columns.
+pub fn random_routine(edit rng: random.Rng) -> (Program, Int) {
+  var statements = List.filled_by(rng.between(1, 4), _ => {
+    random_neighbor(edit rng, when: if rng.chance(0.2) { :sometimes } else { :always })
+  })
+
+  if rng.chance(0.3) { statements.insert(0, random_neighbor(edit rng, :top(2))) }
+
+  walker = rng.between(Int(statements[0].place is :top(_)), statements.size)
+  statements.insert(walker, Statement { ..random_neighbor(edit rng), strides: [0, 8, 8000, 800] })
+  if rng.chance(0.3) { statements.push(random_neighbor(edit rng, :bottom(2))) }
+
+  shapes: List<Range> = [
+    up_to(8),
+    Range { to: (1, 1), follows: 1 },
+    Range { from: (0, 1), to: (8, 0), follows: 1 },
+    Range { to: (8, -1), follows: 1 },
+    Range { from: (7, -1), to: (8, 0), follows: 1 },
+  ]
+
+  rows = shapes[rng.below(5)]
+  (frames, planes) = [(1, 1), (2, 1), (5, 1), (1, 4)][rng.below(4)]
+  ranges: List<Range> = [up_to(frames), up_to(8), up_to(planes), rows]
+  (Program { ranges, statements, seed: u64(rng.below(1 << 50)) }, walker)
+}
+
+// A few calls of loops over columns, planes and rows, among other accesses by the same
+// instructions.
+pub fn random_calls(edit rng: random.Rng) -> List<Access> {
+  (rows, columns) = (rng.between(4, [9, 70, 200][rng.below(3)]), rng.between(4, 12))
+  (pitch, width) = ([1024, 2000, 512, 96, -1024, 1032][rng.below(6)], [8, 8, 4][rng.below(3)])
+  is_tidy = rng.chance(0.6)
+  odds = if is_tidy { 0.03 } else { 0.3 }
+  timings: List<(Where, When)> = [
+    (:inside, :always),
+    (:inside, :twice),
+    (:top(1), :always),
+    (:bottom(1), :always),
+    (:inside, :rarely),
+  ]
+
+  var statements = List.filled_by(rng.between(1, 4), _ => {
+    (per_row, per_column) = if rng.chance(odds) {
+      [(width, pitch), (0, width), (pitch, 0), (0, 0), (64, width)][rng.below(5)]
+    } else {
+      (pitch, width)
+    }
+
+    (place, when) = timings[if rng.chance(odds) { rng.below(5) } else { 0 }]
+    Statement {
+      place,
+      when,
+      kind: Kind.all[rng.below(3)],
+      size: if rng.chance(odds) { [1, 12, 16, 130][rng.below(4)] } else { ByteCount(width) },
+      base: (4 + rng.below(3)) * 1_048_576
+        + if rng.chance(odds) { pitch - rng.below(9) } else { 0 },
+      strides: [per_column, 300 * pitch, per_row],
+      scatter: if rng.chance(odds / 3.0) { rows } else { none },
+    }
+  })
+
+  (shape, planes, drift) = (rng.below(6), [1, 1, 4][rng.below(3)], [0, 0, 40][rng.below(3)])
+  triangles: List<Range> = [
+    Range { from: (0, 1), to: (rows + 12, 0) },
+    Range { to: (rows, 1) },
+    Range { from: (12, -1), to: (rows + 12, 0) },
+  ]
+
+  ranges: List<Range> = [up_to(columns), up_to(planes), triangles.get(shape) else up_to(rows)]
+  var accesses = List<Access>()
+  for _ in 0..[1, 2, 4][rng.below(3)] {
+    if rng.chance(odds) {
+      pc = rng.below(statements.size)
+      for at in 0..rng.below(9) { accesses.push(access(pc, statements[pc].kind, 8 * at, 8)) }
+    }
+
+    accesses.append(
+      accesses_of(Program { ranges, statements, seed: u64(rng.below(1 << 50)) }.run())
+    )
+    for edit statement in statements { statement.base += drift }
+  }
+
+  if rng.chance(odds) { accesses.truncate(rng.below(accesses.size + 1)) }
+  accesses
 }

@@ -1,11 +1,12 @@
 import random
 import ./helpers { by_columns, inner_swap, load, scanned, store }
 import ./plain
+import ./programs
 
 test "strips hold the accesses and slots that a plain replay gives" (seed: u64) {
   set_time_limit(120s)
   var rng = random.new(seed)
-  recording = scanned(plain.random_calls(edit rng))
+  recording = scanned(programs.random_calls(edit rng))
   for body in plain.bodies(recording) {
     var found = List<(Id, u64, Slot)>()
     replay(recording, body, strip => {
