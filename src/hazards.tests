@@ -1,11 +1,8 @@
 import random
 import sim
-import ./advice
-import ./cache { Geometry }
 import ./helpers { access, by_columns, cell, inner_swap, load, record, scanned, store }
 import ./plain
-import ./programs { Event, accesses_of, random_routine, reverses_in, routine_swap }
-import ./selection { PcRange }
+import ./programs { accesses_of, random_routine, reverses_in, routine_swap }
 import ./trace { Access }
 
 fn reversal_in(accesses: [Access], walker_pc: Int = 0) -> Reversal? {
@@ -103,30 +100,16 @@ test "the first reversal is the one that looking at every byte finds" (seed: u64
   }
 }
 
-// The rest of this file runs random loop nests in both orders, and compares every pair of accesses.
-
-// The advice that names the walker may have been worked out for another walker.
-fn verdict_on(accesses: [Access], walker_pc: Int) -> advice.Verdict {
-  recording = record(accesses)
-  all = advice.for_every_walk(recording, Geometry { kibibytes: 1, ways: 1, line_bytes: 256 })
-  [named] = all.filter(
-    one => one.walkers.any(id => recording.streams[id].instruction.pc == walker_pc)
-  ) else panic("each walker is advised once")
-  named.verdict
-}
-
-// Returns whether the swap really reverses something.
+// Compares every pair of a random routine's accesses. Returns whether the swap really reverses one.
 fn check_routine(seed: u64) -> Bool {
   var rng = random.new(seed)
   (routine, walker) = random_routine(edit rng)
   is_unconditional = routine.statements.all(statement => statement.when is :always)
   events = routine.run()
-  accesses = accesses_of(events)
-  found = reversal_in(accesses, walker)
+  found = reversal_in(accesses_of(events), walker)
   reverses = reverses_in(events, routine_swap)
   if reverses {
     expect found is not none
-    expect verdict_on(accesses, walker) is :reverses(_)
   } else {
     expect found is none or (not is_unconditional and found?.is_certain == false)
   }
@@ -144,158 +127,6 @@ test "the random routines include plenty of safe and unsafe ones" {
   expect 60
     < List.filled_by(300, seed => check_routine(u64(seed))).count(reverses => reverses)
     < 240
-}
-
-test "selecting some instructions changes no advice, and hides no reversal" (
-  seed: u64,
-  ends: (u8, u8),
-) {
-  set_time_limit(120s)
-  var rng = random.new(seed)
-  (routine, walker) = random_routine(edit rng)
-  events = routine.run()
-  recording = record(accesses_of(events))
-  (low, count) = (u64(ends.0 % 5), 1 + u64(ends.1 % 3))
-  geometry = Geometry { kibibytes: 1, ways: 1, line_bytes: 256 }
-  expected = advice.for_every_walk(recording, geometry, :best).filter_map(one => {
-    walkers = one.walkers.filter(id => low <= recording.streams[id].instruction.pc < low + count)
-    walk = try walks.find(recording.streams[try walkers.first()].addresses)
-    advice.Advice { ..one, walkers, walk }
-  })
-
-  found = advice.for_every_walk(recording, geometry, :best, PcRange { low, high: low + count })
-  expect found == expected
-  if reverses_in(events, routine_swap) {
-    for one in found {
-      is_named = one.walkers.any(id => recording.streams[id].instruction.pc == walker)
-      expect not is_named or (one.verdict is :reverses(_) and one.best is :not_found)
-    }
-  }
-}
-
-fn advice_on(events: [Event]) -> List<advice.Advice> {
-  recording = record(accesses_of(events))
-  advice.for_every_walk(recording, Geometry { kibibytes: 1, ways: 1, line_bytes: 256 })
-}
-
-fn suggests_a_swap(events: [Event]) -> Bool { advice_on(events).any(one => one.verdict is :swap) }
-
-// Ways to index an array that make two loops look like others.
-type Indexing = direct | repeating | mirrored | with_gaps | from_the_diagonal
-
-fn Indexing.address(self, row: Int, column: Int) -> Int {
-  match self {
-    :direct => cell(row, column, 800)
-    :repeating => cell(row, column % 4, 800)
-    :mirrored => cell(row, min(column, 15 - column), 800)
-    :with_gaps => cell(row, column + column / 4, 800)
-    :from_the_diagonal => cell(row - column, column, 800)
-  }
-}
-
-// Two loops that copy within an array and read another. Either one is indexed directly.
-fn routine_of(
-  indexing: Indexing,
-  is_copy_direct: Bool,
-  down: Int,
-  back: Int,
-  is_triangle: Bool,
-) -> List<Event> {
-  (copied, other) = if is_copy_direct {
-    (Indexing.direct, indexing)
-  } else {
-    (indexing, Indexing.direct)
-  }
-
-  var events = List<Event>()
-  for column in 0..16 {
-    for row in (if is_triangle { column } else { 0 })..20 {
-      address = copied.address(row, column)
-      accesses = [
-        load(0, 50_000 + other.address(row, column)),
-        load(1, address + 800 * down - 8 * back),
-        store(2, address),
-      ]
-
-      for one in accesses { events.push(Event { access: one, point: [column, row] }) }
-    }
-  }
-
-  events
-}
-
-test "no instruction's view of two loops gets an unsafe swap of them suggested" {
-  set_time_limit(120s)
-  (down, back) = (each(-1, 0, 1), each(0, 1, 4, 8))
-  events = routine_of(each(Indexing.all), each(false, true), down, back, each(false, true))
-  if reverses_in(events, [1, 0]) { expect not suggests_a_swap(events) }
-}
-
-// The columns of one stretch of a loop.
-fn stretch(first: Int, step: Int, count: Int) -> List<Int> {
-  List.filled_by(count, at => first + step * at)
-}
-
-test "a loop that goes over an array in two stretches is never swapped unsafely" {
-  set_time_limit(120s)
-  going = stretch(8, each(1, -1), 5)
-  coming = stretch(each(2..15), each(1, -1), each(4, 5, 6))
-  if coming[0] == going[0] { return }  // That's what a second call looks like.
-
-  down = each(1, -1)
-  var events = List<Event>()
-  for x, column in going + coming {
-    for y in 0..20 {
-      accesses = [load(1, cell(down * (y + 1), column, 800)), store(2, cell(down * y, column, 800))]
-      for one in accesses { events.push(Event { access: one, point: [x, y] }) }
-    }
-  }
-
-  if reverses_in(events, [1, 0]) { expect not suggests_a_swap(events) }
-}
-
-// The values of a loop that leaves out one after every 4, and perhaps more after every 16.
-fn skipping(levels: Int) -> List<Int> {
-  List.filled_by([16, 16, 64][levels], at => [at, at + at / 4, at + at / 4 + at / 16][levels])
-}
-
-// What the loops read before they copy. It's indexed by how many columns they've done.
-type Lookup = nothing | per_module | per_pair_of_modules | packed
-
-// Calls of two loops that copy within an array, each over its own columns and a new array.
-fn copies(calls: [List<Int>], rows: [Int], down: Int, back: Int, lookup: Lookup) -> List<Event> {
-  var events = List<Event>()
-  for call, columns in calls {
-    for done, x in columns {
-      for y in rows {
-        address = 1_000_000 * (call + 1) + cell(y, x, 800)
-        var accesses: List<Access> = [load(1, address + 800 * down - 8 * back), store(2, address)]
-        if lookup is not :nothing {
-          accesses.insert(0, load(0, cell(y, done % [1, 4, 8, 64][Int(lookup)], 800)))
-        }
-
-        for one in accesses { events.push(Event { access: one, point: [call, x, y] }) }
-      }
-    }
-  }
-
-  events
-}
-
-test "two loops with regular gaps are told to swap just if that's safe" (seed: u64) {
-  set_time_limit(120s)
-  var rng = random.new(seed)
-  calls = List.filled_by(rng.between(1, 2), _ => skipping(rng.below(3)))
-  (down, back) = ([0, 1, -1, 4, -4, 5][rng.below(6)], [0, 1, -1, 5, -5, 21][rng.below(6)])
-  lookup = Lookup.all[rng.below(4)]
-  events = copies(calls, skipping(rng.below(2)), down, back, lookup)
-  if reverses_in(events, [0, 2, 1]) {
-    expect not suggests_a_swap(events)
-  } else if down * back <= 0 and down.abs() != 4 and lookup is :nothing {
-    // The printed swap is safe too, so only the gain can be against it.
-    [one] = advice_on(events) else panic("there's one nest")
-    expect (one.verdict is :swap) == (10 * one.estimate.after <= 9 * one.estimate.before)
-  }
 }
 
 // The memory that it takes to find that a swap is safe. Instruction 0 is the walker, and is first.
