@@ -1,8 +1,7 @@
 import random
-import ./helpers { by_columns, inner_swap, load, record, scanned, store }
+import ./helpers { by_columns, in_strips, inner_swap, load, record, scanned, store }
 import ./plain
 import ./programs
-import ./strips
 import ./trace { Access }
 
 // Instruction 3 is the walker.
@@ -53,16 +52,11 @@ test "an instruction that's also used elsewhere isn't placed" {
 
 fn slots_of(pc: Int) -> List<(Int, Int)> {
   recording = record(routine())
-  var slots = List<(Int, Int)>()
   body = Body.find(recording, id_of(recording, 3), inner_swap)
   member = member_at(recording, body, pc) else panic("it's in the loops")
-  strips.replay(recording, body, strip => {
-    strip.each_access((id, _, slot) => {
-      if id == member.id { slots.push((slot.earliest, slot.latest)) }
-    })
-  })
-
-  slots
+  in_strips(recording, body)
+    .filter(((id, _, _)) => id == member.id)
+    .map(((_, _, slot)) => (slot.earliest, slot.latest))
 }
 
 test "an access moves with its iteration, or with either if that isn't known" {

@@ -1,12 +1,15 @@
 // Builds traces for the other tests.
 import random
 import ./batch { Gatherer }
+import ./body { Body }
 import ./cache { Geometry }
 import ./folded { Repeats }
+import ./formula { moved }
 import ./leftovers { Leftovers }
 import ./sequence { Id }
 import ./recording { Recorder, Recording }
 import ./scanner
+import ./strips { Slot }
 import ./trace { Access, ByteCount, DamagedLine, Instruction, Kind }
 import ./walks { Plan }
 
@@ -102,6 +105,23 @@ pub fn replayed(recording: Recording, ids: [Id]) -> List<Access> {
   })
 
   accesses
+}
+
+// Returns each access in the strips of a body's loops.
+pub fn in_strips(recording: Recording, body: Body) -> List<(Id, u64, Slot)> {
+  var found = List<(Id, u64, Slot)>()
+  strips.replay(recording, body, strip => {
+    for pass in 0..strip.passes {
+      later = pass * strip.step
+      for lane in strip.lanes {
+        Slot { earliest, latest, sweep } = lane.slot
+        slot = Slot { earliest: earliest + later, latest: latest + later, sweep }
+        found.push((lane.id, moved(lane.address, lane.stride, pass), slot))
+      }
+    }
+  })
+
+  found
 }
 
 pub fn listed(leftovers: Leftovers) -> List<u64> {

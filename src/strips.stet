@@ -28,17 +28,6 @@ pub data Strip {
   has_side_loop: Bool = false,  // Whether it has several passes, with an instruction twice in each.
 }
 
-pub inline fn Strip.each_access<E>(self, visit: fn(Id, u64, Slot) fails E) {
-  for pass in 0..@passes {
-    later = pass * @step
-    for lane in @lanes {
-      Slot { earliest, latest, sweep } = lane.slot
-      slot = Slot { earliest: earliest + later, latest: latest + later, sweep }
-      visit(lane.id, moved(lane.address, lane.stride, pass), slot)
-    }
-  }
-}
-
 // Visits the accesses that the body's members make in the loops, and none that they make elsewhere.
 pub fn replay<E>(recording: Recording, body: Body, visit: fn(Strip) fails E) {
   walker = body.members[0]

@@ -141,6 +141,8 @@ pub fn Template.of(text: [u8], pc: u64?) -> Template? {
 // Counts the passes at the start of the text that match, apart from their holes, up to `limit`. It
 // may stop a step short of the text's end, and always leaves a hole's worth of bytes after them.
 pub simd fn Template.matching_passes(self, text: [u8], limit: Int) -> Int {
+  // The plain `require` removes guards from the loop. The proved one makes each caller prove it, so
+  // that it can't panic either.
   require 0 <= limit <= most_passes
   proved require 0 <= limit <= most_passes
   claim never panics
@@ -213,6 +215,7 @@ const digits: [u8; 16] = [
 
 // Reads the addresses of some passes that match. Returns false if a hole has anything but digits.
 pub simd fn Template.read_holes(self, text: [u8], count: Int, edit passes: Passes) -> Bool {
+  // It's written twice for the same reason as in `matching_passes`.
   require group <= count <= most_passes, text.size >= count * @period + hole_size
   proved require group <= count <= most_passes, text.size >= count * @period + hole_size
   claim never panics
