@@ -225,9 +225,7 @@ pub fn Gatherer.cycle_of(self, instructions: [Instruction]) -> Cycle? {
   claim if result is some(cycle) { cycle.names(instructions, @instructions()) }
 
   var ids = List<Id>(), has_repeats = false
-  for done, instruction in instructions {
-    invariant ids.size == done and (has_repeats or are_distinct(ids))
-
+  for instruction in instructions {
     id = try @ids.get(instruction)
     has_repeats = has_repeats or ids.has(id)
     ids.push(id)

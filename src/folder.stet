@@ -271,10 +271,6 @@ fn Folder.extended_backward(edit self, take nest: Formula) -> Formula {
   claim @min_repeats() == (old self).min_repeats()
 
   spec (loops, to) = (nest.shape(), nest.shape().pass_count())
-  proof {
-    shape.has_an_address(loops)
-    shape.real_pass(loops, 0)
-  }
 
   var from = 0
   loop {

@@ -206,10 +206,7 @@ fn gives_each_iteration_its_own_bytes(stream: Stream, walker: Folded, plan: Plan
   for at, piece in pieces {
     invariant has_own_bytes(stream, walker, plan, at)
 
-    proof {
-      piece_is_at_its_offset(walker, at)
-      piece_is_at_its_offset(stream.addresses, at)
-    }
+    proof { piece_is_at_its_offset(walker, at) }
 
     walked = walker.pieces[at]
     if piece.size() != walked.size() { return false }

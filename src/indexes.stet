@@ -17,11 +17,7 @@ pub fn Indexes.of(ids: [Id]) -> Indexes {
   claim result.are_of(ids)
 
   var indexes = Indexes.new()
-  for index, id in ids {
-    invariant indexes.are_of(ids[..index])
-
-    indexes.add(id, index)
-  }
+  for index, id in ids { indexes.add(id, index) }
 
   indexes
 }

@@ -103,8 +103,6 @@ fn recover(formula: Formula, moving: Moving, flipped: [Pair]) -> Nest {
     invariant nest.agrees_with(formula.shape()) and nest.is_unrecovered(inner, inner)
 
     for outer in reverse 0..inner {
-      invariant nest.agrees_with(formula.shape()) and nest.is_unrecovered(inner, outer)
-
       factor = nest.lower_factor(inner, outer, moving, flipped.has(nest.pair(inner, outer)))
       nest.move_lower_bound(inner, outer, factor, proof_only(formula.shape()))
     }
@@ -298,11 +296,7 @@ fn Nest.ranges(self, formula: Formula) -> Ranges {
     }
 
     @locate_run(passes, edit point)
-    spec before = ranges
     ranges.widen(point, formula.run_at(passes).count)
-    prove every run: Spot {
-      if before.cover_run(starts, loops, run.passes) { ranges.cover_run(starts, loops, run.passes) }
-    }
 
     if not formula.next_corner(edit passes) { return ranges }
   }

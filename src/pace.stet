@@ -139,11 +139,6 @@ fn Pace.after(self, ids: [Id], ahead: Int) -> Int? {
 proof fn holds_in_parts(pace: Pace, first: [Id], second: [Id], ahead: Int) {
   require pace.holds(first, ahead), pace.holds(second, ahead + pace.lead_in(first))
   claim pace.holds(first + second, ahead)
-
-  both = first + second
-  prove every at, id in both {
-    id != pace.member or ahead + pace.lead_in(both[..at]) == pace.lead
-  }
 }
 
 proof fn holds_on_every_pass(pace: Pace, ids: [Id], passes: Int, ahead: Int) {

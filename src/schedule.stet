@@ -192,11 +192,7 @@ fn ReorderedNest.run_position(edit self) -> Int {
 
   @nest.locate_run(@passes, edit @point)
   var position = @base
-  for at, value in @point {
-    invariant position == @base + dot(@weights, @point, at)
-
-    position += value * @weights[at]
-  }
+  for at, value in @point { position += value * @weights[at] }
 
   position
 }

@@ -223,7 +223,6 @@ fn Gap.first(walker: Folded, count: Int, plan: Plan) -> Gap {
   claim result.is_after(walker, plan, 0)
 
   var iterations = Schedule.new(plan)
-  proof schedule.schedule_starts(iterations, walker)
   first = iterations.next(walker) else panic("the walker made an access")
   Gap { schedule: iterations, previous: first, next: first, count }
 }

@@ -130,11 +130,7 @@ inline fn repeat_from(edit ids: [Id], from: Int, distance: Int) {
   claim ids == continued((old ids)[..from], distance, ids.size - from)
 
   if ids.size - from < long_phrase {
-    for at in from..ids.size {
-      invariant ids[..from] == (old ids)[..from] and repeats_from(ids[..at], from, distance)
-
-      ids[at] = ids[at - distance]
-    }
+    for at in from..ids.size { ids[at] = ids[at - distance] }
 
     proof if distance > 0 { repeating_continues(ids, from, distance) }
     return

@@ -454,7 +454,6 @@ inline fn convert_group(words: [u64; group], edit wrong: [u8; 8 * group]) -> [u6
   // A byte is a digit if its value, written as a digit, gives the byte again.
   spec text = bytes
   for k in 0..8 * group {
-    invariant every at in k..8 * group { bytes[at] == text[at] and wrong[at] == (old wrong)[at] }
     invariant every at in 0..k {
       if wrong[at] == 0 { (old wrong)[at] == 0 and is_digit_of(text[at], bytes[at]) }
     }

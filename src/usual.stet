@@ -22,8 +22,6 @@ pub inline fn parse(text: [u8]) -> (Line, Size)? {
   digits = u64(masks.bitmask_x32(k => (text[k] -% '0' < 10) | ((text[k] | 0x20) -% 'a' < 6)))
   start = text.load_le32(0) & 0xff_ffff
   if start == instruction_start {
-    prove text[0] == 'I' and text[1] == ' ' and text[2] == ' '
-
     // Most lines of all are like this, and a fixed size lets the processor run on to the next.
     if digits & 0x3ff8 == 0x17f8
         and text[11] == ','

@@ -147,8 +147,5 @@ proof fn order_of_passes(
     passes.accesses(body, count),
   )
 
-  if count > 0 {
-    order_of_passes(cycle, passes, body, known, count - 1)
-    sequence.after_whole_passes(cycle.ids, count - 1, body.size)
-  }
+  if count > 0 { order_of_passes(cycle, passes, body, known, count - 1) }
 }

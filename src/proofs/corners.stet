@@ -186,18 +186,6 @@ pub proof fn mixes_count(shape: Shape, runs: Between, level: Int, depth: Int) {
     fixing_a_loop(shape, runs.mixed, level)
     fixing_a_loop(shape, runs.first, level)
     fixing_a_loop(shape, runs.second, level)
-    counts = (
-      shape.inside(runs.mixed, level + 1).count_of(depth),
-      shape.inside(runs.first, level + 1).count_of(depth),
-      shape.inside(runs.second, level + 1).count_of(depth),
-    )
-    growth = if depth == 0 {
-      shape.outer[level].run_growth
-    } else {
-      shape.outer[level].growth.get(depth - 1) else 0
-    }
-
-    mixes_sum(runs.mix, counts, growth, (runs.mixed[level], runs.first[level], runs.second[level]))
   }
 }
 

@@ -173,8 +173,6 @@ pub spec fn Expander.follows(self, folded: Folded) -> Bool {
 pub proof fn expander_starts(expander: Expander, folded: Folded, piece: Int) {
   require 0 <= piece <= folded.pieces.size, expander == Expander.new(piece)
   claim expander.is_at(folded, folded.offset(piece)) and folded.offset(0) == 0
-
-  first_pieces_come_first(folded.pieces, folded.leftovers.items(), piece)
 }
 
 proof fn begins_run(expander: Expander, folded: Folded, nest: Formula) {

@@ -64,7 +64,6 @@ proof fn others_are_safe(recording: Recording, body: Body, all: [Footprint], at_
   } by {
     (mine, theirs) = (footprint_for(all, earlier), footprint_for(all, later))
     footprints_overlap(recording, body, earlier, later, mine, theirs)
-    prove at_risk.has(mine) and at_risk.has(theirs)
   }
 }
 
@@ -267,15 +266,10 @@ proof fn only_edges_matter(
         and could_reverse(recording, other, earlier, later))
     }
   } by {
-    (mine, theirs) = (footprint_for(at_risk, earlier), footprint_for(at_risk, later))
-
     // The reversal is new, so one of the two has moved. They share a byte, which is in its window.
     safety.edge_rows_move_only_edges(recording, body, earlier, later)
-    prove not could_reverse(recording, body, earlier, later)
-    prove mine.member.place.is_at_an_edge() or theirs.member.place.is_at_an_edge()
     access_is_in_its_stream(recording, earlier.time)
     access_is_in_its_stream(recording, later.time)
-    prove is_seen(recording, earlier, windows)
     prove is_seen(recording, later, windows)
   }
 }

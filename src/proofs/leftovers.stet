@@ -249,7 +249,6 @@ proof fn item_of_row(block: Block, row: Int, lane: Int) {
       +% (field(block.words[word + lane], block.words[next + lane], used, block.width)
         <<% block.shift)
 
-  prove (row * lanes + lane) / lanes == row and (row * lanes + lane) % lanes == lane
   prove (row + 1) * block.width <= 64 * block.width
   ignores_next_word(block.words[word + lane], block.words[next + lane], used, block.width)
   ignores_next_word(block.words[word + lane], 0, used, block.width)

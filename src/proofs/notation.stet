@@ -45,7 +45,6 @@ pub proof fn reads_in_parts(first: [u8], second: [u8], pc: u64?) {
     == read_text(first, pc).then(read_text(second, read_text(first, pc).pc))
 
   if first.find('\n') is some(end) {
-    first_line(first, end, pc)
     first_line(first + second, end, pc)
     reads_in_parts(first[end + 1..], second, read_line(first[..end], pc).pc)
   }

@@ -62,7 +62,6 @@ proof fn same_start(line: [u8], other: [u8], from: Int, to: Int) {
     (start, end) = (digits_start(line, at), number_end(line, at))
     prove end < from and digits_start(other, at) == start
     same_end(:hexadecimal, line, other, from, to, start)
-    same_end(:blank, line, other, from, to, end + 1)
   }
 
   same_end(:blank, line, other, from, to, kind_at(line) + 1)

@@ -5,6 +5,7 @@ pub proof fn tiles_are_safe(recording: Recording, second: Body, walk: Walk, side
   require second.plan.order is :second, is_safe(recording, second, walk)
   claim is_candidate_safe(recording, second, walk, :tiles(side))
 
+  // It's so in each form by itself: the printed one, and then those with other ends moving.
   tiles_are_safe_in_one_form(recording, second, side)
   tiles_are_safe_in_one_form(recording, second.with_edge_rows(), side)
   prove every flipped in forms.flips(walker_of(recording, second), second.plan, walk) {
@@ -33,8 +34,8 @@ proof fn tiles_are_safe_in_one_form(recording: Recording, body: Body, side: Side
     // Either access may be in either of its passes.
     second_order_reverses_too(walker, plan, side, c, a)
     second_order_reverses_too(walker, plan, side, c, b)
-    second_order_reverses_too(walker, plan, side, d, a)
-    second_order_reverses_too(walker, plan, side, d, b)
+    second_order_reverses_too(walker, plan, side, d, a)  // The later one is in its last pass.
+    second_order_reverses_too(walker, plan, side, d, b)  // Both are.
   }
 }
 

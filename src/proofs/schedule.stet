@@ -295,11 +295,6 @@ pub spec fn Schedule.follows(self, walker: Folded) -> Bool {
     and spot.at + @left + 1 == formula.shape().run(spot.passes).count
 }
 
-pub proof fn schedule_starts(schedule: Schedule, walker: Folded) {
-  require schedule == Schedule.new(schedule.plan)
-  claim schedule.is_at(walker, schedule.plan, 0)
-}
-
 proof fn current_position(schedule: Schedule, walker: Folded) {
   require schedule.follows(walker), schedule.given(walker) > 0
   claim schedule.given(walker) <= walker.addresses().size

@@ -93,9 +93,6 @@ proof fn skips(before: Search, after: Search, scope: Scope, from: Int, to: Int) 
 
   counts_after(scope.recording, from, to)
   prove every member in scope.chosen { ids[from..to].count_of(member.id) == 0 }
-  prove every time in from..to { not scope.is_chosen(ids[time]) } by {
-    prove ids[time] == ids[from..to][time - from]
-  }
 
   prove every earlier: Act {
     every later: Act {
@@ -103,12 +100,7 @@ proof fn skips(before: Search, after: Search, scope: Scope, from: Int, to: Int) 
         and scope.chosen.has(later.member)
         and could_reverse(scope.recording, scope.body, earlier, later))
     }
-  } by {
-    unfold safety.could_change_reverse(scope.recording, scope.body, none, earlier, later)
   }
-
-  unfold scope.is_checked(before.shadow, from)
-  unfold scope.is_checked(before.shadow, to)
 }
 
 proof fn passes_over(search: Search, scope: Scope, from: Int, to: Int) {
@@ -181,14 +173,5 @@ proof fn one_more_is_checked(scope: Scope, before: Shadow, after: Shadow, act: A
     not (scope.sees(earlier) and could_reverse(scope.recording, scope.body, earlier, act))
   } by {
     reversal_shows_in_positions(scope, earlier, act)
-  }
-
-  prove every earlier: Act {
-    every later: Act {
-      later == act
-        or not (later.time == act.time
-          and scope.chosen.has(later.member)
-          and could_reverse(scope.recording, scope.body, earlier, later))
-    }
   }
 }

@@ -107,16 +107,7 @@ proof fn renumbered_phrases(after: [Phrase], before: [Phrase], new_ids: [Id]) {
   claim are_valid(after) and are_renumbered(spelled(after), spelled(before), new_ids)
 
   last = after.size - 1
-  if last >= 0 {
-    renumbered_phrases(after[..last], before[..last], new_ids)
-    renumbered_loop(
-      spelled(after[..last]) + [after[last].id],
-      spelled(before[..last]) + [before[last].id],
-      new_ids,
-      after[last].distance,
-      after[last].length,
-    )
-  }
+  if last >= 0 { renumbered_phrases(after[..last], before[..last], new_ids) }
 }
 
 proof fn each_id_begins_a_phrase(phrases: [Phrase]) {

@@ -107,10 +107,7 @@ pub proof fn last_run(shape: Shape, passes: [Int]) {
   decreases shape.outer.size
   claim shape.run_end(passes) == shape.addresses().size
 
-  if shape.outer.size > 0 {
-    within_pass(shape, passes)
-    last_run(shape.pass(passes[shape.outer.size - 1]), passes)
-  }
+  if shape.outer.size > 0 { last_run(shape.pass(passes[shape.outer.size - 1]), passes) }
 }
 
 pub proof fn next_run(shape: Shape, before: [Int], after: [Int], level: Int) {

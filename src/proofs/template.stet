@@ -140,8 +140,6 @@ proof fn line_with_hole(growth: Growth, line: [u8], hole: Hole, access: Access) 
     }
   } by {
     (other, from) = (text[growth.from..text.size - 1], hole.at - growth.from)
-    prove growth.holes[growth.earlier.size] == hole
-      and are_hex(text, hole.at, hole.at + hole.size())
     value_with_other_digits(hole, line, other, growth.from, access)
     notation.other_digits(line, other, from, hole.access_in(text).address, growth.latest)
     reads_up_to_last_line(growth, line, text)
