@@ -92,8 +92,16 @@ type Search {
   walker: Id,
   indexes: Indexes,  // These are into `chosen`.
   expanders: List<Expander>,
+  stances: List<Stance>,
   gap: Gap,
   shadow: Shadow,
+}
+
+// What decides the positions of a member's accesses. It's slower to work this out for each of them.
+data Stance { owner: Owner, has_own_row: Bool }
+
+fn Stance.of(body: Body, member: Member) -> Stance {
+  Stance { owner: member.place.owner(), has_own_row: body.has_own_row(member) }
 }
 
 fn Search.new(scope: Scope) -> Search {
@@ -108,6 +116,7 @@ fn Search.new(scope: Scope) -> Search {
     walker,
     indexes: Indexes.of(scope.chosen.map(member => member.id)),
     expanders: List.filled(scope.chosen.size, expander),
+    stances: scope.chosen.map(member => Stance.of(scope.body, member)),
     gap: Gap.first(stream.addresses, stream.count, scope.body.plan),
     shadow: Shadow.new(),
   }
@@ -176,20 +185,20 @@ inline fn Search.add(edit self, scope: Scope, id: Id, done: ProofOnly<List<Id>>)
     return
   }
 
-  (stream, member) = (scope.recording.streams[id], scope.chosen[index])
+  stream = scope.recording.streams[id]
   access = Access {
     instruction: stream.instruction,
     address: @expanders[index].next(stream.addresses),
   }
 
-  spec act = Act { member, time: done.size }
+  spec act = Act { member: scope.chosen[index], time: done.size }
   prove access == scope.recording.accesses[done.size]
   if not is_in_a_window(access, scope.windows) {
     proof one_more_is_unseen(scope, @shadow, act)
     return
   }
 
-  (earliest, latest) = @gap.positions(member.place.owner(), scope.body.has_own_row(member))
+  (earliest, latest) = @gap.positions(@stances[index])
   prove (earliest, latest) == scope.positions(act)
   @shadow.add(access, scope.cell_bits[index], earliest, latest) catch overtaking {
     fail Found { id, overtaking }
@@ -252,7 +261,8 @@ fn Gap.skip(edit self, walker: Folded, count: Int) {
 }
 
 // Returns the earliest and the latest position that an access in this gap could have.
-inline fn Gap.positions(self, owner: Owner, has_own_row: Bool) -> (Int, Int) {
+inline fn Gap.positions(self, stance: Stance) -> (Int, Int) {
+  Stance { owner, has_own_row } = stance
   previous = @previous.shifted(if not has_own_row { 0 } else if @walked > 0 { 1 } else { -1 })
   next = @next.shifted(if not has_own_row { 0 } else if @walked < @count { -1 } else { 1 })
   match owner {

@@ -60,6 +60,7 @@ spec fn Search.has_reached(self, scope: Scope, time: Int) -> Bool {
     and @indexes.are_of(scope.chosen.map(member => member.id))
     and @gap.is_after(walker_of(recording, body), body.plan, recording.count_before(@walker, time))
     and scope.is_checked(@shadow, time)
+    and @stances == scope.chosen.map(member => Stance.of(body, member))
     and @expanders.size == scope.chosen.size
     and every index, member in scope.chosen {
       recording.streams.get(member.id) is some(stream)
