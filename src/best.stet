@@ -4,9 +4,9 @@ import ./body { Body }
 import ./cache { Geometry }
 import ./estimate { Estimate, gains_enough }
 import ./forms
+import ./recording { Recording }
 import ./safety { is_candidate_safe }
 import ./sequence { Id }
-import ./recording { Recording }
 import ./tiles { Side, Tiling }
 import ./walks { Arrangement, Order, Plan, Walk }
 

@@ -1,10 +1,10 @@
 import random
+import ./hazards
 import ./helpers { access, by_columns, load, nest_of, offset, points, record, store, tiny }
 import ./loops { variable_name }
 import ./plain
 import ./programs { Program, Range, Statement, accesses_of, reverses, up_to }
 import ./trace { Access, Kind }
-import ./hazards
 
 fn walk_in(recording: Recording) -> Walk {
   walks.find(recording.streams[0].addresses) else panic("it's column-wise")

@@ -6,9 +6,9 @@
 import ./folded { Folded }
 import ./forms { Form }
 import ./indexes { Indexes }
-import ./sequence { Id }
 import ./recording { Recording, Stream }
 import ./schedule { Schedule, new_sweep }
+import ./sequence { Id }
 import ./turns { Turns }
 import ./walks { Order, Plan }
 

@@ -2,9 +2,9 @@
 import ./body { Body }
 import ./cache { Geometry }
 import ./recording { Recording }
+import ./reordered { ReorderedCache }
 import ./streaming { StripCache }
 import ./strips { Strip }
-import ./reordered { ReorderedCache }
 import ./tiles { Tiling }
 
 // Cache misses in the trace's order, and in the new order.

@@ -5,15 +5,15 @@ import ./body { Body, Member }
 import ./folded { Expander, Folded, Piece, piece_is_at_its_offset }
 import ./formula { Formula, Span }
 import ./loops { Nest }
-import ./sequence { Id }
 import ./pace
 import ./recording { Recording, Stream, access_is_in_its_stream }
 import ./safety {
   Act, Pass, could_reverse, has_walker, is_safe_among, runs_first, runs_first_in, walker_of,
 }
-import ./shape
 import ./search { is_safe_within, is_seen }
+import ./sequence { Id }
 import ./shadow { CellBits, Overtaking }
+import ./shape
 import ./walks { Plan }
 
 // This access would move ahead of an earlier one to the same address, and one of them is a write.

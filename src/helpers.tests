@@ -6,9 +6,9 @@ import ./cache { Geometry }
 import ./folded { Repeats }
 import ./formula { moved }
 import ./leftovers { Leftovers }
-import ./sequence { Id }
 import ./recording { Recorder, Recording }
 import ./scanner
+import ./sequence { Id }
 import ./strips { Slot }
 import ./trace { Access, ByteCount, DamagedLine, Instruction, Kind }
 import ./walks { Plan }

@@ -1,9 +1,9 @@
 // Checks that an instruction keeps step with the walker, so that its nth access is in the nth
 // iteration.
 import ./body { Body, Member }
-import ./sequence { Id, Page, cycled, ids_of }
 import ./recording { Recording, access_is_in_its_stream }
 import ./safety { has_walker, iterations_at }
+import ./sequence { Id, Page, cycled, ids_of }
 
 pub spec fn is_in_step(recording: Recording, body: Body, member: Member) -> Bool {
   opaque

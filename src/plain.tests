@@ -5,9 +5,9 @@ import ./folded { Folded }
 import ./helpers { tiny }
 import ./history { History, Touch }
 import ./loops { Nest }
-import ./sequence { Id }
 import ./recording { Recording }
 import ./schedule { Iteration, Schedule, new_sweep }
+import ./sequence { Id }
 import ./strips { Slot }
 import ./trace { Access, Instruction }
 import ./walks { Plan }

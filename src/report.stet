@@ -8,9 +8,9 @@ import ./folded { Folded, Piece }
 import ./formula { distance }
 import ./hazards { Reversal }
 import ./loops { Nest, variable_name }
-import ./sequence { Id }
 import ./recording { Recording, Stream }
 import ./selection { PcRange, selected_ids }
+import ./sequence { Id }
 import ./trace { Instruction }
 import ./walks { Walk }
 

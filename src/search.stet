@@ -4,11 +4,11 @@ part proofs/search
 import ./body { Body, Member, Owner }
 import ./folded { Expander, Folded }
 import ./formula { Span }
-import ./sequence { Id, cycled, ids_of }
 import ./indexes { Indexes }
 import ./recording { Recording, access_is_in_its_stream }
 import ./safety { Act, conflict, could_reverse, has_walker, passes_of, runs_first, walker_of }
 import ./schedule { Iteration, Schedule, position_of_pass }
+import ./sequence { Id, cycled, ids_of }
 import ./shadow { CellBits, Overtaking, Placed, Shadow }
 import ./trace { Access }
 import ./walks { Plan }

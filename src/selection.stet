@@ -1,7 +1,7 @@
 // Which instructions the output is about. The others are still recorded, since they may run in the
 // same loops.
-import ./sequence { Id }
 import ./recording { Recording }
+import ./sequence { Id }
 
 // It leaves out its upper end.
 pub data PcRange { low: u64, high: u64 } where low < high

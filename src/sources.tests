@@ -3,6 +3,7 @@ import random
 import ./advice { Advice }
 import ./body { Body }
 import ./cache { Geometry }
+import ./estimate
 import ./helpers { cell, load, offset, record, store, tiny }
 import ./plain { misses_of }
 import ./programs {
@@ -10,11 +11,10 @@ import ./programs {
   routine_swap,
 }
 import ./selection { PcRange }
-import ./trace { Access }
-import ./tiles { Tiling }
-import ./walks { Arrangement, Order, Plan }
 import ./sequence { Id }
-import ./estimate
+import ./tiles { Tiling }
+import ./trace { Access }
+import ./walks { Arrangement, Order, Plan }
 
 // Returns the verdict on the swap, if the loops were recovered and are column-wise.
 fn follow_advice(program: Program) -> advice.Verdict? {

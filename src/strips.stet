@@ -2,10 +2,10 @@
 import ./body { Body, Member }
 import ./folded { Expander }
 import ./formula { Run, moved }
-import ./sequence { Id }
 import ./indexes { Indexes }
 import ./recording { Recording }
 import ./schedule { Iteration, Schedule }
+import ./sequence { Id }
 import ./trace { ByteCount }
 import ./turns { Turns }
 

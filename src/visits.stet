@@ -5,9 +5,9 @@
 // positions.
 import ./body { Body, PerPass }
 import ./folded { Folded }
-import ./sequence { Id }
 import ./indexes { Indexes }
 import ./schedule { Grid, Iteration, Schedule }
+import ./sequence { Id }
 import ./tiles { Tiling }
 
 // Where the code runs in some visits: at `position`, and then at every `step` after it.
