@@ -3,7 +3,10 @@
 README.md explains the terms that are used here, such as walker, second order and form.
 
 ## Open questions
-None.
+- **Does rule 5 also cover very short columns, and a regular condition such as `if (y % 2 == 0)`?** The
+  estimate holds each column once, which is nearly address by address if columns have only four rows.
+  It holds a column that a condition breaks up one access at a time. For now both stay so, and
+  README.md gives what they cost.
 
 ## Rules that must always hold
 1. Expanding an instruction's formulas and leftovers gives back its addresses, exactly and in order.
