@@ -19,8 +19,11 @@ inline fn moment(position: Int, phase: Phase) -> Int { Phase.all.size * position
 type AccessSize = u16 where it >= 1
 
 // What has the same moment runs in the order in which it was added, which is that of the ranks.
-data Single { moment: Int, rank: u32, address: u64, size: AccessSize }
+data Single { moment: Int, rank: u32, work: SingleWork }
 data Column { position: Int, phase: Phase, rank: u32, passes: Int, work: Work }
+
+// This has no stride, since there can be a great many of these.
+type SingleWork = access(address: u64, size: AccessSize) | side_loop(index: Int)
 
 // What a column does in its first pass.
 type Work = access(address: u64, stride: u64, size: AccessSize) | side_loop(index: Int, later: Int)
@@ -52,7 +55,11 @@ pub inline fn Held.size(self) -> Int { @singles.size + @columns.size }
 pub inline fn Held.add(edit self, lane: Lane, position: Int, phase: Phase, passes: Int, step: Int) {
   (rank, size) = (u32(@size()), AccessSize(lane.size))
   if passes == 1 {
-    @singles.push(Single { moment: moment(position, phase), rank, address: lane.address, size })
+    @singles.push(Single {
+      moment: moment(position, phase),
+      rank,
+      work: :access(lane.address, size),
+    })
   } else {
     work = Work.access(lane.address, lane.stride, size)
     @add_column(Column { position, phase, rank, passes, work }, step)
@@ -66,14 +73,18 @@ pub fn Held.add_side_loop(
   passes: Int,
   step: Int,
 ) {
-  work = Work.side_loop(@side_loops.size, 0)
+  (rank, index) = (u32(@size()), @side_loops.size)
   @side_loops.push(side_loop)
-  @add_column(Column { position, phase: :inside, rank: u32(@size()), passes, work }, step)
+  if passes == 1 {
+    @singles.push(Single { moment: moment(position, :inside), rank, work: :side_loop(index) })
+  } else {
+    @add_column(Column { position, phase: :inside, rank, passes, work: :side_loop(index, 0) }, step)
+  }
 }
 
 // A column that begins inside a tile has to end there, so the rest becomes a second one.
 inline fn Held.add_column(edit self, column: Column, step: Int) {
-  if column.passes > 1 { @step = step }
+  @step = step
   together = @together_in(column)
   skipped = if together == 1 { 0 } else { column.position % together }
   passes = if skipped == 0 { column.passes } else { min(column.passes, together - skipped) }
@@ -103,6 +114,8 @@ pub fn Held.sort(edit self) {
     @columns.first()?.position else Int.max_value(),
   ).round_down(@together)
 
+  if first == 0 { return }
+
   for edit single in @singles { single.moment -= moment(first, :entering) }
   for edit column in @columns { column.position -= first }
 }
@@ -116,13 +129,22 @@ inline fn Crossing.key(self) -> (Int, u32) { (@offset, @rank) }
 // Takes a column that begins in this round, and gives a crossing for each of its passes there.
 inline fn Held.each_crossing(self, column: Column, round: Int, visit: fn(Crossing)) {
   Column { position, phase, rank, passes, work } = column
+  first = Crossing {
+    offset: moment(position - round * @step, phase),
+    rank,
+    end_round: round + passes,
+    work: work.after(-round * @together),
+  }
+
   together = @together_in(column)
+  if together == 1 { return visit(first) }
+
   for pass in 0..min(together, passes) {
     visit(Crossing {
-      offset: moment(position - round * @step + pass, phase),
-      rank,
-      end_round: round + if together == 1 { passes } else { (passes - pass).ceil_div(together) },
-      work: work.after(pass - round * @together),
+      ..first,
+      offset: first.offset + moment(pass, :entering),
+      end_round: round + (passes - pass).ceil_div(together),
+      work: first.work.after(pass),
     })
   }
 }
@@ -147,16 +169,19 @@ pub fn HeldCache.run(edit self, held: Held) -> Int {
     if @crossings.is_empty() { round = columns[0].position / held.step }
 
     end = (round + 1) * held.step
-    begun = count_while(columns, column => column.position < end)
-    if begun > 0 { @begin(held, columns[..begun], round) }
+    if columns.first() is some(next) and next.position < end {
+      begun = columns.partition_point(column => column.position < end)
+      @begin(held, columns[..begun], round)
+      columns = columns[begun..]
+    }
 
     due = count_while(singles, single => single.moment < moment(end, :entering))
     @run_round(held, round, singles[..due])
-    (columns, singles, round) = (columns[begun..], singles[due..], round + 1)
+    (singles, round) = (singles[due..], round + 1)
     if round == @first_end { @end_before(round) }
   }
 
-  for single in singles { @cache.touch(single.address, single.size) }
+  for single in singles { @run_single(held, single) }
   @cache.misses - earlier
 }
 
@@ -191,11 +216,18 @@ inline fn HeldCache.run_round(edit self, held: Held, round: Int, singles: [Singl
     key = (single.moment - start, single.rank)
     to = from + count_while(@crossings[from..], crossing => crossing.key() < key)
     @run_crossings(held, from, to, passes)
-    @cache.touch(single.address, single.size)
+    @run_single(held, single)
     from = to
   }
 
   @run_crossings(held, from, @crossings.size, passes)
+}
+
+inline fn HeldCache.run_single(edit self, held: Held, single: Single) {
+  match single.work {
+    :access(address, size) => @cache.touch(address, size)
+    :side_loop(index) => held.side_loops[index].run(edit @cache, 0)
+  }
 }
 
 // From this many crossings on, it pays to touch their lines together.
